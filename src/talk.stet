@@ -1,0 +1,49 @@
+// Handles one connection. A command gets its reply only once it's safely on disk.
+import error
+import net
+import server/listener
+import server/rules
+import ./commands
+import ./protocol
+import ./refusal { Refusal }
+import ./state { database }
+
+const max_line_size = 4_096
+
+pub const options: listener.Options = listener.Options {
+  request_read_timeout: 30s,
+  shutdown_timeout: 4s,
+}
+
+pub fn handle_connection(edit connection: listener.Connection) {
+  loop {
+    connection.mark_idle()  // A shutdown doesn't wait for a connection that is between requests.
+    line = connection.read_line(max_line_size)
+    reply = respond(line) catch e {
+      match e {
+        // The client may be speaking another protocol, so its later lines mustn't run as commands.
+        Refusal(:unknown_command) => return connection.send("{Refusal.unknown_command.reply()}\n")
+        Refusal(refusal) => refusal.reply()
+        error.Error(failure) => {
+          Log.line("can't save a change: {failure}")
+          "ERR send-again"
+        }
+      }
+    }
+
+    connection.send("{reply}\n")
+  }
+}
+
+fn respond(line: [u8]) -> Text {
+  command = protocol.parse(line)
+  database.change(rules.no_caller(), (state, _) => commands.run(edit state, command))
+}
+
+pub fn send_goodbye(socket: net.Conn, reason: listener.EndReason) {
+  match reason {
+    :full => _ = Net.write(socket, "ERR server-full\n")
+    :too_long => _ = Net.write(socket, "ERR line-too-long\n")
+    :draining | :idle | :stopped(_) | :closed | :aborted => {}
+  }
+}
