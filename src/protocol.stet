@@ -4,6 +4,13 @@ import ./refusal { Refusal }
 
 pub type Command = add_technicians(List<Name>)
 
+// Returns the token in a connection's first line.
+pub fn parse_hello(line: [u8]) -> Text {
+  text = line.utf8() else fail Refusal.denied
+  ["HELLO", token] = text.words().list() else fail Refusal.denied
+  token
+}
+
 pub fn parse(line: [u8]) -> Command {
   text = line.utf8() else fail Refusal.unknown_command
   words = text.words().list()

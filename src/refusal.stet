@@ -1,11 +1,21 @@
 // Why a request was refused. A request that's refused changes nothing.
-pub type Refusal = unknown_command | usage(Text) | bad_value(what: Text) | too_many(what: Text)
+pub type Refusal =
+  | denied     // The first line isn't HELLO with a valid token.
+  | try_later  // Too many wrong tokens have come from this address.
+  | unknown_command
+  | usage(form: Text)      // The command has the wrong number of words.
+  | bad_value(what: Text)  // A word is malformed or out of range.
+  | forbidden              // The caller's role may not do that.
+  | too_many(what: Text)
 
 pub fn Refusal.reply(self) -> Text {
   match self {
+    :denied => "ERR denied"
+    :try_later => "ERR try-later"
     :unknown_command => "ERR unknown-command"
     :usage(form) => "ERR usage {form}"
     :bad_value(what) => "ERR bad {what}"
+    :forbidden => "ERR forbidden"
     :too_many(what) => "ERR too-many {what}"
   }
 }

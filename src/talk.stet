@@ -3,6 +3,7 @@ import error
 import net
 import server/listener
 import server/rules
+import ./access { Caller, Keys }
 import ./commands
 import ./protocol
 import ./refusal { Refusal }
@@ -15,11 +16,20 @@ pub const options: listener.Options = listener.Options {
   shutdown_timeout: 4s,
 }
 
-pub fn handle_connection(edit connection: listener.Connection) {
+pub fn handle_connection(edit connection: listener.Connection, keys: Keys) {
+  connection.mark_idle()
+  hello = connection.read_line(max_line_size)
+  caller = keys.identify(connection.socket, protocol.parse_hello(hello)) catch refusal {
+    return connection.send("{refusal.reply()}\n")
+  }
+
+  connection.send("OK {caller.describe()}\n")
+  connection.idle_timeout = forever  // Hours may pass between reports. Keepalive drops a dead link.
+  connection.read_timeout = 30s
   loop {
     connection.mark_idle()  // A shutdown doesn't wait for a connection that is between requests.
     line = connection.read_line(max_line_size)
-    reply = respond(line) catch e {
+    reply = respond(caller, line) catch e {
       match e {
         // The client may be speaking another protocol, so its later lines mustn't run as commands.
         Refusal(:unknown_command) => return connection.send("{Refusal.unknown_command.reply()}\n")
@@ -35,9 +45,9 @@ pub fn handle_connection(edit connection: listener.Connection) {
   }
 }
 
-fn respond(line: [u8]) -> Text {
+fn respond(caller: Caller, line: [u8]) -> Text {
   command = protocol.parse(line)
-  database.change(rules.no_caller(), (state, _) => commands.run(edit state, command))
+  database.change(rules.no_caller(), (state, _) => commands.run(edit state, caller, command))
 }
 
 pub fn send_goodbye(socket: net.Conn, reason: listener.EndReason) {
