@@ -1,8 +1,13 @@
 // Parses a line into a request. README.md describes the protocol.
 import ./name { Name }
 import ./refusal { Refusal }
+import ./site { Abilities, Coordinate, Knots, Metres, Point, Seats, WaveHeight }
 
-pub type Command = add_technicians(List<Name>)
+pub type Command =
+  | add_technicians(List<Name>)
+  | set_turbine(Name, Point)
+  | set_boat(Name, Abilities)
+  | set_service(boat: Name, is_in_service: Bool)
 
 // Returns the token in a connection's first line.
 pub fn parse_hello(line: [u8]) -> Text {
@@ -21,10 +26,43 @@ pub fn parse(line: [u8]) -> Command {
       if arguments.is_empty() { fail Refusal.usage("TECH name...") }
       :add_technicians(arguments.map(word => parse_name(word)))
     }
+    "TURBINE" => {
+      [name, east, north] = arguments else fail Refusal.usage("TURBINE name east north")
+      :set_turbine(parse_name(name), parse_point(east, north))
+    }
+    "BOAT" => {
+      [name, seats, knots, max_wave] =
+        arguments else fail Refusal.usage("BOAT name seats knots max-wave")
+      :set_boat(parse_name(name), Abilities {
+        seats: Seats.of(parse_number(seats, "seats")) else fail Refusal.bad_value("seats"),
+        knots: Knots.of(parse_number(knots, "knots")) else fail Refusal.bad_value("knots"),
+        max_wave: parse_wave_height(max_wave),
+      })
+    }
+    "SERVICE" => match arguments {
+      [boat, "in"] => :set_service(parse_name(boat), true)
+      [boat, "out"] => :set_service(parse_name(boat), false)
+      else => fail Refusal.usage("SERVICE boat in|out")
+    }
     else => fail Refusal.unknown_command
   }
 }
 
 fn parse_name(word: Str) -> Name {
   Name.of(word.lower_ascii()) else fail Refusal.bad_value("name")
+}
+
+fn parse_number(word: Str, what: Str) -> Int { word.to_int() else fail Refusal.bad_value(what) }
+
+fn parse_coordinate(word: Str) -> Coordinate {
+  Coordinate.of(parse_number(word, "position")) else fail Refusal.bad_value("position")
+}
+
+fn parse_point(east: Str, north: Str) -> Point {
+  Point { east: parse_coordinate(east), north: parse_coordinate(north) }
+}
+
+fn parse_wave_height(word: Str) -> WaveHeight {
+  metres = Metres.read(word) else fail Refusal.bad_value("wave-height")
+  WaveHeight.of(metres) else fail Refusal.bad_value("wave-height")
 }

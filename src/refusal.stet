@@ -3,9 +3,11 @@ pub type Refusal =
   | denied     // The first line isn't HELLO with a valid token.
   | try_later  // Too many wrong tokens have come from this address.
   | unknown_command
-  | usage(form: Text)      // The command has the wrong number of words.
-  | bad_value(what: Text)  // A word is malformed or out of range.
-  | forbidden              // The caller's role may not do that.
+  | usage(form: Text)       // The command has the wrong number of words.
+  | bad_value(what: Text)   // A word is malformed or out of range.
+  | forbidden               // The caller's role may not do that.
+  | unknown(name: Text)     // The coordinator hasn't entered that technician, turbine or boat.
+  | name_taken(name: Text)  // Another kind of place has that name.
   | too_many(what: Text)
 
 pub fn Refusal.reply(self) -> Text {
@@ -16,6 +18,8 @@ pub fn Refusal.reply(self) -> Text {
     :usage(form) => "ERR usage {form}"
     :bad_value(what) => "ERR bad {what}"
     :forbidden => "ERR forbidden"
+    :unknown(name) => "ERR unknown {name}"
+    :name_taken(name) => "ERR name-taken {name}"
     :too_many(what) => "ERR too-many {what}"
   }
 }

@@ -4,14 +4,23 @@ import server/saved_state
 import server/store
 import ./name { Name }
 import ./refusal { Refusal }
+import ./site { Abilities, Boat, Place, Point }
 
 const max_technicians = 2_000
+const max_turbines = 1_000
+const max_boats = 100
 
 pub data Technician {}
 
-pub type State { pub readonly roster: store.Table<Name, Technician> = store.Table() }
+pub type State {
+  pub readonly roster: store.Table<Name, Technician> = store.Table(),
+  pub readonly turbines: store.Table<Name, Point> = store.Table(),
+  pub readonly boats: store.Table<Name, Boat> = store.Table(),
+}
 
 pub State is store.Tables
+
+pub fn State.new() -> State { State {} }
 
 pub const database = saved_state.Database<State>.new()
 
@@ -19,8 +28,41 @@ pub State is saved_state.Stored {
   fn rules(_before: State, _after: State, edit _tx: saved_state.Tx) {}
 }
 
+// ## Technicians
+
 pub fn State.add_technician(edit self, name: Name) {
   if @roster.has(name) { return }
   if @roster.size() >= max_technicians { fail Refusal.too_many("technicians") }
   @roster.insert(name, Technician {})
+}
+
+// ## Places
+
+pub fn State.place(self, name: Name) -> Place? {
+  if name == "port" { return :port }
+  if @turbines.has(name) { return :turbine(name) }
+  if @boats.has(name) { return :boat(name) }
+  none
+}
+
+pub fn State.set_turbine(edit self, name: Name, position: Point) {
+  match @place(name) {
+    some(:port) | some(:boat(_)) => fail Refusal.name_taken(name)
+    some(:turbine(_)) => {}
+    none => if @turbines.size() >= max_turbines { fail Refusal.too_many("turbines") }
+  }
+
+  @turbines.put(name, position)
+}
+
+pub fn State.set_boat(edit self, name: Name, abilities: Abilities) {
+  if @boats.update(name, boat => { boat.abilities = abilities }) { return }
+  if @place(name) is not none { fail Refusal.name_taken(name) }
+  if @boats.size() >= max_boats { fail Refusal.too_many("boats") }
+  @boats.insert(name, Boat { abilities })
+}
+
+pub fn State.set_service(edit self, name: Name, is_in_service: Bool) {
+  edit boat = @boats.get_to_edit(name) else fail Refusal.unknown(name)
+  boat.is_in_service = is_in_service
 }

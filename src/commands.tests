@@ -1,0 +1,59 @@
+import ./site { Abilities, Boat, Point }
+
+// Gives a command, and returns its reply. Like the store, it discards a change that's refused.
+fn State.give(edit self, caller: Caller, line: Str) -> Text {
+  var draft = copy self
+  reply = run(edit draft, caller, protocol.parse(line)) catch refusal { return refusal.reply() }
+  self = draft
+  reply
+}
+
+fn small_site() -> State {
+  var state = State()
+  lines = [
+    "TECH ann bob",
+    "TURBINE t1 20000 0",
+    "TURBINE t2 21000 0",
+    "BOAT osprey 12 20 1.5",
+    "BOAT tern 4 25 1.25",
+  ]
+  for line in lines { expect state.give(:coordinator, line) == "OK" }
+  state
+}
+
+test "entering a turbine or a boat again corrects it" {
+  var state = small_site()
+  expect state.give(:coordinator, "TURBINE T1 -5 7") == "OK"
+  expect state.turbines.get("t1") == Point { east: -5, north: 7 }
+
+  expect state.give(:coordinator, "SERVICE tern out") == "OK"
+  expect state.give(:coordinator, "BOAT tern 6 10 2") == "OK"
+  expect state.boats.get("tern") is some(Boat { abilities, is_in_service: false, .. })
+    and abilities == Abilities { seats: 6, knots: 10, max_wave: 2 }
+}
+
+test "a name stands for one place" {
+  var state = small_site()
+  expect state.give(:coordinator, "TURBINE tern 0 0") == "ERR name-taken tern"
+  expect state.give(:coordinator, "TURBINE port 0 0") == "ERR name-taken port"
+  expect state.give(:coordinator, "BOAT t1 12 20 1.5") == "ERR name-taken t1"
+  expect state.give(:coordinator, "BOAT port 12 20 1.5") == "ERR name-taken port"
+}
+
+test "a bad word is named in the refusal" {
+  var state = small_site()
+  expect state.give(:coordinator, "TURBINE t3 1000001 0") == "ERR bad position"
+  expect state.give(:coordinator, "TURBINE t3 0") == "ERR usage TURBINE name east north"
+  expect state.give(:coordinator, "BOAT gull 0 20 1.5") == "ERR bad seats"
+  expect state.give(:coordinator, "BOAT gull 12 0 1.5") == "ERR bad knots"
+  expect state.give(:coordinator, "BOAT gull 12 20 {each("-1", "150", "high")}")
+    == "ERR bad wave-height"
+  expect state.give(:coordinator, "SERVICE gull out") == "ERR unknown gull"
+}
+
+test "only the coordinator describes the site" {
+  var state = small_site()
+  caller = each(Caller.skipper("tern"), Caller.leader("kim"), Caller.screen)
+  line = each("TURBINE t3 0 0", "BOAT tern 99 20 1.5", "SERVICE tern out")
+  expect state.give(caller, line) == "ERR forbidden"
+}
