@@ -1,0 +1,110 @@
+import random
+
+const osprey = Place.boat("osprey")
+const tern = Place.boat("tern")
+const t1 = Place.turbine("t1")
+const t2 = Place.turbine("t2")
+
+fn at_minute(minute: Int) -> Moment { Moment.epoch() + 1m * minute }
+
+// A report by the skipper of the boat in the transfer.
+fn skipper(minute: Int, from: Place, to: Place) -> Report {
+  :boat(boat) = (if from is :boat(_) { from } else { to }) else panic("a transfer has a boat")
+  Report { by: :skipper(boat), at: at_minute(minute), from, to }
+}
+
+fn leader(minute: Int, from: Place, to: Place, name: Name = "kim") -> Report {
+  Report { by: :leader(name), at: at_minute(minute), from, to }
+}
+
+fn trail_of(reports: [Report]) -> Trail {
+  var trail = Trail()
+  for report in reports { trail.add(report) }
+  trail
+}
+
+// Where someone is who was left on t1 at minute 60, after these further reports.
+fn after_drop(reports: [Report]) -> Whereabouts {
+  drop: List<Report> = [skipper(60, osprey, t1), leader(60, osprey, t1)]
+  trail_of(drop + reports).whereabouts()
+}
+
+expect Trail().is_ashore()
+
+test "a transfer is confirmed once both sides report it, within ten minutes of each other" {
+  expect after_drop([]) == :confirmed(t1)
+  expect after_drop([skipper(300, t1, osprey)]) == :unconfirmed([osprey, t1])
+  expect after_drop([leader(300, t1, osprey)]) == :unconfirmed([osprey, t1])
+  expect after_drop([skipper(300, t1, osprey), leader(310, t1, osprey)]) == :confirmed(osprey)
+  expect after_drop([skipper(300, t1, osprey), leader(311, t1, osprey)])
+    == :unconfirmed([osprey, t1])
+}
+
+test "two team leaders can't confirm each other" {
+  expect after_drop([leader(300, t1, osprey), leader(300, t1, osprey, "lee")]) is :unconfirmed(_)
+}
+
+test "a conflict lasts until the one who was wrong corrects it" {
+  var trail = trail_of([skipper(60, osprey, t1), leader(60, osprey, t2)])
+  expect trail.whereabouts() == :unconfirmed([osprey, t1, t2])
+  trail.add(skipper(each(60, 61), osprey, t2))
+  expect trail.whereabouts() == :confirmed(t2)
+}
+
+test "another boat may do the pickup, even straight after the drop" {
+  minute = each(61, 300)
+  expect after_drop([skipper(minute, t1, tern), leader(minute, t1, tern)]) == :confirmed(tern)
+}
+
+test "two skippers who both claim someone conflict, whoever the leader agrees with" {
+  rival = skipper(each(295, 300, 305), t1, osprey)
+  expect after_drop([rival, skipper(300, t1, tern), leader(300, t1, tern)])
+    == :unconfirmed([osprey, t1, tern])
+}
+
+test "a later agreed transfer clears an old conflict" {
+  conflict: List<Report> = [skipper(300, t1, osprey), leader(300, t1, tern)]
+  expect after_drop(conflict + [skipper(360, tern, :port), leader(360, tern, :port)])
+    == :confirmed(:port)
+}
+
+test "yesterday's return doesn't confirm today's" {
+  trail = trail_of([
+    skipper(0, osprey, :port),
+    leader(0, osprey, :port),
+    skipper(900, :port, osprey),
+    skipper(1_440, osprey, :port),
+  ])
+  expect trail.whereabouts() == :unconfirmed([osprey, :port])
+}
+
+test "a turbine stays possible while the leader is silent, however much the skipper says" {
+  var trail = trail_of([skipper(60, osprey, t1), leader(60, osprey, t1)])
+  for hour in 2..100 { trail.add(skipper(hour * 60, osprey, :port)) }
+  expect trail.whereabouts() is :unconfirmed(possible) and possible.has(t1)
+  expect trail.reports.size == max_reports_per_reporter + 1
+}
+
+// Few values, so that reports often agree, conflict and tie.
+type Step = Int where 0 <= it <= 7
+data Sample { is_skipper: Bool, is_tern: Bool, is_t2: Bool, is_drop: Bool, step: Step }
+
+fn Sample.report(self) -> Report {
+  boat = if @is_tern { tern } else { osprey }
+  turbine = if @is_t2 { t2 } else { t1 }
+  (from, to) = if @is_drop { (boat, turbine) } else { (turbine, boat) }
+  if @is_skipper { skipper(@step * 5, from, to) } else { leader(@step * 5, from, to) }
+}
+
+test "delays and repeats don't change the outcome" (samples: List<Sample>, seed: u64) {
+  // Corrections are left out, since it's their order that says which one holds.
+  var reports = List<Report>()
+  for sample in samples {
+    report = sample.report()
+    if not reports.any(one => one.by == report.by and one.at == report.at) { reports.push(report) }
+  }
+
+  var jumbled = reports + reports, rng = random.new(seed)
+  rng.shuffle(edit jumbled)
+  expect trail_of(jumbled).whereabouts() == trail_of(reports).whereabouts()
+}
