@@ -18,12 +18,21 @@ pub data Report { by: Reporter, at: Moment, from: Place, to: Place }
 
 pub type Whereabouts = confirmed(Place) | unconfirmed(possible: List<Place>)
 
+pub fn Whereabouts.places(self) -> List<Place> {
+  match self {
+    :confirmed(place) => [place]
+    :unconfirmed(possible) => possible
+  }
+}
+
 pub type Trail {
   // The reports that may still matter, which are those from around the last agreed transfer on.
   reports: List<Report> = [],
   // Each reporter's last word, unless a transfer that both sides agree on has overtaken it.
   pub readonly standing: List<Report> = [],
 }
+  // allow(slow-guard): a trail has a few reports for each reporter.
+  claim every report in @standing { @reports.has(report) }
 
 pub Trail is store.Row
 
@@ -47,14 +56,56 @@ fn has_partner(report: Report, reports: [Report]) -> Bool {
 // A report with the same reporter and time as an earlier one replaces it. So sending one again is
 // harmless, and a slip can be corrected.
 pub fn Trail.add(edit self, report: Report) {
+  // Someone who has been reported never goes back to having no reports, which would mean ashore.
+  claim not @standing.is_empty()
+
+  // The newest report is always heard.
+  claim if every other in old @reports { other.at <= report.at } { @standing.has(report) }
+
+  // Nobody's word is set aside unless they've spoken again, or both sides have agreed since.
+  claim every word in old @standing {
+    word.by == report.by or @standing.has(word) or is_overtaken(word, old @reports + [report])
+  }
+
   var reports = @reports.filter(other => other.by != report.by or other.at != report.at)
   reports.push(report)
   agreed = reports.filter(one => has_partner(one, reports))
   @reports = reports.filter(one => still_matters(one, reports, agreed))
   @standing = @reports.filter(one => is_standing(one, reports, agreed))
+
+  prove every one in agreed { reports.has(one) }
+  prove every one in reports { @standing.has(one) or is_overtaken(one, reports) }
+  prove every word in old @standing { word.by == report.by or reports.has(word) }
+  spec heard = old @reports + [report]
+  prove every one in reports { @standing.has(one) or is_overtaken(one, heard) } by {
+    stays_overtaken(one, reports, heard)
+  }
+
+  spec newest = reports.max_by(one => one.at) else report
+  prove not is_overtaken(newest, reports)
+  prove @standing.has(newest)
+}
+
+spec fn is_overtaken(word: Report, reports: [Report]) -> Bool {
+  (any later in reports { later.by == word.by and later.at > word.at }) or any a in reports {
+    any b in reports {
+      a.by is :skipper(_)
+        and b.by is :leader(_)
+        and a.to == b.to
+        and a.at > word.at
+        and b.at > word.at
+    }
+  }
+}
+
+proof fn stays_overtaken(word: Report, some_reports: [Report], more_reports: [Report]) {
+  require every report in some_reports { more_reports.has(report) }
+  claim if is_overtaken(word, some_reports) { is_overtaken(word, more_reports) }
 }
 
 fn still_matters(report: Report, reports: [Report], agreed: [Report]) -> Bool {
+  claim if every one in agreed { reports.has(one) } { result or is_overtaken(report, reports) }
+
   reports.count(other => supersedes(other, report)) < max_reports_per_reporter
     and not both_sides(agreed, other => other.at - report.at > tolerance)
 }
@@ -62,6 +113,8 @@ fn still_matters(report: Report, reports: [Report], agreed: [Report]) -> Bool {
 // Close to an agreed transfer, another report may be a rival account of it, as when two skippers
 // both have the person aboard. So it's overtaken only if it leads up to that transfer.
 fn is_standing(report: Report, reports: [Report], agreed: [Report]) -> Bool {
+  claim if every one in agreed { reports.has(one) } { result or is_overtaken(report, reports) }
+
   not reports.any(other => supersedes(other, report))
     and not both_sides(agreed, other => other.at > report.at and other.from == report.to)
 }
@@ -78,6 +131,25 @@ fn both_sides(agreed: [Report], passes: fn(Report) -> Bool) -> Bool {
 // ## Reading it
 
 pub fn Trail.whereabouts(self) -> Whereabouts {
+  // It takes both sides to confirm a place, and any other account leaves it unconfirmed.
+  claim if result is :confirmed(place) {
+    if @standing.is_empty() {
+      place is :port
+    } else {
+      (any report in @standing { report.by is :skipper(_) })
+        and (any report in @standing { report.by is :leader(_) })
+        and every report in @standing { report.to == place and report.from == @standing[0].from }
+    }
+  }
+
+  // Two reports that match, with no others, do confirm it.
+  claim if @standing is [a, b] and a.by is :skipper(_) and b.by is :leader(_) {
+    (result is :confirmed(_)) == (a.from == b.from and a.to == b.to and -10m <= a.at - b.at <= 10m)
+  }
+
+  // No place where a reporter has left the person is ruled out.
+  claim every report in @standing { result.places().has(report.to) }
+
   first = @standing.first() else return :confirmed(:port)
   if @standing.all(report => is_same_move(report, first) and has_partner(report, @standing)) {
     return :confirmed(first.to)
