@@ -1,18 +1,25 @@
 // Carries out the commands that change the saved data, and decides who may give each. Nothing here
 // waits.
 import ./access { Caller }
-import ./protocol { Command }
+import ./protocol { Command, Transfer }
 import ./refusal { Refusal }
 import ./state { State }
+import ./trail { Report, Reporter, Trail }
+
+// How far a client's clock may be ahead. A report from further in the future would outrank the
+// true ones until its time came.
+const max_clock_lead = 5m
 
 // Returns the reply.
-pub fn run(edit state: State, caller: Caller, command: Command) -> Text {
+pub fn run(edit state: State, caller: Caller, command: Command, now: Moment) -> Text {
   if not may_give(caller, command) { fail Refusal.forbidden }
   match command {
     :add_technicians(names) => for name in names { state.add_technician(name) }
+    :remove_technician(name) => state.remove_technician(name)
     :set_turbine(name, position) => state.set_turbine(name, position)
     :set_boat(name, abilities) => state.set_boat(name, abilities)
     :set_service(boat, is_in_service) => state.set_service(boat, is_in_service)
+    :transfer(transfer) => return report_transfer(edit state, reporter(caller), transfer, now)
   }
 
   "OK"
@@ -20,7 +27,49 @@ pub fn run(edit state: State, caller: Caller, command: Command) -> Text {
 
 fn may_give(caller: Caller, command: Command) -> Bool {
   match command {
-    :add_technicians(_) | :set_turbine(_, _) | :set_boat(_, _) | :set_service(_, _) =>
-      caller is :coordinator
+    :add_technicians(_)
+      | :remove_technician(_)
+      | :set_turbine(_, _)
+      | :set_boat(_, _)
+      | :set_service(_, _) => caller is :coordinator
+    :transfer(Transfer { from, to, .. }) => {
+      caller is :leader(_) or caller == :skipper(from) or caller == :skipper(to)
+    }
   }
+}
+
+fn reporter(caller: Caller) -> Reporter {
+  match caller {
+    :skipper(boat) => :skipper(boat)
+    :leader(name) => :leader(name)
+    :coordinator | :screen => panic("only skippers and team leaders may report")
+  }
+}
+
+fn check_has_happened(at: Moment, now: Moment) {
+  if at > now + max_clock_lead { fail Refusal.in_future }
+}
+
+// A report is taken even if it overfills the boat or contradicts the others, since it may be true.
+fn report_transfer(edit state: State, by: Reporter, transfer: Transfer, now: Moment) -> Text {
+  check_has_happened(transfer.at, now)
+  from = state.place(transfer.from) else fail Refusal.unknown(transfer.from)
+  to = state.place(transfer.to) else fail Refusal.unknown(transfer.to)
+  if (from is :boat(_)) == (to is :boat(_)) { fail Refusal.bad_transfer }
+
+  // A skipper's token is named after a boat, but the coordinator may have made that name a turbine.
+  if by is :skipper(boat) and not state.boats.has(boat) { fail Refusal.unknown(boat) }
+
+  report = Report { by, at: transfer.at, from, to }
+  var reply = "OK"
+  for name in transfer.people {
+    reply.add(" {name}={outcome(state.add_report(name, report), report)}")
+  }
+
+  reply
+}
+
+fn outcome(trail: Trail, report: Report) -> Text {
+  if not trail.standing.has(report) { return "outdated" }
+  if trail.whereabouts() is :confirmed(_) { "confirmed" } else { "unconfirmed" }
 }

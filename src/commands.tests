@@ -1,9 +1,14 @@
 import ./site { Abilities, Boat, Point }
 
+const noon = Moment.from_seconds(1_799_323_200)  // on 2027-01-07
+
 // Gives a command, and returns its reply. Like the store, it discards a change that's refused.
 fn State.give(edit self, caller: Caller, line: Str) -> Text {
   var draft = copy self
-  reply = run(edit draft, caller, protocol.parse(line)) catch refusal { return refusal.reply() }
+  reply = run(edit draft, caller, protocol.parse(line), noon) catch refusal {
+    return refusal.reply()
+  }
+
   self = draft
   reply
 }
@@ -54,6 +59,49 @@ test "a bad word is named in the refusal" {
 test "only the coordinator describes the site" {
   var state = small_site()
   caller = each(Caller.skipper("tern"), Caller.leader("kim"), Caller.screen)
-  line = each("TURBINE t3 0 0", "BOAT tern 99 20 1.5", "SERVICE tern out")
+  line = each("TURBINE t3 0 0", "BOAT tern 99 20 1.5", "SERVICE tern out", "REMOVE ann")
   expect state.give(caller, line) == "ERR forbidden"
+}
+
+const osprey = Caller.skipper("osprey")
+const kim = Caller.leader("kim")
+
+test "the reply to a transfer says what became of each person's report" {
+  var state = small_site()
+  expect state.give(osprey, "TRANSFER 2027-01-07T07:00:00Z port osprey ann bob")
+    == "OK ann=unconfirmed bob=unconfirmed"
+  expect state.give(kim, "TRANSFER 2027-01-07T08:01:00+01:00 port osprey Ann") == "OK ann=confirmed"
+
+  // This device has the wrong date, and its owner needs to know that the report counted for
+  // nothing.
+  expect state.give(kim, "TRANSFER 2027-01-06T08:00:00Z osprey t1 ann") == "OK ann=outdated"
+}
+
+test "only a team leader or the boat's own skipper reports a transfer" {
+  var state = small_site()
+  caller = each(Caller.skipper("tern"), Caller.coordinator, Caller.screen)
+  expect state.give(caller, "TRANSFER 2027-01-07T07:00:00Z port osprey ann") == "ERR forbidden"
+}
+
+test "a transfer is between a known boat and a turbine or the port, and has already happened" {
+  var state = small_site()
+  ends = each("t1 t2", "port t1", "osprey tern", "osprey osprey")
+  expect state.give(kim, "TRANSFER 2027-01-07T07:00:00Z {ends} ann") == "ERR bad transfer"
+  expect state.give(kim, "TRANSFER 2027-01-07T07:00:00Z osprey t9 ann") == "ERR unknown t9"
+  expect state.give(kim, "TRANSFER 2027-01-07T07:00:00Z osprey t1 anne") == "ERR unknown anne"
+  expect state.give(kim, "TRANSFER 07:00 osprey t1 ann") == "ERR bad time"
+  expect state.give(kim, "TRANSFER 2027-01-07T12:05:01Z osprey t1 ann") == "ERR in-future"
+  expect state.give(kim, "TRANSFER 2027-01-07T12:05:00Z osprey t1 ann") == "OK ann=unconfirmed"
+}
+
+test "someone who has left port stays on the roster until both sides have them back" {
+  var state = small_site()
+  _ = state.give(osprey, "TRANSFER 2027-01-07T07:00:00Z port osprey ann")
+  expect state.give(:coordinator, "TECH ann") == "OK"
+  expect state.give(:coordinator, "REMOVE ann") == "ERR not-ashore ann"
+  _ = state.give(osprey, "TRANSFER 2027-01-07T11:00:00Z osprey port ann")
+  expect state.give(:coordinator, "REMOVE ann") == "ERR not-ashore ann"
+  _ = state.give(kim, "TRANSFER 2027-01-07T11:00:00Z osprey port ann")
+  expect state.give(:coordinator, "REMOVE ann") == "OK"
+  expect state.give(:coordinator, "REMOVE ann") == "ERR unknown ann"
 }

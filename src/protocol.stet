@@ -1,13 +1,18 @@
 // Parses a line into a request. README.md describes the protocol.
+import time
 import ./name { Name }
 import ./refusal { Refusal }
 import ./site { Abilities, Coordinate, Knots, Metres, Point, Seats, WaveHeight }
 
+pub data Transfer { at: Moment, from: Name, to: Name, people: List<Name> }
+
 pub type Command =
   | add_technicians(List<Name>)
+  | remove_technician(Name)
   | set_turbine(Name, Point)
   | set_boat(Name, Abilities)
   | set_service(boat: Name, is_in_service: Bool)
+  | transfer(Transfer)
 
 // Returns the token in a connection's first line.
 pub fn parse_hello(line: [u8]) -> Text {
@@ -25,6 +30,10 @@ pub fn parse(line: [u8]) -> Command {
     "TECH" => {
       if arguments.is_empty() { fail Refusal.usage("TECH name...") }
       :add_technicians(arguments.map(word => parse_name(word)))
+    }
+    "REMOVE" => {
+      [name] = arguments else fail Refusal.usage("REMOVE name")
+      :remove_technician(parse_name(name))
     }
     "TURBINE" => {
       [name, east, north] = arguments else fail Refusal.usage("TURBINE name east north")
@@ -44,6 +53,15 @@ pub fn parse(line: [u8]) -> Command {
       [boat, "out"] => :set_service(parse_name(boat), false)
       else => fail Refusal.usage("SERVICE boat in|out")
     }
+    "TRANSFER" => {
+      [at, from, to, _, ..] = arguments else fail Refusal.usage("TRANSFER time from to name...")
+      :transfer(Transfer {
+        at: parse_time(at),
+        from: parse_name(from),
+        to: parse_name(to),
+        people: arguments[3..].map(word => parse_name(word)),
+      })
+    }
     else => fail Refusal.unknown_command
   }
 }
@@ -51,6 +69,8 @@ pub fn parse(line: [u8]) -> Command {
 fn parse_name(word: Str) -> Name {
   Name.of(word.lower_ascii()) else fail Refusal.bad_value("name")
 }
+
+fn parse_time(word: Str) -> Moment { time.parse(word) else fail Refusal.bad_value("time") }
 
 fn parse_number(word: Str, what: Str) -> Int { word.to_int() else fail Refusal.bad_value(what) }
 

@@ -5,15 +5,14 @@ import server/store
 import ./name { Name }
 import ./refusal { Refusal }
 import ./site { Abilities, Boat, Place, Point }
+import ./trail { Report, Trail }
 
 const max_technicians = 2_000
 const max_turbines = 1_000
 const max_boats = 100
 
-pub data Technician {}
-
 pub type State {
-  pub readonly roster: store.Table<Name, Technician> = store.Table(),
+  pub readonly roster: store.Table<Name, Trail> = store.Table(),
   pub readonly turbines: store.Table<Name, Point> = store.Table(),
   pub readonly boats: store.Table<Name, Boat> = store.Table(),
 }
@@ -25,7 +24,14 @@ pub fn State.new() -> State { State {} }
 pub const database = saved_state.Database<State>.new()
 
 pub State is saved_state.Stored {
-  fn rules(_before: State, _after: State, edit _tx: saved_state.Tx) {}
+  // This runs after every change, and nothing is saved if the rule is broken.
+  fn rules(before: State, after: State, edit tx: saved_state.Tx) {
+    only_from_shore = after.roster.all_changes(before.roster, (_, old_trail, new_trail) => {
+      new_trail is not none or (old_trail is some(trail) and trail.is_ashore())
+    })
+
+    tx.guard_rule("nobody who is offshore leaves the roster", only_from_shore)
+  }
 }
 
 // ## Technicians
@@ -33,7 +39,20 @@ pub State is saved_state.Stored {
 pub fn State.add_technician(edit self, name: Name) {
   if @roster.has(name) { return }
   if @roster.size() >= max_technicians { fail Refusal.too_many("technicians") }
-  @roster.insert(name, Technician {})
+  @roster.insert(name, Trail())
+}
+
+pub fn State.remove_technician(edit self, name: Name) {
+  trail = @roster.get(name) else fail Refusal.unknown(name)
+  if not trail.is_ashore() { fail Refusal.not_ashore(name) }
+  @roster.remove(name)
+}
+
+// Returns the technician's trail, with the report in it.
+pub fn State.add_report(edit self, name: Name, report: Report) -> Trail {
+  edit trail = @roster.get_to_edit(name) else fail Refusal.unknown(name)
+  trail.add(report)
+  trail
 }
 
 // ## Places

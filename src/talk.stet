@@ -9,7 +9,7 @@ import ./protocol
 import ./refusal { Refusal }
 import ./state { database }
 
-const max_line_size = 4_096
+const max_line_size = 8_192
 
 pub const options: listener.Options = listener.Options {
   request_read_timeout: 30s,
@@ -47,7 +47,10 @@ pub fn handle_connection(edit connection: listener.Connection, keys: Keys) {
 
 fn respond(caller: Caller, line: [u8]) -> Text {
   command = protocol.parse(line)
-  database.change(rules.no_caller(), (state, _) => commands.run(edit state, caller, command))
+  database.change(
+    rules.no_caller(),
+    (state, tx) => commands.run(edit state, caller, command, tx.now),
+  )
 }
 
 pub fn send_goodbye(socket: net.Conn, reason: listener.EndReason) {
