@@ -5,7 +5,10 @@ const noon = Moment.from_seconds(1_799_323_200)  // on 2027-01-07
 // Gives a command, and returns its reply. Like the store, it discards a change that's refused.
 fn State.give(edit self, caller: Caller, line: Str) -> Text {
   var draft = copy self
-  reply = run(edit draft, caller, protocol.parse(line), noon) catch refusal {
+  reply = {
+    :command(command) = protocol.parse(line) else panic("that isn't a command")
+    run(edit draft, caller, command, noon)
+  } catch refusal {
     return refusal.reply()
   }
 

@@ -1,5 +1,8 @@
 // These tests run the real main on a simulated network, disk and clock.
-import server/scenarios { checkpoint, power_loss, send_sigterm, start, stored_rows, write_bytes }
+import tasks
+import server/scenarios {
+  move_clock, checkpoint, power_loss, send_sigterm, start, stored_rows, write_bytes,
+}
 
 with scenarios
 
@@ -12,9 +15,12 @@ const test_settings: [Str; 6] = [
   "SCREENS=wall:token-for-tests-wall",
 ]
 
-// Starts the server, and signs everyone in.
+const noon = Moment.from_seconds(1_799_323_200)  // on 2027-01-07
+
+// Starts the server at noon, and signs everyone in.
 fn with_server(scenario: fn()) {
   scenarios.run(main, settings: test_settings, () => {
+    move_clock(noon - Clock.now())
     sign_everyone_in()
     scenario()
   })
@@ -95,5 +101,98 @@ test "the server won't start with a token that works for both sides, or with a b
     since = checkpoint()
     start([each("LEADERS=kim:token-for-tests-tern", "SKIPPERS=Osprey:token-for-tests-osprey")])
     expect since.exit_codes() == [2]
+  })
+}
+
+// ## The head count
+
+fn today(clock: Str) -> Text { "2027-01-07T{clock}:00Z" }
+
+// The lines of the client's board that begin with that word.
+fn shown(word: Str, client: Str = "wall") -> List<Text> {
+  board = send(client, "SHOW")
+  expect board.starts_with("BOARD ") and board.ends_with("\nEND")
+  board.lines().filter(line => line.starts_with("{word} ")).map(line => copy line)
+}
+
+// At 20 knots, t1 is an hour from port, and t2 is three minutes beyond it.
+fn enter_site() {
+  lines = [
+    "TECH ann bob cy dee",
+    "TURBINE t1 37040 0",
+    "TURBINE t2 38892 0",
+    "BOAT osprey 3 20 1.5",
+    "BOAT tern 2 20 1.2",
+  ]
+  for line in lines { expect send("shore", line) == "OK" }
+}
+
+fn both_report(boat: Str, clock: Str, transfer: Str) {
+  for client in [boat, "kim"] {
+    expect send(client, "TRANSFER {today(clock)} {transfer}").starts_with("OK ")
+  }
+}
+
+test "everyone is counted once, from leaving port until both sides have them back" {
+  with_server(() => {
+    enter_site()
+    expect shown("COUNT") == ["COUNT 0 aboard 0 on-turbines 0 unconfirmed 0"]
+
+    both_report("osprey", "07:00", "port osprey ann bob cy")
+    both_report("osprey", "08:00", "osprey t1 ann")
+    _ = send("osprey", "TRANSFER {today("08:20")} osprey t2 bob")
+    _ = send("kim", "TRANSFER {today("08:21")} osprey t1 bob")
+    expect shown("COUNT") == ["COUNT 3 aboard 1 on-turbines 1 unconfirmed 1"]
+    expect shown("PERSON") == [
+      "PERSON ann confirmed t1",
+      "PERSON bob unconfirmed osprey t1 t2",
+      "PERSON cy confirmed osprey",
+    ]
+    expect shown("REPORT") == [
+      "REPORT bob skipper osprey 2027-01-07T08:20:00Z osprey t2",
+      "REPORT bob leader kim 2027-01-07T08:21:00Z osprey t1",
+    ]
+
+    _ = send("osprey", "TRANSFER {today("11:00")} osprey port cy")
+    expect shown("COUNT") == ["COUNT 3 aboard 0 on-turbines 1 unconfirmed 2"]
+    _ = send("kim", "TRANSFER {today("11:00")} osprey port cy")
+    expect shown("COUNT") == ["COUNT 2 aboard 0 on-turbines 1 unconfirmed 1"]
+  })
+}
+
+test "a transfer that's refused for one name is refused for all" {
+  with_server(() => {
+    enter_site()
+    expect send("kim", "TRANSFER {today("07:00")} port osprey ann zed") == "ERR unknown zed"
+    expect shown("PERSON").is_empty()
+  })
+}
+
+test "reports that arrive at once are all heard" {
+  with_server(() => {
+    enter_site()
+    reports = [("osprey", "osprey ann bob"), ("tern", "tern bob"), ("kim", "osprey ann bob")]
+    _ = simulate(only: [], () => tasks.map(reports, ((client, rest)) => {
+      send(client, "TRANSFER {today("07:00")} port {rest}")
+    }))
+
+    expect shown("PERSON")
+      == ["PERSON ann confirmed osprey", "PERSON bob unconfirmed osprey port tern"]
+  })
+}
+
+// This runs many times, with a crash, a power cut, a full disk or a failed sync at each step.
+test "whatever fails, a report is kept whole or not at all, and kept if it got OK" {
+  with_server(() => {
+    enter_site()
+    report = "TRANSFER {today("07:00")} port osprey ann bob"
+    reply = simulate(() => send("kim", report))
+
+    expect send("new", "HELLO token-for-tests-kim") == "OK leader kim"
+    counted = shown("PERSON", "new").size
+    expect counted == 2 or (counted == 0 and not reply.starts_with("OK"))
+
+    expect send("new", report) == "OK ann=unconfirmed bob=unconfirmed"
+    expect shown("REPORT", "new").size == 2
   })
 }

@@ -6,6 +6,8 @@ import ./site { Abilities, Coordinate, Knots, Metres, Point, Seats, WaveHeight }
 
 pub data Transfer { at: Moment, from: Name, to: Name, people: List<Name> }
 
+pub type Request = show | command(Command)
+
 pub type Command =
   | add_technicians(List<Name>)
   | remove_technician(Name)
@@ -21,11 +23,18 @@ pub fn parse_hello(line: [u8]) -> Text {
   token
 }
 
-pub fn parse(line: [u8]) -> Command {
+pub fn parse(line: [u8]) -> Request {
   text = line.utf8() else fail Refusal.unknown_command
   words = text.words().list()
-  verb = words.first() else fail Refusal.unknown_command
-  arguments = words[1..]
+  match words {
+    [] => fail Refusal.unknown_command
+    ["SHOW"] => :show
+    ["SHOW", ..] => fail Refusal.usage("SHOW")
+    [verb, ..] => :command(parse_command(verb, words[1..]))
+  }
+}
+
+fn parse_command(verb: Str, arguments: [Str]) -> Command {
   match verb {
     "TECH" => {
       if arguments.is_empty() { fail Refusal.usage("TECH name...") }

@@ -2,6 +2,7 @@
 // discarded if the change is refused.
 import server/saved_state
 import server/store
+import ./head_count { Person }
 import ./name { Name }
 import ./refusal { Refusal }
 import ./site { Abilities, Boat, Place, Point }
@@ -35,6 +36,10 @@ pub State is saved_state.Stored {
 }
 
 // ## Technicians
+
+pub fn State.people(self) -> List<Person> {
+  @roster.all().to_list().map(((name, trail)) => Person { name, trail })
+}
 
 pub fn State.add_technician(edit self, name: Name) {
   if @roster.has(name) { return }

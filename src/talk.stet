@@ -5,8 +5,10 @@ import server/listener
 import server/rules
 import ./access { Caller, Keys }
 import ./commands
+import ./head_count
 import ./protocol
 import ./refusal { Refusal }
+import ./screen
 import ./state { database }
 
 const max_line_size = 8_192
@@ -33,24 +35,26 @@ pub fn handle_connection(edit connection: listener.Connection, keys: Keys) {
       match e {
         // The client may be speaking another protocol, so its later lines mustn't run as commands.
         Refusal(:unknown_command) => return connection.send("{Refusal.unknown_command.reply()}\n")
-        Refusal(refusal) => refusal.reply()
+        Refusal(refusal) => "{refusal.reply()}\n"
         error.Error(failure) => {
           Log.line("can't save a change: {failure}")
-          "ERR send-again"
+          "ERR send-again\n"
         }
       }
     }
 
-    connection.send("{reply}\n")
+    connection.send(reply)
   }
 }
 
+// Returns the whole reply, which ends with a line break.
 fn respond(caller: Caller, line: [u8]) -> Text {
-  command = protocol.parse(line)
-  database.change(
-    rules.no_caller(),
-    (state, tx) => commands.run(edit state, caller, command, tx.now),
-  )
+  match protocol.parse(line) {
+    :show => screen.render(head_count.count(database.state().people()), Clock.now())
+    :command(command) => database.change(rules.no_caller(), (state, tx) => {
+      "{commands.run(edit state, caller, command, tx.now)}\n"
+    })
+  }
 }
 
 pub fn send_goodbye(socket: net.Conn, reason: listener.EndReason) {
