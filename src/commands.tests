@@ -108,3 +108,22 @@ test "someone who has left port stays on the roster until both sides have them b
   expect state.give(:coordinator, "REMOVE ann") == "OK"
   expect state.give(:coordinator, "REMOVE ann") == "ERR unknown ann"
 }
+
+test "a forecast replaces the one before, and only the coordinator enters it" {
+  var state = small_site()
+  expect state.give(:coordinator, "FORECAST 2 2027-01-07T20:00:00Z") == "OK"
+  expect state.give(:coordinator, "FORECAST 0.8 2027-01-07T14:00:00Z 1.6 2027-01-07T18:00:00Z")
+    == "OK"
+  expect state.give(each(osprey, kim, :screen), "FORECAST 0 2027-01-07T20:00:00Z")
+    == "ERR forbidden"
+  expect state.forecast.deadline(1.5, noon) == noon + 2h
+}
+
+test "a forecast is in order, and ends within the next sixteen days" {
+  var state = small_site()
+  expect state.give(:coordinator, each("FORECAST", "FORECAST 1")).starts_with("ERR usage")
+  expect state.give(:coordinator, "FORECAST 1 2027-01-07T14:00:00Z 2 2027-01-07T14:00:00Z")
+    == "ERR bad order"
+  expect state.give(:coordinator, "FORECAST 1 {each("2026", "2028")}-01-07T14:00:00Z")
+    == "ERR bad forecast-end"
+}

@@ -1,5 +1,6 @@
 // Parses a line into a request. README.md describes the protocol.
 import time
+import ./forecast { Forecast, Period }
 import ./name { Name }
 import ./refusal { Refusal }
 import ./site { Abilities, Coordinate, Knots, Metres, Point, Seats, WaveHeight }
@@ -14,6 +15,7 @@ pub type Command =
   | set_turbine(Name, Point)
   | set_boat(Name, Abilities)
   | set_service(boat: Name, is_in_service: Bool)
+  | set_forecast(Forecast)
   | transfer(Transfer)
 
 // Returns the token in a connection's first line.
@@ -62,6 +64,7 @@ fn parse_command(verb: Str, arguments: [Str]) -> Command {
       [boat, "out"] => :set_service(parse_name(boat), false)
       else => fail Refusal.usage("SERVICE boat in|out")
     }
+    "FORECAST" => :set_forecast(parse_forecast(arguments))
     "TRANSFER" => {
       [at, from, to, _, ..] = arguments else fail Refusal.usage("TRANSFER time from to name...")
       :transfer(Transfer {
@@ -73,6 +76,23 @@ fn parse_command(verb: Str, arguments: [Str]) -> Command {
     }
     else => fail Refusal.unknown_command
   }
+}
+
+fn parse_forecast(words: [Str]) -> Forecast {
+  usage = Refusal.usage("FORECAST height until [height until]...")
+  if words.is_empty() { fail usage }
+  var periods = List<Period>()
+  for pair in words.chunks(2) {
+    [height, until] = pair else fail usage
+    period = Period { height: parse_wave_height(height), until: parse_time(until) }
+    if periods.last() is some(last) and last.until >= period.until {
+      fail Refusal.bad_value("order")
+    }
+
+    periods.push(period)
+  }
+
+  Forecast { periods }
 }
 
 fn parse_name(word: Str) -> Name {

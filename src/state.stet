@@ -2,6 +2,7 @@
 // discarded if the change is refused.
 import server/saved_state
 import server/store
+import ./forecast { Forecast }
 import ./head_count { Person }
 import ./name { Name }
 import ./refusal { Refusal }
@@ -12,10 +13,14 @@ const max_technicians = 2_000
 const max_turbines = 1_000
 const max_boats = 100
 
+// No wave forecast reaches further, so a later end is a slip, which would make a calm sea last.
+const max_forecast_length = 24h * 16
+
 pub type State {
   pub readonly roster: store.Table<Name, Trail> = store.Table(),
   pub readonly turbines: store.Table<Name, Point> = store.Table(),
   pub readonly boats: store.Table<Name, Boat> = store.Table(),
+  pub readonly forecast: Forecast = Forecast {},
 }
 
 pub State is store.Tables
@@ -89,4 +94,14 @@ pub fn State.set_boat(edit self, name: Name, abilities: Abilities) {
 pub fn State.set_service(edit self, name: Name, is_in_service: Bool) {
   edit boat = @boats.get_to_edit(name) else fail Refusal.unknown(name)
   boat.is_in_service = is_in_service
+}
+
+// ## Weather
+
+pub fn State.set_forecast(edit self, forecast: Forecast, now: Moment) {
+  if not (forecast.periods.last() is some(last) and now < last.until <= now + max_forecast_length) {
+    fail Refusal.bad_value("forecast-end")
+  }
+
+  @forecast = forecast
 }
