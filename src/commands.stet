@@ -3,6 +3,7 @@
 import ./access { Caller }
 import ./protocol { Command, Transfer }
 import ./refusal { Refusal }
+import ./site
 import ./state { State }
 import ./trail { Report, Reporter, Trail }
 
@@ -21,6 +22,11 @@ pub fn run(edit state: State, caller: Caller, command: Command, now: Moment) -> 
     :set_service(boat, is_in_service) => state.set_service(boat, is_in_service)
     :set_forecast(forecast) => state.set_forecast(forecast, now)
     :transfer(transfer) => return report_transfer(edit state, reporter(caller), transfer, now)
+    :position(at, point) => {
+      :skipper(boat) = caller else panic("only a skipper may report a position")
+      check_has_happened(at, now)
+      state.move_boat(boat, point, at)
+    }
   }
 
   "OK"
@@ -37,6 +43,7 @@ fn may_give(caller: Caller, command: Command) -> Bool {
     :transfer(Transfer { from, to, .. }) => {
       caller is :leader(_) or caller == :skipper(from) or caller == :skipper(to)
     }
+    :position(_, _) => caller is :skipper(_)
   }
 }
 
@@ -57,10 +64,16 @@ fn report_transfer(edit state: State, by: Reporter, transfer: Transfer, now: Mom
   check_has_happened(transfer.at, now)
   from = state.place(transfer.from) else fail Refusal.unknown(transfer.from)
   to = state.place(transfer.to) else fail Refusal.unknown(transfer.to)
-  if (from is :boat(_)) == (to is :boat(_)) { fail Refusal.bad_transfer }
+  position = match (from, to) {
+    (:boat(_), :port) | (:port, :boat(_)) => site.port_position
+    (:boat(_), :turbine(name)) | (:turbine(name), :boat(_)) => {
+      state.turbines.get(name) else panic("`place` found this turbine")
+    }
+    else => fail Refusal.bad_transfer
+  }
 
-  // A skipper's token is named after a boat, but the coordinator may have made that name a turbine.
-  if by is :skipper(boat) and not state.boats.has(boat) { fail Refusal.unknown(boat) }
+  // Only its own skipper says where a boat is. This also refuses one whose boat isn't known.
+  if by is :skipper(boat) { state.move_boat(boat, position, transfer.at) }
 
   report = Report { by, at: transfer.at, from, to }
   var reply = "OK"

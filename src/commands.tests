@@ -127,3 +127,25 @@ test "a forecast is in order, and ends within the next sixteen days" {
   expect state.give(:coordinator, "FORECAST 1 {each("2026", "2028")}-01-07T14:00:00Z")
     == "ERR bad forecast-end"
 }
+
+test "a boat is where its skipper's latest transfer or position puts it" {
+  var state = small_site()
+  expect state.boats.get("osprey")?.position == site.port_position
+
+  _ = state.give(osprey, "TRANSFER 2027-01-07T08:00:00Z osprey t1 ann")
+  _ = state.give(kim, "TRANSFER 2027-01-07T08:30:00Z osprey t2 bob")
+  expect state.give(osprey, "POSITION 2027-01-07T07:30:00Z 9000 0") == "OK"
+  expect state.boats.get("osprey")?.position == Point { east: 20_000, north: 0 }
+
+  expect state.give(osprey, "POSITION 2027-01-07T09:00:00Z 500 -20") == "OK"
+  expect state.boats.get("osprey")?.position == Point { east: 500, north: -20 }
+
+  expect state.give(osprey, "POSITION 2027-01-07T13:00:00Z 0 0") == "ERR in-future"
+  expect state.give(kim, "POSITION 2027-01-07T09:00:00Z 0 0") == "ERR forbidden"
+}
+
+test "a skipper whose token is named after a turbine can't report for another boat" {
+  var state = small_site()
+  expect state.give(:skipper("t1"), "TRANSFER 2027-01-07T08:00:00Z osprey t1 ann")
+    == "ERR unknown t1"
+}

@@ -17,6 +17,7 @@ pub type Command =
   | set_service(boat: Name, is_in_service: Bool)
   | set_forecast(Forecast)
   | transfer(Transfer)
+  | position(at: Moment, point: Point)
 
 // Returns the token in a connection's first line.
 pub fn parse_hello(line: [u8]) -> Text {
@@ -73,6 +74,10 @@ fn parse_command(verb: Str, arguments: [Str]) -> Command {
         to: parse_name(to),
         people: arguments[3..].map(word => parse_name(word)),
       })
+    }
+    "POSITION" => {
+      [at, east, north] = arguments else fail Refusal.usage("POSITION time east north")
+      :position(parse_time(at), parse_point(east, north))
     }
     else => fail Refusal.unknown_command
   }

@@ -28,7 +28,19 @@ pub type WaveHeight = Metres where 0 <= it <= 30
 // `max_wave` is the highest sea in which people may step between the boat and a turbine.
 pub data Abilities { seats: Seats, knots: Knots, max_wave: WaveHeight }
 
-pub data Boat { abilities: Abilities, is_in_service: Bool = true }
+pub data Boat {
+  abilities: Abilities,
+  is_in_service: Bool = true,
+  position: Point = port_position,
+  seen_at: Moment? = none,  // when it was at that position
+}
+
+// A report that was held up doesn't undo a newer one.
+pub fn Boat.move_to(edit self, position: Point, at: Moment) {
+  if @seen_at is some(last) and last > at { return }
+  @position = position
+  @seen_at = at
+}
 
 pub type SailingSeconds = Int where 0 <= it <= 6_000_000
 

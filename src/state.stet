@@ -96,6 +96,11 @@ pub fn State.set_service(edit self, name: Name, is_in_service: Bool) {
   boat.is_in_service = is_in_service
 }
 
+pub fn State.move_boat(edit self, name: Name, position: Point, at: Moment) {
+  edit boat = @boats.get_to_edit(name) else fail Refusal.unknown(name)
+  boat.move_to(position, at)
+}
+
 // ## Weather
 
 pub fn State.set_forecast(edit self, forecast: Forecast, now: Moment) {
