@@ -1,0 +1,100 @@
+// One boat's pickup round. It can only grow by a pickup that has a seat and beats the weather.
+import ./name { Name }
+import ./site { Abilities, Knots, Point }
+
+const docking_seconds = 300   // to come alongside a turbine
+const boarding_seconds = 120  // for each person to climb down
+
+// A boat is told to begin this long before it has to.
+const margin = 15m
+
+// A boat as a plan sees it. `aboard` is everyone who may be aboard, whether confirmed or not.
+pub data Vessel {
+  name: Name,
+  abilities: Abilities,
+  position: Point,
+  aboard: List<Name>,
+  deadline: Moment,
+}
+
+// Someone who may be on either of two turbines needs a pickup at each.
+pub data Pickup { person: Name, turbine: Name, position: Point }
+
+pub type Round {
+  pub readonly vessel: Vessel,
+  pub readonly now: Moment,
+  pub readonly pickups: List<Pickup> = [],
+  pub readonly manifest: List<Name>,  // everyone who may be aboard at the end
+  pub readonly seconds: Int = 0,      // from setting off until the last person is aboard
+}
+  // **Seats.** There's one for everyone who is collected, and for everyone who may be aboard now.
+  claim every person in @vessel.aboard { @manifest.has(person) }
+  claim every pickup in @pickups { @manifest.has(pickup.person) }
+  claim @pickups.is_empty() or @manifest.size <= @vessel.abilities.seats
+
+  // **Weather.** If the boat sets off now, they're all aboard by its deadline.
+  claim @seconds >= 0 and @seconds == seconds_to_collect(@vessel, @pickups)
+  claim @pickups.is_empty() or @now.micros() + @seconds * 1_000_000 <= @vessel.deadline.micros()
+
+spec fn seconds_to_collect(vessel: Vessel, pickups: [Pickup]) -> Int {
+  last = pickups.last() else return 0
+  earlier = pickups[..pickups.size - 1]
+  from = earlier.last()?.position else vessel.position
+  is_alongside = earlier.last() is some(previous) and previous.turbine == last.turbine
+  approach = if is_alongside {
+    0
+  } else {
+    site.sailing_seconds(from, last.position, vessel.abilities.knots) + docking_seconds
+  }
+
+  seconds_to_collect(vessel, earlier) + approach + boarding_seconds
+}
+
+pub fn Round.new(vessel: Vessel, now: Moment) -> Round {
+  claim result.vessel == vessel and result.now == now and result.pickups.is_empty()
+
+  Round { vessel, now, manifest: vessel.aboard }
+}
+
+// The time from finishing `previous`, or from setting off if that's none, until `next` is aboard.
+pub fn Vessel.leg_seconds(self, previous: read Pickup?, next: Pickup) -> Int {
+  if previous is some(last) and last.turbine == next.turbine { return boarding_seconds }
+  from = previous?.position else @position
+  site.sailing_seconds(from, next.position, @abilities.knots) + docking_seconds + boarding_seconds
+}
+
+pub fn Vessel.seconds_left(self, now: Moment) -> Int {
+  (@deadline.micros() - now.micros()).floor_div(1_000_000)
+}
+
+// Adds a pickup at the end. Returns false if there's no seat or no time for it.
+pub fn Round.try_add(edit self, pickup: Pickup) -> Bool {
+  claim @vessel == old @vessel and @now == old @now
+  claim @pickups == if result { old @pickups + [pickup] } else { old @pickups }
+
+  // It's never refused if there's a free seat and enough time.
+  spec needed = seconds_to_collect(old @vessel, old @pickups + [pickup])
+  claim if old @manifest.size < @vessel.abilities.seats {
+    result == (@now.micros() + needed * 1_000_000 <= @vessel.deadline.micros())
+  }
+
+  has_seat = @manifest.has(pickup.person)
+  seats_needed = if has_seat { @manifest.size } else { @manifest.size + 1 }
+  seconds = @seconds + @vessel.leg_seconds(@pickups.last(), pickup)
+  if seats_needed > @vessel.abilities.seats or seconds > @vessel.seconds_left(@now) { return false }
+
+  if not has_seat { @manifest.push(pickup.person) }
+  @pickups.push(pickup)
+  @seconds = seconds
+  true
+}
+
+// When the boat should set off. It may have passed, since the margin isn't needed to be in time.
+pub fn Round.begin_by(self) -> Moment {
+  // A boat that sets off when it's told to finishes with the whole margin to spare.
+  claim if not @pickups.is_empty() and @now >= Moment.epoch() {
+    result.micros() + (@seconds + 15 * 60) * 1_000_000 == @vessel.deadline.micros()
+  }
+
+  @vessel.deadline - Duration.from_seconds(@seconds) - margin
+}
