@@ -1,0 +1,40 @@
+// The pickup plan: a round for each boat, and the pickups that are in none of them.
+import ./round { Pickup, Round, Vessel }
+import ./routing { Calls }
+
+pub data Plan { rounds: List<Round> = [], missed: List<Pickup> = [] }
+
+pub spec fn collects(rounds: [Round], pickup: Pickup) -> Bool {
+  any round in rounds { round.pickups.has(pickup) }
+}
+
+pub fn make(vessels: [Vessel], waiting: [Pickup], now: Moment) -> Plan {
+  claim result.rounds.size == vessels.size
+  claim every i, round in result.rounds { round.vessel == vessels[i] and round.now == now }
+
+  // A pickup is missed exactly when no round makes it.
+  claim every pickup in waiting { result.missed.has(pickup) != collects(result.rounds, pickup) }
+
+  routes = routing.propose(vessels, waiting, now)
+  var rounds = List<Round>(), collected = Set<Pickup>()
+  for boat, vessel in vessels {
+    invariant rounds.size == boat
+    invariant every i, round in rounds { round.vessel == vessels[i] and round.now == now }
+    invariant every pickup: Pickup { collected.has(pickup) == collects(rounds, pickup) }
+
+    round = follow(vessel, routes[boat], waiting, now)
+    collected.extend(round.pickups)
+    rounds.push(round)
+  }
+
+  Plan { rounds, missed: waiting.filter(pickup => not collected.has(pickup)) }
+}
+
+// A call that the round refuses is left out of it, and so ends up among the missed.
+fn follow(vessel: Vessel, calls: Calls, waiting: [Pickup], now: Moment) -> Round {
+  claim result.vessel == vessel and result.now == now
+
+  var round = Round(vessel, now)
+  for call in calls { _ = round.try_add(waiting[call]) }
+  round
+}

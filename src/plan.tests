@@ -1,0 +1,83 @@
+import random
+import ./name { Name }
+import ./site { Abilities, Point }
+
+const now = Moment.epoch()
+
+fn kilometres(east: Int, north: Int = 0) -> Point {
+  Point { east: east * 1_000, north: north * 1_000 }
+}
+
+fn boat(name: Name, seats: site.Seats, position: Point, time_left: Duration) -> Vessel {
+  abilities = Abilities { seats, knots: 20, max_wave: 1.5 }
+  Vessel { name, abilities, position, aboard: [], deadline: now + time_left }
+}
+
+fn waiting_at(person: Name, position: Point) -> Pickup {
+  Pickup { person, turbine: "t{position.east}-{position.north}", position }
+}
+
+// Who each boat collects in order, and then who is missed, as in "ann bob / cy / missed dee".
+fn Plan.summary(self) -> Text {
+  names = @rounds.map(round => round.pickups.map(pickup => pickup.person).join(" "))
+  "{names.join(" / ")} / missed {@missed.map(pickup => pickup.person).join(" ")}".trim_end()
+}
+
+test "a boat takes the turbines in a short order" {
+  waiting = [
+    waiting_at("cy", kilometres(9)),
+    waiting_at("ann", kilometres(1)),
+    waiting_at("bob", kilometres(5)),
+  ]
+  expect make([boat("osprey", 12, kilometres(0), 5h)], waiting, now).summary()
+    == "ann bob cy / missed"
+}
+
+test "each boat collects those who are near it" {
+  boats = [boat("osprey", 12, kilometres(0), 5h), boat("tern", 12, kilometres(20), 5h)]
+  waiting = [waiting_at("ann", kilometres(19)), waiting_at("bob", kilometres(1))]
+  expect make(boats, waiting, now).summary() == "bob / ann / missed"
+}
+
+test "people stay at work if a boat that can stay out longer has room" {
+  boats = [boat("tern", 12, kilometres(1), 1h), boat("osprey", 12, kilometres(20), 5h)]
+  expect make(boats, [waiting_at("ann", kilometres(1))], now).summary() == " / ann / missed"
+}
+
+test "whoever has no seat, is too far away or has no boat is missed" {
+  waiting = [waiting_at("ann", kilometres(1)), waiting_at("bob", kilometres(40))]
+  expect make([boat("osprey", 1, kilometres(0), 5h)], waiting, now).summary() == "ann / missed bob"
+  expect make([boat("osprey", 9, kilometres(0), 1h)], waiting, now).summary() == "ann / missed bob"
+  expect make([], waiting, now).summary() == " / missed ann bob"
+}
+
+// A day on which seats and time are both short. Some people may be aboard, or on two turbines.
+fn tight_day(seed: u64, boats: Int, pickups: Int) -> (List<Vessel>, List<Pickup>) {
+  var rng = random.new(seed), vessels = List<Vessel>(), waiting = List<Pickup>()
+  for i in 0..boats {
+    position = kilometres(rng.below(20), rng.below(20))
+    vessel = boat("b{i}", rng.between(1, 4), position, 1m * rng.between(20, 90))
+    vessels.push(Vessel { ..vessel, aboard: if rng.chance(0.3) { ["p{i}"] } else { [] } })
+  }
+
+  for i in 0..pickups {
+    person = if rng.chance(0.2) { 0 } else { i }
+    waiting.push_unique(waiting_at("p{person}", kilometres(5 * rng.below(4), 5 * rng.below(4))))
+  }
+
+  (vessels, waiting)
+}
+
+test "the rounds accept all that's proposed, once, and have no room for what's missed" (seed: u64) {
+  (vessels, waiting) = tight_day(seed, 3, 10)
+  plan = make(vessels, waiting, now)
+  proposed = routing.propose(vessels, waiting, now)
+  expect plan.rounds.map(round => round.pickups.size) == proposed.map(calls => calls.size)
+  expect plan.rounds.sum(round => round.pickups.size) + plan.missed.size == waiting.size
+  for pickup in plan.missed {
+    for round in plan.rounds {
+      var longer = copy round
+      expect not longer.try_add(pickup)
+    }
+  }
+}
