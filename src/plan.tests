@@ -81,3 +81,37 @@ test "the rounds accept all that's proposed, once, and have no room for what's m
     }
   }
 }
+
+test "the nearest boat is left for the person whom only it can reach" {
+  boats = [boat("osprey", 1, kilometres(10), 30m), boat("tern", 1, kilometres(0), 30m)]
+  waiting = [waiting_at("ann", kilometres(11)), waiting_at("bob", kilometres(20))]
+  expect make(boats, waiting, now).summary() == "bob / ann / missed"
+}
+
+fn count_people(pickups: [Pickup]) -> Size { Set.of(pickups.map(pickup => pickup.person)).size }
+
+// Tries every way to extend the first round, and then the others.
+fn fewest_named(rounds: [Round], waiting: [Pickup]) -> Size {
+  first = rounds.first() else return count_people(waiting)
+  var fewest = fewest_named(rounds[1..], waiting)
+  for pickup in waiting {
+    var longer = copy rounds
+    if fewest > 0 and longer[0].try_add(pickup) {
+      fewest = min(fewest, fewest_named(longer, waiting.filter(other => other != pickup)))
+    }
+  }
+
+  fewest
+}
+
+test "on these small tight days, no plan at all would name fewer people" {
+  var tight_days = 0
+  for seed in 0..200 {
+    (vessels, waiting) = tight_day(u64(seed), 3, 6)
+    fewest = fewest_named(vessels.map(vessel => Round(vessel, now)), waiting)
+    expect (seed, count_people(make(vessels, waiting, now).missed)) == (seed, fewest)
+    if fewest > 0 { tight_days += 1 }
+  }
+
+  expect 50 <= tight_days <= 150
+}

@@ -1,6 +1,15 @@
 // Searches for good routes. It only proposes them, and plan.stet decides what each boat is given,
 // so a slip here can name someone needlessly but can't overfill a boat or strand anyone unnamed.
+import random
 import ./round { Pickup, Vessel }
+import ./site
+
+// The search makes this many attempts, or fewer when so many are waiting that each one is slow.
+const max_attempts = 400
+const attempts_times_pickups = 100_000
+
+// How many calls one attempt takes out of the routes, and how many missed ones it tries to put in.
+const max_calls_moved = 16
 
 // A boat's pickups in order, as positions in the list of those waiting.
 pub type Calls = List<Size>
@@ -16,8 +25,9 @@ type Draft { routes: List<Route> }
 pub fn propose(vessels: [Vessel], waiting: [Pickup], now: Moment) -> List<Calls> {
   last_deadline = vessels.map(vessel => vessel.deadline).max() else return []
   problem = Problem { vessels, waiting, now, last_deadline }
-  var draft = Draft { routes: vessels.map(vessel => Route { seats_taken: vessel.aboard.size }) }
+  var draft = Draft { routes: vessels.map(vessel => problem.route_through(vessel, [])) }
   draft.fill(problem)
+  draft = improved(draft, problem)
   draft.routes.map(route => route.calls)
 }
 
@@ -43,6 +53,21 @@ fn Problem.seconds_with(self, vessel: Vessel, route: Route, call: Size, at: Size
   seconds + vessel.leg_seconds(pickup, next) - vessel.leg_seconds(previous, next)
 }
 
+// A route that makes as many of these calls as fit, in this order.
+fn Problem.route_through(self, vessel: Vessel, calls: [Size]) -> Route {
+  var route = Route { seats_taken: vessel.aboard.size }
+  for call in calls {
+    seats_taken = @seats_with(vessel, route, call)
+    seconds = @seconds_with(vessel, route, call, route.calls.size)
+    if seats_taken > vessel.abilities.seats or seconds > vessel.seconds_left(@now) { continue }
+    route.calls.push(call)
+    route.seconds = seconds
+    route.seats_taken = seats_taken
+  }
+
+  route
+}
+
 // How much a round of that length cuts the working day short. It's squared, so that two boats that
 // each begin a little early cost less than one that begins very early.
 fn Problem.cost(self, vessel: Vessel, seconds: Int) -> F64 {
@@ -64,10 +89,11 @@ fn Draft.missed(self, problem: Problem) -> List<Size> {
 
 type Slot { boat: Size, at: Size, seconds: Int, seats_taken: Int, added_cost: F64 }
 
-// Puts a call where it costs least, if it fits anywhere.
-fn Draft.insert(edit self, problem: Problem, call: Size) {
+// Puts a call where it costs least, if it fits in any boat but the one that's passed over.
+fn Draft.insert(edit self, problem: Problem, call: Size, passed_over: Size? = none) {
   var best: Slot? = none
   for boat, route in @routes {
+    if boat == passed_over { continue }
     vessel = problem.vessels[boat]
     seats_taken = problem.seats_with(vessel, route, call)
     if seats_taken > vessel.abilities.seats { continue }
@@ -94,5 +120,68 @@ fn Draft.insert(edit self, problem: Problem, call: Size) {
 fn Draft.fill(edit self, problem: Problem) {
   for call in @missed(problem).sorted_by(call => problem.waiting[call].turbine[..]) {
     @insert(problem, call)
+  }
+}
+
+// ## Improving them
+
+// Lower is better, and each field outranks the next.
+data Score { people_missed: Size, calls_missed: Size, cost: F64 }
+
+fn Score.is_no_worse_than(self, other: Score) -> Bool {
+  mine = (@people_missed, @calls_missed)
+  theirs = (other.people_missed, other.calls_missed)
+  mine < theirs or (mine == theirs and @cost <= other.cost)
+}
+
+fn Draft.score(self, problem: Problem) -> Score {
+  missed = @missed(problem)
+  var cost = 0.0
+  for boat, route in @routes { cost += problem.cost(problem.vessels[boat], route.seconds) }
+  people = Set.of(missed.map(call => problem.waiting[call].person))
+  Score { people_missed: people.size, calls_missed: missed.size, cost }
+}
+
+// Takes some calls out and puts them back in another order, again and again, and keeps what's no
+// worse. The seed is fixed, so the same problem always gets the same routes.
+fn improved(take start: Draft, problem: Problem) -> Draft {
+  if problem.waiting.is_empty() { return start }
+  var best = start, best_score = best.score(problem), rng = random.new(1)
+  for _ in 0..min(max_attempts, attempts_times_pickups / problem.waiting.size) {
+    var draft = copy best
+    draft.reshuffle(problem, edit rng)
+    score = draft.score(problem)
+    if score.is_no_worse_than(best_score) {
+      best = draft
+      best_score = score
+    }
+  }
+
+  best.fill(problem)
+  best
+}
+
+fn Draft.reshuffle(edit self, problem: Problem, edit rng: random.Rng) {
+  // Neighbours are the likeliest to gain from trading places, but seats may be freed anywhere.
+  made = @routes.flat_map(route => route.calls)
+  centre = problem.waiting[rng.below(problem.waiting.size)].position
+  by_distance =
+    made.sorted_by(call => site.distance_squared(centre, problem.waiting[call].position))
+  var removed = copy by_distance.first_items(rng.between(1, max_calls_moved))
+  for call in rng.sample(made, min(made.size, rng.below(3))) { removed.push_unique(call) }
+
+  missed = @missed(problem)
+  var calls = removed + rng.sample(missed, min(missed.size, max_calls_moved))
+  for boat, edit route in @routes {
+    if not route.calls.any(call => removed.has(call)) { continue }
+    kept = route.calls.filter(call => not removed.has(call))
+    route = problem.route_through(problem.vessels[boat], kept)
+  }
+
+  // Always taking the cheapest boat would never find a plan that needs a dearer one.
+  rng.shuffle(edit calls)
+  for call in calls {
+    passed_over: Size? = if rng.chance(0.2) { rng.below(@routes.size) } else { none }
+    @insert(problem, call, passed_over)
   }
 }

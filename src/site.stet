@@ -42,13 +42,17 @@ pub fn Boat.move_to(edit self, position: Point, at: Moment) {
   @seen_at = at
 }
 
+pub fn distance_squared(from: Point, to: Point) -> Int {
+  east = to.east - from.east
+  north = to.north - from.north
+  east * east + north * north
+}
+
 pub type SailingSeconds = Int where 0 <= it <= 6_000_000
 
 // The time to sail in a straight line. It's rounded up, so that a plan is never too hopeful.
 pub fn sailing_seconds(from: Point, to: Point, knots: Knots) -> SailingSeconds {
-  east = to.east - from.east
-  north = to.north - from.north
-  square = east * east + north * north
+  square = distance_squared(from, to)
   root = square.isqrt()
   metres = if root * root == square { root } else { root + 1 }
   (metres * 3_600).ceil_div(knots * metres_per_nautical_mile)
