@@ -8,14 +8,14 @@ pub spec fn collects(rounds: [Round], pickup: Pickup) -> Bool {
   any round in rounds { round.pickups.has(pickup) }
 }
 
-pub fn make(vessels: [Vessel], waiting: [Pickup], now: Moment) -> Plan {
+pub fn make(vessels: [Vessel], waiting: [Pickup], now: Moment, earlier: Plan = Plan {}) -> Plan {
   claim result.rounds.size == vessels.size
   claim every i, round in result.rounds { round.vessel == vessels[i] and round.now == now }
 
   // A pickup is missed exactly when no round makes it.
   claim every pickup in waiting { result.missed.has(pickup) != collects(result.rounds, pickup) }
 
-  routes = routing.propose(vessels, waiting, now)
+  routes = routing.propose(vessels, waiting, now, earlier.rounds)
   var rounds = List<Round>(), collected = Set<Pickup>()
   for boat, vessel in vessels {
     invariant rounds.size == boat

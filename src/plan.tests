@@ -71,7 +71,7 @@ fn tight_day(seed: u64, boats: Int, pickups: Int) -> (List<Vessel>, List<Pickup>
 test "the rounds accept all that's proposed, once, and have no room for what's missed" (seed: u64) {
   (vessels, waiting) = tight_day(seed, 3, 10)
   plan = make(vessels, waiting, now)
-  proposed = routing.propose(vessels, waiting, now)
+  proposed = routing.propose(vessels, waiting, now, [])
   expect plan.rounds.map(round => round.pickups.size) == proposed.map(calls => calls.size)
   expect plan.rounds.sum(round => round.pickups.size) + plan.missed.size == waiting.size
   for pickup in plan.missed {
@@ -114,4 +114,42 @@ test "on these small tight days, no plan at all would name fewer people" {
   }
 
   expect 50 <= tight_days <= 150
+}
+
+test "a plan is rearranged for a real gain, and not for a small one" {
+  waiting = [waiting_at("ann", kilometres(10))]
+  osprey = boat("osprey", 12, kilometres(0), 5h)
+  first = make([osprey], waiting, now)
+  expect make([osprey, boat("tern", 12, kilometres(1), 5h)], waiting, now, first).summary()
+    == "ann /  / missed"
+  expect make([osprey, boat("tern", 12, kilometres(9), 5h)], waiting, now, first).summary()
+    == " / ann / missed"
+}
+
+test "a boat that drops out hands its pickups on" {
+  waiting = [waiting_at("ann", kilometres(1))]
+  boats = [boat("osprey", 12, kilometres(0), 5h), boat("tern", 12, kilometres(20), 5h)]
+  expect make(boats[1..], waiting, now, make(boats, waiting, now)).summary() == "ann / missed"
+}
+
+test "while boats follow the plan, the number who are named never grows" {
+  for seed in 0..20 {
+    (start, everyone) = tight_day(u64(seed), 6, 16)
+    var vessels = start, waiting = everyone, plan = make(vessels, waiting, now)
+    while plan.rounds.find_where(round => not round.pickups.is_empty()) is some(i) {
+      // The boat makes its first stop, which uses up some of its time.
+      stop =
+        plan.rounds[i].pickups.chunks_by(pickup => pickup.turbine[..]).first() else panic("no stop")
+      var done = Round(vessels[i], now)
+      for pickup in stop { expect done.try_add(pickup) }
+      vessels[i].aboard = done.manifest
+      vessels[i].position = stop[0].position
+      vessels[i].deadline -= 1s * done.seconds
+      waiting.retain(pickup => not stop.has(pickup))
+
+      next = make(vessels, waiting, now, plan)
+      expect count_people(next.missed) <= count_people(plan.missed)
+      plan = next
+    }
+  }
 }

@@ -1,7 +1,7 @@
 // Searches for good routes. It only proposes them, and plan.stet decides what each boat is given,
 // so a slip here can name someone needlessly but can't overfill a boat or strand anyone unnamed.
 import random
-import ./round { Pickup, Vessel }
+import ./round { Pickup, Round, Vessel }
 import ./site
 
 // The search makes this many attempts, or fewer when so many are waiting that each one is slow.
@@ -10,6 +10,9 @@ const attempts_times_pickups = 100_000
 
 // How many calls one attempt takes out of the routes, and how many missed ones it tries to put in.
 const max_calls_moved = 16
+
+// Skippers act on the plan, so it isn't rearranged to save less than this.
+const min_gain_seconds = 300.0
 
 // A boat's pickups in order, as positions in the list of those waiting.
 pub type Calls = List<Size>
@@ -21,14 +24,34 @@ type Route { calls: Calls = [], seconds: Int = 0, seats_taken: Int }
 // A route for each vessel.
 type Draft { routes: List<Route> }
 
-// Returns the calls for each vessel.
-pub fn propose(vessels: [Vessel], waiting: [Pickup], now: Moment) -> List<Calls> {
+// Returns the calls for each vessel. They follow the earlier rounds as far as those still work,
+// unless other routes are clearly better.
+pub fn propose(vessels: [Vessel], waiting: [Pickup], now: Moment, earlier: [Round]) -> List<Calls> {
   last_deadline = vessels.map(vessel => vessel.deadline).max() else return []
   problem = Problem { vessels, waiting, now, last_deadline }
-  var draft = Draft { routes: vessels.map(vessel => problem.route_through(vessel, [])) }
-  draft.fill(problem)
-  draft = improved(draft, problem)
-  draft.routes.map(route => route.calls)
+  var kept = carried_over(earlier, problem)
+  kept.fill(problem)
+  found = improved(kept, problem)
+  chosen = if found.score(problem).is_clearly_better_than(kept.score(problem)) {
+    found
+  } else {
+    kept
+  }
+
+  chosen.routes.map(route => route.calls)
+}
+
+fn carried_over(earlier: [Round], problem: Problem) -> Draft {
+  var call_of = Map<Pickup, Size>()
+  for call, pickup in problem.waiting { call_of[pickup] = call }
+
+  routes = problem.vessels.map(vessel => {
+    round = earlier.first_where(round => round.vessel.name == vessel.name)
+      else return problem.route_through(vessel, [])
+    problem.route_through(vessel, round.pickups.filter_map(pickup => call_of.get(pickup)))
+  })
+
+  Draft { routes }
 }
 
 // ## One route
@@ -125,13 +148,15 @@ fn Draft.fill(edit self, problem: Problem) {
 
 // ## Improving them
 
-// Lower is better, and each field outranks the next.
-data Score { people_missed: Size, calls_missed: Size, cost: F64 }
+// Lower is better. `missed` counts people and then calls, and outranks the cost.
+data Score { missed: (Size, Size), cost: F64 }
 
 fn Score.is_no_worse_than(self, other: Score) -> Bool {
-  mine = (@people_missed, @calls_missed)
-  theirs = (other.people_missed, other.calls_missed)
-  mine < theirs or (mine == theirs and @cost <= other.cost)
+  @missed < other.missed or (@missed == other.missed and @cost <= other.cost)
+}
+
+fn Score.is_clearly_better_than(self, other: Score) -> Bool {
+  Score { ..self, cost: (@cost.sqrt() + min_gain_seconds).powi(2) }.is_no_worse_than(other)
 }
 
 fn Draft.score(self, problem: Problem) -> Score {
@@ -139,7 +164,7 @@ fn Draft.score(self, problem: Problem) -> Score {
   var cost = 0.0
   for boat, route in @routes { cost += problem.cost(problem.vessels[boat], route.seconds) }
   people = Set.of(missed.map(call => problem.waiting[call].person))
-  Score { people_missed: people.size, calls_missed: missed.size, cost }
+  Score { missed: (people.size, missed.size), cost }
 }
 
 // Takes some calls out and puts them back in another order, again and again, and keeps what's no
