@@ -196,3 +196,75 @@ test "whatever fails, a report is kept whole or not at all, and kept if it got O
     expect shown("REPORT", "new").size == 2
   })
 }
+
+// ## The plan
+
+// Osprey has left ann and bob on t1 and cy on t2, where it waits. Tern is in port.
+fn start_the_day() {
+  enter_site()
+  expect send("shore", "FORECAST 0.8 {today("15:00")} 1.4 {today("16:00")} 2 {today("23:00")}")
+    == "OK"
+  both_report("osprey", "07:00", "port osprey ann bob cy")
+  both_report("osprey", "08:00", "osprey t1 ann bob")
+  both_report("osprey", "08:20", "osprey t2 cy")
+}
+
+test "the board says when each boat must begin, and follows the forecast" {
+  with_server(() => {
+    start_the_day()
+    expect shown("WAVES") == ["WAVES 0.80"]
+    expect shown("AT-RISK").is_empty()
+
+    // It takes 5 + 2 minutes at t2, 3 to sail and 5 + 4 at t1, and the margin is 15.
+    expect shown("BOAT") == [
+      "BOAT osprey begin 2027-01-07T15:26:00Z deadline 2027-01-07T16:00:00Z seats 0/3",
+      "BOAT tern begin none deadline 2027-01-07T15:00:00Z seats 0/2",
+    ]
+    expect shown("STOP") == ["STOP osprey t2 cy", "STOP osprey t1 ann bob"]
+
+    expect send("shore", "FORECAST 1.3 {today("12:30")} 2 {today("23:00")}") == "OK"
+    expect shown("BOAT")[0] == "BOAT osprey begin now deadline 2027-01-07T12:30:00Z seats 0/3"
+    expect shown("AT-RISK").is_empty()
+
+    expect send("shore", "FORECAST 1.3 {today("12:14")} 2 {today("23:00")}") == "OK"
+    expect shown("STOP") == ["STOP osprey t1 ann bob"]
+    expect shown("AT-RISK") == ["AT-RISK cy t2"]
+  })
+}
+
+test "a seat is kept for someone who may be aboard, and another boat takes the rest" {
+  with_server(() => {
+    start_the_day()
+    _ = send("kim", "TRANSFER {today("07:00")} port osprey dee")
+    expect shown("BOAT")[0].ends_with("seats 1/3")
+
+    // The routes are within minutes of each other whoever tern takes, so that choice is left open.
+    boat_for_each_person = shown("STOP").flat_map(stop => {
+      words = stop.words().list()
+      words[3..].map(_ => Text(words[1]))
+    })
+
+    expect boat_for_each_person == ["osprey", "osprey", "tern"]
+    expect shown("AT-RISK").is_empty()
+  })
+}
+
+test "when a boat breaks down, whoever the others have no seat for is named" {
+  with_server(() => {
+    start_the_day()
+    expect send("shore", "SERVICE osprey out") == "OK"
+    expect shown("BOAT").has("BOAT osprey out-of-service")
+    expect shown("STOP") == ["STOP tern t1 ann bob"]
+    expect shown("AT-RISK") == ["AT-RISK cy t2"]
+  })
+}
+
+test "with no forecast, everyone who may be on a turbine is named" {
+  with_server(() => {
+    enter_site()
+    _ = send("osprey", "TRANSFER {today("08:00")} osprey t1 ann")
+    _ = send("kim", "TRANSFER {today("08:00")} osprey t2 ann")
+    expect shown("WAVES") == ["WAVES unknown"]
+    expect shown("AT-RISK") == ["AT-RISK ann t1", "AT-RISK ann t2"]
+  })
+}

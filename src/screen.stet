@@ -1,17 +1,42 @@
 // Writes the board as the lines that screens are sent. README.md describes them.
 import time
-import ./head_count { HeadCount, Person }
+import ./board { Board }
+import ./head_count { Person }
+import ./round { Round }
 import ./trail { Report }
 
-pub fn render(count: HeadCount, now: Moment) -> Text {
-  var text = "BOARD {time_text(now)}\n"
+pub fn render(board: Board) -> Text {
+  count = board.count
+  var text = "BOARD {time_text(board.now)}\n"
   text.add(
     "COUNT {count.people.size} aboard {count.aboard} on-turbines {count.on_turbines}"
       + " unconfirmed {count.unconfirmed}\n"
   )
+  for pickup in board.plan.missed { text.add("AT-RISK {pickup.person} {pickup.turbine}\n") }
+  text.add("WAVES {board.waves.map(height => "{height}") else "unknown"}\n")
+  for round in board.plan.rounds { add_round(edit text, round) }
+  for name in board.out_of_service { text.add("BOAT {name} out-of-service\n") }
   for person in count.people { add_person(edit text, person) }
   text.add("END\n")
   text
+}
+
+fn add_round(edit text: Text, round: Round) {
+  vessel = round.vessel
+  text.add(
+    "BOAT {vessel.name} begin {begin_text(round)} deadline {time_text(vessel.deadline)}"
+      + " seats {vessel.aboard.size}/{vessel.abilities.seats}\n"
+  )
+  for stop in round.pickups.chunks_by(pickup => pickup.turbine[..]) {
+    people = stop.map(pickup => pickup.person).sorted()
+    text.add("STOP {vessel.name} {stop[0].turbine} {people.join(" ")}\n")
+  }
+}
+
+fn begin_text(round: Round) -> Text {
+  if round.pickups.is_empty() { return "none" }
+  begin = round.begin_by().round_down(1m)
+  if begin <= round.now { "now" } else { time_text(begin) }
 }
 
 fn add_person(edit text: Text, person: Person) {

@@ -2,6 +2,7 @@
 // discarded if the change is refused.
 import server/saved_state
 import server/store
+import ./board { Situation }
 import ./forecast { Forecast }
 import ./head_count { Person }
 import ./name { Name }
@@ -40,11 +41,16 @@ pub State is saved_state.Stored {
   }
 }
 
-// ## Technicians
-
-pub fn State.people(self) -> List<Person> {
-  @roster.all().to_list().map(((name, trail)) => Person { name, trail })
+pub fn State.situation(self) -> Situation {
+  Situation {
+    roster: @roster.all().to_list().map(((name, trail)) => Person { name, trail }),
+    turbines: @turbines.all().to_map(),
+    boats: @boats.all().to_map(),
+    forecast: @forecast,
+  }
 }
+
+// ## Technicians
 
 pub fn State.add_technician(edit self, name: Name) {
   if @roster.has(name) { return }

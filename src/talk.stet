@@ -4,8 +4,9 @@ import net
 import server/listener
 import server/rules
 import ./access { Caller, Keys }
+import ./board
 import ./commands
-import ./head_count
+import ./plan { Plan }
 import ./protocol
 import ./refusal { Refusal }
 import ./screen
@@ -50,7 +51,7 @@ pub fn handle_connection(edit connection: listener.Connection, keys: Keys) {
 // Returns the whole reply, which ends with a line break.
 fn respond(caller: Caller, line: [u8]) -> Text {
   match protocol.parse(line) {
-    :show => screen.render(head_count.count(database.state().people()), Clock.now())
+    :show => screen.render(board.make(database.state().situation(), Clock.now(), Plan {}))
     :command(command) => database.change(rules.no_caller(), (state, tx) => {
       "{commands.run(edit state, caller, command, tx.now)}\n"
     })

@@ -1,0 +1,130 @@
+// Works out all that the screens show, from the saved data at one moment.
+import ./forecast { Forecast }
+import ./head_count { HeadCount, Person }
+import ./name { Name }
+import ./plan { Plan }
+import ./round { Pickup, Round, Vessel }
+import ./site { Boat, Point, WaveHeight }
+
+pub data Situation {
+  roster: List<Person>,
+  turbines: Map<Name, Point>,
+  boats: Map<Name, Boat>,
+  forecast: Forecast,
+}
+
+pub data Board {
+  now: Moment,
+  count: HeadCount,
+  waves: WaveHeight?,
+  plan: Plan,
+  out_of_service: List<Name>,
+}
+
+pub fn make(situation: Situation, now: Moment, earlier: Plan) -> Board {
+  claim result.count == head_count.count(situation.roster)
+
+  // Anyone who may be on a turbine is collected from it, or else is named.
+  claim every person in situation.roster {
+    every turbine, position in situation.turbines {
+      if person.may_be_at(:turbine(turbine)) {
+        is_planned_for(result.plan, Pickup { person: person.name, turbine, position })
+      }
+    }
+  }
+
+  // So what a Round guarantees about seats and weather holds of the real boat, crew and forecast.
+  claim every round in result.plan.rounds {
+    round.now == now and is_true_to(round.vessel, situation, now)
+  }
+
+  waiting = everyone_waiting(situation)
+  var vessels = List<Vessel>(), out_of_service = List<Name>()
+  for name, boat in situation.boats {
+    invariant every vessel in vessels { is_true_to(vessel, situation, now) }
+
+    if boat.is_in_service {
+      vessels.push(vessel_for(name, boat, situation, now))
+    } else {
+      out_of_service.push(name)
+    }
+  }
+
+  Board {
+    now,
+    count: head_count.count(situation.roster),
+    waves: situation.forecast.height_at(now),
+    plan: plan.make(vessels, waiting, now, earlier),
+    out_of_service,
+  }
+}
+
+spec fn is_planned_for(made: Plan, pickup: Pickup) -> Bool {
+  made.missed.has(pickup) != plan.collects(made.rounds, pickup)
+}
+
+spec fn is_true_to(vessel: Vessel, situation: Situation, now: Moment) -> Bool {
+  situation.boats.get(vessel.name) is some(boat)
+    and boat.is_in_service
+    and vessel.abilities == boat.abilities
+    and vessel.position == boat.position
+    and vessel.deadline == situation.forecast.deadline(boat.abilities.max_wave, now)
+    and every person in situation.roster {
+      if person.may_be_at(:boat(vessel.name)) { vessel.aboard.has(person.name) }
+    }
+}
+
+fn everyone_waiting(situation: Situation) -> List<Pickup> {
+  claim every person in situation.roster { has_pickups_for(result, person, situation.turbines) }
+
+  var waiting = List<Pickup>()
+  for at, person in situation.roster {
+    invariant every earlier in situation.roster[..at] {
+      has_pickups_for(waiting, earlier, situation.turbines)
+    }
+
+    waiting.append(pickups_for(person, situation.turbines))
+  }
+
+  waiting
+}
+
+spec fn has_pickups_for(pickups: [Pickup], person: Person, turbines: Map<Name, Point>) -> Bool {
+  every turbine, position in turbines {
+    if person.may_be_at(:turbine(turbine)) {
+      pickups.has(Pickup { person: person.name, turbine, position })
+    }
+  }
+}
+
+fn pickups_for(person: Person, turbines: Map<Name, Point>) -> List<Pickup> {
+  claim has_pickups_for(result, person, turbines)
+
+  places = person.trail.whereabouts().places()
+  var pickups = List<Pickup>()
+  for at, place in places {
+    invariant every turbine, position in turbines {
+      if places[..at].has(:turbine(turbine)) {
+        pickups.has(Pickup { person: person.name, turbine, position })
+      }
+    }
+
+    :turbine(turbine) = place else continue
+    position = turbines.get(turbine) else panic("a turbine is never removed")
+    pickups.push(Pickup { person: person.name, turbine, position })
+  }
+
+  pickups
+}
+
+fn vessel_for(name: Name, boat: Boat, situation: Situation, now: Moment) -> Vessel {
+  Vessel {
+    name,
+    abilities: boat.abilities,
+    position: boat.position,
+    aboard: situation.roster
+      .filter(person => person.may_be_at(:boat(name)))
+      .map(person => person.name),
+    deadline: situation.forecast.deadline(boat.abilities.max_wave, now),
+  }
+}
