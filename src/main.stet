@@ -8,6 +8,7 @@ import tasks
 import server/listener
 import server/saved_state
 import ./access { Keys }
+import ./bulletin { Bulletin }
 import ./state { database }
 import ./talk
 
@@ -24,6 +25,7 @@ fn serve(address: net.Address, keys: Keys) {
     port => Console.line("listening on {address.line_with_port(port)}"),
     connection => talk.handle_connection(edit connection, keys),
     talk.send_goodbye,
+    background: bulletin.keep_publishing,
   )
   if not has_listened { tasks.quit(1) }
 }
@@ -35,7 +37,7 @@ fn main() {
   options = cli.read<Options>("turbines")
   keys = access.keys_from_env()
   folder: Path = options.data?.path() else "data"
-  with saved_state.Store = database.open_in(folder) {
+  with saved_state.Store = database.open_in(folder), Bulletin = bulletin.Latest() {
     database.upkeep().run(() => serve(options.listen, keys))
   }
 }

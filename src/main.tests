@@ -1,7 +1,7 @@
 // These tests run the real main on a simulated network, disk and clock.
 import tasks
 import server/scenarios {
-  move_clock, checkpoint, power_loss, send_sigterm, start, stored_rows, write_bytes,
+  move_clock, checkpoint, power_loss, send_sigterm, start, stored_rows, wait, write_bytes,
 }
 
 with scenarios
@@ -266,5 +266,94 @@ test "with no forecast, everyone who may be on a turbine is named" {
     _ = send("kim", "TRANSFER {today("08:00")} osprey t2 ann")
     expect shown("WAVES") == ["WAVES unknown"]
     expect shown("AT-RISK") == ["AT-RISK ann t1", "AT-RISK ann t2"]
+  })
+}
+
+// ## Screens
+
+const everyone: [Str; 5] = ["shore", "osprey", "tern", "kim", "wall"]
+
+// The last board that a watching client has been sent.
+fn last_board(client: Str) -> Text {
+  received = write_bytes(client, "", 1s).bytes().utf8_lossy()
+  expect received.ends_with("\nEND\n")
+  "BOARD {received.split_text("BOARD ").last() else panic("a split has a part")}"
+}
+
+// Returns the board that they all show.
+fn common_board() -> Text {
+  boards = tasks.map(everyone, client => last_board(client))
+  expect boards.all(board => board == boards[0])
+  boards[0]
+}
+
+test "after changes from several clients at once, every screen has the same board, with them all" {
+  with_server(() => {
+    start_the_day()
+    for client in everyone { expect send(client, "WATCH").starts_with("OK\nBOARD ") }
+
+    changes = [
+      ("shore", "FORECAST 1.3 {today("12:14")} 2 {today("23:00")}"),
+      ("kim", "TRANSFER {today("11:50")} port tern dee"),
+      ("tern", "POSITION {today("11:55")} 1000 0"),
+    ]
+    _ = simulate(only: [], () => tasks.map(changes, ((client, line)) => send(client, line)))
+    wait(11s)
+    board = common_board()
+    expect board.contains("\nAT-RISK cy t2\n")
+      and board.contains("\nPERSON dee unconfirmed port tern\n")
+  })
+}
+
+test "a change reaches a screen within a second" {
+  with_server(() => {
+    start_the_day()
+    _ = send("wall", "WATCH")
+    expect send("shore", "SERVICE osprey out") == "OK"
+    wait(500ms)
+    expect last_board("wall").contains("\nAT-RISK cy t2\n")
+  })
+}
+
+test "if no boat sets off, time alone names people on every screen" {
+  with_server(() => {
+    start_the_day()
+    for client in everyone { _ = send(client, "WATCH") }
+
+    move_clock(3h + 40m)
+    wait(11s)
+    last_call = common_board()
+    expect last_call.contains("\nBOAT osprey begin now ") and not last_call.contains("AT-RISK")
+
+    move_clock(20m)
+    wait(11s)
+    expect common_board().contains("\nAT-RISK ann t1\nAT-RISK bob t1\nAT-RISK cy t2\n")
+  })
+}
+
+test "a screen that has stopped reading holds up nobody else" {
+  with_server(() => {
+    start_the_day()
+    crowd = List.filled_by(200, i => "technician-{i}").join(" ")
+    expect send("shore", "TECH {crowd}") == "OK"
+    _ = send("tern", "WATCH")
+    for minute in 10..20 {
+      _ = send("kim", "TRANSFER {today("09:{minute}")} tern t1 {crowd}")
+      wait(1s)
+    }
+
+    expect shown("COUNT") == ["COUNT 203 aboard 0 on-turbines 3 unconfirmed 200"]
+  })
+}
+
+test "the board is the same after a power cut" {
+  with_server(() => {
+    start_the_day()
+    _ = send("kim", "TRANSFER {today("11:00")} t2 osprey cy")
+    (_, before) = send("wall", "SHOW").cut('\n')
+    power_loss()
+    start([])
+    expect send("new", "HELLO token-for-tests-wall") == "OK screen"
+    expect send("new", "SHOW").cut('\n').1 == before
   })
 }

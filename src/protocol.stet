@@ -7,7 +7,7 @@ import ./site { Abilities, Coordinate, Knots, Metres, Point, Seats, WaveHeight }
 
 pub data Transfer { at: Moment, from: Name, to: Name, people: List<Name> }
 
-pub type Request = show | command(Command)
+pub type Request = show | watch | command(Command)
 
 pub type Command =
   | add_technicians(List<Name>)
@@ -32,7 +32,8 @@ pub fn parse(line: [u8]) -> Request {
   match words {
     [] => fail Refusal.unknown_command
     ["SHOW"] => :show
-    ["SHOW", ..] => fail Refusal.usage("SHOW")
+    ["WATCH"] => :watch
+    ["SHOW" | "WATCH", ..] => fail Refusal.usage(words[0])
     [verb, ..] => :command(parse_command(verb, words[1..]))
   }
 }

@@ -5,9 +5,9 @@ import ./head_count { Person }
 import ./round { Round }
 import ./trail { Report }
 
-pub fn render(board: Board) -> Text {
+pub fn render(board: Board, revision: Int) -> Text {
   count = board.count
-  var text = "BOARD {time_text(board.now)}\n"
+  var text = "BOARD {time_text(board.now)} {revision}\n"
   text.add(
     "COUNT {count.people.size} aboard {count.aboard} on-turbines {count.on_turbines}"
       + " unconfirmed {count.unconfirmed}\n"

@@ -22,6 +22,7 @@ pub type State {
   pub readonly turbines: store.Table<Name, Point> = store.Table(),
   pub readonly boats: store.Table<Name, Boat> = store.Table(),
   pub readonly forecast: Forecast = Forecast {},
+  pub readonly revision: Int = 0,  // how many changes have been saved
 }
 
 pub State is store.Tables
@@ -31,6 +32,10 @@ pub fn State.new() -> State { State {} }
 pub const database = saved_state.Database<State>.new()
 
 pub State is saved_state.Stored {
+  fn add_to_change(_before: State, edit after: State, edit _tx: saved_state.Tx) {
+    after.revision += 1
+  }
+
   // This runs after every change, and nothing is saved if the rule is broken.
   fn rules(before: State, after: State, edit tx: saved_state.Tx) {
     only_from_shore = after.roster.all_changes(before.roster, (_, old_trail, new_trail) => {

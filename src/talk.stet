@@ -4,12 +4,10 @@ import net
 import server/listener
 import server/rules
 import ./access { Caller, Keys }
-import ./board
+import ./bulletin
 import ./commands
-import ./plan { Plan }
-import ./protocol
+import ./protocol { Command }
 import ./refusal { Refusal }
-import ./screen
 import ./state { database }
 
 const max_line_size = 8_192
@@ -29,32 +27,60 @@ pub fn handle_connection(edit connection: listener.Connection, keys: Keys) {
   connection.send("OK {caller.describe()}\n")
   connection.idle_timeout = forever  // Hours may pass between reports. Keepalive drops a dead link.
   connection.read_timeout = 30s
+  answer_requests(edit connection, caller)
+}
+
+fn answer_requests(edit connection: listener.Connection, caller: Caller) {
+  var is_watching = false, last_sent = 0
   loop {
-    connection.mark_idle()  // A shutdown doesn't wait for a connection that is between requests.
-    line = connection.read_line(max_line_size)
-    reply = respond(caller, line) catch e {
-      match e {
-        // The client may be speaking another protocol, so its later lines mustn't run as commands.
-        Refusal(:unknown_command) => return connection.send("{Refusal.unknown_command.reply()}\n")
-        Refusal(refusal) => "{refusal.reply()}\n"
-        error.Error(failure) => {
-          Log.line("can't save a change: {failure}")
-          "ERR send-again\n"
-        }
-      }
+    if is_watching and bulletin.newer_than(last_sent) is some(edition) {
+      connection.send(edition.text)
+      last_sent = edition.number
     }
 
-    connection.send(reply)
+    connection.mark_idle()  // A shutdown doesn't wait for a connection that is between requests.
+    line = connection.read_line_or(max_line_size, bulletin.published, () => {
+      is_watching and bulletin.newer_than(last_sent) is not none
+    }) else continue
+
+    request = protocol.parse(line) catch refusal {
+      connection.send("{refusal.reply()}\n")
+
+      // The client may be speaking another protocol, so its later lines mustn't run as commands.
+      if refusal is :unknown_command { return }
+      continue
+    }
+
+    connection.flush()  // Earlier replies mustn't wait for the disk or for the next board.
+    match request {
+      :command(command) => connection.send("{save(caller, command)}\n")
+      :show => {
+        edition = bulletin.up_to_date() else fail listener.EndReason.aborted
+        connection.send(edition.text)
+        last_sent = edition.number
+      }
+      :watch => {
+        connection.send("OK\n")
+        is_watching = true
+        last_sent = 0
+      }
+    }
   }
 }
 
-// Returns the whole reply, which ends with a line break.
-fn respond(caller: Caller, line: [u8]) -> Text {
-  match protocol.parse(line) {
-    :show => screen.render(board.make(database.state().situation(), Clock.now(), Plan {}))
-    :command(command) => database.change(rules.no_caller(), (state, tx) => {
-      "{commands.run(edit state, caller, command, tx.now)}\n"
-    })
+// Returns the reply.
+fn save(caller: Caller, command: Command) -> Text {
+  database.change(
+    rules.no_caller(),
+    (state, tx) => commands.run(edit state, caller, command, tx.now),
+  ) catch e {
+    match e {
+      Refusal(refusal) => refusal.reply()
+      error.Error(failure) => {
+        Log.line("can't save a change: {failure}")
+        "ERR send-again"
+      }
+    }
   }
 }
 
