@@ -4,7 +4,7 @@ import ./head_count { HeadCount, Person }
 import ./name { Name }
 import ./plan { Plan }
 import ./round { Pickup, Round, Vessel }
-import ./site { Boat, Point, WaveHeight }
+import ./site { Boat, Place, Point, WaveHeight }
 
 pub data Situation {
   roster: List<Person>,
@@ -39,12 +39,19 @@ pub fn make(situation: Situation, now: Moment, earlier: Plan) -> Board {
   }
 
   waiting = everyone_waiting(situation)
+  places = situation.roster.map(person => person.trail.whereabouts().places())
   var vessels = List<Vessel>(), out_of_service = List<Name>()
   for name, boat in situation.boats {
     invariant every vessel in vessels { is_true_to(vessel, situation, now) }
 
     if boat.is_in_service {
-      vessels.push(vessel_for(name, boat, situation, now))
+      vessels.push(Vessel {
+        name,
+        abilities: boat.abilities,
+        position: boat.position,
+        aboard: may_be_aboard(name, situation.roster, places),
+        deadline: situation.forecast.deadline(boat.abilities.max_wave, now),
+      })
     } else {
       out_of_service.push(name)
     }
@@ -117,14 +124,21 @@ fn pickups_for(person: Person, turbines: Map<Name, Point>) -> List<Pickup> {
   pickups
 }
 
-fn vessel_for(name: Name, boat: Boat, situation: Situation, now: Moment) -> Vessel {
-  Vessel {
-    name,
-    abilities: boat.abilities,
-    position: boat.position,
-    aboard: situation.roster
-      .filter(person => person.may_be_at(:boat(name)))
-      .map(person => person.name),
-    deadline: situation.forecast.deadline(boat.abilities.max_wave, now),
+// `places` has each person's possible places, which are too slow to work out again for each boat.
+fn may_be_aboard(boat: Name, roster: [Person], places: [List<Place>]) -> List<Name> {
+  require places.size == roster.size
+  claim every i, person in roster {
+    if places[i].has(:boat(boat)) { result.has(person.name) }
   }
+
+  var aboard = List<Name>()
+  for at, person in roster {
+    invariant every i in 0..at {
+      if places[i].has(:boat(boat)) { aboard.has(roster[i].name) }
+    }
+
+    if places[at].has(:boat(boat)) { aboard.push(person.name) }
+  }
+
+  aboard
 }

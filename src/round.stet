@@ -2,8 +2,8 @@
 import ./name { Name }
 import ./site { Abilities, Knots, Point }
 
-const docking_seconds = 300   // to come alongside a turbine
-const boarding_seconds = 120  // for each person to climb down
+const docking_seconds = 300       // to come alongside a turbine
+pub const boarding_seconds = 120  // for each person to climb down
 
 // A boat is told to begin this long before it has to.
 const margin = 15m

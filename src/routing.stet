@@ -1,6 +1,7 @@
 // Searches for good routes. It only proposes them, and plan.stet decides what each boat is given,
 // so a slip here can name someone needlessly but can't overfill a boat or strand anyone unnamed.
 import random
+import ./name { Name }
 import ./round { Pickup, Round, Vessel }
 import ./site
 
@@ -19,7 +20,8 @@ pub type Calls = List<Size>
 
 type Problem { vessels: [Vessel], waiting: [Pickup], now: Moment, last_deadline: Moment }
 
-type Route { calls: Calls = [], seconds: Int = 0, seats_taken: Int }
+// `joining` is those whom it collects and who don't have a seat aboard already.
+type Route { calls: Calls = [], seconds: Int = 0, joining: Set<Name> = Set() }
 
 // A route for each vessel.
 type Draft { routes: List<Route> }
@@ -46,9 +48,9 @@ fn carried_over(earlier: [Round], problem: Problem) -> Draft {
   for call, pickup in problem.waiting { call_of[pickup] = call }
 
   routes = problem.vessels.map(vessel => {
-    round = earlier.first_where(round => round.vessel.name == vessel.name)
+    before = earlier.first_where(other => other.vessel.name == vessel.name)
       else return problem.route_through(vessel, [])
-    problem.route_through(vessel, round.pickups.filter_map(pickup => call_of.get(pickup)))
+    problem.route_through(vessel, before.pickups.filter_map(pickup => call_of.get(pickup)))
   })
 
   Draft { routes }
@@ -56,10 +58,10 @@ fn carried_over(earlier: [Round], problem: Problem) -> Draft {
 
 // ## One route
 
-fn Problem.seats_with(self, vessel: Vessel, route: Route, call: Size) -> Int {
+fn Problem.has_seat(self, vessel: Vessel, route: Route, call: Size) -> Bool {
   person = @waiting[call].person
-  has_seat = vessel.aboard.has(person) or route.calls.any(other => @waiting[other].person == person)
-  if has_seat { route.seats_taken } else { route.seats_taken + 1 }
+  free = vessel.abilities.seats - vessel.aboard.size - route.joining.size
+  free > 0 or (free == 0 and (route.joining.has(person) or vessel.aboard.has(person)))
 }
 
 // The pickup that comes before position `at` of a route.
@@ -76,18 +78,22 @@ fn Problem.seconds_with(self, vessel: Vessel, route: Route, call: Size, at: Size
   seconds + vessel.leg_seconds(pickup, next) - vessel.leg_seconds(previous, next)
 }
 
+// Puts the call in at position `at`, unless there's no seat or no time for it.
+fn Problem.try_call(self, vessel: Vessel, edit route: Route, call: Size, at: Size) -> Bool {
+  seconds = @seconds_with(vessel, route, call, at)
+  if seconds > vessel.seconds_left(@now) or not @has_seat(vessel, route, call) { return false }
+
+  person = @waiting[call].person
+  if not vessel.aboard.has(person) { route.joining.add(person) }
+  route.calls.insert(at, call)
+  route.seconds = seconds
+  true
+}
+
 // A route that makes as many of these calls as fit, in this order.
 fn Problem.route_through(self, vessel: Vessel, calls: [Size]) -> Route {
-  var route = Route { seats_taken: vessel.aboard.size }
-  for call in calls {
-    seats_taken = @seats_with(vessel, route, call)
-    seconds = @seconds_with(vessel, route, call, route.calls.size)
-    if seats_taken > vessel.abilities.seats or seconds > vessel.seconds_left(@now) { continue }
-    route.calls.push(call)
-    route.seconds = seconds
-    route.seats_taken = seats_taken
-  }
-
+  var route = Route {}
+  for call in calls { _ = @try_call(vessel, edit route, call, route.calls.size) }
   route
 }
 
@@ -110,39 +116,47 @@ fn Draft.missed(self, problem: Problem) -> List<Size> {
   List.filled_by(is_made.size, call => Size(call)).filter(call => not is_made[call])
 }
 
-type Slot { boat: Size, at: Size, seconds: Int, seats_taken: Int, added_cost: F64 }
+type Slot { boat: Size, at: Size, added_cost: F64 }
 
 // Puts a call where it costs least, if it fits in any boat but the one that's passed over.
-fn Draft.insert(edit self, problem: Problem, call: Size, passed_over: Size? = none) {
+fn Draft.insert(edit self, problem: Problem, call: Size, passed_over: Size? = none) -> Slot? {
   var best: Slot? = none
   for boat, route in @routes {
     if boat == passed_over { continue }
     vessel = problem.vessels[boat]
-    seats_taken = problem.seats_with(vessel, route, call)
-    if seats_taken > vessel.abilities.seats { continue }
-
     seconds_left = vessel.seconds_left(problem.now)
+    if route.seconds + round.boarding_seconds > seconds_left { continue }
+    if not problem.has_seat(vessel, route, call) { continue }
+
     cost_before = problem.cost(vessel, route.seconds)
     for at in 0..=route.calls.size {
       seconds = problem.seconds_with(vessel, route, call, at)
       if seconds > seconds_left { continue }
       added_cost = problem.cost(vessel, seconds) - cost_before
       if best is some(slot) and slot.added_cost < added_cost { continue }
-      best = Slot { boat, at, seconds, seats_taken, added_cost }
+      best = Slot { boat, at, added_cost }
     }
   }
 
-  slot = best else return
-  edit route = @routes[slot.boat]
-  route.calls.insert(slot.at, call)
-  route.seconds = slot.seconds
-  route.seats_taken = slot.seats_taken
+  slot = try best
+  if not @try_slot(problem, call, slot) { panic("the call was found to fit there") }
+  slot
 }
 
-// Adds every missed call that fits, a turbine at a time.
+fn Draft.try_slot(edit self, problem: Problem, call: Size, slot: Slot) -> Bool {
+  problem.try_call(problem.vessels[slot.boat], edit @routes[slot.boat], call, slot.at)
+}
+
+// Adds every missed call that fits, a turbine at a time. People follow the last one from their
+// turbine while there's room, which keeps a team together and saves a search for each of them.
 fn Draft.fill(edit self, problem: Problem) {
-  for call in @missed(problem).sorted_by(call => problem.waiting[call].turbine[..]) {
-    @insert(problem, call)
+  missed = @missed(problem).sorted_by(call => problem.waiting[call].turbine[..])
+  for team in missed.chunks_by(call => problem.waiting[call].turbine[..]) {
+    var last: Slot? = none
+    for call in team {
+      if last is some(slot) and @try_slot(problem, call, slot) { continue }
+      last = @insert(problem, call)
+    }
   }
 }
 
@@ -207,6 +221,6 @@ fn Draft.reshuffle(edit self, problem: Problem, edit rng: random.Rng) {
   rng.shuffle(edit calls)
   for call in calls {
     passed_over: Size? = if rng.chance(0.2) { rng.below(@routes.size) } else { none }
-    @insert(problem, call, passed_over)
+    _ = @insert(problem, call, passed_over)
   }
 }
