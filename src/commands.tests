@@ -1,3 +1,7 @@
+import random
+import ./board
+import ./plan { Plan }
+import ./screen
 import ./site { Abilities, Boat, Point }
 
 const noon = Moment.from_seconds(1_799_323_200)  // on 2027-01-07
@@ -148,4 +152,48 @@ test "a skipper whose token is named after a turbine can't report for another bo
   var state = small_site()
   expect state.give(:skipper("t1"), "TRANSFER 2027-01-07T08:00:00Z osprey t1 ann")
     == "ERR unknown t1"
+}
+
+// Words for each part of a command, with the ends of their ranges and some that are wrong.
+fn odd_word(part: Str, edit rng: random.Rng) -> Text {
+  choices = match part {
+    "place" => "port osprey tern t1 t2 t3 é"
+    "name" => "ann bob cy"
+    "time" =>
+      "0000-01-01T00:00:00Z 2027-01-07T11:59:59.9Z 2027-01-23T12:00:00Z 9999-12-31T23:59:59Z"
+    "metres" => "0 -1000000 1000000 -9223372036854775808"
+    "number" => "1 60 0 99999999999999999999"
+    "height" => "0 1.5 30 1.555"
+    "in" => "in out"
+    else => part
+  }
+
+  words = choices.words().list()
+  words[rng.below(words.size)]
+}
+
+test "whatever commands are given, the board can be made and lists all whom it counts" (seed: u64) {
+  forms = [
+    "TECH name",
+    "REMOVE name",
+    "TURBINE place metres metres",
+    "BOAT place number number height",
+    "SERVICE place in",
+    "FORECAST height time",
+    "POSITION time metres metres",
+    "TRANSFER time place place name name",
+  ]
+  var rng = random.new(seed), state = small_site(), earlier = Plan {}
+  for _ in 0..3 {
+    for _ in 0..60 {
+      line = forms[rng.below(forms.size)].words().list().map(part => odd_word(part, edit rng))
+      for caller in [Caller.coordinator, osprey, kim] {
+        if rng.chance(0.7) { _ = state.give(caller, line.join(" ")) }
+      }
+    }
+
+    made = board.make(state.situation(), noon, earlier)
+    expect screen.render(made, 0).count("\nPERSON ") == made.count.people.size
+    earlier = made.plan
+  }
 }

@@ -108,3 +108,20 @@ test "delays and repeats don't change the outcome" (samples: List<Sample>, seed:
   rng.shuffle(edit jumbled)
   expect trail_of(jumbled).whereabouts() == trail_of(reports).whereabouts()
 }
+
+test "a day that both sides report truly ends confirmed, whatever the radio does" (seed: u64) {
+  var rng = random.new(seed), reports = List<Report>(), place = Place.port, minute = 0
+  for _ in 0..rng.below(14) {
+    choices: List<Place> = if place is :boat(_) { [:port, t1, t2] } else { [osprey, tern] }
+    next = choices[rng.below(choices.size)]
+    minute += if rng.chance(0.5) { 5 } else { 60 }
+    reports.push(skipper(minute, place, next))
+    reports.push(
+      leader(minute + rng.below(5), place, next, if rng.chance(0.5) { "kim" } else { "lee" })
+    )
+    place = next
+  }
+
+  rng.shuffle(edit reports)
+  expect trail_of(reports).whereabouts() == :confirmed(place)
+}
