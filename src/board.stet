@@ -18,7 +18,7 @@ pub data Board {
   count: HeadCount,
   waves: WaveHeight?,
   plan: Plan,
-  out_of_service: List<Name>,
+  boats: Map<Name, Boat>,
 }
 
 pub fn make(situation: Situation, now: Moment, earlier: Plan) -> Board {
@@ -40,7 +40,7 @@ pub fn make(situation: Situation, now: Moment, earlier: Plan) -> Board {
 
   waiting = everyone_waiting(situation)
   places = situation.roster.map(person => person.trail.whereabouts().places())
-  var vessels = List<Vessel>(), out_of_service = List<Name>()
+  var vessels = List<Vessel>()
   for name, boat in situation.boats {
     invariant every vessel in vessels { is_true_to(vessel, situation, now) }
 
@@ -52,8 +52,6 @@ pub fn make(situation: Situation, now: Moment, earlier: Plan) -> Board {
         aboard: may_be_aboard(name, situation.roster, places),
         deadline: situation.forecast.deadline(boat.abilities.max_wave, now),
       })
-    } else {
-      out_of_service.push(name)
     }
   }
 
@@ -62,7 +60,7 @@ pub fn make(situation: Situation, now: Moment, earlier: Plan) -> Board {
     count: head_count.count(situation.roster),
     waves: situation.forecast.height_at(now),
     plan: plan.make(vessels, waiting, now, earlier),
-    out_of_service,
+    boats: situation.boats,
   }
 }
 

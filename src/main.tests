@@ -217,13 +217,14 @@ test "the board says when each boat must begin, and follows the forecast" {
 
     // It takes 5 + 2 minutes at t2, 3 to sail and 5 + 4 at t1, and the margin is 15.
     expect shown("BOAT") == [
-      "BOAT osprey begin 2027-01-07T15:26:00Z deadline 2027-01-07T16:00:00Z seats 0/3",
-      "BOAT tern begin none deadline 2027-01-07T15:00:00Z seats 0/2",
+      "BOAT osprey begin 2027-01-07T15:26:00Z deadline 2027-01-07T16:00:00Z seats 0/3 seen 2027-01-07T08:20:00Z",
+      "BOAT tern begin none deadline 2027-01-07T15:00:00Z seats 0/2 seen never",
     ]
     expect shown("STOP") == ["STOP osprey t2 cy", "STOP osprey t1 ann bob"]
 
     expect send("shore", "FORECAST 1.3 {today("12:30")} 2 {today("23:00")}") == "OK"
-    expect shown("BOAT")[0] == "BOAT osprey begin now deadline 2027-01-07T12:30:00Z seats 0/3"
+    expect shown("BOAT")[0]
+      == "BOAT osprey begin now deadline 2027-01-07T12:30:00Z seats 0/3 seen 2027-01-07T08:20:00Z"
     expect shown("AT-RISK").is_empty()
 
     expect send("shore", "FORECAST 1.3 {today("12:14")} 2 {today("23:00")}") == "OK"
@@ -236,7 +237,7 @@ test "a seat is kept for someone who may be aboard, and another boat takes the r
   with_server(() => {
     start_the_day()
     _ = send("kim", "TRANSFER {today("07:00")} port osprey dee")
-    expect shown("BOAT")[0].ends_with("seats 1/3")
+    expect shown("BOAT")[0].contains(" seats 1/3 ")
 
     // The routes are within minutes of each other whoever tern takes, so that choice is left open.
     boat_for_each_person = shown("STOP").flat_map(stop => {

@@ -14,18 +14,27 @@ pub fn render(board: Board, revision: Int) -> Text {
   )
   for pickup in board.plan.missed { text.add("AT-RISK {pickup.person} {pickup.turbine}\n") }
   text.add("WAVES {board.waves.map(height => "{height}") else "unknown"}\n")
-  for round in board.plan.rounds { add_round(edit text, round) }
-  for name in board.out_of_service { text.add("BOAT {name} out-of-service\n") }
+  for round in board.plan.rounds {
+    boat = board.boats.get(round.vessel.name) else panic("each round is for one of the boats")
+    add_round(edit text, round, boat.seen_at)
+  }
+
+  for name, boat in board.boats {
+    if not boat.is_in_service { text.add("BOAT {name} out-of-service\n") }
+  }
+
   for person in count.people { add_person(edit text, person) }
   text.add("END\n")
   text
 }
 
-fn add_round(edit text: Text, round: Round) {
+// The round starts from where the boat was last seen, so the board says how long ago that was.
+fn add_round(edit text: Text, round: Round, seen_at: Moment?) {
   vessel = round.vessel
   text.add(
     "BOAT {vessel.name} begin {begin_text(round)} deadline {time_text(vessel.deadline)}"
-      + " seats {vessel.aboard.size}/{vessel.abilities.seats}\n"
+      + " seats {vessel.aboard.size}/{vessel.abilities.seats}"
+      + " seen {seen_at.map(at => time_text(at)) else "never"}\n"
   )
   for stop in round.pickups.chunks_by(pickup => pickup.turbine[..]) {
     people = stop.map(pickup => pickup.person).sorted()
