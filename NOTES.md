@@ -17,3 +17,17 @@ SPEC.md leaves these open. Each says what the program does until the owner decid
 4. Anyone who may be on a turbine is either collected from it before the waves are too high for that boat, or named.
 5. Every screen shows the same board.
 6. A report that was answered with OK is never lost, even in a power cut.
+
+## Other rules
+- A report about someone who isn't on the roster is refused, along with the rest of its line, so that a misspelling can't count one person twice.
+- Any team leader may report on anyone.
+- A report is taken even if it puts more people on a boat than it has seats. The plan then gives that boat nobody to collect.
+- A report may be dated up to 5 minutes ahead of the server's clock, and no further.
+- A report that only one side has made may not have happened, so the person may be at either end of it.
+- An agreed transfer clears the reports from more than 10 minutes before it, and closer ones that lead up to it. So both sides can settle an old doubt by reporting the last transfer again, with the present time.
+- Only a reporter's latest 16 reports about a person can be matched.
+- A new boat is in port and in service. After that it's wherever its own skipper's latest transfer or position puts it, however old that is.
+- Someone who is aboard takes a seat until they're confirmed to have left, even if they're about to be dropped off.
+- The plan names as few people as it can, and then lets the boats begin as late as it can. It's rearranged only to collect more, or to gain about 5 minutes. A restart makes it afresh, so the routes may then change.
+- A forecast has to end in the future, and within 16 days.
+- Turbines and boats can't be removed, and can't share a name with each other or with `port`.
