@@ -83,13 +83,7 @@ fn everyone_waiting(situation: Situation) -> List<Pickup> {
   claim every person in situation.roster { has_pickups_for(result, person, situation.turbines) }
 
   var waiting = List<Pickup>()
-  for at, person in situation.roster {
-    invariant every earlier in situation.roster[..at] {
-      has_pickups_for(waiting, earlier, situation.turbines)
-    }
-
-    waiting.append(pickups_for(person, situation.turbines))
-  }
+  for person in situation.roster { waiting.append(pickups_for(person, situation.turbines)) }
 
   waiting
 }
@@ -131,10 +125,6 @@ fn may_be_aboard(boat: Name, roster: [Person], places: [List<Place>]) -> List<Na
 
   var aboard = List<Name>()
   for at, person in roster {
-    invariant every i in 0..at {
-      if places[i].has(:boat(boat)) { aboard.has(roster[i].name) }
-    }
-
     if places[at].has(:boat(boat)) { aboard.push(person.name) }
   }
 

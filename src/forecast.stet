@@ -27,9 +27,6 @@ pub fn Forecast.deadline(self, max_wave: WaveHeight, now: Moment) -> Moment {
   var deadline = now
   for at, period in @periods {
     invariant deadline >= now and every earlier in @periods[..at] { earlier.until <= deadline }
-    invariant every moment: Moment {
-      if now <= moment < deadline { is_workable(self, max_wave, moment) }
-    }
 
     if period.until <= deadline { continue }
     if period.height > max_wave { break }

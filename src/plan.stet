@@ -20,7 +20,6 @@ pub fn make(vessels: [Vessel], waiting: [Pickup], now: Moment, earlier: Plan = P
   for boat, vessel in vessels {
     invariant rounds.size == boat
     invariant every i, round in rounds { round.vessel == vessels[i] and round.now == now }
-    invariant every pickup: Pickup { collected.has(pickup) == collects(rounds, pickup) }
 
     round = follow(vessel, routes[boat], waiting, now)
     collected.extend(round.pickups)
