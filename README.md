@@ -70,7 +70,7 @@ These are about the board as the server works it out from its saved data.
 - If a boat sets off now, then by the travel times its round ends no later than the moment when the forecast passes its wave limit or runs out. Setting off by the time that's worked out for it leaves 15 minutes to spare.
 
 ## What's only tested
-- Which later agreements overtake which reports, and that delays and repeats don't change the outcome.
+- Which later agreements overtake which reports, that someone may still be where a one-sided transfer began, and that delays and repeats don't change the outcome.
 - The travel times themselves, and the quality of the plan. The search isn't exhaustive, so it could name someone whom a cleverer plan would collect. On 200 small, tight days it names as few as any plan could.
 - Reading requests, who may do what, and writing the board as text.
 - That every screen gets the same board, and that whatever got `OK` survives a crash or a power cut.

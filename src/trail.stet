@@ -63,6 +63,7 @@ pub fn Trail.add(edit self, report: Report) {
   claim if every other in old @reports { other.at <= report.at } { @standing.has(report) }
 
   // Nobody's word is set aside unless they've spoken again, or both sides have agreed since.
+  claim @standing.has(report) or is_overtaken(report, old @reports + [report])
   claim every word in old @standing {
     word.by == report.by or @standing.has(word) or is_overtaken(word, old @reports + [report])
   }
