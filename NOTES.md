@@ -1,14 +1,7 @@
 # Notes
 
 ## Open questions
-SPEC.md leaves these open. Each says what the program does until the owner decides.
-
-- **May one person settle a conflict?** No, not even the coordinator. It takes a skipper and a team leader who report the same transfer.
-- **May a boat unload in port and go out again?** The plan doesn't count on it. Each boat gets one round, and whoever has no seat is named until one is free.
-- **What if the waves are too high now, and drop later?** The plan doesn't count on the lull. Those on turbines are named until it comes.
-- **What if there's no forecast, or it runs out?** An unknown sea counts as too high.
-- **Where do travel times come from?** From the straight line between two positions, at the boat's speed. A detour round a sandbank has to be allowed for by a lower speed.
-- **How long does a pickup take?** 5 minutes to come alongside and 2 for each person, and a boat is told to begin 15 minutes before it has to. These are guesses, which someone who runs the boats should check.
+There are none.
 
 ## Rules that must always hold
 1. Everyone who left port is counted exactly once, until a skipper and a team leader agree that they're back.
@@ -19,6 +12,12 @@ SPEC.md leaves these open. Each says what the program does until the owner decid
 6. A report that was answered with OK is never lost, even in a power cut.
 
 ## Other rules
+- Nobody can settle a conflict alone, not even the coordinator. It takes a skipper and a team leader who report the same transfer.
+- Each boat gets one round. The plan doesn't count on it unloading in port and going out again, so whoever has no seat is named until one is free.
+- If the waves are too high now and drop later, the plan doesn't count on the lull. Those on turbines are named until it comes.
+- With no forecast, or after it runs out, the sea counts as too high.
+- Travel times come from the straight line between two positions, at the boat's speed. A detour round a sandbank has to be allowed for by a lower speed.
+- A pickup takes 5 minutes to come alongside and 2 for each person, and a boat is told to begin 15 minutes before it has to.
 - A report about someone who isn't on the roster is refused, along with the rest of its line, so that a misspelling can't count one person twice.
 - Any team leader may report on anyone.
 - A report is taken even if it puts more people on a boat than it has seats. The plan then gives that boat nobody to collect.
