@@ -270,6 +270,138 @@ test "with no forecast, everyone who may be on a turbine is named" {
   })
 }
 
+// ## When one side reports before the other
+
+// It's 16:00, and both sides have reported that ann went aboard osprey in port.
+fn with_ann_out(scenario: fn()) {
+  with_server(() => {
+    move_clock(4h)
+    lines = [
+      "TECH ann",
+      "TURBINE t1 30000 0",
+      "TURBINE t2 31500 800",
+      "BOAT osprey 12 20 1.5",
+      "BOAT tern 12 20 1.5",
+      "FORECAST 1.0 {today("20:00")}",
+    ]
+    for line in lines { expect send("shore", line) == "OK" }
+    both_report("osprey", "07:00", "port osprey ann")
+    scenario()
+  })
+}
+
+fn drop_ann() { both_report("osprey", "08:00", "osprey t1 ann") }
+
+fn drop_and_collect_ann() {
+  drop_ann()
+  both_report("osprey", "15:00", "t1 osprey ann")
+}
+
+fn report_ann(client: Str, clock: Str, ends: Str) -> Text {
+  send(client, "TRANSFER {today(clock)} {ends} ann")
+}
+
+fn turbines_called_at() -> List<Text> {
+  shown("STOP").map(stop => Text(stop.words().list()[2])).sorted()
+}
+
+fn at_risk_in_high_seas() -> List<Text> {
+  expect send("shore", "FORECAST 1.8 {today("20:00")}") == "OK"
+  shown("AT-RISK")
+}
+
+fn expect_ann_is_landing() {
+  expect shown("COUNT") == ["COUNT 1 aboard 0 on-turbines 0 unconfirmed 1"]
+  expect shown("PERSON") == ["PERSON ann unconfirmed osprey port"]
+  expect shown("STOP").is_empty()
+  expect shown("BOAT") is [osprey, tern]
+    and osprey.starts_with("BOAT osprey begin none ")
+    and osprey.contains(" seats 1/12 ")
+    and tern.starts_with("BOAT tern begin none ")
+  expect at_risk_in_high_seas().is_empty()
+}
+
+test "someone who was collected isn't fetched or named when one side reports the landing" {
+  with_ann_out(() => {
+    drop_and_collect_ann()
+    expect report_ann(each("osprey", "kim"), "15:59", "osprey port") == "OK ann=unconfirmed"
+    if each(false, true) {
+      power_loss()
+      start([])
+
+      // Each client has to find its old connection dead before it makes a new one.
+      for client in everyone { _ = write_bytes(client, "", 1s) }
+      sign_everyone_in()
+    }
+
+    expect_ann_is_landing()
+  })
+}
+
+test "the landing may be reported before the collection is" {
+  with_ann_out(() => {
+    drop_ann()
+    expect report_ann("osprey", "15:59", "osprey port") == "OK ann=unconfirmed"
+    expect report_ann("osprey", "15:00", "t1 osprey") == "OK ann=outdated"
+    expect report_ann("kim", "15:00", "t1 osprey") == "OK ann=unconfirmed"
+    expect shown("REPORT") == [
+      "REPORT ann leader kim 2027-01-07T15:00:00Z t1 osprey",
+      "REPORT ann skipper osprey 2027-01-07T15:59:00Z osprey port",
+    ]
+    expect_ann_is_landing()
+  })
+}
+
+test "someone who is taken on to a second turbine is called for only there" {
+  with_ann_out(() => {
+    drop_and_collect_ann()
+    for (clock, ends) in [("15:10", "osprey t2"), ("15:40", "t2 osprey")] {
+      expect report_ann("osprey", clock, ends) == "OK ann=unconfirmed"
+      expect shown("PERSON") == ["PERSON ann unconfirmed osprey t2"]
+      expect turbines_called_at() == ["t2"]
+    }
+  })
+}
+
+test "someone who is being dropped off isn't still in port" {
+  with_ann_out(() => {
+    _ = report_ann("osprey", "08:00", "osprey t1")
+    expect shown("PERSON") == ["PERSON ann unconfirmed osprey t1"]
+  })
+}
+
+test "no seat is kept on the boat that both sides say someone left" {
+  with_ann_out(() => {
+    drop_ann()
+    _ = report_ann("kim", "15:59", "t1 tern")
+    expect shown("PERSON") == ["PERSON ann unconfirmed t1 tern"]
+    expect shown("BOAT") is [osprey, tern]
+      and osprey.contains(" seats 0/12 ")
+      and tern.contains(" seats 1/12 ")
+    expect turbines_called_at() == ["t1"]
+  })
+}
+
+test "a report that may correct the collection brings its turbine back" {
+  with_ann_out(() => {
+    drop_and_collect_ann()
+    _ = report_ann("osprey", each("15:01", "15:00"), "t2 osprey")
+    expect shown("PERSON") == ["PERSON ann unconfirmed osprey t1 t2"]
+    expect turbines_called_at() == ["t1", "t2"]
+  })
+}
+
+test "the skipper's word alone doesn't take someone off a turbine" {
+  with_ann_out(() => {
+    drop_ann()
+    _ = report_ann("osprey", "15:00", "t1 osprey")
+    _ = report_ann("osprey", "15:59", "osprey port")
+    expect shown("PERSON") == ["PERSON ann unconfirmed osprey port t1"]
+    expect turbines_called_at() == ["t1"]
+    expect at_risk_in_high_seas() == ["AT-RISK ann t1"]
+  })
+}
+
 // ## Screens
 
 const everyone: [Str; 5] = ["shore", "osprey", "tern", "kim", "wall"]

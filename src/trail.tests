@@ -85,6 +85,71 @@ test "a turbine stays possible while the leader is silent, however much the skip
   expect trail.reports.size == max_reports_per_reporter + 1
 }
 
+// ## After an agreed transfer
+
+// Where someone is whom osprey collected from t1 at minute 300, after these further reports.
+fn after_pickup(reports: [Report]) -> Whereabouts {
+  pickup: List<Report> = [skipper(300, t1, osprey), leader(300, t1, osprey)]
+  after_drop(pickup + reports)
+}
+
+test "only the sender's next report says whether an agreed transfer is in doubt" {
+  landing = skipper(360, osprey, :port)
+  expect after_pickup([landing, skipper(400, t2, osprey)]) == :unconfirmed([osprey, t2])
+  expect after_pickup([landing, skipper(301, t2, osprey)]) == :unconfirmed([osprey, :port, t1])
+  expect after_pickup([landing, skipper(300, t2, osprey)]) == :unconfirmed([osprey, :port, t1])
+}
+
+test "a second pickup can't borrow the agreement of the first, once both have the person back" {
+  back: List<Report> = [skipper(303, osprey, t1), leader(303, osprey, t1)]
+  one_sided = back + [leader(308, t1, osprey), skipper(360, osprey, :port)]
+  expect after_pickup(one_sided) == :unconfirmed([osprey, :port, t1])
+  expect after_pickup(one_sided + [skipper(308, t1, osprey)]) == :unconfirmed([osprey, :port])
+}
+
+// Tern's agreed pickup is over ten minutes after kim's report of the first, but not osprey's.
+test "a pickup stays agreed when a later transfer clears just one side's report of it" {
+  name: Name = if each(false, true) { "kim" } else { "lee" }
+  reports: List<Report> = [
+    leader(300, t1, osprey),
+    skipper(302, t1, osprey),
+    leader(306, osprey, t2, name),
+    leader(311, t2, tern, name),
+    skipper(311, t2, tern),
+  ]
+  first = each(0..5)
+  expect after_drop(reports[first..] + reports[..first]) == :unconfirmed([osprey, tern])
+}
+
+// From minute 360, osprey's skipper alone reports twenty visits to t2.
+fn many_visits() -> List<Report> {
+  var reports = List<Report>()
+  for hour in 6..26 {
+    reports.extend([skipper(hour * 60, osprey, t2), skipper(hour * 60 + 30, t2, osprey)])
+  }
+
+  reports
+}
+
+test "a pickup stays agreed however much one side goes on to report, until it's corrected" {
+  expect after_pickup(many_visits()) == :unconfirmed([osprey, t2])
+  expect after_pickup(many_visits().reversed()) == :unconfirmed([osprey, t2])
+  expect after_pickup(many_visits() + [skipper(300, t1, osprey)]) == :unconfirmed([osprey, t2])
+  expect after_pickup(many_visits() + [skipper(each(300, 301, 360), t2, osprey)])
+    == :unconfirmed([osprey, t1, t2])
+}
+
+test "a pickup isn't matched for the first time after sixteen later reports" {
+  pickup: List<Report> = [skipper(300, t1, osprey)]
+  visits = many_visits()
+  late = leader(300, t1, osprey)
+  expect after_drop(pickup + visits[..15] + [late]) == :unconfirmed([osprey, t2])
+  expect after_drop(pickup + visits[..each(16, 17, 18)] + [late]) == :unconfirmed([osprey, t1, t2])
+  expect after_drop(visits[..each(17, 18)] + [late] + pickup) == :unconfirmed([osprey, t1, t2])
+}
+
+// ## Drawn cases
+
 // Few values, so that reports often agree, conflict and tie.
 type Step = Int where 0 <= it <= 7
 data Sample { is_skipper: Bool, is_tern: Bool, is_t2: Bool, is_drop: Bool, step: Step }
