@@ -151,6 +151,20 @@ pub fn Trail.whereabouts(self) -> Whereabouts {
   // No place where a reporter has left the person is ruled out.
   claim every report in @standing { result.places().has(report.to) }
 
+  // Nobody is looked for at a place only because they were there before a transfer that's agreed.
+  claim if result is :unconfirmed(possible) {
+    every place in possible {
+      any word in @standing {
+        word.to == place or (word.from == place and not is_left_behind(word, @reports))
+      }
+    }
+  }
+
+  // One side's word never rules out the place where a transfer began.
+  claim every word in @standing {
+    result.places().has(word.from) or any other in @reports { is_echo(word, other) }
+  }
+
   first = @standing.first() else return :confirmed(:port)
   if @standing.all(report => is_same_move(report, first) and has_partner(report, @standing)) {
     return :confirmed(first.to)
@@ -164,6 +178,37 @@ pub fn Trail.whereabouts(self) -> Whereabouts {
   }
 
   :unconfirmed(possible.sorted_by(place => place.label()))
+}
+
+// The other side reported this transfer too, and next had the person leaving where it ended. Nor do
+// the two sides have the person back where it began.
+spec fn is_left_behind(word: Report, reports: [Report]) -> Bool {
+  any other in reports {
+    is_echo(word, other) and goes_on_from(other, reports) and not is_undone(other, reports)
+  }
+}
+
+spec fn is_echo(word: Report, other: Report) -> Bool {
+  (word.by is :leader(_)) == (other.by is :skipper(_))
+    and word.from == other.from
+    and word.to == other.to
+    and -10m <= word.at - other.at <= 10m
+}
+
+spec fn goes_on_from(report: Report, reports: [Report]) -> Bool {
+  any next in reports {
+    next.by == report.by and next.at > report.at and every one in reports {
+      if one.by == report.by and report.at < one.at <= next.at { one.from == report.to }
+    }
+  }
+}
+
+spec fn is_undone(report: Report, reports: [Report]) -> Bool {
+  any a in reports {
+    any b in reports {
+      is_echo(a, b) and a.to == report.from and a.at > report.at and b.at > report.at
+    }
+  }
 }
 
 pub fn Trail.is_ashore(self) -> Bool { @whereabouts() is :confirmed(:port) }

@@ -190,3 +190,136 @@ test "a day that both sides report truly ends confirmed, whatever the radio does
   rng.shuffle(edit reports)
   expect trail_of(reports).whereabouts() == :confirmed(place)
 }
+
+// The places that all the reports ever heard give a reason for, worked out with nothing forgotten.
+fn places_with_a_reason(standing: [Report], heard: [Report]) -> Set<Place> {
+  var places = Set<Place>()
+  for word in standing {
+    places.add(word.to)
+    stays_agreed = heard.any(other => {
+      if not is_one_transfer(word, other) { return false }
+      if standing.has(other) { return true }
+
+      later = heard.filter(one => one.at > other.at)
+      returns = later.filter(one => one.to == word.from)
+      if returns.any(a => returns.any(b => is_one_transfer(a, b))) { return false }
+
+      match later.filter(one => one.by == other.by).min_by(one => one.at) {
+        some(next) => next.from == word.to
+        none => {
+          much_later = later.filter(one => one.at > other.at + 10m)
+          much_later.any(a => much_later.any(b => is_one_transfer(a, b)))
+        }
+      }
+    })
+
+    if not stays_agreed { places.add(word.from) }
+  }
+
+  places
+}
+
+fn is_one_transfer(a: Report, b: Report) -> Bool {
+  (a.by, b.by) is (:skipper(_), :leader(_)) | (:leader(_), :skipper(_))
+    and (a.from, a.to) == (b.from, b.to)
+    and -10m <= a.at - b.at <= 10m
+}
+
+test "whatever is reported, the places listed are those with a reason" (seed: u64) {
+  var rng = random.new(seed)
+  for _ in 0..50 {
+    var trail = Trail(), heard = List<Report>()
+    for _ in 0..14 {
+      var report = Sample {
+        is_skipper: rng.chance(0.5),
+        is_tern: rng.chance(0.3),
+        is_t2: rng.chance(0.3),
+        is_drop: rng.chance(0.5),
+        step: rng.below(8),
+      }.report()
+
+      if report.by is :leader(_) and rng.chance(0.3) { report.by = :leader("lee") }
+
+      // A correction can undo an agreement, but doesn't bring back the reports that it cleared.
+      if heard.any(one => one.by == report.by and one.at == report.at) { continue }
+
+      heard.push(report)
+      trail.add(report)
+      expect Set.of(trail.whereabouts().places()) == places_with_a_reason(trail.standing, heard)
+    }
+  }
+}
+
+// The places that someone is at in turn, starting from port.
+fn journey(transfers: Int, edit rng: random.Rng) -> List<Place> {
+  var places: List<Place> = [:port]
+  ashore: List<Place> = [:port, t1, t2, :turbine("t3"), :turbine("t4")]
+  for step in 0..transfers {
+    boat = if rng.chance(0.7) { osprey } else { tern }
+    places.push(if step % 2 == 0 { boat } else { ashore[rng.below(ashore.size)] })
+  }
+
+  places
+}
+
+// On a quick day, lee takes over from kim, and each reporter falls silent at some point.
+test "on a true day, no turbine is listed that was left before the reports part ways" (seed: u64) {
+  var rng = random.new(seed)
+  for _ in 0..50 {
+    places = journey(10, edit rng)
+    (osprey_until, tern_until, lee_until) = (rng.below(14), rng.below(14), rng.below(14))
+    lee_from = rng.below(14)
+    var reports = List<Report>(), minute = 0, agreed = 0
+    for step in 0..10 {
+      (from, to) = (places[step], places[step + 1])
+      minute += if rng.chance(0.8) { 4 + rng.below(3) } else { 60 }
+      has_skipper = step < (if from == osprey or to == osprey { osprey_until } else { tern_until })
+      has_leader = step < lee_until
+      name: Name = if step < lee_from { "kim" } else { "lee" }
+      if has_skipper { reports.push(skipper(minute + rng.below(4), from, to)) }
+      if has_leader { reports.push(leader(minute + rng.below(4), from, to, name)) }
+      if has_skipper and has_leader and agreed == step { agreed += 1 }
+    }
+
+    rng.shuffle(edit reports)
+    listed = trail_of(reports).whereabouts().places()
+    expect listed.all(place => place is not :turbine(_) or places[agreed..].has(place))
+  }
+}
+
+test "however far one side runs ahead, it's the last agreed place or their latest" (seed: u64) {
+  var rng = random.new(seed), trail = Trail(), ahead = List<Report>()
+  agreed = 1 + rng.below(6)
+  is_skipper_ahead = rng.chance(0.5)
+
+  // With one boat, the skippers' side is one reporter.
+  places = journey(agreed + 1 + rng.below(40), edit rng)
+    .map(place => if place == tern { osprey } else { place })
+  for step in 0..places.size - 1 {
+    by_skipper = skipper(step * 60, places[step], places[step + 1])
+    by_leader = leader(step * 60 + rng.below(11), places[step], places[step + 1])
+    if step < agreed {
+      trail.add(by_skipper)
+      trail.add(by_leader)
+    } else {
+      ahead.push(if is_skipper_ahead { by_skipper } else { by_leader })
+    }
+  }
+
+  rng.shuffle(edit ahead)
+  for report in ahead {
+    trail.add(report)
+    expect trail.whereabouts().places().has(places[agreed])
+  }
+
+  expect Set.of(trail.whereabouts().places()) == Set.of(places.last_items(2) + [places[agreed]])
+}
+
+test "nothing that one side says takes someone off their turbine" (samples: List<Sample>) {
+  is_skipper = each(true, false)
+  var trail = trail_of([skipper(10, osprey, t1), leader(10, osprey, t1)])
+  for sample in samples {
+    trail.add(Sample { ..sample, is_skipper }.report())
+    expect trail.whereabouts().places().has(t1)
+  }
+}
