@@ -1,7 +1,9 @@
 # Notes
 
 ## Open questions
-There are none.
+Each says what the program does until the owner decides.
+
+- **Should an agreed collection outweigh someone else's earlier report that still stands?** It doesn't, since that report is a reason of its own, and has its `REPORT` line. So the turbine stays listed if a second skipper claims the same pickup up to 10 minutes earlier. It also does if one side has made 16 more reports since the collection, and a third reporter's account of the drop arrives only then, or is dated within 10 minutes of the collection.
 
 ## Rules that must always hold
 1. Everyone who left port is counted exactly once, until a skipper and a team leader agree that they're back.
@@ -10,6 +12,8 @@ There are none.
 4. Anyone who may be on a turbine is either collected from it before the waves are too high for that boat, or named.
 5. Every screen shows the same board.
 6. A report that was answered with OK is never lost, even in a power cut.
+7. Nobody is fetched from a turbine, or named at risk there, when both sides agree that they were collected and all later reports follow on from that, away from that turbine.
+8. One side's word alone never takes someone off the turbine where both sides left them.
 
 ## Other rules
 - Nobody can settle a conflict alone, not even the coordinator. It takes a skipper and a team leader who report the same transfer.
@@ -23,8 +27,11 @@ There are none.
 - A report is taken even if it puts more people on a boat than it has seats. The plan then gives that boat nobody to collect.
 - A report may be dated up to 5 minutes ahead of the server's clock, and no further.
 - A report that only one side has made may not have happened, so the person may be at either end of it.
+- An agreed transfer stays agreed when one side's next report about the person, by the times given, starts where it ended. The place where it began then isn't listed, called at, named or given a seat, unless another standing report gives a reason. It also stays agreed when a later agreed transfer clears just one side's report of it, and that reporter has said nothing more.
+- If that next report starts anywhere else, or replaces the agreed one by having the same time, it may be a correction. The other side's report is then one-sided.
+- Once both sides have someone back at a place, one side's report of them leaving it again keeps that place listed, even if it's within 10 minutes of the earlier departure.
 - An agreed transfer clears the reports from more than 10 minutes before it, and closer ones that lead up to it. So both sides can settle an old doubt by reporting the last transfer again, with the present time.
-- Only a reporter's latest 16 reports about a person can be matched.
+- Only a reporter's latest 16 reports about a person can be matched. One that was matched in time stays agreed, however many follow.
 - A new boat is in port and in service. After that it's wherever its own skipper's latest transfer or position puts it, however old that is.
 - Someone who is aboard takes a seat until they're confirmed to have left, even if they're about to be dropped off.
 - The plan names as few people as it can, and then lets the boats begin as late as it can. It's rearranged only to collect more, or to gain about 5 minutes. A restart makes it afresh, so the routes may then change.

@@ -57,7 +57,7 @@ A transfer is **confirmed** when a skipper and a team leader give the same from 
 - `BOARD` has the time and the number of changes so far. A screen should raise an alarm if that time is more than half a minute old.
 - `AT-RISK` names someone whom no boat has the seat or the time to collect, even by setting off now.
 - `BOAT` says when to begin, which is a time, `now` or `none`. Then come when the waves get too high for it, how many seats may be taken already, and when its position was last reported. Its `STOP`s follow in order.
-- `PERSON` lists each place where that person may be. Someone who is unconfirmed keeps a seat on each such boat, is called for at each such turbine, and has `REPORT`s that show who said what.
+- `PERSON` lists each place where that person may be. That's both ends of a transfer that only one side has reported, but only the far end of one that both agreed on, even after one of them reports the next step from there. Someone who is unconfirmed keeps a seat on each such boat, is called for at each such turbine, and has `REPORT`s that show who said what.
 
 The limits are 2,000 technicians, 1,000 turbines and 100 boats of up to 200 seats. At that size, with everyone unconfirmed, a change reaches the board in about half a second.
 
@@ -65,12 +65,16 @@ The limits are 2,000 technicians, 1,000 turbines and 100 boats of up to 200 seat
 These are about the board as the server works it out from its saved data.
 - Nobody on the roster is counted twice. Anyone who has ever been reported is counted, unless a skipper and a team leader both have them in port, and no report that still stands says otherwise.
 - It takes a skipper and a team leader to confirm a transfer, and every report that still stands has to give the same one. A report stands until its sender speaks again, or both sides agree on something later.
+- A place is listed for someone who is unconfirmed only if a standing report starts or ends there. Its start doesn't count if the other side reported the same transfer, and next reported the person leaving where it ended, unless both have had them back at the start since. That's proved of the reports that are still kept, and keeping enough of them is only tested.
+- The start of a standing report is ruled out only if the other side has reported the same transfer, and hasn't replaced that report.
 - A boat that's given a round has a seat for everyone whom it collects, and for everyone who may be aboard already.
 - Anyone who may be on a turbine is either collected from it or listed as at risk, and never both. That includes any turbine where a standing report has left them.
 - If a boat sets off now, then by the travel times its round ends no later than the moment when the forecast passes its wave limit or runs out. Setting off by the time that's worked out for it leaves 15 minutes to spare.
 
 ## What's only tested
-- Which later agreements overtake which reports, that someone may still be where a one-sided transfer began, and that delays and repeats don't change the outcome.
+- Which later agreements overtake which reports, that a later report which may be a correction makes a transfer one-sided again, and that delays and repeats don't change the outcome.
+- That a transfer stays agreed after 16 more reports, or after one side's report of it is cleared.
+- That nobody is called for, named or given a seat at a place that isn't listed for them.
 - The travel times themselves, and the quality of the plan. The search isn't exhaustive, so it could name someone whom a cleverer plan would collect. On 200 small, tight days it names as few as any plan could.
 - Reading requests, who may do what, and writing the board as text.
 - That every screen gets the same board, and that whatever got `OK` survives a crash or a power cut.

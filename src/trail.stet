@@ -16,6 +16,9 @@ pub type Reporter = skipper(boat: Name) | leader(name: Name)
 
 pub data Report { by: Reporter, at: Moment, from: Place, to: Place }
 
+// The other side's report of a transfer, and its sender's next one by the times given.
+data Partner { report: Report, next: Report? }
+
 pub type Whereabouts = confirmed(Place) | unconfirmed(possible: List<Place>)
 
 pub fn Whereabouts.places(self) -> List<Place> {
@@ -30,6 +33,11 @@ pub type Trail {
   reports: List<Report> = [],
   // Each reporter's last word, unless a transfer that both sides agree on has overtaken it.
   pub readonly standing: List<Report> = [],
+  // These two only remember that a standing report was agreed. They confirm and overtake nothing.
+  // `cleared` has left `reports`, but is recent enough to be the partner of one that hasn't.
+  cleared: List<Report> = [],
+  // A partner for each standing report, which lasts however many more reports its sender makes.
+  partners: List<Partner> = [],
 }
   // allow(slow-guard): a trail has a few reports for each reporter.
   claim every report in @standing { @reports.has(report) }
@@ -68,10 +76,16 @@ pub fn Trail.add(edit self, report: Report) {
     word.by == report.by or @standing.has(word) or is_overtaken(word, old @reports + [report])
   }
 
-  var reports = @reports.filter(other => other.by != report.by or other.at != report.at)
+  // No report is made up, and none is remembered once it's been replaced.
+  claim every one in remembered(self) {
+    one == report
+      or (remembered(old self).has(one) and (one.by != report.by or one.at != report.at))
+  }
+
+  var reports = @reports.filter(other => not replaces(report, other))
   reports.push(report)
   agreed = reports.filter(one => has_partner(one, reports))
-  @reports = reports.filter(one => still_matters(one, reports, agreed))
+  @reports = reports.filter(one => still_matters(one, reports, agreed, tolerance))
   @standing = @reports.filter(one => is_standing(one, reports, agreed))
 
   prove every one in agreed { reports.has(one) }
@@ -85,6 +99,8 @@ pub fn Trail.add(edit self, report: Report) {
   spec newest = reports.max_by(one => one.at) else report
   prove not is_overtaken(newest, reports)
   prove @standing.has(newest)
+
+  @remember_agreements(report, reports, agreed)
 }
 
 spec fn is_overtaken(word: Report, reports: [Report]) -> Bool {
@@ -104,11 +120,12 @@ proof fn stays_overtaken(word: Report, some_reports: [Report], more_reports: [Re
   claim if is_overtaken(word, some_reports) { is_overtaken(word, more_reports) }
 }
 
-fn still_matters(report: Report, reports: [Report], agreed: [Report]) -> Bool {
+fn still_matters(report: Report, reports: [Report], agreed: [Report], window: Duration) -> Bool {
+  require window >= tolerance
   claim if every one in agreed { reports.has(one) } { result or is_overtaken(report, reports) }
 
   reports.count(other => supersedes(other, report)) < max_reports_per_reporter
-    and not both_sides(agreed, other => other.at - report.at > tolerance)
+    and not both_sides(agreed, other => other.at - report.at > window)
 }
 
 // Close to an agreed transfer, another report may be a rival account of it, as when two skippers
@@ -120,6 +137,8 @@ fn is_standing(report: Report, reports: [Report], agreed: [Report]) -> Bool {
     and not both_sides(agreed, other => other.at > report.at and other.from == report.to)
 }
 
+fn replaces(newer: Report, older: Report) -> Bool { newer.by == older.by and newer.at == older.at }
+
 fn supersedes(later: Report, earlier: Report) -> Bool {
   later.by == earlier.by and later.at > earlier.at
 }
@@ -127,6 +146,114 @@ fn supersedes(later: Report, earlier: Report) -> Bool {
 // Whether both sides' reports of some transfer pass the test.
 fn both_sides(agreed: [Report], passes: fn(Report) -> Bool) -> Bool {
   agreed.any(a => passes(a) and agreed.any(b => passes(b) and agree(a, b)))
+}
+
+// ## Agreements that outlast a report
+
+// Brings `cleared` and `partners` up to date. `reports` has the new report, and all that it ousted.
+fn Trail.remember_agreements(edit self, report: Report, reports: [Report], agreed: [Report]) {
+  claim every one in remembered(self) {
+    reports.has(one)
+      or @reports.has(one)
+      or one == report
+      or (remembered(old self).has(one) and not replaces(report, one))
+  }
+
+  // A standing report may be `tolerance` older than an agreed one, and its partner as much again.
+  known = @cleared.filter(other => not replaces(report, other)) + reports
+  @cleared = known.filter(one => {
+    not @reports.has(one) and still_matters(one, known, agreed, tolerance * 2)
+  })
+
+  @partners = @partners.filter_map(partner => partner.after(report))
+  prove every partner in @partners { remembered(old self).has(partner.report) }
+  prove every partner in @partners {
+    partner.report == report or not replaces(report, partner.report)
+  }
+
+  spec so_far = remembered(self)
+  prove every one in so_far {
+    reports.has(one)
+      or @reports.has(one)
+      or one == report
+      or (remembered(old self).has(one) and not replaces(report, one))
+  }
+
+  @partners = @standing.filter_map(word => {
+    @partners_of(word).max_by(partner => (partner.is_upheld(), partner.report.at))
+  })
+
+  prove every partner in @partners { so_far.has(partner.report) }
+  prove every one in remembered(self) { so_far.has(one) }
+}
+
+// A next report that starts anywhere else may be a correction.
+fn Partner.is_upheld(self) -> Bool { @next is not some(next) or next.from == @report.to }
+
+// Returns none if the new report corrects the partner's own.
+fn Partner.after(self, report: Report) -> Partner? {
+  if replaces(report, @report) and report != @report { return none }
+  is_next = supersedes(report, @report) and (@next is not some(next) or report.at <= next.at)
+  if is_next { Partner { ..self, next: report } } else { self }
+}
+
+// The partners of `word` whose senders have spoken since, or that have been cleared.
+fn Trail.partners_of(self, word: Report) -> List<Partner> {
+  claim every partner in result {
+    is_echo(word, partner.report) and remembered(self).has(partner.report)
+  }
+
+  claim if is_left_behind(word, @cleared + @reports) {
+    any partner in result { partner.is_upheld() }
+  }
+
+  matches = @cleared.filter(one => agree(word, one)) + @reports.filter(one => agree(word, one))
+  found = matches.map(report => Partner { report, next: next_after(report, @known()) })
+  prove every one in @cleared + @reports {
+    if is_echo(word, one) { matches.has(one) }
+  }
+
+  prove every one in matches {
+    any partner in found {
+      partner.report == one
+        and if goes_on_from(one, @cleared + @reports) {
+          partner.next is not none and partner.is_upheld()
+        }
+    }
+  }
+
+  partners = @partners.filter(partner => agree(word, partner.report))
+    + found.filter(partner => partner.next is not none or @cleared.has(partner.report))
+  prove every partner in found {
+    if partner.next is not none { partners.has(partner) }
+  }
+
+  // Once both sides have the person back where the transfer began, leaving again is a new transfer.
+  partners.filter(partner => not returns_after(partner.report, @known()))
+}
+
+fn next_after(report: Report, reports: [Report]) -> Report? {
+  claim if goes_on_from(report, reports) { result is some(next) and next.from == report.to }
+
+  reports.filter(other => supersedes(other, report)).min_by(other => other.at)
+}
+
+fn returns_after(report: Report, reports: [Report]) -> Bool {
+  claim if result { is_undone(report, reports) }
+
+  both_sides(reports, other => other.at > report.at and other.to == report.from)
+}
+
+fn Trail.known(self) -> List<Report> { @cleared + @reports }
+
+fn Trail.is_agreed(self, word: Report) -> Bool {
+  claim if result {
+    any other in remembered(self) { is_echo(word, other) }
+  }
+
+  claim if is_left_behind(word, @cleared + @reports) { result }
+
+  has_partner(word, @standing) or @partners_of(word).any(partner => partner.is_upheld())
 }
 
 // ## Reading it
@@ -155,14 +282,14 @@ pub fn Trail.whereabouts(self) -> Whereabouts {
   claim if result is :unconfirmed(possible) {
     every place in possible {
       any word in @standing {
-        word.to == place or (word.from == place and not is_left_behind(word, @reports))
+        word.to == place or (word.from == place and not is_left_behind(word, @cleared + @reports))
       }
     }
   }
 
   // One side's word never rules out the place where a transfer began.
   claim every word in @standing {
-    result.places().has(word.from) or any other in @reports { is_echo(word, other) }
+    result.places().has(word.from) or any other in remembered(self) { is_echo(word, other) }
   }
 
   first = @standing.first() else return :confirmed(:port)
@@ -174,7 +301,7 @@ pub fn Trail.whereabouts(self) -> Whereabouts {
   var possible = List<Place>()
   for report in @standing {
     possible.push_unique(report.to)
-    if not has_partner(report, @standing) { possible.push_unique(report.from) }
+    if not @is_agreed(report) { possible.push_unique(report.from) }
   }
 
   :unconfirmed(possible.sorted_by(place => place.label()))
@@ -209,6 +336,10 @@ spec fn is_undone(report: Report, reports: [Report]) -> Bool {
       is_echo(a, b) and a.to == report.from and a.at > report.at and b.at > report.at
     }
   }
+}
+
+spec fn remembered(trail: Trail) -> [Report] {
+  trail.cleared + trail.reports + trail.partners.map(partner => partner.report)
 }
 
 pub fn Trail.is_ashore(self) -> Bool { @whereabouts() is :confirmed(:port) }
