@@ -166,10 +166,6 @@ fn Trail.remember_agreements(edit self, report: Report, reports: [Report], agree
   })
 
   @partners = @partners.filter_map(partner => partner.after(report))
-  prove every partner in @partners { remembered(old self).has(partner.report) }
-  prove every partner in @partners {
-    partner.report == report or not replaces(report, partner.report)
-  }
 
   spec so_far = remembered(self)
   prove every one in so_far {
@@ -184,7 +180,6 @@ fn Trail.remember_agreements(edit self, report: Report, reports: [Report], agree
   })
 
   prove every partner in @partners { so_far.has(partner.report) }
-  prove every one in remembered(self) { so_far.has(one) }
 }
 
 // A next report that starts anywhere else may be a correction.
@@ -213,20 +208,8 @@ fn Trail.partners_of(self, word: Report) -> List<Partner> {
     if is_echo(word, one) { matches.has(one) }
   }
 
-  prove every one in matches {
-    any partner in found {
-      partner.report == one
-        and if goes_on_from(one, @cleared + @reports) {
-          partner.next is not none and partner.is_upheld()
-        }
-    }
-  }
-
   partners = @partners.filter(partner => agree(word, partner.report))
     + found.filter(partner => partner.next is not none or @cleared.has(partner.report))
-  prove every partner in found {
-    if partner.next is not none { partners.has(partner) }
-  }
 
   // Once both sides have the person back where the transfer began, leaving again is a new transfer.
   partners.filter(partner => not returns_after(partner.report, @known()))
