@@ -48,6 +48,8 @@ pub fn Trail.new() -> Trail { Trail {} }
 
 // Whether a skipper and a team leader are describing the same transfer.
 fn agree(a: Report, b: Report) -> Bool {
+  claim result == is_echo(a, b)
+
   (a.by is :skipper(_)) != (b.by is :skipper(_))
     and is_same_move(a, b)
     and (a.at - b.at).abs() <= tolerance
@@ -70,11 +72,14 @@ pub fn Trail.add(edit self, report: Report) {
   // The newest report is always heard.
   claim if every other in old @reports { other.at <= report.at } { @standing.has(report) }
 
-  // Nobody's word is set aside unless they've spoken again, or both sides have agreed since.
+  // Nobody's word is set aside unless they've spoken again, or an agreed transfer clears it.
   claim @standing.has(report) or is_overtaken(report, old @reports + [report])
   claim every word in old @standing {
     word.by == report.by or @standing.has(word) or is_overtaken(word, old @reports + [report])
   }
+
+  // And no word is left standing once the reports that are kept have overtaken it.
+  claim every word in @standing { not is_overtaken(word, @reports) }
 
   // No report is made up, and none is remembered once it's been replaced.
   claim every one in remembered(self) {
@@ -88,7 +93,12 @@ pub fn Trail.add(edit self, report: Report) {
   @reports = reports.filter(one => still_matters(one, reports, agreed, tolerance))
   @standing = @reports.filter(one => is_standing(one, reports, agreed))
 
-  prove every one in agreed { reports.has(one) }
+  prove are_the_agreed(agreed, reports)
+  prove every word in @standing { not is_overtaken(word, reports) }
+  prove every word in @standing { not is_overtaken(word, @reports) } by {
+    stays_overtaken(word, @reports, reports)
+  }
+
   prove every one in reports { @standing.has(one) or is_overtaken(one, reports) }
   prove every word in old @standing { word.by == report.by or reports.has(word) }
   spec heard = old @reports + [report]
@@ -104,13 +114,35 @@ pub fn Trail.add(edit self, report: Report) {
 }
 
 spec fn is_overtaken(word: Report, reports: [Report]) -> Bool {
-  (any later in reports { later.by == word.by and later.at > word.at }) or any a in reports {
+  has_spoken_since(word, reports) or is_long_past(word, reports) or leads_up(word, reports)
+}
+
+spec fn has_spoken_since(word: Report, reports: [Report]) -> Bool {
+  any later in reports { later.by == word.by and later.at > word.at }
+}
+
+// Both sides agree on a transfer, and both date it more than ten minutes after `word`.
+spec fn is_long_past(word: Report, reports: [Report]) -> Bool {
+  any a in reports {
     any b in reports {
-      a.by is :skipper(_)
-        and b.by is :leader(_)
-        and a.to == b.to
-        and a.at > word.at
-        and b.at > word.at
+      is_echo(a, b) and a.at - word.at > 10m and b.at - word.at > 10m
+    }
+  }
+}
+
+// Both sides agree on a later transfer, which starts where `word` ended.
+spec fn leads_up(word: Report, reports: [Report]) -> Bool {
+  any a in reports {
+    any b in reports {
+      is_echo(a, b) and a.at > word.at and b.at > word.at and a.from == word.to
+    }
+  }
+}
+
+spec fn are_the_agreed(agreed: [Report], reports: [Report]) -> Bool {
+  (every one in agreed { reports.has(one) }) and every a in reports {
+    every b in reports {
+      if is_echo(a, b) { agreed.has(a) and agreed.has(b) }
     }
   }
 }
@@ -123,6 +155,9 @@ proof fn stays_overtaken(word: Report, some_reports: [Report], more_reports: [Re
 fn still_matters(report: Report, reports: [Report], agreed: [Report], window: Duration) -> Bool {
   require window >= tolerance
   claim if every one in agreed { reports.has(one) } { result or is_overtaken(report, reports) }
+  claim if result and window == 10m and are_the_agreed(agreed, reports) {
+    not is_long_past(report, reports)
+  }
 
   reports.count(other => supersedes(other, report)) < max_reports_per_reporter
     and not both_sides(agreed, other => other.at - report.at > window)
@@ -131,7 +166,9 @@ fn still_matters(report: Report, reports: [Report], agreed: [Report], window: Du
 // Close to an agreed transfer, another report may be a rival account of it, as when two skippers
 // both have the person aboard. So it's overtaken only if it leads up to that transfer.
 fn is_standing(report: Report, reports: [Report], agreed: [Report]) -> Bool {
-  claim if every one in agreed { reports.has(one) } { result or is_overtaken(report, reports) }
+  claim if are_the_agreed(agreed, reports) {
+    result == not (has_spoken_since(report, reports) or leads_up(report, reports))
+  }
 
   not reports.any(other => supersedes(other, report))
     and not both_sides(agreed, other => other.at > report.at and other.from == report.to)

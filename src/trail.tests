@@ -68,6 +68,19 @@ test "a later agreed transfer clears an old conflict" {
     == :confirmed(:port)
 }
 
+test "later reports clear nothing just by ending at the same place" {
+  lee = leader(100, osprey, t2, "lee")
+  kim = each(leader(311, t1, osprey), leader(300, :port, osprey))
+  expect trail_of([lee, skipper(300, t1, osprey), kim]).standing.has(lee)
+}
+
+test "a report is cleared once both sides date their transfer over ten minutes after it" {
+  lee = leader(100, osprey, t2, "lee")
+  (first, second) = (each(110, 111), each(110, 111))
+  trail = trail_of([lee, skipper(first, t1, osprey), leader(second, t1, osprey)])
+  expect trail.whereabouts().places().has(t2) == (first == 110 or second == 110)
+}
+
 test "yesterday's return doesn't confirm today's" {
   trail = trail_of([
     skipper(0, osprey, :port),
