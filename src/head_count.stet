@@ -1,7 +1,7 @@
 // Counts the people who have left port and aren't confirmed to be back.
 import ./name { Name }
 import ./site { Place }
-import ./trail { Trail }
+import ./trail { Report, Trail }
 
 pub data Person { name: Name, trail: Trail }
 
@@ -25,10 +25,15 @@ pub fn count(roster: [Person]) -> HeadCount {
 
   claim every person in result.people { roster.has(person) and not person.trail.is_ashore() }
 
-  // Nobody is left out unless they've never been reported, or both sides say that they're in port.
+  // Someone is left out just when they've never been reported, or both sides agree on their return.
   claim every person in roster {
-    result.people.has(person) or person.trail.standing.is_empty() or is_agreed_in_port(person.trail)
+    result.people.has(person)
+      != (person.trail.standing.is_empty() or is_agreed_in_port(person.trail.standing))
   }
+
+  // Only those whose transfer is agreed are counted as aboard or on a turbine.
+  claim result.unconfirmed
+    == result.people.count(person => not trail.is_one_agreed_transfer(person.trail.standing))
 
   people = roster.filter(person => not person.trail.is_ashore())
   HeadCount {
@@ -39,8 +44,6 @@ pub fn count(roster: [Person]) -> HeadCount {
   }
 }
 
-spec fn is_agreed_in_port(trail: Trail) -> Bool {
-  (any report in trail.standing { report.by is :skipper(_) })
-    and (any report in trail.standing { report.by is :leader(_) })
-    and every report in trail.standing { report.to is :port }
+spec fn is_agreed_in_port(words: [Report]) -> Bool {
+  trail.is_one_agreed_transfer(words) and every word in words { word.to is :port }
 }

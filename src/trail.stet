@@ -280,15 +280,8 @@ fn Trail.is_agreed(self, word: Report) -> Bool {
 
 pub fn Trail.whereabouts(self) -> Whereabouts {
   // It takes both sides to confirm a place, and any other account leaves it unconfirmed.
-  claim if result is :confirmed(place) {
-    if @standing.is_empty() {
-      place is :port
-    } else {
-      (any report in @standing { report.by is :skipper(_) })
-        and (any report in @standing { report.by is :leader(_) })
-        and every report in @standing { report.to == place and report.from == @standing[0].from }
-    }
-  }
+  claim (result is :confirmed(_)) == is_one_agreed_transfer(@standing)
+  claim if result is :confirmed(place) { place == (@standing.first()?.to else :port) }
 
   // Two reports that match, with no others, do confirm it.
   claim if @standing is [a, b] and a.by is :skipper(_) and b.by is :leader(_) {
@@ -325,6 +318,16 @@ pub fn Trail.whereabouts(self) -> Whereabouts {
   }
 
   :unconfirmed(possible.sorted_by(place => place.label()))
+}
+
+// They all give the same transfer, and each is within ten minutes of one from the other side.
+// That holds too of someone who has never been reported, and so is in port.
+pub spec fn is_one_agreed_transfer(words: [Report]) -> Bool {
+  every word in words {
+    word.from == words[0].from
+      and word.to == words[0].to
+      and any other in words { is_echo(word, other) }
+  }
 }
 
 // The other side reported this transfer too, and next had the person leaving where it ended. Nor do

@@ -44,6 +44,12 @@ test "two team leaders can't confirm each other" {
   expect after_drop([leader(300, t1, osprey), leader(300, t1, osprey, "lee")]) is :unconfirmed(_)
 }
 
+test "each of several reports has to be within ten minutes of one from the other side" {
+  pickup: List<Report> = [skipper(300, t1, osprey), leader(300, t1, osprey)]
+  expect after_drop(pickup + [leader(each(290, 310), t1, osprey, "lee")]) == :confirmed(osprey)
+  expect after_drop(pickup + [leader(311, t1, osprey, "lee")]) == :unconfirmed([osprey, t1])
+}
+
 test "a conflict lasts until the one who was wrong corrects it" {
   var trail = trail_of([skipper(60, osprey, t1), leader(60, osprey, t2)])
   expect trail.whereabouts() == :unconfirmed([osprey, t1, t2])
