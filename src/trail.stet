@@ -44,7 +44,36 @@ pub type Trail {
 
 pub Trail is store.Row
 
-pub fn Trail.new() -> Trail { Trail {} }
+pub fn Trail.new() -> Trail {
+  claim result.standing.is_empty() and result.has_true_partners()
+
+  Trail {}
+}
+
+// No kept report comes between a saved partner and the one that's saved as its next. This isn't a
+// claim on the type, since that would be tested on every row, each time the saved data is opened.
+spec fn Trail.has_true_partners(self) -> Bool {
+  every partner in @partners { has_true_next(partner, @cleared + @reports) }
+}
+
+spec fn has_true_next(partner: Partner, reports: [Report]) -> Bool {
+  (partner.next is not some(next) or is_later_word(next, partner.report))
+    and every one in reports { not skips(partner, one) }
+}
+
+spec fn skips(partner: Partner, one: Report) -> Bool {
+  is_later_word(one, partner.report) and not (partner.next is some(next) and next.at <= one.at)
+}
+
+// The trail has that report, and `added` doesn't replace it.
+spec fn Trail.has_kept(self, one: Report, added: Report) -> Bool {
+  (one.by != added.by or one.at != added.at)
+    and ((@cleared + @reports).has(one) or any partner in @partners { partner.next == one })
+}
+
+spec fn is_later_word(later: Report, word: Report) -> Bool {
+  later.by == word.by and later.at > word.at
+}
 
 // Whether a skipper and a team leader are describing the same transfer.
 fn agree(a: Report, b: Report) -> Bool {
@@ -87,6 +116,13 @@ pub fn Trail.add(edit self, report: Report) {
       or (remembered(old self).has(one) and (one.by != report.by or one.at != report.at))
   }
 
+  // The same goes for what's saved as a partner's next report, and it stays the next one.
+  claim if (old self).has_true_partners() {
+    @has_true_partners() and every partner in @partners {
+      partner.next is not some(next) or next == report or (old self).has_kept(next, report)
+    }
+  }
+
   var reports = @reports.filter(other => not replaces(report, other))
   reports.push(report)
   agreed = reports.filter(one => has_partner(one, reports))
@@ -110,6 +146,11 @@ pub fn Trail.add(edit self, report: Report) {
   prove not is_overtaken(newest, reports)
   prove @standing.has(newest)
 
+  prove every one in reports { one == report or (old @reports).has(one) }
+  prove if (old self).has_true_partners() {
+    every partner in @partners { was_true(partner, @cleared, reports, report) }
+  }
+
   @remember_agreements(report, reports, agreed)
 }
 
@@ -118,7 +159,7 @@ spec fn is_overtaken(word: Report, reports: [Report]) -> Bool {
 }
 
 spec fn has_spoken_since(word: Report, reports: [Report]) -> Bool {
-  any later in reports { later.by == word.by and later.at > word.at }
+  any later in reports { is_later_word(later, word) }
 }
 
 // Both sides agree on a transfer, and both date it more than ten minutes after `word`.
@@ -196,6 +237,18 @@ fn Trail.remember_agreements(edit self, report: Report, reports: [Report], agree
       or (remembered(old self).has(one) and not replaces(report, one))
   }
 
+  spec were_true = (every one in old @reports { reports.has(one) })
+    and every partner in old @partners { was_true(partner, old @cleared, reports, report) }
+  claim if were_true { @has_true_partners() }
+  claim if were_true {
+    every partner in @partners {
+      partner.next is not some(next)
+        or next == report
+        or reports.has(next)
+        or (old self).has_kept(next, report)
+    }
+  }
+
   // A standing report may be `tolerance` older than an agreed one, and its partner as much again.
   known = @cleared.filter(other => not replaces(report, other)) + reports
   @cleared = known.filter(one => {
@@ -203,6 +256,25 @@ fn Trail.remember_agreements(edit self, report: Report, reports: [Report], agree
   })
 
   @partners = @partners.filter_map(partner => partner.after(report))
+
+  prove if were_true {
+    every one in @cleared + @reports { known.has(one) }
+  }
+
+  prove if were_true {
+    every partner in @partners { has_true_next(partner, known) }
+  }
+
+  prove if were_true { @has_true_partners() }
+  prove if were_true {
+    every one in known { reports.has(one) or (old self).has_kept(one, report) }
+  }
+
+  prove if were_true {
+    every partner in @partners {
+      partner.next is not some(next) or next == report or (old self).has_kept(next, report)
+    }
+  }
 
   spec so_far = remembered(self)
   prove every one in so_far {
@@ -219,11 +291,26 @@ fn Trail.remember_agreements(edit self, report: Report, reports: [Report], agree
   prove every partner in @partners { so_far.has(partner.report) }
 }
 
+spec fn was_true(partner: Partner, cleared: [Report], reports: [Report], added: Report) -> Bool {
+  has_true_next(partner, cleared)
+    and every one in reports { one == added or not skips(partner, one) }
+}
+
 // A next report that starts anywhere else may be a correction.
 fn Partner.is_upheld(self) -> Bool { @next is not some(next) or next.from == @report.to }
 
 // Returns none if the new report corrects the partner's own.
 fn Partner.after(self, report: Report) -> Partner? {
+  claim if result is some(partner) and has_true_next(self, []) {
+    has_true_next(partner, [report]) and every one: Report {
+      if skips(partner, one) { skips(self, one) }
+    }
+  }
+
+  claim if result is some(partner) and partner.next is some(next) and has_true_next(self, []) {
+    next == report or (@next == next and not replaces(report, next))
+  }
+
   if replaces(report, @report) and report != @report { return none }
   is_next = supersedes(report, @report) and (@next is not some(next) or report.at <= next.at)
   if is_next { Partner { ..self, next: report } } else { self }
@@ -237,6 +324,17 @@ fn Trail.partners_of(self, word: Report) -> List<Partner> {
 
   claim if is_left_behind(word, @cleared + @reports) {
     any partner in result { partner.is_upheld() }
+  }
+
+  claim if @has_true_partners() {
+    every partner in result { has_true_next(partner, @cleared + @reports) }
+  }
+
+  claim every partner in result { not is_undone(partner.report, @cleared + @reports) }
+  claim every partner in result {
+    @partners.has(partner)
+      or ((@cleared + @reports).has(partner.report)
+        and (partner.next is not some(next) or (@cleared + @reports).has(next)))
   }
 
   matches = @cleared.filter(one => agree(word, one)) + @reports.filter(one => agree(word, one))
@@ -255,11 +353,13 @@ fn Trail.partners_of(self, word: Report) -> List<Partner> {
 fn next_after(report: Report, reports: [Report]) -> Report? {
   claim if goes_on_from(report, reports) { result is some(next) and next.from == report.to }
 
+  claim has_true_next(Partner { report, next: result }, reports)
+
   reports.filter(other => supersedes(other, report)).min_by(other => other.at)
 }
 
 fn returns_after(report: Report, reports: [Report]) -> Bool {
-  claim if result { is_undone(report, reports) }
+  claim result == is_undone(report, reports)
 
   both_sides(reports, other => other.at > report.at and other.to == report.from)
 }
@@ -271,6 +371,7 @@ fn Trail.is_agreed(self, word: Report) -> Bool {
     any other in remembered(self) { is_echo(word, other) }
   }
 
+  claim if result and @has_true_partners() { @is_still_matched(word) }
   claim if is_left_behind(word, @cleared + @reports) { result }
 
   has_partner(word, @standing) or @partners_of(word).any(partner => partner.is_upheld())
@@ -305,6 +406,11 @@ pub fn Trail.whereabouts(self) -> Whereabouts {
     result.places().has(word.from) or any other in remembered(self) { is_echo(word, other) }
   }
 
+  // Nor does a match that its sender may have corrected, or one from before the person came back.
+  claim if @has_true_partners() {
+    every word in @standing { result.places().has(word.from) or @is_still_matched(word) }
+  }
+
   first = @standing.first() else return :confirmed(:port)
   if @standing.all(report => is_same_move(report, first) and has_partner(report, @standing)) {
     return :confirmed(first.to)
@@ -335,6 +441,31 @@ pub spec fn is_one_agreed_transfer(words: [Report]) -> Bool {
 spec fn is_left_behind(word: Report, reports: [Report]) -> Bool {
   any other in reports {
     is_echo(word, other) and goes_on_from(other, reports) and not is_undone(other, reports)
+  }
+}
+
+// The other side's report of this transfer still stands. Or else it's kept or saved as a partner,
+// its sender's next report casts no doubt on it, and the person hasn't been brought back since.
+spec fn Trail.is_still_matched(self, word: Report) -> Bool {
+  known = @cleared + @reports
+  (any other in @standing { is_echo(word, other) })
+    or (any other in known {
+      is_echo(word, other) and not may_be_corrected(other, known) and not is_undone(other, known)
+    })
+    or any partner in @partners {
+      with_next = if partner.next is some(next) { known + [next] } else { known }
+      is_echo(word, partner.report)
+        and not may_be_corrected(partner.report, with_next)
+        and not is_undone(partner.report, known)
+    }
+}
+
+// Its sender's next report starts somewhere other than where this one ended.
+spec fn may_be_corrected(report: Report, reports: [Report]) -> Bool {
+  any next in reports {
+    is_later_word(next, report) and every one in reports {
+      if is_later_word(one, report) and one.at <= next.at { one.from != report.to }
+    }
   }
 }
 

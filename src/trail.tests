@@ -269,6 +269,55 @@ test "whatever is reported, the places listed are those with a reason" (seed: u6
   }
 }
 
+// The places that have to be listed, by all that was ever reported. `heard` has the reports that
+// were replaced too, since a correction doesn't bring back what an agreement cleared.
+fn places_owed(heard: [Report], current: [Report]) -> Set<Place> {
+  var places = Set<Place>()
+  for word in current {
+    later = heard.filter(one => one.at > word.at)
+    if later.any(one => one.by == word.by) { continue }
+    clearing = later.filter(one => one.at > word.at + 10m or one.from == word.to)
+    if clearing.any(a => clearing.any(b => is_one_transfer(a, b))) { continue }
+
+    places.add(word.to)
+    is_matched = current.any(other => {
+      if not is_one_transfer(word, other) { return false }
+      next = current.filter(one => one.by == other.by and one.at > other.at).min_by(one => one.at)
+      next is not some(step) or step.from == word.to
+    })
+
+    if not is_matched { places.add(word.from) }
+  }
+
+  places
+}
+
+// Osprey's skipper runs past the sixteen reports that are kept, in any order, and often corrects
+// one.
+test "on a long day of corrections, no place is ruled out by a report in doubt" (seed: u64) {
+  var rng = random.new(seed), trail = Trail(), heard = List<Report>(), current = List<Report>()
+  for _ in 0..80 {
+    is_skipper = rng.chance(0.8)
+    sample = Sample {
+      is_skipper,
+      is_tern: rng.chance(0.1),
+      is_t2: rng.chance(0.3),
+      is_drop: rng.chance(0.5),
+      step: rng.below(if is_skipper { 8 } else { 4 }),
+    }
+
+    var report = sample.report()
+    if report.by == :skipper("osprey") and rng.chance(0.6) { report.at += 5m * rng.below(30) }
+    if report.by is :leader(_) and rng.chance(0.3) { report.by = :leader("lee") }
+
+    heard.push(report)
+    current.retain(one => one.by != report.by or one.at != report.at)
+    current.push(report)
+    trail.add(report)
+    expect Set.of(trail.whereabouts().places()).has_all(places_owed(heard, current))
+  }
+}
+
 // The places that someone is at in turn, starting from port.
 fn journey(transfers: Int, edit rng: random.Rng) -> List<Place> {
   var places: List<Place> = [:port]
