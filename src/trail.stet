@@ -2,6 +2,8 @@
 //
 // Radio links are patchy, so reports come late, twice and out of order. What counts is therefore
 // the time that each one gives for its transfer, and never when it arrived.
+part trail_history
+
 import server/store
 import ./name { Name }
 import ./site { Place }
@@ -45,7 +47,7 @@ pub type Trail {
 pub Trail is store.Row
 
 pub fn Trail.new() -> Trail {
-  claim result.standing.is_empty() and result.has_true_partners()
+  claim remembered(result).is_empty() and result.has_true_partners()
 
   Trail {}
 }
@@ -104,7 +106,20 @@ pub fn Trail.add(edit self, report: Report) {
   // Nobody's word is set aside unless they've spoken again, or an agreed transfer clears it.
   claim @standing.has(report) or is_overtaken(report, old @reports + [report])
   claim every word in old @standing {
-    word.by == report.by or @standing.has(word) or is_overtaken(word, old @reports + [report])
+    @standing.has(word)
+      or (word.by == report.by and word.at == report.at)
+      or is_overtaken(word, old @reports + [report])
+  }
+
+  // Each side's latest word stands, whatever the other side says.
+  claim every word in @reports {
+    if is_last_of_its_side(word, @reports) { @standing.has(word) }
+  }
+
+  claim every word in old @reports {
+    if is_last_of_its_side(word, old @reports) and not is_same_side(word.by, report.by) {
+      @standing.has(word) and is_last_of_its_side(word, @reports)
+    }
   }
 
   // And no word is left standing once the reports that are kept have overtaken it.
@@ -136,10 +151,26 @@ pub fn Trail.add(edit self, report: Report) {
   }
 
   prove every one in reports { @standing.has(one) or is_overtaken(one, reports) }
-  prove every word in old @standing { word.by == report.by or reports.has(word) }
+  prove every word in old @reports { replaces(report, word) or reports.has(word) }
   spec heard = old @reports + [report]
   prove every one in reports { @standing.has(one) or is_overtaken(one, heard) } by {
     stays_overtaken(one, reports, heard)
+  }
+
+  prove every word in @reports {
+    if is_last_of_its_side(word, @reports) { @standing.has(word) }
+  } by {
+    last_word_stands(word, reports, @reports, @standing)
+  }
+
+  prove every word in old @reports {
+    if is_last_of_its_side(word, old @reports) and not is_same_side(word.by, report.by) {
+      @standing.has(word) and is_last_of_its_side(word, @reports)
+    }
+  } by {
+    prove reports.has(word) and is_last_of_its_side(word, reports)
+    prove is_last_of_its_side(word, @reports)
+    last_word_stands(word, reports, @reports, @standing)
   }
 
   spec newest = reports.max_by(one => one.at) else report
@@ -151,6 +182,12 @@ pub fn Trail.add(edit self, report: Report) {
     every partner in @partners { was_true(partner, @cleared, reports, report) }
   }
 
+  prove every one in @reports { reports.has(one) }
+  prove every one in reports {
+    one == report or (remembered(old self).has(one) and not replaces(report, one))
+  }
+
+  prove every one in remembered(self) { reports.has(one) or remembered(old self).has(one) }
   @remember_agreements(report, reports, agreed)
 }
 
@@ -186,6 +223,26 @@ spec fn are_the_agreed(agreed: [Report], reports: [Report]) -> Bool {
       if is_echo(a, b) { agreed.has(a) and agreed.has(b) }
     }
   }
+}
+
+spec fn is_same_side(a: Reporter, b: Reporter) -> Bool { (a is :skipper(_)) == (b is :skipper(_)) }
+
+spec fn is_last_of_its_side(word: Report, reports: [Report]) -> Bool {
+  every one in reports { not is_same_side(one.by, word.by) or one.at <= word.at }
+}
+
+proof fn last_word_stands(word: Report, reports: [Report], kept: [Report], standing: [Report]) {
+  require reports.has(word), every one in standing { kept.has(one) }
+  require every one in reports { standing.has(one) or is_overtaken(one, reports) }
+  claim if is_last_of_its_side(word, kept) { standing.has(word) }
+
+  side = reports.filter(one => is_same_side(one.by, word.by))
+  latest = side.max_by(one => one.at) else word
+  prove side.has(latest) and is_last_of_its_side(latest, reports)
+  prove not is_overtaken(latest, reports)
+  prove kept.has(latest)
+  prove if is_last_of_its_side(word, kept) { is_last_of_its_side(word, reports) }
+  prove if is_last_of_its_side(word, reports) { not is_overtaken(word, reports) }
 }
 
 proof fn stays_overtaken(word: Report, some_reports: [Report], more_reports: [Report]) {
@@ -230,6 +287,7 @@ fn both_sides(agreed: [Report], passes: fn(Report) -> Bool) -> Bool {
 
 // Brings `cleared` and `partners` up to date. `reports` has the new report, and all that it ousted.
 fn Trail.remember_agreements(edit self, report: Report, reports: [Report], agreed: [Report]) {
+  claim @reports == old @reports and @standing == old @standing
   claim every one in remembered(self) {
     reports.has(one)
       or @reports.has(one)

@@ -1,0 +1,76 @@
+// What holds after any number of reports, by all that was ever heard and not just what a trail
+// keeps. The server never calls these functions: they're here for their claims.
+part of trail
+
+// The trail of someone about whom these reports have arrived, in this order.
+pub fn replay(heard: [Report]) -> Trail {
+  claim result.has_true_partners()
+  claim result.standing.is_empty() == heard.is_empty()
+
+  // No report is made up, and each one stands unless it has been replaced or overtaken.
+  claim every word in result.reports { heard.has(word) }
+  claim every i, word in heard { result.standing.has(word) or is_set_aside(word, i, heard) }
+
+  var trail = Trail()
+  for at, report in heard {
+    invariant trail.has_true_partners() and trail.standing.is_empty() == (at == 0)
+    invariant every word in remembered(trail) { heard[..at].has(word) }
+    invariant every i in 0..at {
+      trail.standing.has(heard[i]) or is_set_aside(heard[i], i, heard)
+    }
+
+    spec before = trail
+    trail.add(report)
+    prove every one in before.reports + [report] { heard.has(one) }
+    prove every word in before.standing + [report] {
+      trail.standing.has(word)
+        or is_overtaken(word, heard)
+        or (word != report and word.by == report.by and word.at == report.at)
+    } by {
+      stays_overtaken(word, before.reports + [report], heard)
+    }
+  }
+
+  trail
+}
+
+// The report that arrived at that position was overtaken, or replaced by one that arrived later.
+spec fn is_set_aside(word: Report, position: Int, heard: [Report]) -> Bool {
+  is_overtaken(word, heard) or any i, other in heard {
+    i > position and other.by == word.by and other.at == word.at and other != word
+  }
+}
+
+// Nobody is confirmed anywhere, and so nobody drops out of the count, unless both sides really
+// reported them going there, and every report that puts them elsewhere has been set aside.
+pub proof fn confirming_takes_both_sides(heard: [Report]) {
+  require not heard.is_empty()
+  claim if replay(heard).whereabouts() is :confirmed(place) {
+    (any a in heard {
+      any b in heard { is_echo(a, b) and a.to == place }
+    }) and every i, word in heard { word.to == place or is_set_aside(word, i, heard) }
+  }
+}
+
+// Once both sides have left someone at a place, it's listed whatever one side goes on to say.
+pub fn one_side_moves_nobody(take trail: Trail, last: Report, further: [Report]) -> Bool {
+  claim if every one in further { is_same_side(one.by, further[0].by) } { result }
+
+  trail.add(last)
+  :confirmed(place) = trail.whereabouts() else return true
+  first = further.first() else return true
+  spec others = trail.reports.filter(one => not is_same_side(one.by, first.by))
+  spec witness = others.max_by(one => one.at) else last
+  prove any word in trail.standing { not is_same_side(word.by, first.by) }
+  prove others.has(witness) and is_last_of_its_side(witness, trail.reports)
+  prove trail.standing.has(witness) and witness.to == place
+  for report in further {
+    invariant if every one in further { is_same_side(one.by, first.by) } {
+      trail.standing.has(witness) and is_last_of_its_side(witness, trail.reports)
+    }
+
+    trail.add(report)
+  }
+
+  trail.whereabouts().places().has(place)
+}
