@@ -22,15 +22,28 @@ pub data Board {
 }
 
 pub fn make(situation: Situation, now: Moment, earlier: Plan) -> Board {
-  claim result.count == head_count.count(situation.roster)
+  claim result.now == now and result.count == head_count.count(situation.roster)
 
   // Anyone who may be on a turbine is collected from it, or else is named.
   claim every person in situation.roster {
-    every turbine, position in situation.turbines {
+    every turbine: Name {
       if person.may_be_at(:turbine(turbine)) {
-        is_planned_for(result.plan, Pickup { person: person.name, turbine, position })
+        situation.turbines.get(turbine) is some(position)
+          and is_planned_for(result.plan, Pickup { person: person.name, turbine, position })
       }
     }
+  }
+
+  // A name or a stop is only for a turbine that's listed for that person.
+  claim every pickup in result.plan.missed { is_called_for(pickup, situation) }
+  claim every round in result.plan.rounds {
+    every pickup in round.pickups { is_called_for(pickup, situation) }
+  }
+
+  // Each boat in service has one round, so its seats aren't given out twice.
+  claim every name, boat in situation.boats {
+    result.plan.rounds.count(round => round.vessel.name == name)
+      == if boat.is_in_service { 1 } else { 0 }
   }
 
   // So what a Round guarantees about seats and weather holds of the real boat, crew and forecast.
@@ -43,6 +56,10 @@ pub fn make(situation: Situation, now: Moment, earlier: Plan) -> Board {
   var vessels = List<Vessel>()
   for name, boat in situation.boats {
     invariant every vessel in vessels { is_true_to(vessel, situation, now) }
+    invariant every other, one in situation.boats {
+      vessels.count(vessel => vessel.name == other)
+        == if one.is_in_service and not _rest.has(other) { 1 } else { 0 }
+    }
 
     if boat.is_in_service {
       vessels.push(Vessel {
@@ -74,13 +91,26 @@ spec fn is_true_to(vessel: Vessel, situation: Situation, now: Moment) -> Bool {
     and vessel.abilities == boat.abilities
     and vessel.position == boat.position
     and vessel.deadline == situation.forecast.deadline(boat.abilities.max_wave, now)
-    and every person in situation.roster {
-      if person.may_be_at(:boat(vessel.name)) { vessel.aboard.has(person.name) }
-    }
+    and vessel.aboard == listed_on(vessel.name, situation.roster)
+}
+
+spec fn listed_on(boat: Name, roster: [Person]) -> [Name] {
+  roster.filter(person => person.may_be_at(:boat(boat))).map(person => person.name)
+}
+
+spec fn is_called_for(pickup: Pickup, situation: Situation) -> Bool {
+  any person in situation.roster { is_for(pickup, person, situation.turbines) }
+}
+
+spec fn is_for(pickup: Pickup, person: Person, turbines: Map<Name, Point>) -> Bool {
+  pickup.person == person.name
+    and person.may_be_at(:turbine(pickup.turbine))
+    and turbines.get(pickup.turbine) == pickup.position
 }
 
 fn everyone_waiting(situation: Situation) -> List<Pickup> {
   claim every person in situation.roster { has_pickups_for(result, person, situation.turbines) }
+  claim every pickup in result { is_called_for(pickup, situation) }
 
   var waiting = List<Pickup>()
   for person in situation.roster { waiting.append(pickups_for(person, situation.turbines)) }
@@ -89,22 +119,26 @@ fn everyone_waiting(situation: Situation) -> List<Pickup> {
 }
 
 spec fn has_pickups_for(pickups: [Pickup], person: Person, turbines: Map<Name, Point>) -> Bool {
-  every turbine, position in turbines {
+  every turbine: Name {
     if person.may_be_at(:turbine(turbine)) {
-      pickups.has(Pickup { person: person.name, turbine, position })
+      turbines.get(turbine) is some(position)
+        and pickups.has(Pickup { person: person.name, turbine, position })
     }
   }
 }
 
 fn pickups_for(person: Person, turbines: Map<Name, Point>) -> List<Pickup> {
   claim has_pickups_for(result, person, turbines)
+  claim every pickup in result { is_for(pickup, person, turbines) }
 
   places = person.trail.whereabouts().places()
   var pickups = List<Pickup>()
   for at, place in places {
-    invariant every turbine, position in turbines {
+    invariant every pickup in pickups { is_for(pickup, person, turbines) }
+    invariant every turbine: Name {
       if places[..at].has(:turbine(turbine)) {
-        pickups.has(Pickup { person: person.name, turbine, position })
+        turbines.get(turbine) is some(position)
+          and pickups.has(Pickup { person: person.name, turbine, position })
       }
     }
 
@@ -119,12 +153,16 @@ fn pickups_for(person: Person, turbines: Map<Name, Point>) -> List<Pickup> {
 // `places` has each person's possible places, which are too slow to work out again for each boat.
 fn may_be_aboard(boat: Name, roster: [Person], places: [List<Place>]) -> List<Name> {
   require places.size == roster.size
-  claim every i, person in roster {
-    if places[i].has(:boat(boat)) { result.has(person.name) }
+  proved require every i, person in roster {
+    places[i].has(:boat(boat)) == person.may_be_at(:boat(boat))
   }
+
+  claim result == listed_on(boat, roster)
 
   var aboard = List<Name>()
   for at, person in roster {
+    invariant aboard == listed_on(boat, roster[..at])
+
     if places[at].has(:boat(boat)) { aboard.push(person.name) }
   }
 

@@ -8,6 +8,10 @@ pub spec fn collects(rounds: [Round], pickup: Pickup) -> Bool {
   any round in rounds { round.pickups.has(pickup) }
 }
 
+pub spec fn is_drawn_from(round: Round, waiting: [Pickup]) -> Bool {
+  every pickup in round.pickups { waiting.has(pickup) }
+}
+
 pub fn make(vessels: [Vessel], waiting: [Pickup], now: Moment, earlier: Plan = Plan {}) -> Plan {
   claim result.rounds.size == vessels.size
   claim every i, round in result.rounds { round.vessel == vessels[i] and round.now == now }
@@ -15,11 +19,16 @@ pub fn make(vessels: [Vessel], waiting: [Pickup], now: Moment, earlier: Plan = P
   // A pickup is missed exactly when no round makes it.
   claim every pickup in waiting { result.missed.has(pickup) != collects(result.rounds, pickup) }
 
+  // Nobody else is collected or missed.
+  claim every pickup in result.missed { waiting.has(pickup) }
+  claim every round in result.rounds { is_drawn_from(round, waiting) }
+
   routes = routing.propose(vessels, waiting, now, earlier.rounds)
   var rounds = List<Round>(), collected = Set<Pickup>()
   for boat, vessel in vessels {
     invariant rounds.size == boat
     invariant every i, round in rounds { round.vessel == vessels[i] and round.now == now }
+    invariant every round in rounds { is_drawn_from(round, waiting) }
 
     round = follow(vessel, routes[boat], waiting, now)
     collected.extend(round.pickups)
@@ -31,7 +40,7 @@ pub fn make(vessels: [Vessel], waiting: [Pickup], now: Moment, earlier: Plan = P
 
 // A call that the round refuses is left out of it, and so ends up among the missed.
 fn follow(vessel: Vessel, calls: Calls, waiting: [Pickup], now: Moment) -> Round {
-  claim result.vessel == vessel and result.now == now
+  claim result.vessel == vessel and result.now == now and is_drawn_from(result, waiting)
 
   var round = Round(vessel, now)
   for call in calls { _ = round.try_add(waiting[call]) }

@@ -30,6 +30,10 @@ pub type Round {
   // **Seats.** There's one for everyone who is collected, and for everyone who may be aboard now.
   claim every person in @vessel.aboard { @manifest.has(person) }
   claim every pickup in @pickups { @manifest.has(pickup.person) }
+  claim every person in @manifest {
+    @vessel.aboard.has(person) or any pickup in @pickups { pickup.person == person }
+  }
+
   claim @pickups.is_empty() or @manifest.size <= @vessel.abilities.seats
 
   // **Weather.** If the boat sets off now, they're all aboard by its deadline.
