@@ -93,6 +93,73 @@ pub fn Round.try_add(edit self, pickup: Pickup) -> Bool {
   true
 }
 
+// One call at a turbine, with the people to collect there in order of name.
+pub data Stop { turbine: Name, people: List<Name> }
+
+pub fn Round.stops(self) -> List<Stop> {
+  claim every pickup in @pickups {
+    any stop in result {
+      stop.turbine == pickup.turbine and stop.people.has(pickup.person)
+    }
+  }
+
+  claim every stop in result { @makes(stop) }
+
+  runs = @pickups.chunks_by(pickup => pickup.turbine[..])
+  proof runs_cover(@pickups)
+  stops = runs.map(run => stop_for(run))
+  prove every i, run in runs {
+    every pickup in run {
+      stops[i].turbine == pickup.turbine and stops[i].people.has(pickup.person)
+    }
+  }
+
+  prove every pickup in @pickups {
+    any stop in stops {
+      stop.turbine == pickup.turbine and stop.people.has(pickup.person)
+    }
+  } by {
+    if runs.find_where(run => run.has(pickup)) is some(i) {
+      prove stops[i].turbine == pickup.turbine and stops[i].people.has(pickup.person)
+    }
+  }
+
+  stops
+}
+
+fn stop_for(run: [Pickup]) -> Stop {
+  require not run.is_empty()
+  claim result.turbine == run[0].turbine and not result.people.is_empty()
+  claim every pickup in run { result.people.has(pickup.person) }
+  claim every person in result.people {
+    any pickup in run { pickup.person == person }
+  }
+
+  Stop { turbine: run[0].turbine, people: run.map(pickup => pickup.person).sorted() }
+}
+
+proof fn runs_cover(pickups: [Pickup]) {
+  decreases pickups.size
+
+  spec runs = pickups.chunks_by(pickup => pickup.turbine[..])
+  claim every pickup in pickups {
+    any run in runs { run.has(pickup) }
+  }
+
+  claim every run in runs {
+    every pickup in run { pickups.has(pickup) and pickup.turbine == run[0].turbine }
+  }
+
+  if runs.first() is some(run) { runs_cover(pickups[run.size..]) }
+}
+
+// The stop is for somebody, and the round collects each of its people from that turbine.
+pub spec fn Round.makes(self, stop: Stop) -> Bool {
+  not stop.people.is_empty() and every person in stop.people {
+    any pickup in @pickups { pickup.person == person and pickup.turbine == stop.turbine }
+  }
+}
+
 // When the boat should set off. It may have passed, since the margin isn't needed to be in time.
 pub fn Round.begin_by(self) -> Moment {
   // A boat that sets off when it's told to finishes with the whole margin to spare.

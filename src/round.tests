@@ -23,6 +23,19 @@ test "a round takes its sailing, five minutes a turbine and two a person" {
   expect round.begin_by() == now + 5h - 79m - 15m
 }
 
+test "neighbouring pickups at one turbine are one stop, and a second visit is another" {
+  var round = osprey(12, [], 5h)
+  for pickup in [on_t2("dee"), on_t2("bob"), on_t1("cy"), on_t2("ann")] {
+    expect round.try_add(pickup)
+  }
+
+  expect round.stops() == [
+    Stop { turbine: "t2", people: ["bob", "dee"] },
+    Stop { turbine: "t1", people: ["cy"] },
+    Stop { turbine: "t2", people: ["ann"] },
+  ]
+}
+
 test "the last person may be aboard at the deadline, and no later" {
   var just_in_time = osprey(12, [], 67m), too_late = osprey(12, [], 67m - 1ms)
   expect just_in_time.try_add(on_t1("ann"))

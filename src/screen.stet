@@ -1,45 +1,154 @@
 // Writes the board as the lines that screens are sent. README.md describes them.
 import time
 import ./board { Board }
-import ./head_count { Person }
-import ./round { Round }
+import ./head_count { HeadCount, Person }
+import ./name { Name }
+import ./round { Round, Stop }
 import ./trail { Report }
 
 pub fn render(board: Board, revision: Int) -> Text {
-  count = board.count
-  var text = "BOARD {time_text(board.now)} {revision}\n"
-  text.add(
-    "COUNT {count.people.size} aboard {count.aboard} on-turbines {count.on_turbines}"
-      + " unconfirmed {count.unconfirmed}\n"
-  )
-  for pickup in board.plan.missed { text.add("AT-RISK {pickup.person} {pickup.turbine}\n") }
-  text.add("WAVES {board.waves.map(height => "{height}") else "unknown"}\n")
-  for round in board.plan.rounds {
-    boat = board.boats.get(round.vessel.name) else panic("each round is for one of the boats")
-    add_round(edit text, round, boat.seen_at)
-  }
+  claim result == lines(board, revision).flat_map(line => "{line}\n".bytes)
 
-  for name, boat in board.boats {
-    if not boat.is_in_service { text.add("BOAT {name} out-of-service\n") }
-  }
-
-  for person in count.people { add_person(edit text, person) }
-  text.add("END\n")
+  var text = ""
+  for line in lines(board, revision) { text.add("{line}\n") }
   text
 }
 
-// The round starts from where the boat was last seen, so the board says how long ago that was.
-fn add_round(edit text: Text, round: Round, seen_at: Moment?) {
-  vessel = round.vessel
-  text.add(
-    "BOAT {vessel.name} begin {begin_text(round)} deadline {time_text(vessel.deadline)}"
-      + " seats {vessel.aboard.size}/{vessel.abilities.seats}"
-      + " seen {seen_at.map(at => time_text(at)) else "never"}\n"
-  )
-  for stop in round.pickups.chunks_by(pickup => pickup.turbine[..]) {
-    people = stop.map(pickup => pickup.person).sorted()
-    text.add("STOP {vessel.name} {stop[0].turbine} {people.join(" ")}\n")
+pub fn lines(board: Board, revision: Int) -> List<Text> {
+  // Everyone whom the plan misses is named, and everyone whom it collects is in a stop.
+  claim every pickup in board.plan.missed { result.has("AT-RISK {pickup.person} {pickup.turbine}") }
+
+  claim every round in board.plan.rounds { shows_round(result, round) }
+
+  // The head count is shown, and everyone in it has a line that says where they may be.
+  claim result.size > 1 and result[1] == count_text(board.count)
+  claim every person in board.count.people {
+    any line in result { is_person_line(line, person) }
   }
+
+  claim result.count(line => line.starts_with("PERSON ")) == board.count.people.size
+
+  // No line of those kinds says anything else.
+  claim every line in result { is_true_to(line, board) }
+
+  var lines = heading(board, revision)
+  prove lines.count(line => line.starts_with("PERSON ")) == 0
+  boats = boat_lines(board)
+  prove boats.count(line => line.starts_with("PERSON ")) == 0
+  lines.append(boats)
+  prove lines.count(line => line.starts_with("PERSON ")) == 0
+  lines.append(people_lines(board))
+  prove lines.count(line => line.starts_with("PERSON ")) == board.count.people.size
+  prove is_true_to("END", board) and not "END".starts_with("PERSON ")
+  lines.push("END")
+  lines
+}
+
+pub spec fn is_true_to(line: [u8], board: Board) -> Bool {
+  opaque
+  (if line.starts_with("AT-RISK ") {
+    any pickup in board.plan.missed { line == "AT-RISK {pickup.person} {pickup.turbine}" }
+  })
+    and (if line.starts_with("STOP ") {
+      any round in board.plan.rounds { is_stop_line(line, round) }
+    })
+    and (if line.starts_with("PERSON ") {
+      any person in board.count.people { is_person_line(line, person) }
+    })
+}
+
+// ## The heading
+
+fn heading(board: Board, revision: Int) -> List<Text> {
+  claim result.size > 1 and result[1] == count_text(board.count)
+  claim every pickup in board.plan.missed { result.has("AT-RISK {pickup.person} {pickup.turbine}") }
+
+  claim every line in result { is_true_to(line, board) and not line.starts_with("PERSON ") }
+
+  var lines: List<Text> = ["BOARD {time_text(board.now)} {revision}", count_line(board.count)]
+  prove every line in lines { line.starts_with("B") or line.starts_with("C") }
+  at_risk: List<Text> = board.plan.missed.map(pickup => "AT-RISK {pickup.person} {pickup.turbine}")
+  prove every line in at_risk { is_true_to(line, board) and not line.starts_with("PERSON ") }
+  lines.append(at_risk)
+  prove every line in lines { is_true_to(line, board) and not line.starts_with("PERSON ") }
+  waves = "WAVES {board.waves.map(height => "{height}") else "unknown"}"
+  prove waves.starts_with("W")
+  lines.push(waves)
+  lines
+}
+
+fn count_line(count: HeadCount) -> Text {
+  claim result == count_text(count) and result.starts_with("C")
+
+  "COUNT {count.people.size} aboard {count.aboard} on-turbines {count.on_turbines}"
+    + " unconfirmed {count.unconfirmed}"
+}
+
+pub spec fn count_text(count: HeadCount) -> [u8] {
+  "COUNT {count.people.size} aboard {count.aboard} on-turbines {count.on_turbines}".bytes
+    + " unconfirmed {count.unconfirmed}".bytes
+}
+
+// ## Boats
+
+fn boat_lines(board: Board) -> List<Text> {
+  claim every round in board.plan.rounds { shows_round(result, round) }
+  claim every line in result { is_true_to(line, board) and not line.starts_with("PERSON ") }
+
+  var lines = List<Text>()
+  for at, round in board.plan.rounds {
+    invariant every done in board.plan.rounds[..at] { shows_round(lines, done) }
+    invariant every line in lines { is_true_to(line, board) and not line.starts_with("PERSON ") }
+
+    boat = board.boats.get(round.vessel.name) else panic("each round is for one of the boats")
+    lines.append(round_lines(round, boat.seen_at))
+  }
+
+  for name, boat in board.boats {
+    invariant every round in board.plan.rounds { shows_round(lines, round) }
+    invariant every line in lines { is_true_to(line, board) and not line.starts_with("PERSON ") }
+
+    if not boat.is_in_service { lines.push("BOAT {name} out-of-service") }
+  }
+
+  lines
+}
+
+fn round_lines(round: Round, seen_at: Moment?) -> List<Text> {
+  claim shows_round(result, round)
+  claim every line in result {
+    line.starts_with("B") or (line.starts_with("S") and is_stop_line(line, round))
+  }
+
+  var lines = round.stops().map(stop => stop_line(round.vessel.name, stop))
+  lines.insert(0, boat_line(round, seen_at))
+  lines
+}
+
+pub spec fn shows_round(lines: [Text], round: Round) -> Bool {
+  (any line in lines { is_boat_line(line, round) }) and every pickup in round.pickups {
+    any line in lines {
+      calls_for(line, round.vessel.name, pickup.person, pickup.turbine)
+    }
+  }
+}
+
+// The round starts from where the boat was last seen, so the board says how long ago that was.
+fn boat_line(round: Round, seen_at: Moment?) -> Text {
+  claim is_boat_line(result, round) and result.starts_with("B")
+
+  vessel = round.vessel
+  start = "BOAT {vessel.name} begin {begin_text(round)} deadline {time_text(vessel.deadline)}"
+  seats = " seats {vessel.aboard.size}/{vessel.abilities.seats} seen "
+  line = start + seats + (seen_at.map(at => time_text(at)) else "never")
+  prove appears_at(line, seats, start.size)
+  line
+}
+
+pub spec fn is_boat_line(line: [u8], round: Round) -> Bool {
+  vessel = round.vessel
+  line.starts_with("BOAT {vessel.name} begin ")
+    and line.contains(" seats {vessel.aboard.size}/{vessel.abilities.seats} seen ")
 }
 
 fn begin_text(round: Round) -> Text {
@@ -48,16 +157,77 @@ fn begin_text(round: Round) -> Text {
   if begin <= round.now { "now" } else { time_text(begin) }
 }
 
-fn add_person(edit text: Text, person: Person) {
+fn stop_line(boat: Name, stop: Stop) -> Text {
+  claim result == stop_text(boat, stop) and result.starts_with("S")
+
+  "STOP {boat} {stop.turbine} {stop.people.join(" ")}"
+}
+
+pub spec fn stop_text(boat: Name, stop: Stop) -> [u8] {
+  "STOP {boat} {stop.turbine} ".bytes + stop.people.join(" ")
+}
+
+pub spec fn is_stop_line(line: [u8], round: Round) -> Bool {
+  any stop: Stop {
+    round.makes(stop) and line == stop_text(round.vessel.name, stop)
+  }
+}
+
+// The line tells that boat to collect that person from that turbine.
+pub spec fn calls_for(line: [u8], boat: Name, person: Name, turbine: Name) -> Bool {
+  any stop: Stop {
+    stop.turbine == turbine and stop.people.has(person) and line == stop_text(boat, stop)
+  }
+}
+
+// ## People
+
+fn people_lines(board: Board) -> List<Text> {
+  claim every person in board.count.people {
+    any line in result { is_person_line(line, person) }
+  }
+
+  claim result.count(line => line.starts_with("PERSON ")) == board.count.people.size
+  claim every line in result { is_true_to(line, board) }
+
+  var lines = List<Text>()
+  for at, person in board.count.people {
+    invariant every done in board.count.people[..at] {
+      any line in lines { is_person_line(line, done) }
+    }
+
+    invariant lines.count(line => line.starts_with("PERSON ")) == at
+    invariant every line in lines { is_true_to(line, board) }
+
+    lines.append(person_lines(person))
+  }
+
+  lines
+}
+
+fn person_lines(person: Person) -> List<Text> {
+  claim result.size > 0 and is_person_line(result[0], person) and result[0].starts_with("PERSON ")
+  claim every line in result[1..] { line.starts_with("R") }
+
   match person.trail.whereabouts() {
-    :confirmed(place) => text.add("PERSON {person.name} confirmed {place.label()}\n")
+    :confirmed(place) => ["PERSON {person.name} confirmed {place.label()}"]
     :unconfirmed(possible) => {
       labels = possible.map(place => place.label())
-      text.add("PERSON {person.name} unconfirmed {labels.join(" ")}\n")
+      var lines: List<Text> = ["PERSON {person.name} unconfirmed {labels.join(" ")}"]
       for report in person.trail.standing.sorted_by(report => (report.at, report_text(report))) {
-        text.add("REPORT {person.name} {report_text(report)}\n")
+        lines.push("REPORT {person.name} {report_text(report)}")
       }
+
+      lines
     }
+  }
+}
+
+pub spec fn is_person_line(line: [u8], person: Person) -> Bool {
+  match person.trail.whereabouts() {
+    :confirmed(place) => line == "PERSON {person.name} confirmed {place.label()}"
+    :unconfirmed(possible) => line
+      == "PERSON {person.name} unconfirmed ".bytes + possible.map(place => place.label()).join(" ")
   }
 }
 
