@@ -2,9 +2,8 @@
 // plans, and a screen that falls behind skips to the latest.
 import cores
 import tasks
-import ./board
+import ./edition { Edition }
 import ./plan { Plan }
-import ./screen
 import ./state { database }
 
 // Time alone can put someone at risk, and a screen needs to tell a quiet day from a dead link.
@@ -14,9 +13,6 @@ const refresh_period = 10s
 const min_gap = 200ms
 
 pub const published = tasks.Notify.new()
-
-// `number` counts the boards since the server started, and `revision` is that of the saved data.
-pub data Edition { number: Int, revision: Int, text: Frozen<Text> }
 
 pub shared port Bulletin = Latest { publish, edition }
 
@@ -37,13 +33,10 @@ pub fn keep_publishing() {
   loop {
     state = database.state()
     (situation, revision, now) = (state.situation(), state.revision, Clock.now())
-    (made, text) = cores.compute(() => {
-      made = board.make(situation, now, earlier)
-      (made.plan, Frozen.of(screen.render(made, revision)))
-    }) else return
-
     number += 1
-    Bulletin.publish(Edition { number, revision, text })
+    (next, made) =
+      cores.compute(() => Edition.make(situation, now, earlier, number, revision)) else return
+    Bulletin.publish(next)
     earlier = made
 
     if tasks.sleep(min_gap) is not :woke { return }

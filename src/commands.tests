@@ -193,7 +193,7 @@ test "whatever commands are given, the board can be made and lists all whom it c
     }
 
     made = board.make(state.situation(), noon, earlier)
-    expect screen.render(made, 0).count("\nPERSON ") == made.count.people.size
+    expect screen.join(screen.lines(made, 0)).count("\nPERSON ") == made.count.people.size
     earlier = made.plan
   }
 }

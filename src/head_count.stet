@@ -25,6 +25,9 @@ pub fn count(roster: [Person]) -> HeadCount {
 
   claim every person in result.people { roster.has(person) and not person.trail.is_ashore() }
 
+  claim result.people.size == roster.count(person => not person.trail.is_ashore())
+  claim every person in roster { result.people.has(person) or person.trail.is_ashore() }
+
   // Someone is left out just when they've never been reported, or both sides agree on their return.
   claim every person in roster {
     result.people.has(person)

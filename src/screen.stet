@@ -6,11 +6,11 @@ import ./name { Name }
 import ./round { Round, Stop }
 import ./trail { Report }
 
-pub fn render(board: Board, revision: Int) -> Text {
-  claim result == lines(board, revision).flat_map(line => "{line}\n".bytes)
+pub fn join(lines: [Text]) -> Text {
+  claim result == lines.flat_map(line => "{line}\n".bytes)
 
   var text = ""
-  for line in lines(board, revision) { text.add("{line}\n") }
+  for line in lines { text.add("{line}\n") }
   text
 }
 

@@ -1,0 +1,128 @@
+// These tests read a board as a screen would, knowing only its text and the site.
+import random
+import time
+import ./forecast { Forecast, Period }
+import ./site { Abilities, Boat, Place, Point }
+import ./trail { Report, Reporter, Trail }
+
+const noon = Moment.from_seconds(1_799_323_200)  // on 2027-01-07
+const turbine_names: List<Name> = ["t1", "t2", "t3"]
+const boat_names: List<Name> = ["osprey", "tern", "gull"]
+
+fn any_point(edit rng: random.Rng) -> Point {
+  Point { east: rng.below(15_000), north: rng.below(15_000) }
+}
+
+// Up to three transfers, each of which one side or both report. They needn't follow on.
+fn any_trail(edit rng: random.Rng) -> Trail {
+  var trail = Trail()
+  for step in 0..rng.below(4) {
+    boat = boat_names[rng.below(3)]
+    other: Place = if rng.chance(0.2) { :port } else { :turbine(turbine_names[rng.below(3)]) }
+    (from, to) = if rng.chance(0.7) { (Place.boat(boat), other) } else { (other, Place.boat(boat)) }
+    for by in [Reporter.skipper(boat), :leader("kim")] {
+      if rng.chance(0.8) {
+        trail.add(Report { by, at: noon - 1h * (4 - step), from, to })
+      }
+    }
+  }
+
+  trail
+}
+
+// Seats and time are both short. The waves pass 1 m, then 2 m, and then the forecast runs out.
+fn tight_site(seed: u64) -> Situation {
+  var rng = random.new(seed), turbines = Map<Name, Point>(), boats = Map<Name, Boat>()
+  for name in turbine_names { turbines[name] = any_point(edit rng) }
+  for name in boat_names {
+    max_wave: site.WaveHeight = if rng.chance(0.5) { 1 } else { 2 }
+    boats[name] = Boat {
+      abilities: Abilities { seats: rng.between(1, 5), knots: rng.between(10, 30), max_wave },
+      is_in_service: rng.chance(0.8),
+      position: any_point(edit rng),
+    }
+  }
+
+  var roster = List<Person>()
+  for i in 0..7 {
+    roster.push(Person { name: "p{i}", trail: any_trail(edit rng) })
+  }
+
+  rise = noon + 1s * rng.below(5_000)
+  periods: List<Period> = [
+    Period { height: 1, until: rise },
+    Period { height: 2, until: rise + 30m },
+  ]
+  Situation { roster, turbines, boats, forecast: Forecast { periods } }
+}
+
+fn board_text(situation: Situation) -> Text { Edition.make(situation, noon, Plan {}, 1, 0).0.text }
+
+// The words that follow `start`, on each line that begins with it.
+fn rows(text: Str, start: Str) -> List<List<Text>> {
+  text.lines()
+    .filter_map(line => (try line.strip_prefix("{start} ")).words().map(word => Text(word)))
+}
+
+// Who is listed at that place.
+fn listed_at(text: Str, place: Str) -> List<Text> {
+  rows(text, "PERSON").filter(row => row[2..].any(word => word == place)).map(row => row[0])
+}
+
+test "the count adds up the people, and each who may be on a turbine is sought once" (seed: u64) {
+  text = board_text(tight_site(seed))
+  people = rows(text, "PERSON")
+  confirmed = people.filter(row => row[1] == "confirmed")
+  on_turbines = confirmed.count(row => turbine_names.any(name => name == row[2]))
+  expect text.lines()[1]
+    == "COUNT {people.size} aboard {confirmed.size - on_turbines} on-turbines {on_turbines}"
+      + " unconfirmed {people.size - confirmed.size}"
+
+  for turbine in turbine_names {
+    named = rows(text, "AT-RISK").filter(row => row[1] == turbine).map(row => row[0])
+    fetched = rows(text, "STOP").filter(row => row[1] == turbine).flat_map(row => copy row[2..])
+    expect (named + fetched).sorted() == listed_at(text, turbine)
+  }
+}
+
+// How long a boat takes to make those stops, in that order.
+fn seconds_for(stops: [List<Text>], boat: Boat, situation: Situation) -> F64 {
+  var seconds = 0.0, position = boat.position
+  for stop in stops {
+    next = situation.turbines.get(stop[0]) else panic("a stop is at a turbine")
+    metres =
+      (F64(next.east - position.east).powi(2) + F64(next.north - position.north).powi(2)).sqrt()
+    seconds += metres / 1_852.0 / F64(boat.abilities.knots) * 3_600.0
+    seconds += 300.0 + 120.0 * F64(stop.size - 1)
+    position = next
+  }
+
+  seconds
+}
+
+test "a boat that does as its lines say isn't overfull, late or needlessly early" (seed: u64) {
+  situation = tight_site(seed)
+  text = board_text(situation)
+  for name, boat in situation.boats {
+    [line] = rows(text, "BOAT {name}") else panic("each boat has one line")
+    stops = rows(text, "STOP {name}")
+    if not boat.is_in_service {
+      expect line == ["out-of-service"] and stops.is_empty()
+      continue
+    }
+
+    aboard = listed_at(text, name)
+    deadline = situation.forecast.periods[if boat.abilities.max_wave == 1 { 0 } else { 1 }].until
+    expect time.parse(line[3]) == deadline
+    expect line[5] == "{aboard.size}/{boat.abilities.seats}"
+    expect (line[1] == "none") == stops.is_empty()
+    if stops.is_empty() { continue }
+
+    expect Set.of(aboard + stops.flat_map(stop => copy stop[1..])).size <= boat.abilities.seats
+
+    // The margin is 15 minutes. Rounding adds up to a minute, and a little over a second a stop.
+    begin = if line[1] == "now" { noon } else { time.parse(line[1]) else panic("that's a time") }
+    spare = (deadline - begin).float_seconds() - seconds_for(stops, boat, situation)
+    expect (if line[1] == "now" { 0.0 } else { 900.0 }) <= spare < 960.0 + 2.0 * F64(stops.size)
+  }
+}
