@@ -13,6 +13,14 @@ const max_clock_lead = 5m
 
 // Returns the reply.
 pub fn run(edit state: State, caller: Caller, command: Command, now: Moment) -> Text {
+  claim if succeeds and command is not :remove_technician(_) { state.keeps_everyone(old state) }
+  claim if succeeds and command is :remove_technician(name) {
+    (old state).roster.row(name) is some(trail)
+      and trail.is_ashore()
+      and state.roster.row(name) is none
+      and state.roster.differs_only_at((old state).roster, name)
+  }
+
   if not may_give(caller, command) { fail Refusal.forbidden }
   match command {
     :add_technicians(names) => for name in names { state.add_technician(name) }
@@ -61,6 +69,8 @@ fn check_has_happened(at: Moment, now: Moment) {
 
 // A report is taken even if it overfills the boat or contradicts the others, since it may be true.
 fn report_transfer(edit state: State, by: Reporter, transfer: Transfer, now: Moment) -> Text {
+  claim state.keeps_everyone(old state)
+
   check_has_happened(transfer.at, now)
   from = state.place(transfer.from) else fail Refusal.unknown(transfer.from)
   to = state.place(transfer.to) else fail Refusal.unknown(transfer.to)
@@ -78,6 +88,8 @@ fn report_transfer(edit state: State, by: Reporter, transfer: Transfer, now: Mom
   report = Report { by, at: transfer.at, from, to }
   var reply = "OK"
   for name in transfer.people {
+    invariant state.keeps_everyone(old state)
+
     reply.add(" {name}={outcome(state.add_report(name, report), report)}")
   }
 

@@ -42,11 +42,42 @@ pub State is saved_state.Stored {
       new_trail is not none or (old_trail is some(trail) and trail.is_ashore())
     })
 
-    tx.guard_rule("nobody who is offshore leaves the roster", only_from_shore)
+    kept_on_roster = tx.keeps_rule("nobody who is offshore leaves the roster", only_from_shore)
+    proved require kept_on_roster
+
+    // A trail with no reports means ashore, so this would take someone out of the count too.
+    keeps_reports = after.roster.all_changes(before.roster, (_, old_trail, new_trail) => {
+      match (old_trail, new_trail) {
+        (some(was), some(trail)) => was.standing.is_empty() or not trail.standing.is_empty()
+        else => true
+      }
+    })
+
+    kept_reports = tx.keeps_rule("nobody's reports are wiped", keeps_reports)
+    proved require kept_reports
+
+    // Reports name places, and no board can be made for someone on a turbine that has gone.
+    keeps_places = after.turbines.all_changes(before.turbines, (_, _, point) => point is not none)
+      and after.boats.all_changes(before.boats, (_, _, boat) => boat is not none)
+    kept_places = tx.keeps_rule("no turbine or boat is removed", keeps_places)
+    proved require kept_places
   }
 }
 
 pub fn State.situation(self) -> Situation {
+  // The board is made from just what's saved, with each technician in it once.
+  claim every name: Name {
+    result.roster.count(person => person.name == name)
+      == if @roster.row(name) is none { 0 } else { 1 }
+  }
+
+  claim every person in result.roster { @roster.row(person.name) == person.trail }
+  claim every name: Name {
+    result.turbines.get(name) == @turbines.row(name) and result.boats.get(name) == @boats.row(name)
+  }
+
+  claim result.forecast == @forecast
+
   Situation {
     roster: @roster.all().to_list().map(((name, trail)) => Person { name, trail }),
     turbines: @turbines.all().to_map(),
@@ -64,6 +95,10 @@ pub fn State.add_technician(edit self, name: Name) {
 }
 
 pub fn State.remove_technician(edit self, name: Name) {
+  claim if succeeds { (old @roster).row(name) is some(trail) and trail.is_ashore() }
+  claim if succeeds { @roster.row(name) is none }
+  claim @roster.differs_only_at(old @roster, name)
+
   trail = @roster.get(name) else fail Refusal.unknown(name)
   if not trail.is_ashore() { fail Refusal.not_ashore(name) }
   @roster.remove(name)
@@ -71,9 +106,27 @@ pub fn State.remove_technician(edit self, name: Name) {
 
 // Returns the technician's trail, with the report in it.
 pub fn State.add_report(edit self, name: Name, report: Report) -> Trail {
-  edit trail = @roster.get_to_edit(name) else fail Refusal.unknown(name)
+  claim fails == ((old @roster).row(name) is none)
+  claim if succeeds {
+    @roster.row(name) == result and not result.standing.is_empty()
+  }
+
+  claim @roster.differs_only_at(old @roster, name)
+
+  var trail = @roster.get(name) else fail Refusal.unknown(name)
   trail.add(report)
+  @roster.put(name, trail)
   trail
+}
+
+// Everyone on the roster is still there, and whoever had reports still has some.
+pub spec fn State.keeps_everyone(self, before: State) -> Bool {
+  every name: Name {
+    if before.roster.row(name) is some(was) {
+      @roster.row(name) is some(trail)
+        and (was.standing.is_empty() or not trail.standing.is_empty())
+    }
+  }
 }
 
 // ## Places
@@ -103,13 +156,12 @@ pub fn State.set_boat(edit self, name: Name, abilities: Abilities) {
 }
 
 pub fn State.set_service(edit self, name: Name, is_in_service: Bool) {
-  edit boat = @boats.get_to_edit(name) else fail Refusal.unknown(name)
-  boat.is_in_service = is_in_service
+  is_known = @boats.update(name, boat => { boat.is_in_service = is_in_service })
+  if not is_known { fail Refusal.unknown(name) }
 }
 
 pub fn State.move_boat(edit self, name: Name, position: Point, at: Moment) {
-  edit boat = @boats.get_to_edit(name) else fail Refusal.unknown(name)
-  boat.move_to(position, at)
+  if not @boats.update(name, boat => boat.move_to(position, at)) { fail Refusal.unknown(name) }
 }
 
 // ## Weather
