@@ -5,7 +5,7 @@ import ./protocol { Command, Transfer }
 import ./refusal { Refusal }
 import ./site
 import ./state { State }
-import ./trail { Report, Reporter, Trail }
+import ./trail { Report, Reporter, Trail, is_one_agreed_transfer }
 
 // How far a client's clock may be ahead. A report from further in the future would outrank the
 // true ones until its time came.
@@ -13,6 +13,18 @@ const max_clock_lead = 5m
 
 // Returns the reply.
 pub fn run(edit state: State, caller: Caller, command: Command, now: Moment) -> Text {
+  // A report is the caller's own, and says what they sent, so nobody can speak for both sides.
+  claim before State.add_report(_, name, report) {
+    command is :transfer(transfer)
+      and transfer.people.has(name)
+      and is_from(report, caller, transfer)
+  }
+
+  // A transfer that's accepted has been added for everyone in it.
+  claim if succeeds and command is :transfer(transfer) {
+    every person in transfer.people { State.add_report(name: person) returned _ }
+  }
+
   claim if succeeds and command is not :remove_technician(_) { state.keeps_everyone(old state) }
   claim if succeeds and command is :remove_technician(name) {
     (old state).roster.row(name) is some(trail)
@@ -38,6 +50,16 @@ pub fn run(edit state: State, caller: Caller, command: Command, now: Moment) -> 
   }
 
   "OK"
+}
+
+spec fn is_from(report: Report, caller: Caller, transfer: Transfer) -> Bool {
+  report.at == transfer.at
+    and report.from.label() == transfer.from
+    and report.to.label() == transfer.to
+    and match report.by {
+      :skipper(boat) => caller == :skipper(boat) and (boat == transfer.from or boat == transfer.to)
+      :leader(name) => caller == :leader(name)
+    }
 }
 
 fn may_give(caller: Caller, command: Command) -> Bool {
@@ -70,6 +92,9 @@ fn check_has_happened(at: Moment, now: Moment) {
 // A report is taken even if it overfills the boat or contradicts the others, since it may be true.
 fn report_transfer(edit state: State, by: Reporter, transfer: Transfer, now: Moment) -> Text {
   claim state.keeps_everyone(old state)
+  claim if succeeds {
+    every person in transfer.people { State.add_report(name: person) returned _ }
+  }
 
   check_has_happened(transfer.at, now)
   from = state.place(transfer.from) else fail Refusal.unknown(transfer.from)
@@ -87,8 +112,9 @@ fn report_transfer(edit state: State, by: Reporter, transfer: Transfer, now: Mom
 
   report = Report { by, at: transfer.at, from, to }
   var reply = "OK"
-  for name in transfer.people {
+  for at, name in transfer.people {
     invariant state.keeps_everyone(old state)
+    invariant every person in transfer.people[..at] { State.add_report(name: person) returned _ }
 
     reply.add(" {name}={outcome(state.add_report(name, report), report)}")
   }
@@ -97,6 +123,9 @@ fn report_transfer(edit state: State, by: Reporter, transfer: Transfer, now: Mom
 }
 
 fn outcome(trail: Trail, report: Report) -> Text {
+  claim (result == "confirmed")
+    == (trail.standing.has(report) and is_one_agreed_transfer(trail.standing))
+
   if not trail.standing.has(report) { return "outdated" }
   if trail.whereabouts() is :confirmed(_) { "confirmed" } else { "unconfirmed" }
 }

@@ -14,6 +14,8 @@ pub type Refusal =
   | too_many(what: Text)
 
 pub fn Refusal.reply(self) -> Text {
+  claim result.starts_with("ERR ")
+
   match self {
     :denied => "ERR denied"
     :try_later => "ERR try-later"

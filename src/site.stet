@@ -52,10 +52,25 @@ pub type SailingSeconds = Int where 0 <= it <= 6_000_000
 
 // The time to sail in a straight line. It's rounded up, so that a plan is never too hopeful.
 pub fn sailing_seconds(from: Point, to: Point, knots: Knots) -> SailingSeconds {
+  // In that time, the boat covers at least the distance. Both are squared, in 3,600ths of a metre.
+  spec covered = result * knots * 1_852
+  spec east = to.east - from.east
+  spec north = to.north - from.north
+  claim covered * covered >= 3_600 * 3_600 * (east * east + north * north)
+
   square = distance_squared(from, to)
   root = square.isqrt()
   metres = if root * root == square { root } else { root + 1 }
-  (metres * 3_600).ceil_div(knots * metres_per_nautical_mile)
+  seconds = (metres * 3_600).ceil_div(knots * metres_per_nautical_mile)
+  prove metres * metres >= square
+  prove seconds * knots * 1_852 >= metres * 3_600
+  proof squares_keep_order(metres * 3_600, seconds * knots * 1_852)
+  seconds
+}
+
+proof fn squares_keep_order(low: Int, high: Int) {
+  require 0 <= low <= high
+  claim low * low <= high * high
 }
 
 expect sailing_seconds(port_position, port_position, 1) == 0

@@ -106,6 +106,8 @@ pub fn State.remove_technician(edit self, name: Name) {
 
 // Returns the technician's trail, with the report in it.
 pub fn State.add_report(edit self, name: Name, report: Report) -> Trail {
+  claim before Trail.add(trail, added) { (old @roster).row(name) == trail and added == report }
+  claim if succeeds { Trail.add called }
   claim fails == ((old @roster).row(name) is none)
   claim if succeeds {
     @roster.row(name) == result and not result.standing.is_empty()

@@ -3,6 +3,7 @@ import error
 import net
 import server/listener
 import server/rules
+import server/saved_state
 import ./access { Caller, Keys }
 import ./bulletin
 import ./commands
@@ -70,6 +71,9 @@ fn answer_requests(edit connection: listener.Connection, caller: Caller) {
 
 // Returns the reply.
 fn save(caller: Caller, command: Command) -> Text {
+  // The reply is OK only if the store says that the change is on disk.
+  claim result.starts_with("ERR ") or saved_state.Database.change returned _
+
   database.change(
     rules.no_caller(),
     (state, tx) => commands.run(edit state, caller, command, tx.now),
