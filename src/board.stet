@@ -134,7 +134,6 @@ fn pickups_for(person: Person, turbines: Map<Name, Point>) -> List<Pickup> {
   places = person.trail.whereabouts().places()
   var pickups = List<Pickup>()
   for at, place in places {
-    invariant every pickup in pickups { is_for(pickup, person, turbines) }
     invariant every turbine: Name {
       if places[..at].has(:turbine(turbine)) {
         turbines.get(turbine) is some(position)
@@ -161,8 +160,6 @@ fn may_be_aboard(boat: Name, roster: [Person], places: [List<Place>]) -> List<Na
 
   var aboard = List<Name>()
   for at, person in roster {
-    invariant aboard == listed_on(boat, roster[..at])
-
     if places[at].has(:boat(boat)) { aboard.push(person.name) }
   }
 

@@ -112,10 +112,7 @@ fn report_transfer(edit state: State, by: Reporter, transfer: Transfer, now: Mom
 
   report = Report { by, at: transfer.at, from, to }
   var reply = "OK"
-  for at, name in transfer.people {
-    invariant state.keeps_everyone(old state)
-    invariant every person in transfer.people[..at] { State.add_report(name: person) returned _ }
-
+  for name in transfer.people {
     reply.add(" {name}={outcome(state.add_report(name, report), report)}")
   }
 

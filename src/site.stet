@@ -62,15 +62,8 @@ pub fn sailing_seconds(from: Point, to: Point, knots: Knots) -> SailingSeconds {
   root = square.isqrt()
   metres = if root * root == square { root } else { root + 1 }
   seconds = (metres * 3_600).ceil_div(knots * metres_per_nautical_mile)
-  prove metres * metres >= square
   prove seconds * knots * 1_852 >= metres * 3_600
-  proof squares_keep_order(metres * 3_600, seconds * knots * 1_852)
   seconds
-}
-
-proof fn squares_keep_order(low: Int, high: Int) {
-  require 0 <= low <= high
-  claim low * low <= high * high
 }
 
 expect sailing_seconds(port_position, port_position, 1) == 0

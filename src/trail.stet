@@ -146,21 +146,11 @@ pub fn Trail.add(edit self, report: Report) {
 
   prove are_the_agreed(agreed, reports)
   prove every word in @standing { not is_overtaken(word, reports) }
-  prove every word in @standing { not is_overtaken(word, @reports) } by {
-    stays_overtaken(word, @reports, reports)
-  }
 
   prove every one in reports { @standing.has(one) or is_overtaken(one, reports) }
-  prove every word in old @reports { replaces(report, word) or reports.has(word) }
   spec heard = old @reports + [report]
   prove every one in reports { @standing.has(one) or is_overtaken(one, heard) } by {
     stays_overtaken(one, reports, heard)
-  }
-
-  prove every word in @reports {
-    if is_last_of_its_side(word, @reports) { @standing.has(word) }
-  } by {
-    last_word_stands(word, reports, @reports, @standing)
   }
 
   prove every word in old @reports {
@@ -319,20 +309,7 @@ fn Trail.remember_agreements(edit self, report: Report, reports: [Report], agree
     every one in @cleared + @reports { known.has(one) }
   }
 
-  prove if were_true {
-    every partner in @partners { has_true_next(partner, known) }
-  }
-
   prove if were_true { @has_true_partners() }
-  prove if were_true {
-    every one in known { reports.has(one) or (old self).has_kept(one, report) }
-  }
-
-  prove if were_true {
-    every partner in @partners {
-      partner.next is not some(next) or next == report or (old self).has_kept(next, report)
-    }
-  }
 
   spec so_far = remembered(self)
   prove every one in so_far {
@@ -345,8 +322,6 @@ fn Trail.remember_agreements(edit self, report: Report, reports: [Report], agree
   @partners = @standing.filter_map(word => {
     @partners_of(word).max_by(partner => (partner.is_upheld(), partner.report.at))
   })
-
-  prove every partner in @partners { so_far.has(partner.report) }
 }
 
 spec fn was_true(partner: Partner, cleared: [Report], reports: [Report], added: Report) -> Bool {

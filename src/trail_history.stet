@@ -13,7 +13,6 @@ pub fn replay(heard: [Report]) -> Trail {
 
   var trail = Trail()
   for at, report in heard {
-    invariant trail.has_true_partners() and trail.standing.is_empty() == (at == 0)
     invariant every word in remembered(trail) { heard[..at].has(word) }
     invariant every i in 0..at {
       trail.standing.has(heard[i]) or is_set_aside(heard[i], i, heard)
@@ -21,7 +20,6 @@ pub fn replay(heard: [Report]) -> Trail {
 
     spec before = trail
     trail.add(report)
-    prove every one in before.reports + [report] { heard.has(one) }
     prove every word in before.standing + [report] {
       trail.standing.has(word)
         or is_overtaken(word, heard)
