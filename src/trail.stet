@@ -2,7 +2,7 @@
 //
 // Radio links are patchy, so reports come late, twice and out of order. What counts is therefore
 // the time that each one gives for its transfer, and never when it arrived.
-part trail_history
+part trail_history, trail_terms
 
 import server/store
 import ./name { Name }
@@ -50,31 +50,6 @@ pub fn Trail.new() -> Trail {
   claim remembered(result).is_empty() and result.has_true_partners()
 
   Trail {}
-}
-
-// No kept report comes between a saved partner and the one that's saved as its next. This isn't a
-// claim on the type, since that would be tested on every row, each time the saved data is opened.
-spec fn Trail.has_true_partners(self) -> Bool {
-  every partner in @partners { has_true_next(partner, @cleared + @reports) }
-}
-
-spec fn has_true_next(partner: Partner, reports: [Report]) -> Bool {
-  (partner.next is not some(next) or is_later_word(next, partner.report))
-    and every one in reports { not skips(partner, one) }
-}
-
-spec fn skips(partner: Partner, one: Report) -> Bool {
-  is_later_word(one, partner.report) and not (partner.next is some(next) and next.at <= one.at)
-}
-
-// The trail has that report, and `added` doesn't replace it.
-spec fn Trail.has_kept(self, one: Report, added: Report) -> Bool {
-  (one.by != added.by or one.at != added.at)
-    and ((@cleared + @reports).has(one) or any partner in @partners { partner.next == one })
-}
-
-spec fn is_later_word(later: Report, word: Report) -> Bool {
-  later.by == word.by and later.at > word.at
 }
 
 // Whether a skipper and a team leader are describing the same transfer.
@@ -131,7 +106,7 @@ pub fn Trail.add(edit self, report: Report) {
       or (remembered(old self).has(one) and (one.by != report.by or one.at != report.at))
   }
 
-  // The same goes for what's saved as a partner's next report, and it stays the next one.
+  // Nor is the one that's saved as a partner's next report, and no kept report comes before it.
   claim if (old self).has_true_partners() {
     @has_true_partners() and every partner in @partners {
       partner.next is not some(next) or next == report or (old self).has_kept(next, report)
@@ -179,65 +154,6 @@ pub fn Trail.add(edit self, report: Report) {
 
   prove every one in remembered(self) { reports.has(one) or remembered(old self).has(one) }
   @remember_agreements(report, reports, agreed)
-}
-
-spec fn is_overtaken(word: Report, reports: [Report]) -> Bool {
-  has_spoken_since(word, reports) or is_long_past(word, reports) or leads_up(word, reports)
-}
-
-spec fn has_spoken_since(word: Report, reports: [Report]) -> Bool {
-  any later in reports { is_later_word(later, word) }
-}
-
-// Both sides agree on a transfer, and both date it more than ten minutes after `word`.
-spec fn is_long_past(word: Report, reports: [Report]) -> Bool {
-  any a in reports {
-    any b in reports {
-      is_echo(a, b) and a.at - word.at > 10m and b.at - word.at > 10m
-    }
-  }
-}
-
-// Both sides agree on a later transfer, which starts where `word` ended.
-spec fn leads_up(word: Report, reports: [Report]) -> Bool {
-  any a in reports {
-    any b in reports {
-      is_echo(a, b) and a.at > word.at and b.at > word.at and a.from == word.to
-    }
-  }
-}
-
-spec fn are_the_agreed(agreed: [Report], reports: [Report]) -> Bool {
-  (every one in agreed { reports.has(one) }) and every a in reports {
-    every b in reports {
-      if is_echo(a, b) { agreed.has(a) and agreed.has(b) }
-    }
-  }
-}
-
-spec fn is_same_side(a: Reporter, b: Reporter) -> Bool { (a is :skipper(_)) == (b is :skipper(_)) }
-
-spec fn is_last_of_its_side(word: Report, reports: [Report]) -> Bool {
-  every one in reports { not is_same_side(one.by, word.by) or one.at <= word.at }
-}
-
-proof fn last_word_stands(word: Report, reports: [Report], kept: [Report], standing: [Report]) {
-  require reports.has(word), every one in standing { kept.has(one) }
-  require every one in reports { standing.has(one) or is_overtaken(one, reports) }
-  claim if is_last_of_its_side(word, kept) { standing.has(word) }
-
-  side = reports.filter(one => is_same_side(one.by, word.by))
-  latest = side.max_by(one => one.at) else word
-  prove side.has(latest) and is_last_of_its_side(latest, reports)
-  prove not is_overtaken(latest, reports)
-  prove kept.has(latest)
-  prove if is_last_of_its_side(word, kept) { is_last_of_its_side(word, reports) }
-  prove if is_last_of_its_side(word, reports) { not is_overtaken(word, reports) }
-}
-
-proof fn stays_overtaken(word: Report, some_reports: [Report], more_reports: [Report]) {
-  require every report in some_reports { more_reports.has(report) }
-  claim if is_overtaken(word, some_reports) { is_overtaken(word, more_reports) }
 }
 
 fn still_matters(report: Report, reports: [Report], agreed: [Report], window: Duration) -> Bool {
@@ -324,11 +240,6 @@ fn Trail.remember_agreements(edit self, report: Report, reports: [Report], agree
   })
 }
 
-spec fn was_true(partner: Partner, cleared: [Report], reports: [Report], added: Report) -> Bool {
-  has_true_next(partner, cleared)
-    and every one in reports { one == added or not skips(partner, one) }
-}
-
 // A next report that starts anywhere else may be a correction.
 fn Partner.is_upheld(self) -> Bool { @next is not some(next) or next.from == @report.to }
 
@@ -385,7 +296,6 @@ fn Trail.partners_of(self, word: Report) -> List<Partner> {
 
 fn next_after(report: Report, reports: [Report]) -> Report? {
   claim if goes_on_from(report, reports) { result is some(next) and next.from == report.to }
-
   claim has_true_next(Partner { report, next: result }, reports)
 
   reports.filter(other => supersedes(other, report)).min_by(other => other.at)
@@ -457,76 +367,6 @@ pub fn Trail.whereabouts(self) -> Whereabouts {
   }
 
   :unconfirmed(possible.sorted_by(place => place.label()))
-}
-
-// They all give the same transfer, and each is within ten minutes of one from the other side.
-// That holds too of someone who has never been reported, and so is in port.
-pub spec fn is_one_agreed_transfer(words: [Report]) -> Bool {
-  every word in words {
-    word.from == words[0].from
-      and word.to == words[0].to
-      and any other in words { is_echo(word, other) }
-  }
-}
-
-// The other side reported this transfer too, and next had the person leaving where it ended. Nor do
-// the two sides have the person back where it began.
-spec fn is_left_behind(word: Report, reports: [Report]) -> Bool {
-  any other in reports {
-    is_echo(word, other) and goes_on_from(other, reports) and not is_undone(other, reports)
-  }
-}
-
-// The other side's report of this transfer still stands. Or else it's kept or saved as a partner,
-// its sender's next report casts no doubt on it, and the person hasn't been brought back since.
-spec fn Trail.is_still_matched(self, word: Report) -> Bool {
-  known = @cleared + @reports
-  (any other in @standing { is_echo(word, other) })
-    or (any other in known {
-      is_echo(word, other) and not may_be_corrected(other, known) and not is_undone(other, known)
-    })
-    or any partner in @partners {
-      with_next = if partner.next is some(next) { known + [next] } else { known }
-      is_echo(word, partner.report)
-        and not may_be_corrected(partner.report, with_next)
-        and not is_undone(partner.report, known)
-    }
-}
-
-// Its sender's next report starts somewhere other than where this one ended.
-spec fn may_be_corrected(report: Report, reports: [Report]) -> Bool {
-  any next in reports {
-    is_later_word(next, report) and every one in reports {
-      if is_later_word(one, report) and one.at <= next.at { one.from != report.to }
-    }
-  }
-}
-
-spec fn is_echo(word: Report, other: Report) -> Bool {
-  (word.by is :leader(_)) == (other.by is :skipper(_))
-    and word.from == other.from
-    and word.to == other.to
-    and -10m <= word.at - other.at <= 10m
-}
-
-spec fn goes_on_from(report: Report, reports: [Report]) -> Bool {
-  any next in reports {
-    next.by == report.by and next.at > report.at and every one in reports {
-      if one.by == report.by and report.at < one.at <= next.at { one.from == report.to }
-    }
-  }
-}
-
-spec fn is_undone(report: Report, reports: [Report]) -> Bool {
-  any a in reports {
-    any b in reports {
-      is_echo(a, b) and a.to == report.from and a.at > report.at and b.at > report.at
-    }
-  }
-}
-
-spec fn remembered(trail: Trail) -> [Report] {
-  trail.cleared + trail.reports + trail.partners.map(partner => partner.report)
 }
 
 pub fn Trail.is_ashore(self) -> Bool { @whereabouts() is :confirmed(:port) }
