@@ -17,7 +17,6 @@ pub fn join(lines: [Text]) -> Text {
 pub fn lines(board: Board, revision: Int) -> List<Text> {
   // Everyone whom the plan misses is named, and everyone whom it collects is in a stop.
   claim every pickup in board.plan.missed { result.has("AT-RISK {pickup.person} {pickup.turbine}") }
-
   claim every round in board.plan.rounds { shows_round(result, round) }
 
   // The head count is shown, and everyone in it has a line that says where they may be.
@@ -44,7 +43,8 @@ pub fn lines(board: Board, revision: Int) -> List<Text> {
   lines
 }
 
-pub spec fn is_true_to(line: [u8], board: Board) -> Bool {
+// If it's an AT-RISK, a STOP or a PERSON line, then the board holds what it says.
+spec fn is_true_to(line: [u8], board: Board) -> Bool {
   opaque
   (if line.starts_with("AT-RISK ") {
     any pickup in board.plan.missed { line == "AT-RISK {pickup.person} {pickup.turbine}" }
@@ -62,7 +62,6 @@ pub spec fn is_true_to(line: [u8], board: Board) -> Bool {
 fn heading(board: Board, revision: Int) -> List<Text> {
   claim result.size > 1 and result[1] == count_text(board.count)
   claim every pickup in board.plan.missed { result.has("AT-RISK {pickup.person} {pickup.turbine}") }
-
   claim every line in result { is_true_to(line, board) and not line.starts_with("PERSON ") }
 
   var lines: List<Text> = ["BOARD {time_text(board.now)} {revision}", count_line(board.count)]
@@ -84,7 +83,7 @@ fn count_line(count: HeadCount) -> Text {
     + " unconfirmed {count.unconfirmed}"
 }
 
-pub spec fn count_text(count: HeadCount) -> [u8] {
+spec fn count_text(count: HeadCount) -> [u8] {
   "COUNT {count.people.size} aboard {count.aboard} on-turbines {count.on_turbines}".bytes
     + " unconfirmed {count.unconfirmed}".bytes
 }
@@ -121,7 +120,7 @@ fn round_lines(round: Round, seen_at: Moment?) -> List<Text> {
   lines
 }
 
-pub spec fn shows_round(lines: [Text], round: Round) -> Bool {
+spec fn shows_round(lines: [Text], round: Round) -> Bool {
   (any line in lines { is_boat_line(line, round) }) and every pickup in round.pickups {
     any line in lines {
       calls_for(line, round.vessel.name, pickup.person, pickup.turbine)
@@ -134,13 +133,12 @@ fn boat_line(round: Round, seen_at: Moment?) -> Text {
   claim is_boat_line(result, round) and result.starts_with("B")
 
   vessel = round.vessel
-  start = "BOAT {vessel.name} begin {begin_text(round)} deadline {time_text(vessel.deadline)}"
-  seats = " seats {vessel.aboard.size}/{vessel.abilities.seats} seen "
-  line = start + seats + (seen_at.map(at => time_text(at)) else "never")
-  line
+  "BOAT {vessel.name} begin {begin_text(round)} deadline {time_text(vessel.deadline)}"
+    + " seats {vessel.aboard.size}/{vessel.abilities.seats} seen "
+    + (seen_at.map(at => time_text(at)) else "never")
 }
 
-pub spec fn is_boat_line(line: [u8], round: Round) -> Bool {
+spec fn is_boat_line(line: [u8], round: Round) -> Bool {
   vessel = round.vessel
   line.starts_with("BOAT {vessel.name} begin ")
     and line.contains(" seats {vessel.aboard.size}/{vessel.abilities.seats} seen ")
@@ -162,7 +160,7 @@ pub spec fn stop_text(boat: Name, stop: Stop) -> [u8] {
   "STOP {boat} {stop.turbine} ".bytes + stop.people.join(" ")
 }
 
-pub spec fn is_stop_line(line: [u8], round: Round) -> Bool {
+spec fn is_stop_line(line: [u8], round: Round) -> Bool {
   any stop: Stop {
     round.makes(stop) and line == stop_text(round.vessel.name, stop)
   }

@@ -24,6 +24,10 @@ data Partner { report: Report, next: Report? }
 pub type Whereabouts = confirmed(Place) | unconfirmed(possible: List<Place>)
 
 pub fn Whereabouts.places(self) -> List<Place> {
+  // The plan goes by just the places that a person's line lists.
+  claim if self is :confirmed(place) { result == [place] }
+  claim if self is :unconfirmed(possible) { result == possible }
+
   match self {
     :confirmed(place) => [place]
     :unconfirmed(possible) => possible
