@@ -197,6 +197,29 @@ test "whatever fails, a report is kept whole or not at all, and kept if it got O
   })
 }
 
+// Reports that arrive together may share a write to the disk.
+test "whatever fails while several report at once, each OK is kept through a power cut" {
+  with_server(() => {
+    enter_site()
+    reports = [("osprey", "osprey ann"), ("tern", "tern bob"), ("kim", "osprey ann")]
+    replies = simulate(() => tasks.map(reports, ((client, rest)) => {
+      send(client, "TRANSFER {today("07:00")} port {rest}")
+    }))
+
+    power_loss()
+    start([])
+    expect send("new", "HELLO token-for-tests-wall") == "OK screen"
+    board = send("new", "SHOW")
+    is_agreed = board.contains("\nPERSON ann confirmed osprey\n")
+    is_kept = [
+      is_agreed or board.contains("\nREPORT ann skipper osprey "),
+      board.contains("\nREPORT bob skipper tern "),
+      is_agreed or board.contains("\nREPORT ann leader kim "),
+    ]
+    for i, reply in replies { expect is_kept[i] or not reply.starts_with("OK") }
+  })
+}
+
 // ## The plan
 
 // Osprey has left ann and bob on t1 and cy on t2, where it waits. Tern is in port.
