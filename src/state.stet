@@ -115,9 +115,8 @@ pub fn State.add_report(edit self, name: Name, report: Report) -> Trail {
 
   claim @roster.differs_only_at(old @roster, name)
 
-  var trail = @roster.get(name) else fail Refusal.unknown(name)
+  edit trail = @roster.get_to_edit(name) else fail Refusal.unknown(name)
   trail.add(report)
-  @roster.put(name, trail)
   trail
 }
 
