@@ -62,21 +62,36 @@ A transfer is **confirmed** when a skipper and a team leader give the same from 
 The limits are 2,000 technicians, 1,000 turbines and 100 boats of up to 200 seats. At that size, with everyone unconfirmed, a change reaches the board in about half a second.
 
 ## What's proved
-These are about the board as the server works it out from its saved data.
-- Nobody on the roster is counted twice. Anyone who has ever been reported is counted, unless a skipper and a team leader both have them in port, and no report that still stands says otherwise.
-- It takes a skipper and a team leader to confirm a transfer, and every report that still stands has to give the same one. A report stands until its sender speaks again, or both sides agree on something later.
-- A place is listed for someone who is unconfirmed only if a standing report starts or ends there. Its start doesn't count if the other side reported the same transfer, and next reported the person leaving where it ended, unless both have had them back at the start since. That's proved of the reports that are still kept, and keeping enough of them is only tested.
-- The start of a standing report is ruled out only if the other side has reported the same transfer, and hasn't replaced that report.
-- A boat that's given a round has a seat for everyone whom it collects, and for everyone who may be aboard already.
-- Anyone who may be on a turbine is either collected from it or listed as at risk, and never both. That includes any turbine where a standing report has left them.
-- If a boat sets off now, then by the travel times its round ends no later than the moment when the forecast passes its wave limit or runs out. Setting off by the time that's worked out for it leaves 15 minutes to spare.
+The proofs begin at a request that has been read, from a caller who has signed in, and end at the board's text. They take the store's word for what it saves.
+
+**Reports** (src/trail.stet, src/trail_history.stet)
+- Someone who has been reported is confirmed just when all the reports that stand give the same transfer, and each has one from the other side within 10 minutes of it.
+- Every report stands until its sender replaces it or reports something later, or an agreed transfer clears it. That takes a skipper's and a team leader's reports of the same from and to, at most 10 minutes apart. Both have to be over 10 minutes after it, or else be later and start where it ended.
+- Once both sides have left someone at a place, it stays listed however many reports one side alone then makes.
+- The end of a standing report is always listed. Its start is ruled out only if the other side reported the same transfer and hasn't replaced that report. That report has to stand too, or else its sender's next one, if any, has to start where it ended, with no agreed return since.
+- A place is listed for someone who is unconfirmed only if a standing report starts or ends there. Its start doesn't count if the other side reported the same transfer, and next reported the person leaving where it ended, unless both have had them back at the start since. No report stands once it has been overtaken.
+
+The first three hold whatever was reported, in any order. The last two go by the reports that are still kept, and keeping enough of them is only tested. The fourth also takes for granted that saved data was written by this program.
+
+**The plan** (src/board.stet, src/round.stet)
+- Each boat in service has one round. If it collects anyone, it has a seat for everyone whom it collects, and for everyone who may be aboard already. No seat is kept for anyone else.
+- Anyone who may be on a turbine is either collected from it or at risk there, and never both.
+- If a boat sets off now, then by the travel times its round ends no later than the moment when the forecast passes its wave limit or runs out. Setting off by the time that's worked out for it leaves 15 minutes to spare. A travel time is never too short for the straight line at the boat's speed.
+
+**The text** (src/edition.stet, src/screen.stet)
+- Each technician on the roster has one `PERSON` line and is in `COUNT` once, unless they've never been reported or are confirmed in port.
+- For each turbine on that line, they're in an `AT-RISK` or a `STOP`. Everyone whom the plan misses is written as `AT-RISK`.
+- Every `AT-RISK` and `STOP` comes from the plan, and is for a turbine that's listed for that person. A boat in service shows as many seats taken as there are people listed on it.
+
+**Changes** (src/commands.stet, src/state.stet)
+- A report is recorded as its caller's own, with the time and places that they sent. A transfer that's accepted is added for everyone in it.
+- No command takes someone who is offshore off the roster, wipes someone's reports, or removes a turbine or a boat. Those three are also checked on every change.
+- A change's reply is `OK` only if the store has said that it's saved.
 
 ## What's only tested
-- Which later agreements overtake which reports, that a later report which may be a correction makes a transfer one-sided again, and that delays and repeats don't change the outcome.
-- That a transfer stays agreed after 16 more reports, or after one side's report of it is cleared.
-- That nobody is called for, named or given a seat at a place that isn't listed for them.
-- The travel times themselves, and the quality of the plan. The search isn't exhaustive, so it could name someone whom a cleverer plan would collect. On 200 small, tight days it names as few as any plan could.
-- Reading requests, who may do what, and writing the board as text.
-- That every screen gets the same board, and that whatever got `OK` survives a crash or a power cut.
-
-That nobody who is offshore leaves the roster is checked on every change.
+- That enough reports are kept: that delays and repeats don't change the outcome, that a transfer stays agreed after 16 more reports or after one side's report of it is cleared, and that a correction isn't forgotten.
+- The quality of the plan, and that nobody is sought twice at one turbine. The search isn't exhaustive, so it could name someone whom a cleverer plan would collect. On 200 small, tight days it names as few as any plan could.
+- The 5 minutes to come alongside and the 2 for each person, that a travel time isn't too long, and where each boat is.
+- The rest of the text: the order of the lines and of a boat's stops, the times that are written, `WAVES`, `REPORT`, and how `COUNT` divides those aboard from those on turbines.
+- Reading requests, signing in, who may give the other commands, and that a valid request is accepted.
+- That each board is made from the latest saved data, that every screen gets the same one, and that whatever got `OK` survives a crash or a power cut.
