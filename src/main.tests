@@ -1,4 +1,5 @@
 // These tests run the real main on a simulated network, disk and clock.
+import fake_net
 import tasks
 import server/scenarios {
   move_clock, checkpoint, power_loss, send_sigterm, start, stored_rows, wait, write_bytes,
@@ -86,6 +87,48 @@ test "nothing is done without a valid token" {
     }
 
     expect stored_rows("roster").is_empty()
+  })
+}
+
+// Only short tokens from a public address are limited.
+fn with_short_tokens(scenario: fn()) {
+  settings = [
+    "--listen",
+    "0.0.0.0:8090",
+    "COORDINATORS=shore:shore",
+    "SKIPPERS=osprey:osprey",
+    "LEADERS=kim:kim",
+    "SCREENS=wall:wall",
+  ]
+  scenarios.run(main, settings: settings, () => {
+    fake_net.at(fake_net.nth_address(1))
+    scenario()
+  })
+}
+
+// Signs in from this task's address, which `send` doesn't use.
+fn hello(token: Str) -> Text {
+  :ok(socket) = Net.connect("127.0.0.1", 8090) else panic("the server is listening")
+  var connection = listener.wrap_outgoing(socket.id(), 5s)
+  {
+    connection.send("HELLO {token}\n")
+    connection.read_line(100).utf8_lossy()
+  } catch reason {
+    panic("there was no reply: {reason}")
+  }
+}
+
+test "a right token never counts as a wrong guess" {
+  token = each("osprey", "kim", "shore", "wall")
+  with_short_tokens(() => {
+    for _ in 0..40 { expect hello(token).starts_with("OK ") }
+  })
+}
+
+test "an address gets thirty wrong guesses" {
+  with_short_tokens(() => {
+    for _ in 0..30 { expect hello("guess") == "ERR denied" }
+    expect hello("guess") == "ERR try-later"
   })
 }
 
