@@ -1,6 +1,7 @@
 // Who a client is. Each role has its own tokens, so that nobody can report for both sides.
 import net
 import settings
+import server/auth
 import server/auth_throttle
 import server/config
 import ./name { Name }
@@ -43,20 +44,26 @@ pub fn keys_from_env() -> Keys {
   keys
 }
 
+// All the roles are looked up in one try, or a right token would count as wrong for the others.
 pub fn Keys.identify(self, socket: net.Conn, token: Str) -> Caller {
-  if owner_of(socket, token, @skippers) is some(boat) { return :skipper(checked_name(boat)) }
-  if owner_of(socket, token, @leaders) is some(name) { return :leader(checked_name(name)) }
-  if owner_of(socket, token, @coordinators) is not none { return :coordinator }
-  if owner_of(socket, token, @screens) is not none { return :screen }
-  fail Refusal.denied
-}
-
-fn owner_of(socket: net.Conn, token: Str, tokens: config.Tokens) -> Text? {
-  match auth_throttle.verify_token_text(socket, token, tokens) {
-    :valid(owner) => owner
-    :invalid => none
+  source = auth_throttle.from_conn(socket).unless_long_token_text(token)
+  match auth_throttle.attempt(source, () => @caller_with(token)) {
+    :valid(caller) => caller
+    :invalid => fail Refusal.denied
     :try_later => fail Refusal.try_later
   }
+}
+
+fn Keys.caller_with(self, token: Str) -> Caller? {
+  if owner_of(token, @skippers) is some(boat) { return :skipper(checked_name(boat)) }
+  if owner_of(token, @leaders) is some(name) { return :leader(checked_name(name)) }
+  if owner_of(token, @coordinators) is not none { return :coordinator }
+  if owner_of(token, @screens) is not none { return :screen }
+  none
+}
+
+fn owner_of(token: Str, tokens: config.Tokens) -> Text? {
+  auth.verify_token_text(token, tokens)?.subject
 }
 
 fn checked_name(owner: Str) -> Name {
