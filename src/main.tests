@@ -326,6 +326,19 @@ test "when a boat breaks down, whoever the others have no seat for is named" {
   })
 }
 
+test "correcting the turbine where a boat waits corrects its round" {
+  with_server(() => {
+    start_the_day()
+    expect send("shore", "SERVICE tern out") == "OK"
+    expect send("shore", "FORECAST 1.3 {today("12:30")} 2 {today("23:00")}") == "OK"
+
+    // Osprey waits at t2, which is really an hour from t1. So it's too late for ann and bob.
+    expect send("shore", "TURBINE t2 37040 37040") == "OK"
+    expect shown("AT-RISK") == ["AT-RISK ann t1", "AT-RISK bob t1"]
+    expect shown("STOP") == ["STOP osprey t2 cy"]
+  })
+}
+
 test "with no forecast, everyone who may be on a turbine is named" {
   with_server(() => {
     enter_site()
