@@ -148,6 +148,42 @@ test "a boat is where its skipper's latest transfer or position puts it" {
   expect state.give(kim, "POSITION 2027-01-07T09:00:00Z 0 0") == "ERR forbidden"
 }
 
+// Few positions and times, so that places often coincide and reports are often late or tied.
+test "whatever is corrected, a boat is where its skipper's latest report puts it" (seed: u64) {
+  var rng = random.new(seed), state = small_site()
+  var east_of: Map<Text, Int> = Map.of_pairs([("port", 0), ("t1", 20_000), ("t2", 21_000)])
+  var latest: Map<Text, (Int, Text)> =
+    Map.of_pairs([("osprey", (0, "port")), ("tern", (0, "port"))])
+  for step in 0..40 {
+    (boat, hour, east) = (["osprey", "tern"][rng.below(2)], step / 8 + rng.below(3), rng.below(3))
+    var place: Text = ["t1", "t2", "port"][rng.below(3)]
+    if place != "port" and rng.chance(0.5) {
+      expect state.give(:coordinator, "TURBINE {place} {east} 0") == "OK"
+      east_of[place] = east
+    } else {
+      at = "2027-01-07T0{hour}:00:00Z"
+      var line = if rng.chance(0.5) {
+        "TRANSFER {at} {boat} {place} ann"
+      } else {
+        "TRANSFER {at} {place} {boat} ann"
+      }
+
+      if rng.chance(0.3) {
+        line = "POSITION {at} {east} 0"
+        place = "open sea {step}"
+        east_of[place] = east
+      }
+
+      expect state.give(:skipper(boat), line).starts_with("OK")
+      if latest.get(boat) is some((last, _)) and last <= hour { latest[boat] = (hour, place) }
+    }
+
+    for name, (_, last_place) in latest {
+      expect state.situation().boats.get(name)?.position.east == east_of.get(last_place)
+    }
+  }
+}
+
 test "a skipper whose token is named after a turbine can't report for another boat" {
   var state = small_site()
   expect state.give(:skipper("t1"), "TRANSFER 2027-01-07T08:00:00Z osprey t1 ann")
