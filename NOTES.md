@@ -32,7 +32,7 @@ Each says what the program does until the owner decides.
 - Once both sides have someone back at a place, one side's report of them leaving it again keeps that place listed, even if it's within 10 minutes of the earlier departure.
 - An agreed transfer clears the reports from more than 10 minutes before it, and closer ones that lead up to it. So both sides can settle an old doubt by reporting the last transfer again, with the present time.
 - Only a reporter's latest 16 reports about a person can be matched. One that was matched in time stays agreed, however many follow.
-- A new boat is in port and in service. After that it's wherever its own skipper's latest transfer or position puts it, however old that is.
+- A new boat is in port and in service. After that it's wherever its own skipper's latest transfer or position puts it, however old that is. If that was at a turbine, correcting the turbine's position corrects the boat's too.
 - Someone who is aboard takes a seat until they're confirmed to have left, even if they're about to be dropped off.
 - The plan names as few people as it can, and then lets the boats begin as late as it can. It's rearranged only to collect more, or to gain about 5 minutes. A restart makes it afresh, so the routes may then change.
 - A forecast has to end in the future, and within 16 days.

@@ -45,7 +45,7 @@ pub fn run(edit state: State, caller: Caller, command: Command, now: Moment) -> 
     :position(at, point) => {
       :skipper(boat) = caller else panic("only a skipper may report a position")
       check_has_happened(at, now)
-      state.move_boat(boat, point, at)
+      state.move_boat(boat, point, at, alongside: none)
     }
   }
 
@@ -108,7 +108,10 @@ fn report_transfer(edit state: State, by: Reporter, transfer: Transfer, now: Mom
   }
 
   // Only its own skipper says where a boat is. This also refuses one whose boat isn't known.
-  if by is :skipper(boat) { state.move_boat(boat, position, transfer.at) }
+  if by is :skipper(boat) {
+    alongside = if from is :boat(_) { to } else { from }
+    state.move_boat(boat, position, transfer.at, alongside)
+  }
 
   report = Report { by, at: transfer.at, from, to }
   var reply = "OK"

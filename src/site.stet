@@ -32,14 +32,16 @@ pub data Boat {
   abilities: Abilities,
   is_in_service: Bool = true,
   position: Point = port_position,
-  seen_at: Moment? = none,  // when it was at that position
+  seen_at: Moment? = none,   // when it was at that position
+  alongside: Place? = none,  // the place that the position was taken from, which may be corrected
 }
 
 // A report that was held up doesn't undo a newer one.
-pub fn Boat.move_to(edit self, position: Point, at: Moment) {
+pub fn Boat.move_to(edit self, position: Point, at: Moment, alongside: Place?) {
   if @seen_at is some(last) and last > at { return }
   @position = position
   @seen_at = at
+  @alongside = alongside
 }
 
 pub fn distance_squared(from: Point, to: Point) -> Int {

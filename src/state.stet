@@ -140,6 +140,10 @@ pub fn State.place(self, name: Name) -> Place? {
 }
 
 pub fn State.set_turbine(edit self, name: Name, position: Point) {
+  claim every boat: Name {
+    (@boats.row(boat) is none) == ((old @boats).row(boat) is none)
+  }
+
   match @place(name) {
     some(:port) | some(:boat(_)) => fail Refusal.name_taken(name)
     some(:turbine(_)) => {}
@@ -147,6 +151,11 @@ pub fn State.set_turbine(edit self, name: Name, position: Point) {
   }
 
   @turbines.put(name, position)
+  for (boat_name, boat) in @boats.all().to_list() {
+    if boat.alongside == Place.turbine(name) {
+      _ = @boats.update(boat_name, moved => { moved.position = position })
+    }
+  }
 }
 
 pub fn State.set_boat(edit self, name: Name, abilities: Abilities) {
@@ -161,8 +170,9 @@ pub fn State.set_service(edit self, name: Name, is_in_service: Bool) {
   if not is_known { fail Refusal.unknown(name) }
 }
 
-pub fn State.move_boat(edit self, name: Name, position: Point, at: Moment) {
-  if not @boats.update(name, boat => boat.move_to(position, at)) { fail Refusal.unknown(name) }
+pub fn State.move_boat(edit self, name: Name, position: Point, at: Moment, alongside: Place?) {
+  is_known = @boats.update(name, boat => boat.move_to(position, at, alongside))
+  if not is_known { fail Refusal.unknown(name) }
 }
 
 // ## Weather
