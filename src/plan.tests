@@ -44,6 +44,17 @@ test "people stay at work if a boat that can stay out longer has room" {
   expect make(boats, [waiting_at("ann", kilometres(1))], now).summary() == " / ann / missed"
 }
 
+test "two boats share the work, even if a third that's full can stay out for days" {
+  boats: List<Vessel> = [
+    boat("osprey", 12, kilometres(0), 100m),
+    boat("tern", 12, kilometres(20), 100m),
+  ]
+  gull = Vessel { ..boat("gull", 1, kilometres(0), 48h), aboard: ["cy"] }
+  waiting = [waiting_at("ann", kilometres(-10)), waiting_at("bob", kilometres(30))]
+  expect make(boats, waiting, now).summary() == "ann / bob / missed"
+  expect make(boats + [gull], waiting, now).summary() == "ann / bob /  / missed"
+}
+
 test "whoever has no seat, is too far away or has no boat is missed" {
   waiting = [waiting_at("ann", kilometres(1)), waiting_at("bob", kilometres(40))]
   expect make([boat("osprey", 1, kilometres(0), 5h)], waiting, now).summary() == "ann / missed bob"
