@@ -127,6 +127,64 @@ test "on these small tight days, no plan at all would name fewer people" {
   expect 50 <= tight_days <= 150
 }
 
+fn first_begin(rounds: [Round]) -> Moment {
+  rounds.filter(round => not round.pickups.is_empty()).map(round => round.begin_by()).min()
+    else now + 24h * 365
+}
+
+// Tries every way to collect everyone, and returns the latest that the first boat could begin.
+fn latest_first_begin(rounds: [Round], waiting: [Pickup], from_boat: Size = 0) -> Moment? {
+  if waiting.is_empty() { return first_begin(rounds) }
+  var begins = List<Moment>()
+  for at in from_boat..rounds.size {
+    for pickup in waiting {
+      var longer = copy rounds
+      if not longer[at].try_add(pickup) { continue }
+      rest = waiting.filter(other => other != pickup)
+      if latest_first_begin(longer, rest, at) is some(begin) { begins.push(begin) }
+    }
+  }
+
+  begins.max()
+}
+
+// The search isn't exhaustive, and it only sends another boat if that saves a good part of a round.
+test "on these small days, the first boat begins about as late as any plan allows" {
+  var minutes_lost = List<Int>()
+  for seed in 0..400 {
+    var rng = random.new(u64(seed)), vessels = List<Vessel>(), waiting = List<Pickup>()
+    calm = if rng.chance(0.8) { 4h } else { 24h * 14 }
+    for i in 0..3 {
+      extra = [0m, 0m, 30m, 3h, 44h][rng.below(5)]
+      seats = if i == 0 { 5 } else { rng.between(1, 5) }
+      vessels.push(boat("b{i}", seats, kilometres(rng.below(20), rng.below(20)), calm + extra))
+    }
+
+    for i in 0..5 {
+      waiting.push(waiting_at("p{i}", kilometres(rng.below(20), rng.below(20))))
+    }
+
+    plan = make(vessels, waiting, now)
+    best = latest_first_begin(vessels.map(vessel => Round(vessel, now)), waiting)
+      else panic("the first boat could collect them all")
+    expect plan.missed.is_empty()
+    minutes_lost.push((best - first_begin(plan.rounds)).seconds() / 60)
+  }
+
+  expect minutes_lost.sum() <= 3 * minutes_lost.size
+  expect minutes_lost.all(minutes => minutes <= 35)
+}
+
+test "the deadline of a boat that can take nobody makes no difference" (seed: u64) {
+  (vessels, waiting) = tight_day(seed, 3, 6)
+  plans = [1m, 2h, 24h * 16].map(time_left => {
+    full = Vessel { ..boat("gull", 1, kilometres(0), time_left), aboard: ["cy"] }
+    make(vessels + [full], waiting, now).summary()
+  })
+
+  expect plans[1] == plans[0] and plans[2] == plans[0]
+}
+
 test "a plan is rearranged for a real gain, and not for a small one" {
   waiting = [waiting_at("ann", kilometres(10))]
   osprey = boat("osprey", 12, kilometres(0), 5h)
