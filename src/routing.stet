@@ -18,7 +18,7 @@ const min_gain_seconds = 300.0
 // A boat's pickups in order, as positions in the list of those waiting.
 pub type Calls = List<Size>
 
-type Problem { vessels: [Vessel], waiting: [Pickup], now: Moment, last_deadline: Moment }
+type Problem { vessels: [Vessel], waiting: [Pickup], now: Moment, day_end: Moment }
 
 // `joining` is those whom it collects and who don't have a seat aboard already.
 type Route { calls: Calls = [], seconds: Int = 0, joining: Set<Name> = Set() }
@@ -29,8 +29,8 @@ type Draft { routes: List<Route> }
 // Returns the calls for each vessel. They follow the earlier rounds as far as those still work,
 // unless other routes are clearly better.
 pub fn propose(vessels: [Vessel], waiting: [Pickup], now: Moment, earlier: [Round]) -> List<Calls> {
-  last_deadline = vessels.map(vessel => vessel.deadline).max() else return []
-  problem = Problem { vessels, waiting, now, last_deadline }
+  if vessels.is_empty() { return [] }
+  problem = Problem { vessels, waiting, now, day_end: end_of_day(vessels, waiting, now) }
   var kept = carried_over(earlier, problem)
   kept.fill(problem)
   found = improved(kept, problem)
@@ -41,6 +41,21 @@ pub fn propose(vessels: [Vessel], waiting: [Pickup], now: Moment, earlier: [Roun
   }
 
   chosen.routes.map(route => route.calls)
+}
+
+// The latest deadline that leaves enough seats for everyone, or for as many as there are seats for.
+// Some crews have to stop by then whatever the plan is, so a round's cost is measured from there.
+// From any later time, each boat that's used would cost so much that one would do all the work.
+fn end_of_day(vessels: [Vessel], waiting: [Pickup], now: Moment) -> Moment {
+  var end = now, unseated = Set.of(waiting.map(pickup => pickup.person)).size
+  for vessel in vessels.sorted_by(vessel => now - vessel.deadline) {
+    free = vessel.abilities.seats - vessel.aboard.size
+    if unseated <= 0 or free <= 0 or vessel.deadline <= now { continue }
+    end = vessel.deadline
+    unseated -= free
+  }
+
+  end
 }
 
 fn carried_over(earlier: [Round], problem: Problem) -> Draft {
@@ -101,7 +116,10 @@ fn Problem.route_through(self, vessel: Vessel, calls: [Size]) -> Route {
 // each begin a little early cost less than one that begins very early.
 fn Problem.cost(self, vessel: Vessel, seconds: Int) -> F64 {
   if seconds == 0 { return 0.0 }
-  ((@last_deadline - vessel.deadline).float_seconds() + F64(seconds)).powi(2)
+  cut_short = (@day_end - vessel.deadline).float_seconds() + F64(seconds)
+
+  // A boat that can begin after the day's end should still take a short route.
+  max(cut_short, F64(seconds) / 4.0).powi(2)
 }
 
 // ## All the routes
