@@ -158,6 +158,24 @@ test "a pickup stays agreed however much one side goes on to report, until it's 
     == :unconfirmed([osprey, t1, t2])
 }
 
+test "a pickup goes on clearing the drop before it, however much one side goes on to report" {
+  minute = each(60, 295)
+  drop: List<Report> = [skipper(minute, osprey, t1)]
+  by_lee: List<Report> = [leader(minute, osprey, t1, "lee")]
+  pickup: List<Report> = [skipper(300, t1, osprey), leader(300, t1, osprey)]
+  expect trail_of(drop + by_lee + pickup + many_visits()).whereabouts()
+    == :unconfirmed([osprey, t2])
+  expect trail_of(drop + pickup + many_visits() + by_lee).whereabouts()
+    == :unconfirmed([osprey, t2])
+}
+
+test "a return goes on undoing the pickup before it, however much one side goes on to report" {
+  back: List<Report> = [skipper(303, osprey, t1), leader(303, osprey, t1, "lee")]
+  one_sided: List<Report> = [leader(308, t1, osprey), skipper(320, osprey, :port)]
+  by_lee = many_visits().map(report => Report { ..report, by: :leader("lee") })
+  expect after_pickup(back + one_sided + by_lee).places().has(t1)
+}
+
 test "a pickup isn't matched for the first time after sixteen later reports" {
   pickup: List<Report> = [skipper(300, t1, osprey)]
   visits = many_visits()
