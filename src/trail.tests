@@ -262,20 +262,25 @@ fn is_one_transfer(a: Report, b: Report) -> Bool {
     and -10m <= a.at - b.at <= 10m
 }
 
+fn any_report(edit rng: random.Rng) -> Report {
+  var report = Sample {
+    is_skipper: rng.chance(0.5),
+    is_tern: rng.chance(0.3),
+    is_t2: rng.chance(0.3),
+    is_drop: rng.chance(0.5),
+    step: rng.below(8),
+  }.report()
+
+  if report.by is :leader(_) and rng.chance(0.3) { report.by = :leader("lee") }
+  report
+}
+
 test "whatever is reported, the places listed are those with a reason" (seed: u64) {
   var rng = random.new(seed)
   for _ in 0..50 {
     var trail = Trail(), heard = List<Report>()
     for _ in 0..14 {
-      var report = Sample {
-        is_skipper: rng.chance(0.5),
-        is_tern: rng.chance(0.3),
-        is_t2: rng.chance(0.3),
-        is_drop: rng.chance(0.5),
-        step: rng.below(8),
-      }.report()
-
-      if report.by is :leader(_) and rng.chance(0.3) { report.by = :leader("lee") }
+      report = any_report(edit rng)
 
       // A correction can undo an agreement, but doesn't bring back the reports that it cleared.
       if heard.any(one => one.by == report.by and one.at == report.at) { continue }
@@ -287,15 +292,41 @@ test "whatever is reported, the places listed are those with a reason" (seed: u6
   }
 }
 
+// After a busy half hour, some reporters go on alone for twenty hours. Then the radio repeats
+// itself.
+test "however long the day, the outcome is as if nothing were forgotten" (seed: u64) {
+  var rng = random.new(seed), heard = List<Report>()
+  for _ in 0..14 {
+    report = any_report(edit rng)
+    if not heard.any(one => one.by == report.by and one.at == report.at) { heard.push(report) }
+  }
+
+  repeats = rng.sample(heard, rng.below(heard.size))
+  for turn in 1..=rng.between(1, 2) {
+    by = any_report(edit rng).by
+    for hour in 0..20 {
+      heard.push(Report { ..any_report(edit rng), by, at: at_minute((turn * 20 + hour) * 60) })
+    }
+  }
+
+  trail = trail_of(heard + repeats)
+  standing = heard.filter(word => not is_set_aside_by(word, heard))
+  expect Set.of(trail.standing) == Set.of(standing)
+  expect Set.of(trail.whereabouts().places()) == places_with_a_reason(standing, heard)
+}
+
+fn is_set_aside_by(word: Report, heard: [Report]) -> Bool {
+  later = heard.filter(one => one.at > word.at)
+  clearing = later.filter(one => one.at > word.at + 10m or one.from == word.to)
+  later.any(one => one.by == word.by) or clearing.any(a => clearing.any(b => is_one_transfer(a, b)))
+}
+
 // The places that have to be listed, by all that was ever reported. `heard` has the reports that
 // were replaced too, since a correction doesn't bring back what an agreement cleared.
 fn places_owed(heard: [Report], current: [Report]) -> Set<Place> {
   var places = Set<Place>()
   for word in current {
-    later = heard.filter(one => one.at > word.at)
-    if later.any(one => one.by == word.by) { continue }
-    clearing = later.filter(one => one.at > word.at + 10m or one.from == word.to)
-    if clearing.any(a => clearing.any(b => is_one_transfer(a, b))) { continue }
+    if is_set_aside_by(word, heard) { continue }
 
     places.add(word.to)
     is_matched = current.any(other => {
