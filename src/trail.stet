@@ -44,14 +44,19 @@ pub type Trail {
   cleared: List<Report> = [],
   // A partner for each standing report, which lasts however many more reports its sender makes.
   partners: List<Partner> = [],
+  // Agreed reports that have left `reports` only because their senders made so many more. Their
+  // agreements still clear other reports, and still show that the person came back to a place.
+  crowded_out: List<Report> = [],
 }
   // allow(slow-guard): a trail has a few reports for each reporter.
   claim every report in @standing { @reports.has(report) }
+  // allow(slow-guard): likewise.
+  claim every report in @crowded_out { has_spoken_since(report, @reports) }
 
 pub Trail is store.Row
 
 pub fn Trail.new() -> Trail {
-  claim remembered(result).is_empty() and result.has_true_partners()
+  claim remembered(result).is_empty() and kept(result).is_empty() and result.has_true_partners()
 
   Trail {}
 }
@@ -83,11 +88,11 @@ pub fn Trail.add(edit self, report: Report) {
   claim if every other in old @reports { other.at <= report.at } { @standing.has(report) }
 
   // Nobody's word is set aside unless they've spoken again, or an agreed transfer clears it.
-  claim @standing.has(report) or is_overtaken(report, old @reports + [report])
+  claim @standing.has(report) or is_overtaken(report, kept(old self) + [report])
   claim every word in old @standing {
     @standing.has(word)
       or (word.by == report.by and word.at == report.at)
-      or is_overtaken(word, old @reports + [report])
+      or is_overtaken(word, kept(old self) + [report])
   }
 
   // Each side's latest word stands, whatever the other side says.
@@ -102,12 +107,16 @@ pub fn Trail.add(edit self, report: Report) {
   }
 
   // And no word is left standing once the reports that are kept have overtaken it.
-  claim every word in @standing { not is_overtaken(word, @reports) }
+  claim every word in @standing { not is_overtaken(word, kept(self)) }
 
   // No report is made up, and none is remembered once it's been replaced.
   claim every one in remembered(self) {
     one == report
       or (remembered(old self).has(one) and (one.by != report.by or one.at != report.at))
+  }
+
+  claim every one in kept(self) {
+    one == report or (kept(old self).has(one) and (one.by != report.by or one.at != report.at))
   }
 
   // Nor is the one that's saved as a partner's next report, and no kept report comes before it.
@@ -119,17 +128,35 @@ pub fn Trail.add(edit self, report: Report) {
 
   var reports = @reports.filter(other => not replaces(report, other))
   reports.push(report)
-  agreed = reports.filter(one => has_partner(one, reports))
-  @reports = reports.filter(one => still_matters(one, reports, agreed, tolerance))
-  @standing = @reports.filter(one => is_standing(one, reports, agreed))
+  pool = @crowded_out.filter(other => not replaces(report, other)) + reports
+  agreed = pool.filter(one => has_partner(one, pool))
+  @reports = reports.filter(one => still_matters(one, pool, agreed, tolerance))
+  @standing = @reports.filter(one => is_standing(one, pool, agreed))
+  @crowded_out = agreed.filter(one => {
+    is_crowded_out(one, @reports) and still_matters(one, agreed, agreed, tolerance)
+  })
 
-  prove are_the_agreed(agreed, reports)
-  prove every word in @standing { not is_overtaken(word, reports) }
+  prove are_the_agreed(agreed, pool)
+  prove every one in pool {
+    one == report or (kept(old self).has(one) and not replaces(report, one))
+  }
 
-  prove every one in reports { @standing.has(one) or is_overtaken(one, reports) }
-  spec heard = old @reports + [report]
+  prove every one in kept(self) { pool.has(one) }
+  prove every word in @standing { not is_overtaken(word, pool) }
+  prove every word in @standing { not is_overtaken(word, kept(self)) } by {
+    stays_overtaken(word, kept(self), pool)
+  }
+
+  prove every one in pool { @standing.has(one) or is_overtaken(one, pool) }
+  spec heard = kept(old self) + [report]
   prove every one in reports { @standing.has(one) or is_overtaken(one, heard) } by {
-    stays_overtaken(one, reports, heard)
+    stays_overtaken(one, pool, heard)
+  }
+
+  prove every word in @reports {
+    if is_last_of_its_side(word, @reports) { @standing.has(word) }
+  } by {
+    last_word_stands(word, pool, @reports, @standing)
   }
 
   prove every word in old @reports {
@@ -137,13 +164,13 @@ pub fn Trail.add(edit self, report: Report) {
       @standing.has(word) and is_last_of_its_side(word, @reports)
     }
   } by {
-    prove reports.has(word) and is_last_of_its_side(word, reports)
+    prove pool.has(word) and is_last_of_its_side(word, pool)
     prove is_last_of_its_side(word, @reports)
-    last_word_stands(word, reports, @reports, @standing)
+    last_word_stands(word, pool, @reports, @standing)
   }
 
-  spec newest = reports.max_by(one => one.at) else report
-  prove not is_overtaken(newest, reports)
+  spec newest = pool.max_by(one => one.at) else report
+  prove not is_overtaken(newest, pool)
   prove @standing.has(newest)
 
   prove every one in reports { one == report or (old @reports).has(one) }
@@ -167,8 +194,14 @@ fn still_matters(report: Report, reports: [Report], agreed: [Report], window: Du
     not is_long_past(report, reports)
   }
 
-  reports.count(other => supersedes(other, report)) < max_reports_per_reporter
+  not is_crowded_out(report, reports)
     and not both_sides(agreed, other => other.at - report.at > window)
+}
+
+fn is_crowded_out(report: Report, reports: [Report]) -> Bool {
+  claim if result { has_spoken_since(report, reports) }
+
+  reports.count(other => supersedes(other, report)) >= max_reports_per_reporter
 }
 
 // Close to an agreed transfer, another report may be a rival account of it, as when two skippers
@@ -198,6 +231,7 @@ fn both_sides(agreed: [Report], passes: fn(Report) -> Bool) -> Bool {
 // Brings `cleared` and `partners` up to date. `reports` has the new report, and all that it ousted.
 fn Trail.remember_agreements(edit self, report: Report, reports: [Report], agreed: [Report]) {
   claim @reports == old @reports and @standing == old @standing
+  claim @crowded_out == old @crowded_out
   claim every one in remembered(self) {
     reports.has(one)
       or @reports.has(one)
@@ -270,7 +304,7 @@ fn Trail.partners_of(self, word: Report) -> List<Partner> {
     is_echo(word, partner.report) and remembered(self).has(partner.report)
   }
 
-  claim if is_left_behind(word, @cleared + @reports) {
+  claim if @is_left_behind(word) {
     any partner in result { partner.is_upheld() }
   }
 
@@ -278,7 +312,7 @@ fn Trail.partners_of(self, word: Report) -> List<Partner> {
     every partner in result { has_true_next(partner, @cleared + @reports) }
   }
 
-  claim every partner in result { not is_undone(partner.report, @cleared + @reports) }
+  claim every partner in result { not @has_undone(partner.report) }
   claim every partner in result {
     @partners.has(partner)
       or ((@cleared + @reports).has(partner.report)
@@ -295,7 +329,7 @@ fn Trail.partners_of(self, word: Report) -> List<Partner> {
     + found.filter(partner => partner.next is not none or @cleared.has(partner.report))
 
   // Once both sides have the person back where the transfer began, leaving again is a new transfer.
-  partners.filter(partner => not returns_after(partner.report, @known()))
+  partners.filter(partner => not @returns_after(partner.report))
 }
 
 fn next_after(report: Report, reports: [Report]) -> Report? {
@@ -305,10 +339,10 @@ fn next_after(report: Report, reports: [Report]) -> Report? {
   reports.filter(other => supersedes(other, report)).min_by(other => other.at)
 }
 
-fn returns_after(report: Report, reports: [Report]) -> Bool {
-  claim result == is_undone(report, reports)
+fn Trail.returns_after(self, report: Report) -> Bool {
+  claim result == @has_undone(report)
 
-  both_sides(reports, other => other.at > report.at and other.to == report.from)
+  both_sides(@crowded_out + @known(), other => other.at > report.at and other.to == report.from)
 }
 
 fn Trail.known(self) -> List<Report> { @cleared + @reports }
@@ -319,7 +353,7 @@ fn Trail.is_agreed(self, word: Report) -> Bool {
   }
 
   claim if result and @has_true_partners() { @is_still_matched(word) }
-  claim if is_left_behind(word, @cleared + @reports) { result }
+  claim if @is_left_behind(word) { result }
 
   has_partner(word, @standing) or @partners_of(word).any(partner => partner.is_upheld())
 }
@@ -343,7 +377,7 @@ pub fn Trail.whereabouts(self) -> Whereabouts {
   claim if result is :unconfirmed(possible) {
     every place in possible {
       any word in @standing {
-        word.to == place or (word.from == place and not is_left_behind(word, @cleared + @reports))
+        word.to == place or (word.from == place and not @is_left_behind(word))
       }
     }
   }

@@ -14,6 +14,7 @@ pub fn replay(heard: [Report]) -> Trail {
   var trail = Trail()
   for at, report in heard {
     invariant every word in remembered(trail) { heard[..at].has(word) }
+    invariant every word in kept(trail) { heard[..at].has(word) }
     invariant every i in 0..at {
       trail.standing.has(heard[i]) or is_set_aside(heard[i], i, heard)
     }
@@ -25,7 +26,7 @@ pub fn replay(heard: [Report]) -> Trail {
         or is_overtaken(word, heard)
         or (word != report and word.by == report.by and word.at == report.at)
     } by {
-      stays_overtaken(word, before.reports + [report], heard)
+      stays_overtaken(word, kept(before) + [report], heard)
     }
   }
 

@@ -64,9 +64,10 @@ spec fn is_last_of_its_side(word: Report, reports: [Report]) -> Bool {
 
 // The other side reported this transfer too, and next had the person leaving where it ended. Nor do
 // the two sides have the person back where it began.
-spec fn is_left_behind(word: Report, reports: [Report]) -> Bool {
-  any other in reports {
-    is_echo(word, other) and goes_on_from(other, reports) and not is_undone(other, reports)
+spec fn Trail.is_left_behind(self, word: Report) -> Bool {
+  known = @cleared + @reports
+  any other in known {
+    is_echo(word, other) and goes_on_from(other, known) and not @has_undone(other)
   }
 }
 
@@ -76,13 +77,13 @@ spec fn Trail.is_still_matched(self, word: Report) -> Bool {
   known = @cleared + @reports
   (any other in @standing { is_echo(word, other) })
     or (any other in known {
-      is_echo(word, other) and not may_be_corrected(other, known) and not is_undone(other, known)
+      is_echo(word, other) and not may_be_corrected(other, known) and not @has_undone(other)
     })
     or any partner in @partners {
       with_next = if partner.next is some(next) { known + [next] } else { known }
       is_echo(word, partner.report)
         and not may_be_corrected(partner.report, with_next)
-        and not is_undone(partner.report, known)
+        and not @has_undone(partner.report)
     }
 }
 
@@ -103,7 +104,8 @@ spec fn may_be_corrected(report: Report, reports: [Report]) -> Bool {
   }
 }
 
-spec fn is_undone(report: Report, reports: [Report]) -> Bool {
+spec fn Trail.has_undone(self, report: Report) -> Bool {
+  reports = @crowded_out + (@cleared + @reports)
   any a in reports {
     any b in reports {
       is_echo(a, b) and a.to == report.from and a.at > report.at and b.at > report.at
@@ -112,6 +114,8 @@ spec fn is_undone(report: Report, reports: [Report]) -> Bool {
 }
 
 // ## What a trail remembers
+
+spec fn kept(trail: Trail) -> [Report] { trail.crowded_out + trail.reports }
 
 spec fn remembered(trail: Trail) -> [Report] {
   trail.cleared + trail.reports + trail.partners.map(partner => partner.report)
