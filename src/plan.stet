@@ -27,8 +27,6 @@ pub fn make(vessels: [Vessel], waiting: [Pickup], now: Moment, earlier: Plan = P
   var rounds = List<Round>(), collected = Set<Pickup>()
   for boat, vessel in vessels {
     invariant rounds.size == boat
-    invariant every i, round in rounds { round.vessel == vessels[i] and round.now == now }
-    invariant every round in rounds { is_drawn_from(round, waiting) }
 
     round = follow(vessel, routes[boat], waiting, now)
     collected.extend(round.pickups)

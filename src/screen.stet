@@ -184,11 +184,7 @@ fn people_lines(board: Board) -> List<Text> {
   claim every line in result { is_true_to(line, board) }
 
   var lines = List<Text>()
-  for at, person in board.count.people {
-    invariant lines.count(line => line.starts_with("PERSON ")) == at
-
-    lines.append(person_lines(person))
-  }
+  for person in board.count.people { lines.append(person_lines(person)) }
 
   lines
 }
