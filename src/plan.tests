@@ -127,6 +127,37 @@ test "on these small tight days, no plan at all would name fewer people" {
   expect 50 <= tight_days <= 150
 }
 
+// Each boat has just the seats for the four teams that it took out, and all day to collect them.
+// That share of the teams is in doubt, so they may be aboard, on their turbine or on another.
+fn full_day(seed: u64, boats: Int, in_doubt: F64) -> (List<Vessel>, List<Pickup>) {
+  var rng = random.new(seed), vessels = List<Vessel>(), waiting = List<Pickup>()
+  turbines = List.filled_by(boats * 4, _ => kilometres(rng.between(20, 35), rng.below(16)))
+  for b in 0..boats {
+    var vessel = boat("b{b}", 12, turbines[b * 4], 15h)
+    for team in b * 4..b * 4 + 4 {
+      is_in_doubt = rng.chance(in_doubt)
+      other =
+        turbines[if is_in_doubt and rng.chance(0.7) { rng.below(turbines.size) } else { team }]
+      for member in 0..3 {
+        person: Name = "p{team}-{member}"
+        if is_in_doubt { vessel.aboard.push(person) }
+        for position in [turbines[team], other] {
+          waiting.push_unique(waiting_at(person, position))
+        }
+      }
+    }
+
+    vessels.push(vessel)
+  }
+
+  (vessels, waiting)
+}
+
+test "nobody is named because a team in doubt was given seats on two boats" {
+  (vessels, waiting) = full_day(1, 10, 0.3)
+  expect make(vessels, waiting, now).missed.is_empty()
+}
+
 fn first_begin(rounds: [Round]) -> Moment {
   rounds.filter(round => not round.pickups.is_empty()).map(round => round.begin_by()).min()
     else now + 24h * 365
