@@ -158,6 +158,16 @@ test "nobody is named because a team in doubt was given seats on two boats" {
   expect make(vessels, waiting, now).missed.is_empty()
 }
 
+test "if every boat can bring back those whom it took out, nobody is named" {
+  for seed in 0..40 {
+    (fleet, waiting) = full_day(u64(seed), 3 + seed % 8, F64(seed % 11) / 10.0)
+
+    // This one has seats to spare, but can't get there in time.
+    vessels = fleet + [boat("gull", 200, kilometres(0), 10m)]
+    expect (seed, count_people(make(vessels, waiting, now).missed)) == (seed, 0)
+  }
+}
+
 fn first_begin(rounds: [Round]) -> Moment {
   rounds.filter(round => not round.pickups.is_empty()).map(round => round.begin_by()).min()
     else now + 24h * 365
