@@ -33,7 +33,7 @@ pub fn propose(vessels: [Vessel], waiting: [Pickup], now: Moment, earlier: [Roun
   problem = Problem { vessels, waiting, now, day_end: end_of_day(vessels, waiting, now) }
   var kept = carried_over(earlier, problem)
   kept.fill(problem)
-  found = improved(kept, problem)
+  found = improved(best_start(kept, problem), problem)
   chosen = if found.score(problem).is_clearly_better_than(kept.score(problem)) {
     found
   } else {
@@ -71,12 +71,26 @@ fn carried_over(earlier: [Round], problem: Problem) -> Draft {
   Draft { routes }
 }
 
+// Someone who may be in several places takes a seat on each boat that calls for them. A search
+// seldom undoes all of that, so if anyone is missed, it may do better to begin afresh without it.
+fn best_start(kept: Draft, problem: Problem) -> Draft {
+  kept_score = kept.score(problem)
+  if kept_score.missed.0 == 0 { return kept }
+  var fresh = carried_over([], problem)
+  for call in 0..problem.waiting.size { _ = fresh.insert(problem, call, saves_seats: true) }
+  if fresh.score(problem).missed < kept_score.missed { fresh } else { kept }
+}
+
 // ## One route
 
 fn Problem.has_seat(self, vessel: Vessel, route: Route, call: Size) -> Bool {
   person = @waiting[call].person
   free = vessel.abilities.seats - vessel.aboard.size - route.joining.size
-  free > 0 or (free == 0 and (route.joining.has(person) or vessel.aboard.has(person)))
+  free > 0 or (free == 0 and is_seated(person, vessel, route))
+}
+
+fn is_seated(person: Name, vessel: Vessel, route: Route) -> Bool {
+  route.joining.has(person) or vessel.aboard.has(person)
 }
 
 // The pickup that comes before position `at` of a route.
@@ -134,10 +148,18 @@ fn Draft.missed(self, problem: Problem) -> List<Size> {
   List.filled_by(is_made.size, call => Size(call)).filter(call => not is_made[call])
 }
 
-type Slot { boat: Size, at: Size, added_cost: F64 }
+type Slot { boat: Size, at: Size, extra_seats: Size, added_cost: F64 }
 
-// Puts a call where it costs least, if it fits in any boat but the one that's passed over.
-fn Draft.insert(edit self, problem: Problem, call: Size, passed_over: Size? = none) -> Slot? {
+// Puts a call where it costs least, if it fits in any boat but the one that's passed over. With
+// `saves_seats`, a boat on which the person has a seat already comes first.
+fn Draft.insert(
+  edit self,
+  problem: Problem,
+  call: Size,
+  passed_over: Size? = none,
+  saves_seats: Bool = false,
+) -> Slot? {
+  person = problem.waiting[call].person
   var best: Slot? = none
   for boat, route in @routes {
     if boat == passed_over { continue }
@@ -146,13 +168,17 @@ fn Draft.insert(edit self, problem: Problem, call: Size, passed_over: Size? = no
     if route.seconds + round.boarding_seconds > seconds_left { continue }
     if not problem.has_seat(vessel, route, call) { continue }
 
+    extra_seats = if saves_seats and not is_seated(person, vessel, route) { 1 } else { 0 }
     cost_before = problem.cost(vessel, route.seconds)
     for at in 0..=route.calls.size {
       seconds = problem.seconds_with(vessel, route, call, at)
       if seconds > seconds_left { continue }
       added_cost = problem.cost(vessel, seconds) - cost_before
-      if best is some(slot) and slot.added_cost < added_cost { continue }
-      best = Slot { boat, at, added_cost }
+      if best is some(slot) and (slot.extra_seats, slot.added_cost) < (extra_seats, added_cost) {
+        continue
+      }
+
+      best = Slot { boat, at, extra_seats, added_cost }
     }
   }
 
