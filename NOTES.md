@@ -3,7 +3,10 @@
 ## Open questions
 Each says what the program does until the owner decides.
 
-- **Should an agreed collection outweigh someone else's earlier report that still stands?** It doesn't, since that report is a reason of its own, and has its `REPORT` line. So the turbine stays listed if a second skipper claims the same pickup up to 10 minutes earlier. It also does if one side has made 16 more reports since the collection, and a third reporter's account of the drop arrives only then, or is dated within 10 minutes of the collection.
+- **Should someone stay listed on a turbine until each side has reported them leaving it?** They don't, since a reporter's next report may be a correction. Say both sides leave ann on t1, and then each wrongly puts her in a later list, such as `osprey port` and `tern port`. She's `unconfirmed osprey port tern`, with no stop and no `AT-RISK`, though nobody reported collecting her. If the two lists agree, she's confirmed ashore and leaves the count. The alternative is to keep t1 listed, and her unconfirmed. That's safer, but it would raise an alarm whenever a side skips a collection.
+- **Should a drop that only one side reported stay listed after that side reports the pickup and a further step?** It doesn't. If the skipper alone reports `osprey t2`, `t2 osprey` and `osprey port`, t2 isn't listed. The alternative is to list every turbine that was visited since the last agreed transfer.
+- **Should an agreed collection outweigh a second skipper who claims the same pickup up to 10 minutes earlier?** It doesn't, since that report is a reason of its own, and has its `REPORT` line. So the turbine stays listed and is called at, although rule 7 speaks only of later reports. The alternative is to keep the second boat's seat but drop the turbine.
+- **Should a corrected report be refused if it's sent again?** It isn't, since that looks just like correcting it back. So a repeat that arrives after a correction with the same time undoes it. The alternative is to number each reporter's lines.
 
 ## Rules that must always hold
 1. Everyone who left port is counted exactly once, until a skipper and a team leader agree that they're back.
@@ -26,14 +29,14 @@ Each says what the program does until the owner decides.
 - Any team leader may report on anyone.
 - A report is taken even if it puts more people on a boat than it has seats. The plan then gives that boat nobody to collect.
 - A report may be dated up to 5 minutes ahead of the server's clock, and no further.
-- A report that only one side has made may not have happened, so the person may be at either end of it.
+- A report that only one side has made may not have happened, so the person may be at either end of it, until it's cleared or its sender reports something later.
 - An agreed transfer stays agreed when one side's next report about the person, by the times given, starts where it ended. The place where it began then isn't listed, called at, named or given a seat, unless another standing report gives a reason. It also stays agreed when a later agreed transfer clears just one side's report of it, and that reporter has said nothing more.
 - If that next report starts anywhere else, or replaces the agreed one by having the same time, it may be a correction. The other side's report is then one-sided.
 - Once both sides have someone back at a place, one side's report of them leaving it again keeps that place listed, even if it's within 10 minutes of the earlier departure.
 - An agreed transfer clears the reports from more than 10 minutes before it, and closer ones that lead up to it. So both sides can settle an old doubt by reporting the last transfer again, with the present time.
-- Only a reporter's latest 16 reports about a person can be matched. One that was matched in time stays agreed, however many follow.
+- Only a reporter's latest 16 reports about a person can be matched. One that was matched in time stays agreed, and goes on clearing earlier reports, however many follow. One that wasn't is one-sided, so rule 7 doesn't cover it.
 - A new boat is in port and in service. After that it's wherever its own skipper's latest transfer or position puts it, however old that is. If that was at a turbine, correcting the turbine's position corrects the boat's too.
 - Someone who is aboard takes a seat until they're confirmed to have left, even if they're about to be dropped off.
-- The plan names as few people as it can, and then lets the boats begin as late as it can. It's rearranged only to collect more, or to gain about 5 minutes. A restart makes it afresh, so the routes may then change.
-- A forecast has to end in the future, and within 16 days.
+- The plan names as few people as it can, and then lets the boats begin about as late as it can. A boat is left idle if it would save only a small part of another's round. It's rearranged only to collect more, or to gain about 5 minutes. A restart makes it afresh, so the routes may then change.
+- A forecast has to end in the future, and within 16 days. Any of its heights that has already ended is ignored.
 - Turbines and boats can't be removed, and can't share a name with each other or with `port`.

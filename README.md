@@ -26,15 +26,15 @@ A request is a line of words. Times are RFC 3339, positions are whole metres eas
 | everyone | `WATCH` | Sends the board from now on, after changes and every 10 seconds. Other requests still work. |
 | skipper, leader | `TRANSFER time from to name...` | These people stepped between a boat and a turbine, or a boat and `port`. Skippers report only for their own boat. |
 | skipper | `POSITION time east north` | Where the boat is. Send it every minute or so while under way. |
-| coordinator | `FORECAST height until [height until]...` | Replaces the forecast. The first height holds from now. |
+| coordinator | `FORECAST height until [height until]...` | Replaces the forecast. Each height holds until its time, from now or from the time before. |
 | coordinator | `TECH name...`, `REMOVE name` | Adds to the roster, or removes someone who is ashore. |
 | coordinator | `TURBINE name east north` | Adds or corrects a turbine. |
 | coordinator | `BOAT name seats knots max-wave` | Adds or corrects a boat. |
 | coordinator | `SERVICE boat in`, `SERVICE boat out` | Says whether the plan may use the boat. |
 
-A change is answered with `OK` once it's on disk, or with `ERR` and a reason. After `ERR send-again` or no reply it may or may not have been saved, and it's safe to send again. Any other `ERR` means that nothing changed. A bad token, an unknown command or a line of over 8 KB closes the connection.
+A change is answered with `OK` once it's on disk, or with `ERR` and a reason. After `ERR send-again` or no reply it may or may not have been saved, and it's safe to send again, as long as that's before any correction of it. Any other `ERR` means that nothing changed. A bad token, an unknown command or a line of over 8 KB closes the connection.
 
-A transfer is **confirmed** when a skipper and a team leader give the same from and to, with times at most 10 minutes apart, and no other report contradicts them. Reports may arrive late, twice or in any order. To correct one, send the right one with the same time or a later one. The reply is like `OK ann=confirmed bob=unconfirmed cy=outdated`, where `outdated` means that later reports have overtaken this one, so check its time.
+A transfer is **confirmed** when a skipper and a team leader give the same from and to, with times at most 10 minutes apart, and no other report contradicts them. Reports may arrive late, twice or in any order. To correct one, send the right one with the same time or a later one. Of two with the same sender and time, the last to arrive holds. The reply is like `OK ann=confirmed bob=unconfirmed cy=outdated`, where `outdated` means that later reports have overtaken this one, so check its time.
 
 ## The board
 
@@ -67,7 +67,7 @@ The proofs begin at a request that has been read, from a caller who has signed i
 **Reports** (src/trail.stet, src/trail_history.stet)
 - Someone who has been reported is confirmed just when all the reports that stand give the same transfer, and each has one from the other side within 10 minutes of it.
 - Every report stands until its sender replaces it or reports something later, or an agreed transfer clears it. That takes a skipper's and a team leader's reports of the same from and to, at most 10 minutes apart. Both have to be over 10 minutes after it, or else be later and start where it ended.
-- Once both sides have left someone at a place, it stays listed however many reports one side alone then makes.
+- Once someone is confirmed at a place, it stays listed however many reports one side then makes, as long as the other side says nothing more about them.
 - The end of a standing report is always listed. Its start is ruled out only if the other side reported the same transfer and hasn't replaced that report. That report has to stand too, or else its sender's next one, if any, has to start where it ended, with no agreed return since.
 - A place is listed for someone who is unconfirmed only if a standing report starts or ends there. Its start doesn't count if the other side reported the same transfer, and next reported the person leaving where it ended, unless both have had them back at the start since. No report stands once it has been overtaken.
 
@@ -89,8 +89,8 @@ The first three hold whatever was reported, in any order. The last two go by the
 - A change's reply is `OK` only if the store has said that it's saved.
 
 ## What's only tested
-- That enough reports are kept: that delays and repeats don't change the outcome, that a transfer stays agreed after 16 more reports or after one side's report of it is cleared, and that a correction isn't forgotten.
-- The quality of the plan, and that nobody is sought twice at one turbine. The search isn't exhaustive, so it could name someone whom a cleverer plan would collect. On 200 small, tight days it names as few as any plan could.
+- That enough reports are kept: that delays and repeats don't change the outcome when no report replaces another, that a transfer stays agreed after 16 more reports or after one side's report of it is cleared, and that a correction isn't forgotten.
+- The quality of the plan, and that nobody is sought twice at one turbine. The search isn't exhaustive, so it could name someone whom a cleverer plan would collect. On 200 small, tight days it names as few as any plan could, and on 40 days when each boat can bring back its own teams it names nobody. On 400 small days, the first boat begins within 3 minutes of the latest possible time on average, and within 35 at worst.
 - The 5 minutes to come alongside and the 2 for each person, that a travel time isn't too long, and where each boat is.
 - The rest of the text: the order of the lines and of a boat's stops, the times that are written, `WAVES`, `REPORT`, and how `COUNT` divides those aboard from those on turbines.
 - Reading requests, signing in, who may give the other commands, and that a valid request is accepted.
