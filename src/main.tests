@@ -351,8 +351,8 @@ test "with no forecast, everyone who may be on a turbine is named" {
 
 // ## When one side reports before the other
 
-// It's 16:00, and both sides have reported that ann went aboard osprey in port.
-fn with_ann_out(scenario: fn()) {
+// It's 16:00, and nobody has reported on ann.
+fn with_ann_ashore(scenario: fn()) {
   with_server(() => {
     move_clock(4h)
     lines = [
@@ -364,6 +364,13 @@ fn with_ann_out(scenario: fn()) {
       "FORECAST 1.0 {today("20:00")}",
     ]
     for line in lines { expect send("shore", line) == "OK" }
+    scenario()
+  })
+}
+
+// Both sides have reported that ann went aboard osprey in port.
+fn with_ann_out(scenario: fn()) {
+  with_ann_ashore(() => {
     both_report("osprey", "07:00", "port osprey ann")
     scenario()
   })
@@ -389,6 +396,15 @@ fn at_risk_in_high_seas() -> List<Text> {
   shown("AT-RISK")
 }
 
+fn cut_the_power() {
+  power_loss()
+  start([])
+
+  // Each client has to find its old connection dead before it makes a new one.
+  for client in everyone { _ = write_bytes(client, "", 1s) }
+  sign_everyone_in()
+}
+
 fn expect_ann_is_landing() {
   expect shown("COUNT") == ["COUNT 1 aboard 0 on-turbines 0 unconfirmed 1"]
   expect shown("PERSON") == ["PERSON ann unconfirmed osprey port"]
@@ -404,15 +420,7 @@ test "someone who was collected isn't fetched or named when one side reports the
   with_ann_out(() => {
     drop_and_collect_ann()
     expect report_ann(each("osprey", "kim"), "15:59", "osprey port") == "OK ann=unconfirmed"
-    if each(false, true) {
-      power_loss()
-      start([])
-
-      // Each client has to find its old connection dead before it makes a new one.
-      for client in everyone { _ = write_bytes(client, "", 1s) }
-      sign_everyone_in()
-    }
-
+    if each(false, true) { cut_the_power() }
     expect_ann_is_landing()
   })
 }
@@ -478,6 +486,144 @@ test "the skipper's word alone doesn't take someone off a turbine" {
     expect shown("PERSON") == ["PERSON ann unconfirmed osprey port t1"]
     expect turbines_called_at() == ["t1"]
     expect at_risk_in_high_seas() == ["AT-RISK ann t1"]
+  })
+}
+
+// ## When nobody reports collecting someone
+
+fn land_ann() { both_report("osprey", "15:59", "osprey port ann") }
+
+fn seats_taken() -> List<Text> { shown("BOAT").map(boat => Text(boat.words().list()[7])) }
+
+fn expect_ann_is_ashore() {
+  expect shown("COUNT") == ["COUNT 0 aboard 0 on-turbines 0 unconfirmed 0"]
+  expect shown("STOP").is_empty()
+}
+
+fn expect_ann_is_left_behind() {
+  expect shown("COUNT") == ["COUNT 1 aboard 0 on-turbines 0 unconfirmed 1"]
+  expect shown("PERSON") == ["PERSON ann unconfirmed port t1"]
+  expect turbines_called_at() == ["t1"]
+  expect seats_taken() == ["0/12", "0/12"]
+  expect send("shore", "REMOVE ann") == "ERR not-ashore ann"
+  expect at_risk_in_high_seas() == ["AT-RISK ann t1"]
+}
+
+test "someone whom nobody collected stays in the count when both sides land them" {
+  with_ann_out(() => {
+    drop_ann()
+    _ = report_ann("osprey", "15:59", "osprey port")
+    expect report_ann("kim", "15:59", "osprey port") == "OK ann=unconfirmed"
+    if each(false, true) { cut_the_power() }
+    expect_ann_is_left_behind()
+  })
+}
+
+test "a drop is open even if it's reported after the landing" {
+  with_ann_ashore(() => {
+    transfers = [("07:00", "port osprey"), ("08:00", "osprey t1"), ("15:59", "osprey port")]
+    for (clock, ends) in reverse transfers {
+      for client in ["kim", "osprey"] { _ = report_ann(client, clock, ends) }
+    }
+
+    expect_ann_is_left_behind()
+  })
+}
+
+test "a drop is open when its reports and the landing's all arrive at once" {
+  with_ann_out(() => {
+    reports = [("08:00", "osprey t1"), ("15:59", "osprey port")]
+    _ = simulate(only: [], () => tasks.map(["osprey", "kim"], client => {
+      for (clock, ends) in reports { _ = report_ann(client, clock, ends) }
+    }))
+
+    expect_ann_is_left_behind()
+  })
+}
+
+test "someone whom nobody collected is called for when each side lands them from another boat" {
+  with_ann_out(() => {
+    drop_ann()
+    _ = report_ann("osprey", "15:59", "osprey port")
+    _ = report_ann("kim", "15:59", "tern port")
+    expect shown("PERSON") == ["PERSON ann unconfirmed osprey port t1 tern"]
+    expect turbines_called_at() == ["t1"]
+  })
+}
+
+test "late reports of the collection close a drop, and repeating the drop doesn't reopen it" {
+  with_ann_out(() => {
+    drop_ann()
+    land_ann()
+    expect report_ann("osprey", "15:00", "t1 osprey") == "OK ann=outdated"
+    expect shown("PERSON") == ["PERSON ann unconfirmed port t1"]
+    expect report_ann("kim", "15:00", "t1 osprey") == "OK ann=outdated"
+    expect_ann_is_ashore()
+    if each(false, true) { cut_the_power() }
+    drop_ann()
+    expect_ann_is_ashore()
+    expect send("shore", "REMOVE ann") == "OK"
+  })
+}
+
+test "a mistaken drop is corrected by both sides, at the time that they gave for it" {
+  with_ann_out(() => {
+    drop_ann()
+    both_report("osprey", "09:00", "osprey t2 ann")
+    for client in ["osprey", "kim"] {
+      expect shown("PERSON") == ["PERSON ann unconfirmed t1 t2"]
+      expect turbines_called_at() == ["t1", "t2"]
+      _ = report_ann(client, "08:00", "osprey t2")
+    }
+
+    expect shown("PERSON") == ["PERSON ann confirmed t2"]
+    expect turbines_called_at() == ["t2"]
+  })
+}
+
+test "a collection from another turbine leaves a drop open, even if it replaces the right one" {
+  with_ann_out(() => {
+    if each(false, true) { drop_and_collect_ann() } else { drop_ann() }
+    both_report("osprey", "15:00", "t2 osprey ann")
+    expect shown("PERSON") == ["PERSON ann unconfirmed osprey t1"]
+    expect seats_taken() == ["1/12", "0/12"]
+    expect turbines_called_at() == ["t1"]
+  })
+}
+
+test "a drop stays open through twenty more transfers" {
+  with_ann_out(() => {
+    drop_ann()
+    for step in 0..20 {
+      clock = "{(9 + step / 4).zero_pad(2)}:{(step % 4 * 15).zero_pad(2)}"
+      both_report(
+        "osprey",
+        clock,
+        if step % 2 == 0 { "osprey port ann" } else { "port osprey ann" },
+      )
+    }
+
+    expect shown("PERSON") == ["PERSON ann unconfirmed osprey t1"]
+    both_report("osprey", "15:00", "t1 osprey ann")
+    expect shown("PERSON") == ["PERSON ann confirmed osprey"]
+  })
+}
+
+test "the two sides needn't name the same boat to close a drop" {
+  with_ann_out(() => {
+    drop_ann()
+    _ = report_ann("osprey", "15:00", "t1 osprey")
+    _ = report_ann("kim", "15:00", "t1 tern")
+    land_ann()
+    expect_ann_is_ashore()
+  })
+}
+
+test "a drop that was never agreed is cleared by an agreed landing" {
+  with_ann_out(() => {
+    _ = report_ann("osprey", "08:00", "osprey t1")
+    land_ann()
+    expect_ann_is_ashore()
   })
 }
 
