@@ -230,7 +230,7 @@ test "a day that both sides report truly ends confirmed, whatever the radio does
 
 // The places that all the reports ever heard give a reason for, worked out with nothing forgotten.
 fn places_with_a_reason(standing: [Report], heard: [Report]) -> Set<Place> {
-  var places = Set<Place>()
+  var places = turbines_left_on(heard)
   for word in standing {
     places.add(word.to)
     stays_agreed = heard.any(other => {
@@ -254,6 +254,28 @@ fn places_with_a_reason(standing: [Report], heard: [Report]) -> Set<Place> {
   }
 
   places
+}
+
+// The turbines where a drop is open, by the ticket's words and with nothing forgotten. `heard` is
+// in the order of arrival.
+fn turbines_left_on(heard: [Report]) -> Set<Place> {
+  var current = List<Report>(), agreed = List<Report>()
+  for report in heard {
+    current.retain(one => one.by != report.by or one.at != report.at)
+    current.push(report)
+    for other in current {
+      if report.to is :turbine(_) and is_one_transfer(report, other) {
+        agreed.extend([report, other])
+      }
+    }
+  }
+
+  not_taken_back = agreed.filter(word => {
+    side = current.filter(one => (one.by is :leader(_)) == (word.by is :leader(_)))
+    side.has(word) and not side.any(one => one.from == word.to and one.at > word.at)
+  })
+
+  Set.of(not_taken_back.map(word => word.to))
 }
 
 fn is_one_transfer(a: Report, b: Report) -> Bool {
@@ -439,4 +461,72 @@ test "nothing that one side says takes someone off their turbine" (samples: List
     trail.add(Sample { ..sample, is_skipper }.report())
     expect trail.whereabouts().places().has(t1)
   }
+}
+
+// Any transfer in two hours, from one of four reporters. The other side often reports it too.
+fn any_transfer(edit rng: random.Rng) -> List<Report> {
+  boat = if rng.chance(0.7) { osprey } else { tern }
+  place = [Place.port, t1, t1, t2][rng.below(4)]
+  (from, to) = if rng.chance(0.5) { (boat, place) } else { (place, boat) }
+  minute = rng.below(6) * 20
+  name: Name = if rng.chance(0.7) { "kim" } else { "lee" }
+  both: List<Report> = [
+    skipper(minute, from, to),
+    leader(minute + rng.below(4) * 5, from, to, name),
+  ]
+  both.filter(_ => rng.chance(0.8))
+}
+
+// With so few times, many reports replace one, and many of those are replaced in turn.
+test "whatever is reported, a turbine is listed until each side takes its drop back" (seed: u64) {
+  var rng = random.new(seed)
+  for _ in 0..10 {
+    var trail = Trail(), heard = List<Report>()
+    for _ in 0..20 {
+      for report in any_transfer(edit rng) {
+        heard.push(report)
+        trail.add(report)
+        expect Set.of(trail.whereabouts().places()).has_all(turbines_left_on(heard))
+      }
+    }
+  }
+}
+
+// Each reporter's lines arrive in order, but any of the three may be hours behind the others.
+test "on a true day, a turbine isn't listed once both report the collection from it" (seed: u64) {
+  var rng = random.new(seed)
+  for _ in 0..20 {
+    places = journey(12, edit rng)
+    var transfers = List<List<Report>>(), minute = 0
+    for step in 0..12 {
+      (from, to) = (places[step], places[step + 1])
+      minute += if rng.chance(0.5) { 5 } else { 60 }
+      transfers.push([skipper(minute, from, to), leader(minute + rng.below(5), from, to)])
+    }
+
+    var trail = Trail(), unsent = transfers.flat_map(both => copy both)
+    while rng.choice(unsent) is some(one) {
+      by = one.by
+      trail.add(
+        unsent.remove(unsent.find_where(report => report.by == by) else panic("it has one"))
+      )
+
+      expect trail.whereabouts().places().all(place => {
+        place is not :turbine(_) or visits_under_way(transfers, unsent).has(place)
+      })
+    }
+  }
+}
+
+// The places of the visits that someone has reported, and whose end hasn't been reported by both.
+fn visits_under_way(transfers: [List<Report>], unsent: [Report]) -> Set<Place> {
+  var places = Set<Place>()
+  for step, arrival in transfers {
+    departure = transfers.get(step + 1) else []
+    has_begun = (arrival + departure).any(report => not unsent.has(report))
+    has_ended = departure.count(report => not unsent.has(report)) == 2
+    if has_begun and not has_ended { places.add(arrival[0].to) }
+  }
+
+  places
 }
