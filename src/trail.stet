@@ -2,7 +2,7 @@
 //
 // Radio links are patchy, so reports come late, twice and out of order. What counts is therefore
 // the time that each one gives for its transfer, and never when it arrived.
-part trail_history, trail_terms
+part trail_drops, trail_history, trail_terms
 
 import server/store
 import ./name { Name }
@@ -47,6 +47,8 @@ pub type Trail {
   // Agreed reports that have left `reports` only because their senders made so many more. Their
   // agreements still clear other reports, and still show that the person came back to a place.
   crowded_out: List<Report> = [],
+  // Unlike the lists above, these aren't cleared by a later agreed transfer.
+  drops: Drops = Drops {},
 }
   // allow(slow-guard): a trail has a few reports for each reporter.
   claim every report in @standing { @reports.has(report) }
@@ -185,6 +187,7 @@ pub fn Trail.add(edit self, report: Report) {
 
   prove every one in remembered(self) { reports.has(one) or remembered(old self).has(one) }
   @remember_agreements(report, reports, agreed)
+  @drops.add(report)
 }
 
 fn still_matters(report: Report, reports: [Report], agreed: [Report], window: Duration) -> Bool {
@@ -361,6 +364,16 @@ fn Trail.is_agreed(self, word: Report) -> Bool {
 // ## Reading it
 
 pub fn Trail.whereabouts(self) -> Whereabouts {
+  reported = @by_standing_reports()
+  var possible = reported.places()
+  if @drops.open.all(drop => possible.has(drop.turbine())) { return reported }
+
+  for drop in @drops.open { possible.push_unique(drop.turbine()) }
+  :unconfirmed(possible.sorted_by(place => place.label()))
+}
+
+// Where the person would be if no drop were open.
+fn Trail.by_standing_reports(self) -> Whereabouts {
   // It takes both sides to confirm a place, and any other account leaves it unconfirmed.
   claim (result is :confirmed(_)) == is_one_agreed_transfer(@standing)
   claim if result is :confirmed(place) { place == (@standing.first()?.to else :port) }

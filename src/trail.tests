@@ -185,6 +185,97 @@ test "a pickup isn't matched for the first time after sixteen later reports" {
   expect after_drop(visits[..each(17, 18)] + [late] + pickup) == :unconfirmed([osprey, t1, t2])
 }
 
+// ## Open drops
+
+const landing_of_both: List<Report> = [skipper(600, osprey, :port), leader(600, osprey, :port)]
+
+// Where someone is who was left on t1 at minute 60, and whom both sides land at minute 600.
+fn after_landing(reports: [Report]) -> Whereabouts { after_drop(landing_of_both + reports) }
+
+const left_on_t1 = Whereabouts.unconfirmed([:port, t1])
+
+test "any skipper and any leader can close a drop, however far apart their times are" {
+  expect after_landing([skipper(61, t1, tern), leader(500, t1, osprey, "lee")]) == :confirmed(:port)
+  expect after_landing([skipper(61, t1, tern), skipper(61, t1, osprey)]) == left_on_t1
+  expect after_landing([leader(61, t1, tern), leader(61, t1, tern, "lee")]) == left_on_t1
+}
+
+test "leaving a turbine counts only if it's dated after that side's report of the drop" {
+  drop: List<Report> = [skipper(60, osprey, t1), leader(70, osprey, t1), skipper(65, t1, tern)]
+  minute = each(65, 70, 71)
+  expect trail_of(drop + landing_of_both + [leader(minute, t1, tern, "lee")]).is_ashore()
+    == (minute == 71)
+}
+
+test "one side may correct a drop while the other reports a collection" {
+  by_skipper = skipper(300, t1, osprey)
+  expect after_landing([by_skipper, leader(60, :port, osprey)]) == :confirmed(:port)
+  expect after_landing([by_skipper, leader(61, :port, osprey)]) == left_on_t1
+  expect after_landing([by_skipper, leader(60, :port, osprey, "lee")]) == left_on_t1
+}
+
+test "each leader who reported a drop has to correct their own report" {
+  lee = leader(62, osprey, t1, "lee")
+  corrected: List<Report> = [lee, skipper(60, :port, osprey), leader(60, :port, osprey)]
+  expect after_landing(corrected) == left_on_t1
+  expect after_landing(corrected + [leader(62, :port, osprey, "lee")]) == :confirmed(:port)
+}
+
+test "a correction stops counting when the report that it replaced is sent again" {
+  corrected: List<Report> = [skipper(60, :port, osprey), leader(60, :port, osprey)]
+  expect after_landing(corrected + [leader(60, :port, tern)]) == :confirmed(:port)
+  expect after_landing(corrected + [leader(60, osprey, t1)]) == left_on_t1
+}
+
+test "when one report of leaving is replaced, another still counts" {
+  pickups: List<Report> = [skipper(300, t1, osprey), leader(300, t1, osprey), leader(320, t1, tern)]
+  (first, second) = (leader(300, :port, osprey), leader(320, :port, osprey))
+  expect after_landing(pickups + [each(first, second)]) == :confirmed(:port)
+  expect after_landing(pickups + [first, second]) == left_on_t1
+}
+
+test "a drop that's corrected before the other side reports it was never agreed" {
+  reports: List<Report> = [
+    skipper(60, osprey, t1),
+    skipper(60, :port, osprey),
+    leader(60, osprey, t1),
+  ]
+  expect trail_of(reports + landing_of_both).is_ashore()
+}
+
+test "several drops can be open, and each is closed by itself" {
+  on_t2: List<Report> = [skipper(120, osprey, t2), leader(120, osprey, t2)]
+  off_t1: List<Report> = [skipper(100, t1, osprey), leader(100, t1, osprey)]
+  expect after_landing(on_t2) == :unconfirmed([:port, t1, t2])
+  expect after_landing(on_t2 + off_t1) == :unconfirmed([:port, t2])
+  expect after_landing(off_t1 + [skipper(200, tern, t1), leader(200, tern, t1)]) == left_on_t1
+}
+
+fn is_ashore_in_every_order(trail: Trail, unsent: [Report]) -> Bool {
+  if unsent.is_empty() { return trail.is_ashore() }
+  unsent.all(report => {
+    var next = copy trail
+    next.add(report)
+    is_ashore_in_every_order(next, unsent.filter(other => other != report))
+  })
+}
+
+test "a day's eight reports end ashore in each of their 40,320 orders" {
+  set_time_limit(120s)
+  transfers = [
+    (0, Place.port, osprey),
+    (60, osprey, t1),
+    (480, t1, osprey),
+    (539, osprey, Place.port),
+  ]
+  var reports = List<Report>()
+  for (minute, from, to) in transfers {
+    reports.extend([skipper(minute, from, to), leader(minute, from, to)])
+  }
+
+  expect is_ashore_in_every_order(Trail(), reports)
+}
+
 // ## Drawn cases
 
 // Few values, so that reports often agree, conflict and tie.
