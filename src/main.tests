@@ -503,6 +503,12 @@ fn expect_ann_is_ashore() {
 fn expect_ann_is_left_behind() {
   expect shown("COUNT") == ["COUNT 1 aboard 0 on-turbines 0 unconfirmed 1"]
   expect shown("PERSON") == ["PERSON ann unconfirmed port t1"]
+  expect shown("REPORT") == [
+    "REPORT ann leader kim 2027-01-07T08:00:00Z osprey t1",
+    "REPORT ann skipper osprey 2027-01-07T08:00:00Z osprey t1",
+    "REPORT ann leader kim 2027-01-07T15:59:00Z osprey port",
+    "REPORT ann skipper osprey 2027-01-07T15:59:00Z osprey port",
+  ]
   expect turbines_called_at() == ["t1"]
   expect seats_taken() == ["0/12", "0/12"]
   expect send("shore", "REMOVE ann") == "ERR not-ashore ann"

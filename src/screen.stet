@@ -198,7 +198,7 @@ fn person_lines(person: Person) -> List<Text> {
     :unconfirmed(possible) => {
       labels = possible.map(place => place.label())
       var lines: List<Text> = ["PERSON {person.name} unconfirmed {labels.join(" ")}"]
-      for report in person.trail.standing.sorted_by(report => (report.at, report_text(report))) {
+      for report in person.trail.reasons().sorted_by(report => (report.at, report_text(report))) {
         lines.push("REPORT {person.name} {report_text(report)}")
       }
 

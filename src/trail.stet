@@ -372,6 +372,20 @@ pub fn Trail.whereabouts(self) -> Whereabouts {
   :unconfirmed(possible.sorted_by(place => place.label()))
 }
 
+// The reports that show why each place is listed. A drop's may include one that was replaced.
+pub fn Trail.reasons(self) -> List<Report> {
+  explained = @by_standing_reports().places()
+  var reports = copy @standing
+  for drop in @drops.open {
+    if not explained.has(drop.turbine()) {
+      reports.push_unique(drop.first)
+      reports.push_unique(drop.second)
+    }
+  }
+
+  reports
+}
+
 // Where the person would be if no drop were open.
 fn Trail.by_standing_reports(self) -> Whereabouts {
   // It takes both sides to confirm a place, and any other account leaves it unconfirmed.

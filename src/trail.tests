@@ -251,6 +251,23 @@ test "several drops can be open, and each is closed by itself" {
   expect after_landing(off_t1 + [skipper(200, tern, t1), leader(200, tern, t1)]) == left_on_t1
 }
 
+test "a drop's reports are shown when nothing else lists its turbine, and each just once" {
+  drop: List<Report> = [
+    skipper(60, osprey, t1),
+    leader(60, osprey, t1),
+    leader(61, osprey, t1, "lee"),
+  ]
+  var trail = trail_of(drop + landing_of_both)
+  expect trail.reasons() == landing_of_both + drop
+
+  // Crews still need to see what was agreed after one side has corrected it.
+  trail.add(skipper(60, :port, osprey))
+  expect trail.reasons() == landing_of_both + drop
+
+  trail.add(skipper(700, t1, tern))
+  expect trail.reasons() == trail.standing
+}
+
 fn is_ashore_in_every_order(trail: Trail, unsent: [Report]) -> Bool {
   if unsent.is_empty() { return trail.is_ashore() }
   unsent.all(report => {
