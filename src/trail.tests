@@ -293,6 +293,65 @@ test "a day's eight reports end ashore in each of their 40,320 orders" {
   expect is_ashore_in_every_order(Trail(), reports)
 }
 
+// ## Over several days
+
+const minutes_per_day = 1_440
+
+// Both sides report a visit to that turbine on each of those days, from port and back.
+fn daily_visits(turbine: Place, first_day: Int, last_day: Int) -> List<Report> {
+  transfers = [
+    (0, Place.port, osprey),
+    (60, osprey, turbine),
+    (480, turbine, osprey),
+    (540, osprey, Place.port),
+  ]
+  var reports = List<Report>()
+  for day in first_day..=last_day {
+    for (minute, from, to) in transfers {
+      at = day * minutes_per_day + minute
+      reports.extend([skipper(at, from, to), leader(at, from, to)])
+    }
+  }
+
+  reports
+}
+
+test "a drop stays open for a month, and reports from its own day can still close it" {
+  month = daily_visits(t2, 1, 30)
+  expect after_landing(month) == left_on_t1
+  (by_skipper, by_leader) =
+    (skipper(300, t1, osprey), each(leader(300, t1, osprey), leader(60, :port, osprey)))
+  expect after_landing([by_skipper] + month + [by_leader]) == :confirmed(:port)
+  expect after_landing([by_skipper] + month + [skipper(300, t2, osprey), by_leader]) == left_on_t1
+}
+
+test "an old drop opens again when the recent report that closed it is replaced" {
+  minute = 31 * minutes_per_day
+  pickup: List<Report> = [skipper(minute, t1, osprey), leader(minute, t1, osprey)]
+  mended: List<Report> = [skipper(minute, t2, osprey), leader(minute, t2, osprey)]
+  expect after_landing(daily_visits(t2, 1, 30) + pickup) == :confirmed(osprey)
+  expect after_landing(daily_visits(t2, 1, 30) + pickup + mended) == :unconfirmed([osprey, t1])
+}
+
+test "repeating a closed drop doesn't reopen it, however many days later" {
+  drop: List<Report> = [skipper(60, osprey, t1), leader(60, osprey, t1)]
+  expect trail_of(daily_visits(t1, 0, 0) + daily_visits(t2, 1, each(1..6)) + drop).is_ashore()
+}
+
+test "a drop opens if it's reported less than 48 hours late" {
+  minute = 60 + 2 * minutes_per_day - each(1, 0)
+  landing: List<Report> = [skipper(minute, osprey, :port), leader(minute, osprey, :port)]
+  reports: List<Report> = [skipper(60, osprey, t1), leader(60, osprey, t1)]
+  first = each(0, 1)
+  expect trail_of(reports[..first] + landing + reports[first..]).is_ashore()
+    == (minute == 60 + 2 * minutes_per_day)
+}
+
+test "a year of visits leaves only the last two days' drops" {
+  drops = trail_of(daily_visits(t1, 0, 365)).drops
+  expect drops.reports.size == 8 and drops.closed.size == 2 and drops.open.is_empty()
+}
+
 // ## Drawn cases
 
 // Few values, so that reports often agree, conflict and tie.
@@ -597,6 +656,23 @@ test "whatever is reported, a turbine is listed until each side takes its drop b
         expect Set.of(trail.whereabouts().places()).has_all(turbines_left_on(heard))
       }
     }
+  }
+}
+
+// Time passes by half days, for three weeks. A report is up to 38 hours late, or else any number.
+test "forgetting never opens a drop, and loses one only if a report is too late" (seed: u64) {
+  is_in_time = each(true, false)
+  var rng = random.new(seed), trail = Trail(), heard = List<Report>()
+  for step in 0..120 {
+    half_days = step / 3 - rng.below(if is_in_time or rng.chance(0.7) { 4 } else { 40 })
+    for drawn in any_transfer(edit rng) {
+      report = Report { ..drawn, at: drawn.at + 12h * half_days }
+      heard.push(report)
+      trail.add(report)
+    }
+
+    (open, owed) = (Set.of(trail.drops.open.map(drop => drop.turbine())), turbines_left_on(heard))
+    expect owed.has_all(open) and (open == owed or not is_in_time)
   }
 }
 

@@ -4,33 +4,67 @@
 // just like such a transfer, so a drop is kept apart until each side has taken it back.
 part of trail
 
+// Bounds a trail over the years. A report that's dated this long before one that has already
+// arrived can still close a drop, but can't open a new one.
+const max_delay = 48h
+
 // The two sides' reports of one transfer from a boat to a turbine, in the order of arrival.
 data Drop { first: Report, second: Report }
 
 data Drops {
-  // The reports of stepping on or off a turbine, except for those that were replaced.
+  // The reports of stepping on or off a turbine that haven't been replaced, and that either are
+  // recent or bear on one of the drops.
   reports: List<Report> = [],
   open: List<Drop> = [],
   // One of these opens again if a report that took it back is replaced.
   closed: List<Drop> = [],
+  // Reports up to this time may have been forgotten. A drop from then would seem never to have been
+  // taken back, so repeating it mustn't open it.
+  horizon: Moment? = none,
 }
 
 fn Drops.add(edit self, report: Report) {
   @reports.retain(other => not replaces(report, other))
   if report.from is :turbine(_) or report.to is :turbine(_) { @reports.push(report) }
 
+  drops = @drops_with(report)
+  @open = drops.filter(drop => not drop.is_closed_by(@reports))
+  @closed = drops.filter(drop => drop.is_closed_by(@reports))
+  @forget_until(report.at - max_delay)
+}
+
+// The drops so far, and any that the new report agrees on.
+fn Drops.drops_with(self, report: Report) -> List<Drop> {
   var drops = @open + @closed
-  for other in @reports {
+  if report.to is not :turbine(_) or not is_after(report.at, @horizon) { return drops }
+
+  for other in @reports.filter(one => agree(one, report) and is_after(one.at, @horizon)) {
     // A report is taken back whatever its partner, so it needs to be in only one drop.
-    if report.to is :turbine(_)
-        and agree(other, report)
-        and not (is_in_a_drop(report, drops) and is_in_a_drop(other, drops)) {
+    if not (is_in_a_drop(report, drops) and is_in_a_drop(other, drops)) {
       drops.push(Drop { first: other, second: report })
     }
   }
 
-  @open = drops.filter(drop => not drop.is_closed_by(@reports))
-  @closed = drops.filter(drop => drop.is_closed_by(@reports))
+  drops
+}
+
+// Keeps every open drop, and every closed one that a recent correction could open again.
+fn Drops.forget_until(edit self, moment: Moment) {
+  if is_after(moment, @horizon) { @horizon = moment }
+  horizon = @horizon
+  stale = @reports.filter(report => not is_after(report.at, horizon))
+  @closed.retain(drop => {
+    is_after(max(drop.first.at, drop.second.at), horizon) or not drop.is_closed_by(stale)
+  })
+
+  drops = @open + @closed
+  @reports.retain(report => {
+    is_after(report.at, horizon) or drops.any(drop => drop.depends_on(report))
+  })
+}
+
+fn is_after(moment: Moment, horizon: Moment?) -> Bool {
+  horizon is not some(limit) or moment > limit
 }
 
 fn is_in_a_drop(report: Report, drops: [Drop]) -> Bool { drops.any(drop => drop.has(report)) }
@@ -38,6 +72,10 @@ fn is_in_a_drop(report: Report, drops: [Drop]) -> Bool { drops.any(drop => drop.
 fn Drop.has(self, report: Report) -> Bool { @first == report or @second == report }
 
 fn Drop.turbine(self) -> Place { @first.to }
+
+fn Drop.depends_on(self, report: Report) -> Bool {
+  @has(report) or leaves_after(report, @first) or leaves_after(report, @second)
+}
 
 fn Drop.is_closed_by(self, reports: [Report]) -> Bool {
   is_taken_back(@first, reports) and is_taken_back(@second, reports)
