@@ -24,28 +24,30 @@ data Drops {
 }
 
 fn Drops.add(edit self, report: Report) {
+  // A repeat of a drop's report counts too, since it undoes any correction of it.
+  may_reopen = @reports.any(other => replaces(report, other)) or @has_drop_with(report)
   @reports.retain(other => not replaces(report, other))
   if report.from is :turbine(_) or report.to is :turbine(_) { @reports.push(report) }
 
-  drops = @drops_with(report)
-  @open = drops.filter(drop => not drop.is_closed_by(@reports))
-  @closed = drops.filter(drop => drop.is_closed_by(@reports))
+  var in_doubt = @open + @new_drops(report)
+  if may_reopen { in_doubt.append(replace(edit @closed, [])) }
+  @open = in_doubt.filter(drop => not drop.is_closed_by(@reports))
+  @closed.append(in_doubt.filter(drop => drop.is_closed_by(@reports)))
   @forget_until(report.at - max_delay)
 }
 
-// The drops so far, and any that the new report agrees on.
-fn Drops.drops_with(self, report: Report) -> List<Drop> {
-  var drops = @open + @closed
-  if report.to is not :turbine(_) or not is_after(report.at, @horizon) { return drops }
+// A report is taken back whatever its partner, so each needs to be in only one drop.
+fn Drops.new_drops(self, report: Report) -> List<Drop> {
+  if report.to is not :turbine(_) or not is_after(report.at, @horizon) { return [] }
 
-  for other in @reports.filter(one => agree(one, report) and is_after(one.at, @horizon)) {
-    // A report is taken back whatever its partner, so it needs to be in only one drop.
-    if not (is_in_a_drop(report, drops) and is_in_a_drop(other, drops)) {
-      drops.push(Drop { first: other, second: report })
-    }
-  }
+  matches = @reports.filter(other => agree(other, report) and is_after(other.at, @horizon))
+  var partners = matches.filter(other => not @has_drop_with(other))
+  if partners.is_empty() and not @has_drop_with(report) { partners.extend(matches.first_items(1)) }
+  partners.map(other => Drop { first: other, second: report })
+}
 
-  drops
+fn Drops.has_drop_with(self, report: Report) -> Bool {
+  @open.any(drop => drop.has(report)) or @closed.any(drop => drop.has(report))
 }
 
 // Keeps every open drop, and every closed one that a recent correction could open again.
@@ -57,17 +59,16 @@ fn Drops.forget_until(edit self, moment: Moment) {
     is_after(max(drop.first.at, drop.second.at), horizon) or not drop.is_closed_by(stale)
   })
 
-  drops = @open + @closed
   @reports.retain(report => {
-    is_after(report.at, horizon) or drops.any(drop => drop.depends_on(report))
+    is_after(report.at, horizon)
+      or @open.any(drop => drop.depends_on(report))
+      or @closed.any(drop => drop.depends_on(report))
   })
 }
 
 fn is_after(moment: Moment, horizon: Moment?) -> Bool {
   horizon is not some(limit) or moment > limit
 }
-
-fn is_in_a_drop(report: Report, drops: [Drop]) -> Bool { drops.any(drop => drop.has(report)) }
 
 fn Drop.has(self, report: Report) -> Bool { @first == report or @second == report }
 
