@@ -2,7 +2,7 @@
 //
 // Radio links are patchy, so reports come late, twice and out of order. What counts is therefore
 // the time that each one gives for its transfer, and never when it arrived.
-part trail_drops, trail_history, trail_terms
+part trail_drops, trail_history, trail_terms, trail_upgrade
 
 import server/store
 import ./name { Name }
@@ -55,7 +55,10 @@ pub type Trail {
   // allow(slow-guard): likewise.
   claim every report in @crowded_out { has_spoken_since(report, @reports) }
 
-pub Trail is store.Row
+pub Trail is store.Row {
+  version = 2
+  fn upgrade(take old: TrailV1) -> Trail { upgraded(old) }
+}
 
 pub fn Trail.new() -> Trail {
   claim remembered(result).is_empty() and kept(result).is_empty() and result.has_true_partners()

@@ -352,6 +352,49 @@ test "a year of visits leaves only the last two days' drops" {
   expect drops.reports.size == 8 and drops.closed.size == 2 and drops.open.is_empty()
 }
 
+// ## Data from before drops were kept
+
+// What the earlier program saved after these reports, as it's read now.
+fn saved_earlier(heard: [Report]) -> Trail {
+  Trail { reports, standing, cleared, partners, crowded_out, .. } = trail_of(heard)
+  upgraded(TrailV1 { reports, standing, cleared, partners, crowded_out })
+}
+
+fn Trail.after(self, reports: [Report]) -> Whereabouts {
+  var trail = copy self
+  for report in reports { trail.add(report) }
+  trail.whereabouts()
+}
+
+test "someone who is ashore in old data stays ashore, even if their drop is repeated" {
+  minute = each(60, 585, 595)
+  drop: List<Report> = [skipper(minute, osprey, t1), leader(minute, osprey, t1)]
+  trail = saved_earlier(drop + landing_of_both)
+  expect trail.is_ashore() and trail.after(drop) == :confirmed(:port)
+  expect trail.after(daily_visits(t2, 1, 1)) == :confirmed(:port)
+
+  next_drop: List<Report> = [skipper(601, osprey, t1), leader(601, osprey, t1)]
+  expect trail.after(next_drop + daily_visits(t2, 1, 1)) == left_on_t1
+}
+
+test "a drop is open if old data has its reports" {
+  drop: List<Report> = [skipper(60, osprey, t1), leader(60, osprey, t1)]
+  first = each(0, 1, 2)
+  expect saved_earlier(drop[..first]).after(drop[first..] + landing_of_both) == left_on_t1
+  expect saved_earlier(drop + [skipper(600, osprey, :port), leader(600, tern, :port)]).whereabouts()
+    == :unconfirmed([osprey, :port, t1, tern])
+
+  // Sixteen later reports have crowded out the skipper's.
+  on_t1 = saved_earlier(drop + many_visits())
+  expect on_t1.after(daily_visits(t2, 2, 2)) == left_on_t1
+}
+
+test "a drop that was closed in old data isn't reopened by repeating it" {
+  day = daily_visits(t1, 0, 0) + daily_visits(t2, 1, 1)
+  saved = each(6..=16)
+  expect saved_earlier(day[..saved]).after(day[2..4] + day[saved..]) == :confirmed(:port)
+}
+
 // ## Drawn cases
 
 // Few values, so that reports often agree, conflict and tie.
@@ -674,6 +717,21 @@ test "forgetting never opens a drop, and loses one only if a report is too late"
     (open, owed) = (Set.of(trail.drops.open.map(drop => drop.turbine())), turbines_left_on(heard))
     expect owed.has_all(open) and (open == owed or not is_in_time)
   }
+}
+
+test "old data opens no drop that was taken back, and takes nobody off a turbine" (seed: u64) {
+  var rng = random.new(seed), heard = List<Report>()
+  for _ in 0..rng.below(12) {
+    for report in any_transfer(edit rng) {
+      if not heard.any(one => one.by == report.by and one.at == report.at) { heard.push(report) }
+    }
+  }
+
+  (trail, earlier) = (saved_earlier(heard), trail_of(heard).by_standing_reports())
+  expect trail.is_ashore() == (earlier == :confirmed(:port))
+  listed = Set.of(trail.after(heard).places())
+  expect listed.has_all(Set.of(earlier.places()))
+  expect turbines_left_on(heard).union(Set.of(earlier.places())).has_all(listed)
 }
 
 // Each reporter's lines arrive in order, but any of the three may be hours behind the others.
