@@ -5,7 +5,7 @@ import ./protocol { Command, Transfer }
 import ./refusal { Refusal }
 import ./site
 import ./state { State }
-import ./trail { Report, Reporter, Trail, is_one_agreed_transfer }
+import ./trail { Report, Reporter, Trail }
 
 // How far a client's clock may be ahead. A report from further in the future would outrank the
 // true ones until its time came.
@@ -123,8 +123,7 @@ fn report_transfer(edit state: State, by: Reporter, transfer: Transfer, now: Mom
 }
 
 fn outcome(trail: Trail, report: Report) -> Text {
-  claim (result == "confirmed")
-    == (trail.standing.has(report) and is_one_agreed_transfer(trail.standing))
+  claim (result == "confirmed") == (trail.standing.has(report) and trail.is_beyond_doubt())
 
   if not trail.standing.has(report) { return "outdated" }
   if trail.whereabouts() is :confirmed(_) { "confirmed" } else { "unconfirmed" }

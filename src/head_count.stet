@@ -1,7 +1,7 @@
 // Counts the people who have left port and aren't confirmed to be back.
 import ./name { Name }
 import ./site { Place }
-import ./trail { Report, Trail }
+import ./trail { Trail }
 
 pub data Person { name: Name, trail: Trail }
 
@@ -28,15 +28,12 @@ pub fn count(roster: [Person]) -> HeadCount {
   claim result.people.size == roster.count(person => not person.trail.is_ashore())
   claim every person in roster { result.people.has(person) or person.trail.is_ashore() }
 
-  // Someone is left out just when they've never been reported, or both sides agree on their return.
-  claim every person in roster {
-    result.people.has(person)
-      != (person.trail.standing.is_empty() or is_agreed_in_port(person.trail.standing))
-  }
+  // Someone is left out just when they've never been reported or both sides agree on their return,
+  // and no drop of theirs is open.
+  claim every person in roster { result.people.has(person) != is_agreed_in_port(person.trail) }
 
   // Only those whose transfer is agreed are counted as aboard or on a turbine.
-  claim result.unconfirmed
-    == result.people.count(person => not trail.is_one_agreed_transfer(person.trail.standing))
+  claim result.unconfirmed == result.people.count(person => not person.trail.is_beyond_doubt())
 
   people = roster.filter(person => not person.trail.is_ashore())
   HeadCount {
@@ -47,6 +44,6 @@ pub fn count(roster: [Person]) -> HeadCount {
   }
 }
 
-spec fn is_agreed_in_port(words: [Report]) -> Bool {
-  trail.is_one_agreed_transfer(words) and every word in words { word.to is :port }
+spec fn is_agreed_in_port(trail: Trail) -> Bool {
+  trail.is_beyond_doubt() and every word in trail.standing { word.to is :port }
 }

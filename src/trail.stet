@@ -367,6 +367,19 @@ fn Trail.is_agreed(self, word: Report) -> Bool {
 // ## Reading it
 
 pub fn Trail.whereabouts(self) -> Whereabouts {
+  // An open drop lists its turbine, and no other place. So it keeps no seat on its boat.
+  claim every place: Place {
+    result.places().has(place)
+      == (@by_standing_reports().places().has(place) or @has_open_drop_at(place))
+  }
+
+  // No place where a reporter has left the person is ruled out.
+  claim every report in @standing { result.places().has(report.to) }
+
+  // Nobody is confirmed at one place while a drop is open at another.
+  claim (result is :confirmed(_)) == @is_beyond_doubt()
+  claim if result is :confirmed(place) { place == (@standing.first()?.to else :port) }
+
   reported = @by_standing_reports()
   var possible = reported.places()
   if @drops.open.all(drop => possible.has(drop.turbine())) { return reported }
@@ -377,6 +390,12 @@ pub fn Trail.whereabouts(self) -> Whereabouts {
 
 // The reports that show why each place is listed. A drop's may include one that was replaced.
 pub fn Trail.reasons(self) -> List<Report> {
+  claim every word in @standing { result.has(word) }
+  claim every drop in @drops.open {
+    @by_standing_reports().places().has(drop.first.to)
+      or (result.has(drop.first) and result.has(drop.second))
+  }
+
   explained = @by_standing_reports().places()
   var reports = copy @standing
   for drop in @drops.open {

@@ -24,6 +24,16 @@ pub spec fn is_one_agreed_transfer(words: [Report]) -> Bool {
 
 spec fn is_same_side(a: Reporter, b: Reporter) -> Bool { (a is :skipper(_)) == (b is :skipper(_)) }
 
+// The standing reports are of one agreed transfer, and no drop is open anywhere else.
+pub spec fn Trail.is_beyond_doubt(self) -> Bool {
+  is_one_agreed_transfer(@standing)
+    and every drop in @drops.open { drop.first.to == (@standing.first()?.to else :port) }
+}
+
+spec fn Trail.has_open_drop_at(self, place: Place) -> Bool {
+  any drop in @drops.open { drop.first.to == place }
+}
+
 // ## What sets a report aside
 
 spec fn is_overtaken(word: Report, reports: [Report]) -> Bool {
