@@ -338,10 +338,10 @@ test "repeating a closed drop doesn't reopen it, however many days later" {
   expect trail_of(daily_visits(t1, 0, 0) + daily_visits(t2, 1, each(1..6)) + drop).is_ashore()
 }
 
-test "a drop opens if it's reported less than 48 hours late" {
+test "a drop opens if its second report is less than 48 hours late, even with an earlier first" {
   minute = 60 + 2 * minutes_per_day - each(1, 0)
   landing: List<Report> = [skipper(minute, osprey, :port), leader(minute, osprey, :port)]
-  reports: List<Report> = [skipper(60, osprey, t1), leader(60, osprey, t1)]
+  reports: List<Report> = [skipper(50, osprey, t1), leader(60, osprey, t1)]
   first = each(0, 1)
   expect trail_of(reports[..first] + landing + reports[first..]).is_ashore()
     == (minute == 60 + 2 * minutes_per_day)

@@ -5,8 +5,11 @@
 part of trail
 
 // Bounds a trail over the years. A report that's dated this long before one that has already
-// arrived can still close a drop, but can't open a new one.
+// arrived can still close a drop, but may not open one.
 const max_delay = 48h
+
+// A late report's partner may be dated that much earlier again.
+const memory = max_delay + tolerance
 
 // The two sides' reports of one transfer from a boat to a turbine, in the order of arrival.
 data Drop { first: Report, second: Report }
@@ -33,7 +36,7 @@ fn Drops.add(edit self, report: Report) {
   if may_reopen { in_doubt.append(replace(edit @closed, [])) }
   @open = in_doubt.filter(drop => not drop.is_closed_by(@reports))
   @closed.append(in_doubt.filter(drop => drop.is_closed_by(@reports)))
-  @forget_until(report.at - max_delay)
+  @forget_until(report.at - memory)
 }
 
 // A report is taken back whatever its partner, so each needs to be in only one drop.
