@@ -2,7 +2,7 @@
 //
 // Radio links are patchy, so reports come late, twice and out of order. What counts is therefore
 // the time that each one gives for its transfer, and never when it arrived.
-part trail_drops, trail_history, trail_terms, trail_upgrade
+part trail_drop_terms, trail_drops, trail_history, trail_terms, trail_upgrade
 
 import server/store
 import ./name { Name }
@@ -62,6 +62,7 @@ pub Trail is store.Row {
 
 pub fn Trail.new() -> Trail {
   claim remembered(result).is_empty() and kept(result).is_empty() and result.has_true_partners()
+  claim result.drops == Drops {}
 
   Trail {}
 }
@@ -130,6 +131,9 @@ pub fn Trail.add(edit self, report: Report) {
       partner.next is not some(next) or next == report or (old self).has_kept(next, report)
     }
   }
+
+  // The drops hear every report. trail_history says what that comes to.
+  claim @drops.follows(old @drops, report)
 
   var reports = @reports.filter(other => not replaces(report, other))
   reports.push(report)
@@ -237,7 +241,7 @@ fn both_sides(agreed: [Report], passes: fn(Report) -> Bool) -> Bool {
 // Brings `cleared` and `partners` up to date. `reports` has the new report, and all that it ousted.
 fn Trail.remember_agreements(edit self, report: Report, reports: [Report], agreed: [Report]) {
   claim @reports == old @reports and @standing == old @standing
-  claim @crowded_out == old @crowded_out
+  claim @crowded_out == old @crowded_out and @drops == old @drops
   claim every one in remembered(self) {
     reports.has(one)
       or @reports.has(one)

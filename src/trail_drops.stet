@@ -27,20 +27,54 @@ data Drops {
 }
 
 fn Drops.add(edit self, report: Report) {
+  claim @follows(old self, report)
+
   // A repeat of a drop's report counts too, since it undoes any correction of it.
   may_reopen = @reports.any(other => replaces(report, other)) or @has_drop_with(report)
   @reports.retain(other => not replaces(report, other))
   if report.from is :turbine(_) or report.to is :turbine(_) { @reports.push(report) }
 
+  spec agreed = @new_drops(report)
   var in_doubt = @open + @new_drops(report)
   if may_reopen { in_doubt.append(replace(edit @closed, [])) }
   @open = in_doubt.filter(drop => not drop.is_closed_by(@reports))
   @closed.append(in_doubt.filter(drop => drop.is_closed_by(@reports)))
+  prove if (old self).is_sorted() { @is_sorted() }
+  prove every drop in (old self).all() { @all().has(drop) }
+  prove every drop in agreed { @all().has(drop) }
+  prove if (old self).holds(report) or not agreed.is_empty() { @holds(report) } by {
+    prove agreed.is_empty() or (@all().has(agreed[0]) and agreed[0].second == report)
+  }
+
+  spec heard = with_added(old @reports, report)
+  prove @reports == heard
+  prove every other in heard {
+    if (old self).is_new_drop(Drop { first: other, second: report }, report) {
+      @holds(other) and @holds(report)
+    }
+  }
+
+  spec sorted = self
   @forget_until(report.at - memory)
+  prove every drop in sorted.all() {
+    @all().has(drop) or (@is_long_over(drop.first, heard) and @is_long_over(drop.second, heard))
+  }
+
+  prove every word in heard {
+    if sorted.holds(word) { @accounts_for(word, heard) }
+  }
 }
 
 // A report is taken back whatever its partner, so each needs to be in only one drop.
 fn Drops.new_drops(self, report: Report) -> List<Drop> {
+  claim every drop in result { @is_new_drop(drop, report) and @reports.has(drop.first) }
+  claim every other in @reports {
+    if @is_new_drop(Drop { first: other, second: report }, report) {
+      (@holds(other) or any drop in result { drop.first == other })
+        and (@holds(report) or not result.is_empty())
+    }
+  }
+
   if report.to is not :turbine(_) or not is_after(report.at, @horizon) { return [] }
 
   matches = @reports.filter(other => agree(other, report) and is_after(other.at, @horizon))
@@ -50,11 +84,27 @@ fn Drops.new_drops(self, report: Report) -> List<Drop> {
 }
 
 fn Drops.has_drop_with(self, report: Report) -> Bool {
+  claim result == @holds(report)
+
   @open.any(drop => drop.has(report)) or @closed.any(drop => drop.has(report))
 }
 
 // Keeps every open drop, and every closed one that a recent correction could open again.
 fn Drops.forget_until(edit self, moment: Moment) {
+  claim @horizon == max(old @horizon else moment, moment)
+  claim @open == old @open and every drop in @closed { (old @closed).has(drop) }
+  claim every drop in old @closed {
+    @closed.has(drop)
+      or (@is_long_over(drop.first, old @reports) and @is_long_over(drop.second, old @reports))
+  }
+
+  claim every one in @reports { (old @reports).has(one) }
+  claim every one in old @reports {
+    if @is_recent(one) or any drop in @all() { bears_on(one, drop) } { @reports.has(one) }
+  }
+
+  claim if (old self).is_sorted() { @is_sorted() }
+
   if is_after(moment, @horizon) { @horizon = moment }
   horizon = @horizon
   stale = @reports.filter(report => not is_after(report.at, horizon))
@@ -78,10 +128,14 @@ fn Drop.has(self, report: Report) -> Bool { @first == report or @second == repor
 fn Drop.turbine(self) -> Place { @first.to }
 
 fn Drop.depends_on(self, report: Report) -> Bool {
+  claim result == bears_on(report, self)
+
   @has(report) or leaves_after(report, @first) or leaves_after(report, @second)
 }
 
 fn Drop.is_closed_by(self, reports: [Report]) -> Bool {
+  claim result == not is_open_by(self, reports)
+
   is_taken_back(@first, reports) and is_taken_back(@second, reports)
 }
 

@@ -74,3 +74,54 @@ pub fn one_side_moves_nobody(take trail: Trail, last: Report, further: [Report])
 
   trail.whereabouts().places().has(place)
 }
+
+// ## Drops
+
+// Like `replay`, for the claims about drops.
+pub fn replay_drops(heard: [Report]) -> Trail {
+  // A drop is open only if both sides agreed on it, and one of them hasn't taken it back.
+  claim every drop in result.drops.open {
+    is_a_drop(drop)
+      and agreed_drops(heard).has(drop.first)
+      and agreed_drops(heard).has(drop.second)
+      and is_open_by(drop, unreplaced(heard))
+  }
+
+  // Until a side takes an agreed drop back, its turbine is listed, whatever else is reported.
+  claim if is_in_time(heard) {
+    every word in agreed_drops(heard) {
+      if is_left_there(word, unreplaced(heard)) {
+        result.whereabouts().places().has(word.to) and not result.is_ashore()
+      }
+    }
+  }
+
+  var trail = Trail()
+  for at, report in heard {
+    invariant trail.drops.is_true_to(unreplaced(heard[..at]))
+    invariant trail.drops.were_agreed(agreed_drops(heard[..at]))
+    invariant if is_in_time(heard) {
+      every i in at..heard.size { trail.drops.can_match(heard[i]) }
+    }
+
+    invariant if is_in_time(heard) {
+      trail.drops.accounts_for_all(agreed_drops(heard[..at]), unreplaced(heard[..at]))
+    }
+
+    spec before = trail.drops
+    trail.add(report)
+    proof one_more(heard[..at], report, before, trail.drops)
+    prove heard[..at + 1] == heard[..at] + [report]
+  }
+
+  proof goes_by_all(trail.drops, unreplaced(heard))
+  prove if is_in_time(heard) {
+    every word in agreed_drops(heard) {
+      if is_left_there(word, unreplaced(heard)) {
+        word.to is :turbine(_) and trail.has_open_drop_at(word.to)
+      }
+    }
+  }
+
+  trail
+}

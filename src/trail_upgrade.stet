@@ -17,6 +17,12 @@ pub TrailV1 is store.Row
 
 // Opens the drops that the saved reports still show, except for someone who is ashore.
 fn upgraded(take saved: TrailV1) -> Trail {
+  claim result.standing == (old saved).standing
+  claim if is_one_agreed_transfer(result.standing)
+      and (every word in result.standing { word.to is :port }) {
+    result.is_ashore()
+  }
+
   TrailV1 { reports, standing, cleared, partners, crowded_out } = take saved
   var trail = Trail { reports, standing, cleared, partners, crowded_out, drops: Drops {} }
   if trail.is_ashore() {

@@ -1,0 +1,267 @@
+// The terms that the claims about drops use. Like trail_terms, they call none of the code.
+part of trail
+
+// ## The rule
+
+// The reports that arrived in this order, except for those that were replaced.
+spec fn unreplaced(heard: [Report]) -> [Report] {
+  last = heard.last() else return []
+  unreplaced(heard[..heard.size - 1]).filter(one => not is_same_slot(one, last)) + [last]
+}
+
+// The reports of a drop that, at some point, had one from the other side to match.
+spec fn agreed_drops(heard: [Report]) -> [Report] {
+  if heard.is_empty() { return [] }
+  current = unreplaced(heard)
+  agreed_drops(heard[..heard.size - 1]) + current.filter(word => is_matched_drop(word, current))
+}
+
+spec fn is_matched_drop(word: Report, reports: [Report]) -> Bool {
+  word.to is :turbine(_) and any other in reports { is_echo(word, other) }
+}
+
+// The report of a drop hasn't been replaced, and its side hasn't had the person leaving since.
+spec fn is_left_there(word: Report, reports: [Report]) -> Bool {
+  reports.has(word) and every one in reports { not is_way_off(one, word) }
+}
+
+spec fn is_way_off(report: Report, word: Report) -> Bool {
+  is_same_side(report.by, word.by) and report.from == word.to and report.at > word.at
+}
+
+spec fn is_same_slot(a: Report, b: Report) -> Bool { a.by == b.by and a.at == b.at }
+
+// No report arrives after one that's dated 48 hours later. The ten minutes cancel out, except where
+// a Moment's range begins, which is long before any time that a request can give.
+spec fn is_in_time(heard: [Report]) -> Bool {
+  every i in 0..heard.size {
+    every earlier in 0..i { heard[earlier].at - (48h + 10m) < heard[i].at - 10m }
+  }
+}
+
+// ## What's kept
+
+spec fn Drops.all(self) -> [Drop] { @open + @closed }
+
+spec fn Drops.is_recent(self, report: Report) -> Bool {
+  @horizon is not some(horizon) or horizon < report.at
+}
+
+// Any report that it could match is recent too.
+spec fn Drops.can_match(self, report: Report) -> Bool {
+  @horizon is not some(horizon) or horizon < report.at - 10m
+}
+
+spec fn Drops.holds(self, word: Report) -> Bool {
+  any drop in @all() { drop.first == word or drop.second == word }
+}
+
+spec fn is_a_drop(drop: Drop) -> Bool {
+  is_echo(drop.first, drop.second) and drop.first.to is :turbine(_)
+}
+
+spec fn bears_on(report: Report, drop: Drop) -> Bool {
+  report == drop.first
+    or report == drop.second
+    or is_way_off(report, drop.first)
+    or is_way_off(report, drop.second)
+}
+
+spec fn Drops.needs(self, report: Report) -> Bool {
+  @is_recent(report) or any drop in @all() { bears_on(report, drop) }
+}
+
+spec fn is_at_turbine(report: Report) -> Bool {
+  report.from is :turbine(_) or report.to is :turbine(_)
+}
+
+spec fn is_open_by(drop: Drop, reports: [Report]) -> Bool {
+  is_left_there(drop.first, reports) or is_left_there(drop.second, reports)
+}
+
+// Each drop is in the right list, by the reports that are kept.
+spec fn Drops.is_sorted(self) -> Bool {
+  (every drop in @open { is_open_by(drop, @reports) })
+    and every drop in @closed { not is_open_by(drop, @reports) }
+}
+
+// The report of a drop was taken back so long ago that only a late report could undo that.
+spec fn Drops.is_long_over(self, word: Report, reports: [Report]) -> Bool {
+  not @is_recent(word)
+    and (not reports.has(word)
+      or any one in reports { is_way_off(one, word) and not @is_recent(one) })
+}
+
+spec fn Drops.accounts_for(self, word: Report, reports: [Report]) -> Bool {
+  @holds(word) or @is_long_over(word, reports)
+}
+
+// ## Adding a report
+
+spec fn with_added(reports: [Report], added: Report) -> [Report] {
+  reports.filter(one => not is_same_slot(one, added))
+    + if is_at_turbine(added) { [added] } else { [] }
+}
+
+spec fn Drops.is_new_drop(self, drop: Drop, added: Report) -> Bool {
+  is_a_drop(drop) and drop.second == added and @is_recent(drop.first) and @is_recent(added)
+}
+
+// What adding a report does. It keeps all that's needed, makes nothing up, forgets a drop only when
+// both its reports are long over, and leaves out no new agreement.
+spec fn Drops.follows(self, before: Drops, added: Report) -> Bool {
+  heard = with_added(before.reports, added)
+  @horizon == max(before.horizon else (added.at - (48h + 10m)), added.at - (48h + 10m))
+    and (if before.is_sorted() { @is_sorted() })
+    and (every one in @reports { heard.has(one) })
+    and (every one in heard {
+      if @needs(one) { @reports.has(one) }
+    })
+    and (every drop in @all() {
+      before.all().has(drop) or (before.is_new_drop(drop, added) and heard.has(drop.first))
+    })
+    and (every drop in before.all() {
+      @all().has(drop) or (@is_long_over(drop.first, heard) and @is_long_over(drop.second, heard))
+    })
+    and every other in heard {
+      if before.is_new_drop(Drop { first: other, second: added }, added) {
+        @accounts_for(other, heard) and @accounts_for(added, heard)
+      }
+    }
+}
+
+// ## Over any run of reports
+
+// Nothing that a drop depends on is missing, and nothing is made up.
+spec fn Drops.is_true_to(self, current: [Report]) -> Bool {
+  @is_sorted()
+    and (every drop in @all() { is_a_drop(drop) })
+    and (every one in @reports { current.has(one) })
+    and every one in current {
+      if is_at_turbine(one) and @needs(one) { @reports.has(one) }
+    }
+}
+
+spec fn Drops.accounts_for_all(self, agreed: [Report], current: [Report]) -> Bool {
+  every word in agreed { @accounts_for(word, current) }
+}
+
+spec fn Drops.were_agreed(self, agreed: [Report]) -> Bool {
+  every drop in @all() { agreed.has(drop.first) and agreed.has(drop.second) }
+}
+
+proof fn stays_true(before: Drops, added: Report, after: Drops, was: [Report], current: [Report]) {
+  require after.follows(before, added), before.is_true_to(was)
+  require current == was.filter(one => not is_same_slot(one, added)) + [added]
+  claim after.is_true_to(current)
+}
+
+proof fn goes_by_all(drops: Drops, current: [Report]) {
+  require drops.is_true_to(current)
+  claim every drop in drops.open { is_open_by(drop, current) }
+  claim every drop in drops.closed { not is_open_by(drop, current) }
+}
+
+proof fn stays_agreed(
+  before: Drops,
+  added: Report,
+  after: Drops,
+  current: [Report],
+  agreed: [Report],
+  now_agreed: [Report],
+) {
+  require after.follows(before, added), before.were_agreed(agreed)
+  require every one in with_added(before.reports, added) { current.has(one) }
+  require now_agreed == agreed + current.filter(word => is_matched_drop(word, current))
+  require current.has(added)
+  claim after.were_agreed(now_agreed)
+}
+
+proof fn stays_accounted_for(
+  before: Drops,
+  added: Report,
+  after: Drops,
+  was: [Report],
+  current: [Report],
+  word: Report,
+) {
+  require after.follows(before, added), before.is_true_to(was), before.can_match(added)
+  require current == was.filter(one => not is_same_slot(one, added)) + [added]
+  require before.accounts_for(word, was)
+  claim after.accounts_for(word, current)
+
+  heard = with_added(before.reports, added)
+  if before.holds(word) {
+    prove after.accounts_for(word, heard)
+    prove every one in heard { current.has(one) }
+    prove if current.has(word) { heard.has(word) } by {
+      prove is_at_turbine(word) and before.needs(word)
+    }
+  } else {
+    prove word != added and every one in was { before.is_recent(one) or current.has(one) }
+    prove every one: Report {
+      if after.is_recent(one) { before.is_recent(one) }
+    }
+
+    prove after.is_long_over(word, current)
+  }
+}
+
+proof fn is_accounted_for(
+  before: Drops,
+  added: Report,
+  after: Drops,
+  was: [Report],
+  current: [Report],
+  word: Report,
+) {
+  require after.follows(before, added), before.is_true_to(was), before.can_match(added)
+  require current == was.filter(one => not is_same_slot(one, added)) + [added]
+  require current.has(word),
+    is_matched_drop(word, current),
+    not is_matched_drop(word, was) or not was.has(word)
+  claim after.accounts_for(word, current)
+
+  heard = with_added(before.reports, added)
+  other = current.first_where(one => is_echo(word, one)) else word
+  prove current.has(other) and is_echo(word, other) and (word == added or other == added)
+  partner = if word == added { other } else { word }
+  prove before.is_recent(partner) and is_at_turbine(partner) and was.has(partner)
+  prove heard.has(partner) and before.is_new_drop(Drop { first: partner, second: added }, added)
+  prove heard.has(word) and after.accounts_for(word, heard)
+  prove every one in heard { current.has(one) }
+}
+
+proof fn one_more(heard: [Report], added: Report, before: Drops, after: Drops) {
+  require after.follows(before, added), before.is_true_to(unreplaced(heard))
+  require before.were_agreed(agreed_drops(heard))
+
+  spec current = unreplaced(heard + [added])
+  spec agreed = agreed_drops(heard + [added])
+  claim after.is_true_to(current) and after.were_agreed(agreed)
+  claim if before.can_match(added)
+      and before.accounts_for_all(agreed_drops(heard), unreplaced(heard)) {
+    after.accounts_for_all(agreed, current)
+  }
+
+  was = unreplaced(heard)
+  prove current == was.filter(one => not is_same_slot(one, added)) + [added]
+  prove agreed == agreed_drops(heard) + current.filter(word => is_matched_drop(word, current))
+  stays_true(before, added, after, was, current)
+  stays_agreed(before, added, after, current, agreed_drops(heard), agreed)
+  if before.can_match(added) and before.accounts_for_all(agreed_drops(heard), was) {
+    prove every word in agreed_drops(heard) { after.accounts_for(word, current) } by {
+      stays_accounted_for(before, added, after, was, current, word)
+    }
+
+    prove every word in current {
+      if is_matched_drop(word, current) { after.accounts_for(word, current) }
+    } by {
+      if was.has(word) and is_matched_drop(word, was) {
+        prove agreed_drops(heard).has(word)
+      } else {
+        is_accounted_for(before, added, after, was, current, word)
+      }
+    }
+  }
+}
