@@ -194,9 +194,7 @@ proof fn stays_accounted_for(
   if before.holds(word) {
     prove after.accounts_for(word, heard)
     prove every one in heard { current.has(one) }
-    prove if current.has(word) { heard.has(word) } by {
-      prove is_at_turbine(word) and before.needs(word)
-    }
+    prove if current.has(word) { heard.has(word) }
   } else {
     prove word != added and every one in was { before.is_recent(one) or current.has(one) }
     prove every one: Report {

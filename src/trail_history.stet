@@ -63,7 +63,6 @@ pub fn one_side_moves_nobody(take trail: Trail, last: Report, further: [Report])
   spec witness = others.max_by(one => one.at) else last
   prove any word in trail.standing { not is_same_side(word.by, first.by) }
   prove others.has(witness) and is_last_of_its_side(witness, trail.reports)
-  prove trail.standing.has(witness) and witness.to == place
   for report in further {
     invariant if every one in further { is_same_side(one.by, first.by) } {
       trail.standing.has(witness) and is_last_of_its_side(witness, trail.reports)
