@@ -126,6 +126,13 @@ test "a second pickup can't borrow the agreement of the first, once both have th
   expect after_pickup(one_sided + [skipper(308, t1, osprey)]) == :unconfirmed([osprey, :port])
 }
 
+// NOTES.md asks the owner about this.
+test "a true report that overtakes its sender's last looks like a correction until that arrives" {
+  (drop, pickup) = (skipper(320, osprey, t2), skipper(400, t2, osprey))
+  expect after_pickup([pickup]) == :unconfirmed([osprey, t1, t2])
+  expect after_pickup([pickup, drop]) == :unconfirmed([osprey, t2])
+}
+
 // Tern's agreed pickup is over ten minutes after kim's report of the first, but not osprey's.
 test "a pickup stays agreed when a later transfer clears just one side's report of it" {
   name: Name = if each(false, true) { "kim" } else { "lee" }

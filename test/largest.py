@@ -98,6 +98,20 @@ def drop_everyone(leader):
         skipper.give([f"POSITION {stamp(0)} 0 0"])
 
 
+def land_everyone(leader):
+    """Both sides now leave each team on both of its turbines, and land it without collecting it."""
+    sites = list(turbines)
+    for number, boat in enumerate(boats):
+        requests = []
+        for team in range(10 * number, 10 * number + 10):
+            ends = [(-600, sites[team]), (-500, sites[(team + 1) % len(sites)]), (-60, "port")]
+            pair = " ".join(people[2 * team:2 * team + 2])
+            requests += [f"TRANSFER {stamp(offset)} {boat} {place} {pair}" for offset, place in ends]
+        # The leader goes first, or the report that it corrects would match the skipper's second drop.
+        leader.give(requests)
+        Client(boat).give(requests)
+
+
 def check_board(board):
     """Checks the rules in NOTES.md against nothing but the board's text and the site's map."""
     rows = [line.split() for line in board]
@@ -152,6 +166,14 @@ try:
     server.wait()
     server = start_server()
     check_board(Client("wall").show())
+
+    land_everyone(Client("kim"))
+    server.kill()
+    server.wait()
+    server = start_server()
+    board = Client("wall").show()
+    check_board(board)
+    assert sum(line.startswith("REPORT ") for line in board) == 6 * len(people)
     server.terminate()
     assert server.wait(20) == 0
 finally:
