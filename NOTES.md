@@ -3,13 +3,12 @@
 ## Open questions
 Each says what the program does until the owner decides.
 
-- **Should someone stay listed on a turbine until each side has reported them leaving it?** They don't, since a reporter's next report may be a correction. Say both sides leave ann on t1, and then each wrongly puts her in a later list, such as `osprey port` and `tern port`. She's `unconfirmed osprey port tern`, with no stop and no `AT-RISK`, though nobody reported collecting her. If the two lists agree, she's confirmed ashore and leaves the count. The alternative is to keep t1 listed, and her unconfirmed. That's safer, but it would raise an alarm whenever a side skips a collection.
-- **Should a drop that only one side reported stay listed after that side reports the pickup and a further step?** It doesn't. If the skipper alone reports `osprey t2`, `t2 osprey` and `osprey port`, t2 isn't listed. The alternative is to list every turbine that was visited since the last agreed transfer.
-- **Should an agreed collection outweigh a second skipper who claims the same pickup up to 10 minutes earlier?** It doesn't, since that report is a reason of its own, and has its `REPORT` line. So the turbine stays listed and is called at, although rule 7 speaks only of later reports. The alternative is to keep the second boat's seat but drop the turbine.
-- **Should a corrected report be refused if it's sent again?** It isn't, since that looks just like correcting it back. So a repeat that arrives after a correction with the same time undoes it. The alternative is to number each reporter's lines.
+- **Should an agreed collection hold when one side's next report starts somewhere else?** It doesn't, since that may be a correction (rule 8). But that clashes with rule 10 when true reports arrive out of order. Say both sides report `t1 osprey`, and the skipper's later `t2 osprey` arrives before their `osprey t2`. Then t1 is listed until the missing report arrives, or a later transfer is agreed. The server can't tell those two days apart, so it takes the safer reading. The alternative is that only a report with the same time corrects a collection, as for a drop.
+- **Should repeating a drop that was closed by correcting it reopen it?** It does. The repeat undoes the correction, and a correction stops counting when it's replaced. A drop that was closed by reports of leaving isn't reopened by a repeat. The alternative is that a corrected drop stays closed until both sides repeat it.
+- **Is 48 hours long enough for a report to be late?** That's the limit for opening a drop, and README.md has the details. A longer one costs memory and time for every technician.
 
 ## Rules that must always hold
-1. Everyone who left port is counted exactly once, until a skipper and a team leader agree that they're back.
+1. Everyone who left port is counted exactly once, until a skipper and a team leader agree that they're back and no drop of theirs is open.
 2. Nobody is shown as confirmed on one side's word, or while reports about them conflict.
 3. No pickup plan overfills a boat, even if everyone who may be aboard really is.
 4. Anyone who may be on a turbine is either collected from it before the waves are too high for that boat, or named.
@@ -17,9 +16,11 @@ Each says what the program does until the owner decides.
 6. A report that was answered with OK is never lost, even in a power cut.
 7. Nobody is fetched from a turbine, or named at risk there, when both sides agree that they were collected and all later reports follow on from that, away from that turbine.
 8. One side's word alone never takes someone off the turbine where both sides left them.
+9. Someone whom both sides left on a turbine is counted, and is collected from it or named there, until each side has reported them leaving it or has corrected the drop. That's so whatever else either side reports.
+10. On a day when both sides report every transfer truly, nobody is fetched from a turbine, or named there, once both reports of their collection have arrived. The first open question has an exception, and so has the rule below about 16 reports.
 
 ## Other rules
-- Nobody can settle a conflict alone, not even the coordinator. It takes a skipper and a team leader who report the same transfer.
+- Nobody can settle a conflict alone, not even the coordinator. It takes a skipper and a team leader who report the same transfer, or who each take a drop back.
 - Each boat gets one round. The plan doesn't count on it unloading in port and going out again, so whoever has no seat is named until one is free.
 - If the waves are too high now and drop later, the plan doesn't count on the lull. Those on turbines are named until it comes.
 - With no forecast, or after it runs out, the sea counts as too high.
@@ -29,12 +30,18 @@ Each says what the program does until the owner decides.
 - Any team leader may report on anyone.
 - A report is taken even if it puts more people on a boat than it has seats. The plan then gives that boat nobody to collect.
 - A report may be dated up to 5 minutes ahead of the server's clock, and no further.
-- A report that only one side has made may not have happened, so the person may be at either end of it, until it's cleared or its sender reports something later.
-- An agreed transfer stays agreed when one side's next report about the person, by the times given, starts where it ended. The place where it began then isn't listed, called at, named or given a seat, unless another standing report gives a reason. It also stays agreed when a later agreed transfer clears just one side's report of it, and that reporter has said nothing more.
+- A report that only one side has made may not have happened, so the person may be at either end of it, until it's cleared or its sender reports something later. So if the skipper alone reports `osprey t2`, `t2 osprey` and `osprey port`, t2 isn't listed.
+- A second skipper's claim of an agreed pickup, even up to 10 minutes earlier, is a reason of its own. It keeps the turbine listed, and has its `REPORT` line.
+- A repeat of a report that arrives after its correction with the same time undoes the correction.
+- An agreed transfer stays agreed when one side's next report about the person, by the times given, starts where it ended. The place where it began then isn't listed, called at, named or given a seat, unless another standing report or an open drop gives a reason. It also stays agreed when a later agreed transfer clears just one side's report of it, and that reporter has said nothing more.
 - If that next report starts anywhere else, or replaces the agreed one by having the same time, it may be a correction. The other side's report is then one-sided.
 - Once both sides have someone back at a place, one side's report of them leaving it again keeps that place listed, even if it's within 10 minutes of the earlier departure.
-- An agreed transfer clears the reports from more than 10 minutes before it, and closer ones that lead up to it. So both sides can settle an old doubt by reporting the last transfer again, with the present time.
-- Only a reporter's latest 16 reports about a person can be matched. One that was matched in time stays agreed, and goes on clearing earlier reports, however many follow. One that wasn't is one-sided, so rule 7 doesn't cover it.
+- An agreed transfer clears the reports from more than 10 minutes before it, and closer ones that lead up to it. So both sides can settle an old doubt by reporting the last transfer again, with the present time. That closes no drop, unless the transfer leaves its turbine.
+- Only a reporter's latest 16 reports about a person can be matched, except to open a drop. One that was matched in time stays agreed, and goes on clearing earlier reports, however many follow. One that wasn't is one-sided, so rules 7 and 10 don't cover it.
+- A drop is agreed only if both of its reports were in force at once. One that was corrected before the other side's arrived opens nothing.
+- If two team leaders both reported a drop, each has to correct their own report. One report of leaving that's dated after both does for both.
+- A report of leaving that has the same time as a colleague's report of the drop doesn't take it back.
+- An open drop's `REPORT` lines are the two that agreed, even after one of them has been corrected.
 - A new boat is in port and in service. After that it's wherever its own skipper's latest transfer or position puts it, however old that is. If that was at a turbine, correcting the turbine's position corrects the boat's too.
 - Someone who is aboard takes a seat until they're confirmed to have left, even if they're about to be dropped off.
 - The plan names as few people as it can, and then lets the boats begin about as late as it can. A boat is left idle if it would save only a small part of another's round. It's rearranged only to collect more, or to gain about 5 minutes. A restart makes it afresh, so the routes may then change.

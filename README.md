@@ -34,7 +34,20 @@ A request is a line of words. Times are RFC 3339, positions are whole metres eas
 
 A change is answered with `OK` once it's on disk, or with `ERR` and a reason. After `ERR send-again` or no reply it may or may not have been saved, and it's safe to send again, as long as that's before any correction of it. Any other `ERR` means that nothing changed. A bad token, an unknown command or a line of over 8 KB closes the connection.
 
-A transfer is **confirmed** when a skipper and a team leader give the same from and to, with times at most 10 minutes apart, and no other report contradicts them. Reports may arrive late, twice or in any order. To correct one, send the right one with the same time or a later one. Of two with the same sender and time, the last to arrive holds. The reply is like `OK ann=confirmed bob=unconfirmed cy=outdated`, where `outdated` means that later reports have overtaken this one, so check its time.
+A transfer is **confirmed** when a skipper and a team leader give the same from and to, with times at most 10 minutes apart, no other report contradicts them, and no drop is open elsewhere. Reports may arrive late, twice or in any order. To correct one, send the right one with the same time or, unless it was an agreed drop, a later one. Of two with the same sender and time, the last to arrive holds. The reply is like `OK ann=confirmed bob=unconfirmed cy=outdated`, where `outdated` means that later reports have overtaken this one, so check its time.
+
+### Open drops
+When both sides agree on a transfer from a boat to a turbine, that drop is **open** until each side has taken it back. Later transfers don't close it, even if they're agreed, since a reused list looks just the same. A side takes it back in either of two ways:
+
+- **Report the person leaving that turbine,** dated after that side's report of the drop. Any skipper or any team leader may. The two sides needn't name the same boat, or be within 10 minutes of each other.
+- **Correct the drop,** by having its sender report something different with exactly the same time. A later time won't do.
+
+Such a report counts even if its reply is `outdated`, and stops counting if it's replaced. While a drop is open, its turbine is listed, and the person is called for there or named. They can't be confirmed anywhere else or removed, and the drop keeps no seat on its boat.
+
+### Late reports
+- A report has up to **48 hours** to arrive. One that comes after a report about the same person that's dated 48 hours later still closes an open drop, but may not open or reopen one. An open drop is never forgotten.
+- To agree on any other transfer, the second report has to arrive before the first one's sender has made 16 later ones about that person.
+- In data from before drops were kept, a drop is open if its reports were still saved and the person isn't ashore. Reports dated before their landing, or over 20 minutes before their last agreed transfer, can't open another. An older build can't open the new data, so take a copy before you upgrade.
 
 ## The board
 
@@ -57,7 +70,7 @@ A transfer is **confirmed** when a skipper and a team leader give the same from 
 - `BOARD` has the time and the number of changes so far. A screen should raise an alarm if that time is more than half a minute old.
 - `AT-RISK` names someone whom no boat has the seat or the time to collect, even by setting off now.
 - `BOAT` says when to begin, which is a time, `now` or `none`. Then come when the waves get too high for it, how many seats may be taken already, and when its position was last reported. Its `STOP`s follow in order.
-- `PERSON` lists each place where that person may be. That's both ends of a transfer that only one side has reported, but only the far end of one that both agreed on, even after one of them reports the next step from there. Someone who is unconfirmed keeps a seat on each such boat, is called for at each such turbine, and has `REPORT`s that show who said what.
+- `PERSON` lists each place where that person may be. That's both ends of a transfer that only one side has reported, but only the far end of one that both agreed on, even after one of them reports the next step from there. The turbine of each open drop is listed too. Someone who is unconfirmed keeps a seat on each such boat, is called for at each such turbine, and has `REPORT`s that show who said what. Those include an open drop's two reports, if nothing else lists its turbine.
 
 The limits are 2,000 technicians, 1,000 turbines and 100 boats of up to 200 seats. At that size, with everyone unconfirmed, a change reaches the board in about half a second.
 
@@ -65,13 +78,20 @@ The limits are 2,000 technicians, 1,000 turbines and 100 boats of up to 200 seat
 The proofs begin at a request that has been read, from a caller who has signed in, and end at the board's text. They take the store's word for what it saves.
 
 **Reports** (src/trail.stet, src/trail_history.stet)
-- Someone who has been reported is confirmed just when all the reports that stand give the same transfer, and each has one from the other side within 10 minutes of it.
+- Someone who has been reported is confirmed just when all the reports that stand give the same transfer, each has one from the other side within 10 minutes of it, and no drop is open anywhere else.
 - Every report stands until its sender replaces it or reports something later, or an agreed transfer clears it. That takes a skipper's and a team leader's reports of the same from and to, at most 10 minutes apart. Both have to be over 10 minutes after it, or else be later and start where it ended.
 - Once someone is confirmed at a place, it stays listed however many reports one side then makes, as long as the other side says nothing more about them.
 - The end of a standing report is always listed. Its start is ruled out only if the other side reported the same transfer and hasn't replaced that report. That report has to stand too, or else its sender's next one, if any, has to start where it ended, with no agreed return since.
-- A place is listed for someone who is unconfirmed only if a standing report starts or ends there. Its start doesn't count if the other side reported the same transfer, and next reported the person leaving where it ended, unless both have had them back at the start since. No report stands once it has been overtaken.
+- A place is listed for someone who is unconfirmed only if a drop is open there, or a standing report starts or ends there. Its start doesn't count if the other side reported the same transfer, and next reported the person leaving where it ended, unless both have had them back at the start since. No report stands once it has been overtaken.
 
 The first three hold whatever was reported, in any order. The last two go by the reports that are still kept, and keeping enough of them is only tested. The fourth also takes for granted that saved data was written by this program.
+
+**Open drops** (src/trail_history.stet, src/trail_drops.stet)
+- Once both sides agree on a drop, its turbine is listed and the person isn't ashore until each side has taken it back. That holds whatever else is reported, in any order, as long as no report is 48 hours late.
+- However late the reports are, a drop is open only if both sides agreed on it and one of them hasn't taken it back. It adds its turbine to the places listed, and nothing else.
+- Someone who is ashore in older data is ashore when it's opened.
+
+The first two go by all that was ever reported about someone, starting from no reports. They don't cover a trail that began in older data.
 
 **The plan** (src/board.stet, src/round.stet)
 - Each boat in service has one round. If it collects anyone, it has a seat for everyone whom it collects, and for everyone who may be aboard already. No seat is kept for anyone else.
@@ -90,6 +110,8 @@ The first three hold whatever was reported, in any order. The last two go by the
 
 ## What's only tested
 - That enough reports are kept: that delays and repeats don't change the outcome when no report replaces another, that a transfer stays agreed after 16 more reports or after one side's report of it is cleared, and that a correction isn't forgotten.
+- That a drop stays open when a report is over 48 hours late, which drops older data opens, and that repeats don't bring back someone who is ashore in it.
+- That on a true day nobody is sought at a turbine once both reports of their collection have arrived, if there's one team leader and each reporter's lines arrive in order. NOTES.md has the exceptions.
 - The quality of the plan, and that nobody is sought twice at one turbine. The search isn't exhaustive, so it could name someone whom a cleverer plan would collect. On 200 small, tight days it names as few as any plan could, and on 40 days when each boat can bring back its own teams it names nobody. On 400 small days, the first boat begins within 3 minutes of the latest possible time on average, and within 35 at worst.
 - The 5 minutes to come alongside and the 2 for each person, that a travel time isn't too long, and where each boat is.
 - The rest of the text: the order of the lines and of a boat's stops, the times that are written, `WAVES`, `REPORT`, and how `COUNT` divides those aboard from those on turbines.
