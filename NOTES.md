@@ -3,7 +3,7 @@
 ## Open questions
 Each says what the program does until the owner decides.
 
-- **Should an agreed collection hold when one side's next report starts somewhere else?** It doesn't, since that may be a correction (rule 8). But that clashes with rule 10 when true reports arrive out of order. Say both sides report `t1 osprey`, and the skipper's later `t2 osprey` arrives before their `osprey t2`. Then t1 is listed until the missing report arrives, or a later transfer is agreed. The server can't tell those two days apart, so it takes the safer reading. The alternative is that only a report with the same time corrects a collection, as for a drop.
+- **Should an agreed collection hold when one side's next report starts somewhere else?** It doesn't, since that may be a correction (rule 8). But that clashes with rule 10 when true reports arrive out of order. Say both sides report `t1 osprey`, and the skipper's later `t2 osprey` arrives before their `osprey t2`. Then t1 is listed until the missing report arrives, or a later transfer is agreed. The same can happen when a second team leader reported the step in between. The server can't tell those two days apart, so it takes the safer reading. The alternative is that only a report with the same time corrects a collection, as for a drop.
 - **Should repeating a drop that was closed by correcting it reopen it?** It does. The repeat undoes the correction, and a correction stops counting when it's replaced. A drop that was closed by reports of leaving isn't reopened by a repeat. The alternative is that a corrected drop stays closed until both sides repeat it.
 - **Is 48 hours long enough for a report to be late?** That's the limit for opening a drop, and README.md has the details. A longer one costs memory and time for every technician.
 
