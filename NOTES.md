@@ -3,38 +3,41 @@
 ## Open questions
 Each says what the program does until the owner decides.
 
-- **Should an agreed collection hold when one side's next report starts somewhere else?** It doesn't, since that may be a correction (rule 8). But that clashes with rule 10 when true reports arrive out of order. Say both sides report `t1 osprey`, and the skipper's later `t2 osprey` arrives before their `osprey t2`. Then t1 is listed until the missing report arrives, or a later transfer is agreed. The same can happen when a second team leader reported the step in between. The server can't tell those two days apart, so it takes the safer reading. The alternative is that only a report with the same time corrects a collection, as for a drop.
-- **Should repeating a drop that was closed by correcting it reopen it?** It does. The repeat undoes the correction, and a correction stops counting when it's replaced. A drop that was closed by reports of leaving isn't reopened by a repeat. The alternative is that a corrected drop stays closed until both sides repeat it.
-- **Is 48 hours long enough for a report to be late?** That's the limit for opening a drop, and README.md has the details. A longer one costs memory and time for every technician.
+- **Should a boat put in to port just to call for someone who is named anyway?** It doesn't, since the ticket puts fewer `UNLOAD`s straight after fewer people named. Say cy may be on t1 or t2, no boat can reach t2, and only a second trip has a seat for t1. Then cy is named at both. The alternative is to make that trip, and name cy only at t2.
 
 ## Rules that must always hold
 1. Everyone who left port is counted exactly once, until a skipper and a team leader agree that they're back and no drop of theirs is open.
 2. Nobody is shown as confirmed on one side's word, or while reports about them conflict.
-3. No pickup plan overfills a boat, even if everyone who may be aboard really is.
-4. Anyone who may be on a turbine is either collected from it before the waves are too high for that boat, or named.
+3. No trip overfills its boat, even if everyone who may be aboard, or may be at one of its stops, really is. A seat is used again only after an `UNLOAD` on the board.
+4. Anyone who may be on a turbine is either collected from it before the waves are too high for that boat, or named. That's for a boat that sets off now, counting every passage and every call at port.
 5. Every screen shows the same board.
 6. A report that was answered with OK is never lost, even in a power cut.
 7. Nobody is fetched from a turbine, or named at risk there, when both sides agree that they were collected and all later reports follow on from that, away from that turbine.
 8. One side's word alone never takes someone off the turbine where both sides left them.
 9. Someone whom both sides left on a turbine is counted, and is collected from it or named there, until each side has reported them leaving it or has corrected the drop. That's so whatever else either side reports.
-10. On a day when both sides report every transfer truly, nobody is fetched from a turbine, or named there, once both reports of their collection have arrived. The first open question has an exception, and so has the rule below about 16 reports.
+10. On a day when both sides report every transfer truly, nobody is fetched from a turbine, or named there, once both reports of their collection have arrived. The rules below about a next report that starts elsewhere, and about 16 reports, are exceptions.
 
 ## Other rules
 - Nobody can settle a conflict alone, not even the coordinator. It takes a skipper and a team leader who report the same transfer, or who each take a drop back.
-- Each boat gets one round. The plan doesn't count on it unloading in port and going out again, so whoever has no seat is named until one is free.
+- Each boat gets one round, of up to as many trips as the coordinator allows it, from 1 to 4. They're counted from now, so a boat that has just unloaded has them all again.
+- Putting in takes the passage to port, 10 minutes there and the passage on. Everyone who may be aboard lands, and the next trip has every seat free. The plan counts the whole 10 minutes until both sides have reported the landing.
+- A round may begin by putting in, even with more people than seats. It never ends by putting in, and never puts in with nobody who may be aboard.
+- Someone in doubt takes one seat on each trip that may carry them, and is called for once at each of their turbines.
 - If the waves are too high now and drop later, the plan doesn't count on the lull. Those on turbines are named until it comes.
 - With no forecast, or after it runs out, the sea counts as too high.
 - Travel times come from the straight line between two positions, at the boat's speed. A detour round a sandbank has to be allowed for by a lower speed.
 - A pickup takes 5 minutes to come alongside and 2 for each person, and a boat is told to begin 15 minutes before it has to.
 - A report about someone who isn't on the roster is refused, along with the rest of its line, so that a misspelling can't count one person twice.
 - Any team leader may report on anyone.
-- A report is taken even if it puts more people on a boat than it has seats. The plan then gives that boat nobody to collect.
+- A report is taken even if it puts more people on a boat than it has seats. The plan then gives that boat nobody to collect until it has put in to port.
 - A report may be dated up to 5 minutes ahead of the server's clock, and no further.
 - A report that only one side has made may not have happened, so the person may be at either end of it, until it's cleared or its sender reports something later. So if the skipper alone reports `osprey t2`, `t2 osprey` and `osprey port`, t2 isn't listed.
 - A second skipper's claim of an agreed pickup, even up to 10 minutes earlier, is a reason of its own. It keeps the turbine listed, and has its `REPORT` line.
 - A repeat of a report that arrives after its correction with the same time undoes the correction.
 - An agreed transfer stays agreed when one side's next report about the person, by the times given, starts where it ended. The place where it began then isn't listed, called at, named or given a seat, unless another standing report or an open drop gives a reason. It also stays agreed when a later agreed transfer clears just one side's report of it, and that reporter has said nothing more.
-- If that next report starts anywhere else, or replaces the agreed one by having the same time, it may be a correction. The other side's report is then one-sided.
+- If that next report starts anywhere else, or replaces the agreed one by having the same time, it may be a correction. The other side's report is then one-sided. That's so for a collection too, even on a true day when lines arrive out of order or another team leader reported the step between. Its turbine is then listed until the missing report arrives, or a later transfer is agreed.
+- Repeating a drop that was closed by correcting it reopens it. One that was closed by reports of leaving stays closed.
+- A report has 48 hours to arrive if it's to open a drop.
 - Once both sides have someone back at a place, one side's report of them leaving it again keeps that place listed, even if it's within 10 minutes of the earlier departure.
 - An agreed transfer clears the reports from more than 10 minutes before it, and closer ones that lead up to it. So both sides can settle an old doubt by reporting the last transfer again, with the present time. That closes no drop, unless the transfer leaves its turbine.
 - Only a reporter's latest 16 reports about a person can be matched, except to open a drop. One that was matched in time stays agreed, and goes on clearing earlier reports, however many follow. One that wasn't is one-sided, so rules 7 and 10 don't cover it.
@@ -44,6 +47,6 @@ Each says what the program does until the owner decides.
 - An open drop's `REPORT` lines are the two that agreed, even after one of them has been corrected.
 - A new boat is in port and in service. After that it's wherever its own skipper's latest transfer or position puts it, however old that is. If that was at a turbine, correcting the turbine's position corrects the boat's too.
 - Someone who is aboard takes a seat until they're confirmed to have left, even if they're about to be dropped off.
-- The plan names as few people as it can, and then lets the boats begin about as late as it can. A boat is left idle if it would save only a small part of another's round. It's rearranged only to collect more, or to gain about 5 minutes. A restart makes it afresh, so the routes may then change.
+- The plan names as few people as it can, then has as few `UNLOAD`s as it can, and then lets the boats begin about as late as it can. Raising a boat's trips never names more people. A boat is left idle if it would save only a small part of another's round. It's rearranged only to collect more, to save an `UNLOAD` or to gain about 5 minutes. A restart makes it afresh, so the routes may then change.
 - A forecast has to end in the future, and within 16 days. Any of its heights that has already ended is ignored.
 - Turbines and boats can't be removed, and can't share a name with each other or with `port`.
