@@ -68,6 +68,7 @@ pub fn make(situation: Situation, now: Moment, earlier: Plan) -> Board {
         position: boat.position,
         aboard: may_be_aboard(name, situation.roster, places),
         deadline: situation.forecast.deadline(boat.abilities.max_wave, now),
+        trips: boat.trips,
       })
     }
   }
@@ -89,6 +90,7 @@ spec fn is_true_to(vessel: Vessel, situation: Situation, now: Moment) -> Bool {
   situation.boats.get(vessel.name) is some(boat)
     and boat.is_in_service
     and vessel.abilities == boat.abilities
+    and vessel.trips == boat.trips
     and vessel.position == boat.position
     and vessel.deadline == situation.forecast.deadline(boat.abilities.max_wave, now)
     and vessel.aboard == listed_on(vessel.name, situation.roster)

@@ -40,6 +40,7 @@ pub fn run(edit state: State, caller: Caller, command: Command, now: Moment) -> 
     :set_turbine(name, position) => state.set_turbine(name, position)
     :set_boat(name, abilities) => state.set_boat(name, abilities)
     :set_service(boat, is_in_service) => state.set_service(boat, is_in_service)
+    :set_trips(boat, trips) => state.set_trips(boat, trips)
     :set_forecast(forecast) => state.set_forecast(forecast, now)
     :transfer(transfer) => return report_transfer(edit state, reporter(caller), transfer, now)
     :position(at, point) => {
@@ -69,6 +70,7 @@ fn may_give(caller: Caller, command: Command) -> Bool {
       | :set_turbine(_, _)
       | :set_boat(_, _)
       | :set_service(_, _)
+      | :set_trips(_, _)
       | :set_forecast(_) => caller is :coordinator
     :transfer(Transfer { from, to, .. }) => {
       caller is :leader(_) or caller == :skipper(from) or caller == :skipper(to)

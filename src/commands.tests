@@ -63,10 +63,31 @@ test "a bad word is named in the refusal" {
   expect state.give(:coordinator, "SERVICE gull out") == "ERR unknown gull"
 }
 
+test "a boat has one trip until it's allowed up to four, and keeps that number" {
+  var state = small_site()
+  expect state.boats.get("tern")?.trips == 1
+
+  trips = each(1..=4)
+  for line in ["TRIPS Tern {trips}", "BOAT tern 6 10 2", "SERVICE tern out", "SERVICE tern in"] {
+    expect state.give(:coordinator, line) == "OK"
+    expect state.boats.get("tern")?.trips == trips and state.boats.get("osprey")?.trips == 1
+  }
+}
+
+test "trips are from one to four, and for a known boat" {
+  var state = small_site()
+  expect state.give(:coordinator, "TRIPS osprey {each("0", "5", "-1", "1.5", "two")}")
+    == "ERR bad trips"
+  expect state.give(:coordinator, "TRIPS nobody 2") == "ERR unknown nobody"
+  expect state.give(:coordinator, "TRIPS t1 2") == "ERR unknown t1"
+  expect state.give(:coordinator, "TRIPS osprey") == "ERR usage TRIPS boat n"
+}
+
 test "only the coordinator describes the site" {
   var state = small_site()
   caller = each(Caller.skipper("tern"), Caller.leader("kim"), Caller.screen)
-  line = each("TURBINE t3 0 0", "BOAT tern 99 20 1.5", "SERVICE tern out", "REMOVE ann")
+  line =
+    each("TURBINE t3 0 0", "BOAT tern 99 20 1.5", "SERVICE tern out", "TRIPS tern 2", "REMOVE ann")
   expect state.give(caller, line) == "ERR forbidden"
 }
 
@@ -200,6 +221,7 @@ fn odd_word(part: Str, edit rng: random.Rng) -> Text {
     "metres" => "0 -1000000 1000000 -9223372036854775808"
     "number" => "1 60 0 99999999999999999999"
     "height" => "0 1.5 30 1.555"
+    "trips" => "0 1 2 4 5"
     "in" => "in out"
     else => part
   }
@@ -215,6 +237,7 @@ test "whatever commands are given, the board can be made and lists all whom it c
     "TURBINE place metres metres",
     "BOAT place number number height",
     "SERVICE place in",
+    "TRIPS place trips",
     "FORECAST height time",
     "POSITION time metres metres",
     "TRANSFER time place place name name",

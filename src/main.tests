@@ -349,6 +349,22 @@ test "with no forecast, everyone who may be on a turbine is named" {
   })
 }
 
+test "a boat in service shows its trips if it has several, even after a power cut" {
+  with_server(() => {
+    start_the_day()
+    before = shown("BOAT")
+    expect send("shore", "TRIPS tern 3") == "OK"
+    cut_the_power()
+    expect shown("BOAT") == [before[0], "{before[1]} trips 3"]
+
+    expect send("shore", "TRIPS tern 1") == "OK"
+    expect shown("BOAT") == before
+
+    for line in ["TRIPS tern 2", "SERVICE tern out"] { expect send("shore", line) == "OK" }
+    expect shown("BOAT") == [before[0], "BOAT tern out-of-service"]
+  })
+}
+
 // ## When one side reports before the other
 
 // It's 16:00, and nobody has reported on ann.

@@ -3,7 +3,7 @@ import time
 import ./forecast { Forecast, Period }
 import ./name { Name }
 import ./refusal { Refusal }
-import ./site { Abilities, Coordinate, Knots, Metres, Point, Seats, WaveHeight }
+import ./site { Abilities, Coordinate, Knots, Metres, Point, Seats, Trips, WaveHeight }
 
 pub data Transfer { at: Moment, from: Name, to: Name, people: List<Name> }
 
@@ -15,6 +15,7 @@ pub type Command =
   | set_turbine(Name, Point)
   | set_boat(Name, Abilities)
   | set_service(boat: Name, is_in_service: Bool)
+  | set_trips(boat: Name, trips: Trips)
   | set_forecast(Forecast)
   | transfer(Transfer)
   | position(at: Moment, point: Point)
@@ -65,6 +66,13 @@ fn parse_command(verb: Str, arguments: [Str]) -> Command {
       [boat, "in"] => :set_service(parse_name(boat), true)
       [boat, "out"] => :set_service(parse_name(boat), false)
       else => fail Refusal.usage("SERVICE boat in|out")
+    }
+    "TRIPS" => {
+      [boat, trips] = arguments else fail Refusal.usage("TRIPS boat n")
+      :set_trips(
+        parse_name(boat),
+        Trips.of(parse_number(trips, "trips")) else fail Refusal.bad_value("trips"),
+      )
     }
     "FORECAST" => :set_forecast(parse_forecast(arguments))
     "TRANSFER" => {

@@ -1,6 +1,6 @@
 // One boat's pickup round. It can only grow by a pickup that has a seat and beats the weather.
 import ./name { Name }
-import ./site { Abilities, Knots, Point }
+import ./site { Abilities, Knots, Point, Trips }
 
 const docking_seconds = 300       // to come alongside a turbine
 pub const boarding_seconds = 120  // for each person to climb down
@@ -15,6 +15,7 @@ pub data Vessel {
   position: Point,
   aboard: List<Name>,
   deadline: Moment,
+  trips: Trips = 1,
 }
 
 // Someone who may be on either of two turbines needs a pickup at each.

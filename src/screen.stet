@@ -136,6 +136,7 @@ fn boat_line(round: Round, seen_at: Moment?) -> Text {
   "BOAT {vessel.name} begin {begin_text(round)} deadline {time_text(vessel.deadline)}"
     + " seats {vessel.aboard.size}/{vessel.abilities.seats} seen "
     + (seen_at.map(at => time_text(at)) else "never")
+    + (if vessel.trips > 1 { " trips {vessel.trips}" } else { "" })
 }
 
 spec fn is_boat_line(line: [u8], round: Round) -> Bool {

@@ -22,6 +22,7 @@ pub const port_position = Point { east: 0, north: 0 }
 
 pub type Seats = Int where 1 <= it <= 200
 pub type Knots = Int where 1 <= it <= 60
+pub type Trips = Int where 1 <= it <= 4
 pub type Metres = Decimal(2)
 pub type WaveHeight = Metres where 0 <= it <= 30
 
@@ -34,6 +35,7 @@ pub data Boat {
   position: Point = port_position,
   seen_at: Moment? = none,   // when it was at that position
   alongside: Place? = none,  // the place that the position was taken from, which may be corrected
+  trips: Trips = 1,          // how many its round may have, counted from now
 }
 
 // A report that was held up doesn't undo a newer one.

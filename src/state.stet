@@ -7,7 +7,7 @@ import ./forecast { Forecast }
 import ./head_count { Person }
 import ./name { Name }
 import ./refusal { Refusal }
-import ./site { Abilities, Boat, Place, Point }
+import ./site { Abilities, Boat, Place, Point, Trips }
 import ./trail { Report, Trail }
 
 const max_technicians = 2_000
@@ -167,6 +167,11 @@ pub fn State.set_boat(edit self, name: Name, abilities: Abilities) {
 
 pub fn State.set_service(edit self, name: Name, is_in_service: Bool) {
   is_known = @boats.update(name, boat => { boat.is_in_service = is_in_service })
+  if not is_known { fail Refusal.unknown(name) }
+}
+
+pub fn State.set_trips(edit self, name: Name, trips: Trips) {
+  is_known = @boats.update(name, boat => { boat.trips = trips })
   if not is_known { fail Refusal.unknown(name) }
 }
 
