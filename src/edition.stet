@@ -3,8 +3,8 @@ import ./board { Situation }
 import ./head_count { Person }
 import ./name { Name }
 import ./plan { Plan }
-import ./round { Stop }
 import ./screen
+import ./trip { Stop }
 
 // `number` counts the boards since the server started, and `revision` is that of the saved data.
 pub type Edition {
@@ -58,7 +58,7 @@ pub fn Edition.make(
   }
 
   prove every round in made.plan.rounds {
-    every pickup in round.pickups {
+    every pickup in round.pickups() {
       is_named_or_fetched(pickup.person, pickup.turbine, lines, made.plan)
     }
   }

@@ -1,6 +1,7 @@
 import random
 import ./name { Name }
 import ./site { Abilities, Point }
+import ./trip { Trip }
 
 const now = Moment.epoch()
 
@@ -19,7 +20,7 @@ fn waiting_at(person: Name, position: Point) -> Pickup {
 
 // Who each boat collects in order, and then who is missed, as in "ann bob / cy / missed dee".
 fn Plan.summary(self) -> Text {
-  names = @rounds.map(round => round.pickups.map(pickup => pickup.person).join(" "))
+  names = @rounds.map(round => round.pickups().map(pickup => pickup.person).join(" "))
   "{names.join(" / ")} / missed {@missed.map(pickup => pickup.person).join(" ")}".trim_end()
 }
 
@@ -83,8 +84,8 @@ test "the rounds accept all that's proposed, once, and have no room for what's m
   (vessels, waiting) = tight_day(seed, 3, 10)
   plan = make(vessels, waiting, now)
   proposed = routing.propose(vessels, waiting, now, [])
-  expect plan.rounds.map(round => round.pickups.size) == proposed.map(calls => calls.size)
-  expect plan.rounds.sum(round => round.pickups.size) + plan.missed.size == waiting.size
+  expect plan.rounds.map(round => round.pickups().size) == proposed.map(calls => calls.size)
+  expect plan.rounds.sum(round => round.pickups().size) + plan.missed.size == waiting.size
   for pickup in plan.missed {
     for round in plan.rounds {
       var longer = copy round
@@ -169,7 +170,7 @@ test "if every boat can bring back those whom it took out, nobody is named" {
 }
 
 fn first_begin(rounds: [Round]) -> Moment {
-  rounds.filter(round => not round.pickups.is_empty()).map(round => round.begin_by()).min()
+  rounds.filter(round => not round.is_idle()).map(round => round.begin_by()).min()
     else now + 24h * 365
 }
 
@@ -246,12 +247,12 @@ test "while boats follow the plan, the number who are named never grows" {
   for seed in 0..20 {
     (start, everyone) = tight_day(u64(seed), 6, 16)
     var vessels = start, waiting = everyone, plan = make(vessels, waiting, now)
-    while plan.rounds.find_where(round => not round.pickups.is_empty()) is some(i) {
+    while plan.rounds.find_where(round => not round.is_idle()) is some(i) {
       // The boat makes its first stop, which uses up some of its time.
-      stop =
-        plan.rounds[i].pickups.chunks_by(pickup => pickup.turbine[..]).first() else panic("no stop")
-      var done = Round(vessels[i], now)
-      for pickup in stop { expect done.try_add(pickup) }
+      stop = plan.rounds[i].pickups().chunks_by(pickup => pickup.turbine[..]).first()
+        else panic("no stop")
+      var done = Trip(vessels[i])
+      for pickup in stop { expect done.try_add(pickup, vessels[i].seconds_left(now)) }
       vessels[i].aboard = done.manifest
       vessels[i].position = stop[0].position
       vessels[i].deadline -= 1s * done.seconds

@@ -1,172 +1,108 @@
-// One boat's pickup round. It can only grow by a pickup that has a seat and beats the weather.
-import ./name { Name }
-import ./site { Abilities, Knots, Point, Trips }
-
-const docking_seconds = 300       // to come alongside a turbine
-pub const boarding_seconds = 120  // for each person to climb down
+// One boat's pickup round, which is one trip or more with a call at port between them. It can only
+// grow by a pickup that has a seat and beats the weather.
+import ./site
+import ./trip { Pickup, Stop, Trip, Vessel }
 
 // A boat is told to begin this long before it has to.
 const margin = 15m
 
-// A boat as a plan sees it. `aboard` is everyone who may be aboard, whether confirmed or not.
-pub data Vessel {
-  name: Name,
-  abilities: Abilities,
-  position: Point,
-  aboard: List<Name>,
-  deadline: Moment,
-  trips: Trips = 1,
-}
-
-// Someone who may be on either of two turbines needs a pickup at each.
-pub data Pickup { person: Name, turbine: Name, position: Point }
-
 pub type Round {
   pub readonly vessel: Vessel,
   pub readonly now: Moment,
-  pub readonly pickups: List<Pickup> = [],
-  pub readonly manifest: List<Name>,  // everyone who may be aboard at the end
-  pub readonly seconds: Int = 0,      // from setting off until the last person is aboard
+  pub readonly trips: List<Trip>,
 }
-  // **Seats.** There's one for everyone who is collected, and for everyone who may be aboard now.
-  claim every person in @vessel.aboard { @manifest.has(person) }
-  claim every pickup in @pickups { @manifest.has(pickup.person) }
-  claim every person in @manifest {
-    @vessel.aboard.has(person) or any pickup in @pickups { pickup.person == person }
+  claim 1 <= @trips.size <= @vessel.trips
+
+  // **Seats.** Each Trip has its own. The first begins with everyone who may be aboard now, and the
+  // others begin in port with nobody.
+  claim @trips[0].vessel == @vessel
+  claim every at in 1..@trips.size {
+    @trips[at].vessel == Vessel { ..@vessel, position: site.port_position, aboard: [] }
   }
 
-  claim @pickups.is_empty() or @manifest.size <= @vessel.abilities.seats
+  // The boat puts in only if someone may be aboard, and only to go out again.
+  claim every at in 1..@trips.size {
+    not @trips[at - 1].manifest.is_empty() and not @trips[at].pickups.is_empty()
+  }
 
   // **Weather.** If the boat sets off now, they're all aboard by its deadline.
-  claim @seconds >= 0 and @seconds == seconds_to_collect(@vessel, @pickups)
-  claim @pickups.is_empty() or @now.micros() + @seconds * 1_000_000 <= @vessel.deadline.micros()
+  claim @is_idle() or @is_in_time(seconds_to_make(@trips))
 
-spec fn seconds_to_collect(vessel: Vessel, pickups: [Pickup]) -> Int {
-  last = pickups.last() else return 0
-  earlier = pickups[..pickups.size - 1]
-  from = earlier.last()?.position else vessel.position
-  is_alongside = earlier.last() is some(previous) and previous.turbine == last.turbine
-  approach = if is_alongside {
-    0
-  } else {
-    site.sailing_seconds(from, last.position, vessel.abilities.knots) + docking_seconds
-  }
+spec fn Round.is_in_time(self, seconds: Int) -> Bool {
+  @now.micros() + seconds * 1_000_000 <= @vessel.deadline.micros()
+}
 
-  seconds_to_collect(vessel, earlier) + approach + boarding_seconds
+// From the start of the first of these trips until the last person is aboard.
+spec fn seconds_to_make(trips: [Trip]) -> Int {
+  last = trips.last() else return 0
+  trips[..trips.size - 1].sum(one => seconds_with_landing(one)) + last.seconds
+}
+
+spec fn seconds_with_landing(one: Trip) -> Int {
+  from = one.pickups.last()?.position else one.vessel.position
+  one.seconds + site.sailing_seconds(from, site.port_position, one.vessel.abilities.knots) + 10 * 60
 }
 
 pub fn Round.new(vessel: Vessel, now: Moment) -> Round {
-  claim result.vessel == vessel and result.now == now and result.pickups.is_empty()
+  claim result.vessel == vessel and result.now == now and result.pickups().is_empty()
 
-  Round { vessel, now, manifest: vessel.aboard }
+  Round { vessel, now, trips: [Trip(vessel)] }
 }
 
-// The time from finishing `previous`, or from setting off if that's none, until `next` is aboard.
-pub fn Vessel.leg_seconds(self, previous: read Pickup?, next: Pickup) -> Int {
-  if previous is some(last) and last.turbine == next.turbine { return boarding_seconds }
-  from = previous?.position else @position
-  site.sailing_seconds(from, next.position, @abilities.knots) + docking_seconds + boarding_seconds
+pub fn Round.pickups(self) -> List<Pickup> { @trips.flat_map(one => one.pickups) }
+
+pub spec fn Round.makes(self, stop: Stop) -> Bool {
+  any one in @trips { one.makes(stop) }
 }
 
-pub fn Vessel.seconds_left(self, now: Moment) -> Int {
-  (@deadline.micros() - now.micros()).floor_div(1_000_000)
+pub fn Round.is_idle(self) -> Bool { @trips.all(one => one.pickups.is_empty()) }
+
+// The time that these trips take, if the boat puts in after each.
+fn seconds_to_land(trips: [Trip]) -> Int {
+  trips.sum(one => one.seconds + one.vessel.put_in_seconds(one.pickups.last()))
 }
 
-// Adds a pickup at the end. Returns false if there's no seat or no time for it.
+// Adds a pickup at the end of the last trip. Returns false if there's no seat or no time for it.
 pub fn Round.try_add(edit self, pickup: Pickup) -> Bool {
   claim @vessel == old @vessel and @now == old @now
-  claim @pickups == if result { old @pickups + [pickup] } else { old @pickups }
+  claim @pickups() == if result { (old self).pickups() + [pickup] } else { (old self).pickups() }
 
   // It's never refused if there's a free seat and enough time.
-  spec needed = seconds_to_collect(old @vessel, old @pickups + [pickup])
-  claim if old @manifest.size < @vessel.abilities.seats {
-    result == (@now.micros() + needed * 1_000_000 <= @vessel.deadline.micros())
-  }
+  spec present = (old @trips)[(old @trips).size - 1]
+  spec needed = seconds_to_make(old @trips)
+    - present.seconds
+    + trip.seconds_to_collect(present.vessel, present.pickups + [pickup])
+  claim if present.manifest.size < @vessel.abilities.seats { result == @is_in_time(needed) }
 
-  has_seat = @manifest.has(pickup.person)
-  seats_needed = if has_seat { @manifest.size } else { @manifest.size + 1 }
-  seconds = @seconds + @vessel.leg_seconds(@pickups.last(), pickup)
-  if seats_needed > @vessel.abilities.seats or seconds > @vessel.seconds_left(@now) { return false }
+  last = @trips.size - 1
+  @trips[last].try_add(pickup, @vessel.seconds_left(@now) - seconds_to_land(@trips[..last]))
+}
 
-  if not has_seat { @manifest.push(pickup.person) }
-  @pickups.push(pickup)
-  @seconds = seconds
+// Puts in to port, and begins another trip with this pickup. Returns false if the boat has no trip
+// left, nobody to land or no time.
+pub fn Round.try_add_trip(edit self, pickup: Pickup) -> Bool {
+  claim @vessel == old @vessel and @now == old @now
+  claim @pickups() == if result { (old self).pickups() + [pickup] } else { (old self).pickups() }
+
+  if @trips.size >= @vessel.trips or @trips[@trips.size - 1].manifest.is_empty() { return false }
+  var next = Trip(@vessel.unloaded())
+  if not next.try_add(pickup, @vessel.seconds_left(@now) - seconds_to_land(@trips)) { return false }
+  @trips.push(next)
   true
 }
 
-// One call at a turbine, with the people to collect there in order of name.
-pub data Stop { turbine: Name, people: List<Name> }
+// When the boat should set off on that trip. It may have passed, since the margin isn't needed to
+// be in time.
+pub fn Round.begin_by(self, at: Size = 0) -> Moment {
+  require at < @trips.size
 
-pub fn Round.stops(self) -> List<Stop> {
-  claim every pickup in @pickups {
-    any stop in result {
-      stop.turbine == pickup.turbine and stop.people.has(pickup.person)
-    }
-  }
-
-  claim every stop in result { @makes(stop) }
-
-  runs = @pickups.chunks_by(pickup => pickup.turbine[..])
-  proof runs_cover(@pickups)
-  stops = runs.map(run => stop_for(run))
-  prove every i, run in runs {
-    every pickup in run {
-      stops[i].turbine == pickup.turbine and stops[i].people.has(pickup.person)
-    }
-  }
-
-  prove every pickup in @pickups {
-    any stop in stops {
-      stop.turbine == pickup.turbine and stop.people.has(pickup.person)
-    }
-  } by {
-    if runs.find_where(run => run.has(pickup)) is some(i) {
-      prove stops[i].turbine == pickup.turbine and stops[i].people.has(pickup.person)
-    }
-  }
-
-  stops
-}
-
-fn stop_for(run: [Pickup]) -> Stop {
-  require not run.is_empty()
-  claim result.turbine == run[0].turbine and not result.people.is_empty()
-  claim every pickup in run { result.people.has(pickup.person) }
-  claim every person in result.people {
-    any pickup in run { pickup.person == person }
-  }
-
-  Stop { turbine: run[0].turbine, people: run.map(pickup => pickup.person).sorted() }
-}
-
-proof fn runs_cover(pickups: [Pickup]) {
-  decreases pickups.size
-
-  spec runs = pickups.chunks_by(pickup => pickup.turbine[..])
-  claim every pickup in pickups {
-    any run in runs { run.has(pickup) }
-  }
-
-  claim every run in runs {
-    every pickup in run { pickups.has(pickup) and pickup.turbine == run[0].turbine }
-  }
-
-  if runs.first() is some(run) { runs_cover(pickups[run.size..]) }
-}
-
-// The stop is for somebody, and the round collects each of its people from that turbine.
-pub spec fn Round.makes(self, stop: Stop) -> Bool {
-  not stop.people.is_empty() and every person in stop.people {
-    any pickup in @pickups { pickup.person == person and pickup.turbine == stop.turbine }
-  }
-}
-
-// When the boat should set off. It may have passed, since the margin isn't needed to be in time.
-pub fn Round.begin_by(self) -> Moment {
   // A boat that sets off when it's told to finishes with the whole margin to spare.
-  claim if not @pickups.is_empty() and @now >= Moment.epoch() {
-    result.micros() + (@seconds + 15 * 60) * 1_000_000 == @vessel.deadline.micros()
+  claim if not @is_idle() and @now >= Moment.epoch() {
+    result.micros() + (seconds_to_make(@trips[at..]) + 15 * 60) * 1_000_000
+      == @vessel.deadline.micros()
   }
 
-  @vessel.deadline - Duration.from_seconds(@seconds) - margin
+  last = @trips.size - 1
+  seconds = seconds_to_land(@trips[at..last]) + @trips[last].seconds
+  @vessel.deadline - Duration.from_seconds(seconds) - margin
 }

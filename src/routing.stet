@@ -2,8 +2,9 @@
 // so a slip here can name someone needlessly but can't overfill a boat or strand anyone unnamed.
 import random
 import ./name { Name }
-import ./round { Pickup, Round, Vessel }
+import ./round { Round }
 import ./site
+import ./trip { Pickup, Vessel }
 
 // The search makes this many attempts, or fewer when so many are waiting that each one is slow.
 const max_attempts = 400
@@ -65,7 +66,7 @@ fn carried_over(earlier: [Round], problem: Problem) -> Draft {
   routes = problem.vessels.map(vessel => {
     before = earlier.first_where(other => other.vessel.name == vessel.name)
       else return problem.route_through(vessel, [])
-    problem.route_through(vessel, before.pickups.filter_map(pickup => call_of.get(pickup)))
+    problem.route_through(vessel, before.pickups().filter_map(pickup => call_of.get(pickup)))
   })
 
   Draft { routes }
@@ -165,7 +166,7 @@ fn Draft.insert(
     if boat == passed_over { continue }
     vessel = problem.vessels[boat]
     seconds_left = vessel.seconds_left(problem.now)
-    if route.seconds + round.boarding_seconds > seconds_left { continue }
+    if route.seconds + trip.boarding_seconds > seconds_left { continue }
     if not problem.has_seat(vessel, route, call) { continue }
 
     extra_seats = if saves_seats and not is_seated(person, vessel, route) { 1 } else { 0 }

@@ -3,8 +3,9 @@ import time
 import ./board { Board }
 import ./head_count { HeadCount, Person }
 import ./name { Name }
-import ./round { Round, Stop }
+import ./round { Round }
 import ./trail { Report }
+import ./trip { Stop }
 
 pub fn join(lines: [Text]) -> Text {
   claim result == lines.flat_map(line => "{line}\n".bytes)
@@ -112,16 +113,22 @@ fn boat_lines(board: Board) -> List<Text> {
 fn round_lines(round: Round, seen_at: Moment?) -> List<Text> {
   claim shows_round(result, round)
   claim every line in result {
-    line.starts_with("B") or (line.starts_with("S") and is_stop_line(line, round))
+    line.starts_with("B")
+      or line.starts_with("U")
+      or (line.starts_with("S") and is_stop_line(line, round))
   }
 
-  var lines = round.stops().map(stop => stop_line(round.vessel.name, stop))
-  lines.insert(0, boat_line(round, seen_at))
+  var lines: List<Text> = [boat_line(round, seen_at)]
+  for at, trip in round.trips {
+    if at > 0 { lines.push(unload_line(round, at)) }
+    lines.append(trip.stops().map(stop => stop_line(round.vessel.name, stop)))
+  }
+
   lines
 }
 
 spec fn shows_round(lines: [Text], round: Round) -> Bool {
-  (any line in lines { is_boat_line(line, round) }) and every pickup in round.pickups {
+  (any line in lines { is_boat_line(line, round) }) and every pickup in round.pickups() {
     any line in lines {
       calls_for(line, round.vessel.name, pickup.person, pickup.turbine)
     }
@@ -133,7 +140,7 @@ fn boat_line(round: Round, seen_at: Moment?) -> Text {
   claim is_boat_line(result, round) and result.starts_with("B")
 
   vessel = round.vessel
-  "BOAT {vessel.name} begin {begin_text(round)} deadline {time_text(vessel.deadline)}"
+  "BOAT {vessel.name} begin {begin_text(round, 0)} deadline {time_text(vessel.deadline)}"
     + " seats {vessel.aboard.size}/{vessel.abilities.seats} seen "
     + (seen_at.map(at => time_text(at)) else "never")
     + (if vessel.trips > 1 { " trips {vessel.trips}" } else { "" })
@@ -145,10 +152,18 @@ spec fn is_boat_line(line: [u8], round: Round) -> Bool {
     and line.contains(" seats {vessel.aboard.size}/{vessel.abilities.seats} seen ")
 }
 
-fn begin_text(round: Round) -> Text {
-  if round.pickups.is_empty() { return "none" }
-  begin = round.begin_by().round_down(1m)
+fn begin_text(round: Round, trip: Size) -> Text {
+  if round.is_idle() { return "none" }
+  begin = round.begin_by(trip).round_down(1m)
   if begin <= round.now { "now" } else { time_text(begin) }
+}
+
+// The call at port that comes before that trip.
+fn unload_line(round: Round, trip: Size) -> Text {
+  require 0 < trip < round.trips.size
+
+  people = round.trips[trip - 1].manifest.sorted()
+  "UNLOAD {round.vessel.name} leave {begin_text(round, trip)} {people.join(" ")}"
 }
 
 fn stop_line(boat: Name, stop: Stop) -> Text {
