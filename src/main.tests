@@ -365,6 +365,145 @@ test "a boat in service shows its trips if it has several, even after a power cu
   })
 }
 
+// ## Several trips
+
+// Osprey has two seats, and has left those people on t1, where it waits. That's half an hour from
+// port, and the forecast ends at 18:00.
+fn with_people_on_t1(people: Str, scenario: fn()) {
+  with_server(() => {
+    give(["TECH ann bob cy dee eve", "TURBINE t1 18520 0", "BOAT osprey 2 20 1.5"])
+    give(["FORECAST 1.0 {today("18:00")}"])
+    both_report("osprey", "08:00", "osprey t1 {people}")
+    scenario()
+  })
+}
+
+fn give(commands: [Str]) {
+  for command in commands { expect send("shore", command) == "OK" }
+}
+
+// The lines about boats, in order, with the times shortened and no deadlines or sightings.
+fn rounds() -> List<Text> {
+  send("wall", "SHOW").replace("2027-01-07T", "").replace(":00Z", "").lines().filter_map(line => {
+    words = line.words().list()
+    match words {
+      ["BOAT", _, "begin", ..] => (words[..4] + words[6..8] + words[10..]).join(" ")
+      ["BOAT" | "STOP" | "UNLOAD", ..] => Text(line)
+      else => none
+    }
+  })
+}
+
+// Expects osprey to collect two of ann, bob, cy and dee, land them and go back for the others.
+// Returns the first two.
+fn expect_two_trips(begin: Str, leave: Str, seats_taken: Int = 0) -> Text {
+  [boat, first, unload, second] = rounds() else panic("the round is {rounds()}")
+  (landed, others) = (first.trim_prefix("STOP osprey t1 "), second.trim_prefix("STOP osprey t1 "))
+  expect boat == "BOAT osprey begin {begin} seats {seats_taken}/2 trips 2"
+  expect unload == "UNLOAD osprey leave {leave} {landed}" and landed.words().count() == 2
+  expect "{landed} {others}".words().list().sorted() == ["ann", "bob", "cy", "dee"]
+  expect shown("AT-RISK").is_empty()
+  landed
+}
+
+test "a second trip collects those who had no seat, for as long as it's allowed" {
+  with_people_on_t1("ann bob cy dee", () => {
+    expect shown("AT-RISK").size == 2 and rounds()[0] == "BOAT osprey begin 17:36 seats 0/2"
+    people = shown("PERSON")
+
+    give(["TRIPS osprey 2"])
+    _ = expect_two_trips("16:17", "17:06")
+    expect shown("COUNT") == ["COUNT 4 aboard 0 on-turbines 4 unconfirmed 0"]
+    expect shown("PERSON") == people
+
+    give(["BOAT osprey 2 20 1.5"])
+    _ = expect_two_trips("16:17", "17:06")
+    give(["SERVICE osprey out"])
+    expect rounds() == ["BOAT osprey out-of-service"]
+    give(["SERVICE osprey in"])
+    _ = expect_two_trips("16:17", "17:06")
+    cut_the_power()
+    _ = expect_two_trips("16:17", "17:06")
+
+    give(["TRIPS osprey 1"])
+    expect shown("AT-RISK").size == 2 and shown("UNLOAD").is_empty()
+  })
+}
+
+test "a second trip collects only as many as there's time for" {
+  with_people_on_t1("ann bob cy dee", () => {
+    give(["TRIPS osprey 2", "FORECAST 1.0 {today("13:30")}"])
+    _ = expect_two_trips("now", "12:36")
+    give(["FORECAST 1.0 {today("13:27")}"])
+    expect shown("AT-RISK").size == 1 and shown("UNLOAD").size == 1
+    give(["FORECAST 1.0 {today("13:20")}"])
+    expect shown("AT-RISK").size == 2 and shown("UNLOAD").is_empty()
+  })
+}
+
+test "someone who may be aboard already is called for on the first trip, and landed" {
+  with_people_on_t1("ann bob dee", () => {
+    both_report("osprey", "07:00", "port osprey cy")
+    _ = send("osprey", "TRANSFER {today("08:00")} osprey t1 cy")
+    give(["TRIPS osprey 2"])
+    expect expect_two_trips("16:17", "17:06", seats_taken: 1).contains("cy")
+  })
+}
+
+test "a boat with more people than seats begins by putting in" {
+  with_people_on_t1("dee", () => {
+    both_report("osprey", "07:00", "port osprey ann bob cy")
+    expect shown("AT-RISK") == ["AT-RISK dee t1"]
+    give(["TRIPS osprey 2"])
+    expect shown("AT-RISK").is_empty()
+    expect rounds() == [
+      "BOAT osprey begin 16:28 seats 3/2 trips 2",
+      "UNLOAD osprey leave 17:08 ann bob cy",
+      "STOP osprey t1 dee",
+    ]
+
+    // In port, with less than the margin to spare.
+    expect send("osprey", "POSITION {today("12:00")} 0 0") == "OK"
+    give(["FORECAST 1.0 {today("12:50")}"])
+    expect rounds()[..2]
+      == ["BOAT osprey begin now seats 3/2 trips 2", "UNLOAD osprey leave now ann bob cy"]
+  })
+}
+
+test "no boat puts in if one trip each will do, even though a slow boat then begins earlier" {
+  with_people_on_t1("ann bob cy dee", () => {
+    give(["TRIPS osprey 2"])
+    _ = expect_two_trips("16:17", "17:06")
+    give(["BOAT tern 2 5 1.5"])
+    expect rounds() is [osprey, first, tern, second]
+      and osprey == "BOAT osprey begin 17:36 seats 0/2 trips 2"
+      and tern == "BOAT tern begin 15:36 seats 0/2"
+      and [first, second].all(stop => stop.starts_with("STOP ") and stop.words().count() == 5)
+    give(["SERVICE tern out"])
+    expect rounds()[0] == "BOAT osprey begin 16:17 seats 0/2 trips 2"
+    expect rounds()[2].starts_with("UNLOAD osprey leave 17:06 ")
+  })
+}
+
+test "a boat makes as many of its trips as it needs" {
+  with_people_on_t1("ann bob cy dee eve", () => {
+    give(["TRIPS osprey 2"])
+    expect shown("AT-RISK").size == 1
+    for trips in [3, 4] {
+      give(["TRIPS osprey {trips}"])
+      expect shown("AT-RISK").is_empty() and shown("UNLOAD").size == 2
+      expect rounds()[0] == "BOAT osprey begin 15:00 seats 0/2 trips {trips}"
+    }
+
+    for trips in [0, 5] {
+      expect send("shore", "TRIPS osprey {trips}") == "ERR bad trips"
+    }
+
+    expect send("shore", "TRIPS nobody 2") == "ERR unknown nobody"
+    expect send("osprey", "TRIPS osprey 2") == "ERR forbidden"
+  })
+}
+
 // ## When one side reports before the other
 
 // It's 16:00, and nobody has reported on ann.

@@ -38,10 +38,16 @@ pub fn make(vessels: [Vessel], waiting: [Pickup], now: Moment, earlier: Plan = P
 }
 
 // A call that the round refuses is left out of it, and so ends up among the missed.
-fn follow(vessel: Vessel, calls: Calls, waiting: [Pickup], now: Moment) -> Round {
+fn follow(vessel: Vessel, trips: [Calls], waiting: [Pickup], now: Moment) -> Round {
   claim result.vessel == vessel and result.now == now and is_drawn_from(result, waiting)
 
   var round = Round(vessel, now)
-  for call in calls { _ = round.try_add(waiting[call]) }
+  for number, calls in trips {
+    for at, call in calls {
+      pickup = waiting[call]
+      _ = if number > 0 and at == 0 { round.try_add_trip(pickup) } else { round.try_add(pickup) }
+    }
+  }
+
   round
 }

@@ -84,7 +84,8 @@ test "the rounds accept all that's proposed, once, and have no room for what's m
   (vessels, waiting) = tight_day(seed, 3, 10)
   plan = make(vessels, waiting, now)
   proposed = routing.propose(vessels, waiting, now, [])
-  expect plan.rounds.map(round => round.pickups().size) == proposed.map(calls => calls.size)
+  expect plan.rounds.map(round => round.pickups().size)
+    == proposed.map(trips => trips.sum(calls => calls.size))
   expect plan.rounds.sum(round => round.pickups().size) + plan.missed.size == waiting.size
   for pickup in plan.missed {
     for round in plan.rounds {

@@ -4,7 +4,7 @@ import random
 import ./name { Name }
 import ./round { Round }
 import ./site
-import ./trip { Pickup, Vessel }
+import ./trip { Pickup, Vessel, boarding_seconds, unloading_seconds }
 
 // The search makes this many attempts, or fewer when so many are waiting that each one is slow.
 const max_attempts = 400
@@ -16,115 +16,242 @@ const max_calls_moved = 16
 // Skippers act on the plan, so it isn't rearranged to save less than this.
 const min_gain_seconds = 300.0
 
-// A boat's pickups in order, as positions in the list of those waiting.
+// A trip's pickups in order, as positions in the list of those waiting.
 pub type Calls = List<Size>
 
-type Problem { vessels: [Vessel], waiting: [Pickup], now: Moment, day_end: Moment }
+type Problem {
+  vessels: [Vessel],
+  unloaded: List<Vessel>,  // each of them as it leaves port after putting in
+  waiting: [Pickup],
+  now: Moment,
+  day_end: Moment,
+}
 
-// `joining` is those whom it collects and who don't have a seat aboard already.
-type Route { calls: Calls = [], seconds: Int = 0, joining: Set<Name> = Set() }
+fn Problem.new(vessels: [Vessel], waiting: [Pickup], now: Moment) -> Problem {
+  unloaded = vessels.map(vessel => vessel.unloaded())
+  Problem { vessels, unloaded, waiting, now, day_end: end_of_day(vessels, waiting, now) }
+}
+
+// One trip. `joining` is those whom it collects and who don't have a seat aboard already.
+type Load { calls: Calls = [], joining: Set<Name> = Set() }
+
+type Route { trips: List<Load> = [Load {}], seconds: Int = 0 }
 
 // A route for each vessel.
 type Draft { routes: List<Route> }
 
-// Returns the calls for each vessel. They follow the earlier rounds as far as those still work,
-// unless other routes are clearly better.
-pub fn propose(vessels: [Vessel], waiting: [Pickup], now: Moment, earlier: [Round]) -> List<Calls> {
+// Returns the calls for each trip of each vessel. They follow the earlier rounds as far as those
+// still work, unless other routes are clearly better.
+pub fn propose(
+  vessels: [Vessel],
+  waiting: [Pickup],
+  now: Moment,
+  earlier: [Round],
+) -> List<List<Calls>> {
   if vessels.is_empty() { return [] }
-  problem = Problem { vessels, waiting, now, day_end: end_of_day(vessels, waiting, now) }
-  var kept = carried_over(earlier, problem)
-  kept.fill(problem)
-  found = improved(best_start(kept, problem), problem)
-  chosen = if found.score(problem).is_clearly_better_than(kept.score(problem)) {
-    found
-  } else {
-    kept
+
+  // One trip each comes first, so that allowing more can't lose a plan that does without them.
+  one_trip_each = vessels.map(vessel => Vessel { ..vessel, trips: 1 })
+  simple = Problem(one_trip_each, waiting, now)
+  var kept = carried_over(earlier, simple)
+  var chosen = search(kept, kept, simple)
+  if vessels.any(vessel => vessel.trips > 1) and not chosen.missed(simple).is_empty() {
+    problem = Problem(vessels, waiting, now)
+    kept = carried_over(earlier, problem)
+    start = better_start(with_more_trips(kept, problem), with_more_trips(chosen, problem), problem)
+    chosen = search(kept, start, problem)
   }
 
-  chosen.routes.map(route => route.calls)
+  chosen.routes.map(route => route.calls())
+}
+
+fn search(kept: Draft, start: Draft, problem: Problem) -> Draft {
+  found = improved(best_start(start, problem), problem)
+  if found.score(problem).is_clearly_better_than(kept.score(problem)) { found } else { kept }
 }
 
 // The latest deadline that leaves enough seats for everyone, or for as many as there are seats for.
 // Some crews have to stop by then whatever the plan is, so a round's cost is measured from there.
 // From any later time, each boat that's used would cost so much that one would do all the work.
 fn end_of_day(vessels: [Vessel], waiting: [Pickup], now: Moment) -> Moment {
-  var end = now, unseated = Set.of(waiting.map(pickup => pickup.person)).size
-  for vessel in vessels.sorted_by(vessel => now - vessel.deadline) {
-    free = vessel.abilities.seats - vessel.aboard.size
-    if unseated <= 0 or free <= 0 or vessel.deadline <= now { continue }
-    end = vessel.deadline
-    unseated -= free
+  var end: Moment? = none, unseated = Set.of(waiting.map(pickup => pickup.person)).size
+  latest_first = vessels.sorted_by(vessel => now - vessel.deadline)
+
+  // The seats of later trips only count if the first trips have too few.
+  for is_first_trip in [true, false] {
+    for vessel in latest_first {
+      seats = vessel.abilities.seats
+      free = if is_first_trip { seats - vessel.aboard.size } else { seats * (vessel.trips - 1) }
+      if unseated <= 0 or free <= 0 or vessel.deadline <= now { continue }
+      end = min(end else vessel.deadline, vessel.deadline)
+      unseated -= free
+    }
   }
 
-  end
+  end else now
 }
 
+// The earlier rounds as far as they still work, with whatever else fits in their trips.
 fn carried_over(earlier: [Round], problem: Problem) -> Draft {
   var call_of = Map<Pickup, Size>()
   for call, pickup in problem.waiting { call_of[pickup] = call }
 
-  routes = problem.vessels.map(vessel => {
-    before = earlier.first_where(other => other.vessel.name == vessel.name)
-      else return problem.route_through(vessel, [])
-    problem.route_through(vessel, before.pickups().filter_map(pickup => call_of.get(pickup)))
-  })
+  var draft = Draft {
+    routes: List.filled_by(problem.vessels.size, boat => {
+      before = earlier.first_where(other => other.vessel.name == problem.vessels[boat].name)
+        else return Route {}
+      trips = before.trips.map(one => one.pickups.filter_map(pickup => call_of.get(pickup)))
+      problem.route_through(Size(boat), trips)
+    }),
+  }
 
-  Draft { routes }
+  draft.fill(problem)
+  draft
 }
 
-// Someone who may be in several places takes a seat on each boat that calls for them. A search
-// seldom undoes all of that, so if anyone is missed, it may do better to begin afresh without it.
-fn best_start(kept: Draft, problem: Problem) -> Draft {
-  kept_score = kept.score(problem)
-  if kept_score.missed.0 == 0 { return kept }
-  var fresh = carried_over([], problem)
-  for call in 0..problem.waiting.size { _ = fresh.insert(problem, call, saves_seats: true) }
-  if fresh.score(problem).missed < kept_score.missed { fresh } else { kept }
+fn with_more_trips(take draft: Draft, problem: Problem) -> Draft {
+  draft.fill(problem, may_put_in: true)
+  draft.drop_needless_trips(problem)
+  draft
+}
+
+// Someone who may be in several places takes a seat on each trip that calls for them. A search
+// seldom undoes all of that, so if seats are short, it may do better to begin afresh without it.
+fn best_start(start: Draft, problem: Problem) -> Draft {
+  if start.score(problem).shortfall == (0, 0, 0) { return start }
+  var fresh = Draft { routes: problem.vessels.map(_ => Route {}) }
+  for call in 0..problem.waiting.size {
+    _ = fresh.insert(problem, call, saves_seats: true) else fresh.add_trip(problem, call)
+  }
+
+  fresh.drop_needless_trips(problem)
+  better_start(start, fresh, problem)
+}
+
+fn better_start(first: Draft, second: Draft, problem: Problem) -> Draft {
+  if second.score(problem).shortfall < first.score(problem).shortfall { second } else { first }
 }
 
 // ## One route
 
-fn Problem.has_seat(self, vessel: Vessel, route: Route, call: Size) -> Bool {
-  person = @waiting[call].person
-  free = vessel.abilities.seats - vessel.aboard.size - route.joining.size
-  free > 0 or (free == 0 and is_seated(person, vessel, route))
+fn Route.calls(self) -> List<Calls> { @trips.map(load => load.calls) }
+
+// Where a call could go, which is at position `at` of one of a boat's trips. With `puts_in`, the
+// boat goes to port first, so the call begins a new trip, which takes the rest of that one.
+data Slot { boat: Size, trip: Size, at: Size, puts_in: Bool = false }
+
+// The boat as it begins that trip.
+fn Problem.vessel(self, boat: Size, trip: Size) -> read Vessel {
+  if trip == 0 { @vessels[boat] } else { @unloaded[boat] }
 }
 
-fn is_seated(person: Name, vessel: Vessel, route: Route) -> Bool {
-  route.joining.has(person) or vessel.aboard.has(person)
+fn Load.free_seats(self, vessel: Vessel) -> Int {
+  vessel.abilities.seats - vessel.aboard.size - @joining.size
 }
 
-// The pickup that comes before position `at` of a route.
-fn Problem.before(self, route: Route, at: Size) -> read Pickup? {
-  @waiting[try route.calls.get(at - 1)]
+fn Load.is_seated(self, person: Name, vessel: Vessel) -> Bool {
+  @joining.has(person) or vessel.aboard.has(person)
 }
 
-// How long the route would take with the call put in at position `at`.
-fn Problem.seconds_with(self, vessel: Vessel, route: Route, call: Size, at: Size) -> Int {
-  previous = @before(route, at)
+fn Load.has_seat(self, person: Name, vessel: Vessel) -> Bool {
+  free = @free_seats(vessel)
+  free > 0 or (free == 0 and @is_seated(person, vessel))
+}
+
+fn Problem.load(self, vessel: Vessel, calls: [Size]) -> Load {
+  people = calls.map(call => @waiting[call].person)
+  Load { calls, joining: Set.of(people.filter(person => not vessel.aboard.has(person))) }
+}
+
+fn Problem.has_seats(self, vessel: Vessel, calls: [Size]) -> Bool {
+  @load(vessel, calls).free_seats(vessel) >= 0
+}
+
+// Whether the boat has a trip left, and someone to land if it puts in at that slot.
+fn Problem.may_put_in(self, route: Route, slot: Slot) -> Bool {
+  vessel = @vessel(slot.boat, slot.trip)
+  route.trips.size < vessel.trips and (slot.at > 0 or not vessel.aboard.is_empty())
+}
+
+fn Problem.has_seat(self, route: Route, call: Size, slot: Slot) -> Bool {
+  load = route.trips[slot.trip]
+  if slot.puts_in {
+    return @has_seats(@unloaded[slot.boat], [call] + load.calls[slot.at..])
+  }
+
+  load.has_seat(@waiting[call].person, @vessel(slot.boat, slot.trip))
+}
+
+// The pickup that comes before position `at` of a trip.
+fn Problem.before(self, load: Load, at: Size) -> read Pickup? {
+  @waiting[try load.calls.get(at - 1)]
+}
+
+// How long the route would take with the call put in that slot.
+fn Problem.seconds_with(self, route: Route, call: Size, slot: Slot) -> Int {
+  vessel = @vessel(slot.boat, slot.trip)
+  load = route.trips[slot.trip]
+  previous = @before(load, slot.at)
   pickup = @waiting[call]
-  seconds = route.seconds + vessel.leg_seconds(previous, pickup)
-  next = @waiting[route.calls.get(at) else return seconds]
-  seconds + vessel.leg_seconds(pickup, next) - vessel.leg_seconds(previous, next)
+  seconds = route.seconds
+    + if slot.puts_in {
+      vessel.put_in_seconds(previous) + @unloaded[slot.boat].leg_seconds(none, pickup)
+    } else {
+      vessel.leg_seconds(previous, pickup)
+    }
+
+  if load.calls.get(slot.at) is some(following) {
+    next = @waiting[following]
+    return seconds + vessel.leg_seconds(pickup, next) - vessel.leg_seconds(previous, next)
+  }
+
+  if slot.trip == route.trips.size - 1 { return seconds }
+  seconds + vessel.put_in_seconds(pickup) - vessel.put_in_seconds(previous)
 }
 
-// Puts the call in at position `at`, unless there's no seat or no time for it.
-fn Problem.try_call(self, vessel: Vessel, edit route: Route, call: Size, at: Size) -> Bool {
-  seconds = @seconds_with(vessel, route, call, at)
-  if seconds > vessel.seconds_left(@now) or not @has_seat(vessel, route, call) { return false }
+// Puts the call in that slot, unless there's no seat or no time for it.
+fn Problem.try_call(self, edit route: Route, call: Size, slot: Slot) -> Bool {
+  vessel = @vessel(slot.boat, slot.trip)
+  seconds = @seconds_with(route, call, slot)
+  if seconds > vessel.seconds_left(@now) or not @has_seat(route, call, slot) { return false }
 
-  person = @waiting[call].person
-  if not vessel.aboard.has(person) { route.joining.add(person) }
-  route.calls.insert(at, call)
   route.seconds = seconds
+  edit load = route.trips[slot.trip]
+  if slot.puts_in {
+    next = @load(@unloaded[slot.boat], [call] + load.calls[slot.at..])
+    load = @load(vessel, load.calls[..slot.at])
+    route.trips.insert(slot.trip + 1, next)
+  } else {
+    person = @waiting[call].person
+    if not vessel.aboard.has(person) { load.joining.add(person) }
+    load.calls.insert(slot.at, call)
+  }
+
   true
 }
 
-// A route that makes as many of these calls as fit, in this order.
-fn Problem.route_through(self, vessel: Vessel, calls: [Size]) -> Route {
+// A route that makes as many of these calls as fit, in this order. It puts in between two of the
+// trips only if it hasn't the seats to make them as one.
+fn Problem.route_through(self, boat: Size, trips: [Calls]) -> Route {
   var route = Route {}
-  for call in calls { _ = @try_call(vessel, edit route, call, route.calls.size) }
+  for number, calls in trips {
+    present = route.trips.size - 1
+    var needs_port =
+      number > 0 and not @has_seats(@vessel(boat, present), route.trips[present].calls + calls)
+    for call in calls {
+      last = route.trips.size - 1
+      var slot = Slot { boat, trip: last, at: route.trips[last].calls.size }
+      slot.puts_in = needs_port and @may_put_in(route, slot)
+      if @try_call(edit route, call, slot) { needs_port = false }
+    }
+  }
+
   route
+}
+
+// The same route, with only the calls that pass.
+fn Problem.route_with(self, boat: Size, route: Route, passes: fn(Size) -> Bool) -> Route {
+  @route_through(boat, route.trips.map(load => load.calls.filter(call => passes(call))))
 }
 
 // How much a round of that length cuts the working day short. It's squared, so that two boats that
@@ -139,20 +266,31 @@ fn Problem.cost(self, vessel: Vessel, seconds: Int) -> F64 {
 
 // ## All the routes
 
+fn Draft.made(self) -> Calls {
+  @routes.flat_map(route => route.trips.flat_map(load => load.calls))
+}
+
 // The calls that no route makes.
 fn Draft.missed(self, problem: Problem) -> List<Size> {
   var is_made = List.filled(problem.waiting.size, false)
-  for route in @routes {
-    for call in route.calls { is_made[call] = true }
-  }
+  for call in @made() { is_made[call] = true }
 
   List.filled_by(is_made.size, call => Size(call)).filter(call => not is_made[call])
 }
 
-type Slot { boat: Size, at: Size, extra_seats: Size, added_cost: F64 }
+fn Problem.people(self, calls: [Size]) -> Set<Name> {
+  Set.of(calls.map(call => @waiting[call].person))
+}
 
-// Puts a call where it costs least, if it fits in any boat but the one that's passed over. With
-// `saves_seats`, a boat on which the person has a seat already comes first.
+// The best slot so far. Lower is better, and the seats outrank the cost.
+type Offer { slot: Slot, seats_used: Int, added_cost: F64 }
+
+fn Offer.beats(self, seats_used: Int, added_cost: F64) -> Bool {
+  (@seats_used, @added_cost) < (seats_used, added_cost)
+}
+
+// Puts a call where it costs least, if it fits in a trip of any boat but the one that's passed
+// over. With `saves_seats`, a trip on which the person has a seat already comes first.
 fn Draft.insert(
   edit self,
   problem: Problem,
@@ -161,57 +299,107 @@ fn Draft.insert(
   saves_seats: Bool = false,
 ) -> Slot? {
   person = problem.waiting[call].person
-  var best: Slot? = none
+  var best: Offer? = none
   for boat, route in @routes {
     if boat == passed_over { continue }
-    vessel = problem.vessels[boat]
-    seconds_left = vessel.seconds_left(problem.now)
-    if route.seconds + trip.boarding_seconds > seconds_left { continue }
-    if not problem.has_seat(vessel, route, call) { continue }
+    seconds_left = problem.vessels[boat].seconds_left(problem.now)
+    if route.seconds + boarding_seconds > seconds_left { continue }
 
-    extra_seats = if saves_seats and not is_seated(person, vessel, route) { 1 } else { 0 }
-    cost_before = problem.cost(vessel, route.seconds)
-    for at in 0..=route.calls.size {
-      seconds = problem.seconds_with(vessel, route, call, at)
-      if seconds > seconds_left { continue }
-      added_cost = problem.cost(vessel, seconds) - cost_before
-      if best is some(slot) and (slot.extra_seats, slot.added_cost) < (extra_seats, added_cost) {
-        continue
+    for trip, load in route.trips {
+      vessel = problem.vessel(boat, trip)
+      if not load.has_seat(person, vessel) { continue }
+
+      seats_used = if saves_seats and not load.is_seated(person, vessel) { 1 } else { 0 }
+      cost_before = problem.cost(vessel, route.seconds)
+      for at in 0..=load.calls.size {
+        slot = Slot { boat, trip, at }
+        seconds = problem.seconds_with(route, call, slot)
+        if seconds > seconds_left { continue }
+        added_cost = problem.cost(vessel, seconds) - cost_before
+        if best is some(offer) and offer.beats(seats_used, added_cost) { continue }
+        best = Offer { slot, seats_used, added_cost }
       }
-
-      best = Slot { boat, at, extra_seats, added_cost }
     }
   }
 
-  slot = try best
+  @accept(problem, call, try best)
+}
+
+// Likewise, but the call begins a new trip. The largest boat comes first, since its trip is the
+// likeliest to save another.
+fn Draft.add_trip(edit self, problem: Problem, call: Size, passed_over: Size? = none) -> Slot? {
+  var best: Offer? = none
+  for boat, route in @routes {
+    vessel = problem.vessels[boat]
+    if boat == passed_over or route.trips.size >= vessel.trips { continue }
+    seconds_left = vessel.seconds_left(problem.now)
+    if route.seconds + unloading_seconds > seconds_left { continue }
+
+    seats_used = -vessel.abilities.seats
+    cost_before = problem.cost(vessel, route.seconds)
+    for trip, load in route.trips {
+      for at in 0..=load.calls.size {
+        slot = Slot { boat, trip, at, puts_in: true }
+        if not problem.may_put_in(route, slot) { continue }
+        seconds = problem.seconds_with(route, call, slot)
+        if seconds > seconds_left { continue }
+        added_cost = problem.cost(vessel, seconds) - cost_before
+        if best is some(offer) and offer.beats(seats_used, added_cost) { continue }
+        if problem.has_seat(route, call, slot) { best = Offer { slot, seats_used, added_cost } }
+      }
+    }
+  }
+
+  @accept(problem, call, try best)
+}
+
+// Returns where the call is now.
+fn Draft.accept(edit self, problem: Problem, call: Size, offer: Offer) -> Slot {
+  slot = offer.slot
   if not @try_slot(problem, call, slot) { panic("the call was found to fit there") }
-  slot
+  if slot.puts_in { Slot { boat: slot.boat, trip: slot.trip + 1, at: 0 } } else { slot }
 }
 
 fn Draft.try_slot(edit self, problem: Problem, call: Size, slot: Slot) -> Bool {
-  problem.try_call(problem.vessels[slot.boat], edit @routes[slot.boat], call, slot.at)
+  problem.try_call(edit @routes[slot.boat], call, slot)
 }
 
 // Adds every missed call that fits, a turbine at a time. People follow the last one from their
 // turbine while there's room, which keeps a team together and saves a search for each of them.
-fn Draft.fill(edit self, problem: Problem) {
+fn Draft.fill(edit self, problem: Problem, may_put_in: Bool = false) {
   missed = @missed(problem).sorted_by(call => problem.waiting[call].turbine[..])
   for team in missed.chunks_by(call => problem.waiting[call].turbine[..]) {
     var last: Slot? = none
     for call in team {
       if last is some(slot) and @try_slot(problem, call, slot) { continue }
       last = @insert(problem, call)
+      if last is none and may_put_in { last = @add_trip(problem, call) }
     }
   }
 }
 
+// A boat doesn't put in if it has the seats to go on, or just to call for people who are named
+// anyway.
+fn Draft.drop_needless_trips(edit self, problem: Problem) {
+  if @unloads() == 0 { return }
+  named = problem.people(@missed(problem))
+  for boat, edit route in @routes {
+    if route.trips.size == 1 { continue }
+    shorter = problem.route_with(boat, route, call => not named.has(problem.waiting[call].person))
+    if shorter.trips.size < route.trips.size { route = shorter }
+  }
+}
+
+fn Draft.unloads(self) -> Int { @routes.sum(route => route.trips.size - 1) }
+
 // ## Improving them
 
-// Lower is better. `missed` counts people and then calls, and outranks the cost.
-data Score { missed: (Size, Size), cost: F64 }
+// Lower is better. `shortfall` outranks the cost. It counts the people who are named, then the
+// calls at port, and then the calls that are missed.
+data Score { shortfall: (Size, Int, Size), cost: F64 }
 
 fn Score.is_no_worse_than(self, other: Score) -> Bool {
-  @missed < other.missed or (@missed == other.missed and @cost <= other.cost)
+  @shortfall < other.shortfall or (@shortfall == other.shortfall and @cost <= other.cost)
 }
 
 fn Score.is_clearly_better_than(self, other: Score) -> Bool {
@@ -222,8 +410,7 @@ fn Draft.score(self, problem: Problem) -> Score {
   missed = @missed(problem)
   var cost = 0.0
   for boat, route in @routes { cost += problem.cost(problem.vessels[boat], route.seconds) }
-  people = Set.of(missed.map(call => problem.waiting[call].person))
-  Score { missed: (people.size, missed.size), cost }
+  Score { shortfall: (problem.people(missed).size, @unloads(), missed.size), cost }
 }
 
 // Takes some calls out and puts them back in another order, again and again, and keeps what's no
@@ -247,7 +434,7 @@ fn improved(take start: Draft, problem: Problem) -> Draft {
 
 fn Draft.reshuffle(edit self, problem: Problem, edit rng: random.Rng) {
   // Neighbours are the likeliest to gain from trading places, but seats may be freed anywhere.
-  made = @routes.flat_map(route => route.calls)
+  made = @made()
   centre = problem.waiting[rng.below(problem.waiting.size)].position
   by_distance =
     made.sorted_by(call => site.distance_squared(centre, problem.waiting[call].position))
@@ -257,15 +444,16 @@ fn Draft.reshuffle(edit self, problem: Problem, edit rng: random.Rng) {
   missed = @missed(problem)
   var calls = removed + rng.sample(missed, min(missed.size, max_calls_moved))
   for boat, edit route in @routes {
-    if not route.calls.any(call => removed.has(call)) { continue }
-    kept = route.calls.filter(call => not removed.has(call))
-    route = problem.route_through(problem.vessels[boat], kept)
+    if not route.trips.any(load => load.calls.any(call => removed.has(call))) { continue }
+    route = problem.route_with(boat, route, call => not removed.has(call))
   }
 
   // Always taking the cheapest boat would never find a plan that needs a dearer one.
   rng.shuffle(edit calls)
   for call in calls {
     passed_over: Size? = if rng.chance(0.2) { rng.below(@routes.size) } else { none }
-    _ = @insert(problem, call, passed_over)
+    _ = @insert(problem, call, passed_over) else @add_trip(problem, call, passed_over)
   }
+
+  @drop_needless_trips(problem)
 }

@@ -2,9 +2,9 @@
 import ./name { Name }
 import ./site { Abilities, Knots, Point, Trips }
 
-const docking_seconds = 300       // to come alongside a turbine
-pub const boarding_seconds = 120  // for each person to climb down
-const unloading_seconds = 600     // in port, however many step off
+const docking_seconds = 300        // to come alongside a turbine
+pub const boarding_seconds = 120   // for each person to climb down
+pub const unloading_seconds = 600  // in port, however many step off
 
 // A boat as a plan sees it. `aboard` is everyone who may be aboard, whether confirmed or not.
 pub data Vessel {
