@@ -265,3 +265,307 @@ test "while boats follow the plan, the number who are named never grows" {
     }
   }
 }
+
+// ## Several trips
+
+fn Plan.unloads(self) -> Int { @rounds.sum(round => round.trips.size - 1) }
+
+// A day with few seats, and time for some calls at port. A boat may have more people than seats.
+fn day_of_trips(seed: u64, boats: Int, pickups: Int) -> (List<Vessel>, List<Pickup>) {
+  var rng = random.new(seed), vessels = List<Vessel>(), waiting = List<Pickup>()
+  for i in 0..boats {
+    position = if rng.chance(0.3) {
+      kilometres(0)
+    } else {
+      kilometres(rng.below(20), rng.below(20))
+    }
+
+    var vessel = boat("b{i}", rng.between(1, 3), position, 1m * rng.between(40, 300))
+    vessel.abilities.knots = rng.between(12, 28)
+    vessel.trips = rng.between(1, 4)
+    if rng.chance(0.5) {
+      vessel.aboard = List.filled_by(rng.between(1, 3), n => "p{3 * i + n}")
+    }
+
+    vessels.push(vessel)
+  }
+
+  for i in 0..pickups {
+    person = if rng.chance(0.2) { rng.below(i + 1) } else { i }
+    position = kilometres(5 * rng.between(1, 4), 5 * rng.below(3))
+    waiting.push_unique(waiting_at("p{person}", position))
+  }
+
+  (vessels, waiting)
+}
+
+test "the rounds accept every trip that's proposed, and nobody is sought twice" (seed: u64) {
+  (vessels, waiting) = day_of_trips(seed, 3, 10)
+  plan = make(vessels, waiting, now)
+  expect plan.rounds.map(round => round.trips.map(one => one.pickups))
+    == routing.propose(vessels, waiting, now, [])
+      .map(trips => trips.map(calls => calls.map(call => waiting[call])))
+  expect plan.rounds.sum(round => round.pickups().size) + plan.missed.size == waiting.size
+}
+
+test "raising a boat's trips never names more, and adds an unload only to name fewer" {
+  set_time_limit(120s)
+  for seed in 0..12 {
+    (fleet, waiting) = day_of_trips(u64(seed), 4, 24)
+    var vessels = fleet.map(vessel => Vessel { ..vessel, trips: 1 })
+    one_trip_each = make(vessels, waiting, now)
+    var plan = copy one_trip_each
+    for step in 0..12 {
+      vessels[step % 4].trips += 1
+      next = make(vessels, waiting, now, plan)
+      expect (count_people(next.missed), next.unloads())
+        <= (count_people(plan.missed), plan.unloads())
+      plan = next
+    }
+
+    // After a restart there's no earlier plan to keep to.
+    expect count_people(make(fleet, waiting, now).missed) <= count_people(one_trip_each.missed)
+  }
+}
+
+test "if one trip each collects everyone, allowing more changes nothing" {
+  for seed in 0..10 {
+    (vessels, waiting) = full_day(u64(seed), 3, 0.3)
+    plan = make(vessels.map(vessel => Vessel { ..vessel, trips: 4 }), waiting, now)
+    expect plan.unloads() == 0 and plan.summary() == make(vessels, waiting, now).summary()
+  }
+}
+
+test "a boat doesn't put in just to call for someone who is named anyway" {
+  osprey = Vessel { ..boat("osprey", 1, kilometres(0), 5h), trips: 2 }
+  near = [waiting_at("ann", kilometres(1)), waiting_at("bob", kilometres(2))]
+  expect make([osprey], near, now).unloads() == 1
+  expect make([osprey], near + [waiting_at("bob", kilometres(900))], now).summary()
+    == "ann / missed bob bob"
+}
+
+test "a boat in port unloads before it goes out, if there's no time to come back" {
+  osprey = Vessel { ..boat("osprey", 2, kilometres(0), 90m), aboard: ["cy"], trips: 2 }
+  plan = make([osprey], ["ann", "bob"].map(name => waiting_at(name, kilometres(30))), now)
+  expect plan.rounds[0].trips.map(one => one.pickups.size) == [0, 2]
+}
+
+// A round as the ticket describes it, which shares no code with Round or the search. `made` has a
+// bit for each pickup.
+type Voyage { made: Int = 0, aboard: List<Name>, at: Point, unloads: Int = 0, seconds: Int = 0 }
+
+// Tries every way to go on, and keeps the fewest unloads and then seconds for each set of pickups.
+fn Voyage.explore(self, vessel: Vessel, waiting: [Pickup], edit best: Map<Int, (Int, Int)>) {
+  if best.get(@made) is not some(known) or (@unloads, @seconds) < known {
+    best[@made] = (@unloads, @seconds)
+  }
+
+  for i, pickup in waiting {
+    if @made & (1 << i) != 0 { continue }
+    for puts_in in [false, true] {
+      if puts_in and (@aboard.is_empty() or @unloads + 1 == vessel.trips) { continue }
+      var next = copy self
+      if puts_in {
+        next.sail_to(site.port_position, vessel, 10 * 60)
+        next.aboard.clear()
+        next.unloads += 1
+      }
+
+      if @made == 0 or next.at != pickup.position { next.sail_to(pickup.position, vessel, 5 * 60) }
+      next.seconds += 2 * 60
+      next.aboard.push_unique(pickup.person)
+      next.made |= 1 << i
+      if next.aboard.size <= vessel.abilities.seats and now + 1s * next.seconds <= vessel.deadline {
+        next.explore(vessel, waiting, edit best)
+      }
+    }
+  }
+}
+
+fn Voyage.sail_to(edit self, position: Point, vessel: Vessel, seconds_there: Int) {
+  @seconds += site.sailing_seconds(@at, position, vessel.abilities.knots) + seconds_there
+  @at = position
+}
+
+// How many are named, the unloads, the pickups that are missed, and how early the first boat
+// begins.
+type Outcome = (Int, Int, Int, Duration)
+
+fn Plan.outcome(self) -> Outcome {
+  (count_people(@missed), @unloads(), @missed.size, now - first_begin(@rounds))
+}
+
+fn best_outcome(vessels: [Vessel], waiting: [Pickup]) -> Outcome {
+  var fleet: List<(Int, Int, Moment)> = [(0, 0, first_begin([]))]
+  for vessel in vessels {
+    var best = Map<Int, (Int, Int)>()
+    Voyage { aboard: vessel.aboard, at: vessel.position }.explore(vessel, waiting, edit best)
+    fleet = fleet.flat_map(((so_far, unloads, begin)) => best.filter_map((made, cost) => {
+      if made & so_far != 0 { return none }
+      own_begin = if made == 0 { begin } else { vessel.deadline - 1s * cost.1 - 15m }
+      (so_far | made, unloads + cost.0, min(begin, own_begin))
+    }))
+  }
+
+  outcomes: List<Outcome> = fleet.map(((made, unloads, begin)) => {
+    var missed = List<Pickup>()
+    for i, pickup in waiting {
+      if made & (1 << i) == 0 { missed.push(pickup) }
+    }
+
+    (count_people(missed), unloads, missed.size, now - begin)
+  })
+
+  outcomes.min() else panic("the boats could all stay idle")
+}
+
+test "on these small days, no plan names fewer or unloads less, and few begin much later" {
+  set_time_limit(120s)
+  var minutes_lost = List<Int>(), days_with_unloads = 0
+  for seed in 0..300 {
+    (vessels, waiting) = day_of_trips(u64(seed), 1 + seed % 3, 7)
+    (best, found) = (best_outcome(vessels, waiting), make(vessels, waiting, now).outcome())
+    expect (seed, found.0, found.1, found.2) == (seed, best.0, best.1, best.2)
+    expect found.3 >= best.3
+    minutes_lost.push((found.3 - best.3).seconds() / 60)
+    if best.1 > 0 { days_with_unloads += 1 }
+  }
+
+  expect days_with_unloads >= 150
+  expect minutes_lost.sum() <= 2 * minutes_lost.size
+  expect minutes_lost.all(minutes => minutes <= 35)
+}
+
+// Each boat could bring back its own teams of three in up to four full trips, with that much time
+// to spare. That share of the teams may also be on another turbine. Returns those trips' unloads
+// too.
+fn day_of_full_trips(
+  seed: u64,
+  boats: Int,
+  spare: Duration,
+  in_doubt: F64,
+) -> (List<Vessel>, List<Pickup>, Int) {
+  var rng = random.new(seed), vessels = List<Vessel>(), waiting = List<Pickup>(), unloads = 0
+  for b in 0..boats {
+    var vessel = boat("b{b}", 12, kilometres(rng.between(20, 35), rng.below(16)), 0s)
+    vessel.trips = 4
+    var voyage = Voyage { aboard: [], at: vessel.position }
+    for team in 0..4 * rng.between(1, 3) {
+      if team > 0 and team % 4 == 0 {
+        voyage.sail_to(site.port_position, vessel, 10 * 60)
+        unloads += 1
+      }
+
+      for _ in 0..if rng.chance(in_doubt) { 2 } else { 1 } {
+        position = kilometres(rng.between(20, 35), rng.below(16))
+        voyage.sail_to(position, vessel, (5 + 3 * 2) * 60)
+        for member in 0..3 {
+          waiting.push_unique(waiting_at("p{b}-{team}-{member}", position))
+        }
+      }
+    }
+
+    vessels.push(Vessel { ..vessel, deadline: now + 1s * voyage.seconds + spare })
+  }
+
+  (vessels, waiting, unloads)
+}
+
+test "if every boat can bring back its own teams in full trips, nobody is named" {
+  set_time_limit(120s)
+  for seed in 0..24 {
+    (spare, in_doubt) = [(15m, 0.0), (15m, 0.3), (10h, 1.0)][seed % 3]
+    (vessels, waiting, unloads) = day_of_full_trips(u64(seed), 2 + seed % 8, spare, in_doubt)
+    plan = make(vessels, waiting, now)
+    expect (seed, plan.missed.size) == (seed, 0)
+
+    // The seats are just enough, and it's hardest to fill every one when time is short too.
+    allowed = if spare == 15m and in_doubt > 0.0 { 1 } else { 0 }
+    expect unloads <= plan.unloads() <= unloads + allowed
+  }
+}
+
+// A crew that sets off when it's told to, and keeps to its round.
+type Crew { vessel: Vessel, trips: List<List<Pickup>>, clock: Moment }
+
+// Sails there and works for that long. Returns false if that isn't over by `until`.
+fn Crew.call_at(edit self, to: Point, work: Duration, until: Moment) -> Bool {
+  from = @vessel.position
+  passage = site.sailing_seconds(from, to, @vessel.abilities.knots)
+  sailed = (until - @clock).seconds().clamp(0, passage)
+  if passage > 0 {
+    @vessel.position = Point {
+      east: from.east + (to.east - from.east) * sailed / passage,
+      north: from.north + (to.north - from.north) * sailed / passage,
+    }
+  }
+
+  @clock += 1s * passage + work
+  @clock <= until
+}
+
+// How far the crew has got by then, and what it has left to do.
+fn followed(round: Round, until: Moment) -> Crew {
+  trips = round.trips.map(one => one.pickups)
+  var crew = Crew { vessel: round.vessel, trips, clock: round.begin_by().round_down(1m) }
+  for number, pickups in trips {
+    if number > 0 {
+      if not crew.call_at(site.port_position, 10m, until) { break }
+      crew.vessel.aboard.clear()
+      _ = crew.trips.remove(0)
+    }
+
+    for stop in pickups.chunks_by(pickup => pickup.turbine[..]) {
+      is_done = crew.call_at(stop[0].position, 5m + 2m * stop.size, until)
+
+      // For the last two minutes, only one side has reported that they're aboard.
+      if crew.clock - 2m <= until { crew.vessel.aboard.extend(stop.map(pickup => pickup.person)) }
+      if not is_done { return crew }
+      crew.trips[0].remove_range(0, stop.size)
+    }
+  }
+
+  crew
+}
+
+// Three boats of twelve seats, and teams of three that are about an hour from port.
+fn day_far_out(seed: u64, trips: site.Trips, teams: Int) -> (List<Vessel>, List<Pickup>) {
+  var rng = random.new(seed), waiting = List<Pickup>()
+  for team in 0..teams {
+    position = Point { east: rng.between(35_000, 40_000), north: rng.below(5_000) }
+    for member in 0..3 { waiting.push(waiting_at("p{team}-{member}", position)) }
+  }
+
+  (List.filled_by(3, b => Vessel { ..boat("b{b}", 12, kilometres(35), 10h), trips }), waiting)
+}
+
+test "while crews follow their rounds, the plan stays as it was through every landing" {
+  set_time_limit(120s)
+  (trips, teams) = each((2, 15), (3, 21), (4, 27))
+  (vessels, waiting) = day_far_out(1, site.Trips(trips), teams)
+  first = make(vessels, waiting, now)
+  expect first.missed.is_empty() and first.unloads() == (teams * 3 - 36).ceil_div(12)
+
+  var plan = copy first, clock = first_begin(first.rounds) - 10m
+  while clock < now + 10h {
+    crews = first.rounds.map(round => followed(round, clock))
+    left = waiting.filter(pickup => crews.any(crew => crew.trips.any(one => one.has(pickup))))
+    plan = make(crews.map(crew => crew.vessel), left, clock, plan)
+    expect plan.rounds.map(round => round.trips.map(one => one.pickups))
+      == crews.map(crew => crew.trips)
+    clock += 4m
+  }
+
+  expect plan.rounds.all(round => round.is_idle())
+}
+
+test "a round that's under way is given up for a large gain, or when the fleet changes" {
+  waiting = [waiting_at("ann", kilometres(30))]
+  osprey = Vessel { ..boat("osprey", 12, kilometres(0), 1h), trips: 2 }
+  tern_at = [0, 10, 29].map(east => boat("tern", 12, kilometres(east), 1h))
+  alone = make([osprey], waiting, now)
+  first = make([osprey, tern_at[0]], waiting, now, alone)
+  expect make([osprey, tern_at[1]], waiting, now, first).summary() == "ann /  / missed"
+  expect make([osprey, tern_at[2]], waiting, now, first).summary() == " / ann / missed"
+  expect make([osprey, tern_at[1]], waiting, now, alone).summary() == " / ann / missed"
+}

@@ -3,18 +3,26 @@
 import random
 import ./name { Name }
 import ./round { Round }
-import ./site
+import ./site { Abilities, Trips }
 import ./trip { Pickup, Vessel, boarding_seconds, unloading_seconds }
 
-// The search makes this many attempts, or fewer when so many are waiting that each one is slow.
+// The search makes this many attempts for each trip that a boat may make, or fewer when so many are
+// waiting that each one is slow.
 const max_attempts = 400
 const attempts_times_pickups = 100_000
 
 // How many calls one attempt takes out of the routes, and how many missed ones it tries to put in.
 const max_calls_moved = 16
 
+// The same for both together, when it moves all the calls for those people.
+const max_calls_of_people = 8 * max_calls_moved
+
 // Skippers act on the plan, so it isn't rearranged to save less than this.
 const min_gain_seconds = 300.0
+
+// A round of several trips lasts for hours, and in that time the search would find many small gains
+// that only come of the boats' progress.
+const min_gain_under_way_seconds = 1_800.0
 
 // A trip's pickups in order, as positions in the list of those waiting.
 pub type Calls = List<Size>
@@ -25,11 +33,14 @@ type Problem {
   waiting: [Pickup],
   now: Moment,
   day_end: Moment,
+  most_trips: Trips,
 }
 
 fn Problem.new(vessels: [Vessel], waiting: [Pickup], now: Moment) -> Problem {
   unloaded = vessels.map(vessel => vessel.unloaded())
-  Problem { vessels, unloaded, waiting, now, day_end: end_of_day(vessels, waiting, now) }
+  day_end = end_of_day(vessels, waiting, now)
+  most_trips = vessels.map(vessel => vessel.trips).max() else panic("there's a boat")
+  Problem { vessels, unloaded, waiting, now, day_end, most_trips }
 }
 
 // One trip. `joining` is those whom it collects and who don't have a seat aboard already.
@@ -49,46 +60,76 @@ pub fn propose(
   earlier: [Round],
 ) -> List<List<Calls>> {
   if vessels.is_empty() { return [] }
+  min_gain = if is_under_way(earlier, vessels, now) {
+    min_gain_under_way_seconds
+  } else {
+    min_gain_seconds
+  }
 
   // One trip each comes first, so that allowing more can't lose a plan that does without them.
   one_trip_each = vessels.map(vessel => Vessel { ..vessel, trips: 1 })
   simple = Problem(one_trip_each, waiting, now)
   var kept = carried_over(earlier, simple)
-  var chosen = search(kept, kept, simple)
+  var chosen = search(kept, kept, simple, min_gain)
   if vessels.any(vessel => vessel.trips > 1) and not chosen.missed(simple).is_empty() {
     problem = Problem(vessels, waiting, now)
     kept = carried_over(earlier, problem)
     start = better_start(with_more_trips(kept, problem), with_more_trips(chosen, problem), problem)
-    chosen = search(kept, start, problem)
+    chosen = search(kept, start, problem, min_gain)
   }
 
   chosen.routes.map(route => route.calls())
 }
 
-fn search(kept: Draft, start: Draft, problem: Problem) -> Draft {
+fn search(kept: Draft, start: Draft, problem: Problem, min_gain: F64) -> Draft {
   found = improved(best_start(start, problem), problem)
-  if found.score(problem).is_clearly_better_than(kept.score(problem)) { found } else { kept }
+  is_better = found.score(problem).is_clearly_better_than(kept.score(problem), min_gain)
+  if is_better { found } else { kept }
 }
 
-// The latest deadline that leaves enough seats for everyone, or for as many as there are seats for.
-// Some crews have to stop by then whatever the plan is, so a round's cost is measured from there.
-// From any later time, each boat that's used would cost so much that one would do all the work.
-fn end_of_day(vessels: [Vessel], waiting: [Pickup], now: Moment) -> Moment {
-  var end: Moment? = none, unseated = Set.of(waiting.map(pickup => pickup.person)).size
-  latest_first = vessels.sorted_by(vessel => now - vessel.deadline)
+// Whether a boat that's allowed several trips is due to be on its round, and the fleet and its
+// deadlines are as they were. A boat that's following its round may be a little ahead of time.
+fn is_under_way(earlier: [Round], vessels: [Vessel], now: Moment) -> Bool {
+  earlier.map(round => terms(round.vessel, now)) == vessels.map(vessel => terms(vessel, now))
+    and earlier.any(round => {
+      round.vessel.trips > 1 and not round.is_idle() and round.begin_by() <= now + 5m
+    })
+}
 
-  // The seats of later trips only count if the first trips have too few.
-  for is_first_trip in [true, false] {
-    for vessel in latest_first {
-      seats = vessel.abilities.seats
-      free = if is_first_trip { seats - vessel.aboard.size } else { seats * (vessel.trips - 1) }
-      if unseated <= 0 or free <= 0 or vessel.deadline <= now { continue }
-      end = min(end else vessel.deadline, vessel.deadline)
-      unseated -= free
-    }
+// What the coordinator has entered that matters to a boat's round.
+fn terms(vessel: Vessel, now: Moment) -> (Name, Abilities, Trips, Moment) {
+  (vessel.name, vessel.abilities, vessel.trips, max(vessel.deadline, now))
+}
+
+// The latest deadline that leaves enough seats for everyone, or for as many as there are seats for,
+// with no more unloads than the whole fleet would need. Some crews have to stop by then whatever
+// the plan is, so a round's cost is measured from there. From any later time, each boat that's used
+// would cost so much that one would do all the work.
+fn end_of_day(vessels: [Vessel], waiting: [Pickup], now: Moment) -> Moment {
+  people = Set.of(waiting.map(pickup => pickup.person)).size
+  fleet = vessels.filter(vessel => vessel.deadline > now).sorted_by(vessel => now - vessel.deadline)
+  least = seat_shortage(fleet, people)
+  var needed = 0
+  while seat_shortage(fleet[..needed], people) > least { needed += 1 }
+  fleet.get(needed - 1)?.deadline else now
+}
+
+// How many people would have no seat, and after how few unloads, if time were no object.
+fn seat_shortage(fleet: [Vessel], people: Int) -> (Int, Int) {
+  var unseated = people, later_trips = List<Int>()
+  for vessel in fleet {
+    unseated -= max(vessel.abilities.seats - vessel.aboard.size, 0)
+    later_trips.grow_by(vessel.trips - 1, vessel.abilities.seats)
   }
 
-  end else now
+  var unloads = 0
+  for seats in reverse later_trips.sorted() {
+    if unseated <= 0 { break }
+    unseated -= seats
+    unloads += 1
+  }
+
+  (max(unseated, 0), unloads)
 }
 
 // The earlier rounds as far as they still work, with whatever else fits in their trips.
@@ -121,7 +162,8 @@ fn best_start(start: Draft, problem: Problem) -> Draft {
   if start.score(problem).shortfall == (0, 0, 0) { return start }
   var fresh = Draft { routes: problem.vessels.map(_ => Route {}) }
   for call in 0..problem.waiting.size {
-    _ = fresh.insert(problem, call, saves_seats: true) else fresh.add_trip(problem, call)
+    _ = fresh.insert(problem, call, saves_seats: true)
+      else fresh.add_trip(problem, call, saves_seats: true)
   }
 
   fresh.drop_needless_trips(problem)
@@ -326,8 +368,15 @@ fn Draft.insert(
 }
 
 // Likewise, but the call begins a new trip. The largest boat comes first, since its trip is the
-// likeliest to save another.
-fn Draft.add_trip(edit self, problem: Problem, call: Size, passed_over: Size? = none) -> Slot? {
+// likeliest to save another. With `saves_seats`, no trip is cut in two, which could give someone a
+// seat on both halves.
+fn Draft.add_trip(
+  edit self,
+  problem: Problem,
+  call: Size,
+  passed_over: Size? = none,
+  saves_seats: Bool = false,
+) -> Slot? {
   var best: Offer? = none
   for boat, route in @routes {
     vessel = problem.vessels[boat]
@@ -338,7 +387,7 @@ fn Draft.add_trip(edit self, problem: Problem, call: Size, passed_over: Size? = 
     seats_used = -vessel.abilities.seats
     cost_before = problem.cost(vessel, route.seconds)
     for trip, load in route.trips {
-      for at in 0..=load.calls.size {
+      for at in (if saves_seats { load.calls.size } else { 0 })..=load.calls.size {
         slot = Slot { boat, trip, at, puts_in: true }
         if not problem.may_put_in(route, slot) { continue }
         seconds = problem.seconds_with(route, call, slot)
@@ -402,8 +451,8 @@ fn Score.is_no_worse_than(self, other: Score) -> Bool {
   @shortfall < other.shortfall or (@shortfall == other.shortfall and @cost <= other.cost)
 }
 
-fn Score.is_clearly_better_than(self, other: Score) -> Bool {
-  Score { ..self, cost: (@cost.sqrt() + min_gain_seconds).powi(2) }.is_no_worse_than(other)
+fn Score.is_clearly_better_than(self, other: Score, min_gain: F64) -> Bool {
+  Score { ..self, cost: (@cost.sqrt() + min_gain).powi(2) }.is_no_worse_than(other)
 }
 
 fn Draft.score(self, problem: Problem) -> Score {
@@ -418,8 +467,12 @@ fn Draft.score(self, problem: Problem) -> Score {
 fn improved(take start: Draft, problem: Problem) -> Draft {
   if problem.waiting.is_empty() { return start }
   var best = start, best_score = best.score(problem), rng = random.new(1)
-  for _ in 0..min(max_attempts, attempts_times_pickups / problem.waiting.size) {
+  for _ in 0..min(
+    max_attempts * problem.most_trips,
+    attempts_times_pickups / problem.waiting.size,
+  ) {
     var draft = copy best
+    if problem.most_trips > 1 and rng.chance(0.25) { draft.move_trip(problem, edit rng) }
     draft.reshuffle(problem, edit rng)
     score = draft.score(problem)
     if score.is_no_worse_than(best_score) {
@@ -430,6 +483,21 @@ fn improved(take start: Draft, problem: Problem) -> Draft {
 
   best.fill(problem)
   best
+}
+
+// Moves a whole trip to another place in any boat's round, which may give one back in exchange.
+// Moving a few calls at a time would seldom get there, since each step would add an unload.
+fn Draft.move_trip(edit self, problem: Problem, edit rng: random.Rng) {
+  (from, to) = (rng.below(@routes.size), rng.below(@routes.size))
+  var trips = @routes.map(route => route.calls())
+  moved = trips[from].remove(rng.below(trips[from].size))
+  if from != to and rng.chance(0.5) {
+    exchanged = trips[to].remove(rng.below(trips[to].size))
+    trips[from].insert(rng.below(trips[from].size + 1), exchanged)
+  }
+
+  trips[to].insert(rng.below(trips[to].size + 1), moved)
+  for boat in [from, to] { @routes[boat] = problem.route_through(boat, trips[boat]) }
 }
 
 fn Draft.reshuffle(edit self, problem: Problem, edit rng: random.Rng) {
@@ -443,16 +511,36 @@ fn Draft.reshuffle(edit self, problem: Problem, edit rng: random.Rng) {
 
   missed = @missed(problem)
   var calls = removed + rng.sample(missed, min(missed.size, max_calls_moved))
+
+  // Someone in doubt may only come off a trip if all their calls move together.
+  var saves_seats = false
+  if problem.most_trips > 1 and rng.chance(0.5) {
+    people = problem.people(calls)
+    theirs = (made + missed).filter(call => people.has(problem.waiting[call].person))
+    saves_seats = theirs.size <= max_calls_of_people
+    if saves_seats { (removed, calls) = (theirs, theirs) }
+  }
+
   for boat, edit route in @routes {
     if not route.trips.any(load => load.calls.any(call => removed.has(call))) { continue }
     route = problem.route_with(boat, route, call => not removed.has(call))
   }
 
-  // Always taking the cheapest boat would never find a plan that needs a dearer one.
+  // Trips that are all full seldom gain from parting a team.
   rng.shuffle(edit calls)
+  if problem.most_trips > 1 and rng.chance(0.7) {
+    calls = calls.group_by(call => problem.waiting[call].turbine).values().join([])
+  }
+
+  if saves_seats {
+    calls = calls.group_by(call => problem.waiting[call].person).values().join([])
+  }
+
+  // Always taking the cheapest boat would never find a plan that needs a dearer one.
   for call in calls {
     passed_over: Size? = if rng.chance(0.2) { rng.below(@routes.size) } else { none }
-    _ = @insert(problem, call, passed_over) else @add_trip(problem, call, passed_over)
+    _ = @insert(problem, call, passed_over, saves_seats)
+      else @add_trip(problem, call, passed_over, saves_seats)
   }
 
   @drop_needless_trips(problem)
