@@ -56,6 +56,18 @@ fn tight_site(seed: u64) -> Situation {
   Situation { roster, turbines, boats, forecast: Forecast { periods } }
 }
 
+// The same with fewer seats and more time, and up to four trips for each boat.
+fn site_with_trips(seed: u64) -> Situation {
+  var situation = tight_site(seed), rng = random.new(seed)
+  for _, edit boat in situation.boats {
+    boat.abilities.seats = rng.between(1, 2)
+    boat.trips = rng.between(1, 4)
+  }
+
+  for edit period in situation.forecast.periods { period.until += 1h }
+  situation
+}
+
 fn board_text(situation: Situation) -> Text { Edition.make(situation, noon, Plan {}, 1, 0).0.text }
 
 // The words that follow `start`, on each line that begins with it.
@@ -70,7 +82,7 @@ fn listed_at(text: Str, place: Str) -> List<Text> {
 }
 
 test "the count adds up the people, and each who may be on a turbine is sought once" (seed: u64) {
-  text = board_text(tight_site(seed))
+  text = board_text(if each(false, true) { site_with_trips(seed) } else { tight_site(seed) })
   people = rows(text, "PERSON")
   confirmed = people.filter(row => row[1] == "confirmed")
   on_turbines = confirmed.count(row => turbine_names.any(name => name == row[2]))
@@ -85,14 +97,17 @@ test "the count adds up the people, and each who may be on a turbine is sought o
   }
 }
 
+fn passage_seconds(from: Point, to: Point, boat: Boat) -> F64 {
+  metres = (F64(to.east - from.east).powi(2) + F64(to.north - from.north).powi(2)).sqrt()
+  metres / 1_852.0 / F64(boat.abilities.knots) * 3_600.0
+}
+
 // How long a boat takes to make those stops, in that order.
 fn seconds_for(stops: [List<Text>], boat: Boat, situation: Situation) -> F64 {
   var seconds = 0.0, position = boat.position
   for stop in stops {
     next = situation.turbines.get(stop[0]) else panic("a stop is at a turbine")
-    metres =
-      (F64(next.east - position.east).powi(2) + F64(next.north - position.north).powi(2)).sqrt()
-    seconds += metres / 1_852.0 / F64(boat.abilities.knots) * 3_600.0
+    seconds += passage_seconds(position, next, boat)
     seconds += 300.0 + 120.0 * F64(stop.size - 1)
     position = next
   }
@@ -125,4 +140,68 @@ test "a boat that does as its lines say isn't overfull, late or needlessly early
     spare = (deadline - begin).float_seconds() - seconds_for(stops, boat, situation)
     expect (if line[1] == "now" { 0.0 } else { 900.0 }) <= spare < 960.0 + 2.0 * F64(stops.size)
   }
+}
+
+// Expects the time to leave the margin for what's left of the round, which takes that long.
+fn expect_leaves_margin(written: Str, seconds: F64, deadline: Moment) {
+  at = if written == "now" { noon } else { time.parse(written) else panic("that's a time") }
+  spare = (deadline - at).float_seconds() - seconds
+
+  // Rounding adds up to a minute, and a little over a second for each passage.
+  expect (if written == "now" { 0.0 } else { 900.0 }) <= spare < 990.0
+}
+
+// Does as the boat's lines say, and returns how many times it put in.
+fn expect_sound_round(text: Str, name: Name, boat: Boat, situation: Situation) -> Int {
+  lines = text.lines()
+    .map(line => line.words().map(word => Text(word)))
+    .filter(words => words.size > 2 and words[1] == name)
+  expect lines[0][7] == "{listed_at(text, name).size}/{boat.abilities.seats}"
+  expect lines[0][10..].join(" ") == if boat.trips > 1 { "trips {boat.trips}" } else { "" }
+  if lines.size == 1 { return 0 }
+  expect lines[lines.size - 1][0] == "STOP"
+
+  var aboard = Set.of(listed_at(text, name)), position = boat.position, seconds = 0.0
+  var departures: List<(Text, F64)> = [(lines[0][3], 0.0)]
+  for words in lines[1..] {
+    next = if words[0] == "UNLOAD" {
+      site.port_position
+    } else {
+      situation.turbines.get(words[2]) else panic("a stop is at a turbine")
+    }
+
+    seconds += passage_seconds(position, next, boat)
+    position = next
+    if words[0] == "UNLOAD" {
+      expect not aboard.is_empty() and words[4..] == aboard.keys().sorted()
+      aboard = Set()
+      seconds += 600.0
+      departures.push((words[3], seconds))
+    } else {
+      aboard.extend(words[3..])
+      expect aboard.size <= boat.abilities.seats
+      seconds += 300.0 + 120.0 * F64(words.size - 3)
+    }
+  }
+
+  deadline = situation.forecast.periods[if boat.abilities.max_wave == 1 { 0 } else { 1 }].until
+  for (written, elapsed) in departures {
+    expect_leaves_margin(written, seconds - elapsed, deadline)
+  }
+
+  expect departures.size <= boat.trips
+  departures.size - 1
+}
+
+test "a boat that puts in when its lines say isn't overfull, late or needlessly early" {
+  var unloads = 0
+  for seed in 0..300 {
+    situation = site_with_trips(u64(seed))
+    text = board_text(situation)
+    for name, boat in situation.boats {
+      if boat.is_in_service { unloads += expect_sound_round(text, name, boat, situation) }
+    }
+  }
+
+  expect unloads >= 150
 }

@@ -11,7 +11,7 @@ const test_settings: [Str; 6] = [
   "--listen",
   "127.0.0.1:8090",
   "COORDINATORS=shore:token-for-tests-shore",
-  "SKIPPERS=osprey:token-for-tests-osprey,tern:token-for-tests-tern",
+  "SKIPPERS=osprey:token-for-tests-osprey,tern:token-for-tests-tern,gull:token-for-tests-gull",
   "LEADERS=kim:token-for-tests-kim",
   "SCREENS=wall:token-for-tests-wall",
 ]
@@ -501,6 +501,72 @@ test "a boat makes as many of its trips as it needs" {
 
     expect send("shore", "TRIPS nobody 2") == "ERR unknown nobody"
     expect send("osprey", "TRIPS osprey 2") == "ERR forbidden"
+  })
+}
+
+// Osprey sends its position at that many minutes past 16:00. Returns the boat's lines.
+fn osprey_is_at(minutes: Int, east: Int) -> List<Text> {
+  at = noon + 4h + 1m * minutes
+  move_clock(at - Clock.now())
+  expect send("osprey", "POSITION {at} {east} 0") == "OK"
+  expect shown("AT-RISK").is_empty()
+  rounds()
+}
+
+test "the plan holds while a boat follows it, through the landing and into the next trip" {
+  sides = if each(false, true) { ["osprey", "kim"] } else { ["kim", "osprey"] }
+  with_people_on_t1("ann bob cy dee", () => {
+    give(["TRIPS osprey 2"])
+    landed = expect_two_trips("16:17", "17:06")
+    [_, first, unload, second] = rounds() else panic("there are two trips")
+    for minute in 17..=26 {
+      expect osprey_is_at(minute, 18_520)[1..] == [first, unload, second]
+    }
+
+    _ = send(sides[0], "TRANSFER {today("16:26")} t1 osprey {landed}")
+    expect expect_two_trips("now", "17:06", seats_taken: 2) == landed
+    _ = send(sides[1], "TRANSFER {today("16:26")} t1 osprey {landed}")
+    for minute in 27..=65 {
+      lines = osprey_is_at(minute, 18_520 * max(56 - minute, 0) / 30)
+      expect lines[0].ends_with(" seats 2/2 trips 2") and lines[1..] == [unload, second]
+    }
+
+    in_port = osprey_is_at(66, 0)
+    expect in_port
+      == ["BOAT osprey begin now seats 2/2 trips 2", "UNLOAD osprey leave now {landed}", second]
+    _ = send(sides[0], "TRANSFER {today("17:06")} osprey port {landed}")
+    expect rounds() == in_port
+    expect shown("AT-RISK").is_empty()
+    _ = send(sides[1], "TRANSFER {today("17:06")} osprey port {landed}")
+    expect shown("COUNT") == ["COUNT 2 aboard 0 on-turbines 2 unconfirmed 0"]
+    for minute in 67..=105 {
+      lines = osprey_is_at(minute, 18_520 * min(minute - 66, 30) / 30)
+      expect lines[0].ends_with(" seats 0/2 trips 2") and lines[1..] == [second]
+    }
+  })
+}
+
+test "when one of four full boats breaks down, one more trip collects its twelve" {
+  with_server(() => {
+    boats = ["gull", "osprey", "tern"]
+    give(["FORECAST 1.0 {today("18:00")}"])
+    for boat in boats { give(["BOAT {boat} 12 22 1.5"]) }
+    for t in 0..16 {
+      team = "a{t} b{t} c{t}"
+      give(["TECH {team}", "TURBINE t{t} {35_000 + t % 4 * 1_000} {t / 4 * 1_000}"])
+      both_report("osprey", "08:00", "osprey t{t} {team}")
+    }
+
+    expect send("gull", "HELLO token-for-tests-gull") == "OK skipper gull"
+    for boat in boats {
+      expect send(boat, "POSITION {today("12:00")} 35000 0") == "OK"
+    }
+
+    expect shown("AT-RISK").size == 12
+
+    for boat in boats { give(["TRIPS {boat} 2"]) }
+    expect shown("AT-RISK").is_empty()
+    expect shown("UNLOAD") is [unload] and unload.words().count() == 4 + 12
   })
 }
 
