@@ -3,8 +3,8 @@
 import random
 import ./name { Name }
 import ./round { Round }
-import ./site { Abilities, Trips }
-import ./trip { Pickup, Vessel, boarding_seconds, unloading_seconds }
+import ./site { Abilities, Point, Trips }
+import ./trip { Pickup, Vessel, boarding_seconds, docking_seconds, unloading_seconds }
 
 // The search makes this many attempts for each trip that a boat may make, or fewer when so many are
 // waiting that each one is slow.
@@ -224,6 +224,10 @@ fn Problem.has_seat(self, route: Route, call: Size, slot: Slot) -> Bool {
   load.has_seat(@waiting[call].person, @vessel(slot.boat, slot.trip))
 }
 
+fn Problem.stops_at(self, load: Load, position: Point) -> Bool {
+  load.calls.any(call => @waiting[call].position == position)
+}
+
 // The pickup that comes before position `at` of a trip.
 fn Problem.before(self, load: Load, at: Size) -> read Pickup? {
   @waiting[try load.calls.get(at - 1)]
@@ -340,16 +344,18 @@ fn Draft.insert(
   passed_over: Size? = none,
   saves_seats: Bool = false,
 ) -> Slot? {
-  person = problem.waiting[call].person
+  Pickup { person, position, .. } = problem.waiting[call]
   var best: Offer? = none
   for boat, route in @routes {
     if boat == passed_over { continue }
     seconds_left = problem.vessels[boat].seconds_left(problem.now)
     if route.seconds + boarding_seconds > seconds_left { continue }
 
+    has_time_to_dock = route.seconds + docking_seconds + boarding_seconds <= seconds_left
     for trip, load in route.trips {
       vessel = problem.vessel(boat, trip)
       if not load.has_seat(person, vessel) { continue }
+      if not has_time_to_dock and not problem.stops_at(load, position) { continue }
 
       seats_used = if saves_seats and not load.is_seated(person, vessel) { 1 } else { 0 }
       cost_before = problem.cost(vessel, route.seconds)
@@ -367,9 +373,9 @@ fn Draft.insert(
   @accept(problem, call, try best)
 }
 
-// Likewise, but the call begins a new trip. The largest boat comes first, since its trip is the
-// likeliest to save another. With `saves_seats`, no trip is cut in two, which could give someone a
-// seat on both halves.
+// Begins a new trip with a call that `insert` had no room for. The largest boat comes first, since
+// its trip is the likeliest to save another. With `saves_seats`, no trip is cut in two, which could
+// give someone a seat on both halves.
 fn Draft.add_trip(
   edit self,
   problem: Problem,
@@ -387,6 +393,9 @@ fn Draft.add_trip(
     seats_used = -vessel.abilities.seats
     cost_before = problem.cost(vessel, route.seconds)
     for trip, load in route.trips {
+      // If there's a seat, it was time that was short, and putting in only takes longer.
+      if load.has_seat(problem.waiting[call].person, problem.vessel(boat, trip)) { continue }
+
       for at in (if saves_seats { load.calls.size } else { 0 })..=load.calls.size {
         slot = Slot { boat, trip, at, puts_in: true }
         if not problem.may_put_in(route, slot) { continue }

@@ -2,7 +2,7 @@
 import ./name { Name }
 import ./site { Abilities, Knots, Point, Trips }
 
-const docking_seconds = 300        // to come alongside a turbine
+pub const docking_seconds = 300    // to come alongside a turbine
 pub const boarding_seconds = 120   // for each person to climb down
 pub const unloading_seconds = 600  // in port, however many step off
 

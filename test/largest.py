@@ -112,7 +112,7 @@ def land_everyone(leader):
         Client(boat).give(requests)
 
 
-def check_board(board):
+def check_board(board, seats=SEATS, trips=1, seconds_left=SECONDS_LEFT):
     """Checks the rules in NOTES.md against nothing but the board's text and the site's map."""
     rows = [line.split() for line in board]
     of_kind = lambda kind: [row[1:] for row in rows if row[0] == kind]
@@ -128,12 +128,42 @@ def check_board(board):
     for boat in boats:
         aboard = {row[0] for row in of_kind("PERSON") if boat in row[2:]}
         position, clock = (0, 0), seconds_of(rows[0][1])
-        for _, turbine, *team in (stop for stop in of_kind("STOP") if stop[0] == boat):
-            clock += math.dist(position, turbines[turbine]) * 3600 / (KNOTS * 1852)
-            clock += 300 + 120 * len(team)
-            position = turbines[turbine]
-            aboard.update(team)
-        assert len(aboard) <= SEATS and clock <= START + SECONDS_LEFT, boat
+        calls = [row for row in rows if row[0] in ("STOP", "UNLOAD") and row[1] == boat]
+        for kind, _, *words in calls:
+            place = turbines[words[0]] if kind == "STOP" else (0, 0)
+            clock += math.dist(position, place) * 3600 / (KNOTS * 1852)
+            position = place
+            if kind == "STOP":
+                clock += 300 + 120 * len(words[1:])
+                aboard.update(words[1:])
+                assert len(aboard) <= seats, boat
+            else:
+                assert words[2:] == sorted(aboard) and aboard, boat
+                clock += 600
+                aboard = set()
+        assert sum(call[0] == "UNLOAD" for call in calls) < trips, boat
+        assert clock <= START + seconds_left and all(call[0] == "STOP" for call in calls[-1:]), boat
+
+
+def check_trips(shore):
+    """Every boat has too few seats, and may make four trips."""
+    for in_service, seats, hours in [(100, 4, 300), (100, 12, 6), (5, 200, 60)]:
+        shore.give([f"BOAT {name} {seats} {KNOTS} 1.5" for name in boats])
+        shore.give([f"SERVICE {name} {'in' if i < in_service else 'out'}" for i, name in enumerate(boats)])
+        shore.give([f"FORECAST 1 {stamp(hours * 3600)}"] + [f"TRIPS {name} 1" for name in boats])
+        named = count_named(shore.show())
+        shore.give([f"TRIPS {name} 4" for name in boats])
+        assert count_named(shore.show()) < named
+
+        began = time.time()
+        shore.give([f"SERVICE {boats[0]} out"])
+        board = shore.show()
+        print(f"with {in_service} boats of {seats} seats and four trips, it took {time.time() - began:.2f} s")
+        check_board(board, seats, 4, hours * 3600)
+
+
+def count_named(board):
+    return len({line.split()[1] for line in board if line.startswith("AT-RISK ")})
 
 
 def check_screens(shore):
@@ -174,6 +204,7 @@ try:
     board = Client("wall").show()
     check_board(board)
     assert sum(line.startswith("REPORT ") for line in board) == 6 * len(people)
+    check_trips(Client("shore"))
     server.terminate()
     assert server.wait(20) == 0
 finally:
