@@ -37,7 +37,7 @@ pub fn make(situation: Situation, now: Moment, earlier: Plan) -> Board {
   // A name or a stop is only for a turbine that's listed for that person.
   claim every pickup in result.plan.missed { is_called_for(pickup, situation) }
   claim every round in result.plan.rounds {
-    every pickup in round.pickups() { is_called_for(pickup, situation) }
+    every pickup in round.pickups { is_called_for(pickup, situation) }
   }
 
   // Each boat in service has one round, so its seats aren't given out twice.

@@ -58,7 +58,7 @@ pub fn Edition.make(
   }
 
   prove every round in made.plan.rounds {
-    every pickup in round.pickups() {
+    every pickup in round.pickups {
       is_named_or_fetched(pickup.person, pickup.turbine, lines, made.plan)
     }
   }

@@ -6,11 +6,11 @@ import ./trip { Pickup, Vessel }
 pub data Plan { rounds: List<Round> = [], missed: List<Pickup> = [] }
 
 pub spec fn collects(rounds: [Round], pickup: Pickup) -> Bool {
-  any round in rounds { round.pickups().has(pickup) }
+  any round in rounds { round.pickups.has(pickup) }
 }
 
 pub spec fn is_drawn_from(round: Round, waiting: [Pickup]) -> Bool {
-  every pickup in round.pickups() { waiting.has(pickup) }
+  every pickup in round.pickups { waiting.has(pickup) }
 }
 
 pub fn make(vessels: [Vessel], waiting: [Pickup], now: Moment, earlier: Plan = Plan {}) -> Plan {
@@ -30,7 +30,7 @@ pub fn make(vessels: [Vessel], waiting: [Pickup], now: Moment, earlier: Plan = P
     invariant rounds.size == boat
 
     round = follow(vessel, routes[boat], waiting, now)
-    collected.extend(round.pickups())
+    collected.extend(round.pickups)
     rounds.push(round)
   }
 

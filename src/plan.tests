@@ -20,7 +20,7 @@ fn waiting_at(person: Name, position: Point) -> Pickup {
 
 // Who each boat collects in order, and then who is missed, as in "ann bob / cy / missed dee".
 fn Plan.summary(self) -> Text {
-  names = @rounds.map(round => round.pickups().map(pickup => pickup.person).join(" "))
+  names = @rounds.map(round => round.pickups.map(pickup => pickup.person).join(" "))
   "{names.join(" / ")} / missed {@missed.map(pickup => pickup.person).join(" ")}".trim_end()
 }
 
@@ -84,9 +84,9 @@ test "the rounds accept all that's proposed, once, and have no room for what's m
   (vessels, waiting) = tight_day(seed, 3, 10)
   plan = make(vessels, waiting, now)
   proposed = routing.propose(vessels, waiting, now, [])
-  expect plan.rounds.map(round => round.pickups().size)
+  expect plan.rounds.map(round => round.pickups.size)
     == proposed.map(trips => trips.sum(calls => calls.size))
-  expect plan.rounds.sum(round => round.pickups().size) + plan.missed.size == waiting.size
+  expect plan.rounds.sum(round => round.pickups.size) + plan.missed.size == waiting.size
   for pickup in plan.missed {
     for round in plan.rounds {
       var longer = copy round
@@ -171,7 +171,7 @@ test "if every boat can bring back those whom it took out, nobody is named" {
 }
 
 fn first_begin(rounds: [Round]) -> Moment {
-  rounds.filter(round => not round.is_idle()).map(round => round.begin_by()).min()
+  rounds.filter(round => not round.pickups.is_empty()).map(round => round.begin_by()).min()
     else now + 24h * 365
 }
 
@@ -248,10 +248,10 @@ test "while boats follow the plan, the number who are named never grows" {
   for seed in 0..20 {
     (start, everyone) = tight_day(u64(seed), 6, 16)
     var vessels = start, waiting = everyone, plan = make(vessels, waiting, now)
-    while plan.rounds.find_where(round => not round.is_idle()) is some(i) {
+    while plan.rounds.find_where(round => not round.pickups.is_empty()) is some(i) {
       // The boat makes its first stop, which uses up some of its time.
-      stop = plan.rounds[i].pickups().chunks_by(pickup => pickup.turbine[..]).first()
-        else panic("no stop")
+      stop =
+        plan.rounds[i].pickups.chunks_by(pickup => pickup.turbine[..]).first() else panic("no stop")
       var done = Trip(vessels[i])
       for pickup in stop { expect done.try_add(pickup, vessels[i].seconds_left(now)) }
       vessels[i].aboard = done.manifest
@@ -305,7 +305,7 @@ test "the rounds accept every trip that's proposed, and nobody is sought twice" 
   expect plan.rounds.map(round => round.trips.map(one => one.pickups))
     == routing.propose(vessels, waiting, now, [])
       .map(trips => trips.map(calls => calls.map(call => waiting[call])))
-  expect plan.rounds.sum(round => round.pickups().size) + plan.missed.size == waiting.size
+  expect plan.rounds.sum(round => round.pickups.size) + plan.missed.size == waiting.size
 }
 
 test "raising a boat's trips never names more, and adds an unload only to name fewer" {
@@ -556,7 +556,7 @@ test "while crews follow their rounds, the plan stays as it was through every la
     clock += 4m
   }
 
-  expect plan.rounds.all(round => round.is_idle())
+  expect plan.rounds.all(round => round.pickups.is_empty())
 }
 
 test "a round that's under way is given up for a large gain, or when the fleet changes" {

@@ -10,8 +10,10 @@ pub type Round {
   pub readonly vessel: Vessel,
   pub readonly now: Moment,
   pub readonly trips: List<Trip>,
+  pub readonly pickups: List<Pickup> = [],  // those of all the trips
 }
   claim 1 <= @trips.size <= @vessel.trips
+  claim @pickups == @trips.flat_map(one => one.pickups)
 
   // **Seats.** Each Trip has its own. The first begins with everyone who may be aboard now, and the
   // others begin in port with nobody.
@@ -26,7 +28,7 @@ pub type Round {
   }
 
   // **Weather.** If the boat sets off now, they're all aboard by its deadline.
-  claim @is_idle() or @is_in_time(seconds_to_make(@trips))
+  claim @pickups.is_empty() or @is_in_time(seconds_to_make(@trips))
 
 spec fn Round.is_in_time(self, seconds: Int) -> Bool {
   @now.micros() + seconds * 1_000_000 <= @vessel.deadline.micros()
@@ -44,28 +46,28 @@ spec fn seconds_with_landing(one: Trip) -> Int {
 }
 
 pub fn Round.new(vessel: Vessel, now: Moment) -> Round {
-  claim result.vessel == vessel and result.now == now and result.pickups().is_empty()
+  claim result.vessel == vessel and result.now == now and result.pickups.is_empty()
 
   Round { vessel, now, trips: [Trip(vessel)] }
 }
 
-pub fn Round.pickups(self) -> List<Pickup> { @trips.flat_map(one => one.pickups) }
-
 pub spec fn Round.makes(self, stop: Stop) -> Bool {
-  any one in @trips { one.makes(stop) }
+  not stop.people.is_empty() and every person in stop.people {
+    any pickup in @pickups { pickup.person == person and pickup.turbine == stop.turbine }
+  }
 }
-
-pub fn Round.is_idle(self) -> Bool { @trips.all(one => one.pickups.is_empty()) }
 
 // The time that these trips take, if the boat puts in after each.
 fn seconds_to_land(trips: [Trip]) -> Int {
+  claim result >= 0 and result == trips.sum(one => seconds_with_landing(one))
+
   trips.sum(one => one.seconds + one.vessel.put_in_seconds(one.pickups.last()))
 }
 
 // Adds a pickup at the end of the last trip. Returns false if there's no seat or no time for it.
 pub fn Round.try_add(edit self, pickup: Pickup) -> Bool {
   claim @vessel == old @vessel and @now == old @now
-  claim @pickups() == if result { (old self).pickups() + [pickup] } else { (old self).pickups() }
+  claim @pickups == if result { old @pickups + [pickup] } else { old @pickups }
 
   // It's never refused if there's a free seat and enough time.
   spec present = (old @trips)[(old @trips).size - 1]
@@ -75,19 +77,23 @@ pub fn Round.try_add(edit self, pickup: Pickup) -> Bool {
   claim if present.manifest.size < @vessel.abilities.seats { result == @is_in_time(needed) }
 
   last = @trips.size - 1
-  @trips[last].try_add(pickup, @vessel.seconds_left(@now) - seconds_to_land(@trips[..last]))
+  seconds_left = @vessel.seconds_left(@now) - seconds_to_land(@trips[..last])
+  if not @trips[last].try_add(pickup, seconds_left) { return false }
+  @pickups.push(pickup)
+  true
 }
 
 // Puts in to port, and begins another trip with this pickup. Returns false if the boat has no trip
 // left, nobody to land or no time.
 pub fn Round.try_add_trip(edit self, pickup: Pickup) -> Bool {
   claim @vessel == old @vessel and @now == old @now
-  claim @pickups() == if result { (old self).pickups() + [pickup] } else { (old self).pickups() }
+  claim @pickups == if result { old @pickups + [pickup] } else { old @pickups }
 
   if @trips.size >= @vessel.trips or @trips[@trips.size - 1].manifest.is_empty() { return false }
   var next = Trip(@vessel.unloaded())
   if not next.try_add(pickup, @vessel.seconds_left(@now) - seconds_to_land(@trips)) { return false }
   @trips.push(next)
+  @pickups.push(pickup)
   true
 }
 
@@ -97,12 +103,17 @@ pub fn Round.begin_by(self, at: Size = 0) -> Moment {
   require at < @trips.size
 
   // A boat that sets off when it's told to finishes with the whole margin to spare.
-  claim if not @is_idle() and @now >= Moment.epoch() {
+  claim if not @pickups.is_empty() and @now >= Moment.epoch() {
     result.micros() + (seconds_to_make(@trips[at..]) + 15 * 60) * 1_000_000
       == @vessel.deadline.micros()
   }
 
   last = @trips.size - 1
   seconds = seconds_to_land(@trips[at..last]) + @trips[last].seconds
+  prove @trips[at..][..last - at] == @trips[at..last]
+  prove seconds == seconds_to_make(@trips[at..])
+  prove @trips[..last] == @trips[..at] + @trips[at..last]
+  prove @trips[..at].sum(one => seconds_with_landing(one)) >= 0
+  prove 0 <= seconds <= seconds_to_make(@trips)
   @vessel.deadline - Duration.from_seconds(seconds) - margin
 }

@@ -78,7 +78,7 @@ test "the last person of the last trip may be aboard at the deadline, and no lat
     _ = round.try_add(on_t1("ann"))
       and round.try_add_trip(on_t1("bob"))
       and round.try_add(on_t1("cy"))
-    expect round.pickups().size == collected and round.trips.size == min(collected, 2)
+    expect round.pickups.size == collected and round.trips.size == min(collected, 2)
   }
 }
 

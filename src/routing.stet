@@ -92,7 +92,7 @@ fn search(kept: Draft, start: Draft, problem: Problem, min_gain: F64) -> Draft {
 fn is_under_way(earlier: [Round], vessels: [Vessel], now: Moment) -> Bool {
   earlier.map(round => terms(round.vessel, now)) == vessels.map(vessel => terms(vessel, now))
     and earlier.any(round => {
-      round.vessel.trips > 1 and not round.is_idle() and round.begin_by() <= now + 5m
+      round.vessel.trips > 1 and not round.pickups.is_empty() and round.begin_by() <= now + 5m
     })
 }
 

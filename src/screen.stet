@@ -5,7 +5,7 @@ import ./head_count { HeadCount, Person }
 import ./name { Name }
 import ./round { Round }
 import ./trail { Report }
-import ./trip { Stop }
+import ./trip { Pickup, Stop }
 
 pub fn join(lines: [Text]) -> Text {
   claim result == lines.flat_map(line => "{line}\n".bytes)
@@ -16,7 +16,8 @@ pub fn join(lines: [Text]) -> Text {
 }
 
 pub fn lines(board: Board, revision: Int) -> List<Text> {
-  // Everyone whom the plan misses is named, and everyone whom it collects is in a stop.
+  // Everyone whom the plan misses is named, and everyone whom it collects is in a stop. Each
+  // call at port is written too.
   claim every pickup in board.plan.missed { result.has("AT-RISK {pickup.person} {pickup.turbine}") }
   claim every round in board.plan.rounds { shows_round(result, round) }
 
@@ -44,7 +45,7 @@ pub fn lines(board: Board, revision: Int) -> List<Text> {
   lines
 }
 
-// If it's an AT-RISK, a STOP or a PERSON line, then the board holds what it says.
+// If it's an AT-RISK, a STOP, an UNLOAD or a PERSON line, then the board holds what it says.
 spec fn is_true_to(line: [u8], board: Board) -> Bool {
   opaque
   (if line.starts_with("AT-RISK ") {
@@ -52,6 +53,9 @@ spec fn is_true_to(line: [u8], board: Board) -> Bool {
   })
     and (if line.starts_with("STOP ") {
       any round in board.plan.rounds { is_stop_line(line, round) }
+    })
+    and (if line.starts_with("UNLOAD ") {
+      any round in board.plan.rounds { is_call_of(line, round) }
     })
     and (if line.starts_with("PERSON ") {
       any person in board.count.people { is_person_line(line, person) }
@@ -112,26 +116,56 @@ fn boat_lines(board: Board) -> List<Text> {
 
 fn round_lines(round: Round, seen_at: Moment?) -> List<Text> {
   claim shows_round(result, round)
-  claim every line in result {
-    line.starts_with("B")
-      or line.starts_with("U")
-      or (line.starts_with("S") and is_stop_line(line, round))
-  }
+  claim every line in result { line.starts_with("B") or is_call_of(line, round) }
 
   var lines: List<Text> = [boat_line(round, seen_at)]
-  for at, trip in round.trips {
-    if at > 0 { lines.push(unload_line(round, at)) }
-    lines.append(trip.stops().map(stop => stop_line(round.vessel.name, stop)))
+  for at in 0..round.trips.size {
+    invariant lines.size > 0 and is_boat_line(lines[0], round)
+    invariant every done in 0..at { shows_trip(lines, round, done) }
+
+    lines.append(trip_lines(round, at))
   }
 
   lines
 }
 
+fn trip_lines(round: Round, at: Size) -> List<Text> {
+  require at < round.trips.size
+  claim shows_trip(result, round, at)
+  claim every line in result { is_call_of(line, round) }
+
+  // A trip's seats are only used after the call at port that frees them.
+  claim if at > 0 { result.size > 0 and is_unload_line(result[0], round, at) }
+
+  var lines = round.trips[at].stops().map(stop => stop_line(round.vessel.name, stop))
+  if at > 0 { lines.insert(0, unload_line(round, at)) }
+  lines
+}
+
+spec fn is_call_of(line: [u8], round: Round) -> Bool {
+  (line.starts_with("S") and is_stop_line(line, round))
+    or (line.starts_with("U") and any at in 1..round.trips.size { is_unload_line(line, round, at) })
+}
+
 spec fn shows_round(lines: [Text], round: Round) -> Bool {
-  (any line in lines { is_boat_line(line, round) }) and every pickup in round.pickups() {
-    any line in lines {
-      calls_for(line, round.vessel.name, pickup.person, pickup.turbine)
-    }
+  (any line in lines { is_boat_line(line, round) })
+    and (every at in 1..round.trips.size { shows_unload(lines, round, at) })
+    and calls_for_all(lines, round.vessel.name, round.pickups)
+}
+
+spec fn shows_trip(lines: [Text], round: Round, at: Int) -> Bool {
+  trip = round.trips.get(at) else return false
+  (at == 0 or shows_unload(lines, round, at))
+    and calls_for_all(lines, round.vessel.name, trip.pickups)
+}
+
+spec fn shows_unload(lines: [Text], round: Round, at: Int) -> Bool {
+  any line in lines { is_unload_line(line, round, at) }
+}
+
+spec fn calls_for_all(lines: [Text], boat: Name, pickups: [Pickup]) -> Bool {
+  every pickup in pickups {
+    any line in lines { calls_for(line, boat, pickup.person, pickup.turbine) }
   }
 }
 
@@ -153,7 +187,7 @@ spec fn is_boat_line(line: [u8], round: Round) -> Bool {
 }
 
 fn begin_text(round: Round, trip: Size) -> Text {
-  if round.is_idle() { return "none" }
+  if round.pickups.is_empty() { return "none" }
   begin = round.begin_by(trip).round_down(1m)
   if begin <= round.now { "now" } else { time_text(begin) }
 }
@@ -161,9 +195,18 @@ fn begin_text(round: Round, trip: Size) -> Text {
 // The call at port that comes before that trip.
 fn unload_line(round: Round, trip: Size) -> Text {
   require 0 < trip < round.trips.size
+  claim is_unload_line(result, round, trip) and result.starts_with("U")
 
   people = round.trips[trip - 1].manifest.sorted()
   "UNLOAD {round.vessel.name} leave {begin_text(round, trip)} {people.join(" ")}"
+}
+
+// It names everyone who may be aboard at the end of the trip before that one.
+spec fn is_unload_line(line: [u8], round: Round, trip: Int) -> Bool {
+  opaque
+  landed = round.trips.get(trip - 1) else return false
+  line.starts_with("UNLOAD {round.vessel.name} leave ")
+    and line.ends_with(" ".bytes + landed.manifest.sorted().join(" "))
 }
 
 fn stop_line(boat: Name, stop: Stop) -> Text {
