@@ -28,6 +28,7 @@ pub fn make(vessels: [Vessel], waiting: [Pickup], now: Moment, earlier: Plan = P
   var rounds = List<Round>(), collected = Set<Pickup>()
   for boat, vessel in vessels {
     invariant rounds.size == boat
+    invariant every pickup in waiting { collected.has(pickup) == collects(rounds, pickup) }
 
     round = follow(vessel, routes[boat], waiting, now)
     collected.extend(round.pickups)
