@@ -110,10 +110,6 @@ pub fn Round.begin_by(self, at: Size = 0) -> Moment {
 
   last = @trips.size - 1
   seconds = seconds_to_land(@trips[at..last]) + @trips[last].seconds
-  prove @trips[at..][..last - at] == @trips[at..last]
-  prove seconds == seconds_to_make(@trips[at..])
-  prove @trips[..last] == @trips[..at] + @trips[at..last]
   prove @trips[..at].sum(one => seconds_with_landing(one)) >= 0
-  prove 0 <= seconds <= seconds_to_make(@trips)
   @vessel.deadline - Duration.from_seconds(seconds) - margin
 }

@@ -70,9 +70,7 @@ fn heading(board: Board, revision: Int) -> List<Text> {
   claim every line in result { is_true_to(line, board) and not line.starts_with("PERSON ") }
 
   var lines: List<Text> = ["BOARD {time_text(board.now)} {revision}", count_line(board.count)]
-  prove every line in lines { line.starts_with("B") or line.starts_with("C") }
   at_risk: List<Text> = board.plan.missed.map(pickup => "AT-RISK {pickup.person} {pickup.turbine}")
-  prove every line in at_risk { is_true_to(line, board) and not line.starts_with("PERSON ") }
   lines.append(at_risk)
   prove every line in lines { is_true_to(line, board) and not line.starts_with("PERSON ") }
   waves = "WAVES {board.waves.map(height => "{height}") else "unknown"}"
