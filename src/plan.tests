@@ -344,6 +344,15 @@ test "a boat doesn't put in just to call for someone who is named anyway" {
     == "ann / missed bob bob"
 }
 
+test "a boat doesn't leave a turbine with an empty seat, only to come back for someone" {
+  seats = each(2..=5)
+  people = each(seats + 1..4 * seats)
+  osprey = Vessel { ..boat("osprey", seats, kilometres(20), 9h), trips: 4 }
+  waiting = List.filled_by(people, i => waiting_at("p{i}", kilometres(20)))
+  expect make([osprey], waiting, now).rounds[0].trips.map(one => one.pickups.size)
+    == waiting.chunks(seats).map(load => load.size)
+}
+
 test "a boat in port unloads before it goes out, if there's no time to come back" {
   osprey = Vessel { ..boat("osprey", 2, kilometres(0), 90m), aboard: ["cy"], trips: 2 }
   plan = make([osprey], ["ann", "bob"].map(name => waiting_at(name, kilometres(30))), now)

@@ -467,7 +467,13 @@ fn Score.is_clearly_better_than(self, other: Score, min_gain: F64) -> Bool {
 fn Draft.score(self, problem: Problem) -> Score {
   missed = @missed(problem)
   var cost = 0.0
-  for boat, route in @routes { cost += problem.cost(problem.vessels[boat], route.seconds) }
+  for boat, route in @routes {
+    cost += problem.cost(problem.vessels[boat], route.seconds)
+
+    // This is so small that it only settles ties, in favour of collecting people sooner.
+    for trip, load in route.trips { cost += F64(trip * load.calls.size) }
+  }
+
   Score { shortfall: (problem.people(missed).size, @unloads(), missed.size), cost }
 }
 
