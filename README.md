@@ -31,6 +31,7 @@ A request is a line of words. Times are RFC 3339, positions are whole metres eas
 | coordinator | `TURBINE name east north` | Adds or corrects a turbine. |
 | coordinator | `BOAT name seats knots max-wave` | Adds or corrects a boat. |
 | coordinator | `SERVICE boat in`, `SERVICE boat out` | Says whether the plan may use the boat. |
+| coordinator | `TRIPS boat n` | Allows the boat's round from 1 to 4 trips, counted from now. It has 1 until then, and `BOAT` and `SERVICE` leave the number alone. |
 
 A change is answered with `OK` once it's on disk, or with `ERR` and a reason. After `ERR send-again` or no reply it may or may not have been saved, and it's safe to send again, as long as that's before any correction of it. Any other `ERR` means that nothing changed. A bad token, an unknown command or a line of over 8 KB closes the connection.
 
@@ -69,10 +70,23 @@ Such a report counts even if its reply is `outdated`, and stops counting if it's
 
 - `BOARD` has the time and the number of changes so far. A screen should raise an alarm if that time is more than half a minute old.
 - `AT-RISK` names someone whom no boat has the seat or the time to collect, even by setting off now.
-- `BOAT` says when to begin, which is a time, `now` or `none`. Then come when the waves get too high for it, how many seats may be taken already, and when its position was last reported. Its `STOP`s follow in order.
+- `BOAT` says when to begin, which is a time, `now` or `none`. Then come when the waves get too high for it, how many seats may be taken already, and when its position was last reported. It ends with `trips n` if it's allowed more than one. Its `STOP`s and `UNLOAD`s follow in order.
 - `PERSON` lists each place where that person may be. That's both ends of a transfer that only one side has reported, but only the far end of one that both agreed on, even after one of them reports the next step from there. The turbine of each open drop is listed too. Someone who is unconfirmed keeps a seat on each such boat, is called for at each such turbine, and has `REPORT`s that show who said what. Those include an open drop's two reports, if nothing else lists its turbine.
 
-The limits are 2,000 technicians, 1,000 turbines and 100 boats of up to 200 seats. At that size, with everyone unconfirmed, a change reaches the board in about half a second.
+### Several trips
+A boat that's allowed several trips may put in to port and go out again:
+
+    BOAT osprey begin 2027-01-07T16:17:00Z deadline 2027-01-07T18:00:00Z seats 0/2 seen 2027-01-07T08:00:00Z trips 2
+    STOP osprey t1 ann bob
+    UNLOAD osprey leave 2027-01-07T17:06:00Z ann bob
+    STOP osprey t1 cy dee
+
+`UNLOAD` names everyone who may be aboard by then, and says when to leave port again, which is a time or `now`. It takes 10 minutes, and frees every seat. `begin` allows for the whole round, and `leave` for the rest of it, each with the same 15 minutes to spare. An `UNLOAD` is only a plan, so it stays on the board, and those people stay counted and keep their seats, until both sides report the landing.
+
+The plan names as few people as it can, then has as few `UNLOAD`s as it can, and then lets the boats begin about as late as it can. Boats in older data have one trip. An older build can't open the data once this one has saved a boat's trips, so take a copy before you upgrade.
+
+### Limits
+The limits are 2,000 technicians, 1,000 turbines and 100 boats of up to 200 seats. At that size, with everyone unconfirmed, a change reaches the board in about half a second at most, even with four trips for every boat and too few seats.
 
 ## What's proved
 The proofs begin at a request that has been read, from a caller who has signed in, and end at the board's text. They take the store's word for what it saves.
@@ -93,15 +107,17 @@ The first three hold whatever was reported, in any order. The last two go by the
 
 The first two go by all that was ever reported about someone, starting from no reports. They don't cover a trail that began in older data.
 
-**The plan** (src/board.stet, src/round.stet)
-- Each boat in service has one round. If it collects anyone, it has a seat for everyone whom it collects, and for everyone who may be aboard already. No seat is kept for anyone else.
+**The plan** (src/board.stet, src/round.stet, src/trip.stet)
+- Each boat in service has one round, with no more trips than it's allowed. A trip that collects anyone has a seat for everyone whom it collects, and the first also has one for everyone who may be aboard already. No seat is kept for anyone else.
+- Between two trips the boat puts in to port. It does that only if someone may be aboard, and never at the end of its round.
 - Anyone who may be on a turbine is either collected from it or at risk there, and never both.
-- If a boat sets off now, then by the travel times its round ends no later than the moment when the forecast passes its wave limit or runs out. Setting off by the time that's worked out for it leaves 15 minutes to spare. A travel time is never too short for the straight line at the boat's speed.
+- If a boat sets off now, then by the travel times its round ends no later than the moment when the forecast passes its wave limit or runs out. That counts every passage, and 10 minutes for each call at port. Setting off on a trip by the time that's worked out for it leaves 15 minutes to spare at the end of the round. A travel time is never too short for the straight line at the boat's speed.
 
 **The text** (src/edition.stet, src/screen.stet)
 - Each technician on the roster has one `PERSON` line and is in `COUNT` once, unless they've never been reported or are confirmed in port.
 - For each turbine on that line, they're in an `AT-RISK` or a `STOP`. Everyone whom the plan misses is written as `AT-RISK`.
 - Every `AT-RISK` and `STOP` comes from the plan, and is for a turbine that's listed for that person. A boat in service shows as many seats taken as there are people listed on it.
+- Each call at port has an `UNLOAD`, which ends with everyone who may be aboard by then, and there's no other `UNLOAD`. That it stands in the right place among the boat's `STOP`s is only tested.
 
 **Changes** (src/commands.stet, src/state.stet)
 - A report is recorded as its caller's own, with the time and places that they sent. A transfer that's accepted is added for everyone in it.
@@ -113,7 +129,12 @@ The first two go by all that was ever reported about someone, starting from no r
 - That a drop stays open when a report is over 48 hours late, which drops older data opens, and that repeats don't bring back someone who is ashore in it.
 - That on a true day nobody is sought at a turbine once both reports of their collection have arrived, if there's one team leader and each reporter's lines arrive in order. NOTES.md has the exceptions.
 - The quality of the plan, and that nobody is sought twice at one turbine. The search isn't exhaustive, so it could name someone whom a cleverer plan would collect. On 200 small, tight days it names as few as any plan could, and on 40 days when each boat can bring back its own teams it names nobody. On 400 small days, the first boat begins within 3 minutes of the latest possible time on average, and within 35 at worst.
+- The quality of the plan with several trips:
+  - On 300 small days, with up to three boats and seven pickups, it names as few as any plan could, with as few `UNLOAD`s. The first boat begins within 2 minutes of the latest possible time on average, and within 35 at worst. A run of 3,000 by hand did as well on names and `UNLOAD`s, but on 11 days it began over 35 minutes early, and once two hours.
+  - On 24 days when each of up to nine boats can bring back its own teams in full trips, it names nobody. It has one `UNLOAD` too many at most, and only when time is short and people are in doubt. By hand, with 80 boats and little time, it named nobody and had up to 8% too many.
+  - Raising a boat's trips names no more people, since the search begins from the plan that it had. After a restart it begins afresh, and could then name more than it did before, though no more than it would with one trip each.
+  - The plan stays as it was while crews follow it, through each landing.
 - The 5 minutes to come alongside and the 2 for each person, that a travel time isn't too long, and where each boat is.
-- The rest of the text: the order of the lines and of a boat's stops, the times that are written, `WAVES`, `REPORT`, and how `COUNT` divides those aboard from those on turbines.
+- The rest of the text: the order of the lines and of a boat's stops, the times that are written, `trips n`, `WAVES`, `REPORT`, and how `COUNT` divides those aboard from those on turbines.
 - Reading requests, signing in, who may give the other commands, and that a valid request is accepted.
 - That each board is made from the latest saved data, that every screen gets the same one, and that whatever got `OK` survives a crash or a power cut.
