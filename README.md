@@ -117,7 +117,7 @@ The first two go by all that was ever reported about someone, starting from no r
 - Each technician on the roster has one `PERSON` line and is in `COUNT` once, unless they've never been reported or are confirmed in port.
 - For each turbine on that line, they're in an `AT-RISK` or a `STOP`. Everyone whom the plan misses is written as `AT-RISK`.
 - Every `AT-RISK` and `STOP` comes from the plan, and is for a turbine that's listed for that person. A boat in service shows as many seats taken as there are people listed on it.
-- Each call at port has an `UNLOAD`, which ends with everyone who may be aboard by then, and there's no other `UNLOAD`. That it stands in the right place among the boat's `STOP`s is only tested.
+- Each call at port has an `UNLOAD`, which ends with everyone who may be aboard by then, and every `UNLOAD` is for such a call. That it's written once, in the right place among the boat's `STOP`s, is only tested.
 
 **Changes** (src/commands.stet, src/state.stet)
 - A report is recorded as its caller's own, with the time and places that they sent. A transfer that's accepted is added for everyone in it.
