@@ -2,7 +2,7 @@
 //
 // Radio links are patchy, so reports come late, twice and out of order. What counts is therefore
 // the time that each one gives for its transfer, and never when it arrived.
-part trail_drop_terms, trail_drops, trail_history, trail_terms, trail_upgrade
+part trail_drop_terms, trail_drops, trail_history, trail_terms, trail_upgrade, trail_withdrawal
 
 import server/store
 import ./name { Name }
@@ -392,20 +392,21 @@ pub fn Trail.whereabouts(self) -> Whereabouts {
   :unconfirmed(possible.sorted_by(place => place.label()))
 }
 
-// The reports that show why each place is listed. A drop's may include one that was replaced.
+// The reports that show why each place is listed. A drop's may include one that was replaced, but
+// not one that was withdrawn.
 pub fn Trail.reasons(self) -> List<Report> {
   claim every word in @standing { result.has(word) }
   claim every drop in @drops.open {
     @by_standing_reports().places().has(drop.first.to)
-      or (result.has(drop.first) and result.has(drop.second))
+      or every word in [drop.first, drop.second] { result.has(word) or @drops.withdrawn.has(word) }
   }
 
   explained = @by_standing_reports().places()
   var reports = copy @standing
   for drop in @drops.open {
     if not explained.has(drop.turbine()) {
-      reports.push_unique(drop.first)
-      reports.push_unique(drop.second)
+      if not @drops.withdrawn.has(drop.first) { reports.push_unique(drop.first) }
+      if not @drops.withdrawn.has(drop.second) { reports.push_unique(drop.second) }
     }
   }
 

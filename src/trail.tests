@@ -402,6 +402,118 @@ test "a drop that was closed in old data isn't reopened by repeating it" {
   expect saved_earlier(day[..saved]).after(day[2..4] + day[saved..]) == :confirmed(:port)
 }
 
+// ## Withdrawals
+
+// What's saved about one person.
+data Saved { trail: Trail, history: History }
+
+fn saved_after(reports: [Report]) -> Saved {
+  var saved = Saved { trail: Trail(), history: History(Trail()) }
+  saved.hear(reports)
+  saved
+}
+
+fn Saved.hear(edit self, reports: [Report]) {
+  for report in reports {
+    @trail.add(report)
+    @history.add(report)
+  }
+}
+
+fn Saved.withdraw(edit self, report: Report) -> Bool {
+  @trail.withdraw(edit @history, Withdrawal { by: report.by, at: report.at })
+}
+
+// Where the person is once each of those reports has been withdrawn.
+fn Saved.without(edit self, reports: [Report]) -> Whereabouts {
+  for report in reports { expect @withdraw(report) }
+  @trail.whereabouts()
+}
+
+fn by_both(minute: Int, from: Place, to: Place) -> List<Report> {
+  [skipper(minute, from, to), leader(minute, from, to)]
+}
+
+const boarding_of_both = by_both(0, :port, osprey)
+const drop_of_both = by_both(60, osprey, t1)
+const pickup_of_both = by_both(480, t1, osprey)
+
+test "withdrawing a day's transfers from the last to the first brings back each one before" {
+  var saved = saved_after(boarding_of_both + drop_of_both + pickup_of_both + landing_of_both)
+  expect saved.without(landing_of_both[..1]) == :unconfirmed([osprey, :port])
+  expect saved.without(landing_of_both[1..]) == :confirmed(osprey)
+  expect saved.without(pickup_of_both) == :confirmed(t1)
+  expect saved.without(drop_of_both) == :confirmed(osprey)
+  expect saved.without(boarding_of_both[..1]) == :unconfirmed([osprey, :port])
+  expect saved.without(boarding_of_both[1..]) == :confirmed(:port)
+}
+
+test "a report comes back when the agreement that cleared it is withdrawn" {
+  var saved = saved_after([leader(100, osprey, t2, "lee")] + landing_of_both)
+  expect saved.without([landing_of_both[each(0, 1)]]) == :unconfirmed([osprey, :port, t2])
+}
+
+test "withdrawing a correction doesn't bring back the report that it replaced" {
+  (slip, correction) = (skipper(60, osprey, t1), skipper(60, osprey, t2))
+  var saved = saved_after(boarding_of_both + [slip, correction])
+  expect saved.without([correction]) == :confirmed(osprey)
+  expect not saved.withdraw(slip)
+}
+
+test "one side's withdrawal leaves an agreed drop open, with only the other's report shown" {
+  first = each(0, 1)
+  (one, other) = (drop_of_both[first], drop_of_both[1 - first])
+  var saved = saved_after(drop_of_both)
+  is_landed = each(false, true)
+  if is_landed { saved.hear(landing_of_both) }
+  expect saved.without([one]).places().has(t1)
+  if not is_landed { saved.hear(landing_of_both) }
+  expect saved.trail.whereabouts() == left_on_t1
+  expect saved.trail.reasons() == landing_of_both + [other]
+  expect saved.without([other]) == :confirmed(:port)
+}
+
+test "one side may withdraw a drop while the other corrects it or reports a collection" {
+  taking_back = each(leader(60, :port, osprey), leader(480, t1, osprey))
+  var saved = saved_after(drop_of_both + landing_of_both + [taking_back])
+  expect saved.without([skipper(60, osprey, t1)]) == :confirmed(:port)
+}
+
+test "withdrawing a collection opens its drop again" {
+  var saved = saved_after(drop_of_both + pickup_of_both + landing_of_both)
+  expect saved.without([pickup_of_both[each(0, 1)]]) == left_on_t1
+}
+
+test "a drop that's withdrawn before the other side reports it was never agreed" {
+  var saved = saved_after(drop_of_both[..1])
+  expect saved.without(drop_of_both[..1]) == :confirmed(:port)
+  saved.hear(drop_of_both[1..] + landing_of_both)
+  expect saved.trail.is_ashore()
+}
+
+test "a drop that both sides withdrew has to be agreed afresh" {
+  var saved = saved_after(drop_of_both + landing_of_both)
+  expect saved.without(drop_of_both) == :confirmed(:port)
+  saved.hear(drop_of_both[..1])
+  expect saved.trail.is_ashore()
+  saved.hear(drop_of_both[1..])
+  expect saved.trail.reasons() == landing_of_both + drop_of_both
+}
+
+test "a report that sixteen more have crowded out comes back when they're withdrawn" {
+  var saved = saved_after([skipper(60, osprey, t1)] + many_visits())
+  expect saved.without(many_visits()) == :unconfirmed([osprey, t1])
+}
+
+test "repeats don't use up the history, and a year of visits leaves only its last reports" {
+  var saved = saved_after([])
+  for _ in 0..100 { saved.hear(boarding_of_both + drop_of_both) }
+  expect saved.without(drop_of_both) == :confirmed(osprey)
+
+  History { settled, recent, .. } = saved_after(daily_visits(t1, 0, 365)).history
+  expect recent.size == 64 and settled.reports.size == 2 and settled.drops == Drops {}
+}
+
 // ## Drawn cases
 
 // Few values, so that reports often agree, conflict and tie.

@@ -24,6 +24,8 @@ data Drops {
   // Reports up to this time may have been forgotten. A drop from then would seem never to have been
   // taken back, so repeating it mustn't open it.
   horizon: Moment? = none,
+  // The drops' own reports that their senders have withdrawn, and haven't sent again.
+  withdrawn: List<Report> = [],
 }
 
 fn Drops.add(edit self, report: Report) {
@@ -32,6 +34,7 @@ fn Drops.add(edit self, report: Report) {
   // A repeat of a drop's report counts too, since it undoes any correction of it.
   may_reopen = @reports.any(other => replaces(report, other)) or @has_drop_with(report)
   @reports.retain(other => not replaces(report, other))
+  @withdrawn.retain(other => other != report)
   if report.from is :turbine(_) or report.to is :turbine(_) { @reports.push(report) }
 
   spec agreed = @new_drops(report)
@@ -63,6 +66,24 @@ fn Drops.add(edit self, report: Report) {
   prove every word in heard {
     if sorted.holds(word) { @accounts_for(word, heard) }
   }
+}
+
+// Like a correction, this takes back only its sender's word. If a drop lasted just while both its
+// reports did, one side could take someone off a turbine alone.
+fn Drops.withdraw(edit self, withdrawal: Withdrawal) {
+  @reports.retain(report => not withdrawal.is_of(report))
+  @withdrawn = @agreed_reports().filter(word => withdrawal.is_of(word) or @withdrawn.has(word))
+  drops = (@open + @closed).filter(drop => {
+    not (@withdrawn.has(drop.first) and @withdrawn.has(drop.second))
+  })
+
+  @open = drops.filter(drop => not drop.is_closed_by(@reports))
+  @closed = drops.filter(drop => drop.is_closed_by(@reports))
+}
+
+fn Drops.agreed_reports(self) -> List<Report> {
+  drops = @open + @closed
+  drops.map(drop => drop.first) + drops.map(drop => drop.second)
 }
 
 // A report is taken back whatever its partner, so each needs to be in only one drop.
