@@ -514,6 +514,65 @@ test "repeats don't use up the history, and a year of visits leaves only its las
   expect recent.size == 64 and settled.reports.size == 2 and settled.drops == Drops {}
 }
 
+// The same reports, saved before histories were kept.
+fn saved_with_no_history(reports: [Report]) -> Saved {
+  trail = trail_of(reports)
+  Saved { trail, history: History(trail) }
+}
+
+test "a slip in old data can be withdrawn" {
+  slip = skipper(1_440, :port, osprey)
+  var saved = saved_with_no_history(daily_visits(t1, 0, each(-1, 0)) + [slip])
+  expect saved.without([slip]) == :confirmed(:port)
+  expect not saved.withdraw(slip)
+
+  too_late = skipper(180, osprey, t1)
+  saved = saved_with_no_history(boarding_of_both + [too_late] + drop_of_both)
+  expect saved.without([too_late]) == :confirmed(t1)
+}
+
+test "both sides can withdraw a new transfer that follows old data" {
+  var saved = saved_with_no_history(boarding_of_both + drop_of_both)
+  saved.hear(pickup_of_both + landing_of_both)
+  expect saved.without(pickup_of_both + landing_of_both) == :confirmed(t1)
+}
+
+test "only one side can withdraw a transfer in old data, if what it cleared may be gone" {
+  correction: List<Report> = if each(false, true) { [skipper(600, osprey, t2)] } else { [] }
+  var saved = saved_with_no_history(boarding_of_both + landing_of_both + correction)
+  expect saved.without(landing_of_both[..1]) == :unconfirmed([osprey, :port])
+
+  before = copy saved
+  expect not saved.withdraw(landing_of_both[1]) and saved == before
+  saved.hear([leader(600, osprey, t1)])
+  expect not saved.withdraw(landing_of_both[1])
+}
+
+test "the first of sixteen reports in old data stays, since it may have crowded out others" {
+  visits = many_visits()
+  var saved = saved_with_no_history(visits)
+  expect saved.without(visits.last_items(15)) == :unconfirmed([osprey, t2])
+  first = visits[visits.size - 16]
+  expect not saved.withdraw(first) and saved.trail.standing == [first]
+}
+
+test "an agreed transfer can be withdrawn by both sides until it's over 64 reports old" {
+  days = each(7, 8)
+  later = daily_visits(t2, 1, days)
+  var saved = saved_after(boarding_of_both + later)
+  expect saved.without(later) == :confirmed(osprey)
+  expect saved.without(boarding_of_both[..1]) == :unconfirmed([osprey, :port])
+  expect saved.withdraw(boarding_of_both[1]) == (days == 7)
+}
+
+test "an open drop can be withdrawn a month later, even if it was corrected" {
+  correction: List<Report> = if each(false, true) { [skipper(60, :port, osprey)] } else { [] }
+  var saved = saved_after(drop_of_both + correction + daily_visits(t2, 1, 30))
+  expect saved.without(drop_of_both[..1]) == left_on_t1
+  expect not saved.trail.reasons().has(drop_of_both[0]) and not saved.withdraw(drop_of_both[0])
+  expect saved.without(drop_of_both[1..]) == :confirmed(:port)
+}
+
 // ## Drawn cases
 
 // Few values, so that reports often agree, conflict and tie.
@@ -890,4 +949,110 @@ fn visits_under_way(transfers: [List<Report>], unsent: [Report]) -> Set<Place> {
   }
 
   places
+}
+
+// ## Drawn withdrawals
+
+// The ticket's words, with nothing forgotten.
+data Model {
+  // In the order of arrival, without those that were withdrawn.
+  heard: List<Report> = [],
+  current: List<Report> = [],
+  // The pairs of reports that have agreed on a drop, unless both were withdrawn.
+  drops: List<(Report, Report)> = [],
+}
+
+fn Model.hear(edit self, report: Report) {
+  @heard.push(report)
+  @current.retain(one => one.by != report.by or one.at != report.at)
+  @current.push(report)
+  for other in @current {
+    if report.to is :turbine(_) and is_one_transfer(report, other) { @drops.push((report, other)) }
+  }
+}
+
+fn Model.withdraw(edit self, report: Report) -> Bool {
+  count = @current.size
+  @current.retain(one => one.by != report.by or one.at != report.at)
+  @heard.retain(one => one.by != report.by or one.at != report.at)
+  @drops = @drops.filter(((a, b)) => @heard.has(a) or @heard.has(b))
+  @current.size < count
+}
+
+// The reports of agreed drops that haven't been taken back.
+fn Model.left_on_turbines(self) -> List<Report> {
+  @current.filter(word => {
+    side = @current.filter(one => (one.by is :leader(_)) == (word.by is :leader(_)))
+    @drops.any(((a, b)) => a == word or b == word)
+      and not side.any(one => one.from == word.to and one.at > word.at)
+  })
+}
+
+// It's mostly a report that has been sent, which may have been replaced or withdrawn.
+fn any_withdrawal(sent: [Report], edit rng: random.Rng) -> Report {
+  if rng.chance(0.8) and rng.choice(sent) is some(report) { report } else { any_report(edit rng) }
+}
+
+test "it's as if a withdrawn report had never come, except for an agreed drop" (seed: u64) {
+  var rng = random.new(seed), saved = saved_after([]), model = Model {}, sent = List<Report>()
+  for _ in 0..50 {
+    if rng.chance(0.5) {
+      report = any_withdrawal(sent, edit rng)
+      expect saved.withdraw(report) == model.withdraw(report)
+      expect saved.trail.reasons().all(one => one.by != report.by or one.at != report.at)
+    } else {
+      reports = any_transfer(edit rng)
+      saved.hear(reports)
+      sent.extend(reports)
+      for report in reports { model.hear(report) }
+    }
+
+    never_came = trail_of(model.heard)
+    expect Set.of(saved.trail.standing) == Set.of(never_came.standing)
+    expect saved.trail.by_standing_reports() == never_came.by_standing_reports()
+    expect Set.of(saved.trail.drops.open.map(drop => drop.turbine()))
+      == Set.of(model.left_on_turbines().map(word => word.to))
+  }
+}
+
+test "nothing that one side reports or withdraws takes someone off their turbine" (seed: u64) {
+  var rng = random.new(seed), sent = boarding_of_both + drop_of_both
+  var saved = if rng.chance(0.5) { saved_after(sent) } else { saved_with_no_history(sent) }
+  if rng.chance(0.5) { saved.hear(landing_of_both) }
+  is_skipper = rng.chance(0.5)
+  for _ in 0..200 {
+    reports = any_transfer(edit rng).filter(one => (one.by is :skipper(_)) == is_skipper)
+    saved.hear(reports)
+    sent.extend(reports)
+    report = any_withdrawal(sent, edit rng)
+    if (report.by is :skipper(_)) == is_skipper and rng.chance(0.3) { _ = saved.withdraw(report) }
+    expect saved.trail.whereabouts().places().has(t1)
+  }
+}
+
+// Up to two weeks of true reports, of which some may be in old data. One side may fall silent.
+test "however much is forgotten, withdrawals confirm nobody in the wrong place" (seed: u64) {
+  var rng = random.new(seed), sent = List<Report>(), minute = 0
+  places = journey(rng.below(56), edit rng)
+  silent_from = rng.below(80)
+  for step in 0..places.size - 1 {
+    minute += if rng.chance(0.3) { 15 } else { 360 }
+    sent.extend(
+      by_both(minute, places[step], places[step + 1])[..if step < silent_from { 2 } else { 1 }]
+    )
+  }
+
+  old_count = rng.below(sent.size + 1)
+  var saved = saved_with_no_history(sent[..old_count])
+  saved.hear(sent[old_count..])
+
+  // Mostly the latest first, since that uncovers what came before.
+  var left = copy sent, untried = copy sent
+  while not untried.is_empty() {
+    report = untried.remove(untried.size - 1 - rng.below(min(untried.size, 3)))
+    if saved.withdraw(report) { left.retain(one => one != report) }
+    if saved.trail.whereabouts() is :confirmed(place) {
+      expect trail_of(left).by_standing_reports() == :confirmed(place)
+    }
+  }
 }

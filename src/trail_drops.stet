@@ -81,6 +81,11 @@ fn Drops.withdraw(edit self, withdrawal: Withdrawal) {
   @closed = drops.filter(drop => drop.is_closed_by(@reports))
 }
 
+fn Drops.has_report_for(self, withdrawal: Withdrawal) -> Bool {
+  @reports.any(report => withdrawal.is_of(report))
+    or @agreed_reports().any(word => withdrawal.is_of(word) and not @withdrawn.has(word))
+}
+
 fn Drops.agreed_reports(self) -> List<Report> {
   drops = @open + @closed
   drops.map(drop => drop.first) + drops.map(drop => drop.second)

@@ -16,6 +16,8 @@ pub type History {
   settled: Trail,
   // In the order of arrival, with those that were replaced.
   recent: List<Report> = [],
+  // These can't be withdrawn, since each is the last sign of reports that `settled` has forgotten.
+  fixed: List<Report> = [],
 }
 
 // Begins at that trail, which is empty unless it was saved before histories were kept.
@@ -36,15 +38,55 @@ pub fn History.add(edit self, report: Report) {
   }
 }
 
-// Returns false, and changes nothing, if there's no such report. Any that it replaced goes too, or
-// sending the withdrawal twice would strike out a second report.
+// Returns false, and changes nothing, if there's no such report or it has to stay. Any that it
+// replaced goes too, or sending the withdrawal twice would strike out a second report.
 pub fn Trail.withdraw(edit self, edit history: History, withdrawal: Withdrawal) -> Bool {
-  if not history.recent.any(one => withdrawal.is_of(one)) { return false }
+  is_held = history.reports().any(one => withdrawal.is_of(one)) or @drops.has_report_for(withdrawal)
+  if not is_held or history.must_keep().any(one => withdrawal.is_of(one)) { return false }
 
-  history.recent.retain(one => not withdrawal.is_of(one))
+  history.withdraw(withdrawal)
   @drops.withdraw(withdrawal)
   self = Trail { ..history.settled.followed_by(history.recent), drops: @drops }
   true
+}
+
+fn History.reports(self) -> List<Report> { @settled.all_reports() + @recent }
+
+// Sixteen reports may have crowded out earlier ones, so the first of them stays too.
+fn History.must_keep(self) -> List<Report> {
+  reports = @settled.reports
+  @fixed + reports.filter(one => {
+    reports.count(other => supersedes(other, one)) == max_reports_per_reporter - 1
+  })
+}
+
+fn History.withdraw(edit self, withdrawal: Withdrawal) {
+  @recent.retain(one => not withdrawal.is_of(one))
+  settled = @settled.all_reports()
+  if not settled.any(one => withdrawal.is_of(one)) { return }
+
+  // If both reports of an agreed transfer went, nothing would show where the person was before it.
+  reports = @settled.crowded_out + @settled.reports
+  staying = @must_keep() + reports.filter(one => {
+    reports.any(other => withdrawal.is_of(other) and may_have_agreed(one, other))
+  })
+
+  @fixed = settled.filter(one => staying.any(other => replaces(one, other)))
+  others = settled.filter(one => not withdrawal.is_of(one)).sorted_by(one => one.at)
+  @settled = Trail { ..Trail().followed_by(others), drops: Drops {} }
+}
+
+// Their places aren't compared, since one of them may have been corrected after they agreed.
+fn may_have_agreed(a: Report, b: Report) -> Bool {
+  agree(a, Report { ..b, from: a.from, to: a.to })
+}
+
+// Every report that the trail still has, apart from its drops'. Some may be there twice.
+fn Trail.all_reports(self) -> List<Report> {
+  @crowded_out
+    + @known()
+    + @partners.map(partner => partner.report)
+    + @partners.filter_map(partner => partner.next)
 }
 
 fn Trail.followed_by(self, reports: [Report]) -> Trail {
