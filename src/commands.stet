@@ -1,11 +1,12 @@
 // Carries out the commands that change the saved data, and decides who may give each. Nothing here
 // waits.
 import ./access { Caller }
+import ./name { Name }
 import ./protocol { Command, Transfer }
 import ./refusal { Refusal }
 import ./site
 import ./state { State }
-import ./trail { Report, Reporter, Trail }
+import ./trail { Report, Reporter, Trail, Withdrawal }
 
 // How far a client's clock may be ahead. A report from further in the future would outrank the
 // true ones until its time came.
@@ -43,6 +44,10 @@ pub fn run(edit state: State, caller: Caller, command: Command, now: Moment) -> 
     :set_trips(boat, trips) => state.set_trips(boat, trips)
     :set_forecast(forecast) => state.set_forecast(forecast, now)
     :transfer(transfer) => return report_transfer(edit state, reporter(caller), transfer, now)
+    :withdraw(at, people) => {
+      check_has_happened(at, now)
+      return withdraw_reports(edit state, Withdrawal { by: reporter(caller), at }, people)
+    }
     :position(at, point) => {
       :skipper(boat) = caller else panic("only a skipper may report a position")
       check_has_happened(at, now)
@@ -75,6 +80,7 @@ fn may_give(caller: Caller, command: Command) -> Bool {
     :transfer(Transfer { from, to, .. }) => {
       caller is :leader(_) or caller == :skipper(from) or caller == :skipper(to)
     }
+    :withdraw(_, _) => caller is :skipper(_) | :leader(_)
     :position(_, _) => caller is :skipper(_)
   }
 }
@@ -119,6 +125,16 @@ fn report_transfer(edit state: State, by: Reporter, transfer: Transfer, now: Mom
   var reply = "OK"
   for name in transfer.people {
     reply.add(" {name}={outcome(state.add_report(name, report), report)}")
+  }
+
+  reply
+}
+
+fn withdraw_reports(edit state: State, withdrawal: Withdrawal, people: [Name]) -> Text {
+  var reply = "OK"
+  for name in people {
+    is_withdrawn = state.withdraw_report(name, withdrawal)
+    reply.add(" {name}={if is_withdrawn { "withdrawn" } else { "none" }}")
   }
 
   reply

@@ -134,6 +134,29 @@ test "someone who has left port stays on the roster until both sides have them b
   expect state.give(:coordinator, "REMOVE ann") == "ERR unknown ann"
 }
 
+test "a withdrawal is read and refused as a transfer is" {
+  var state = small_site()
+  _ = state.give(kim, "TRANSFER 2027-01-07T07:00:00Z port osprey ann")
+  expect state.give(:screen, "WITHDRAW 2027-01-07T07:00:00Z ann") == "ERR forbidden"
+  expect state.give(kim, "WITHDRAW") == "ERR usage WITHDRAW time name..."
+  expect state.give(kim, "WITHDRAW 2027-01-07T07:00:00Z ann b!") == "ERR bad name"
+  expect state.give(kim, "WITHDRAW 2027-01-07T12:05:01Z ann") == "ERR in-future"
+  expect state.give(:leader(each("lee", "osprey")), "WITHDRAW 2027-01-07T07:00:00Z ann")
+    == "OK ann=none"
+  expect state.give(kim, "WITHDRAW 2027-01-07T08:00:00+01:00 bob Ann ann")
+    == "OK bob=none ann=withdrawn ann=none"
+}
+
+test "someone who leaves the roster and joins it again has no reports to withdraw" {
+  var state = small_site()
+  for caller in [osprey, kim] {
+    _ = state.give(caller, "TRANSFER 2027-01-07T11:00:00Z osprey port ann")
+  }
+
+  for line in ["REMOVE ann", "TECH ann"] { expect state.give(:coordinator, line) == "OK" }
+  expect state.give(kim, "WITHDRAW 2027-01-07T11:00:00Z ann") == "OK ann=none"
+}
+
 test "a forecast replaces the one before, and only the coordinator enters it" {
   var state = small_site()
   expect state.give(:coordinator, "FORECAST 2 2027-01-07T20:00:00Z") == "OK"
@@ -241,6 +264,7 @@ test "whatever commands are given, the board can be made and lists all whom it c
     "FORECAST height time",
     "POSITION time metres metres",
     "TRANSFER time place place name name",
+    "WITHDRAW time name name",
   ]
   var rng = random.new(seed), state = small_site(), earlier = Plan {}
   for _ in 0..3 {

@@ -854,6 +854,159 @@ test "a drop that was never agreed is cleared by an agreed landing" {
   })
 }
 
+// ## Withdrawals
+
+// Both sides have reported that ann went aboard osprey at 07:00. Osprey's line named those people.
+fn with_boarding_of(people: Str, scenario: fn()) {
+  with_server(() => {
+    give(["TECH ann bob", "TURBINE t1 18520 0", "TURBINE t2 18520 1000"])
+    give(["BOAT osprey 12 20 1.5", "BOAT tern 12 20 1.5", "FORECAST 1.0 {today("18:00")}"])
+    expect send("osprey", "TRANSFER {today("07:00")} port osprey {people}").starts_with("OK ")
+    expect report_ann("kim", "07:00", "port osprey") == "OK ann=confirmed"
+    scenario()
+  })
+}
+
+fn withdraw(client: Str, clock: Str, people: Str) -> Text {
+  send(client, "WITHDRAW {today(clock)} {people}")
+}
+
+fn expect_only_ann_is_aboard() {
+  expect shown("COUNT") == ["COUNT 1 aboard 1 on-turbines 0 unconfirmed 0"]
+  expect shown("PERSON") == ["PERSON ann confirmed osprey"]
+  expect seats_taken() == ["1/12", "0/12"]
+  expect shown("STOP").is_empty() and shown("REPORT").is_empty()
+}
+
+test "someone who was reported aboard by mistake is ashore once that's withdrawn" {
+  with_boarding_of("ann bob", () => {
+    expect shown("COUNT") == ["COUNT 2 aboard 1 on-turbines 0 unconfirmed 1"]
+    expect seats_taken() == ["2/12", "0/12"]
+    expect withdraw("osprey", "07:00", "bob") == "OK bob=withdrawn"
+    expect_only_ann_is_aboard()
+    cut_the_power()
+    expect_only_ann_is_aboard()
+    expect send("shore", "REMOVE bob") == "OK"
+  })
+}
+
+test "a withdrawal is safe to send twice, and a report that follows it counts" {
+  with_boarding_of("ann bob", () => {
+    expect withdraw("osprey", "07:00", "bob") == "OK bob=withdrawn"
+    expect withdraw("osprey", "07:00", "bob") == "OK bob=none"
+    expect_only_ann_is_aboard()
+    expect send("osprey", "TRANSFER {today("07:00")} port osprey bob") == "OK bob=unconfirmed"
+    expect shown("PERSON").has("PERSON bob unconfirmed osprey port")
+  })
+}
+
+test "withdrawing a report with the wrong time lets the right one count" {
+  with_boarding_of("ann", () => {
+    _ = report_ann("kim", "08:00", "osprey t1")
+    _ = report_ann("osprey", "10:00", "osprey t1")
+    expect report_ann("osprey", "08:00", "osprey t1") == "OK ann=outdated"
+    if each(false, true) { cut_the_power() }
+    expect withdraw("osprey", "10:00", "ann bob") == "OK ann=withdrawn bob=none"
+    expect shown("PERSON") == ["PERSON ann confirmed t1"]
+    expect seats_taken() == ["0/12", "0/12"]
+  })
+}
+
+test "withdrawing a drop that one side reported takes away its stop" {
+  with_boarding_of("ann", () => {
+    _ = report_ann("kim", "08:00", "osprey t2")
+    expect shown("PERSON") == ["PERSON ann unconfirmed osprey t2"]
+      and turbines_called_at() == ["t2"]
+    expect withdraw("kim", "08:00", "ann") == "OK ann=withdrawn"
+    expect_only_ann_is_aboard()
+  })
+}
+
+test "withdrawing a collection frees its seat, and leaves the boat where it was seen" {
+  with_boarding_of("ann", () => {
+    drop_ann()
+    _ = report_ann("tern", "09:00", "t1 tern")
+    expect shown("PERSON") == ["PERSON ann unconfirmed t1 tern"]
+    expect withdraw("tern", "09:00", "ann") == "OK ann=withdrawn"
+    expect shown("PERSON") == ["PERSON ann confirmed t1"] and turbines_called_at() == ["t1"]
+    expect shown("BOAT")[1].ends_with(" seats 0/12 seen {today("09:00")}")
+  })
+}
+
+test "only its sender withdraws a report, by its exact time, in a line with nothing wrong" {
+  with_boarding_of("ann bob", () => {
+    for (client, clock) in [("kim", "07:00"), ("tern", "07:00"), ("osprey", "07:01")] {
+      expect withdraw(client, clock, "bob") == "OK bob=none"
+    }
+
+    expect withdraw("osprey", "07:00", "bob nobody") == "ERR unknown nobody"
+    expect send("osprey", "WITHDRAW soon bob") == "ERR bad time"
+    expect send("osprey", "WITHDRAW {today("07:00")}") == "ERR usage WITHDRAW time name..."
+    expect withdraw("shore", "07:00", "bob") == "ERR forbidden"
+    expect shown("PERSON").has("PERSON bob unconfirmed osprey port")
+  })
+}
+
+test "someone who landed yesterday is ashore again once today's slip is withdrawn" {
+  with_boarding_of("ann", () => {
+    for (clock, ends) in [("07:00", "port osprey"), ("17:00", "osprey port")] {
+      for client in ["osprey", "kim"] {
+        expect send(client, "TRANSFER 2027-01-06T{clock}:00Z {ends} bob").starts_with("OK ")
+      }
+    }
+
+    _ = send("osprey", "TRANSFER {today("07:00")} port osprey ann bob")
+    expect shown("COUNT") == ["COUNT 2 aboard 1 on-turbines 0 unconfirmed 1"]
+    expect withdraw("osprey", "07:00", "bob") == "OK bob=withdrawn"
+    expect_only_ann_is_aboard()
+  })
+}
+
+test "someone whom both sides left on a turbine is called for until both withdraw the drop" {
+  with_ann_out(() => {
+    drop_ann()
+    land_ann()
+    expect withdraw("osprey", "08:00", "ann") == "OK ann=withdrawn"
+    if each(false, true) { cut_the_power() }
+    expect shown("PERSON") == ["PERSON ann unconfirmed port t1"] and turbines_called_at() == ["t1"]
+    expect shown("REPORT") == [
+      "REPORT ann leader kim 2027-01-07T08:00:00Z osprey t1",
+      "REPORT ann leader kim 2027-01-07T15:59:00Z osprey port",
+      "REPORT ann skipper osprey 2027-01-07T15:59:00Z osprey port",
+    ]
+
+    expect withdraw("kim", "08:00", "ann") == "OK ann=withdrawn"
+    expect_ann_is_ashore()
+  })
+}
+
+test "whatever fails while several withdraw and report at once, each OK survives a power cut" {
+  with_boarding_of("ann bob", () => {
+    _ = report_ann("kim", "08:00", "osprey t2")
+    lines = [
+      ("osprey", "WITHDRAW {today("07:00")} ann bob"),
+      ("kim", "WITHDRAW {today("08:00")} ann"),
+      ("tern", "TRANSFER {today("07:00")} port tern bob"),
+    ]
+    replies = simulate(() => tasks.map(lines, ((client, line)) => send(client, line)))
+
+    power_loss()
+    start([])
+    expect send("new", "HELLO token-for-tests-osprey") == "OK skipper osprey"
+    board = send("new", "SHOW")
+    is_kept = [
+      not board.contains("\nREPORT bob skipper osprey "),
+      not board.contains(" t2"),
+      board.contains("\nREPORT bob skipper tern "),
+    ]
+    for i, reply in replies { expect is_kept[i] or not reply.starts_with("OK") }
+
+    // The line was saved for both people, or for neither.
+    outcome = if is_kept[0] { "none" } else { "withdrawn" }
+    expect send("new", lines[0].1) == "OK ann={outcome} bob={outcome}"
+  })
+}
+
 // ## Screens
 
 const everyone: [Str; 5] = ["shore", "osprey", "tern", "kim", "wall"]

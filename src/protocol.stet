@@ -18,6 +18,7 @@ pub type Command =
   | set_trips(boat: Name, trips: Trips)
   | set_forecast(Forecast)
   | transfer(Transfer)
+  | withdraw(at: Moment, people: List<Name>)
   | position(at: Moment, point: Point)
 
 // Returns the token in a connection's first line.
@@ -83,6 +84,10 @@ fn parse_command(verb: Str, arguments: [Str]) -> Command {
         to: parse_name(to),
         people: arguments[3..].map(word => parse_name(word)),
       })
+    }
+    "WITHDRAW" => {
+      [at, _, ..] = arguments else fail Refusal.usage("WITHDRAW time name...")
+      :withdraw(parse_time(at), arguments[1..].map(word => parse_name(word)))
     }
     "POSITION" => {
       [at, east, north] = arguments else fail Refusal.usage("POSITION time east north")

@@ -8,7 +8,7 @@ import ./head_count { Person }
 import ./name { Name }
 import ./refusal { Refusal }
 import ./site { Abilities, Boat, Place, Point, Trips }
-import ./trail { Report, Trail }
+import ./trail { History, Report, Trail, Withdrawal }
 
 const max_technicians = 2_000
 const max_turbines = 1_000
@@ -19,6 +19,8 @@ const max_forecast_length = 24h * 16
 
 pub type State {
   pub readonly roster: store.Table<Name, Trail> = store.Table(),
+  // Only withdrawals read these, so they're kept out of the trails that every board copies.
+  histories: store.Table<Name, History> = store.Table(),
   pub readonly turbines: store.Table<Name, Point> = store.Table(),
   pub readonly boats: store.Table<Name, Boat> = store.Table(),
   pub readonly forecast: Forecast = Forecast {},
@@ -46,9 +48,11 @@ pub State is saved_state.Stored {
     proved require kept_on_roster
 
     // A trail with no reports means ashore, so this would take someone out of the count too.
-    keeps_reports = after.roster.all_changes(before.roster, (_, old_trail, new_trail) => {
+    keeps_reports = after.roster.all_changes(before.roster, (name, old_trail, new_trail) => {
       match (old_trail, new_trail) {
-        (some(was), some(trail)) => was.standing.is_empty() or not trail.standing.is_empty()
+        (some(was), some(trail)) => {
+          was.standing.is_empty() or not trail.standing.is_empty() or after.has_withdrawn_all(name)
+        }
         else => true
       }
     })
@@ -102,6 +106,7 @@ pub fn State.remove_technician(edit self, name: Name) {
   trail = @roster.get(name) else fail Refusal.unknown(name)
   if not trail.is_ashore() { fail Refusal.not_ashore(name) }
   @roster.remove(name)
+  @histories.remove(name)
 }
 
 // Returns the technician's trail, with the report in it.
@@ -116,16 +121,35 @@ pub fn State.add_report(edit self, name: Name, report: Report) -> Trail {
   claim @roster.differs_only_at(old @roster, name)
 
   edit trail = @roster.get_to_edit(name) else fail Refusal.unknown(name)
+  var history = @histories.get(name) else History(trail)
   trail.add(report)
+  history.add(report)
+  @histories.put(name, history)
   trail
 }
 
-// Everyone on the roster is still there, and whoever had reports still has some.
+// Returns false if the technician has no such report to withdraw.
+pub fn State.withdraw_report(edit self, name: Name, withdrawal: Withdrawal) -> Bool {
+  var trail = @roster.get(name) else fail Refusal.unknown(name)
+  var history = @histories.get(name) else History(trail)
+  if not trail.withdraw(edit history, withdrawal) { return false }
+
+  @roster.put(name, trail)
+  @histories.put(name, history)
+  true
+}
+
+fn State.has_withdrawn_all(self, name: Name) -> Bool {
+  @histories.get(name) is some(history) and history.is_empty()
+}
+
+// Everyone on the roster is still there, and whoever had reports still has some or has had them all
+// withdrawn.
 pub spec fn State.keeps_everyone(self, before: State) -> Bool {
   every name: Name {
     if before.roster.row(name) is some(was) {
       @roster.row(name) is some(trail)
-        and (was.standing.is_empty() or not trail.standing.is_empty())
+        and (was.standing.is_empty() or not trail.standing.is_empty() or @has_withdrawn_all(name))
     }
   }
 }

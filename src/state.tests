@@ -32,6 +32,11 @@ test "someone's reports can be added to, but not wiped" {
   expect not is_allowed(state => state.roster.put("ann", Trail()))
 }
 
+test "someone's last report can be withdrawn" {
+  withdrawal = Withdrawal { by: going_out.by, at: going_out.at }
+  expect is_allowed(state => { expect state.withdraw_report("ann", withdrawal) })
+}
+
 test "a turbine or a boat can be corrected, but not removed" {
   expect is_allowed(state => state.set_turbine("t1", site.port_position))
   expect is_allowed(state => state.set_service("osprey", false))

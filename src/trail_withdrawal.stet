@@ -20,10 +20,14 @@ pub type History {
   fixed: List<Report> = [],
 }
 
+pub History is store.Row
+
 // Begins at that trail, which is empty unless it was saved before histories were kept.
 pub fn History.new(trail: Trail) -> History {
   History { settled: Trail { ..trail, drops: Drops {} } }
 }
+
+pub fn History.is_empty(self) -> Bool { @settled.standing.is_empty() and @recent.is_empty() }
 
 pub fn History.add(edit self, report: Report) {
   // Of a run of repeats, the first and the last are enough. So they can't use up the history.
