@@ -147,6 +147,29 @@ test "a withdrawal is read and refused as a transfer is" {
     == "OK bob=none ann=withdrawn ann=none"
 }
 
+// Three people share most lines, so their histories are filed at different times.
+test "withdrawing a line leaves everyone as they were before it, on any day" (seed: u64) {
+  var rng = random.new(seed), state = small_site()
+  expect state.give(:coordinator, "TECH cy") == "OK"
+  transfers = ["port osprey", "osprey t1", "t1 osprey", "osprey t2", "t2 osprey", "osprey port"]
+  for step in 0..80 {
+    at = noon - 1h * (80 - step)
+    people = ["ann", "bob", "cy"].filter(_ => rng.chance(0.8)).join(" ")
+    (before, ends) = (state.accounts(), transfers[rng.below(transfers.size)])
+    callers = [osprey, kim].filter(_ => rng.chance(0.8))
+    for caller in callers { _ = state.give(caller, "TRANSFER {at} {ends} {people}") }
+    if rng.chance(0.2) {
+      for caller in callers { _ = state.give(caller, "WITHDRAW {at} ann bob cy") }
+      expect state.accounts() == before
+    }
+  }
+}
+
+// Where each person may be, and why.
+fn State.accounts(self) -> List<(trail.Whereabouts, Set<Report>)> {
+  @situation().roster.map(person => (person.trail.whereabouts(), Set.of(person.trail.reasons())))
+}
+
 test "someone who leaves the roster and joins it again has no reports to withdraw" {
   var state = small_site()
   for caller in [osprey, kim] {

@@ -5,10 +5,11 @@ import server/store
 import ./board { Situation }
 import ./forecast { Forecast }
 import ./head_count { Person }
+import ./histories { Histories }
 import ./name { Name }
 import ./refusal { Refusal }
 import ./site { Abilities, Boat, Place, Point, Trips }
-import ./trail { History, Report, Trail, Withdrawal }
+import ./trail { Report, Trail, Withdrawal }
 
 const max_technicians = 2_000
 const max_turbines = 1_000
@@ -19,8 +20,7 @@ const max_forecast_length = 24h * 16
 
 pub type State {
   pub readonly roster: store.Table<Name, Trail> = store.Table(),
-  // Only withdrawals read these, so they're kept out of the trails that every board copies.
-  histories: store.Table<Name, History> = store.Table(),
+  histories: Histories = Histories(),
   pub readonly turbines: store.Table<Name, Point> = store.Table(),
   pub readonly boats: store.Table<Name, Boat> = store.Table(),
   pub readonly forecast: Forecast = Forecast {},
@@ -51,7 +51,9 @@ pub State is saved_state.Stored {
     keeps_reports = after.roster.all_changes(before.roster, (name, old_trail, new_trail) => {
       match (old_trail, new_trail) {
         (some(was), some(trail)) => {
-          was.standing.is_empty() or not trail.standing.is_empty() or after.has_withdrawn_all(name)
+          was.standing.is_empty()
+            or not trail.standing.is_empty()
+            or after.histories.is_emptied(name)
         }
         else => true
       }
@@ -121,26 +123,20 @@ pub fn State.add_report(edit self, name: Name, report: Report) -> Trail {
   claim @roster.differs_only_at(old @roster, name)
 
   edit trail = @roster.get_to_edit(name) else fail Refusal.unknown(name)
-  var history = @histories.get(name) else History(trail)
+  @histories.add(name, trail, report)
   trail.add(report)
-  history.add(report)
-  @histories.put(name, history)
   trail
 }
 
 // Returns false if the technician has no such report to withdraw.
 pub fn State.withdraw_report(edit self, name: Name, withdrawal: Withdrawal) -> Bool {
   var trail = @roster.get(name) else fail Refusal.unknown(name)
-  var history = @histories.get(name) else History(trail)
+  var history = @histories.get(name, trail)
   if not trail.withdraw(edit history, withdrawal) { return false }
 
   @roster.put(name, trail)
   @histories.put(name, history)
   true
-}
-
-fn State.has_withdrawn_all(self, name: Name) -> Bool {
-  @histories.get(name) is some(history) and history.is_empty()
 }
 
 // Everyone on the roster is still there, and whoever had reports still has some or has had them all
@@ -149,7 +145,9 @@ pub spec fn State.keeps_everyone(self, before: State) -> Bool {
   every name: Name {
     if before.roster.row(name) is some(was) {
       @roster.row(name) is some(trail)
-        and (was.standing.is_empty() or not trail.standing.is_empty() or @has_withdrawn_all(name))
+        and (was.standing.is_empty()
+          or not trail.standing.is_empty()
+          or @histories.is_emptied(name))
     }
   }
 }

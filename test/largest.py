@@ -162,6 +162,37 @@ def check_trips(shore):
         check_board(board, seats, 4, hours * 3600)
 
 
+def check_withdrawals(shore, leader):
+    """A line's worth of people have full histories. Both sides misreport a day, and withdraw it."""
+    boat, turbine, team = boats[0], next(iter(turbines)), people[:240]
+    sides = [leader, Client(boat)]
+    ends = [f"port {boat}", f"{boat} {turbine}", f"{turbine} {boat}", f"{boat} port"]
+
+    def report(offsets):
+        for offset, places in zip(offsets, ends):
+            for side in sides:
+                side.give([f"TRANSFER {stamp(offset)} {places} {' '.join(team)}"])
+
+    for day in range(-12, -3):
+        report([day * 86400 + hour * 3600 for hour in range(4)])
+    before = accounts(shore.show())
+    slips = [-40, -30, -20]
+    report(slips)
+    assert accounts(shore.show()) != before
+
+    began = time.time()
+    for offset in slips:
+        for side in sides:
+            reply = side.ask(f"WITHDRAW {stamp(offset)} {' '.join(team)}")
+            assert reply.split() == ["OK"] + [f"{name}=withdrawn" for name in team]
+    print(f"six withdrawals for {len(team)} people took {time.time() - began:.2f} s")
+    assert accounts(shore.show()) == before
+
+
+def accounts(board):
+    return [line for line in board if line.startswith(("COUNT ", "PERSON ", "REPORT "))]
+
+
 def count_named(board):
     return len({line.split()[1] for line in board if line.startswith("AT-RISK ")})
 
@@ -205,6 +236,7 @@ try:
     check_board(board)
     assert sum(line.startswith("REPORT ") for line in board) == 6 * len(people)
     check_trips(Client("shore"))
+    check_withdrawals(Client("shore"), Client("kim"))
     server.terminate()
     assert server.wait(20) == 0
 finally:
