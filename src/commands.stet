@@ -26,7 +26,23 @@ pub fn run(edit state: State, caller: Caller, command: Command, now: Moment) -> 
     every person in transfer.people { State.add_report(name: person) returned _ }
   }
 
-  claim if succeeds and command is not :remove_technician(_) { state.keeps_everyone(old state) }
+  // Likewise a withdrawal, so nobody can withdraw another's report.
+  claim before State.withdraw_report(_, name, withdrawal) {
+    command is :withdraw(at, people)
+      and people.has(name)
+      and withdrawal.at == at
+      and is_caller(withdrawal.by, caller)
+  }
+
+  claim if succeeds and command is :withdraw(_, people) {
+    state.only_withdraws_for(people, old state)
+      and every person in people { State.withdraw_report(name: person) returned _ }
+  }
+
+  claim if succeeds and command is not :remove_technician(_) | :withdraw(_, _) {
+    state.keeps_everyone(old state)
+  }
+
   claim if succeeds and command is :remove_technician(name) {
     (old state).roster.row(name) is some(trail)
       and trail.is_ashore()
@@ -66,6 +82,13 @@ spec fn is_from(report: Report, caller: Caller, transfer: Transfer) -> Bool {
       :skipper(boat) => caller == :skipper(boat) and (boat == transfer.from or boat == transfer.to)
       :leader(name) => caller == :leader(name)
     }
+}
+
+spec fn is_caller(by: Reporter, caller: Caller) -> Bool {
+  match by {
+    :skipper(boat) => caller == :skipper(boat)
+    :leader(name) => caller == :leader(name)
+  }
 }
 
 fn may_give(caller: Caller, command: Command) -> Bool {
@@ -131,6 +154,11 @@ fn report_transfer(edit state: State, by: Reporter, transfer: Transfer, now: Mom
 }
 
 fn withdraw_reports(edit state: State, withdrawal: Withdrawal, people: [Name]) -> Text {
+  claim state.only_withdraws_for(people, old state)
+  claim if succeeds {
+    every person in people { State.withdraw_report(name: person) returned _ }
+  }
+
   var reply = "OK"
   for name in people {
     is_withdrawn = state.withdraw_report(name, withdrawal)

@@ -46,3 +46,7 @@ pub fn Histories.remove(edit self, name: Name) {
 pub fn Histories.is_emptied(self, name: Name) -> Bool {
   @filed.get(name) is some(history) and history.is_empty() and not @unfiled.has(name)
 }
+
+pub spec fn Histories.is_same_for(self, name: Name, other: Histories) -> Bool {
+  @filed.row(name) == other.filed.row(name) and @unfiled.row(name) == other.unfiled.row(name)
+}

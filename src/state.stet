@@ -113,8 +113,17 @@ pub fn State.remove_technician(edit self, name: Name) {
 
 // Returns the technician's trail, with the report in it.
 pub fn State.add_report(edit self, name: Name, report: Report) -> Trail {
-  claim before Trail.add(trail, added) { (old @roster).row(name) == trail and added == report }
-  claim if succeeds { Trail.add called }
+  claim before Histories.add(_, person, trail, added) {
+    person == name and (old @roster).row(name) == trail and added == report
+  }
+
+  // The history adds to a trail of its own. Then the report is added to the person's.
+  claim before Trail.add(trail, added) {
+    if Histories.add returned _ { (old @roster).row(name) == trail and added == report }
+  }
+
+  claim if succeeds { Histories.add returned _ }
+  claim after Histories.add returned _ { Trail.add called }
   claim fails == ((old @roster).row(name) is none)
   claim if succeeds {
     @roster.row(name) == result and not result.standing.is_empty()
@@ -130,6 +139,17 @@ pub fn State.add_report(edit self, name: Name, report: Report) -> Trail {
 
 // Returns false if the technician has no such report to withdraw.
 pub fn State.withdraw_report(edit self, name: Name, withdrawal: Withdrawal) -> Bool {
+  claim before Trail.withdraw(trail, _, made) {
+    (old @roster).row(name) == trail and made == withdrawal
+  }
+
+  claim fails == ((old @roster).row(name) is none)
+  claim @only_withdraws_for([name], old self)
+  claim if succeeds and not result { identical(self, old self) }
+  claim if succeeds and result {
+    @roster.row(name) is some(trail) and trail.is_rid_of(withdrawal)
+  }
+
   var trail = @roster.get(name) else fail Refusal.unknown(name)
   var history = @histories.get(name, trail)
   if not trail.withdraw(edit history, withdrawal) { return false }
@@ -139,15 +159,30 @@ pub fn State.withdraw_report(edit self, name: Name, withdrawal: Withdrawal) -> B
   true
 }
 
-// Everyone on the roster is still there, and whoever had reports still has some or has had them all
-// withdrawn.
-pub spec fn State.keeps_everyone(self, before: State) -> Bool {
-  every name: Name {
-    if before.roster.row(name) is some(was) {
+// Nothing has changed but those people's reports, and whoever had some still has or has had them
+// all withdrawn.
+pub spec fn State.only_withdraws_for(self, people: [Name], before: State) -> Bool {
+  identical(self, State { ..before, roster: @roster, histories: @histories }) and every name: Name {
+    if not people.has(name) {
+      @roster.row(name) == before.roster.row(name)
+        and @histories.is_same_for(name, before.histories)
+    } else if before.roster.row(name) is some(was) {
       @roster.row(name) is some(trail)
         and (was.standing.is_empty()
           or not trail.standing.is_empty()
           or @histories.is_emptied(name))
+    } else {
+      @roster.row(name) is none
+    }
+  }
+}
+
+// Everyone on the roster is still there, and whoever had reports still has some.
+pub spec fn State.keeps_everyone(self, before: State) -> Bool {
+  every name: Name {
+    if before.roster.row(name) is some(was) {
+      @roster.row(name) is some(trail)
+        and (was.standing.is_empty() or not trail.standing.is_empty())
     }
   }
 }

@@ -401,6 +401,12 @@ pub fn Trail.reasons(self) -> List<Report> {
       or every word in [drop.first, drop.second] { result.has(word) or @drops.withdrawn.has(word) }
   }
 
+  claim every word in result {
+    @standing.has(word)
+      or (not @drops.withdrawn.has(word)
+        and any drop in @drops.open { word == drop.first or word == drop.second })
+  }
+
   explained = @by_standing_reports().places()
   var reports = copy @standing
   for drop in @drops.open {

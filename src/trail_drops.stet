@@ -71,14 +71,23 @@ fn Drops.add(edit self, report: Report) {
 // Like a correction, this takes back only its sender's word. If a drop lasted just while both its
 // reports did, one side could take someone off a turbine alone.
 fn Drops.withdraw(edit self, withdrawal: Withdrawal) {
+  claim @reports == (old @reports).filter(one => not is_struck(one, withdrawal))
+  claim @is_sorted() and every drop in @all() { (old self).all().has(drop) }
+  claim every drop in (old self).all() { @open.has(drop) or not is_open_by(drop, @reports) }
+  claim every drop in @all() {
+    every word in [drop.first, drop.second] {
+      @withdrawn.has(word) == (is_struck(word, withdrawal) or (old @withdrawn).has(word))
+    }
+  }
+
   @reports.retain(report => not withdrawal.is_of(report))
   @withdrawn = @agreed_reports().filter(word => withdrawal.is_of(word) or @withdrawn.has(word))
-  drops = (@open + @closed).filter(drop => {
-    not (@withdrawn.has(drop.first) and @withdrawn.has(drop.second))
-  })
-
+  drops = @open + @closed
   @open = drops.filter(drop => not drop.is_closed_by(@reports))
   @closed = drops.filter(drop => drop.is_closed_by(@reports))
+
+  // If both its reports have been withdrawn, it has to be agreed afresh.
+  @closed.retain(drop => not (@withdrawn.has(drop.first) and @withdrawn.has(drop.second)))
 }
 
 fn Drops.has_report_for(self, withdrawal: Withdrawal) -> Bool {

@@ -153,6 +153,34 @@ spec fn Trail.has_kept(self, one: Report, added: Report) -> Bool {
     and ((@cleared + @reports).has(one) or any partner in @partners { partner.next == one })
 }
 
+// ## Withdrawals
+
+spec fn is_struck(report: Report, withdrawal: Withdrawal) -> Bool {
+  report.by == withdrawal.by and report.at == withdrawal.at
+}
+
+// The report doesn't stand, and isn't shown as an open drop's.
+pub spec fn Trail.is_rid_of(self, withdrawal: Withdrawal) -> Bool {
+  (every word in @standing { not is_struck(word, withdrawal) }) and every drop in @drops.open {
+    every word in [drop.first, drop.second] {
+      not is_struck(word, withdrawal) or @drops.withdrawn.has(word)
+    }
+  }
+}
+
+// Each of those reports stands, unless it's replaced or overtaken by the others or by `earlier`.
+spec fn Trail.has_heard(self, reports: [Report], earlier: [Report]) -> Bool {
+  every i, word in reports {
+    @standing.has(word) or is_overtaken(word, earlier + reports) or is_replaced(word, i, reports)
+  }
+}
+
+spec fn is_replaced(word: Report, position: Int, reports: [Report]) -> Bool {
+  any i, other in reports {
+    i > position and other.by == word.by and other.at == word.at and other != word
+  }
+}
+
 // ## Steps in the proofs
 
 spec fn are_the_agreed(agreed: [Report], reports: [Report]) -> Bool {

@@ -45,6 +45,37 @@ pub fn History.add(edit self, report: Report) {
 // Returns false, and changes nothing, if there's no such report or it has to stay. Any that it
 // replaced goes too, or sending the withdrawal twice would strike out a second report.
 pub fn Trail.withdraw(edit self, edit history: History, withdrawal: Withdrawal) -> Bool {
+  claim if not result { self == old self and history == old history }
+  claim if result { @is_rid_of(withdrawal) }
+
+  // A recent report can be withdrawn, unless its sender gave the same time in an older one.
+  claim if (any one in (old history).recent { is_struck(one, withdrawal) })
+      and every one in (old history).fixed + (old history).settled.reports {
+        not is_struck(one, withdrawal)
+      } {
+    result
+  }
+
+  // The other recent reports are all kept. Each stands, unless those that are left set it aside.
+  claim if result {
+    history.recent == (old history).recent.filter(one => not is_struck(one, withdrawal))
+      and @has_heard(history.recent, kept(history.settled))
+      and every one in kept(history.settled) { not is_struck(one, withdrawal) }
+  }
+
+  claim if result { @standing.is_empty() == history.is_empty() }
+  claim if result and (old history).settled.has_true_partners() {
+    @has_true_partners() and history.settled.has_true_partners()
+  }
+
+  // An agreed drop is listed unless, by the reports that are left, each side has taken it back.
+  spec left = (old @drops).reports.filter(one => not is_struck(one, withdrawal))
+  claim if result {
+    every drop in (old @drops).all() {
+      if is_open_by(drop, left) { @whereabouts().places().has(drop.first.to) }
+    }
+  }
+
   is_held = history.reports().any(one => withdrawal.is_of(one)) or @drops.has_report_for(withdrawal)
   if not is_held or history.must_keep().any(one => withdrawal.is_of(one)) { return false }
 
@@ -65,6 +96,10 @@ fn History.must_keep(self) -> List<Report> {
 }
 
 fn History.withdraw(edit self, withdrawal: Withdrawal) {
+  claim @recent == (old @recent).filter(one => not is_struck(one, withdrawal))
+  claim every one in kept(@settled) { not is_struck(one, withdrawal) }
+  claim if (old @settled).has_true_partners() { @settled.has_true_partners() }
+
   @recent.retain(one => not withdrawal.is_of(one))
   settled = @settled.all_reports()
   if not settled.any(one => withdrawal.is_of(one)) { return }
@@ -94,7 +129,31 @@ fn Trail.all_reports(self) -> List<Report> {
 }
 
 fn Trail.followed_by(self, reports: [Report]) -> Trail {
+  claim result.has_heard(reports, kept(self))
+  claim every one in kept(result) { kept(self).has(one) or reports.has(one) }
+  claim result.standing.is_empty() == (@standing.is_empty() and reports.is_empty())
+  claim if @has_true_partners() { result.has_true_partners() }
+
+  spec heard = kept(self) + reports
   var trail = copy self
-  for report in reports { trail.add(report) }
+  for at, report in reports {
+    invariant every one in kept(trail) { heard.has(one) }
+    invariant every i in 0..at {
+      trail.standing.has(reports[i])
+        or is_overtaken(reports[i], heard)
+        or is_replaced(reports[i], i, reports)
+    }
+
+    spec before = trail
+    trail.add(report)
+    prove every word in before.standing + [report] {
+      trail.standing.has(word)
+        or is_overtaken(word, heard)
+        or (word != report and word.by == report.by and word.at == report.at)
+    } by {
+      stays_overtaken(word, kept(before) + [report], heard)
+    }
+  }
+
   trail
 }
