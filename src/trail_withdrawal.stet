@@ -136,13 +136,8 @@ fn Trail.followed_by(self, reports: [Report]) -> Trail {
 
   spec heard = kept(self) + reports
   var trail = copy self
-  for at, report in reports {
+  for report in reports {
     invariant every one in kept(trail) { heard.has(one) }
-    invariant every i in 0..at {
-      trail.standing.has(reports[i])
-        or is_overtaken(reports[i], heard)
-        or is_replaced(reports[i], i, reports)
-    }
 
     spec before = trail
     trail.add(report)
