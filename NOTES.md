@@ -20,7 +20,7 @@ Each says what the program does until the owner decides.
 11. Nobody can withdraw another's report, and a withdrawal changes nothing for anyone whom it doesn't name.
 
 ## Other rules
-- Nobody can settle a conflict alone, not even the coordinator. It takes a skipper and a team leader who report the same transfer, or who each take a drop back.
+- Nobody can overrule another's report, not even the coordinator. Unless its sender withdraws it, settling a conflict takes a skipper and a team leader who report the same transfer, or who each take a drop back.
 - Each boat gets one round, of up to as many trips as the coordinator allows it, from 1 to 4. They're counted from now, so a boat that has just unloaded has them all again.
 - Putting in takes the passage to port, 10 minutes there and the passage on. Everyone who may be aboard lands, and the next trip has every seat free. The plan counts the whole 10 minutes until both sides have reported the landing.
 - A round may begin by putting in, even with more people than seats. It never ends by putting in, and never puts in with nobody who may be aboard.

@@ -25,6 +25,7 @@ A request is a line of words. Times are RFC 3339, positions are whole metres eas
 | everyone | `SHOW` | Sends the board, with every change so far. |
 | everyone | `WATCH` | Sends the board from now on, after changes and every 10 seconds. Other requests still work. |
 | skipper, leader | `TRANSFER time from to name...` | These people stepped between a boat and a turbine, or a boat and `port`. Skippers report only for their own boat. |
+| skipper, leader | `WITHDRAW time name...` | Strikes out the sender's own report about each of these people that has exactly that time. |
 | skipper | `POSITION time east north` | Where the boat is. Send it every minute or so while under way. |
 | coordinator | `FORECAST height until [height until]...` | Replaces the forecast. Each height holds until its time, from now or from the time before. |
 | coordinator | `TECH name...`, `REMOVE name` | Adds to the roster, or removes someone who is ashore. |
@@ -33,17 +34,33 @@ A request is a line of words. Times are RFC 3339, positions are whole metres eas
 | coordinator | `SERVICE boat in`, `SERVICE boat out` | Says whether the plan may use the boat. |
 | coordinator | `TRIPS boat n` | Allows the boat's round from 1 to 4 trips, counted from now. It has 1 until then, and `BOAT` and `SERVICE` leave the number alone. |
 
-A change is answered with `OK` once it's on disk, or with `ERR` and a reason. After `ERR send-again` or no reply it may or may not have been saved, and it's safe to send again, as long as that's before any correction of it. Any other `ERR` means that nothing changed. A bad token, an unknown command or a line of over 8 KB closes the connection.
+A change is answered with `OK` once it's on disk, or with `ERR` and a reason. After `ERR send-again` or no reply it may or may not have been saved, and it's safe to send again, as long as that's before any correction or withdrawal of it. Any other `ERR` means that nothing changed. A bad token, an unknown command or a line of over 8 KB closes the connection.
 
 A transfer is **confirmed** when a skipper and a team leader give the same from and to, with times at most 10 minutes apart, no other report contradicts them, and no drop is open elsewhere. Reports may arrive late, twice or in any order. To correct one, send the right one with the same time or, unless it was an agreed drop, a later one. Of two with the same sender and time, the last to arrive holds. The reply is like `OK ann=confirmed bob=unconfirmed cy=outdated`, where `outdated` means that later reports have overtaken this one, so check its time.
 
+### Withdrawing a report
+Correct a report if it had the wrong places. If it had the wrong person or the wrong time, withdraw it, and then send the right one if there is one. The board goes by the other reports about that person, as if this one had never come, and someone who was in no other is ashore again. The boat's position and its `seen` stay as they are.
+
+The reply is like `OK ann=withdrawn bob=none`. `none` means that the server holds no such report from that sender, and that nothing changed for that person, so it's safe to send twice. The line is refused as a `TRANSFER` is for a bad or future time, a bad name or someone who isn't on the roster. A report that arrives after its withdrawal counts like any other, even if it's only a repeat.
+
+It has these limits:
+
+- **An agreed drop takes both sides.** One side's withdrawal removes its `REPORT` line, but the drop stays open until the other side takes it back too.
+- **A correction goes along with the report that it replaced.** To get that one back, send it again.
+- **The last 64 reports to arrive about a person** are kept in full, which is eight ordinary days. A run of repeats counts as two at most. An older report, or one from before the upgrade that added `WITHDRAW`, can be withdrawn while the server still has it, as it does any with a `REPORT` line. But that may not bring back the reports that it had overtaken.
+- **Some of those older reports have to stay,** and get `none`, since without them someone who is offshore could look ashore. Once one is withdrawn, the other side's older reports within 10 minutes of it stay. So does the first of 16 that are still held from one sender. Correct such a report instead, or have both sides report a later transfer.
+- **After 48 hours a drop may not reopen.** That's when its collection is withdrawn after a report about the same person that's dated 48 hours later.
+
+An older build can't open the data once this one has saved a report, so take a copy before you upgrade.
+
 ### Open drops
-When both sides agree on a transfer from a boat to a turbine, that drop is **open** until each side has taken it back. Later transfers don't close it, even if they're agreed, since a reused list looks just the same. A side takes it back in either of two ways:
+When both sides agree on a transfer from a boat to a turbine, that drop is **open** until each side has taken it back. Later transfers don't close it, even if they're agreed, since a reused list looks just the same. A side takes it back in any of three ways:
 
 - **Report the person leaving that turbine,** dated after that side's report of the drop. Any skipper or any team leader may. The two sides needn't name the same boat, or be within 10 minutes of each other.
 - **Correct the drop,** by having its sender report something different with exactly the same time. A later time won't do.
+- **Withdraw the drop,** which also only its sender can do.
 
-Such a report counts even if its reply is `outdated`, and stops counting if it's replaced. While a drop is open, its turbine is listed, and the person is called for there or named. They can't be confirmed anywhere else or removed, and the drop keeps no seat on its boat.
+Such a report counts even if its reply is `outdated`, and stops counting if it's replaced or withdrawn. While a drop is open, its turbine is listed, and the person is called for there or named. They can't be confirmed anywhere else or removed, and the drop keeps no seat on its boat.
 
 ### Late reports
 - A report has up to **48 hours** to arrive. One that comes after a report about the same person that's dated 48 hours later still closes an open drop, but may not open or reopen one. An open drop is never forgotten.
@@ -71,7 +88,7 @@ Such a report counts even if its reply is `outdated`, and stops counting if it's
 - `BOARD` has the time and the number of changes so far. A screen should raise an alarm if that time is more than half a minute old.
 - `AT-RISK` names someone whom no boat has the seat or the time to collect, even by setting off now.
 - `BOAT` says when to begin, which is a time, `now` or `none`. Then come when the waves get too high for it, how many seats may be taken already, and when its position was last reported. It ends with `trips n` if it's allowed more than one. Its `STOP`s and `UNLOAD`s follow in order.
-- `PERSON` lists each place where that person may be. That's both ends of a transfer that only one side has reported, but only the far end of one that both agreed on, even after one of them reports the next step from there. The turbine of each open drop is listed too. Someone who is unconfirmed keeps a seat on each such boat, is called for at each such turbine, and has `REPORT`s that show who said what. Those include an open drop's two reports, if nothing else lists its turbine.
+- `PERSON` lists each place where that person may be. That's both ends of a transfer that only one side has reported, but only the far end of one that both agreed on, even after one of them reports the next step from there. The turbine of each open drop is listed too. Someone who is unconfirmed keeps a seat on each such boat, is called for at each such turbine, and has `REPORT`s that show who said what. Those include an open drop's two reports, if nothing else lists its turbine, unless they've been withdrawn.
 
 ### Several trips
 A boat that's allowed several trips may put in to port and go out again:
@@ -86,7 +103,7 @@ A boat that's allowed several trips may put in to port and go out again:
 The plan names as few people as it can, then has as few `UNLOAD`s as it can, and then lets the boats begin about as late as it can. Boats in older data have one trip. An older build can't open the data once this one has saved a boat's trips, so take a copy before you upgrade.
 
 ### Limits
-The limits are 2,000 technicians, 1,000 turbines and 100 boats of up to 200 seats. At that size, with everyone unconfirmed, a change reaches the board in about half a second at most, even with four trips for every boat and too few seats.
+The limits are 2,000 technicians, 1,000 turbines and 100 boats of up to 200 seats. At that size, with everyone unconfirmed, a change reaches the board in about half a second at most, even with four trips for every boat and too few seats. A withdrawal for 240 people with 64 reports each takes about 0.1 s.
 
 ## What's proved
 The proofs begin at a request that has been read, from a caller who has signed in, and end at the board's text. They take the store's word for what it saves.
@@ -98,14 +115,22 @@ The proofs begin at a request that has been read, from a caller who has signed i
 - The end of a standing report is always listed. Its start is ruled out only if the other side reported the same transfer and hasn't replaced that report. That report has to stand too, or else its sender's next one, if any, has to start where it ended, with no agreed return since.
 - A place is listed for someone who is unconfirmed only if a drop is open there, or a standing report starts or ends there. Its start doesn't count if the other side reported the same transfer, and next reported the person leaving where it ended, unless both have had them back at the start since. No report stands once it has been overtaken.
 
-The first three hold whatever was reported, in any order. The last two go by the reports that are still kept, and keeping enough of them is only tested. The fourth also takes for granted that saved data was written by this program.
+The first three hold whatever was reported, in any order, but the second and third don't cover someone who has had a report withdrawn. The last two go by the reports that are still kept, and keeping enough of them is only tested. The fourth also takes for granted that saved data was written by this program.
 
 **Open drops** (src/trail_history.stet, src/trail_drops.stet)
 - Once both sides agree on a drop, its turbine is listed and the person isn't ashore until each side has taken it back. That holds whatever else is reported, in any order, as long as no report is 48 hours late.
 - However late the reports are, a drop is open only if both sides agreed on it and one of them hasn't taken it back. It adds its turbine to the places listed, and nothing else.
 - Someone who is ashore in older data is ashore when it's opened.
 
-The first two go by all that was ever reported about someone, starting from no reports. They don't cover a trail that began in older data.
+The first two go by all that was ever reported about someone, starting from no reports. They don't cover a trail that began in older data, or one that has had a report withdrawn.
+
+**Withdrawals** (src/commands.stet, src/state.stet, src/trail_withdrawal.stet)
+- A withdrawal is its caller's own, for the time that they sent, and one that's accepted is tried for everyone in it. It changes nothing that's saved about anyone else, or about any boat, and nothing at all for someone who has no report to withdraw.
+- A report that's withdrawn doesn't stand, and isn't among the reasons that are shown for that person.
+- A report in the history's last 64 can be withdrawn, unless its sender gave the same time in an older one. The rest of those 64 are kept, and each stands unless the reports that are left replace or overtake it.
+- After a withdrawal, an agreed drop that's still remembered has its turbine listed unless, by the reports that are left, each side has taken it back.
+
+These are about one withdrawal, and go by the history that's saved. That it has the right reports is only tested.
 
 **The plan** (src/board.stet, src/round.stet, src/trip.stet)
 - Each boat in service has one round, with no more trips than it's allowed. A trip that collects anyone has a seat for everyone whom it collects, and the first also has one for everyone who may be aboard already. No seat is kept for anyone else.
@@ -121,12 +146,14 @@ The first two go by all that was ever reported about someone, starting from no r
 
 **Changes** (src/commands.stet, src/state.stet)
 - A report is recorded as its caller's own, with the time and places that they sent. A transfer that's accepted is added for everyone in it.
-- No command takes someone who is offshore off the roster, wipes someone's reports, or removes a turbine or a boat. Those three are also checked on every change.
+- No command takes someone who is offshore off the roster, leaves someone with no reports while their history has any, or removes a turbine or a boat. Those three are also checked on every change.
 - A change's reply is `OK` only if the store has said that it's saved.
 
 ## What's only tested
 - That enough reports are kept: that delays and repeats don't change the outcome when no report replaces another, that a transfer stays agreed after 16 more reports or after one side's report of it is cleared, and that a correction isn't forgotten.
 - That a drop stays open when a report is over 48 hours late, which drops older data opens, and that repeats don't bring back someone who is ashore in it.
+- Any run of reports and withdrawals: that the outcome is as if a withdrawn report had never come, apart from an agreed drop, and that nothing one side reports or withdraws takes someone off their turbine.
+- Which older reports can be withdrawn, that doing so confirms nobody in the wrong place, and the words of a withdrawal's reply.
 - That on a true day nobody is sought at a turbine once both reports of their collection have arrived, if there's one team leader and each reporter's lines arrive in order. NOTES.md has the exceptions.
 - The quality of the plan, and that nobody is sought twice at one turbine. The search isn't exhaustive, so it could name someone whom a cleverer plan would collect. On 200 small, tight days it names as few as any plan could, and on 40 days when each boat can bring back its own teams it names nobody. On 400 small days, the first boat begins within 3 minutes of the latest possible time on average, and within 35 at worst.
 - The quality of the plan with several trips:
