@@ -48,7 +48,7 @@ It has these limits:
 - **An agreed drop takes both sides.** One side's withdrawal removes its `REPORT` line, but the drop stays open until the other side takes it back too.
 - **A correction goes along with the report that it replaced.** To get that one back, send it again.
 - **The last 64 reports to arrive about a person** are kept in full, which is eight ordinary days. A run of repeats counts as two at most. An older report, or one from before the upgrade that added `WITHDRAW`, can be withdrawn while the server still has it, as it does any with a `REPORT` line. But that may not bring back the reports that it had overtaken.
-- **Some of those older reports have to stay,** and get `none`, since without them someone who is offshore could look ashore. Once one is withdrawn, the other side's older reports within 10 minutes of it stay. So does the first of 16 that are still held from one sender. Correct such a report instead, or have both sides report a later transfer.
+- **Some of those older reports have to stay,** and get `none`, since without them someone who is offshore could look ashore. If two from opposite sides are within 10 minutes of each other, withdrawing one may fix the other in place. And if one sender has 16 of them, the first stays. Correct such a report instead, or have both sides report a later transfer.
 - **After 48 hours a drop may not reopen.** That's when its collection is withdrawn after a report about the same person that's dated 48 hours later.
 
 An older build can't open the data once this one has saved a report, so take a copy before you upgrade.
