@@ -108,45 +108,50 @@ The limits are 2,000 technicians, 1,000 turbines and 100 boats of up to 200 seat
 ## What's proved
 The proofs begin at a request that has been read, from a caller who has signed in, and end at the board's text. They take the store's word for what it saves.
 
-**Reports** (src/trail.stet, src/trail_history.stet)
-- Someone who has been reported is confirmed just when all the reports that stand give the same transfer, each has one from the other side within 10 minutes of it, and no drop is open anywhere else.
-- Every report stands until its sender replaces it or reports something later, or an agreed transfer clears it. That takes a skipper's and a team leader's reports of the same from and to, at most 10 minutes apart. Both have to be over 10 minutes after it, or else be later and start where it ended.
-- Once someone is confirmed at a place, it stays listed however many reports one side then makes, as long as the other side says nothing more about them.
-- The end of a standing report is always listed. Its start is ruled out only if the other side reported the same transfer and hasn't replaced that report. That report has to stand too, or else its sender's next one, if any, has to start where it ended, with no agreed return since.
-- A place is listed for someone who is unconfirmed only if a drop is open there, or a standing report starts or ends there. Its start doesn't count if the other side reported the same transfer, and next reported the person leaving where it ended, unless both have had them back at the start since. No report stands once it has been overtaken.
+Below, a report **stands** while the board still goes by it, and a place is **listed** if it's on the person's `PERSON` line. A transfer is **agreed** if a skipper and a team leader gave the same from and to, at most 10 minutes apart.
 
-The first three hold whatever was reported, in any order, but the second and third don't cover someone who has had a report withdrawn. The last two go by the reports that are still kept, and keeping enough of them is only tested. The fourth also takes for granted that saved data was written by this program.
+**Reports** (src/trail.stet, src/trail_history.stet)
+- Someone with reports is confirmed just when all those that stand are of one agreed transfer, and no drop is open anywhere else.
+- A report stands until its sender replaces it or reports something later, or an agreed transfer clears it, and no longer. That transfer has to be over 10 minutes later, or else be later and start where the report ended. What it cleared may stay cleared if it's then corrected.
+- Once someone is confirmed at a place, no reports from one side alone can take that place off their line.
+- The place where a standing report ends is always listed. So is its start, unless the other side reported the same transfer and has cast no doubt on it since. Replacing that report casts doubt, and so does a next report that starts somewhere else, or an agreed return to the start.
+- No other place is listed for someone who is unconfirmed, except for an open drop. Nor does a report list its start once the other side has reported the same transfer and then the next step from it, unless both have had the person back there since.
+
+These go by the reports that the server still keeps. That it keeps enough of them is only tested, and that saved data was written by this program is taken for granted.
 
 **Open drops** (src/trail_history.stet, src/trail_drops.stet)
-- Once both sides agree on a drop, its turbine is listed and the person isn't ashore until each side has taken it back. That holds whatever else is reported, in any order, as long as no report is 48 hours late.
+- Once both sides agree on a drop, its turbine is listed and the person isn't ashore until each side has taken it back. That holds whatever else is reported, in any order, as long as no report about them has ever been 48 hours late, or looked it because of a wrong date.
 - However late the reports are, a drop is open only if both sides agreed on it and one of them hasn't taken it back. It adds its turbine to the places listed, and nothing else.
 - Someone who is ashore in older data is ashore when it's opened.
 
-The first two go by all that was ever reported about someone, starting from no reports. They don't cover a trail that began in older data, or one that has had a report withdrawn.
+The first two don't cover someone whose reports began before drops were kept.
 
 **Withdrawals** (src/commands.stet, src/state.stet, src/trail_withdrawal.stet)
-- A withdrawal is its caller's own, for the time that they sent, and one that's accepted is tried for everyone in it. It changes nothing that's saved about anyone else, or about any boat, and nothing at all for someone who has no report to withdraw.
-- A report that's withdrawn doesn't stand, and isn't among the reasons that are shown for that person.
-- A report in the history's last 64 can be withdrawn, unless its sender gave the same time in an older one. The rest of those 64 are kept, and each stands unless the reports that are left replace or overtake it.
-- After a withdrawal, an agreed drop that's still remembered has its turbine listed unless, by the reports that are left, each side has taken it back.
+- A withdrawal is made in its caller's own name, for the time that they sent, and is tried for everyone on its line. It changes nothing that's saved about anyone else, or about any boat. For someone whose withdrawal is turned down, nothing changes at all.
+- A withdrawn report no longer stands, and isn't given as a reason for where the person may be.
+- A recent report can be withdrawn, unless its sender gave the same time in an older one. The other recent reports are all kept, whoever sent them, and each stands unless those that are left replace or clear it.
+- After a withdrawal, an agreed drop that the server still remembers has its turbine listed, unless each side has taken it back by the reports that are left.
 
-These are about one withdrawal, and go by the history that's saved. That it has the right reports is only tested.
+These are about one withdrawal. It's only tested that "recent" means the person's last 64 reports, that their older ones survive a withdrawal, and that one with no matching report is turned down. And once someone has had a report withdrawn, it's only tested that their other reports go on standing, that one side can't move them, and that their drops open and close as above.
 
 **The plan** (src/board.stet, src/round.stet, src/trip.stet)
 - Each boat in service has one round, with no more trips than it's allowed. A trip that collects anyone has a seat for everyone whom it collects, and the first also has one for everyone who may be aboard already. No seat is kept for anyone else.
 - Between two trips the boat puts in to port. It does that only if someone may be aboard, and never at the end of its round.
 - Anyone who may be on a turbine is either collected from it or at risk there, and never both.
-- If a boat sets off now, then by the travel times its round ends no later than the moment when the forecast passes its wave limit or runs out. That counts every passage, and 10 minutes for each call at port. Setting off on a trip by the time that's worked out for it leaves 15 minutes to spare at the end of the round. A travel time is never too short for the straight line at the boat's speed.
+- If a boat sets off now from where it was last reported, the last person is aboard by the time the forecast passes its wave limit or runs out. That counts every passage until then, and 10 minutes for each call at port, but not the last passage home. A travel time is never too short for the straight line at the boat's speed.
+- A boat that sets off on a trip at the time that's worked out for it has the last person of its round aboard with 15 minutes to spare.
+
+So a plan is safe to follow, but it isn't proved to be a good one. It may name someone who could be collected, or begin earlier than it needs to.
 
 **The text** (src/edition.stet, src/screen.stet)
-- Each technician on the roster has one `PERSON` line and is in `COUNT` once, unless they've never been reported or are confirmed in port.
+- Each technician on the roster has one `PERSON` line and is in `COUNT` once, unless they're confirmed in port or have no reports. Someone whose reports have all been withdrawn has none.
 - For each turbine on that line, they're in an `AT-RISK` or a `STOP`. Everyone whom the plan misses is written as `AT-RISK`.
 - Every `AT-RISK` and `STOP` comes from the plan, and is for a turbine that's listed for that person. A boat in service shows as many seats taken as there are people listed on it.
 - Each call at port has an `UNLOAD`, which ends with everyone who may be aboard by then, and every `UNLOAD` is for such a call. That it's written once, in the right place among the boat's `STOP`s, is only tested.
 
 **Changes** (src/commands.stet, src/state.stet)
 - A report is recorded as its caller's own, with the time and places that they sent. A transfer that's accepted is added for everyone in it.
-- No command takes someone who is offshore off the roster, leaves someone with no reports while their history has any, or removes a turbine or a boat. Those three are also checked on every change.
+- No command takes someone who is offshore off the roster, or removes a turbine or a boat. Only a withdrawal can leave someone on the roster with none of their reports.
 - A change's reply is `OK` only if the store has said that it's saved.
 
 ## What's only tested
@@ -155,7 +160,7 @@ These are about one withdrawal, and go by the history that's saved. That it has 
 - Any run of reports and withdrawals: that the outcome is as if a withdrawn report had never come, apart from an agreed drop, and that nothing one side reports or withdraws takes someone off their turbine.
 - Which older reports can be withdrawn, that doing so confirms nobody in the wrong place, and the words of a withdrawal's reply.
 - That on a true day nobody is sought at a turbine once both reports of their collection have arrived, if there's one team leader and each reporter's lines arrive in order. NOTES.md has the exceptions.
-- The quality of the plan, and that nobody is sought twice at one turbine. The search isn't exhaustive, so it could name someone whom a cleverer plan would collect. On 200 small, tight days it names as few as any plan could, and on 40 days when each boat can bring back its own teams it names nobody. On 400 small days, the first boat begins within 3 minutes of the latest possible time on average, and within 35 at worst.
+- The quality of the plan, and that nobody is sought twice at one turbine. The search isn't exhaustive, so it could name someone whom a cleverer plan would collect. On 200 small, tight days it names as few as any plan could, and on 40 days when each boat has all day to bring back its own teams it names nobody. On 400 small days, the first boat begins within 3 minutes of the latest possible time on average, and within 35 at worst.
 - The quality of the plan with several trips:
   - On 300 small days, with up to three boats and seven pickups, it names as few as any plan could, with as few `UNLOAD`s. The first boat begins within 2 minutes of the latest possible time on average, and within 35 at worst. A run of 3,000 by hand did as well on names and `UNLOAD`s, but on 11 days it began over 35 minutes early, and once two hours.
   - On 24 days when each of up to nine boats can bring back its own teams in full trips, it names nobody. It has one `UNLOAD` too many at most, and only when time is short and people are in doubt. By hand, with 80 boats and little time, it named nobody and had up to 8% too many.
