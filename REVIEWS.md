@@ -38,3 +38,37 @@ README.md or NOTES.md allows for each of these. The first five can leave someone
 - Odd times, numbers and names, a line cut off by a closed connection, and half a line from a watcher. Nothing panicked or was half done.
 - The journal cut to half its length. The store logs that it removed a torn line, and the server starts without the later changes. Screens get no sign of that but the lower number on `BOARD`.
 - Thirteen large sites, of up to 2,000 people. Most boards took under 0.7 s. With everyone in doubt among six turbines and boats of 200 seats they took up to 1.9 s, where README.md says about half a second at most.
+
+## 2027-01-07, of e25d7a0
+This looked where the review above didn't: at the plan while crews follow it, several trips, watchers, and the data folder. The code is the same, so that review's bugs are still open. All of this was seen on the built server, and the cases are written as above. Boats are `12 20 1.5`, and t1 is at `18520 0`, unless a case says otherwise.
+
+### Bugs, worst first
+
+**1. Someone who is confirmed on a turbine is left there, so that their seat can go to someone who is named anyway.**
+- Input: `TURBINE t1 19000 0`, `TURBINE t2 20000 0`, `TURBINE t9 20000 60000`, and the boats osprey and tern. At 08:00 both report `osprey t2` for b1 to b12. For a1, a2 and a3, tern reports `tern t1` at 08:00, and kim reports `tern t9`. Then `SERVICE tern out`, and the first forecast, `FORECAST 1 13:30`, which puts t9 out of reach.
+- Right: `STOP osprey t2` with all twelve, and only a1 to a3 named. NOTES.md says that the plan names as few people as it can. The server gives just that plan if it has had `FORECAST 1 18:00` first, with tern in service.
+- Seen: four are named, `AT-RISK b4 t2` among them. Osprey, which is at t2, is told to take eleven, leave b4 and go to t1 for a1, who is still `AT-RISK a1 t9`. It was the same eight minutes later, and a restart turns the right plan into this one.
+- Of 90 such cases, with various sizes of boat and team, 28 still left someone behind after six boards, down to one boat of 6 seats and twelve people. README.md does say that the search isn't exhaustive, but this takes one boat and one exchange of seats.
+
+**2. A boat that's exactly on time gets false `AT-RISK`s while a large team boards, and its next stop leaves the board.** This was run in real time.
+- Input: t2 is at `18520 1000`. Both have reported b1 to b3 dropped on t2, and then a1 to a8 on t1. After `FORECAST 1 12:49`, the board has `begin now`, t1 and then t2. Osprey begins at once, and sends its `POSITION` at t1 every minute. It takes the plan's own 5 minutes and 2 for each person, and at 12:21 both report the eight aboard in one line.
+- Right: nobody is named, since the last person will be aboard at 12:34, with the whole 15 minutes to spare. README.md says that `AT-RISK` is for someone whom no boat has the seat or the time to collect, and that "the plan stays as it was while crews follow it".
+- Seen: b1 is `AT-RISK` at 12:16. By 12:20 all three are, and there's no `STOP` at t2, just as the skipper has to decide where to go next. It comes back once the reports arrive. With one team of twelve and `FORECAST 1 12:44`, eight of them are named by the time that the last steps aboard.
+
+### Gaps for the owner to decide
+README.md or NOTES.md allows for each of these. With 2 to 5, the board gives no warning.
+
+1. **While one side's report is late, the boat is sent back for people who are aboard, in place of people who are certainly waiting.** Three are confirmed on t1, and two on t2 at `18520 6000`. The forecast ends at 12:26. Osprey reports collecting the three at 11:50, and is now at t2, but kim's report hasn't come. The only `STOP` is back at t1, and the two at t2 are `AT-RISK`. Kim's report puts it right.
+2. **NOTES.md's way to settle an old doubt moves the boat, and can take away a true `AT-RISK`.** Ann is on t1, osprey's `POSITION` a minute ago was in port, and the forecast ends at 12:25, so she's named. Both report `osprey t1` again with the present time, as NOTES.md suggests. She's no longer named, and osprey is told to begin at 12:03, as if it were at t1.
+3. **A reused list takes someone off another boat, out of the count and out of their seat.** Both report `port osprey` for ann at 07:00. At 11:00 tern and kim include her in `tern port`, though she was never on tern. The reply is `ann=confirmed`, and she has no line. Osprey, with 2 seats and ann aboard, has `seats 0/2` and is sent for two more.
+4. **The plan trusts a boat that nobody has heard from.** With osprey out of service, ann is named on t1. A misspelt `BOAT ospery 12 20 1.5` has no skipper, but it gets her `STOP` and her name goes. So does a boat whose last `POSITION`, at t1, is 50 hours old. Only `seen` shows either.
+5. **The working day has no end.** Osprey has dropped ann on t1, and the waves are 1 until 15:00 and then 2.4 for three days. Osprey is to begin at 14:38. After `BOAT auk 12 20 2.5`, osprey has `begin none`, and auk is to fetch her in three days.
+6. **A watcher on a slow link falls further and further behind.** With 240 people a board is 17 KB, and 20 boats that each send a `POSITION` every minute make one every 3 seconds. A skipper who read 2,400 bytes a second was sent old boards in turn, and not the latest. After 400 seconds they were 112 seconds old, and a `TRANSFER` that was saved within 4 seconds had taken 114 to get its `OK`. At 8,000 bytes a second it kept up. This was on loopback, whose buffers may be larger than a real link's.
+
+### What else was tried
+- 3,000 boards from 300 drawn sites, with up to 15 boats, up to four trips and people in doubt, each checked by a separate program. No trip was overfilled or late, every `begin`, `leave` and `UNLOAD` was right, and nobody was missing from the plan. More trips, seats or time never named more people. A restart did on 53 sites, once two people where there had been none. On two large sites a trip stopped twice at one turbine.
+- 160 ordinary mornings, entered a drop at a time. Nobody was named, and the first boat began at most 12 minutes earlier than if each had collected its own teams.
+- A year of true days for 120 people, with restarts. Speed, memory and the data's size stayed level.
+- 100 watchers, 20 skippers at once and 500 silent strangers, with a SIGTERM while busy. The watchers' boards matched, every `OK` was kept, and strangers got nothing.
+- A disk that refused writes and then recovered. The reply was `ERR send-again`, and no `OK` was lost. A second server on the same folder was refused, also through a link.
+- The data folder removed, moved or replaced while in use. Changes then got `ERR send-again`, though after a move one more got `OK` first. With its files overwritten in place, changes went on getting `OK`, and the next start refused the data as damaged.
