@@ -570,6 +570,45 @@ test "when one of four full boats breaks down, one more trip collects its twelve
   })
 }
 
+// ## A plain plan
+
+// Starts the server at noon, with a skipper for each of that many boats, from b0 on.
+fn with_skippers(boats: Int, scenario: fn()) {
+  skippers = List.filled_by(boats, i => "b{i}:token-for-tests-b{i}").join(",")
+  with_server(() => {
+    send_sigterm()
+    start(["SKIPPERS={skippers}"])
+    sign_in_again(["shore", "kim", "wall"])
+    for i in 0..boats {
+      expect send("b{i}", "HELLO token-for-tests-b{i}") == "OK skipper b{i}"
+    }
+
+    scenario()
+  })
+}
+
+fn people_collected() -> Int { shown("STOP").sum(stop => stop.words().count() - 3) }
+
+test "nobody is named when each boat can go back along its own row" {
+  set_time_limit(120s)
+  (boats, minutes) = each((4, 50), (20, 50), (20, 60))
+  with_skippers(boats, () => {
+    for i in 0..boats {
+      give(["BOAT b{i} 12 20 1.5"])
+      for j in 0..4 {
+        team = "p{i}-{j}-0 p{i}-{j}-1 p{i}-{j}-2"
+        give(["TECH {team}", "TURBINE w{i}-{j} {20_000 + 1_000 * j} {1_000 * i}"])
+        both_report("b{i}", "08:{(15 * j).zero_pad(2)}", "b{i} w{i}-{j} {team}")
+      }
+    }
+
+    give(["FORECAST 1.0 {Clock.now() + 1m * minutes}"])
+    expect shown("AT-RISK").is_empty() and people_collected() == 12 * boats
+    cut_the_power()
+    expect shown("AT-RISK").is_empty() and people_collected() == 12 * boats
+  })
+}
+
 // ## When one side reports before the other
 
 // It's 16:00, and nobody has reported on ann.
@@ -620,10 +659,15 @@ fn at_risk_in_high_seas() -> List<Text> {
 fn cut_the_power() {
   power_loss()
   start([])
+  sign_in_again(everyone)
+}
 
-  // Each client has to find its old connection dead before it makes a new one.
-  for client in everyone { _ = write_bytes(client, "", 1s) }
-  sign_everyone_in()
+// Each client has to find its old connection dead before it makes a new one.
+fn sign_in_again(clients: [Str]) {
+  for client in clients {
+    _ = write_bytes(client, "", 1s)
+    expect send(client, "HELLO token-for-tests-{client}").starts_with("OK ")
+  }
 }
 
 fn expect_ann_is_landing() {
