@@ -205,3 +205,88 @@ test "a boat that puts in when its lines say isn't overfull, late or needlessly 
 
   expect unloads >= 150
 }
+
+// ## Going back
+
+// A boat that has dropped its teams, and the seconds that it needs to go back for them, latest drop
+// first. It has just the seats, and puts in after every four teams.
+type Morning { boat: Boat, seconds: F64 }
+
+fn any_morning(name: Name, edit situation: Situation, edit rng: random.Rng) -> Morning {
+  (trips, team_size) = (if rng.chance(0.2) { 2 } else { 1 }, rng.between(1, 3))
+  abilities = Abilities { seats: 4 * team_size, knots: rng.between(15, 25), max_wave: 0 }
+  var boat = Boat { abilities, position: any_point(edit rng), trips }
+  var stops = List<List<Text>>()
+  for team in 0..4 * trips {
+    if rng.chance(0.8) or situation.turbines.is_empty() {
+      situation.turbines["{name}-t{team}"] = any_point(edit rng)
+    }
+
+    turbines = situation.turbines.keys()
+    turbine = turbines[turbines.size - 1]
+    if stops.last() is not some(last) or last[0] != turbine or team == 4 { stops.push([turbine]) }
+
+    // Kim's clock may be wrong. With one trip, a seat that's kept for a doubt is theirs anyway.
+    at = noon - 5h + 4m * team
+    drop = Report { by: :skipper(name), at, from: :boat(name), to: :turbine(turbine) }
+    by_kim = Report { ..drop, by: :leader("kim"), at: at + 1m * rng.between(-10, 10) }
+    pickup = Report { ..drop, at: noon - 1h, from: drop.to, to: drop.from }
+    accounts: List<List<Report>> = [
+      [drop, by_kim],
+      [drop],
+      [Report { ..by_kim, at }],
+      [drop, by_kim, pickup],
+      [drop, pickup],
+    ]
+    account = accounts[if trips == 1 and rng.chance(0.3) { rng.below(accounts.size) } else { 0 }]
+    for member in 0..team_size {
+      person = Person { name: "{name}-p{team}-{member}", trail: trail.replay(account) }
+      stops[stops.size - 1].push(person.name)
+      situation.roster.push(person)
+    }
+  }
+
+  if trips == 1 {
+    return Morning { boat, seconds: seconds_for(stops.reversed(), boat, situation) }
+  }
+
+  var back = stops.reversed(), full = 0
+  while back[..full].sum(stop => stop.size - 1) < abilities.seats { full += 1 }
+  last = situation.turbines.get(back[full - 1][0]) else panic("a stop is at a turbine")
+  seconds = seconds_for(back[..full], boat, situation)
+    + passage_seconds(last, site.port_position, boat)
+    + 600.0
+    + seconds_for(back[full..], Boat { ..boat, position: site.port_position }, situation)
+  Morning { boat, seconds }
+}
+
+// The waves pass each boat's limit half a minute after it could have its last person aboard.
+fn day_with_no_time_to_spare(seed: u64) -> Situation {
+  var rng = random.new(seed), mornings = List<(Name, Morning)>()
+  var situation = Situation { roster: [], turbines: Map(), boats: Map(), forecast: Forecast {} }
+  for i in 0..rng.between(1, 10) {
+    mornings.push(("b{i}", any_morning("b{i}", edit situation, edit rng)))
+  }
+
+  var height: site.WaveHeight = 0
+  for (name, morning) in mornings.sorted_by(((_, one)) => one.seconds) {
+    height += 1
+    situation.boats[name] = Boat {
+      ..morning.boat,
+      abilities: Abilities { ..morning.boat.abilities, max_wave: height },
+    }
+
+    until = noon + 1s * (morning.seconds.to_int() else panic("it's a few hours")) + 30s
+    situation.forecast.periods.push(Period { height, until })
+  }
+
+  rng.shuffle(edit situation.roster)
+  situation
+}
+
+test "nobody is named if each boat can go back for those it dropped, latest drop first" {
+  set_time_limit(120s)
+  for seed in 0..60 {
+    expect (seed, rows(board_text(day_with_no_time_to_spare(u64(seed))), "AT-RISK")) == (seed, [])
+  }
+}
