@@ -18,12 +18,14 @@ Each says what the program does until the owner decides.
 9. Someone whom both sides left on a turbine is counted, and is collected from it or named there, until each side has reported them leaving it or has corrected or withdrawn the drop. That's so whatever else either side reports or withdraws.
 10. On a day when both sides report every transfer truly, nobody is fetched from a turbine, or named there, once both reports of their collection have arrived. The rules below about a next report that starts elsewhere, and about 16 reports, are exceptions.
 11. Nobody can withdraw another's report, and a withdrawal changes nothing for anyone whom it doesn't name.
+12. Nobody is named when each boat has the seats and the time to go back for those it dropped, latest drop first.
 
 ## Other rules
 - Nobody can overrule another's report, not even the coordinator. Unless its sender withdraws it, settling a conflict takes a skipper and a team leader who report the same transfer, or who each take a drop back.
 - Each boat gets one round, of up to as many trips as the coordinator allows it, from 1 to 4. They're counted from now, so a boat that has just unloaded has them all again.
 - Putting in takes the passage to port, 10 minutes there and the passage on. Everyone who may be aboard lands, and the next trip has every seat free. The plan counts the whole 10 minutes until both sides have reported the landing.
 - A round may begin by putting in, even with more people than seats. It never ends by putting in, and never puts in with nobody who may be aboard.
+- For rule 12, someone was dropped by the boat in their latest open drop on that turbine, or else in the latest report that puts them there. A skipper's report and its time come before a team leader's. Of two drops with the same time, the one that's nearer the boat comes first. A boat that's allowed several trips puts in whenever it's full.
 - A boat doesn't put in just to call for someone who is named anyway. Say cy may be on t1 or t2, no boat can reach t2, and only a second trip has a seat for t1. Then cy is named at both.
 - Someone in doubt takes one seat on each trip that may carry them, and is called for once at each of their turbines.
 - If the waves are too high now and drop later, the plan doesn't count on the lull. Those on turbines are named until it comes.

@@ -140,8 +140,9 @@ These are about one withdrawal. It's only tested that "recent" means the person'
 - Anyone who may be on a turbine is either collected from it or at risk there, and never both.
 - If a boat sets off now from where it was last reported, the last person is aboard by the time the forecast passes its wave limit or runs out. That counts every passage until then, and 10 minutes for each call at port, but not the last passage home. A travel time is never too short for the straight line at the boat's speed.
 - A boat that sets off on a trip at the time that's worked out for it has the last person of its round aboard with 15 minutes to spare.
+- Nobody is at risk if everyone who may be on a turbine was dropped there by a boat that has the seats and the time to go back for all its drops in one trip, latest first. Working out from the reports which boat dropped whom, and when, is only tested.
 
-So a plan is safe to follow, but it isn't proved to be a good one. It may name someone who could be collected, or begin earlier than it needs to.
+So a plan is safe to follow, but beyond that it isn't proved to be a good one. It may name someone who could be collected, or begin earlier than it needs to.
 
 **The text** (src/edition.stet, src/screen.stet)
 - Each technician on the roster has one `PERSON` line and is in `COUNT` once, unless they're confirmed in port or have no reports. Someone whose reports have all been withdrawn has none.
@@ -164,6 +165,7 @@ So a plan is safe to follow, but it isn't proved to be a good one. It may name s
 - The quality of the plan with several trips:
   - On 300 small days, with up to three boats and seven pickups, it names as few as any plan could, with as few `UNLOAD`s. The first boat begins within 2 minutes of the latest possible time on average, and within 35 at worst. A run of 3,000 by hand did as well on names and `UNLOAD`s, but on 11 days it began over 35 minutes early, and once two hours.
   - On 24 days when each of up to nine boats can bring back its own teams in full trips, it names nobody. It has one `UNLOAD` too many at most, and only when time is short and people are in doubt. By hand, with 80 boats and little time, it named nobody and had up to 8% too many.
+  - On 60 days when each of up to ten boats has just the time to go back for those it dropped, some of them in two full trips, it names nobody.
   - Raising a boat's trips names no more people, since the search begins from the plan that it had. After a restart it begins afresh, and could then name more than it did before, though no more than it would with one trip each.
   - The plan stays as it was while crews follow it, through each landing.
 - The 5 minutes to come alongside and the 2 for each person, that a travel time isn't too long, and where each boat is.

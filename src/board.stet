@@ -5,6 +5,7 @@ import ./name { Name }
 import ./plan { Plan }
 import ./site { Boat, Place, Point, WaveHeight }
 import ./trip { Pickup, Vessel }
+import ./way_back { Dropped }
 
 pub data Situation {
   roster: List<Person>,
@@ -51,6 +52,16 @@ pub fn make(situation: Situation, now: Moment, earlier: Plan) -> Board {
     round.now == now and is_true_to(round.vessel, situation, now)
   }
 
+  // Nobody is named when each boat has the seats and the time to go back for those it dropped.
+  claim if plan.can_go_back(
+    result.plan.rounds.map(round => round.vessel),
+    everyone_waiting(situation),
+    everyone_dropped(situation),
+    now,
+  ) {
+    result.plan.missed.is_empty()
+  }
+
   waiting = everyone_waiting(situation)
   places = situation.roster.map(person => person.trail.whereabouts().places())
   var vessels = List<Vessel>()
@@ -77,7 +88,7 @@ pub fn make(situation: Situation, now: Moment, earlier: Plan) -> Board {
     now,
     count: head_count.count(situation.roster),
     waves: situation.forecast.height_at(now),
-    plan: plan.make(vessels, waiting, now, earlier),
+    plan: plan.make(vessels, waiting, now, earlier, everyone_dropped(situation)),
     boats: situation.boats,
   }
 }
@@ -149,6 +160,21 @@ fn pickups_for(person: Person, turbines: Map<Name, Point>) -> List<Pickup> {
   }
 
   pickups
+}
+
+// Those who are waiting, unless no report says how they came to that turbine.
+fn everyone_dropped(situation: Situation) -> List<Dropped> {
+  claim every one in result { is_called_for(one.pickup, situation) }
+
+  var dropped = List<Dropped>()
+  for person in situation.roster {
+    for pickup in pickups_for(person, situation.turbines) {
+      drop = person.trail.drop_on(:turbine(pickup.turbine)) else continue
+      dropped.push(Dropped { pickup, from: drop.from, at: drop.at })
+    }
+  }
+
+  dropped
 }
 
 // `places` has each person's possible places, which are too slow to work out again for each boat.

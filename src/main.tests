@@ -7,11 +7,14 @@ import server/scenarios {
 
 with scenarios
 
+const test_skippers =
+  "SKIPPERS=osprey:token-for-tests-osprey,tern:token-for-tests-tern,gull:token-for-tests-gull"
+
 const test_settings: [Str; 6] = [
   "--listen",
   "127.0.0.1:8090",
   "COORDINATORS=shore:token-for-tests-shore",
-  "SKIPPERS=osprey:token-for-tests-osprey,tern:token-for-tests-tern,gull:token-for-tests-gull",
+  test_skippers,
   "LEADERS=kim:token-for-tests-kim",
   "SCREENS=wall:token-for-tests-wall",
 ]
@@ -577,8 +580,8 @@ fn with_skippers(boats: Int, scenario: fn()) {
   skippers = List.filled_by(boats, i => "b{i}:token-for-tests-b{i}").join(",")
   with_server(() => {
     send_sigterm()
-    start(["SKIPPERS={skippers}"])
-    sign_in_again(["shore", "kim", "wall"])
+    start(["{test_skippers},{skippers}"])
+    sign_in_again()
     for i in 0..boats {
       expect send("b{i}", "HELLO token-for-tests-b{i}") == "OK skipper b{i}"
     }
@@ -659,15 +662,13 @@ fn at_risk_in_high_seas() -> List<Text> {
 fn cut_the_power() {
   power_loss()
   start([])
-  sign_in_again(everyone)
+  sign_in_again()
 }
 
 // Each client has to find its old connection dead before it makes a new one.
-fn sign_in_again(clients: [Str]) {
-  for client in clients {
-    _ = write_bytes(client, "", 1s)
-    expect send(client, "HELLO token-for-tests-{client}").starts_with("OK ")
-  }
+fn sign_in_again() {
+  for client in everyone { _ = write_bytes(client, "", 1s) }
+  sign_everyone_in()
 }
 
 fn expect_ann_is_landing() {

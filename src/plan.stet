@@ -2,6 +2,7 @@
 import ./round { Round }
 import ./routing { Calls }
 import ./trip { Pickup, Vessel }
+import ./way_back { Dropped }
 
 pub data Plan { rounds: List<Round> = [], missed: List<Pickup> = [] }
 
@@ -13,7 +14,29 @@ pub spec fn is_drawn_from(round: Round, waiting: [Pickup]) -> Bool {
   every pickup in round.pickups { waiting.has(pickup) }
 }
 
-pub fn make(vessels: [Vessel], waiting: [Pickup], now: Moment, earlier: Plan = Plan {}) -> Plan {
+// Everyone who is waiting was dropped by a boat that has the seats and the time for all its drops.
+pub spec fn can_go_back(
+  vessels: [Vessel],
+  waiting: [Pickup],
+  dropped: [Dropped],
+  now: Moment,
+) -> Bool {
+  every pickup in waiting {
+    any vessel in vessels {
+      way_back.can_collect(vessel, way_back.drops_of(vessel, dropped), now)
+        and any one in dropped { one.pickup == pickup and one.from == :boat(vessel.name) }
+    }
+  }
+}
+
+pub fn make(
+  vessels: [Vessel],
+  waiting: [Pickup],
+  now: Moment,
+  earlier: Plan = Plan {},
+  dropped: [Dropped] = [],
+) -> Plan {
+  proved require every one in dropped { waiting.has(one.pickup) }
   claim result.rounds.size == vessels.size
   claim every i, round in result.rounds { round.vessel == vessels[i] and round.now == now }
 
@@ -24,18 +47,62 @@ pub fn make(vessels: [Vessel], waiting: [Pickup], now: Moment, earlier: Plan = P
   claim every pickup in result.missed { waiting.has(pickup) }
   claim every round in result.rounds { is_drawn_from(round, waiting) }
 
-  routes = routing.propose(vessels, waiting, now, earlier.rounds)
-  var rounds = List<Round>(), collected = Set<Pickup>()
-  for boat, vessel in vessels {
-    invariant rounds.size == boat
-    invariant every pickup in waiting { collected.has(pickup) == collects(rounds, pickup) }
+  // Nobody is missed if each boat can go back for those it dropped.
+  claim if can_go_back(vessels, waiting, dropped, now) { result.missed.is_empty() }
 
-    round = follow(vessel, routes[boat], waiting, now)
-    collected.extend(round.pickups)
-    rounds.push(round)
+  var plain = List<Round>()
+  for boat, vessel in vessels {
+    invariant plain.size == boat
+    invariant every i, round in plain { goes_back(round, vessels[i], waiting, dropped, now) }
+
+    plain.push(way_back.follow(vessel, way_back.drops_of(vessel, dropped), now))
   }
 
-  Plan { rounds, missed: waiting.filter(pickup => not collected.has(pickup)) }
+  routes = routing.propose(vessels, waiting, now, earlier.rounds, plain)
+  var rounds = List<Round>()
+  for boat, vessel in vessels {
+    invariant rounds.size == boat
+
+    rounds.push(follow(vessel, routes[boat], waiting, now))
+  }
+
+  // The search should do at least as well as the plain rounds, but nobody's safety rests on that.
+  missed = missed_by(rounds, waiting)
+  if not missed.is_empty() and missed_by(plain, waiting).is_empty() {
+    return Plan { rounds: plain }
+  }
+
+  Plan { rounds, missed }
+}
+
+spec fn goes_back(
+  round: Round,
+  vessel: Vessel,
+  waiting: [Pickup],
+  dropped: [Dropped],
+  now: Moment,
+) -> Bool {
+  drops = way_back.drops_of(vessel, dropped)
+  round.vessel == vessel
+    and round.now == now
+    and is_drawn_from(round, waiting)
+    and if way_back.can_collect(vessel, drops, now) {
+      every one in drops { round.pickups.has(one.pickup) }
+    }
+}
+
+fn missed_by(rounds: [Round], waiting: [Pickup]) -> List<Pickup> {
+  claim every pickup in waiting { result.has(pickup) != collects(rounds, pickup) }
+  claim every pickup in result { waiting.has(pickup) }
+
+  var collected = Set<Pickup>()
+  for at, round in rounds {
+    invariant every pickup in waiting { collected.has(pickup) == collects(rounds[..at], pickup) }
+
+    collected.extend(round.pickups)
+  }
+
+  waiting.filter(pickup => not collected.has(pickup))
 }
 
 // A call that the round refuses is left out of it, and so ends up among the missed.

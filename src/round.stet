@@ -47,6 +47,7 @@ spec fn seconds_with_landing(one: Trip) -> Int {
 
 pub fn Round.new(vessel: Vessel, now: Moment) -> Round {
   claim result.vessel == vessel and result.now == now and result.pickups.is_empty()
+  claim result.trips.size == 1
 
   Round { vessel, now, trips: [Trip(vessel)] }
 }
@@ -69,12 +70,15 @@ pub fn Round.try_add(edit self, pickup: Pickup) -> Bool {
   claim @vessel == old @vessel and @now == old @now
   claim @pickups == if result { old @pickups + [pickup] } else { old @pickups }
 
-  // It's never refused if there's a free seat and enough time.
+  claim @trips.size == (old @trips).size
+
+  // It's never refused if there's a seat and enough time.
   spec present = (old @trips)[(old @trips).size - 1]
   spec needed = seconds_to_make(old @trips)
     - present.seconds
     + trip.seconds_to_collect(present.vessel, present.pickups + [pickup])
-  claim if present.manifest.size < @vessel.abilities.seats { result == @is_in_time(needed) }
+  spec seats = trip.seats_to_collect(present.vessel, present.pickups + [pickup])
+  claim result == (seats <= @vessel.abilities.seats and @is_in_time(needed))
 
   last = @trips.size - 1
   seconds_left = @vessel.seconds_left(@now) - seconds_to_land(@trips[..last])

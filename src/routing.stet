@@ -52,12 +52,14 @@ type Route { trips: List<Load> = [Load {}], seconds: Int = 0 }
 type Draft { routes: List<Route> }
 
 // Returns the calls for each trip of each vessel. They follow the earlier rounds as far as those
-// still work, unless other routes are clearly better.
+// still work, unless other routes are clearly better. The search may begin from the plain rounds,
+// so it names no more people than they do.
 pub fn propose(
   vessels: [Vessel],
   waiting: [Pickup],
   now: Moment,
   earlier: [Round],
+  plain: [Round] = [],
 ) -> List<List<Calls>> {
   if vessels.is_empty() { return [] }
   min_gain = if is_under_way(earlier, vessels, now) {
@@ -70,19 +72,19 @@ pub fn propose(
   one_trip_each = vessels.map(vessel => Vessel { ..vessel, trips: 1 })
   simple = Problem(one_trip_each, waiting, now)
   var kept = carried_over(earlier, simple)
-  var chosen = search(kept, kept, simple, min_gain)
+  var chosen = search(kept, best_start(kept, plain, simple), simple, min_gain)
   if vessels.any(vessel => vessel.trips > 1) and not chosen.missed(simple).is_empty() {
     problem = Problem(vessels, waiting, now)
     kept = carried_over(earlier, problem)
     start = better_start(with_more_trips(kept, problem), with_more_trips(chosen, problem), problem)
-    chosen = search(kept, start, problem, min_gain)
+    chosen = search(kept, best_start(start, plain, problem), problem, min_gain)
   }
 
   chosen.routes.map(route => route.calls())
 }
 
 fn search(kept: Draft, start: Draft, problem: Problem, min_gain: F64) -> Draft {
-  found = improved(best_start(start, problem), problem)
+  found = improved(start, problem)
   is_better = found.score(problem).is_clearly_better_than(kept.score(problem), min_gain)
   if is_better { found } else { kept }
 }
@@ -158,7 +160,8 @@ fn with_more_trips(take draft: Draft, problem: Problem) -> Draft {
 
 // Someone who may be in several places takes a seat on each trip that calls for them. A search
 // seldom undoes all of that, so if seats are short, it may do better to begin afresh without it.
-fn best_start(start: Draft, problem: Problem) -> Draft {
+// Nor does it untangle boats that cross each other's ways, so it may begin from the plain rounds.
+fn best_start(start: Draft, plain: [Round], problem: Problem) -> Draft {
   if start.score(problem).shortfall == (0, 0, 0) { return start }
   var fresh = Draft { routes: problem.vessels.map(_ => Route {}) }
   for call in 0..problem.waiting.size {
@@ -167,7 +170,8 @@ fn best_start(start: Draft, problem: Problem) -> Draft {
   }
 
   fresh.drop_needless_trips(problem)
-  better_start(start, fresh, problem)
+  going_back = with_more_trips(carried_over(plain, problem), problem)
+  better_start(better_start(start, fresh, problem), going_back, problem)
 }
 
 fn better_start(first: Draft, second: Draft, problem: Problem) -> Draft {

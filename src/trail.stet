@@ -419,6 +419,19 @@ pub fn Trail.reasons(self) -> List<Report> {
   reports
 }
 
+// The best account of how the person came to that turbine, if there's one. A skipper's comes before
+// a team leader's, since one clock puts all of a boat's drops in their true order.
+pub fn Trail.drop_on(self, turbine: Place) -> Report? {
+  open = @drops.open.filter(drop => drop.turbine() == turbine)
+  accounts = if open.is_empty() {
+    @reports.filter(report => report.to == turbine)
+  } else {
+    open.map(drop => drop.first) + open.map(drop => drop.second)
+  }
+
+  accounts.max_by(report => (report.by is :skipper(_), report.at))
+}
+
 // Where the person would be if no drop were open.
 fn Trail.by_standing_reports(self) -> Whereabouts {
   // It takes both sides to confirm a place, and any other account leaves it unconfirmed.

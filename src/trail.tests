@@ -275,6 +275,17 @@ test "a drop's reports are shown when nothing else lists its turbine, and each j
   expect trail.reasons() == trail.standing
 }
 
+test "someone was dropped as the skipper says, and as both say if they agree" {
+  (by_osprey, by_kim) = (skipper(60, osprey, t1), leader(65, osprey, t1))
+  expect trail_of([by_osprey, by_kim, skipper(66, tern, t1)]).drop_on(t1) == by_osprey
+  expect trail_of([by_osprey, leader(65, tern, t1)]).drop_on(t1) == by_osprey
+  expect trail_of([by_kim, skipper(66, tern, t2)]).drop_on(t1) == by_kim
+  expect trail_of([skipper(300, t1, osprey)]).drop_on(t1) is none
+
+  yesterday = daily_visits(t1, -1, -1) + [skipper(0, :port, tern), leader(0, :port, tern)]
+  expect trail_of(yesterday + [leader(60, tern, t1)]).drop_on(t1)?.from == tern
+}
+
 fn is_ashore_in_every_order(trail: Trail, unsent: [Report]) -> Bool {
   if unsent.is_empty() { return trail.is_ashore() }
   unsent.all(report => {

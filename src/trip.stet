@@ -34,8 +34,17 @@ pub type Trip {
   }
 
   claim @pickups.is_empty() or @manifest.size <= @vessel.abilities.seats
+  claim @manifest.size == seats_to_collect(@vessel, @pickups)
 
   claim @seconds >= 0 and @seconds == seconds_to_collect(@vessel, @pickups)
+
+// Someone takes one seat, however many places they may be in.
+pub spec fn seats_to_collect(vessel: Vessel, pickups: [Pickup]) -> Int {
+  last = pickups.last() else return vessel.aboard.size
+  earlier = pickups[..pickups.size - 1]
+  is_seated = vessel.aboard.has(last.person) or any one in earlier { one.person == last.person }
+  seats_to_collect(vessel, earlier) + if is_seated { 0 } else { 1 }
+}
 
 pub spec fn seconds_to_collect(vessel: Vessel, pickups: [Pickup]) -> Int {
   last = pickups.last() else return 0
@@ -86,9 +95,10 @@ pub fn Trip.try_add(edit self, pickup: Pickup, max_seconds: Int) -> Bool {
   claim if result { @seconds <= max_seconds } else { self == old self }
   claim @pickups == if result { old @pickups + [pickup] } else { old @pickups }
 
-  // It's never refused if there's a free seat and enough time.
+  // It's never refused if there's a seat and enough time.
   spec needed = seconds_to_collect(old @vessel, old @pickups + [pickup])
-  claim if old @manifest.size < @vessel.abilities.seats { result == (needed <= max_seconds) }
+  spec seats = seats_to_collect(old @vessel, old @pickups + [pickup])
+  claim result == (seats <= @vessel.abilities.seats and needed <= max_seconds)
 
   has_seat = @manifest.has(pickup.person)
   seats_needed = if has_seat { @manifest.size } else { @manifest.size + 1 }
