@@ -612,6 +612,24 @@ test "nobody is named when each boat can go back along its own row" {
   })
 }
 
+test "nobody is left on a turbine so that someone who is named anyway has a seat" {
+  with_server(() => {
+    team = List.filled_by(12, i => "b{i + 1}").sorted().join(" ")
+    give(["TECH {team} a1 a2 a3", "TURBINE t1 19000 0", "TURBINE t2 20000 0"])
+    give(["TURBINE t9 20000 60000", "BOAT osprey 12 20 1.5", "BOAT tern 12 20 1.5"])
+    boat = each("osprey", "tern")
+    both_report(boat, "08:00", "{boat} t2 {team}")
+    expect send("osprey", "POSITION {today("08:00")} 20000 0") == "OK"
+    _ = send("tern", "TRANSFER {today("08:00")} tern t1 a1 a2 a3")
+    _ = send("kim", "TRANSFER {today("08:00")} tern t9 a1 a2 a3")
+    give(["SERVICE tern out", "FORECAST 1 {today("13:30")}"])
+    if each(false, true) { cut_the_power() }
+    expect shown("STOP") == ["STOP osprey t2 {team}"]
+    expect shown("AT-RISK")
+      == ["a1", "a2", "a3"].flat_map(name => ["t1", "t9"].map(at => "AT-RISK {name} {at}"))
+  })
+}
+
 // ## When one side reports before the other
 
 // It's 16:00, and nobody has reported on ann.
