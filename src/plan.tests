@@ -129,6 +129,87 @@ test "on these small tight days, no plan at all would name fewer people" {
   expect 50 <= tight_days <= 150
 }
 
+// Seats or time are short for some large teams. Some of those are in doubt, and one of their
+// turbines may be out of reach.
+fn crowded_day(seed: u64) -> (List<Vessel>, List<Pickup>) {
+  var rng = random.new(seed), vessels = List<Vessel>(), waiting = List<Pickup>()
+  for i in 0..rng.between(1, 3) {
+    position = kilometres(rng.between(15, 20), rng.below(5))
+    vessel = boat("b{i}", rng.between(6, 24), position, 1m * rng.between(40, 150))
+    vessels.push(Vessel { ..vessel, trips: if rng.chance(0.2) { 2 } else { 1 } })
+  }
+
+  for team in 0..rng.between(2, 8) {
+    var positions: List<Point> = [kilometres(rng.between(15, 20), rng.below(5))]
+    if rng.chance(0.5) {
+      positions.push_unique(kilometres(20, [3, 15, 30, 90][rng.below(4)]))
+    }
+
+    for member in 0..rng.between(1, 12) {
+      for position in positions { waiting.push(waiting_at("p{team}-{member}", position)) }
+    }
+  }
+
+  (vessels, waiting)
+}
+
+// Whether the boat can make those trips, less any that are empty.
+fn can_make(vessel: Vessel, trips: [List<Pickup>]) -> Bool {
+  var round = Round(vessel, now)
+  for pickups in trips {
+    for at, pickup in pickups {
+      puts_in = at == 0 and not round.pickups.is_empty()
+      if not (if puts_in { round.try_add_trip(pickup) } else { round.try_add(pickup) }) {
+        return false
+      }
+    }
+  }
+
+  true
+}
+
+// Whether all of those pickups can be put in the boats' trips, at any places.
+fn has_room(vessels: [Vessel], routes: [List<List<Pickup>>], pickups: [Pickup]) -> Bool {
+  pickup = pickups.first() else return true
+  for i, trips in routes {
+    for number, one in trips {
+      for at in 0..=one.size {
+        var longer = copy routes
+        longer[i][number].insert(at, pickup)
+        if can_make(vessels[i], longer[i]) and has_room(vessels, longer, pickups[1..]) {
+          return true
+        }
+      }
+    }
+  }
+
+  false
+}
+
+test "nobody is named who could have the seats and the time of those who are named anyway" {
+  set_time_limit(120s)
+  var days_with_calls_for_the_named = 0
+  for seed in 0..150 {
+    (vessels, waiting) = crowded_day(u64(seed))
+    plan = make(vessels, waiting, now)
+    named = Set.of(plan.missed.map(pickup => pickup.person))
+    routes = plan.rounds.map(round => {
+      round.trips.map(one => one.pickups.filter(pickup => not named.has(pickup.person)))
+    })
+
+    for person in named {
+      theirs = waiting.filter(pickup => pickup.person == person)
+      expect (seed, person, has_room(vessels, routes, theirs)) == (seed, person, false)
+    }
+
+    if plan.missed.size < waiting.count(pickup => named.has(pickup.person)) {
+      days_with_calls_for_the_named += 1
+    }
+  }
+
+  expect days_with_calls_for_the_named >= 30
+}
+
 // Each boat has just the seats for the four teams that it took out, and all day to collect them.
 // That share of the teams is in doubt, so they may be aboard, on their turbine or on another.
 fn full_day(seed: u64, boats: Int, in_doubt: F64) -> (List<Vessel>, List<Pickup>) {
