@@ -27,6 +27,7 @@ Each says what the program does until the owner decides.
 - A round may begin by putting in, even with more people than seats. It never ends by putting in, and never puts in with nobody who may be aboard.
 - For rule 12, someone was dropped by the boat in their latest open drop on that turbine, or else in the latest report that puts them there. A skipper's report and its time come before a team leader's. Of two drops with the same time, the one that's nearer the boat comes first. A boat that's allowed several trips puts in whenever it's full.
 - A boat doesn't put in just to call for someone who is named anyway. Say cy may be on t1 or t2, no boat can reach t2, and only a second trip has a seat for t1. Then cy is named at both.
+- Someone who is named at one turbine is still called for at their others, but only with seats and time that can't save anyone else from being named.
 - Someone in doubt takes one seat on each trip that may carry them, and is called for once at each of their turbines.
 - If the waves are too high now and drop later, the plan doesn't count on the lull. Those on turbines are named until it comes.
 - With no forecast, or after it runs out, the sea counts as too high.

@@ -452,6 +452,40 @@ fn Draft.drop_needless_trips(edit self, problem: Problem) {
   }
 }
 
+// Takes back the seats and the time that go to people who are named anyway, if anyone can then be
+// collected from all their turbines. What's left over goes to the others again.
+fn Draft.give_way(edit self, problem: Problem) {
+  named = problem.people(@missed(problem))
+  spare = Set.of(@made().filter(call => named.has(problem.waiting[call].person)))
+  if spare.is_empty() { return }
+
+  var draft = copy self
+  draft.remove(problem, call => spare.has(call))
+  people = draft.missed(problem).group_by(call => problem.waiting[call].person).values()
+  for calls in people.sorted_by(calls => calls.size) { draft.insert_all_or_none(problem, calls) }
+  if problem.people(draft.missed(problem)).size >= named.size { return }
+
+  draft.fill(problem)
+  self = draft
+}
+
+fn Draft.insert_all_or_none(edit self, problem: Problem, calls: [Size]) {
+  for done, call in calls {
+    slot = @insert(problem, call, saves_seats: true) else @add_trip(problem, call)
+    if slot is none {
+      if done > 0 { @remove(problem, other => calls.has(other)) }
+      return
+    }
+  }
+}
+
+fn Draft.remove(edit self, problem: Problem, is_removed: fn(Size) -> Bool) {
+  for boat, edit route in @routes {
+    if not route.trips.any(load => load.calls.any(call => is_removed(call))) { continue }
+    route = problem.route_with(boat, route, call => not is_removed(call))
+  }
+}
+
 fn Draft.unloads(self) -> Int { @routes.sum(route => route.trips.size - 1) }
 
 // ## Improving them
@@ -485,6 +519,7 @@ fn Draft.score(self, problem: Problem) -> Score {
 // worse. The seed is fixed, so the same problem always gets the same routes.
 fn improved(take start: Draft, problem: Problem) -> Draft {
   if problem.waiting.is_empty() { return start }
+  start.give_way(problem)
   var best = start, best_score = best.score(problem), rng = random.new(1)
   for _ in 0..min(
     max_attempts * problem.most_trips,
@@ -501,6 +536,7 @@ fn improved(take start: Draft, problem: Problem) -> Draft {
   }
 
   best.fill(problem)
+  best.give_way(problem)
   best
 }
 
@@ -540,10 +576,7 @@ fn Draft.reshuffle(edit self, problem: Problem, edit rng: random.Rng) {
     if saves_seats { (removed, calls) = (theirs, theirs) }
   }
 
-  for boat, edit route in @routes {
-    if not route.trips.any(load => load.calls.any(call => removed.has(call))) { continue }
-    route = problem.route_with(boat, route, call => not removed.has(call))
-  }
+  @remove(problem, call => removed.has(call))
 
   // Trips that are all full seldom gain from parting a team.
   rng.shuffle(edit calls)
