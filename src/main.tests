@@ -630,6 +630,33 @@ test "nobody is left on a turbine so that someone who is named anyway has a seat
   })
 }
 
+test "a boat that can reach nobody leaves the other rounds as they were" {
+  with_skippers(4, () => {
+    for i in 0..4 {
+      give(["BOAT b{i} 24 20 1.5"])
+      for j in 0..3 {
+        team = "p{i}{j}-0 p{i}{j}-1"
+        give(["TECH {team}", "TURBINE w{i}{j} {100_000 + 1_000 * j} {4_000 * i}"])
+        both_report("b{i}", "08:{j}0", "b{i} w{i}{j} {team}")
+      }
+    }
+
+    give(["FORECAST 1 {today("15:00")} 2 {today("17:00")}"])
+    own_rounds = List
+      .filled_by(4, i => {
+        stops: List<Text> = [2, 1, 0].map(j => "STOP b{i} w{i}{j} p{i}{j}-0 p{i}{j}-1")
+        ["BOAT b{i} begin 14:14 seats 0/24"] + stops
+      })
+      .join([])
+    expect rounds() == own_rounds
+
+    give(["BOAT auk 24 10 2.5"])
+    expect rounds() == ["BOAT auk begin none seats 0/24"] + own_rounds
+    cut_the_power()
+    expect rounds() == ["BOAT auk begin none seats 0/24"] + own_rounds
+  })
+}
+
 // ## When one side reports before the other
 
 // It's 16:00, and nobody has reported on ann.
