@@ -309,6 +309,59 @@ test "the deadline of a boat that can take nobody makes no difference" (seed: u6
   expect plans[1] == plans[0] and plans[2] == plans[0]
 }
 
+// A boat that's too far away or too full to collect anyone by its deadline.
+fn any_useless_boat(waiting: [Pickup], edit rng: random.Rng) -> Vessel {
+  loop {
+    position = kilometres(-rng.below(400))
+    var vessel = boat("gull", [1, 200][rng.below(2)], position, 1m * rng.below(600))
+    vessel.abilities.knots = rng.between(1, 20)
+    vessel.trips = rng.between(1, 4)
+    vessel.aboard = List.filled_by(rng.below(3), n => "q{n}")
+    is_useful = waiting.any(pickup => {
+      var round = Round(vessel, now)
+      round.try_add(pickup) or round.try_add_trip(pickup)
+    })
+
+    if not is_useful { return vessel }
+  }
+}
+
+test "a boat that can collect nobody makes no difference to the other rounds" {
+  set_time_limit(120s)
+  for seed in 0..40 {
+    var rng = random.new(u64(seed))
+    (vessels, waiting) = if seed % 2 == 0 {
+      day_of_trips(u64(seed), 4, 7)
+    } else {
+      crowded_day(u64(seed))
+    }
+
+    at = rng.below(vessels.size + 1)
+    fleet = vessels[..at] + [any_useless_boat(waiting, edit rng)] + vessels[at..]
+    earlier = if rng.chance(0.5) { make(vessels, waiting, now) } else { Plan {} }
+    others = make(fleet, waiting, now, earlier).rounds.filter(round => round.vessel.name != "gull")
+    expect (seed, Plan { rounds: others }.summary())
+      == (seed, Plan { rounds: make(vessels, waiting, now, earlier).rounds }.summary())
+  }
+}
+
+// Auk can stay out two hours longer. It can reach only ann, or has time for just a few of the rest.
+test "a boat's seats don't make the others begin earlier, if it hasn't the time to fill them" {
+  var vessels = List<Vessel>(), waiting = List<Pickup>()
+  for i in 0..4 {
+    vessels.push(boat("b{i}", 24, kilometres(102, 4 * i), 3h))
+    for j in 0..6 {
+      waiting.push(waiting_at("p{i}-{j}", kilometres(100 + j / 2, 4 * i)))
+    }
+  }
+
+  var auk = boat("auk", 200, kilometres(0), 5h)
+  auk.abilities.knots = each(10, 12, 14, 16)
+  before = first_begin(make(vessels, waiting, now).rounds)
+  plan = make(vessels + [auk], waiting + [waiting_at("ann", kilometres(1))], now)
+  expect plan.missed.is_empty() and first_begin(plan.rounds[..4]) >= before
+}
+
 test "a plan is rearranged for a real gain, and not for a small one" {
   waiting = [waiting_at("ann", kilometres(10))]
   osprey = boat("osprey", 12, kilometres(0), 5h)
