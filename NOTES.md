@@ -55,6 +55,7 @@ Each says what the program does until the owner decides.
 - A new boat is in port and in service. After that it's wherever its own skipper's latest transfer or position puts it, however old that is, and even if the transfer was withdrawn. If that was at a turbine, correcting the turbine's position corrects the boat's too.
 - Someone who is aboard takes a seat until they're confirmed to have left, even if they're about to be dropped off.
 - The plan names as few people as it can, then has as few `UNLOAD`s as it can, and then lets the boats begin about as late as it can. Raising a boat's trips never names more people. A boat is left idle if it would save only a small part of another's round. It's rearranged only to collect more, to save an `UNLOAD` or to gain about 5 minutes. A restart makes it afresh, so the routes may then change.
+- A boat that can collect nobody makes no difference to the other boats' rounds.
 - Once a boat that's allowed several trips is within 5 minutes of having to begin, a gain in time has to be about 30 minutes to rearrange the plan. It's 5 again when a boat, its trips, its service or its deadline has just changed.
 - A forecast has to end in the future, and within 16 days. Any of its heights that has already ended is ignored.
 - Turbines and boats can't be removed, and can't share a name with each other or with `port`.

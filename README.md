@@ -163,6 +163,7 @@ So a plan is safe to follow, but beyond that it isn't proved to be a good one. I
 - That on a true day nobody is sought at a turbine once both reports of their collection have arrived, if there's one team leader and each reporter's lines arrive in order. NOTES.md has the exceptions.
 - The quality of the plan, and that nobody is sought twice at one turbine. The search isn't exhaustive, so it could name someone whom a cleverer plan would collect. On 200 small, tight days it names as few as any plan could, and on 40 days when each boat has all day to bring back its own teams it names nobody. On 400 small days, the first boat begins within 3 minutes of the latest possible time on average, and within 35 at worst.
 - That no seat or time goes to someone who is named anyway, if it could save someone else. On 150 crowded days, nobody who is named would fit in the rounds even with all the others who are named taken out.
+- That a boat that can collect nobody leaves the other rounds just as they'd be without it. One that can collect someone may still make another begin earlier.
 - The quality of the plan with several trips:
   - On 300 small days, with up to three boats and seven pickups, it names as few as any plan could, with as few `UNLOAD`s. The first boat begins within 2 minutes of the latest possible time on average, and within 35 at worst. A run of 3,000 by hand did as well on names and `UNLOAD`s, but on 11 days it began over 35 minutes early, and once two hours.
   - On 24 days when each of up to nine boats can bring back its own teams in full trips, it names nobody. It has one `UNLOAD` too many at most, and only when time is short and people are in doubt. By hand, with 80 boats and little time, it named nobody and had up to 8% too many.
