@@ -944,6 +944,49 @@ test "a drop that was never agreed is cleared by an agreed landing" {
   })
 }
 
+// ## When the two sides' clocks differ
+
+// The site has t1, osprey and tern, and nobody has reported on ann or bob.
+fn with_small_site(scenario: fn()) {
+  with_server(() => {
+    give(["TECH ann bob", "TURBINE t1 18520 0", "BOAT osprey 12 20 1.5", "BOAT tern 12 20 1.5"])
+    give(["FORECAST 1 {today("18:00")}"])
+    scenario()
+  })
+}
+
+// Osprey gives ann's drop as 08:00, and kim gives that time. Nobody collects her.
+fn lose_ann(clock: Str) {
+  both_report("osprey", "07:00", "port osprey ann")
+  _ = report_ann("osprey", "08:00", "osprey t1")
+  _ = report_ann("kim", clock, "osprey t1")
+  expect shown("PERSON") == ["PERSON ann unconfirmed osprey t1"]
+  both_report("osprey", "11:00", "osprey port ann")
+}
+
+test "a drop is open if the two sides give times that are up to 90 minutes apart" {
+  with_small_site(() => {
+    lose_ann(each("08:11", "09:30"))
+    if each(false, true) { cut_the_power() }
+    expect shown("COUNT") == ["COUNT 1 aboard 0 on-turbines 0 unconfirmed 1"]
+    expect shown("PERSON") == ["PERSON ann unconfirmed port t1"] and turbines_called_at() == ["t1"]
+    expect seats_taken() == ["0/12", "0/12"]
+    expect send("shore", "REMOVE ann") == "ERR not-ashore ann"
+
+    _ = report_ann("osprey", "10:00", "t1 osprey")
+    expect shown("PERSON") == ["PERSON ann unconfirmed port t1"]
+    _ = report_ann("kim", "10:00", "t1 osprey")
+    expect_ann_is_ashore()
+  })
+}
+
+test "a drop whose times are further apart is cleared by an agreed landing" {
+  with_small_site(() => {
+    lose_ann("09:31")
+    expect_ann_is_ashore()
+  })
+}
+
 // ## Withdrawals
 
 // Both sides have reported that ann went aboard osprey at 07:00. Osprey's line named those people.
