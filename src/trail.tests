@@ -663,9 +663,7 @@ fn turbines_left_on(heard: [Report]) -> Set<Place> {
     current.retain(one => one.by != report.by or one.at != report.at)
     current.push(report)
     for other in current {
-      if report.to is :turbine(_) and is_one_transfer(report, other) {
-        agreed.extend([report, other])
-      }
+      if is_one_drop(report, other) { agreed.extend([report, other]) }
     }
   }
 
@@ -681,6 +679,12 @@ fn is_one_transfer(a: Report, b: Report) -> Bool {
   (a.by, b.by) is (:skipper(_), :leader(_)) | (:leader(_), :skipper(_))
     and (a.from, a.to) == (b.from, b.to)
     and -10m <= a.at - b.at <= 10m
+}
+
+fn is_one_drop(a: Report, b: Report) -> Bool {
+  a.to is :turbine(_)
+    and is_one_transfer(a, Report { ..b, at: a.at })
+    and -90m <= a.at - b.at <= 90m
 }
 
 fn any_report(edit rng: random.Rng) -> Report {
@@ -978,7 +982,7 @@ fn Model.hear(edit self, report: Report) {
   @current.retain(one => one.by != report.by or one.at != report.at)
   @current.push(report)
   for other in @current {
-    if report.to is :turbine(_) and is_one_transfer(report, other) { @drops.push((report, other)) }
+    if is_one_drop(report, other) { @drops.push((report, other)) }
   }
 }
 

@@ -17,7 +17,17 @@ spec fn agreed_drops(heard: [Report]) -> [Report] {
 }
 
 spec fn is_matched_drop(word: Report, reports: [Report]) -> Bool {
-  word.to is :turbine(_) and any other in reports { is_echo(word, other) }
+  any other in reports { is_same_drop(word, other) }
+}
+
+// A skipper and a team leader have the person stepping from one boat to one turbine, at most 90
+// minutes apart.
+spec fn is_same_drop(word: Report, other: Report) -> Bool {
+  not is_same_side(word.by, other.by)
+    and word.to is :turbine(_)
+    and word.from == other.from
+    and word.to == other.to
+    and -90m <= word.at - other.at <= 90m
 }
 
 // The report of a drop hasn't been replaced, and its side hasn't had the person leaving since.
@@ -31,11 +41,11 @@ spec fn is_way_off(report: Report, word: Report) -> Bool {
 
 spec fn is_same_slot(a: Report, b: Report) -> Bool { a.by == b.by and a.at == b.at }
 
-// No report arrives after one that's dated 48 hours later. The ten minutes cancel out, except where
+// No report arrives after one that's dated 48 hours later. The 90 minutes cancel out, except where
 // a Moment's range begins, which is long before any time that a request can give.
 spec fn is_in_time(heard: [Report]) -> Bool {
   every i in 0..heard.size {
-    every earlier in 0..i { heard[earlier].at - (48h + 10m) < heard[i].at - 10m }
+    every earlier in 0..i { heard[earlier].at - (48h + 90m) < heard[i].at - 90m }
   }
 }
 
@@ -49,16 +59,14 @@ spec fn Drops.is_recent(self, report: Report) -> Bool {
 
 // Any report that it could match is recent too.
 spec fn Drops.can_match(self, report: Report) -> Bool {
-  @horizon is not some(horizon) or horizon < report.at - 10m
+  @horizon is not some(horizon) or horizon < report.at - 90m
 }
 
 spec fn Drops.holds(self, word: Report) -> Bool {
   any drop in @all() { drop.first == word or drop.second == word }
 }
 
-spec fn is_a_drop(drop: Drop) -> Bool {
-  is_echo(drop.first, drop.second) and drop.first.to is :turbine(_)
-}
+spec fn is_a_drop(drop: Drop) -> Bool { is_same_drop(drop.first, drop.second) }
 
 spec fn bears_on(report: Report, drop: Drop) -> Bool {
   report == drop.first
@@ -111,7 +119,7 @@ spec fn Drops.is_new_drop(self, drop: Drop, added: Report) -> Bool {
 // both its reports are long over, and leaves out no new agreement.
 spec fn Drops.follows(self, before: Drops, added: Report) -> Bool {
   heard = with_added(before.reports, added)
-  @horizon == max(before.horizon else (added.at - (48h + 10m)), added.at - (48h + 10m))
+  @horizon == max(before.horizon else (added.at - (48h + 90m)), added.at - (48h + 90m))
     and (if before.is_sorted() { @is_sorted() })
     and (every one in @reports { heard.has(one) })
     and (every one in heard {
@@ -221,8 +229,8 @@ proof fn is_accounted_for(
   claim after.accounts_for(word, current)
 
   heard = with_added(before.reports, added)
-  other = current.first_where(one => is_echo(word, one)) else word
-  prove current.has(other) and is_echo(word, other) and (word == added or other == added)
+  other = current.first_where(one => is_same_drop(word, one)) else word
+  prove current.has(other) and is_same_drop(word, other) and (word == added or other == added)
   partner = if word == added { other } else { word }
   prove before.is_recent(partner) and is_at_turbine(partner) and was.has(partner)
   prove heard.has(partner) and before.is_new_drop(Drop { first: partner, second: added }, added)
