@@ -15,7 +15,7 @@ Each says what the program does until the owner decides.
 6. A report or a withdrawal that was answered with OK is never lost, even in a power cut.
 7. Nobody is fetched from a turbine, or named at risk there, when both sides agree that they were collected and all later reports follow on from that, away from that turbine.
 8. One side's word alone never takes someone off the turbine where both sides left them.
-9. Someone whom both sides left on a turbine is counted, and is collected from it or named there, until each side has reported them leaving it or has corrected or withdrawn the drop. That's so whatever else either side reports or withdraws.
+9. Someone whom both sides left on a turbine, with times at most 90 minutes apart, is counted, and is collected from it or named there, until each side has reported them leaving it or has corrected or withdrawn the drop. That's so whatever else either side reports or withdraws.
 10. On a day when both sides report every transfer truly, nobody is fetched from a turbine, or named there, once both reports of their collection have arrived. The rules below about a next report that starts elsewhere, and about 16 reports, are exceptions.
 11. Nobody can withdraw another's report, and a withdrawal changes nothing for anyone whom it doesn't name.
 12. Nobody is named when each boat has the seats and the time to go back for those it dropped, latest drop first.
@@ -48,6 +48,7 @@ Each says what the program does until the owner decides.
 - Once both sides have someone back at a place, one side's report of them leaving it again keeps that place listed, even if it's within 10 minutes of the earlier departure.
 - An agreed transfer clears the reports from more than 10 minutes before it, and closer ones that lead up to it. So both sides can settle an old doubt by reporting the last transfer again, with the present time. That closes no drop, unless the transfer leaves its turbine.
 - Only a reporter's latest 16 reports about a person can be matched, except to open a drop. One that was matched in time stays agreed, and goes on clearing earlier reports, however many follow. One that wasn't is one-sided, so rules 7 and 10 don't cover it.
+- Any skipper's and team leader's reports of the same boat and turbine within 90 minutes open a drop, even if one of them was of an earlier visit.
 - A drop is agreed only if both of its reports were in force at once. One that was corrected before the other side's arrived opens nothing.
 - If two team leaders both reported a drop, each has to correct or withdraw their own report. One report of leaving that's dated after both does for both.
 - A report of leaving that has the same time as a colleague's report of the drop doesn't take it back.

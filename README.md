@@ -36,7 +36,7 @@ A request is a line of words. Times are RFC 3339, positions are whole metres eas
 
 A change is answered with `OK` once it's on disk, or with `ERR` and a reason. After `ERR send-again` or no reply it may or may not have been saved, and it's safe to send again, as long as that's before any correction or withdrawal of it. Any other `ERR` means that nothing changed. A bad token, an unknown command or a line of over 8 KB closes the connection.
 
-A transfer is **confirmed** when a skipper and a team leader give the same from and to, with times at most 10 minutes apart, no other report contradicts them, and no drop is open elsewhere. Reports may arrive late, twice or in any order. To correct one, send the right one with the same time or, unless it was an agreed drop, a later one. Of two with the same sender and time, the last to arrive holds. The reply is like `OK ann=confirmed bob=unconfirmed cy=outdated`, where `outdated` means that later reports have overtaken this one, so check its time.
+A transfer is **confirmed** when a skipper and a team leader give the same from and to, with times at most 10 minutes apart, no other report contradicts them, and no drop is open elsewhere. Reports may arrive late, twice or in any order. To correct one, send the right one with the same time or, unless it opened a drop, a later one. Of two with the same sender and time, the last to arrive holds. The reply is like `OK ann=confirmed bob=unconfirmed cy=outdated`, where `outdated` means that later reports have overtaken this one, so check its time.
 
 ### Withdrawing a report
 Correct a report if it had the wrong places. If it had the wrong person or the wrong time, withdraw it, and then send the right one if there is one. The board goes by the other reports about that person, as if this one had never come, and someone who was in no other is ashore again. The boat's position and its `seen` stay as they are.
@@ -54,7 +54,7 @@ It has these limits:
 An older build can't open the data once this one has saved a report, so take a copy before you upgrade.
 
 ### Open drops
-When both sides agree on a transfer from a boat to a turbine, that drop is **open** until each side has taken it back. Later transfers don't close it, even if they're agreed, since a reused list looks just the same. A side takes it back in any of three ways:
+When a skipper and a team leader report the same transfer from a boat to a turbine, at most **90 minutes** apart, they agree on that drop, and it's **open** until each side has taken it back. That covers a clock left on summer time, though confirming the drop still takes times at most 10 minutes apart. Later transfers don't close it, even if they're agreed, since a reused list looks just the same. A side takes it back in any of three ways:
 
 - **Report the person leaving that turbine,** dated after that side's report of the drop. Any skipper or any team leader may. The two sides needn't name the same boat, or be within 10 minutes of each other.
 - **Correct the drop,** by having its sender report something different with exactly the same time. A later time won't do.
@@ -62,9 +62,12 @@ When both sides agree on a transfer from a boat to a turbine, that drop is **ope
 
 Such a report counts even if its reply is `outdated`, and stops counting if it's replaced or withdrawn. While a drop is open, its turbine is listed, and the person is called for there or named. They can't be confirmed anywhere else or removed, and the drop keeps no seat on its boat.
 
+**A drop that only one side reported, or with times over 90 minutes apart, isn't open.** It can still be lost to an agreed landing, which takes the person out of the count.
+
 ### Late reports
 - A report has up to **48 hours** to arrive. One that comes after a report about the same person that's dated 48 hours later still closes an open drop, but may not open or reopen one. An open drop is never forgotten.
 - To agree on any other transfer, the second report has to arrive before the first one's sender has made 16 later ones about that person.
+- In data from when a drop's reports had to be within 10 minutes, one whose reports are up to 90 minutes apart is open unless the person is ashore. For someone who is, sending either report again opens it.
 - In data from before drops were kept, a drop is open if its reports were still saved and the person isn't ashore. Reports dated before their landing, or over 20 minutes before their last agreed transfer, can't open another. An older build can't open the new data, so take a copy before you upgrade.
 
 ## The board
@@ -108,7 +111,7 @@ The limits are 2,000 technicians, 1,000 turbines and 100 boats of up to 200 seat
 ## What's proved
 The proofs begin at a request that has been read, from a caller who has signed in, and end at the board's text. They take the store's word for what it saves.
 
-Below, a report **stands** while the board still goes by it, and a place is **listed** if it's on the person's `PERSON` line. A transfer is **agreed** if a skipper and a team leader gave the same from and to, at most 10 minutes apart.
+Below, a report **stands** while the board still goes by it, and a place is **listed** if it's on the person's `PERSON` line. A transfer is **agreed** if a skipper and a team leader gave the same from and to, at most 10 minutes apart. For opening a drop, it's 90.
 
 **Reports** (src/trail.stet, src/trail_history.stet)
 - Someone with reports is confirmed just when all those that stand are of one agreed transfer, and no drop is open anywhere else.

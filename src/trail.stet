@@ -56,8 +56,8 @@ pub type Trail {
   claim every report in @crowded_out { has_spoken_since(report, @reports) }
 
 pub Trail is store.Row {
-  version = 2
-  fn upgrade(take old: TrailV1) -> Trail { upgraded(old) }
+  version = 3
+  fn upgrade(take old: TrailV2) -> Trail { with_drops_matched_again(old) }
 }
 
 pub fn Trail.new() -> Trail {
@@ -71,9 +71,13 @@ pub fn Trail.new() -> Trail {
 fn agree(a: Report, b: Report) -> Bool {
   claim result == is_echo(a, b)
 
+  agree_within(a, b, tolerance)
+}
+
+fn agree_within(a: Report, b: Report, gap: Duration) -> Bool {
   (a.by is :skipper(_)) != (b.by is :skipper(_))
     and is_same_move(a, b)
-    and (a.at - b.at).abs() <= tolerance
+    and (a.at - b.at).abs() <= gap
 }
 
 fn is_same_move(a: Report, b: Report) -> Bool { a.from == b.from and a.to == b.to }

@@ -359,15 +359,15 @@ test "repeating a closed drop doesn't reopen it, however many days later" {
 test "a drop opens if its second report is less than 48 hours late, even with an earlier first" {
   minute = 60 + 2 * minutes_per_day - each(1, 0)
   landing: List<Report> = [skipper(minute, osprey, :port), leader(minute, osprey, :port)]
-  reports: List<Report> = [skipper(50, osprey, t1), leader(60, osprey, t1)]
+  reports: List<Report> = [skipper(-30, osprey, t1), leader(60, osprey, t1)]
   first = each(0, 1)
   expect trail_of(reports[..first] + landing + reports[first..]).is_ashore()
     == (minute == 60 + 2 * minutes_per_day)
 }
 
-test "a year of visits leaves only the last two days' drops" {
+test "a year of visits leaves only the drops that were open in the last 49 and a half hours" {
   drops = trail_of(daily_visits(t1, 0, 365)).drops
-  expect drops.reports.size == 8 and drops.closed.size == 2 and drops.open.is_empty()
+  expect drops.reports.size == 12 and drops.closed.size == 3 and drops.open.is_empty()
 }
 
 // ## Data from before drops were kept
@@ -375,7 +375,8 @@ test "a year of visits leaves only the last two days' drops" {
 // What the earlier program saved after these reports, as it's read now.
 fn saved_earlier(heard: [Report]) -> Trail {
   Trail { reports, standing, cleared, partners, crowded_out, .. } = trail_of(heard)
-  upgraded(TrailV1 { reports, standing, cleared, partners, crowded_out })
+  saved = TrailV1 { reports, standing, cleared, partners, crowded_out }
+  with_drops_matched_again(TrailV2.of(upgraded(saved)))
 }
 
 fn Trail.after(self, reports: [Report]) -> Whereabouts {
@@ -411,6 +412,28 @@ test "a drop that was closed in old data isn't reopened by repeating it" {
   day = daily_visits(t1, 0, 0) + daily_visits(t2, 1, 1)
   saved = each(6..=16)
   expect saved_earlier(day[..saved]).after(day[2..4] + day[saved..]) == :confirmed(:port)
+}
+
+// ## Data from when a drop's reports had to be within ten minutes
+
+const drop_an_hour_apart: List<Report> = [skipper(60, osprey, t1), leader(120, osprey, t1)]
+
+// What that program saved after these reports, none of which opened a drop, as it's read now.
+fn saved_with_no_drop(heard: [Report]) -> Trail {
+  trail = trail_of(heard)
+  drops = Drops { ..trail.drops, open: [], closed: [] }
+  with_drops_matched_again(TrailV2.of(Trail { ..trail, drops }))
+}
+
+test "a drop in that data is open, unless the person is ashore or it was taken back" {
+  expect saved_with_no_drop(drop_an_hour_apart).after(landing_of_both) == left_on_t1
+  expect saved_with_no_drop(drop_an_hour_apart + by_both(480, t2, osprey)).whereabouts()
+    == :unconfirmed([osprey, t1])
+  expect saved_with_no_drop(drop_an_hour_apart + pickup_of_both).whereabouts() == :confirmed(osprey)
+
+  ashore = saved_with_no_drop(drop_an_hour_apart + landing_of_both)
+  expect ashore.is_ashore() and ashore.after(daily_visits(t2, 1, 1)) == :confirmed(:port)
+  expect ashore.after(drop_an_hour_apart) == left_on_t1
 }
 
 // ## Withdrawals

@@ -8,8 +8,12 @@ part of trail
 // arrived can still close a drop, but may not open one.
 const max_delay = 48h
 
+// Two reports of a drop can be this far apart, which covers a clock that's left on summer time.
+// They confirm nothing unless they're within `tolerance`.
+const drop_tolerance = 90m
+
 // A late report's partner may be dated that much earlier again.
-const memory = max_delay + tolerance
+const memory = max_delay + drop_tolerance
 
 // The two sides' reports of one transfer from a boat to a turbine, in the order of arrival.
 data Drop { first: Report, second: Report }
@@ -112,7 +116,9 @@ fn Drops.new_drops(self, report: Report) -> List<Drop> {
 
   if report.to is not :turbine(_) or not is_after(report.at, @horizon) { return [] }
 
-  matches = @reports.filter(other => agree(other, report) and is_after(other.at, @horizon))
+  matches = @reports.filter(
+    other => agree_within(other, report, drop_tolerance) and is_after(other.at, @horizon)
+  )
   var partners = matches.filter(other => not @has_drop_with(other))
   if partners.is_empty() and not @has_drop_with(report) { partners.extend(matches.first_items(1)) }
   partners.map(other => Drop { first: other, second: report })

@@ -1,5 +1,51 @@
-// Reads the trails that were saved before drops were kept.
+// Reads the trails that earlier builds saved.
 part of trail
+
+// ## From when a drop's two reports had to be within ten minutes
+
+type TrailV2 {
+  reports: List<Report> = [],
+  standing: List<Report> = [],
+  cleared: List<Report> = [],
+  partners: List<Partner> = [],
+  crowded_out: List<Report> = [],
+  drops: Drops = Drops {},
+}
+  // allow(slow-guard): a trail has a few reports for each reporter.
+  claim every report in @standing { @reports.has(report) }
+  // allow(slow-guard): likewise.
+  claim every report in @crowded_out { has_spoken_since(report, @reports) }
+
+pub TrailV2 is store.Row {
+  version = 2
+  fn upgrade(take old: TrailV1) -> TrailV2 { TrailV2.of(upgraded(old)) }
+}
+
+fn TrailV2.of(take trail: Trail) -> TrailV2 {
+  claim result.standing == (old trail).standing and result.drops == (old trail).drops
+
+  Trail { reports, standing, cleared, partners, crowded_out, drops } = take trail
+  TrailV2 { reports, standing, cleared, partners, crowded_out, drops }
+}
+
+// Opens the drops whose reports were too far apart then, except for someone who is ashore.
+fn with_drops_matched_again(take saved: TrailV2) -> Trail {
+  claim result.standing == (old saved).standing
+  claim if is_one_agreed_transfer(result.standing)
+      and (every word in result.standing { word.to is :port })
+      and (old saved).drops.open.is_empty() {
+    result.is_ashore()
+  }
+
+  TrailV2 { reports, standing, cleared, partners, crowded_out, drops } = take saved
+  var trail = Trail { reports, standing, cleared, partners, crowded_out, drops }
+  if trail.is_ashore() { return trail }
+
+  for report in copy trail.drops.reports { trail.drops.add(report) }
+  trail
+}
+
+// ## From before drops were kept
 
 type TrailV1 {
   reports: List<Report> = [],
@@ -20,7 +66,7 @@ fn upgraded(take saved: TrailV1) -> Trail {
   claim result.standing == (old saved).standing
   claim if is_one_agreed_transfer(result.standing)
       and (every word in result.standing { word.to is :port }) {
-    result.is_ashore()
+    result.is_ashore() and result.drops.open.is_empty()
   }
 
   TrailV1 { reports, standing, cleared, partners, crowded_out } = take saved
