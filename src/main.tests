@@ -15,7 +15,7 @@ const test_settings: [Str; 6] = [
   "127.0.0.1:8090",
   "COORDINATORS=shore:token-for-tests-shore",
   test_skippers,
-  "LEADERS=kim:token-for-tests-kim",
+  "LEADERS=kim:token-for-tests-kim,lee:token-for-tests-lee",
   "SCREENS=wall:token-for-tests-wall",
 ]
 
@@ -984,6 +984,23 @@ test "a drop whose times are further apart is cleared by an agreed landing" {
   with_small_site(() => {
     lose_ann("09:31")
     expect_ann_is_ashore()
+  })
+}
+
+test "no seat is kept on the boat that dropped someone, when another collects them at once" {
+  with_small_site(() => {
+    expect send("lee", "HELLO token-for-tests-lee") == "OK leader lee"
+    for (client, clock) in [("osprey", "10:02"), ("kim", "10:04")] {
+      _ = report_ann(client, clock, "osprey t1")
+    }
+
+    for (client, clock) in [("tern", "10:04"), ("lee", "10:05")] {
+      _ = report_ann(client, clock, "t1 tern")
+    }
+
+    if each(false, true) { cut_the_power() }
+    expect shown("PERSON") == ["PERSON ann unconfirmed t1 tern"]
+    expect seats_taken() == ["0/12", "1/12"]
   })
 }
 
