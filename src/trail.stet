@@ -319,7 +319,7 @@ fn Trail.partners_of(self, word: Report) -> List<Partner> {
   }
 
   claim if @is_left_behind(word) {
-    any partner in result { partner.is_upheld() }
+    has_partner(word, @standing) or any partner in result { partner.is_upheld() }
   }
 
   claim if @has_true_partners() {

@@ -663,13 +663,8 @@ fn places_with_a_reason(standing: [Report], heard: [Report]) -> Set<Place> {
       returns = later.filter(one => one.to == word.from)
       if returns.any(a => returns.any(b => is_one_transfer(a, b))) { return false }
 
-      match later.filter(one => one.by == other.by).min_by(one => one.at) {
-        some(next) => next.from == word.to
-        none => {
-          much_later = later.filter(one => one.at > other.at + 10m)
-          much_later.any(a => much_later.any(b => is_one_transfer(a, b)))
-        }
-      }
+      next = later.filter(one => one.by == other.by).min_by(one => one.at)
+      next is not some(step) or step.from == word.to
     })
 
     if not stays_agreed { places.add(word.from) }

@@ -72,12 +72,14 @@ spec fn is_last_of_its_side(word: Report, reports: [Report]) -> Bool {
 
 // ## What rules out the start of a transfer
 
-// The other side reported this transfer too, and next had the person leaving where it ended. Nor do
-// the two sides have the person back where it began.
+// The other side reported this transfer too, and has either said nothing since, or next had the
+// person leaving where it ended. Nor do the two sides have the person back where it began.
 spec fn Trail.is_left_behind(self, word: Report) -> Bool {
   known = @cleared + @reports
   any other in known {
-    is_echo(word, other) and goes_on_from(other, known) and not @has_undone(other)
+    is_echo(word, other)
+      and (goes_on_from(other, known) or not has_spoken_since(other, known))
+      and not @has_undone(other)
   }
 }
 
