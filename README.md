@@ -118,7 +118,7 @@ Below, a report **stands** while the board still goes by it, and a place is **li
 - A report stands until its sender replaces it or reports something later, or an agreed transfer clears it, and no longer. That transfer has to be over 10 minutes later, or else be later and start where the report ended. What it cleared may stay cleared if it's then corrected.
 - Once someone is confirmed at a place, no reports from one side alone can take that place off their line.
 - The place where a standing report ends is always listed. So is its start, unless the other side reported the same transfer and has cast no doubt on it since. Replacing that report casts doubt, and so does a next report that starts somewhere else, or an agreed return to the start.
-- No other place is listed for someone who is unconfirmed, except for an open drop. Nor does a report list its start once the other side has reported the same transfer and then the next step from it, unless both have had the person back there since.
+- No other place is listed for someone who is unconfirmed, except for an open drop. Nor does a report list its start once the other side has reported the same transfer, and then either nothing or the next step from it, unless both have had the person back there since.
 
 These go by the reports that the server still keeps. That it keeps enough of them is only tested, and that saved data was written by this program is taken for granted.
 

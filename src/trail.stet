@@ -312,7 +312,7 @@ fn Partner.after(self, report: Report) -> Partner? {
   if is_next { Partner { ..self, next: report } } else { self }
 }
 
-// The partners of `word` whose senders have spoken since, or that have been cleared.
+// The partners of `word` that no longer stand.
 fn Trail.partners_of(self, word: Report) -> List<Partner> {
   claim every partner in result {
     is_echo(word, partner.report) and remembered(self).has(partner.report)
@@ -340,7 +340,7 @@ fn Trail.partners_of(self, word: Report) -> List<Partner> {
   }
 
   partners = @partners.filter(partner => agree(word, partner.report))
-    + found.filter(partner => partner.next is not none or @cleared.has(partner.report))
+    + found.filter(partner => not @standing.has(partner.report))
 
   // Once both sides have the person back where the transfer began, leaving again is a new transfer.
   partners.filter(partner => not @returns_after(partner.report))
