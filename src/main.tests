@@ -1130,6 +1130,26 @@ test "someone whom both sides left on a turbine is called for until both withdra
   })
 }
 
+test "the time on a REPORT line withdraws or corrects a report that has a fraction of a second" {
+  with_small_site(() => {
+    at = "2027-01-07T07:00:00.{each("125", "750")}Z"
+    _ = send("osprey", "TRANSFER {at} port osprey bob")
+    if each(false, true) { cut_the_power() }
+    expect shown("REPORT") == ["REPORT bob skipper osprey {at} port osprey"]
+    expect shown("BOAT")[0].ends_with(" seen {today("07:00")}")
+    expect send("osprey", "WITHDRAW {at} bob") == "OK bob=withdrawn"
+    expect shown("PERSON").is_empty()
+
+    _ = send("osprey", "TRANSFER {at} port osprey bob")
+    _ = report_ann("osprey", "07:00", "port osprey")
+    _ = send("osprey", "TRANSFER {at} osprey t1 bob")
+    expect shown("REPORT") == [
+      "REPORT ann skipper osprey 2027-01-07T07:00:00Z port osprey",
+      "REPORT bob skipper osprey {at} osprey t1",
+    ]
+  })
+}
+
 test "whatever fails while several withdraw and report at once, each OK survives a power cut" {
   with_boarding_of("ann bob", () => {
     _ = report_ann("kim", "08:00", "osprey t2")
