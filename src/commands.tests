@@ -170,6 +170,31 @@ fn State.accounts(self) -> List<(trail.Whereabouts, Set<Report>)> {
   @situation().roster.map(person => (person.trail.whereabouts(), Set.of(person.trail.reasons())))
 }
 
+// The words of each REPORT line.
+fn State.report_lines(self) -> List<List<Text>> {
+  lines = screen.lines(board.make(@situation(), noon, Plan {}), 0)
+  lines
+    .filter(line => line.starts_with("REPORT "))
+    .map(line => line.words().map(word => Text(word)))
+}
+
+test "however a time was written, a REPORT line gives one that withdraws its report" (seed: u64) {
+  var rng = random.new(seed), state = small_site()
+  for _ in 0..8 {
+    digits = List.filled_by(rng.below(10), _ => ["0", "0", "5", "9"][rng.below(4)]).join("")
+    fraction = if digits.is_empty() { "" } else { ".{digits}" }
+    at = "2027-01-07T0{rng.below(3)}:00:59{fraction}{["Z", "+01:00", "-02:30"][rng.below(3)]}"
+    ends = ["port osprey", "osprey t1", "t1 osprey"][rng.below(3)]
+    expect state.give([osprey, kim][rng.below(2)], "TRANSFER {at} {ends} ann").starts_with("OK ")
+  }
+
+  while rng.choice(state.report_lines()) is some(words) {
+    caller = if words[2] == "skipper" { osprey } else { kim }
+    expect state.give(caller, "WITHDRAW {words[4]} ann") == "OK ann=withdrawn"
+    expect not state.report_lines().has(words)
+  }
+}
+
 test "someone who leaves the roster and joins it again has no reports to withdraw" {
   var state = small_site()
   for caller in [osprey, kim] {
