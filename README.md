@@ -92,6 +92,7 @@ Such a report counts even if its reply is `outdated`, and stops counting if it's
 - `AT-RISK` names someone whom no boat has the seat or the time to collect, even by setting off now.
 - `BOAT` says when to begin, which is a time, `now` or `none`. Then come when the waves get too high for it, how many seats may be taken already, and when its position was last reported. It ends with `trips n` if it's allowed more than one. Its `STOP`s and `UNLOAD`s follow in order.
 - `PERSON` lists each place where that person may be. That's both ends of a transfer that only one side has reported, but only the far end of one that both agreed on, even after one of them reports the next step from there. The turbine of each open drop is listed too. Someone who is unconfirmed keeps a seat on each such boat, is called for at each such turbine, and has `REPORT`s that show who said what. Those include an open drop's two reports, if nothing else lists its turbine, unless they've been withdrawn.
+- A `REPORT`'s time withdraws or corrects that report. It has any fraction of a second that was sent, down to a microsecond, as in `07:00:00.750Z`. Other lines give whole seconds.
 
 ### Several trips
 A boat that's allowed several trips may put in to port and go out again:

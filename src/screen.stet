@@ -278,7 +278,12 @@ fn report_text(report: Report) -> Text {
     :leader(name) => "leader {name}"
   }
 
-  "{reporter} {time_text(report.at)} {report.from.label()} {report.to.label()}"
+  "{reporter} {exact_time_text(report.at)} {report.from.label()} {report.to.label()}"
+}
+
+// A report is withdrawn or corrected by its time, so any fraction of a second has to be shown.
+fn exact_time_text(moment: Moment) -> Text {
+  if moment == moment.round_down(1s) { time_text(moment) } else { time.format(moment) }
 }
 
 fn time_text(moment: Moment) -> Text { "{time.Timestamp.of(moment.round_down(1s))}" }
