@@ -1,10 +1,7 @@
 # Notes
 
 ## Open questions
-Each says what the program does until the owner decides.
-
-- **Should one side's withdrawal close a drop that both sides agreed on?** It doesn't, though the ticket says that a withdrawn report stops counting, because rules 8 and 9 outrank that. It takes back that side's word, as a correction does, and its `REPORT` line goes. The turbine stays listed until the other side takes the drop back too.
-- **What should the reply be for an old report that has to stay?** What an agreed transfer cleared is gone if that was before the upgrade, or over 64 reports ago. If both sides withdrew such a transfer, someone who is offshore would look ashore, against rule 1. So the second gets `none`, though its `REPORT` line stays, and has to correct it instead. README.md has the exact limit. A third word, such as `too-old`, would be clearer, but the ticket gives only two.
+None.
 
 ## Rules that must always hold
 1. Everyone who left port is counted exactly once, until a skipper and a team leader agree that they're back and no drop of theirs is open. A report that its sender has withdrawn doesn't show that they left, or that they're back.
@@ -40,6 +37,7 @@ Each says what the program does until the owner decides.
 - A report that only one side has made may not have happened, so the person may be at either end of it, until it's cleared or its sender reports something later. So if the skipper alone reports `osprey t2`, `t2 osprey` and `osprey port`, t2 isn't listed.
 - A second skipper's claim of an agreed pickup, even up to 10 minutes earlier, is a reason of its own. It keeps the turbine listed, and has its `REPORT` line.
 - A repeat of a report that arrives after its correction with the same time undoes the correction.
+- One side's withdrawal doesn't close an open drop. It takes back that side's word, as a correction does.
 - Withdrawing a correction doesn't bring back the report that it replaced, so the sender then has no report at that time.
 - An agreed transfer stays agreed when one side's next report about the person, by the times given, starts where it ended. The place where it began then isn't listed, called at, named or given a seat, unless another standing report or an open drop gives a reason. It also stays agreed when a later agreed transfer clears just one side's report of it, and that reporter has said nothing more.
 - If that next report starts anywhere else, or replaces the agreed one by having the same time, it may be a correction. The other side's report is then one-sided. That's so for a collection too, even on a true day when lines arrive out of order or another team leader reported the step between. Its turbine is then listed until the missing report arrives, or a later transfer is agreed.

@@ -41,14 +41,14 @@ A transfer is **confirmed** when a skipper and a team leader give the same from 
 ### Withdrawing a report
 Correct a report if it had the wrong places. If it had the wrong person or the wrong time, withdraw it, and then send the right one if there is one. The board goes by the other reports about that person, as if this one had never come, and someone who was in no other is ashore again. The boat's position and its `seen` stay as they are.
 
-The reply is like `OK ann=withdrawn bob=none`. `none` means that the server holds no such report from that sender, and that nothing changed for that person, so it's safe to send twice. The line is refused as a `TRANSFER` is for a bad or future time, a bad name or someone who isn't on the roster. A report that arrives after its withdrawal counts like any other, even if it's only a repeat.
+The reply is like `OK ann=withdrawn bob=none cy=too-old`. `none` means that the server holds no such report from that sender, and `too-old` that it holds one that has to stay. Either way nothing changed for that person, so it's safe to send twice. The line is refused as a `TRANSFER` is for a bad or future time, a bad name or someone who isn't on the roster. A report that arrives after its withdrawal counts like any other, even if it's only a repeat.
 
 It has these limits:
 
 - **An agreed drop takes both sides.** One side's withdrawal removes its `REPORT` line, but the drop stays open until the other side takes it back too.
 - **A correction goes along with the report that it replaced.** To get that one back, send it again.
 - **The last 64 reports to arrive about a person** are kept in full, which is eight ordinary days. A run of repeats counts as two at most. An older report, or one from before the upgrade that added `WITHDRAW`, can be withdrawn while the server still has it, as it does any with a `REPORT` line. But that may not bring back the reports that it had overtaken.
-- **Some of those older reports have to stay,** and get `none`, since without them someone who is offshore could look ashore. If two from opposite sides are within 10 minutes of each other, withdrawing one may fix the other in place. And if one sender has 16 of them, the first stays. Correct such a report instead, or have both sides report a later transfer.
+- **Some of those older reports have to stay,** and get `too-old`, since without them someone who is offshore could look ashore. If two from opposite sides are within 10 minutes of each other, withdrawing one may fix the other in place. And if one sender has 16 of them, the first stays. Correct such a report instead, or have both sides report a later transfer.
 - **After 48 hours a drop may not reopen.** That's when its collection is withdrawn after a report about the same person that's dated 48 hours later.
 
 An older build can't open the data once this one has saved a report, so take a copy before you upgrade.
@@ -132,11 +132,12 @@ The first two don't cover someone whose reports began before drops were kept.
 
 **Withdrawals** (src/commands.stet, src/state.stet, src/trail_withdrawal.stet)
 - A withdrawal is made in its caller's own name, for the time that they sent, and is tried for everyone on its line. It changes nothing that's saved about anyone else, or about any boat. For someone whose withdrawal is turned down, nothing changes at all.
+- A withdrawal is turned down as having no such report just when the person's history and drops hold none.
 - A withdrawn report no longer stands, and isn't given as a reason for where the person may be.
 - A recent report can be withdrawn, unless its sender gave the same time in an older one. The other recent reports are all kept, whoever sent them, and each stands unless those that are left replace or clear it.
 - After a withdrawal, an agreed drop that the server still remembers has its turbine listed, unless each side has taken it back by the reports that are left.
 
-These are about one withdrawal. It's only tested that "recent" means the person's last 64 reports, that their older ones survive a withdrawal, and that one with no matching report is turned down. And once someone has had a report withdrawn, it's only tested that their other reports go on standing, that one side can't move them, and that their drops open and close as above.
+These are about one withdrawal. It's only tested that "recent" means the person's last 64 reports, that their older ones survive a withdrawal, and that the history holds every report that has a `REPORT` line. And once someone has had a report withdrawn, it's only tested that their other reports go on standing, that one side can't move them, and that their drops open and close as above.
 
 **The plan** (src/board.stet, src/round.stet, src/trip.stet)
 - Each boat in service has one round, with no more trips than it's allowed. A trip that collects anyone has a seat for everyone whom it collects, and the first also has one for everyone who may be aboard already. No seat is kept for anyone else.

@@ -161,8 +161,7 @@ fn withdraw_reports(edit state: State, withdrawal: Withdrawal, people: [Name]) -
 
   var reply = "OK"
   for name in people {
-    is_withdrawn = state.withdraw_report(name, withdrawal)
-    reply.add(" {name}={if is_withdrawn { "withdrawn" } else { "none" }}")
+    reply.add(" {name}={state.withdraw_report(name, withdrawal).word}")
   }
 
   reply

@@ -1150,6 +1150,26 @@ test "the time on a REPORT line withdraws or corrects a report that has a fracti
   })
 }
 
+test "an old report that has to stay gets too-old, and one that isn't held gets none" {
+  with_small_site(() => {
+    expect send("lee", "HELLO token-for-tests-lee") == "OK leader lee"
+    both_report("osprey", "07:00", "port osprey ann")
+    for minute in 0..70 {
+      _ = report_ann("lee", "0{1 + minute / 60}:{(minute % 60).zero_pad(2)}", "port tern")
+    }
+
+    for by_osprey in ["withdrawn", "none"] {
+      expect withdraw("osprey", "07:00", "ann bob") == "OK ann={by_osprey} bob=none"
+      before = shown("REPORT")
+      expect withdraw("kim", "07:00", "ann bob") == "OK ann=too-old bob=none"
+      expect shown("REPORT") == before
+      expect before.has("REPORT ann leader kim {today("07:00")} port osprey")
+    }
+
+    expect withdraw("kim", "07:01", "ann") == "OK ann=none"
+  })
+}
+
 test "whatever fails while several withdraw and report at once, each OK survives a power cut" {
   with_boarding_of("ann bob", () => {
     _ = report_ann("kim", "08:00", "osprey t2")

@@ -9,7 +9,7 @@ import ./histories { Histories }
 import ./name { Name }
 import ./refusal { Refusal }
 import ./site { Abilities, Boat, Place, Point, Trips }
-import ./trail { Report, Trail, Withdrawal }
+import ./trail { Report, Trail, Verdict, Withdrawal }
 
 const max_technicians = 2_000
 const max_turbines = 1_000
@@ -137,26 +137,27 @@ pub fn State.add_report(edit self, name: Name, report: Report) -> Trail {
   trail
 }
 
-// Returns false if the technician has no such report to withdraw.
-pub fn State.withdraw_report(edit self, name: Name, withdrawal: Withdrawal) -> Bool {
+pub fn State.withdraw_report(edit self, name: Name, withdrawal: Withdrawal) -> Verdict {
   claim before Trail.withdraw(trail, _, made) {
     (old @roster).row(name) == trail and made == withdrawal
   }
 
   claim fails == ((old @roster).row(name) is none)
   claim @only_withdraws_for([name], old self)
-  claim if succeeds and not result { identical(self, old self) }
-  claim if succeeds and result {
+  claim if succeeds and result is not :withdrawn { identical(self, old self) }
+  claim if succeeds and result is :withdrawn {
     @roster.row(name) is some(trail) and trail.is_rid_of(withdrawal)
   }
 
   var trail = @roster.get(name) else fail Refusal.unknown(name)
   var history = @histories.get(name, trail)
-  if not trail.withdraw(edit history, withdrawal) { return false }
+  verdict = trail.withdraw(edit history, withdrawal)
+  if verdict is :withdrawn {
+    @roster.put(name, trail)
+    @histories.put(name, history)
+  }
 
-  @roster.put(name, trail)
-  @histories.put(name, history)
-  true
+  verdict
 }
 
 // Nothing has changed but those people's reports, and whoever had some still has or has had them

@@ -34,7 +34,9 @@ test "someone's reports can be added to, but not wiped" {
 
 test "someone's last report can be withdrawn" {
   withdrawal = Withdrawal { by: going_out.by, at: going_out.at }
-  expect is_allowed(state => { expect state.withdraw_report("ann", withdrawal) })
+  expect is_allowed(state => {
+    expect state.withdraw_report("ann", withdrawal) is :withdrawn
+  })
 }
 
 test "a turbine or a boat can be corrected, but not removed" {

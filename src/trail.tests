@@ -454,13 +454,13 @@ fn Saved.hear(edit self, reports: [Report]) {
   }
 }
 
-fn Saved.withdraw(edit self, report: Report) -> Bool {
+fn Saved.withdraw(edit self, report: Report) -> Verdict {
   @trail.withdraw(edit @history, Withdrawal { by: report.by, at: report.at })
 }
 
 // Where the person is once each of those reports has been withdrawn.
 fn Saved.without(edit self, reports: [Report]) -> Whereabouts {
-  for report in reports { expect @withdraw(report) }
+  for report in reports { expect @withdraw(report) is :withdrawn }
   @trail.whereabouts()
 }
 
@@ -491,7 +491,7 @@ test "withdrawing a correction doesn't bring back the report that it replaced" {
   (slip, correction) = (skipper(60, osprey, t1), skipper(60, osprey, t2))
   var saved = saved_after(boarding_of_both + [slip, correction])
   expect saved.without([correction]) == :confirmed(osprey)
-  expect not saved.withdraw(slip)
+  expect saved.withdraw(slip) is :no_such_report
 }
 
 test "one side's withdrawal leaves an agreed drop open, with only the other's report shown" {
@@ -558,7 +558,7 @@ test "a slip in old data can be withdrawn" {
   slip = skipper(1_440, :port, osprey)
   var saved = saved_with_no_history(daily_visits(t1, 0, each(-1, 0)) + [slip])
   expect saved.without([slip]) == :confirmed(:port)
-  expect not saved.withdraw(slip)
+  expect saved.withdraw(slip) is :no_such_report
 
   too_late = skipper(180, osprey, t1)
   saved = saved_with_no_history(boarding_of_both + [too_late] + drop_of_both)
@@ -577,9 +577,9 @@ test "only one side can withdraw a transfer in old data, if what it cleared may 
   expect saved.without(landing_of_both[..1]) == :unconfirmed([osprey, :port])
 
   before = copy saved
-  expect not saved.withdraw(landing_of_both[1]) and saved == before
+  expect saved.withdraw(landing_of_both[1]) is :too_old and saved == before
   saved.hear([leader(600, osprey, t1)])
-  expect not saved.withdraw(landing_of_both[1])
+  expect saved.withdraw(landing_of_both[1]) is :too_old
 }
 
 test "the first of sixteen reports in old data stays, since it may have crowded out others" {
@@ -587,7 +587,7 @@ test "the first of sixteen reports in old data stays, since it may have crowded 
   var saved = saved_with_no_history(visits)
   expect saved.without(visits.last_items(15)) == :unconfirmed([osprey, t2])
   first = visits[visits.size - 16]
-  expect not saved.withdraw(first) and saved.trail.standing == [first]
+  expect saved.withdraw(first) is :too_old and saved.trail.standing == [first]
 }
 
 test "an agreed transfer can be withdrawn by both sides until it's over 64 reports old" {
@@ -596,14 +596,15 @@ test "an agreed transfer can be withdrawn by both sides until it's over 64 repor
   var saved = saved_after(boarding_of_both + later)
   expect saved.without(later) == :confirmed(osprey)
   expect saved.without(boarding_of_both[..1]) == :unconfirmed([osprey, :port])
-  expect saved.withdraw(boarding_of_both[1]) == (days == 7)
+  expect saved.withdraw(boarding_of_both[1]) == if days == 7 { :withdrawn } else { :too_old }
 }
 
 test "an open drop can be withdrawn a month later, even if it was corrected" {
   correction: List<Report> = if each(false, true) { [skipper(60, :port, osprey)] } else { [] }
   var saved = saved_after(drop_of_both + correction + daily_visits(t2, 1, 30))
   expect saved.without(drop_of_both[..1]) == left_on_t1
-  expect not saved.trail.reasons().has(drop_of_both[0]) and not saved.withdraw(drop_of_both[0])
+  expect not saved.trail.reasons().has(drop_of_both[0])
+  expect saved.withdraw(drop_of_both[0]) is :no_such_report
   expect saved.without(drop_of_both[1..]) == :confirmed(:port)
 }
 
@@ -1004,12 +1005,12 @@ fn Model.hear(edit self, report: Report) {
   }
 }
 
-fn Model.withdraw(edit self, report: Report) -> Bool {
+fn Model.withdraw(edit self, report: Report) -> Verdict {
   count = @current.size
   @current.retain(one => one.by != report.by or one.at != report.at)
   @heard.retain(one => one.by != report.by or one.at != report.at)
   @drops = @drops.filter(((a, b)) => @heard.has(a) or @heard.has(b))
-  @current.size < count
+  if @current.size < count { :withdrawn } else { :no_such_report }
 }
 
 // The reports of agreed drops that haven't been taken back.
@@ -1083,7 +1084,12 @@ test "however much is forgotten, withdrawals confirm nobody in the wrong place" 
   var left = copy sent, untried = copy sent
   while not untried.is_empty() {
     report = untried.remove(untried.size - 1 - rng.below(min(untried.size, 3)))
-    if saved.withdraw(report) { left.retain(one => one != report) }
+    match saved.withdraw(report) {
+      :withdrawn => left.retain(one => one != report)
+      :no_such_report => expect not saved.trail.reasons().has(report)
+      :too_old => {}
+    }
+
     if saved.trail.whereabouts() is :confirmed(place) {
       expect trail_of(left).by_standing_reports() == :confirmed(place)
     }

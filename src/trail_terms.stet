@@ -161,6 +161,22 @@ spec fn is_struck(report: Report, withdrawal: Withdrawal) -> Bool {
   report.by == withdrawal.by and report.at == withdrawal.at
 }
 
+// Everything that a trail still has, apart from its drops.
+spec fn everything_in(trail: Trail) -> [Report] {
+  trail.crowded_out + remembered(trail) + trail.partners.filter_map(partner => partner.next)
+}
+
+spec fn is_held(withdrawal: Withdrawal, history: History, drops: Drops) -> Bool {
+  (any one in everything_in(history.settled) + history.recent + drops.reports {
+    is_struck(one, withdrawal)
+  })
+    or any drop in drops.all() {
+      any word in [drop.first, drop.second] {
+        is_struck(word, withdrawal) and not drops.withdrawn.has(word)
+      }
+    }
+}
+
 // The report doesn't stand, and isn't shown as an open drop's.
 pub spec fn Trail.is_rid_of(self, withdrawal: Withdrawal) -> Bool {
   (every word in @standing { not is_struck(word, withdrawal) }) and every drop in @drops.open {
