@@ -3,17 +3,36 @@ part of trail
 
 // ## The rule
 
-// The reports that arrived in this order, except for those that were replaced.
-spec fn unreplaced(heard: [Report]) -> [Report] {
+// The reports among these events, except for those that were then replaced or withdrawn.
+spec fn in_force(heard: [Event]) -> [Report] {
   last = heard.last() else return []
-  unreplaced(heard[..heard.size - 1]).filter(one => not is_same_slot(one, last)) + [last]
+  earlier = in_force(heard[..heard.size - 1])
+  match last {
+    :report(added) => earlier.filter(one => not is_same_slot(one, added)) + [added]
+    :withdrawal(withdrawal) => without(earlier, withdrawal)
+  }
+}
+
+spec fn without(reports: [Report], withdrawal: Withdrawal) -> [Report] {
+  reports.filter(one => not is_struck(one, withdrawal))
 }
 
 // The reports of a drop that, at some point, had one from the other side to match.
-spec fn agreed_drops(heard: [Report]) -> [Report] {
+spec fn agreed_drops(heard: [Event]) -> [Report] {
   if heard.is_empty() { return [] }
-  current = unreplaced(heard)
-  agreed_drops(heard[..heard.size - 1]) + current.filter(word => is_matched_drop(word, current))
+  agreed_drops(heard[..heard.size - 1]) + matched_drops(in_force(heard))
+}
+
+// The same, except for those that have been withdrawn since they last had one.
+spec fn unwithdrawn_drops(heard: [Event]) -> [Report] {
+  last = heard.last() else return []
+  earlier = unwithdrawn_drops(heard[..heard.size - 1])
+  left = if last is :withdrawal(withdrawal) { without(earlier, withdrawal) } else { earlier }
+  left + matched_drops(in_force(heard))
+}
+
+spec fn matched_drops(reports: [Report]) -> [Report] {
+  reports.filter(word => is_matched_drop(word, reports))
 }
 
 spec fn is_matched_drop(word: Report, reports: [Report]) -> Bool {
@@ -41,11 +60,13 @@ spec fn is_way_off(report: Report, word: Report) -> Bool {
 
 spec fn is_same_slot(a: Report, b: Report) -> Bool { a.by == b.by and a.at == b.at }
 
-// No report arrives after one that's dated 48 hours later. The 90 minutes cancel out, except where
-// a Moment's range begins, which is long before any time that a request can give.
-spec fn is_in_time(heard: [Report]) -> Bool {
+// Nothing arrives after a report that's dated 48 hours later. The 90 minutes cancel out, except
+// where a Moment's range begins, which is long before any time that a request can give.
+spec fn is_in_time(heard: [Event]) -> Bool {
   every i in 0..heard.size {
-    every earlier in 0..i { heard[earlier].at - (48h + 90m) < heard[i].at - 90m }
+    every earlier in 0..i {
+      if heard[earlier] is :report(report) { report.at - (48h + 90m) < heard[i].at() - 90m }
+    }
   }
 }
 
@@ -57,9 +78,9 @@ spec fn Drops.is_recent(self, report: Report) -> Bool {
   @horizon is not some(horizon) or horizon < report.at
 }
 
-// Any report that it could match is recent too.
-spec fn Drops.can_match(self, report: Report) -> Bool {
-  @horizon is not some(horizon) or horizon < report.at - 90m
+// Any report that could match one with that time is recent too.
+spec fn Drops.can_match(self, at: Moment) -> Bool {
+  @horizon is not some(horizon) or horizon < at - 90m
 }
 
 spec fn Drops.holds(self, word: Report) -> Bool {
@@ -121,6 +142,7 @@ spec fn Drops.follows(self, before: Drops, added: Report) -> Bool {
   heard = with_added(before.reports, added)
   @horizon == max(before.horizon else (added.at - (48h + 90m)), added.at - (48h + 90m))
     and (if before.is_sorted() { @is_sorted() })
+    and (every word in @withdrawn { before.withdrawn.has(word) and word != added })
     and (every one in @reports { heard.has(one) })
     and (every one in heard {
       if @needs(one) { @reports.has(one) }
@@ -138,7 +160,21 @@ spec fn Drops.follows(self, before: Drops, added: Report) -> Bool {
     }
 }
 
-// ## Over any run of reports
+// ## Withdrawing one
+
+// It strikes out just that report, and forgets a drop only when both its reports are withdrawn.
+spec fn Drops.follows_withdrawal(self, before: Drops, withdrawal: Withdrawal) -> Bool {
+  @horizon == before.horizon
+    and @reports == without(before.reports, withdrawal)
+    and @is_sorted()
+    and (every word in @withdrawn { before.withdrawn.has(word) or is_struck(word, withdrawal) })
+    and (every drop in @all() { before.all().has(drop) })
+    and every drop in before.all() {
+      @all().has(drop) or (@withdrawn.has(drop.first) and @withdrawn.has(drop.second))
+    }
+}
+
+// ## Over any run of reports and withdrawals
 
 // Nothing that a drop depends on is missing, and nothing is made up.
 spec fn Drops.is_true_to(self, current: [Report]) -> Bool {
@@ -180,7 +216,7 @@ proof fn stays_agreed(
 ) {
   require after.follows(before, added), before.were_agreed(agreed)
   require every one in with_added(before.reports, added) { current.has(one) }
-  require now_agreed == agreed + current.filter(word => is_matched_drop(word, current))
+  require now_agreed == agreed + matched_drops(current)
   require current.has(added)
   claim after.were_agreed(now_agreed)
 }
@@ -193,7 +229,7 @@ proof fn stays_accounted_for(
   current: [Report],
   word: Report,
 ) {
-  require after.follows(before, added), before.is_true_to(was), before.can_match(added)
+  require after.follows(before, added), before.is_true_to(was), before.can_match(added.at)
   require current == was.filter(one => not is_same_slot(one, added)) + [added]
   require before.accounts_for(word, was)
   claim after.accounts_for(word, current)
@@ -221,7 +257,7 @@ proof fn is_accounted_for(
   current: [Report],
   word: Report,
 ) {
-  require after.follows(before, added), before.is_true_to(was), before.can_match(added)
+  require after.follows(before, added), before.is_true_to(was), before.can_match(added.at)
   require current == was.filter(one => not is_same_slot(one, added)) + [added]
   require current.has(word),
     is_matched_drop(word, current),
@@ -238,25 +274,38 @@ proof fn is_accounted_for(
   prove every one in heard { current.has(one) }
 }
 
-proof fn one_more(heard: [Report], added: Report, before: Drops, after: Drops) {
-  require after.follows(before, added), before.is_true_to(unreplaced(heard))
-  require before.were_agreed(agreed_drops(heard))
+// What holds of the drops after those events. `is_whole` is false once one of them has been late.
+spec fn Drops.reflects(self, heard: [Event], is_whole: Bool) -> Bool {
+  @is_true_to(in_force(heard))
+    and @were_agreed(agreed_drops(heard))
+    and (every word in @withdrawn {
+      not in_force(heard).has(word) and not unwithdrawn_drops(heard).has(word)
+    })
+    and if is_whole { @accounts_for_all(unwithdrawn_drops(heard), in_force(heard)) }
+}
 
-  spec current = unreplaced(heard + [added])
-  spec agreed = agreed_drops(heard + [added])
-  claim after.is_true_to(current) and after.were_agreed(agreed)
-  claim if before.can_match(added)
-      and before.accounts_for_all(agreed_drops(heard), unreplaced(heard)) {
-    after.accounts_for_all(agreed, current)
-  }
+proof fn one_more_report(
+  heard: [Event],
+  added: Report,
+  before: Drops,
+  after: Drops,
+  is_whole: Bool,
+) {
+  require after.follows(before, added), before.reflects(heard, is_whole)
+  require not is_whole or before.can_match(added.at)
+  claim after.reflects(heard + [:report(added)], is_whole)
 
-  was = unreplaced(heard)
+  longer = heard + [Event.report(added)]
+  (was, current) = (in_force(heard), in_force(longer))
+  (owed, now_owed) = (unwithdrawn_drops(heard), unwithdrawn_drops(longer))
+  prove longer[..heard.size] == heard
   prove current == was.filter(one => not is_same_slot(one, added)) + [added]
-  prove agreed == agreed_drops(heard) + current.filter(word => is_matched_drop(word, current))
+  prove agreed_drops(longer) == agreed_drops(heard) + matched_drops(current)
+  prove now_owed == owed + matched_drops(current)
   stays_true(before, added, after, was, current)
-  stays_agreed(before, added, after, current, agreed_drops(heard), agreed)
-  if before.can_match(added) and before.accounts_for_all(agreed_drops(heard), was) {
-    prove every word in agreed_drops(heard) { after.accounts_for(word, current) } by {
+  stays_agreed(before, added, after, current, agreed_drops(heard), agreed_drops(longer))
+  if is_whole {
+    prove every word in owed { after.accounts_for(word, current) } by {
       stays_accounted_for(before, added, after, was, current, word)
     }
 
@@ -264,10 +313,40 @@ proof fn one_more(heard: [Report], added: Report, before: Drops, after: Drops) {
       if is_matched_drop(word, current) { after.accounts_for(word, current) }
     } by {
       if was.has(word) and is_matched_drop(word, was) {
-        prove agreed_drops(heard).has(word)
+        prove owed.has(word)
       } else {
         is_accounted_for(before, added, after, was, current, word)
       }
+    }
+  }
+}
+
+proof fn one_more_withdrawal(
+  heard: [Event],
+  withdrawal: Withdrawal,
+  before: Drops,
+  after: Drops,
+  is_whole: Bool,
+) {
+  require after.follows_withdrawal(before, withdrawal), before.reflects(heard, is_whole)
+  require not is_whole or before.can_match(withdrawal.at)
+  claim after.reflects(heard + [:withdrawal(withdrawal)], is_whole)
+
+  longer = heard + [Event.withdrawal(withdrawal)]
+  (was, current) = (in_force(heard), in_force(longer))
+  (owed, now_owed) = (unwithdrawn_drops(heard), unwithdrawn_drops(longer))
+  prove longer[..heard.size] == heard
+  prove current == without(was, withdrawal)
+  prove agreed_drops(longer) == agreed_drops(heard) + matched_drops(current)
+  prove now_owed == without(owed, withdrawal) + matched_drops(current)
+  prove every word in matched_drops(was) { owed.has(word) }
+  prove every word in matched_drops(current) { matched_drops(was).has(word) }
+  prove every word in now_owed { owed.has(word) and not is_struck(word, withdrawal) }
+  prove after.is_true_to(current)
+  if is_whole {
+    prove every word in now_owed { after.accounts_for(word, current) } by {
+      prove before.accounts_for(word, was) and not after.withdrawn.has(word)
+      cases before.holds(word)
     }
   }
 }

@@ -75,8 +75,7 @@ fn Drops.add(edit self, report: Report) {
 // Like a correction, this takes back only its sender's word. If a drop lasted just while both its
 // reports did, one side could take someone off a turbine alone.
 fn Drops.withdraw(edit self, withdrawal: Withdrawal) {
-  claim @reports == (old @reports).filter(one => not is_struck(one, withdrawal))
-  claim @is_sorted() and every drop in @all() { (old self).all().has(drop) }
+  claim @follows_withdrawal(old self, withdrawal)
   claim every drop in (old self).all() { @open.has(drop) or not is_open_by(drop, @reports) }
   claim every drop in @all() {
     every word in [drop.first, drop.second] {
@@ -133,6 +132,7 @@ fn Drops.has_drop_with(self, report: Report) -> Bool {
 // Keeps every open drop, and every closed one that a recent correction could open again.
 fn Drops.forget_until(edit self, moment: Moment) {
   claim @horizon == max(old @horizon else moment, moment)
+  claim @withdrawn == old @withdrawn
   claim @open == old @open and every drop in @closed { (old @closed).has(drop) }
   claim every drop in old @closed {
     @closed.has(drop)

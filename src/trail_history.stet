@@ -76,51 +76,72 @@ pub fn one_side_moves_nobody(take trail: Trail, last: Report, further: [Report])
 
 // ## Drops
 
-// Like `replay`, for the claims about drops.
-pub fn replay_drops(heard: [Report]) -> Trail {
+pub type Event = report(Report) | withdrawal(Withdrawal)
+
+spec fn Event.at(self) -> Moment {
+  match self {
+    :report(report) => report.at
+    :withdrawal(withdrawal) => withdrawal.at
+  }
+}
+
+// The trail of someone about whom these have arrived, in this order. It returns those that took
+// effect too, which is all but the withdrawals that were turned down.
+pub fn replay_drops(events: [Event]) -> (Trail, List<Event>) {
+  spec trail = result.0
+  spec heard = result.1
+  claim heard.filter(event => event is :report(_)) == events.filter(event => event is :report(_))
+  claim every event in heard { events.has(event) }
+
   // A drop is open only if both sides agreed on it, and one of them hasn't taken it back.
-  claim every drop in result.drops.open {
+  claim every drop in trail.drops.open {
     is_a_drop(drop)
       and agreed_drops(heard).has(drop.first)
       and agreed_drops(heard).has(drop.second)
-      and is_open_by(drop, unreplaced(heard))
+      and is_open_by(drop, in_force(heard))
   }
 
-  // Until a side takes an agreed drop back, its turbine is listed, whatever else is reported.
-  claim if is_in_time(heard) {
-    every word in agreed_drops(heard) {
-      if is_left_there(word, unreplaced(heard)) {
-        result.whereabouts().places().has(word.to) and not result.is_ashore()
+  // Until a side takes an agreed drop back, its turbine is listed, whatever else is reported or
+  // withdrawn.
+  claim if is_in_time(events) {
+    every word in unwithdrawn_drops(heard) {
+      if is_left_there(word, in_force(heard)) {
+        trail.whereabouts().places().has(word.to) and not trail.is_ashore()
       }
     }
   }
 
-  var trail = Trail()
-  for at, report in heard {
-    invariant trail.drops.is_true_to(unreplaced(heard[..at]))
-    invariant trail.drops.were_agreed(agreed_drops(heard[..at]))
-    invariant if is_in_time(heard) {
-      every i in at..heard.size { trail.drops.can_match(heard[i]) }
+  var latest = Trail(), history = History(Trail()), taken = List<Event>()
+  for at, event in events {
+    invariant latest.drops.reflects(taken, is_in_time(events))
+    invariant if is_in_time(events) {
+      every i in at..events.size { latest.drops.can_match(events[i].at()) }
     }
 
-    invariant if is_in_time(heard) {
-      trail.drops.accounts_for_all(agreed_drops(heard[..at]), unreplaced(heard[..at]))
+    spec before = latest.drops
+    match event {
+      :report(report) => {
+        history.add(report)
+        latest.add(report)
+        proof one_more_report(taken, report, before, latest.drops, is_in_time(events))
+      }
+      :withdrawal(withdrawal) => {
+        if latest.withdraw(edit history, withdrawal) is not :withdrawn { continue }
+        proof one_more_withdrawal(taken, withdrawal, before, latest.drops, is_in_time(events))
+      }
     }
 
-    spec before = trail.drops
-    trail.add(report)
-    proof one_more(heard[..at], report, before, trail.drops)
-    prove heard[..at + 1] == heard[..at] + [report]
+    taken.push(event)
   }
 
-  proof goes_by_all(trail.drops, unreplaced(heard))
-  prove if is_in_time(heard) {
-    every word in agreed_drops(heard) {
-      if is_left_there(word, unreplaced(heard)) {
-        word.to is :turbine(_) and trail.has_open_drop_at(word.to)
+  proof goes_by_all(latest.drops, in_force(taken))
+  prove if is_in_time(events) {
+    every word in unwithdrawn_drops(taken) {
+      if is_left_there(word, in_force(taken)) {
+        word.to is :turbine(_) and latest.has_open_drop_at(word.to)
       }
     }
   }
 
-  trail
+  (latest, taken)
 }

@@ -78,6 +78,9 @@ pub fn Trail.withdraw(edit self, edit history: History, withdrawal: Withdrawal) 
     @has_true_partners() and history.settled.has_true_partners()
   }
 
+  // The drops hear every withdrawal. trail_history says what that comes to.
+  claim if result is :withdrawn { @drops.follows_withdrawal(old @drops, withdrawal) }
+
   // An agreed drop is listed unless, by the reports that are left, each side has taken it back.
   spec left = (old @drops).reports.filter(one => not is_struck(one, withdrawal))
   claim if result is :withdrawn {
