@@ -114,21 +114,21 @@ The proofs begin at a request that has been read, from a caller who has signed i
 
 Below, a report **stands** while the board still goes by it, and a place is **listed** if it's on the person's `PERSON` line. A transfer is **agreed** if a skipper and a team leader gave the same from and to, at most 10 minutes apart. For opening a drop, it's 90.
 
-**Reports** (src/trail.stet, src/trail_history.stet)
+**Reports** (src/trail.stet, src/trail_history.stet, src/trail_last_words.stet)
 - Someone with reports is confirmed just when all those that stand are of one agreed transfer, and no drop is open anywhere else.
 - A report stands until its sender replaces it or reports something later, or an agreed transfer clears it, and no longer. That transfer has to be over 10 minutes later, or else be later and start where the report ended. What it cleared may stay cleared if it's then corrected.
-- Once someone is confirmed at a place, no reports from one side alone can take that place off their line.
+- Once someone is confirmed at a place, nothing that one side alone reports or withdraws can take that place off their line, whatever was reported or withdrawn before.
 - The place where a standing report ends is always listed. So is its start, unless the other side reported the same transfer and has cast no doubt on it since. Replacing that report casts doubt, and so does a next report that starts somewhere else, or an agreed return to the start.
 - No other place is listed for someone who is unconfirmed, except for an open drop. Nor does a report list its start once the other side has reported the same transfer, and then either nothing or the next step from it, unless both have had the person back there since.
 
 These go by the reports that the server still keeps. That it keeps enough of them is only tested, and that saved data was written by this program is taken for granted.
 
 **Open drops** (src/trail_history.stet, src/trail_drops.stet)
-- Once both sides agree on a drop, its turbine is listed and the person isn't ashore until each side has taken it back. That holds whatever else is reported, in any order, as long as no report about them has ever been 48 hours late, or looked it because of a wrong date.
-- However late the reports are, a drop is open only if both sides agreed on it and one of them hasn't taken it back. It adds its turbine to the places listed, and nothing else.
+- Once both sides agree on a drop, its turbine is listed and the person isn't ashore until each side has taken it back. That holds whatever else is reported or withdrawn, in any order, as long as no report or withdrawal about them has ever been 48 hours late, or looked it because of a wrong date.
+- However late they are, a drop is open only if both sides agreed on it and one of them hasn't taken it back. It adds its turbine to the places listed, and nothing else.
 - Someone who is ashore in older data is ashore when it's opened.
 
-The first two don't cover someone whose reports began before drops were kept.
+The first two don't cover someone whose reports began before a drop's two could be 90 minutes apart.
 
 **Withdrawals** (src/commands.stet, src/state.stet, src/trail_withdrawal.stet)
 - A withdrawal is made in its caller's own name, for the time that they sent, and is tried for everyone on its line. It changes nothing that's saved about anyone else, or about any boat. For someone whose withdrawal is turned down, nothing changes at all.
@@ -137,7 +137,7 @@ The first two don't cover someone whose reports began before drops were kept.
 - A recent report can be withdrawn, unless its sender gave the same time in an older one. The other recent reports are all kept, whoever sent them, and each stands unless those that are left replace or clear it.
 - After a withdrawal, an agreed drop that the server still remembers has its turbine listed, unless each side has taken it back by the reports that are left.
 
-These are about one withdrawal. It's only tested that "recent" means the person's last 64 reports, that their older ones survive a withdrawal, and that the history holds every report that has a `REPORT` line. And once someone has had a report withdrawn, it's only tested that their other reports go on standing, that one side can't move them, and that their drops open and close as above.
+These are about one withdrawal. It's only tested that "recent" means the person's last 64 reports, that their older ones survive a withdrawal, and that the history holds every report that has a `REPORT` line. What's said above of one side alone, and of open drops, holds over any run of reports and withdrawals. That all the other reports go on standing through such a run is only tested, and so is saving a history in batches.
 
 **The plan** (src/board.stet, src/round.stet, src/trip.stet)
 - Each boat in service has one round, with no more trips than it's allowed. A trip that collects anyone has a seat for everyone whom it collects, and the first also has one for everyone who may be aboard already. No seat is kept for anyone else.
@@ -162,8 +162,8 @@ So a plan is safe to follow, but beyond that it isn't proved to be a good one. I
 
 ## What's only tested
 - That enough reports are kept: that delays and repeats don't change the outcome when no report replaces another, that a transfer stays agreed after 16 more reports or after one side's report of it is cleared, and that a correction isn't forgotten.
-- That a drop stays open when a report is over 48 hours late, which drops older data opens, and that repeats don't bring back someone who is ashore in it.
-- Any run of reports and withdrawals: that the outcome is as if a withdrawn report had never come, apart from an agreed drop, and that nothing one side reports or withdraws takes someone off their turbine.
+- That a drop stays open when a report or a withdrawal is over 48 hours late, which drops older data opens, and that repeats don't bring back someone who is ashore in data from before drops were kept.
+- That after any run of reports and withdrawals, the outcome is as if a withdrawn report had never come, apart from an agreed drop.
 - Which older reports can be withdrawn, that doing so confirms nobody in the wrong place, and the words of a withdrawal's reply.
 - That on a true day nobody is sought at a turbine once both reports of their collection have arrived, if there's one team leader and each reporter's lines arrive in order. NOTES.md has the exceptions.
 - The quality of the plan, and that nobody is sought twice at one turbine. The search isn't exhaustive, so it could name someone whom a cleverer plan would collect. On 200 small, tight days it names as few as any plan could, and on 40 days when each boat has all day to bring back its own teams it names nobody. On 400 small days, the first boat begins within 3 minutes of the latest possible time on average, and within 35 at worst.

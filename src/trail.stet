@@ -2,7 +2,8 @@
 //
 // Radio links are patchy, so reports come late, twice and out of order. What counts is therefore
 // the time that each one gives for its transfer, and never when it arrived.
-part trail_drop_terms, trail_drops, trail_history, trail_terms, trail_upgrade, trail_withdrawal
+part trail_drop_terms, trail_drops, trail_history, trail_last_words, trail_terms
+part trail_upgrade, trail_withdrawal
 
 import server/store
 import ./name { Name }
@@ -62,7 +63,7 @@ pub Trail is store.Row {
 
 pub fn Trail.new() -> Trail {
   claim remembered(result).is_empty() and kept(result).is_empty() and result.has_true_partners()
-  claim result.drops == Drops {}
+  claim result.drops == Drops {} and everything_in(result).is_empty()
 
   Trail {}
 }

@@ -1,5 +1,5 @@
-// What holds after any number of reports, by all that was ever heard and not just what a trail
-// keeps. The server never calls these functions: they're here for their claims.
+// What holds after any number of reports and withdrawals, by all that was ever heard and not just
+// what a trail keeps. The server never calls these functions: they're here for their claims.
 part of trail
 
 // The trail of someone about whom these reports have arrived, in this order.
@@ -74,14 +74,87 @@ pub fn one_side_moves_nobody(take trail: Trail, last: Report, further: [Report])
   trail.whereabouts().places().has(place)
 }
 
-// ## Drops
+// ## With withdrawals
 
 pub type Event = report(Report) | withdrawal(Withdrawal)
+
+spec fn Event.by(self) -> Reporter {
+  match self {
+    :report(report) => report.by
+    :withdrawal(withdrawal) => withdrawal.by
+  }
+}
 
 spec fn Event.at(self) -> Moment {
   match self {
     :report(report) => report.at
     :withdrawal(withdrawal) => withdrawal.at
+  }
+}
+
+// Once both sides have left someone at a place, it's listed whatever one side goes on to report or
+// withdraw. `oldest` are the reports from before histories were kept.
+pub fn one_side_withdraws_nobody(oldest: [Report], earlier: [Event], further: [Event]) -> Bool {
+  claim if every one in further { is_same_side(one.by(), further[0].by()) } { result }
+
+  var trail = Trail().followed_by(oldest), history = History(trail)
+  proof stands_in(trail, oldest, [])
+  for event in earlier {
+    invariant trail.is_in_step_with(history)
+
+    trail.hear(edit history, event)
+  }
+
+  :confirmed(place) = trail.whereabouts() else return true
+  if trail.standing.is_empty() or further.is_empty() { return true }
+
+  spec side = further[0].by()
+  spec heard = history.everything()
+  spec partner =
+    trail.standing.first_where(one => not is_same_side(one.by, side)) else trail.standing[0]
+  prove not is_same_side(partner.by, side) and everything_in(trail).has(partner)
+  proof has_a_last_word(partner.by, heard)
+  spec witness = heard.first_where(
+    one => not is_same_side(one.by, side) and is_last_word(one, heard)
+  ) else partner
+  prove is_last_word(witness, heard) and not is_same_side(witness.by, side) and witness.to == place
+  for event in further {
+    invariant trail.is_in_step_with(history)
+    invariant if every one in further { is_same_side(one.by(), side) } {
+      is_last_word(witness, history.everything())
+    }
+
+    trail.hear(edit history, event)
+  }
+
+  trail.whereabouts().places().has(place)
+}
+
+fn Trail.hear(edit self, edit history: History, event: Event) {
+  proved require @is_in_step_with(history)
+  claim @is_in_step_with(history)
+  claim every word: Report {
+    if is_last_word(word, (old history).everything()) and not is_same_side(word.by, event.by()) {
+      is_last_word(word, history.everything())
+    }
+  }
+
+  match event {
+    :report(report) => {
+      spec heard = history.everything()
+      history.add(report)
+      @add(report)
+      proof keeps_last_words(old self, report, self, heard)
+      proof has_last_words_of_both(self, heard + [report], history.everything())
+      prove every word: Report {
+        if is_last_word(word, heard) and not is_same_side(word.by, report.by) {
+          is_last_word(word, heard + [report])
+        }
+      } by {
+        unreplaced_in_two(word, heard, [report])
+      }
+    }
+    :withdrawal(withdrawal) => { _ = @withdraw(edit history, withdrawal) }
   }
 }
 

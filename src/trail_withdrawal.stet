@@ -37,15 +37,31 @@ pub fn History.new(trail: Trail) -> History {
 pub fn History.is_empty(self) -> Bool { @settled.standing.is_empty() and @recent.is_empty() }
 
 pub fn History.add(edit self, report: Report) {
+  claim if (old @settled).is_sound() {
+    @settled.is_sound() and have_same_last_words(@everything(), (old self).everything() + [report])
+  }
+
   // Of a run of repeats, the first and the last are enough. So they can't use up the history.
   if @recent.filter(one => replaces(report, one)).last_items(2) == [report, report] {
-    _ = @recent.remove(@recent.find_last_where(one => one == report) else panic("it has two"))
+    at = @recent.find_last_where(one => one == report) else panic("it has two")
+    proof ignores_a_repeat(everything_in(@settled), @recent, at, report)
+    _ = @recent.remove(at)
   }
 
   @recent.push(report)
+  prove have_same_last_words(@everything(), (old self).everything() + [report])
   if @recent.size > max_recent_reports {
-    @settled.add(@recent.remove(0))
+    spec before = self
+    oldest = @recent.remove(0)
+    @settled.add(oldest)
     @settled.drops = Drops {}
+    prove if before.settled.is_sound() {
+      @settled.is_sound() and have_same_last_words(@everything(), before.everything())
+    } by {
+      keeps_last_words(before.settled, oldest, @settled, everything_in(before.settled))
+      stands_in(@settled, everything_in(before.settled) + [oldest], @recent)
+      prove before.everything() == everything_in(before.settled) + [oldest] + @recent
+    }
   }
 }
 
@@ -76,6 +92,12 @@ pub fn Trail.withdraw(edit self, edit history: History, withdrawal: Withdrawal) 
   claim if result is :withdrawn { @standing.is_empty() == history.is_empty() }
   claim if result is :withdrawn and (old history).settled.has_true_partners() {
     @has_true_partners() and history.settled.has_true_partners()
+  }
+
+  // The other side's last word stays.
+  claim if result is :withdrawn and (old history).settled.is_sound() {
+    @is_in_step_with(history)
+      and keeps_other_side((old history).everything(), history.everything(), withdrawal)
   }
 
   // The drops hear every withdrawal. trail_history says what that comes to.
@@ -113,6 +135,19 @@ fn History.withdraw(edit self, withdrawal: Withdrawal) {
   claim @recent == (old @recent).filter(one => not is_struck(one, withdrawal))
   claim every one in kept(@settled) { not is_struck(one, withdrawal) }
   claim if (old @settled).has_true_partners() { @settled.has_true_partners() }
+  claim if (old @settled).is_sound() {
+    @settled.is_sound() and keeps_other_side((old self).everything(), @everything(), withdrawal)
+  }
+
+  prove if @settled.is_sound() {
+    keeps_other_side(
+      @everything(),
+      everything_in(@settled) + without(@recent, withdrawal),
+      withdrawal,
+    )
+  } by {
+    spares_other_side(@settled, everything_in(@settled), @recent, withdrawal)
+  }
 
   @recent.retain(one => not withdrawal.is_of(one))
   settled = @settled.all_reports()
@@ -127,6 +162,12 @@ fn History.withdraw(edit self, withdrawal: Withdrawal) {
   @fixed = settled.filter(one => staying.any(other => replaces(one, other)))
   others = settled.filter(one => not withdrawal.is_of(one)).sorted_by(one => one.at)
   @settled = Trail { ..Trail().followed_by(others), drops: Drops {} }
+  proof stands_in(@settled, others, @recent)
+  prove if (old @settled).is_sound() {
+    keeps_other_side((old self).everything(), others + @recent, withdrawal)
+  } by {
+    spares_other_side(old @settled, others, old @recent, withdrawal)
+  }
 }
 
 // Their places aren't compared, since one of them may have been corrected after they agreed.
@@ -147,11 +188,13 @@ fn Trail.followed_by(self, reports: [Report]) -> Trail {
   claim every one in kept(result) { kept(self).has(one) or reports.has(one) }
   claim result.standing.is_empty() == (@standing.is_empty() and reports.is_empty())
   claim if @has_true_partners() { result.has_true_partners() }
+  claim if @is_sound() { result.sums_up(everything_in(self) + reports) }
 
   spec heard = kept(self) + reports
   var trail = copy self
-  for report in reports {
+  for at, report in reports {
     invariant every one in kept(trail) { heard.has(one) }
+    invariant if @is_sound() { trail.sums_up(everything_in(self) + reports[..at]) }
 
     spec before = trail
     trail.add(report)
@@ -161,6 +204,12 @@ fn Trail.followed_by(self, reports: [Report]) -> Trail {
         or (word != report and word.by == report.by and word.at == report.at)
     } by {
       stays_overtaken(word, kept(before) + [report], heard)
+    }
+
+    spec so_far = everything_in(self) + reports[..at]
+    prove everything_in(self) + reports[..at + 1] == so_far + [report]
+    prove if @is_sound() { trail.sums_up(so_far + [report]) } by {
+      keeps_last_words(before, report, trail, so_far)
     }
   }
 
