@@ -339,14 +339,11 @@ proof fn one_more_withdrawal(
   prove current == without(was, withdrawal)
   prove agreed_drops(longer) == agreed_drops(heard) + matched_drops(current)
   prove now_owed == without(owed, withdrawal) + matched_drops(current)
-  prove every word in matched_drops(was) { owed.has(word) }
-  prove every word in matched_drops(current) { matched_drops(was).has(word) }
   prove every word in now_owed { owed.has(word) and not is_struck(word, withdrawal) }
   prove after.is_true_to(current)
   if is_whole {
     prove every word in now_owed { after.accounts_for(word, current) } by {
       prove before.accounts_for(word, was) and not after.withdrawn.has(word)
-      cases before.holds(word)
     }
   }
 }

@@ -100,6 +100,7 @@ pub fn one_side_withdraws_nobody(oldest: [Report], earlier: [Event], further: [E
   var trail = Trail().followed_by(oldest), history = History(trail)
   proof stands_in(trail, oldest, [])
   for event in earlier {
+    // The prover can find this, but it's why the claim holds.
     invariant trail.is_in_step_with(history)
 
     trail.hear(edit history, event)
@@ -146,13 +147,6 @@ fn Trail.hear(edit self, edit history: History, event: Event) {
       @add(report)
       proof keeps_last_words(old self, report, self, heard)
       proof has_last_words_of_both(self, heard + [report], history.everything())
-      prove every word: Report {
-        if is_last_word(word, heard) and not is_same_side(word.by, report.by) {
-          is_last_word(word, heard + [report])
-        }
-      } by {
-        unreplaced_in_two(word, heard, [report])
-      }
     }
     :withdrawal(withdrawal) => { _ = @withdraw(edit history, withdrawal) }
   }

@@ -84,7 +84,6 @@ proof fn unreplaced_in_two(word: Report, first: [Report], second: [Report]) {
 
   if second.is_empty() { return }
   shorter = second[..second.size - 1]
-  prove (first + second)[..first.size + shorter.size] == first + shorter
   unreplaced_in_two(word, first, shorter)
 }
 
@@ -144,15 +143,8 @@ proof fn keeps_last_words(before: Trail, added: Report, after: Trail, reports: [
   prove every word in reports + [added] {
     if is_last_word(word, reports + [added]) { after.standing.has(word) }
   } by {
-    unreplaced_in_two(word, reports, [added])
     prove is_last_of_its_side(word, kept(before) + [added])
     prove not is_overtaken(word, kept(before) + [added])
-  }
-
-  prove every one in everything_in(after) {
-    if before.sums_up(reports) { is_unreplaced(one, reports + [added]) }
-  } by {
-    unreplaced_in_two(one, reports, [added])
   }
 }
 
@@ -175,7 +167,6 @@ proof fn stands_in(trail: Trail, reports: [Report], later: [Report]) {
 
   own = everything_in(trail)
   has_no_replaced_report(trail, reports)
-  prove every one in own { reports.has(one) and is_unreplaced(one, own) }
   prove every one in reports {
     any word in own { is_same_side(word.by, one.by) and one.at <= word.at }
   } by {
@@ -185,17 +176,12 @@ proof fn stands_in(trail: Trail, reports: [Report], later: [Report]) {
   prove every word: Report {
     is_last_word(word, own + later) == is_last_word(word, reports + later)
   } by {
-    prove is_last_of_its_side(word, own + later) == is_last_of_its_side(word, reports + later)
-    prove if is_last_of_its_side(word, reports + later) { is_last_of_its_side(word, reports) }
-    prove if is_unreplaced(word, own) { is_unreplaced(word, reports) }
     prove if is_last_word(word, reports) { is_unreplaced(word, own) } by {
-      prove reports.has(word)
       prove trail.standing.has(word)
       prove own.has(word)
     }
 
     unreplaced_in_two(word, own, later)
-    unreplaced_in_two(word, reports, later)
   }
 }
 
@@ -223,13 +209,10 @@ proof fn ignores_a_repeat(settled: [Report], recent: [Report], at: Int, added: R
 
   (first, rest) = (settled + recent[..at], recent[at + 1..] + [added])
   prove settled + (recent[..at] + recent[at + 1..]) + [added] == first + rest
-  prove settled + recent + [added] == first + [added] + rest
   prove every word: Report {
     is_last_word(word, first + rest) == is_last_word(word, first + [added] + rest)
   } by {
     unreplaced_in_two(word, first, rest)
-    unreplaced_in_two(word, first + [added], rest)
-    unreplaced_in_two(word, first, [added])
   }
 }
 

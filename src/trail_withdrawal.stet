@@ -49,7 +49,6 @@ pub fn History.add(edit self, report: Report) {
   }
 
   @recent.push(report)
-  prove have_same_last_words(@everything(), (old self).everything() + [report])
   if @recent.size > max_recent_reports {
     spec before = self
     oldest = @recent.remove(0)
@@ -60,7 +59,6 @@ pub fn History.add(edit self, report: Report) {
     } by {
       keeps_last_words(before.settled, oldest, @settled, everything_in(before.settled))
       stands_in(@settled, everything_in(before.settled) + [oldest], @recent)
-      prove before.everything() == everything_in(before.settled) + [oldest] + @recent
     }
   }
 }
@@ -207,7 +205,6 @@ fn Trail.followed_by(self, reports: [Report]) -> Trail {
     }
 
     spec so_far = everything_in(self) + reports[..at]
-    prove everything_in(self) + reports[..at + 1] == so_far + [report]
     prove if @is_sound() { trail.sums_up(so_far + [report]) } by {
       keeps_last_words(before, report, trail, so_far)
     }
