@@ -126,9 +126,10 @@ These go by the reports that the server still keeps. That it keeps enough of the
 **Open drops** (src/trail_history.stet, src/trail_drops.stet)
 - Once both sides agree on a drop, its turbine is listed and the person isn't ashore until each side has taken it back. That holds whatever else is reported or withdrawn, in any order, as long as no report or withdrawal about them has ever been 48 hours late, or looked it because of a wrong date.
 - However late they are, a drop is open only if both sides agreed on it and one of them hasn't taken it back. It adds its turbine to the places listed, and nothing else.
+- Once a drop is open, its turbine is listed until each side takes it back, however late any report or withdrawal is.
 - Someone who is ashore in older data is ashore when it's opened.
 
-The first two don't cover someone whose reports began before a drop's two could be 90 minutes apart.
+The first two don't cover someone whose reports began before a drop's two could be 90 minutes apart. The third does.
 
 **Withdrawals** (src/commands.stet, src/state.stet, src/trail_withdrawal.stet)
 - A withdrawal is made in its caller's own name, for the time that they sent, and is tried for everyone on its line. It changes nothing that's saved about anyone else, or about any boat. For someone whose withdrawal is turned down, nothing changes at all.
@@ -162,7 +163,7 @@ So a plan is safe to follow, but beyond that it isn't proved to be a good one. I
 
 ## What's only tested
 - That enough reports are kept: that delays and repeats don't change the outcome when no report replaces another, that a transfer stays agreed after 16 more reports or after one side's report of it is cleared, and that a correction isn't forgotten.
-- That a drop stays open when a report or a withdrawal is over 48 hours late, which drops older data opens, and that repeats don't bring back someone who is ashore in data from before drops were kept.
+- That a drop still opens after an earlier report was over 48 hours late, which drops older data opens, and that repeats don't bring back someone who is ashore in data from before drops were kept.
 - That after any run of reports and withdrawals, the outcome is as if a withdrawn report had never come, apart from an agreed drop.
 - Which older reports can be withdrawn, that doing so confirms nobody in the wrong place, and the words of a withdrawal's reply.
 - That on a true day nobody is sought at a turbine once both reports of their collection have arrived, if there's one team leader and each reporter's lines arrive in order. NOTES.md has the exceptions.

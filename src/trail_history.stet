@@ -212,3 +212,50 @@ pub fn replay_drops(events: [Event]) -> (Trail, List<Event>) {
 
   (latest, taken)
 }
+
+// A drop that's open stays so until its side takes it back. This begins at any saved trail and
+// history, and lets what follows be any number of hours late.
+pub fn replay_after_drop(
+  take trail: Trail,
+  take history: History,
+  word: Report,
+  events: [Event],
+) -> Trail {
+  spec is_open = (old trail).drops.keeps_open(word)
+  claim if is_open and every event in events { not takes_back(event, word) } {
+    result.whereabouts().places().has(word.to) and not result.is_ashore()
+  }
+
+  for event in events {
+    invariant if is_open and every one in events { not takes_back(one, word) } {
+      trail.drops.keeps_open(word)
+    }
+
+    match event {
+      :report(report) => {
+        history.add(report)
+        trail.add(report)
+      }
+      :withdrawal(withdrawal) => { _ = trail.withdraw(edit history, withdrawal) }
+    }
+  }
+
+  trail
+}
+
+// That report is one of an open drop's, and its side hasn't taken it back.
+spec fn Drops.keeps_open(self, word: Report) -> Bool {
+  @is_sorted()
+    and is_left_there(word, @reports)
+    and not @withdrawn.has(word)
+    and any drop in @open {
+      is_a_drop(drop) and (drop.first == word or drop.second == word)
+    }
+}
+
+spec fn takes_back(event: Event, word: Report) -> Bool {
+  match event {
+    :report(report) => is_way_off(report, word) or (is_same_slot(report, word) and report != word)
+    :withdrawal(withdrawal) => is_struck(word, withdrawal)
+  }
+}
