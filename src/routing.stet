@@ -62,16 +62,14 @@ pub fn propose(
   plain: [Round] = [],
 ) -> List<List<Calls>> {
   // A boat that can collect nobody is left out, so that it makes no difference to the others.
-  useless = Set.of(
-    vessels
-      .filter(vessel => { not waiting.any(pickup => can_reach(vessel, pickup, now)) })
-      .map(vessel => vessel.name)
-  )
-  fleet = vessels.filter(vessel => not useless.has(vessel.name))
+  fleet = vessels.filter(vessel => waiting.any(pickup => can_reach(vessel, pickup, now)))
+  useless = names_of(vessels).difference(names_of(fleet))
   before = earlier.filter(round => not useless.has(round.vessel.name))
   var routes = routes_for(fleet, waiting, now, before, plain)
   vessels.map(vessel => if useless.has(vessel.name) { Route {}.calls() } else { routes.remove(0) })
 }
+
+fn names_of(vessels: [Vessel]) -> Set<Name> { Set.of(vessels.map(vessel => vessel.name)) }
 
 // Whether the boat has a seat and the time for that pickup, if it makes no other.
 fn can_reach(vessel: Vessel, pickup: Pickup, now: Moment) -> Bool {
