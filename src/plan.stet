@@ -58,6 +58,7 @@ pub fn make(
     plain.push(way_back.follow(vessel, way_back.drops_of(vessel, dropped), now))
   }
 
+  proof going_back_collects_all(plain, vessels, waiting, dropped, now)
   routes = routing.propose(vessels, waiting, now, earlier.rounds, plain)
   var rounds = List<Round>()
   for boat, vessel in vessels {
@@ -91,9 +92,33 @@ spec fn goes_back(
     }
 }
 
+proof fn going_back_collects_all(
+  rounds: [Round],
+  vessels: [Vessel],
+  waiting: [Pickup],
+  dropped: [Dropped],
+  now: Moment,
+) {
+  require rounds.size == vessels.size
+  require every i, round in rounds { goes_back(round, vessels[i], waiting, dropped, now) }
+  claim if can_go_back(vessels, waiting, dropped, now) {
+    every pickup in waiting { collects(rounds, pickup) }
+  }
+
+  prove every i, vessel in vessels {
+    every one in dropped {
+      if one.from == :boat(vessel.name)
+          and way_back.can_collect(vessel, way_back.drops_of(vessel, dropped), now) {
+        rounds[i].pickups.has(one.pickup)
+      }
+    }
+  }
+}
+
 fn missed_by(rounds: [Round], waiting: [Pickup]) -> List<Pickup> {
   claim every pickup in waiting { result.has(pickup) != collects(rounds, pickup) }
   claim every pickup in result { waiting.has(pickup) }
+  claim if every pickup in waiting { collects(rounds, pickup) } { result.is_empty() }
 
   var collected = Set<Pickup>()
   for at, round in rounds {
