@@ -105,6 +105,7 @@ proof fn going_back_collects_all(
     every pickup in waiting { collects(rounds, pickup) }
   }
 
+  // The prover can find this, but it's why the claim holds.
   prove every i, vessel in vessels {
     every one in dropped {
       if one.from == :boat(vessel.name)

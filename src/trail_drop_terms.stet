@@ -335,7 +335,6 @@ proof fn one_more_withdrawal(
   longer = heard + [Event.withdrawal(withdrawal)]
   (was, current) = (in_force(heard), in_force(longer))
   (owed, now_owed) = (unwithdrawn_drops(heard), unwithdrawn_drops(longer))
-  prove longer[..heard.size] == heard
   prove current == without(was, withdrawal)
   prove agreed_drops(longer) == agreed_drops(heard) + matched_drops(current)
   prove now_owed == without(owed, withdrawal) + matched_drops(current)
