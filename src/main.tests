@@ -62,6 +62,28 @@ test "a line that isn't a command closes the connection, and the lines after it 
   })
 }
 
+test "a command in lower case or an empty line closes the connection, and a spare word doesn't" {
+  with_small_site(() => {
+    expect send("wall", "SHOW now") == "ERR usage SHOW"
+    expect send("wall", "WATCH now") == "ERR usage WATCH"
+    expect shown("COUNT") == ["COUNT 0 aboard 0 on-turbines 0 unconfirmed 0"]
+
+    reply = write_bytes("wall", each("show\n", "\n"), 1s)
+    expect reply.bytes() == "ERR unknown-command\n" and reply.is_closed()
+  })
+}
+
+test "a name, and a boat's seats, speed and waves, may be at their limits and no further" {
+  with_small_site(() => {
+    expect send("shore", "TECH {"a".repeat(32)}") == "OK"
+    expect send("shore", "TECH {"a".repeat(33)}") == "ERR bad name"
+    expect send("shore", "BOAT auk 200 60 30") == "OK"
+    expect send("shore", "BOAT auk 201 60 30") == "ERR bad seats"
+    expect send("shore", "BOAT auk 200 61 30") == "ERR bad knots"
+    expect send("shore", "BOAT auk 200 60 30.01") == "ERR bad wave-height"
+  })
+}
+
 test "a shutdown doesn't wait for an idle client" {
   with_server(() => {
     expect send("shore", "TECH ann") == "OK"
@@ -214,6 +236,26 @@ test "a transfer that's refused for one name is refused for all" {
   })
 }
 
+test "a skipper whose boat hasn't been entered can report nothing" {
+  with_small_site(() => {
+    expect send("gull", "HELLO token-for-tests-gull") == "OK skipper gull"
+    expect send("gull", "POSITION {today("12:00")} 0 0") == "ERR unknown gull"
+    expect report_ann("gull", "07:00", "port gull") == "ERR unknown gull"
+    expect shown("COUNT") == ["COUNT 0 aboard 0 on-turbines 0 unconfirmed 0"]
+  })
+}
+
+test "a REPORT line gives its time in UTC, down to a microsecond" {
+  with_small_site(() => {
+    _ = send("osprey", "TRANSFER 2027-01-07T08:00:00.1+01:00 port osprey ann")
+    _ = send("osprey", "TRANSFER 2027-01-07T07:00:00.123456789Z port osprey bob")
+    expect shown("REPORT") == [
+      "REPORT ann skipper osprey 2027-01-07T07:00:00.100Z port osprey",
+      "REPORT bob skipper osprey 2027-01-07T07:00:00.123456Z port osprey",
+    ]
+  })
+}
+
 test "reports that arrive at once are all heard" {
   with_server(() => {
     enter_site()
@@ -299,6 +341,18 @@ test "the board says when each boat must begin, and follows the forecast" {
     expect send("shore", "FORECAST 1.3 {today("12:14")} 2 {today("23:00")}") == "OK"
     expect shown("STOP") == ["STOP osprey t1 ann bob"]
     expect shown("AT-RISK") == ["AT-RISK cy t2"]
+  })
+}
+
+test "a forecast's past heights are ignored, and it has to end within the next sixteen days" {
+  with_small_site(() => {
+    expect send("shore", "FORECAST 3 {today("11:00")} 1 {today("17:00")}") == "OK"
+    expect shown("WAVES") == ["WAVES 1.00"]
+    expect shown("BOAT")[0].starts_with("BOAT osprey begin none deadline {today("17:00")} ")
+
+    expect send("shore", "FORECAST 1 2027-01-23T11:59:00Z") == "OK"
+    expect send("shore", "FORECAST 1 2027-01-23T12:01:00Z") == "ERR bad forecast-end"
+    expect send("shore", "FORECAST 1 {today("11:59")}") == "ERR bad forecast-end"
   })
 }
 
@@ -1083,6 +1137,37 @@ test "withdrawing a collection frees its seat, and leaves the boat where it was 
   })
 }
 
+test "a withdrawn transfer can hide that someone is at risk, until the boat sends its position" {
+  with_small_site(() => {
+    give(["FORECAST 1 {today("12:25")}"])
+    drop_ann()
+    give(["SERVICE osprey out"])
+    expect shown("AT-RISK") == ["AT-RISK ann t1"]
+
+    _ = report_ann("tern", "11:55", "t1 tern")
+    expect withdraw("tern", "11:55", "ann") == "OK ann=withdrawn"
+    expect shown("AT-RISK").is_empty() and shown("STOP") == ["STOP tern t1 ann"]
+
+    expect send("tern", "POSITION {today("12:00")} 0 0") == "OK"
+    expect shown("AT-RISK") == ["AT-RISK ann t1"] and shown("STOP").is_empty()
+  })
+}
+
+test "someone who was on another boat's landing list is aboard again once both withdraw that" {
+  with_small_site(() => {
+    both_report("osprey", "07:00", "port osprey ann")
+    _ = report_ann("tern", "11:00", "tern port")
+    expect report_ann("kim", "11:00", "tern port") == "OK ann=confirmed"
+    expect_ann_is_ashore()
+    expect seats_taken() == ["0/12", "0/12"]
+
+    expect withdraw("kim", "11:00", "ann") == "OK ann=withdrawn"
+    expect shown("PERSON") == ["PERSON ann unconfirmed osprey port tern"]
+    expect withdraw("tern", "11:00", "ann") == "OK ann=withdrawn"
+    expect_only_ann_is_aboard()
+  })
+}
+
 test "only its sender withdraws a report, by its exact time, in a line with nothing wrong" {
   with_boarding_of("ann bob", () => {
     for (client, clock) in [("kim", "07:00"), ("tern", "07:00"), ("osprey", "07:01")] {
@@ -1271,6 +1356,23 @@ test "a screen that has stopped reading holds up nobody else" {
     }
 
     expect shown("COUNT") == ["COUNT 203 aboard 0 on-turbines 3 unconfirmed 200"]
+  })
+}
+
+fn changes_so_far() -> Text { Text(shown("BOARD")[0].words().list()[2]) }
+
+test "the number on BOARD counts each OK and no refusal, and survives a restart" {
+  with_small_site(() => {
+    expect changes_so_far() == "5"
+    expect send("shore", "REMOVE cy") == "ERR unknown cy"
+    expect changes_so_far() == "5"
+    expect withdraw("kim", "07:00", "bob") == "OK bob=none"
+    expect changes_so_far() == "6"
+
+    send_sigterm()
+    start([])
+    sign_in_again()
+    expect changes_so_far() == "6"
   })
 }
 
