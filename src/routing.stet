@@ -1,5 +1,7 @@
 // Searches for good routes. It only proposes them, and plan.stet decides what each boat is given,
 // so a slip here can name someone needlessly but can't overfill a boat or strand anyone unnamed.
+//
+// `propose` and `search` give the steps in order. The parts hold what those are made of.
 part routing_day_end, routing_draft, routing_reshuffle, routing_route
 
 import random
@@ -29,12 +31,67 @@ pub fn propose(
   plain: [Round] = [],
 ) -> List<List<Calls>> {
   // A boat that can collect nobody is left out, so that it makes no difference to the others.
+  idle = Route {}.calls()
   fleet = vessels.filter(vessel => waiting.any(pickup => can_reach(vessel, pickup, now)))
+  if fleet.is_empty() { return List.filled(vessels.size, idle) }
   useless = names_of(vessels).difference(names_of(fleet))
   before = earlier.filter(round => not useless.has(round.vessel.name))
-  var routes = routes_for(fleet, waiting, now, before, plain)
-  vessels.map(vessel => if useless.has(vessel.name) { Route {}.calls() } else { routes.remove(0) })
+  min_gain = if is_under_way(before, fleet, now) {
+    min_gain_under_way_seconds
+  } else {
+    min_gain_seconds
+  }
+
+  // One trip each comes first, so that allowing more can't lose a plan that does without them.
+  one_trip_each = fleet.map(vessel => Vessel { ..vessel, trips: 1 })
+  simple = Problem(one_trip_each, waiting, now)
+  var chosen = search(simple, before, plain, min_gain, first_result: none)
+
+  // If that misses anyone, search again with all the trips that are allowed.
+  if fleet.any(vessel => vessel.trips > 1) and not chosen.missed(simple).is_empty() {
+    chosen = search(Problem(fleet, waiting, now), before, plain, min_gain, first_result: chosen)
+  }
+
+  var routes = chosen.routes.map(route => route.calls())
+  vessels.map(vessel => if useless.has(vessel.name) { idle } else { routes.remove(0) })
 }
+
+// `first_result` is what the search with one trip each found, unless this is that search.
+fn search(
+  problem: Problem,
+  earlier: [Round],
+  plain: [Round],
+  min_gain: F64,
+  take first_result: Draft?,
+) -> Draft {
+  // 1. Begin from the earlier rounds. A second search adds trips to those, or to the first result.
+  kept = carried_over(earlier, problem)
+  var draft = copy kept
+  if take first_result is some(first) {
+    draft = with_more_trips(draft, problem)
+    draft.switch_if_better(with_more_trips(first, problem), problem)
+  }
+
+  // 2. If that falls short, try two other beginnings. Reshuffling seldom takes back all the seats
+  // that someone in doubt has on different trips, which a fresh start saves. Nor does it untangle
+  // boats that cross each other's ways, as the plain rounds do.
+  if draft.shortfall(problem) != no_shortfall {
+    draft.switch_if_better(fresh_start(problem), problem)
+    draft.switch_if_better(with_more_trips(carried_over(plain, problem), problem), problem)
+  }
+
+  // 3. Improve it.
+  draft.give_way(problem)
+  draft.reshuffle(problem)
+  draft.fill(problem)
+  draft.give_way(problem)
+
+  // 4. Keep to the earlier rounds, unless it's now clearly better than they are.
+  is_better = draft.score(problem).is_clearly_better_than(kept.score(problem), min_gain)
+  if is_better { draft } else { kept }
+}
+
+// ## The fleet
 
 fn names_of(vessels: [Vessel]) -> Set<Name> { Set.of(vessels.map(vessel => vessel.name)) }
 
@@ -45,41 +102,6 @@ fn can_reach(vessel: Vessel, pickup: Pickup, now: Moment) -> Bool {
   if (Load {}).has_seat(pickup.person, vessel) { return true }
   vessel.trips > 1
     and vessel.put_in_seconds(none) + vessel.unloaded().leg_seconds(none, pickup) <= seconds_left
-}
-
-fn routes_for(
-  vessels: [Vessel],
-  waiting: [Pickup],
-  now: Moment,
-  earlier: [Round],
-  plain: [Round],
-) -> List<List<Calls>> {
-  if vessels.is_empty() { return [] }
-  min_gain = if is_under_way(earlier, vessels, now) {
-    min_gain_under_way_seconds
-  } else {
-    min_gain_seconds
-  }
-
-  // One trip each comes first, so that allowing more can't lose a plan that does without them.
-  one_trip_each = vessels.map(vessel => Vessel { ..vessel, trips: 1 })
-  simple = Problem(one_trip_each, waiting, now)
-  var kept = carried_over(earlier, simple)
-  var chosen = search(kept, best_start(kept, plain, simple), simple, min_gain)
-  if vessels.any(vessel => vessel.trips > 1) and not chosen.missed(simple).is_empty() {
-    problem = Problem(vessels, waiting, now)
-    kept = carried_over(earlier, problem)
-    start = better_start(with_more_trips(kept, problem), with_more_trips(chosen, problem), problem)
-    chosen = search(kept, best_start(start, plain, problem), problem, min_gain)
-  }
-
-  chosen.routes.map(route => route.calls())
-}
-
-fn search(kept: Draft, start: Draft, problem: Problem, min_gain: F64) -> Draft {
-  found = improved(start, problem)
-  is_better = found.score(problem).is_clearly_better_than(kept.score(problem), min_gain)
-  if is_better { found } else { kept }
 }
 
 // Whether a boat that's allowed several trips is due to be on its round, and the fleet and its
@@ -95,6 +117,8 @@ fn is_under_way(earlier: [Round], vessels: [Vessel], now: Moment) -> Bool {
 fn terms(vessel: Vessel, now: Moment) -> (Name, Abilities, Trips, Moment) {
   (vessel.name, vessel.abilities, vessel.trips, max(vessel.deadline, now))
 }
+
+// ## Where to begin
 
 // The earlier rounds as far as they still work, with whatever else fits in their trips.
 fn carried_over(earlier: [Round], problem: Problem) -> Draft {
@@ -114,35 +138,46 @@ fn carried_over(earlier: [Round], problem: Problem) -> Draft {
   draft
 }
 
+// Each call goes on a trip where the person has a seat already, if there's one.
+fn fresh_start(problem: Problem) -> Draft {
+  var draft = Draft { routes: problem.vessels.map(_ => Route {}) }
+  for call in 0..problem.waiting.size {
+    _ = draft.insert(problem, call, saves_seats: true)
+      else draft.add_trip(problem, call, saves_seats: true)
+  }
+
+  draft.drop_needless_trips(problem)
+  draft
+}
+
 fn with_more_trips(take draft: Draft, problem: Problem) -> Draft {
   draft.fill(problem, may_put_in: true)
   draft.drop_needless_trips(problem)
   draft
 }
 
-// Someone who may be in several places takes a seat on each trip that calls for them. A search
-// seldom undoes all of that, so if seats are short, it may do better to begin afresh without it.
-// Nor does it untangle boats that cross each other's ways, so it may begin from the plain rounds.
-fn best_start(start: Draft, plain: [Round], problem: Problem) -> Draft {
-  if start.score(problem).shortfall == (0, 0, 0) { return start }
-  var fresh = Draft { routes: problem.vessels.map(_ => Route {}) }
-  for call in 0..problem.waiting.size {
-    _ = fresh.insert(problem, call, saves_seats: true)
-      else fresh.add_trip(problem, call, saves_seats: true)
-  }
-
-  fresh.drop_needless_trips(problem)
-  going_back = with_more_trips(carried_over(plain, problem), problem)
-  better_start(better_start(start, fresh, problem), going_back, problem)
+// The cost isn't compared, since neither has been improved yet.
+fn Draft.switch_if_better(edit self, take other: Draft, problem: Problem) {
+  if other.shortfall(problem) < @shortfall(problem) { self = other }
 }
 
-fn better_start(first: Draft, second: Draft, problem: Problem) -> Draft {
-  if second.score(problem).shortfall < first.score(problem).shortfall { second } else { first }
+// ## Which is better
+
+// Lower is better, and each of these outranks those that follow it.
+data Shortfall { people_named: Size, unloads: Int, calls_missed: Size }
+
+Shortfall is Ordered
+
+const no_shortfall = Shortfall { people_named: 0, unloads: 0, calls_missed: 0 }
+
+fn Draft.shortfall(self, problem: Problem) -> Shortfall {
+  missed = @missed(problem)
+  people_named = problem.people(missed).size
+  Shortfall { people_named, unloads: @unloads(), calls_missed: missed.size }
 }
 
-// Lower is better. `shortfall` outranks the cost. It counts the people who are named, then the
-// calls at port, and then the calls that are missed.
-data Score { shortfall: (Size, Int, Size), cost: F64 }
+// Lower is better, and the shortfall outranks the cost.
+data Score { shortfall: Shortfall, cost: F64 }
 
 fn Score.is_no_worse_than(self, other: Score) -> Bool {
   @shortfall < other.shortfall or (@shortfall == other.shortfall and @cost <= other.cost)
@@ -153,7 +188,6 @@ fn Score.is_clearly_better_than(self, other: Score, min_gain: F64) -> Bool {
 }
 
 fn Draft.score(self, problem: Problem) -> Score {
-  missed = @missed(problem)
   var cost = 0.0
   for boat, route in @routes {
     cost += problem.cost(problem.vessels[boat], route.seconds)
@@ -162,5 +196,5 @@ fn Draft.score(self, problem: Problem) -> Score {
     for trip, load in route.trips { cost += F64(trip * load.calls.size) }
   }
 
-  Score { shortfall: (problem.people(missed).size, @unloads(), missed.size), cost }
+  Score { shortfall: @shortfall(problem), cost }
 }

@@ -12,29 +12,36 @@ const max_calls_moved = 16
 // The same for both together, when it moves all the calls for those people.
 const max_calls_of_people = 8 * max_calls_moved
 
+// How many more it takes out from anywhere on the site.
+const max_far_calls = 2
+
+// How often an attempt makes each of these choices, if any boat may make several trips.
+const chance_to_move_trip = 0.25
+const chance_to_exchange_trips = 0.5  // when it moves one to another boat
+const chance_to_move_whole_people = 0.5
+const chance_to_keep_teams_together = 0.7
+
+// How often a call is kept from one of the boats.
+const chance_to_pass_over_boat = 0.2
+
 // Takes some calls out and puts them back in another order, again and again, and keeps what's no
 // worse. The seed is fixed, so the same problem always gets the same routes.
-fn improved(take start: Draft, problem: Problem) -> Draft {
-  if problem.waiting.is_empty() { return start }
-  start.give_way(problem)
-  var best = start, best_score = best.score(problem), rng = random.new(1)
-  for _ in 0..min(
-    max_attempts * problem.most_trips,
-    attempts_times_pickups / problem.waiting.size,
-  ) {
-    var draft = copy best
-    if problem.most_trips > 1 and rng.chance(0.25) { draft.move_trip(problem, edit rng) }
-    draft.reshuffle(problem, edit rng)
+fn Draft.reshuffle(edit self, problem: Problem) {
+  attempts = min(max_attempts * problem.most_trips, attempts_times_pickups / problem.waiting.size)
+  var best_score = @score(problem), rng = random.new(1)
+  for _ in 0..attempts {
+    var draft = copy self
+    if problem.most_trips > 1 and rng.chance(chance_to_move_trip) {
+      draft.move_trip(problem, edit rng)
+    }
+
+    draft.move_calls(problem, edit rng)
     score = draft.score(problem)
     if score.is_no_worse_than(best_score) {
-      best = draft
+      self = draft
       best_score = score
     }
   }
-
-  best.fill(problem)
-  best.give_way(problem)
-  best
 }
 
 // Moves a whole trip to another place in any boat's round, which may give one back in exchange.
@@ -43,7 +50,7 @@ fn Draft.move_trip(edit self, problem: Problem, edit rng: random.Rng) {
   (from, to) = (rng.below(@routes.size), rng.below(@routes.size))
   var trips = @routes.map(route => route.calls())
   moved = trips[from].remove(rng.below(trips[from].size))
-  if from != to and rng.chance(0.5) {
+  if from != to and rng.chance(chance_to_exchange_trips) {
     exchanged = trips[to].remove(rng.below(trips[to].size))
     trips[from].insert(rng.below(trips[from].size + 1), exchanged)
   }
@@ -52,21 +59,22 @@ fn Draft.move_trip(edit self, problem: Problem, edit rng: random.Rng) {
   for boat in [from, to] { @routes[boat] = problem.route_through(boat, trips[boat]) }
 }
 
-fn Draft.reshuffle(edit self, problem: Problem, edit rng: random.Rng) {
+fn Draft.move_calls(edit self, problem: Problem, edit rng: random.Rng) {
   // Neighbours are the likeliest to gain from trading places, but seats may be freed anywhere.
   made = @made()
   centre = problem.waiting[rng.below(problem.waiting.size)].position
   by_distance =
     made.sorted_by(call => site.distance_squared(centre, problem.waiting[call].position))
   var removed = copy by_distance.first_items(rng.between(1, max_calls_moved))
-  for call in rng.sample(made, min(made.size, rng.below(3))) { removed.push_unique(call) }
+  far_calls = min(made.size, rng.below(max_far_calls + 1))
+  for call in rng.sample(made, far_calls) { removed.push_unique(call) }
 
   missed = @missed(problem)
   var calls = removed + rng.sample(missed, min(missed.size, max_calls_moved))
 
   // Someone in doubt may only come off a trip if all their calls move together.
   var saves_seats = false
-  if problem.most_trips > 1 and rng.chance(0.5) {
+  if problem.most_trips > 1 and rng.chance(chance_to_move_whole_people) {
     people = problem.people(calls)
     theirs = (made + missed).filter(call => people.has(problem.waiting[call].person))
     saves_seats = theirs.size <= max_calls_of_people
@@ -77,7 +85,7 @@ fn Draft.reshuffle(edit self, problem: Problem, edit rng: random.Rng) {
 
   // Trips that are all full seldom gain from parting a team.
   rng.shuffle(edit calls)
-  if problem.most_trips > 1 and rng.chance(0.7) {
+  if problem.most_trips > 1 and rng.chance(chance_to_keep_teams_together) {
     calls = calls.group_by(call => problem.waiting[call].turbine).values().join([])
   }
 
@@ -87,7 +95,12 @@ fn Draft.reshuffle(edit self, problem: Problem, edit rng: random.Rng) {
 
   // Always taking the cheapest boat would never find a plan that needs a dearer one.
   for call in calls {
-    passed_over: Size? = if rng.chance(0.2) { rng.below(@routes.size) } else { none }
+    passed_over: Size? = if rng.chance(chance_to_pass_over_boat) {
+      rng.below(@routes.size)
+    } else {
+      none
+    }
+
     _ = @insert(problem, call, passed_over, saves_seats)
       else @add_trip(problem, call, passed_over, saves_seats)
   }

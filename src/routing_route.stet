@@ -1,6 +1,7 @@
 // One boat's route: its seats, how long it takes and what it costs.
 part of routing
 
+// What one search works on. It has at least one boat and one pickup.
 type Problem {
   vessels: [Vessel],
   unloaded: List<Vessel>,  // each of them as it leaves port after putting in
