@@ -8,6 +8,8 @@ fn Draft.made(self) -> Calls {
   @routes.flat_map(route => route.trips.flat_map(load => load.calls))
 }
 
+fn Draft.unloads(self) -> Int { @routes.sum(route => route.trips.size - 1) }
+
 // The calls that no route makes.
 fn Draft.missed(self, problem: Problem) -> List<Size> {
   var is_made = List.filled(problem.waiting.size, false)
@@ -20,11 +22,21 @@ fn Problem.people(self, calls: [Size]) -> Set<Name> {
   Set.of(calls.map(call => @waiting[call].person))
 }
 
-// The best slot so far. Lower is better, and the seats outrank the cost.
-type Offer { slot: Slot, seats_used: Int, added_cost: F64 }
+// ## Placing one call
 
-fn Offer.beats(self, seats_used: Int, added_cost: F64) -> Bool {
-  (@seats_used, @added_cost) < (seats_used, added_cost)
+// A slot where a call fits, and what there is to be said for it.
+type Offer {
+  slot: Slot,
+  wastes_seat: Bool = false,  // Seats are being saved, and the person has none on that trip yet.
+  seats_gained: Int = 0,      // by the new trip, if the boat puts in
+  added_cost: F64 = 0.0,
+}
+
+// The seats outrank the cost.
+fn Offer.beats(self, other: Offer) -> Bool {
+  if @wastes_seat != other.wastes_seat { return other.wastes_seat }
+  if @seats_gained != other.seats_gained { return @seats_gained > other.seats_gained }
+  @added_cost < other.added_cost
 }
 
 // Puts a call where it costs least, if it fits in a trip of any boat but the one that's passed
@@ -39,26 +51,19 @@ fn Draft.insert(
   Pickup { person, position, .. } = problem.waiting[call]
   var best: Offer? = none
   for boat, route in @routes {
-    if boat == passed_over { continue }
-    seconds_left = problem.vessels[boat].seconds_left(problem.now)
-    if route.seconds + boarding_seconds > seconds_left { continue }
+    spare = problem.seconds_left[boat] - route.seconds
+    if boat == passed_over or spare < boarding_seconds { continue }
 
-    has_time_to_dock = route.seconds + docking_seconds + boarding_seconds <= seconds_left
     for trip, load in route.trips {
       vessel = problem.vessel(boat, trip)
       if not load.has_seat(person, vessel) { continue }
-      if not has_time_to_dock and not problem.stops_at(load, position) { continue }
-
-      seats_used = if saves_seats and not load.is_seated(person, vessel) { 1 } else { 0 }
-      cost_before = problem.cost(vessel, route.seconds)
-      for at in 0..=load.calls.size {
-        slot = Slot { boat, trip, at }
-        seconds = problem.seconds_with(route, call, slot)
-        if seconds > seconds_left { continue }
-        added_cost = problem.cost(vessel, seconds) - cost_before
-        if best is some(offer) and offer.beats(seats_used, added_cost) { continue }
-        best = Offer { slot, seats_used, added_cost }
+      if spare < docking_seconds + boarding_seconds and not problem.stops_at(load, position) {
+        continue
       }
+
+      wastes_seat = saves_seats and not load.is_seated(person, vessel)
+      first = Offer { slot: Slot { boat, trip, at: 0 }, wastes_seat }
+      problem.compare_slots(route, call, first, edit best)
     }
   }
 
@@ -79,28 +84,39 @@ fn Draft.add_trip(
   for boat, route in @routes {
     vessel = problem.vessels[boat]
     if boat == passed_over or route.trips.size >= vessel.trips { continue }
-    seconds_left = vessel.seconds_left(problem.now)
-    if route.seconds + unloading_seconds > seconds_left { continue }
+    if problem.seconds_left[boat] - route.seconds < unloading_seconds { continue }
 
-    seats_used = -vessel.abilities.seats
-    cost_before = problem.cost(vessel, route.seconds)
     for trip, load in route.trips {
       // If there's a seat, it was time that was short, and putting in only takes longer.
       if load.has_seat(problem.waiting[call].person, problem.vessel(boat, trip)) { continue }
 
-      for at in (if saves_seats { load.calls.size } else { 0 })..=load.calls.size {
-        slot = Slot { boat, trip, at, puts_in: true }
-        if not problem.may_put_in(route, slot) { continue }
-        seconds = problem.seconds_with(route, call, slot)
-        if seconds > seconds_left { continue }
-        added_cost = problem.cost(vessel, seconds) - cost_before
-        if best is some(offer) and offer.beats(seats_used, added_cost) { continue }
-        if problem.has_seat(route, call, slot) { best = Offer { slot, seats_used, added_cost } }
-      }
+      slot = Slot { boat, trip, at: if saves_seats { load.calls.size } else { 0 }, puts_in: true }
+      first = Offer { slot, seats_gained: vessel.abilities.seats }
+      problem.compare_slots(route, call, first, edit best)
     }
   }
 
   @accept(problem, call, try best)
+}
+
+// Costs the call in the slot of `first`, and in each later one of that trip, and keeps the best.
+// Unless the boat puts in, the trip has to have a seat for it. This is the search's inner loop.
+inline fn Problem.compare_slots(self, route: Route, call: Size, first: Offer, edit best: Offer?) {
+  vessel = @vessels[first.slot.boat]
+  seconds_left = @seconds_left[first.slot.boat]
+  cost_before = @cost(vessel, route.seconds)
+  for at in first.slot.at..=route.trips[first.slot.trip].calls.size {
+    slot = Slot { ..first.slot, at }
+    if slot.puts_in and not @may_put_in(route, slot) { continue }
+    seconds = @seconds_with(route, call, slot)
+    if seconds > seconds_left { continue }
+
+    offer = Offer { ..first, slot, added_cost: @cost(vessel, seconds) - cost_before }
+    if best is some(other) and other.beats(offer) { continue }
+
+    // This comes last, since it's slow to count the seats of a new trip.
+    if not slot.puts_in or @has_seat(route, call, slot) { best = offer }
+  }
 }
 
 // Returns where the call is now.
@@ -113,6 +129,8 @@ fn Draft.accept(edit self, problem: Problem, call: Size, offer: Offer) -> Slot {
 fn Draft.try_slot(edit self, problem: Problem, call: Size, slot: Slot) -> Bool {
   problem.try_call(edit @routes[slot.boat], call, slot)
 }
+
+// ## Placing and removing many
 
 // Adds every missed call that fits, a turbine at a time. People follow the last one from their
 // turbine while there's room, which keeps a team together and saves a search for each of them.
@@ -173,5 +191,3 @@ fn Draft.remove(edit self, problem: Problem, is_removed: fn(Size) -> Bool) {
     route = problem.route_with(boat, route, call => not is_removed(call))
   }
 }
-
-fn Draft.unloads(self) -> Int { @routes.sum(route => route.trips.size - 1) }

@@ -4,18 +4,19 @@ part of routing
 // What one search works on. It has at least one boat and one pickup.
 type Problem {
   vessels: [Vessel],
-  unloaded: List<Vessel>,  // each of them as it leaves port after putting in
+  unloaded: List<Vessel>,   // each of them as it leaves port after putting in
+  seconds_left: List<Int>,  // until each one's deadline
   waiting: [Pickup],
-  now: Moment,
   day_end: Moment,
   most_trips: Trips,
 }
 
 fn Problem.new(vessels: [Vessel], waiting: [Pickup], now: Moment) -> Problem {
   unloaded = vessels.map(vessel => vessel.unloaded())
+  seconds_left = vessels.map(vessel => vessel.seconds_left(now))
   day_end = end_of_day(vessels, waiting, now)
   most_trips = vessels.map(vessel => vessel.trips).max() else panic("there's a boat")
-  Problem { vessels, unloaded, waiting, now, day_end, most_trips }
+  Problem { vessels, unloaded, seconds_left, waiting, day_end, most_trips }
 }
 
 // One trip. `joining` is those whom it collects and who don't have a seat aboard already.
@@ -106,7 +107,7 @@ fn Problem.seconds_with(self, route: Route, call: Size, slot: Slot) -> Int {
 fn Problem.try_call(self, edit route: Route, call: Size, slot: Slot) -> Bool {
   vessel = @vessel(slot.boat, slot.trip)
   seconds = @seconds_with(route, call, slot)
-  if seconds > vessel.seconds_left(@now) or not @has_seat(route, call, slot) { return false }
+  if seconds > @seconds_left[slot.boat] or not @has_seat(route, call, slot) { return false }
 
   route.seconds = seconds
   edit load = route.trips[slot.trip]
