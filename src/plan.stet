@@ -33,8 +33,8 @@ pub fn make(
   vessels: [Vessel],
   waiting: [Pickup],
   now: Moment,
-  earlier: Plan = Plan {},
-  dropped: [Dropped] = [],
+  earlier: Plan,
+  dropped: [Dropped],
 ) -> Plan {
   proved require every one in dropped { waiting.has(one.pickup) }
   claim result.rounds.size == vessels.size

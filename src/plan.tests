@@ -18,6 +18,27 @@ fn waiting_at(person: Name, position: Point) -> Pickup {
   Pickup { person, turbine: "t{position.east}-{position.north}", position }
 }
 
+// The plan when nothing says who dropped whom, so that the search has no plain rounds to help it.
+// The server nearly always does know, and the tests that call `any_drops` cover that.
+fn by_search_alone(vessels: [Vessel], waiting: [Pickup], earlier: Plan = Plan {}) -> Plan {
+  make(vessels, waiting, now, earlier, dropped: [])
+}
+
+// Each turbine's people were dropped together, by any of the boats.
+fn any_drops(seed: u64, vessels: [Vessel], waiting: [Pickup]) -> List<Dropped> {
+  var rng = random.new(seed), dropped = List<Dropped>()
+  for _, team in waiting.group_by(pickup => pickup.turbine) {
+    (name, at) = (vessels[rng.below(vessels.size)].name, now - 1m * rng.below(240))
+    for pickup in team { dropped.push(Dropped { pickup, from: :boat(name), at }) }
+  }
+
+  dropped
+}
+
+fn plain_rounds(vessels: [Vessel], dropped: [Dropped]) -> List<Round> {
+  vessels.map(vessel => way_back.follow(vessel, way_back.drops_of(vessel, dropped), now))
+}
+
 // Who each boat collects in order, and then who is missed, as in "ann bob / cy / missed dee".
 fn Plan.summary(self) -> Text {
   names = @rounds.map(round => round.pickups.map(pickup => pickup.person).join(" "))
@@ -30,19 +51,19 @@ test "a boat takes the turbines in a short order" {
     waiting_at("ann", kilometres(1)),
     waiting_at("bob", kilometres(5)),
   ]
-  expect make([boat("osprey", 12, kilometres(0), 5h)], waiting, now).summary()
+  expect by_search_alone([boat("osprey", 12, kilometres(0), 5h)], waiting).summary()
     == "ann bob cy / missed"
 }
 
 test "each boat collects those who are near it" {
   boats = [boat("osprey", 12, kilometres(0), 5h), boat("tern", 12, kilometres(20), 5h)]
   waiting = [waiting_at("ann", kilometres(19)), waiting_at("bob", kilometres(1))]
-  expect make(boats, waiting, now).summary() == "bob / ann / missed"
+  expect by_search_alone(boats, waiting).summary() == "bob / ann / missed"
 }
 
 test "people stay at work if a boat that can stay out longer has room" {
   boats = [boat("tern", 12, kilometres(1), 1h), boat("osprey", 12, kilometres(20), 5h)]
-  expect make(boats, [waiting_at("ann", kilometres(1))], now).summary() == " / ann / missed"
+  expect by_search_alone(boats, [waiting_at("ann", kilometres(1))]).summary() == " / ann / missed"
 }
 
 test "two boats share the work, even if a third that's full can stay out for days" {
@@ -52,15 +73,17 @@ test "two boats share the work, even if a third that's full can stay out for day
   ]
   gull = Vessel { ..boat("gull", 1, kilometres(0), 48h), aboard: ["cy"] }
   waiting = [waiting_at("ann", kilometres(-10)), waiting_at("bob", kilometres(30))]
-  expect make(boats, waiting, now).summary() == "ann / bob / missed"
-  expect make(boats + [gull], waiting, now).summary() == "ann / bob /  / missed"
+  expect by_search_alone(boats, waiting).summary() == "ann / bob / missed"
+  expect by_search_alone(boats + [gull], waiting).summary() == "ann / bob /  / missed"
 }
 
 test "whoever has no seat, is too far away or has no boat is missed" {
   waiting = [waiting_at("ann", kilometres(1)), waiting_at("bob", kilometres(40))]
-  expect make([boat("osprey", 1, kilometres(0), 5h)], waiting, now).summary() == "ann / missed bob"
-  expect make([boat("osprey", 9, kilometres(0), 1h)], waiting, now).summary() == "ann / missed bob"
-  expect make([], waiting, now).summary() == " / missed ann bob"
+  expect by_search_alone([boat("osprey", 1, kilometres(0), 5h)], waiting).summary()
+    == "ann / missed bob"
+  expect by_search_alone([boat("osprey", 9, kilometres(0), 1h)], waiting).summary()
+    == "ann / missed bob"
+  expect by_search_alone([], waiting).summary() == " / missed ann bob"
 }
 
 // A day on which seats and time are both short. Some people may be aboard, or on two turbines.
@@ -82,8 +105,9 @@ fn tight_day(seed: u64, boats: Int, pickups: Int) -> (List<Vessel>, List<Pickup>
 
 test "the rounds accept all that's proposed, once, and have no room for what's missed" (seed: u64) {
   (vessels, waiting) = tight_day(seed, 3, 10)
-  plan = make(vessels, waiting, now)
-  proposed = routing.propose(vessels, waiting, now, [])
+  dropped = if each(false, true) { any_drops(seed, vessels, waiting) } else { [] }
+  plan = make(vessels, waiting, now, Plan {}, dropped)
+  proposed = routing.propose(vessels, waiting, now, [], plain_rounds(vessels, dropped))
   expect plan.rounds.map(round => round.pickups.size)
     == proposed.map(trips => trips.sum(calls => calls.size))
   expect plan.rounds.sum(round => round.pickups.size) + plan.missed.size == waiting.size
@@ -98,7 +122,7 @@ test "the rounds accept all that's proposed, once, and have no room for what's m
 test "the nearest boat is left for the person whom only it can reach" {
   boats = [boat("osprey", 1, kilometres(10), 30m), boat("tern", 1, kilometres(0), 30m)]
   waiting = [waiting_at("ann", kilometres(11)), waiting_at("bob", kilometres(20))]
-  expect make(boats, waiting, now).summary() == "bob / ann / missed"
+  expect by_search_alone(boats, waiting).summary() == "bob / ann / missed"
 }
 
 fn count_people(pickups: [Pickup]) -> Size { Set.of(pickups.map(pickup => pickup.person)).size }
@@ -122,7 +146,11 @@ test "on these small tight days, no plan at all would name fewer people" {
   for seed in 0..200 {
     (vessels, waiting) = tight_day(u64(seed), 3, 6)
     fewest = fewest_named(vessels.map(vessel => Round(vessel, now)), waiting)
-    expect (seed, count_people(make(vessels, waiting, now).missed)) == (seed, fewest)
+    for dropped in [List<Dropped>(), any_drops(u64(seed), vessels, waiting)] {
+      plan = make(vessels, waiting, now, Plan {}, dropped)
+      expect (seed, count_people(plan.missed)) == (seed, fewest)
+    }
+
     if fewest > 0 { tight_days += 1 }
   }
 
@@ -191,7 +219,7 @@ test "nobody is named who could have the seats and the time of those who are nam
   var days_with_calls_for_the_named = 0
   for seed in 0..150 {
     (vessels, waiting) = crowded_day(u64(seed))
-    plan = make(vessels, waiting, now)
+    plan = by_search_alone(vessels, waiting)
     named = Set.of(plan.missed.map(pickup => pickup.person))
     routes = plan.rounds.map(round => {
       round.trips.map(one => one.pickups.filter(pickup => not named.has(pickup.person)))
@@ -238,7 +266,7 @@ fn full_day(seed: u64, boats: Int, in_doubt: F64) -> (List<Vessel>, List<Pickup>
 
 test "nobody is named because a team in doubt was given seats on two boats" {
   (vessels, waiting) = full_day(1, 10, 0.3)
-  expect make(vessels, waiting, now).missed.is_empty()
+  expect by_search_alone(vessels, waiting).missed.is_empty()
 }
 
 test "if every boat can bring back those whom it took out, nobody is named" {
@@ -247,7 +275,7 @@ test "if every boat can bring back those whom it took out, nobody is named" {
 
     // This one has seats to spare, but can't get there in time.
     vessels = fleet + [boat("gull", 200, kilometres(0), 10m)]
-    expect (seed, count_people(make(vessels, waiting, now).missed)) == (seed, 0)
+    expect (seed, count_people(by_search_alone(vessels, waiting).missed)) == (seed, 0)
   }
 }
 
@@ -288,7 +316,7 @@ test "on these small days, the first boat begins about as late as any plan allow
       waiting.push(waiting_at("p{i}", kilometres(rng.below(20), rng.below(20))))
     }
 
-    plan = make(vessels, waiting, now)
+    plan = by_search_alone(vessels, waiting)
     best = latest_first_begin(vessels.map(vessel => Round(vessel, now)), waiting)
       else panic("the first boat could collect them all")
     expect plan.missed.is_empty()
@@ -303,7 +331,7 @@ test "the deadline of a boat that can take nobody makes no difference" (seed: u6
   (vessels, waiting) = tight_day(seed, 3, 6)
   plans = [1m, 2h, 24h * 16].map(time_left => {
     full = Vessel { ..boat("gull", 1, kilometres(0), time_left), aboard: ["cy"] }
-    make(vessels + [full], waiting, now).summary()
+    by_search_alone(vessels + [full], waiting).summary()
   })
 
   expect plans[1] == plans[0] and plans[2] == plans[0]
@@ -338,10 +366,11 @@ test "a boat that can collect nobody makes no difference to the other rounds" {
 
     at = rng.below(vessels.size + 1)
     fleet = vessels[..at] + [any_useless_boat(waiting, edit rng)] + vessels[at..]
-    earlier = if rng.chance(0.5) { make(vessels, waiting, now) } else { Plan {} }
-    others = make(fleet, waiting, now, earlier).rounds.filter(round => round.vessel.name != "gull")
+    earlier = if rng.chance(0.5) { by_search_alone(vessels, waiting) } else { Plan {} }
+    others =
+      by_search_alone(fleet, waiting, earlier).rounds.filter(round => round.vessel.name != "gull")
     expect (seed, Plan { rounds: others }.summary())
-      == (seed, Plan { rounds: make(vessels, waiting, now, earlier).rounds }.summary())
+      == (seed, Plan { rounds: by_search_alone(vessels, waiting, earlier).rounds }.summary())
   }
 }
 
@@ -357,31 +386,32 @@ test "a boat's seats don't make the others begin earlier, if it hasn't the time 
 
   var auk = boat("auk", 200, kilometres(0), 5h)
   auk.abilities.knots = each(10, 12, 14, 16)
-  before = first_begin(make(vessels, waiting, now).rounds)
-  plan = make(vessels + [auk], waiting + [waiting_at("ann", kilometres(1))], now)
+  before = first_begin(by_search_alone(vessels, waiting).rounds)
+  plan = by_search_alone(vessels + [auk], waiting + [waiting_at("ann", kilometres(1))])
   expect plan.missed.is_empty() and first_begin(plan.rounds[..4]) >= before
 }
 
 test "a plan is rearranged for a real gain, and not for a small one" {
   waiting = [waiting_at("ann", kilometres(10))]
   osprey = boat("osprey", 12, kilometres(0), 5h)
-  first = make([osprey], waiting, now)
-  expect make([osprey, boat("tern", 12, kilometres(1), 5h)], waiting, now, first).summary()
+  first = by_search_alone([osprey], waiting)
+  expect by_search_alone([osprey, boat("tern", 12, kilometres(1), 5h)], waiting, first).summary()
     == "ann /  / missed"
-  expect make([osprey, boat("tern", 12, kilometres(9), 5h)], waiting, now, first).summary()
+  expect by_search_alone([osprey, boat("tern", 12, kilometres(9), 5h)], waiting, first).summary()
     == " / ann / missed"
 }
 
 test "a boat that drops out hands its pickups on" {
   waiting = [waiting_at("ann", kilometres(1))]
   boats = [boat("osprey", 12, kilometres(0), 5h), boat("tern", 12, kilometres(20), 5h)]
-  expect make(boats[1..], waiting, now, make(boats, waiting, now)).summary() == "ann / missed"
+  expect by_search_alone(boats[1..], waiting, by_search_alone(boats, waiting)).summary()
+    == "ann / missed"
 }
 
 test "while boats follow the plan, the number who are named never grows" {
   for seed in 0..20 {
     (start, everyone) = tight_day(u64(seed), 6, 16)
-    var vessels = start, waiting = everyone, plan = make(vessels, waiting, now)
+    var vessels = start, waiting = everyone, plan = by_search_alone(vessels, waiting)
     while plan.rounds.find_where(round => not round.pickups.is_empty()) is some(i) {
       // The boat makes its first stop, which uses up some of its time.
       stop =
@@ -393,7 +423,7 @@ test "while boats follow the plan, the number who are named never grows" {
       vessels[i].deadline -= 1s * done.seconds
       waiting.retain(pickup => not stop.has(pickup))
 
-      next = make(vessels, waiting, now, plan)
+      next = by_search_alone(vessels, waiting, plan)
       expect count_people(next.missed) <= count_people(plan.missed)
       plan = next
     }
@@ -435,11 +465,20 @@ fn day_of_trips(seed: u64, boats: Int, pickups: Int) -> (List<Vessel>, List<Pick
 
 test "the rounds accept every trip that's proposed, and nobody is sought twice" (seed: u64) {
   (vessels, waiting) = day_of_trips(seed, 3, 10)
-  plan = make(vessels, waiting, now)
+  dropped = if each(false, true) { any_drops(seed, vessels, waiting) } else { [] }
+  plan = make(vessels, waiting, now, Plan {}, dropped)
   expect plan.rounds.map(round => round.trips.map(one => one.pickups))
-    == routing.propose(vessels, waiting, now, [])
+    == routing.propose(vessels, waiting, now, [], plain_rounds(vessels, dropped))
       .map(trips => trips.map(calls => calls.map(call => waiting[call])))
   expect plan.rounds.sum(round => round.pickups.size) + plan.missed.size == waiting.size
+}
+
+test "the search names no more people than the plain rounds do" (seed: u64) {
+  (vessels, waiting) = day_of_trips(seed, 4, 16)
+  plain = plain_rounds(vessels, any_drops(seed, vessels, waiting))
+  made = routing.propose(vessels, waiting, now, [], plain).join([]).join([])
+  expect count_people(waiting.filter(pickup => not made.any(call => waiting[call] == pickup)))
+    <= count_people(missed_by(plain, waiting))
 }
 
 test "raising a boat's trips never names more, and adds an unload only to name fewer" {
@@ -447,34 +486,35 @@ test "raising a boat's trips never names more, and adds an unload only to name f
   for seed in 0..12 {
     (fleet, waiting) = day_of_trips(u64(seed), 4, 24)
     var vessels = fleet.map(vessel => Vessel { ..vessel, trips: 1 })
-    one_trip_each = make(vessels, waiting, now)
+    one_trip_each = by_search_alone(vessels, waiting)
     var plan = copy one_trip_each
     for step in 0..12 {
       vessels[step % 4].trips += 1
-      next = make(vessels, waiting, now, plan)
+      next = by_search_alone(vessels, waiting, plan)
       expect (count_people(next.missed), next.unloads())
         <= (count_people(plan.missed), plan.unloads())
       plan = next
     }
 
     // After a restart there's no earlier plan to keep to.
-    expect count_people(make(fleet, waiting, now).missed) <= count_people(one_trip_each.missed)
+    expect count_people(by_search_alone(fleet, waiting).missed)
+      <= count_people(one_trip_each.missed)
   }
 }
 
 test "if one trip each collects everyone, allowing more changes nothing" {
   for seed in 0..10 {
     (vessels, waiting) = full_day(u64(seed), 3, 0.3)
-    plan = make(vessels.map(vessel => Vessel { ..vessel, trips: 4 }), waiting, now)
-    expect plan.unloads() == 0 and plan.summary() == make(vessels, waiting, now).summary()
+    plan = by_search_alone(vessels.map(vessel => Vessel { ..vessel, trips: 4 }), waiting)
+    expect plan.unloads() == 0 and plan.summary() == by_search_alone(vessels, waiting).summary()
   }
 }
 
 test "a boat doesn't put in just to call for someone who is named anyway" {
   osprey = Vessel { ..boat("osprey", 1, kilometres(0), 5h), trips: 2 }
   near = [waiting_at("ann", kilometres(1)), waiting_at("bob", kilometres(2))]
-  expect make([osprey], near, now).unloads() == 1
-  expect make([osprey], near + [waiting_at("bob", kilometres(900))], now).summary()
+  expect by_search_alone([osprey], near).unloads() == 1
+  expect by_search_alone([osprey], near + [waiting_at("bob", kilometres(900))]).summary()
     == "ann / missed bob bob"
 }
 
@@ -483,17 +523,17 @@ test "a boat doesn't leave a turbine with an empty seat, only to come back for s
   people = each(seats + 1..4 * seats)
   osprey = Vessel { ..boat("osprey", seats, kilometres(20), 9h), trips: 4 }
   waiting = List.filled_by(people, i => waiting_at("p{i}", kilometres(20)))
-  expect make([osprey], waiting, now).rounds[0].trips.map(one => one.pickups.size)
+  expect by_search_alone([osprey], waiting).rounds[0].trips.map(one => one.pickups.size)
     == waiting.chunks(seats).map(load => load.size)
 }
 
 test "a boat in port unloads before it goes out, if there's no time to come back" {
   osprey = Vessel { ..boat("osprey", 2, kilometres(0), 90m), aboard: ["cy"], trips: 2 }
-  plan = make([osprey], ["ann", "bob"].map(name => waiting_at(name, kilometres(30))), now)
+  plan = by_search_alone([osprey], ["ann", "bob"].map(name => waiting_at(name, kilometres(30))))
   expect plan.rounds[0].trips.map(one => one.pickups.size) == [0, 2]
 }
 
-// A round as the ticket describes it, which shares no code with Round or the search. `made` has a
+// A round as README.md describes it, which shares no code with Round or the search. `made` has a
 // bit for each pickup.
 type Voyage { made: Int = 0, aboard: List<Name>, at: Point, unloads: Int = 0, seconds: Int = 0 }
 
@@ -564,10 +604,13 @@ fn best_outcome(vessels: [Vessel], waiting: [Pickup]) -> Outcome {
 
 test "on these small days, no plan names fewer or unloads less, and few begin much later" {
   set_time_limit(120s)
+  knows_drops = each(false, true)
   var minutes_lost = List<Int>(), days_with_unloads = 0
   for seed in 0..300 {
     (vessels, waiting) = day_of_trips(u64(seed), 1 + seed % 3, 7)
-    (best, found) = (best_outcome(vessels, waiting), make(vessels, waiting, now).outcome())
+    dropped = if knows_drops { any_drops(u64(seed), vessels, waiting) } else { [] }
+    best = best_outcome(vessels, waiting)
+    found = make(vessels, waiting, now, Plan {}, dropped).outcome()
     expect (seed, found.0, found.1, found.2) == (seed, best.0, best.1, best.2)
     expect found.3 >= best.3
     minutes_lost.push((found.3 - best.3).seconds() / 60)
@@ -619,7 +662,7 @@ test "if every boat can bring back its own teams in full trips, nobody is named"
   for seed in 0..24 {
     (spare, in_doubt) = [(15m, 0.0), (15m, 0.3), (10h, 1.0)][seed % 3]
     (vessels, waiting, unloads) = day_of_full_trips(u64(seed), 2 + seed % 8, spare, in_doubt)
-    plan = make(vessels, waiting, now)
+    plan = by_search_alone(vessels, waiting)
     expect (seed, plan.missed.size) == (seed, 0)
 
     // The seats are just enough, and it's hardest to fill every one when time is short too.
@@ -686,14 +729,16 @@ test "while crews follow their rounds, the plan stays as it was through every la
   set_time_limit(120s)
   (trips, teams) = each((2, 15), (3, 21), (4, 27))
   (vessels, waiting) = day_far_out(1, site.Trips(trips), teams)
-  first = make(vessels, waiting, now)
+  all_dropped = if each(false, true) { any_drops(1, vessels, waiting) } else { [] }
+  first = make(vessels, waiting, now, Plan {}, all_dropped)
   expect first.missed.is_empty() and first.unloads() == (teams * 3 - 36).ceil_div(12)
 
   var plan = copy first, clock = first_begin(first.rounds) - 10m
   while clock < now + 10h {
     crews = first.rounds.map(round => followed(round, clock))
     left = waiting.filter(pickup => crews.any(crew => crew.trips.any(one => one.has(pickup))))
-    plan = make(crews.map(crew => crew.vessel), left, clock, plan)
+    dropped = all_dropped.filter(one => left.has(one.pickup))
+    plan = make(crews.map(crew => crew.vessel), left, clock, plan, dropped)
     expect plan.rounds.map(round => round.trips.map(one => one.pickups))
       == crews.map(crew => crew.trips)
     clock += 4m
@@ -706,9 +751,9 @@ test "a round that's under way is given up for a large gain, or when the fleet c
   waiting = [waiting_at("ann", kilometres(30))]
   osprey = Vessel { ..boat("osprey", 12, kilometres(0), 1h), trips: 2 }
   tern_at = [0, 10, 29].map(east => boat("tern", 12, kilometres(east), 1h))
-  alone = make([osprey], waiting, now)
-  first = make([osprey, tern_at[0]], waiting, now, alone)
-  expect make([osprey, tern_at[1]], waiting, now, first).summary() == "ann /  / missed"
-  expect make([osprey, tern_at[2]], waiting, now, first).summary() == " / ann / missed"
-  expect make([osprey, tern_at[1]], waiting, now, alone).summary() == " / ann / missed"
+  alone = by_search_alone([osprey], waiting)
+  first = by_search_alone([osprey, tern_at[0]], waiting, alone)
+  expect by_search_alone([osprey, tern_at[1]], waiting, first).summary() == "ann /  / missed"
+  expect by_search_alone([osprey, tern_at[2]], waiting, first).summary() == " / ann / missed"
+  expect by_search_alone([osprey, tern_at[1]], waiting, alone).summary() == " / ann / missed"
 }

@@ -28,7 +28,7 @@ pub fn propose(
   waiting: [Pickup],
   now: Moment,
   earlier: [Round],
-  plain: [Round] = [],
+  plain: [Round],
 ) -> List<List<Calls>> {
   // A boat that can collect nobody is left out, so that it makes no difference to the others.
   idle = Route {}.calls()
