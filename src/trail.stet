@@ -2,8 +2,12 @@
 //
 // Radio links are patchy, so reports come late, twice and out of order. What counts is therefore
 // the time that each one gives for its transfer, and never when it arrived.
-part trail_drop_terms, trail_drops, trail_history, trail_last_words, trail_terms
-part trail_upgrade, trail_withdrawal
+//
+// The server runs this file and the first three parts. Those in trail_proofs/ hold the terms that
+// the claims use and their proofs, and rules.stet there says what the claims come to.
+part trail_drops, trail_upgrade, trail_withdrawal
+part trail_proofs/rules, trail_proofs/terms, trail_proofs/drop_terms
+part trail_proofs/adding, trail_proofs/drops, trail_proofs/last_words
 
 import server/store
 import ./name { Name }
@@ -137,7 +141,7 @@ pub fn Trail.add(edit self, report: Report) {
     }
   }
 
-  // The drops hear every report. trail_history says what that comes to.
+  // The drops hear every report. trail_proofs/rules says what that comes to.
   claim @drops.follows(old @drops, report)
 
   var reports = @reports.filter(other => not replaces(report, other))

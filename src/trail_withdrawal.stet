@@ -98,7 +98,7 @@ pub fn Trail.withdraw(edit self, edit history: History, withdrawal: Withdrawal) 
       and keeps_other_side((old history).everything(), history.everything(), withdrawal)
   }
 
-  // The drops hear every withdrawal. trail_history says what that comes to.
+  // The drops hear every withdrawal. trail_proofs/rules says what that comes to.
   claim if result is :withdrawn { @drops.follows_withdrawal(old @drops, withdrawal) }
 
   // An agreed drop is listed unless, by the reports that are left, each side has taken it back.

@@ -199,37 +199,20 @@ spec fn is_replaced(word: Report, position: Int, reports: [Report]) -> Bool {
   }
 }
 
-// ## Steps in the proofs
+// ## Runs of reports and withdrawals
 
-spec fn are_the_agreed(agreed: [Report], reports: [Report]) -> Bool {
-  (every one in agreed { reports.has(one) }) and every a in reports {
-    every b in reports {
-      if is_echo(a, b) { agreed.has(a) and agreed.has(b) }
-    }
+pub type Event = report(Report) | withdrawal(Withdrawal)
+
+spec fn Event.by(self) -> Reporter {
+  match self {
+    :report(report) => report.by
+    :withdrawal(withdrawal) => withdrawal.by
   }
 }
 
-// The partner skips no report but the one that's being added.
-spec fn was_true(partner: Partner, cleared: [Report], reports: [Report], added: Report) -> Bool {
-  has_true_next(partner, cleared)
-    and every one in reports { one == added or not skips(partner, one) }
-}
-
-proof fn stays_overtaken(word: Report, some_reports: [Report], more_reports: [Report]) {
-  require every report in some_reports { more_reports.has(report) }
-  claim if is_overtaken(word, some_reports) { is_overtaken(word, more_reports) }
-}
-
-proof fn last_word_stands(word: Report, reports: [Report], kept: [Report], standing: [Report]) {
-  require reports.has(word), every one in standing { kept.has(one) }
-  require every one in reports { standing.has(one) or is_overtaken(one, reports) }
-  claim if is_last_of_its_side(word, kept) { standing.has(word) }
-
-  side = reports.filter(one => is_same_side(one.by, word.by))
-  latest = side.max_by(one => one.at) else word
-  prove side.has(latest) and is_last_of_its_side(latest, reports)
-  prove not is_overtaken(latest, reports)
-  prove kept.has(latest)
-  prove if is_last_of_its_side(word, kept) { is_last_of_its_side(word, reports) }
-  prove if is_last_of_its_side(word, reports) { not is_overtaken(word, reports) }
+spec fn Event.at(self) -> Moment {
+  match self {
+    :report(report) => report.at
+    :withdrawal(withdrawal) => withdrawal.at
+  }
 }

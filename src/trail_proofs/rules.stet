@@ -1,6 +1,12 @@
-// What holds after any number of reports and withdrawals, by all that was ever heard and not just
-// what a trail keeps. The server never calls these functions: they're here for their claims.
+// The rules in NOTES.md that are about a trail, proved after any number of reports and withdrawals.
+// They go by all that was ever heard, and not just by what a trail keeps. The server never calls
+// these functions: they're here for their claims.
+//
+// The rule that nobody is sought where both sides collected them needs no run of reports, so it's
+// among the claims of `Trail.by_standing_reports`.
 part of trail
+
+// ## Rules 1 and 2: it takes both sides to confirm someone, or to take them out of the count
 
 // The trail of someone about whom these reports have arrived, in this order.
 pub fn replay(heard: [Report]) -> Trail {
@@ -52,7 +58,10 @@ pub proof fn confirming_takes_both_sides(heard: [Report]) {
   }
 }
 
+// ## Rule 8: one side's word alone never takes someone off a turbine
+
 // Once both sides have left someone at a place, it's listed whatever one side goes on to say.
+// This begins at any saved trail, and leaves out withdrawals.
 pub fn one_side_moves_nobody(take trail: Trail, last: Report, further: [Report]) -> Bool {
   claim if every one in further { is_same_side(one.by, further[0].by) } { result }
 
@@ -72,24 +81,6 @@ pub fn one_side_moves_nobody(take trail: Trail, last: Report, further: [Report])
   }
 
   trail.whereabouts().places().has(place)
-}
-
-// ## With withdrawals
-
-pub type Event = report(Report) | withdrawal(Withdrawal)
-
-spec fn Event.by(self) -> Reporter {
-  match self {
-    :report(report) => report.by
-    :withdrawal(withdrawal) => withdrawal.by
-  }
-}
-
-spec fn Event.at(self) -> Moment {
-  match self {
-    :report(report) => report.at
-    :withdrawal(withdrawal) => withdrawal.at
-  }
 }
 
 // Once both sides have left someone at a place, it's listed whatever one side goes on to report or
@@ -151,6 +142,8 @@ fn Trail.hear(edit self, edit history: History, event: Event) {
     :withdrawal(withdrawal) => { _ = @withdraw(edit history, withdrawal) }
   }
 }
+
+// ## Rule 9: an agreed drop is listed until each side takes it back
 
 // The trail of someone about whom these have arrived, in this order. It returns those that took
 // effect too, which is all but the withdrawals that were turned down.
