@@ -3,9 +3,9 @@
 // Radio links are patchy, so reports come late, twice and out of order. What counts is therefore
 // the time that each one gives for its transfer, and never when it arrived.
 //
-// The server runs this file and the first three parts. Those in trail_proofs/ hold the terms that
+// The server runs this file and the first four parts. Those in trail_proofs/ hold the terms that
 // the claims use and their proofs, and rules.stet there says what the claims come to.
-part trail_drops, trail_upgrade, trail_withdrawal
+part trail_drops, trail_history, trail_upgrade, trail_withdrawal
 part trail_proofs/rules, trail_proofs/terms, trail_proofs/drop_terms
 part trail_proofs/adding, trail_proofs/drops, trail_proofs/last_words
 
@@ -206,6 +206,38 @@ pub fn Trail.add(edit self, report: Report) {
   @drops.add(report)
 }
 
+fn Trail.followed_by(self, reports: [Report]) -> Trail {
+  claim result.has_heard(reports, kept(self))
+  claim every one in kept(result) { kept(self).has(one) or reports.has(one) }
+  claim result.standing.is_empty() == (@standing.is_empty() and reports.is_empty())
+  claim if @has_true_partners() { result.has_true_partners() }
+  claim if @is_sound() { result.sums_up(everything_in(self) + reports) }
+
+  spec heard = kept(self) + reports
+  var trail = copy self
+  for at, report in reports {
+    invariant every one in kept(trail) { heard.has(one) }
+    invariant if @is_sound() { trail.sums_up(everything_in(self) + reports[..at]) }
+
+    spec before = trail
+    trail.add(report)
+    prove every word in before.standing + [report] {
+      trail.standing.has(word)
+        or is_overtaken(word, heard)
+        or (word != report and word.by == report.by and word.at == report.at)
+    } by {
+      stays_overtaken(word, kept(before) + [report], heard)
+    }
+
+    spec so_far = everything_in(self) + reports[..at]
+    prove if @is_sound() { trail.sums_up(so_far + [report]) } by {
+      keeps_last_words(before, report, trail, so_far)
+    }
+  }
+
+  trail
+}
+
 fn still_matters(report: Report, reports: [Report], agreed: [Report], window: Duration) -> Bool {
   require window >= tolerance
   claim if every one in agreed { reports.has(one) } { result or is_overtaken(report, reports) }
@@ -365,6 +397,14 @@ fn Trail.returns_after(self, report: Report) -> Bool {
 }
 
 fn Trail.known(self) -> List<Report> { @cleared + @reports }
+
+// Every report that the trail still has, apart from its drops'. Some may be there twice.
+fn Trail.all_reports(self) -> List<Report> {
+  @crowded_out
+    + @known()
+    + @partners.map(partner => partner.report)
+    + @partners.filter_map(partner => partner.next)
+}
 
 fn Trail.is_agreed(self, word: Report) -> Bool {
   claim if result {
