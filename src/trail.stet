@@ -66,8 +66,10 @@ pub Trail is store.Row {
 }
 
 pub fn Trail.new() -> Trail {
-  claim remembered(result).is_empty() and kept(result).is_empty() and result.has_true_partners()
-  claim result.drops == Drops {} and everything_in(result).is_empty()
+  claim possible_partners(result).is_empty()
+    and reports_and_crowded_out(result).is_empty()
+    and result.has_true_partners()
+  claim result.drops == Drops {} and all_outside_drops(result).is_empty()
 
   Trail {}
 }
@@ -103,11 +105,11 @@ pub fn Trail.add(edit self, report: Report) {
   claim if every other in old @reports { other.at <= report.at } { @standing.has(report) }
 
   // Nobody's word is set aside unless they've spoken again, or an agreed transfer clears it.
-  claim @standing.has(report) or is_overtaken(report, kept(old self) + [report])
+  claim @standing.has(report) or is_overtaken(report, reports_and_crowded_out(old self) + [report])
   claim every word in old @standing {
     @standing.has(word)
       or (word.by == report.by and word.at == report.at)
-      or is_overtaken(word, kept(old self) + [report])
+      or is_overtaken(word, reports_and_crowded_out(old self) + [report])
   }
 
   // Each side's latest word stands, whatever the other side says.
@@ -122,22 +124,24 @@ pub fn Trail.add(edit self, report: Report) {
   }
 
   // And no word is left standing once the reports that are kept have overtaken it.
-  claim every word in @standing { not is_overtaken(word, kept(self)) }
+  claim every word in @standing { not is_overtaken(word, reports_and_crowded_out(self)) }
 
   // No report is made up, and none is remembered once it's been replaced.
-  claim every one in remembered(self) {
+  claim every one in possible_partners(self) {
     one == report
-      or (remembered(old self).has(one) and (one.by != report.by or one.at != report.at))
+      or (possible_partners(old self).has(one) and (one.by != report.by or one.at != report.at))
   }
 
-  claim every one in kept(self) {
-    one == report or (kept(old self).has(one) and (one.by != report.by or one.at != report.at))
+  claim every one in reports_and_crowded_out(self) {
+    one == report
+      or (reports_and_crowded_out(old self).has(one)
+        and (one.by != report.by or one.at != report.at))
   }
 
   // Nor is the one that's saved as a partner's next report, and no kept report comes before it.
   claim if (old self).has_true_partners() {
     @has_true_partners() and every partner in @partners {
-      partner.next is not some(next) or next == report or (old self).has_kept(next, report)
+      partner.next is not some(next) or next == report or (old self).still_has(next, report)
     }
   }
 
@@ -156,17 +160,17 @@ pub fn Trail.add(edit self, report: Report) {
 
   prove are_the_agreed(agreed, pool)
   prove every one in pool {
-    one == report or (kept(old self).has(one) and not replaces(report, one))
+    one == report or (reports_and_crowded_out(old self).has(one) and not replaces(report, one))
   }
 
-  prove every one in kept(self) { pool.has(one) }
+  prove every one in reports_and_crowded_out(self) { pool.has(one) }
   prove every word in @standing { not is_overtaken(word, pool) }
-  prove every word in @standing { not is_overtaken(word, kept(self)) } by {
-    stays_overtaken(word, kept(self), pool)
+  prove every word in @standing { not is_overtaken(word, reports_and_crowded_out(self)) } by {
+    stays_overtaken(word, reports_and_crowded_out(self), pool)
   }
 
   prove every one in pool { @standing.has(one) or is_overtaken(one, pool) }
-  spec heard = kept(old self) + [report]
+  spec heard = reports_and_crowded_out(old self) + [report]
   prove every one in reports { @standing.has(one) or is_overtaken(one, heard) } by {
     stays_overtaken(one, pool, heard)
   }
@@ -198,26 +202,32 @@ pub fn Trail.add(edit self, report: Report) {
 
   prove every one in @reports { reports.has(one) }
   prove every one in reports {
-    one == report or (remembered(old self).has(one) and not replaces(report, one))
+    one == report or (possible_partners(old self).has(one) and not replaces(report, one))
   }
 
-  prove every one in remembered(self) { reports.has(one) or remembered(old self).has(one) }
+  prove every one in possible_partners(self) {
+    reports.has(one) or possible_partners(old self).has(one)
+  }
+
   @remember_agreements(report, reports, agreed)
   @drops.add(report)
 }
 
 fn Trail.followed_by(self, reports: [Report]) -> Trail {
-  claim result.has_heard(reports, kept(self))
-  claim every one in kept(result) { kept(self).has(one) or reports.has(one) }
+  claim result.has_heard(reports, reports_and_crowded_out(self))
+  claim every one in reports_and_crowded_out(result) {
+    reports_and_crowded_out(self).has(one) or reports.has(one)
+  }
+
   claim result.standing.is_empty() == (@standing.is_empty() and reports.is_empty())
   claim if @has_true_partners() { result.has_true_partners() }
-  claim if @is_sound() { result.sums_up(everything_in(self) + reports) }
+  claim if @is_sound() { result.sums_up(all_outside_drops(self) + reports) }
 
-  spec heard = kept(self) + reports
+  spec heard = reports_and_crowded_out(self) + reports
   var trail = copy self
   for at, report in reports {
-    invariant every one in kept(trail) { heard.has(one) }
-    invariant if @is_sound() { trail.sums_up(everything_in(self) + reports[..at]) }
+    invariant every one in reports_and_crowded_out(trail) { heard.has(one) }
+    invariant if @is_sound() { trail.sums_up(all_outside_drops(self) + reports[..at]) }
 
     spec before = trail
     trail.add(report)
@@ -226,10 +236,10 @@ fn Trail.followed_by(self, reports: [Report]) -> Trail {
         or is_overtaken(word, heard)
         or (word != report and word.by == report.by and word.at == report.at)
     } by {
-      stays_overtaken(word, kept(before) + [report], heard)
+      stays_overtaken(word, reports_and_crowded_out(before) + [report], heard)
     }
 
-    spec so_far = everything_in(self) + reports[..at]
+    spec so_far = all_outside_drops(self) + reports[..at]
     prove if @is_sound() { trail.sums_up(so_far + [report]) } by {
       keeps_last_words(before, report, trail, so_far)
     }
@@ -283,11 +293,11 @@ fn both_sides(agreed: [Report], passes: fn(Report) -> Bool) -> Bool {
 fn Trail.remember_agreements(edit self, report: Report, reports: [Report], agreed: [Report]) {
   claim @reports == old @reports and @standing == old @standing
   claim @crowded_out == old @crowded_out and @drops == old @drops
-  claim every one in remembered(self) {
+  claim every one in possible_partners(self) {
     reports.has(one)
       or @reports.has(one)
       or one == report
-      or (remembered(old self).has(one) and not replaces(report, one))
+      or (possible_partners(old self).has(one) and not replaces(report, one))
   }
 
   spec were_true = (every one in old @reports { reports.has(one) })
@@ -298,30 +308,30 @@ fn Trail.remember_agreements(edit self, report: Report, reports: [Report], agree
       partner.next is not some(next)
         or next == report
         or reports.has(next)
-        or (old self).has_kept(next, report)
+        or (old self).still_has(next, report)
     }
   }
 
   // A standing report may be `tolerance` older than an agreed one, and its partner as much again.
-  known = @cleared.filter(other => not replaces(report, other)) + reports
-  @cleared = known.filter(one => {
-    not @reports.has(one) and still_matters(one, known, agreed, tolerance * 2)
+  matchable = @cleared.filter(other => not replaces(report, other)) + reports
+  @cleared = matchable.filter(one => {
+    not @reports.has(one) and still_matters(one, matchable, agreed, tolerance * 2)
   })
 
   @partners = @partners.filter_map(partner => partner.after(report))
 
   prove if were_true {
-    every one in @cleared + @reports { known.has(one) }
+    every one in @cleared + @reports { matchable.has(one) }
   }
 
   prove if were_true { @has_true_partners() }
 
-  spec so_far = remembered(self)
+  spec so_far = possible_partners(self)
   prove every one in so_far {
     reports.has(one)
       or @reports.has(one)
       or one == report
-      or (remembered(old self).has(one) and not replaces(report, one))
+      or (possible_partners(old self).has(one) and not replaces(report, one))
   }
 
   @partners = @standing.filter_map(word => {
@@ -352,7 +362,7 @@ fn Partner.after(self, report: Report) -> Partner? {
 // The partners of `word` that no longer stand.
 fn Trail.partners_of(self, word: Report) -> List<Partner> {
   claim every partner in result {
-    is_echo(word, partner.report) and remembered(self).has(partner.report)
+    is_echo(word, partner.report) and possible_partners(self).has(partner.report)
   }
 
   claim if @is_left_behind(word) {
@@ -371,7 +381,8 @@ fn Trail.partners_of(self, word: Report) -> List<Partner> {
   }
 
   matches = @cleared.filter(one => agree(word, one)) + @reports.filter(one => agree(word, one))
-  found = matches.map(report => Partner { report, next: next_after(report, @known()) })
+  found =
+    matches.map(report => Partner { report, next: next_after(report, @reports_and_cleared()) })
   prove every one in @cleared + @reports {
     if is_echo(word, one) { matches.has(one) }
   }
@@ -393,22 +404,28 @@ fn next_after(report: Report, reports: [Report]) -> Report? {
 fn Trail.returns_after(self, report: Report) -> Bool {
   claim result == @has_undone(report)
 
-  both_sides(@crowded_out + @known(), other => other.at > report.at and other.to == report.from)
+  both_sides(
+    @crowded_out + @reports_and_cleared(),
+    other => other.at > report.at and other.to == report.from,
+  )
 }
 
-fn Trail.known(self) -> List<Report> { @cleared + @reports }
+// Those in which a standing report's partner, and its sender's next report, are looked for.
+fn Trail.reports_and_cleared(self) -> List<Report> { @cleared + @reports }
 
 // Every report that the trail still has, apart from its drops'. Some may be there twice.
-fn Trail.all_reports(self) -> List<Report> {
+fn Trail.reports_outside_drops(self) -> List<Report> {
+  claim result == all_outside_drops(self)
+
   @crowded_out
-    + @known()
+    + @reports_and_cleared()
     + @partners.map(partner => partner.report)
     + @partners.filter_map(partner => partner.next)
 }
 
 fn Trail.is_agreed(self, word: Report) -> Bool {
   claim if result {
-    any other in remembered(self) { is_echo(word, other) }
+    any other in possible_partners(self) { is_echo(word, other) }
   }
 
   claim if result and @has_true_partners() { @is_still_matched(word) }
@@ -506,7 +523,7 @@ fn Trail.by_standing_reports(self) -> Whereabouts {
 
   // One side's word never rules out the place where a transfer began.
   claim every word in @standing {
-    result.places().has(word.from) or any other in remembered(self) { is_echo(word, other) }
+    result.places().has(word.from) or any other in possible_partners(self) { is_echo(word, other) }
   }
 
   // Nor does a match that its sender may have corrected, or one from before the person came back.

@@ -376,7 +376,7 @@ test "a year of visits leaves only the drops that were open in the last 49 and a
 fn saved_earlier(heard: [Report]) -> Trail {
   Trail { reports, standing, cleared, partners, crowded_out, .. } = trail_of(heard)
   saved = TrailV1 { reports, standing, cleared, partners, crowded_out }
-  with_drops_matched_again(TrailV2.of(upgraded(saved)))
+  with_drops_matched_again(TrailV2.of(with_drops_from_reports(saved)))
 }
 
 fn Trail.after(self, reports: [Report]) -> Whereabouts {

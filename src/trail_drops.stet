@@ -19,11 +19,12 @@ const memory = max_delay + drop_tolerance
 data Drop { first: Report, second: Report }
 
 data Drops {
-  // The reports of stepping on or off a turbine that haven't been replaced, and that either are
-  // recent or bear on one of the drops.
+  // The reports of stepping on or off a turbine that haven't been replaced or withdrawn, and that
+  // either are recent or bear on one of the drops.
   reports: List<Report> = [],
   open: List<Drop> = [],
-  // One of these opens again if a report that took it back is replaced.
+  // One of these opens again if a report that took it back is replaced or withdrawn, or if one of
+  // its own reports is sent again after being replaced or withdrawn.
   closed: List<Drop> = [],
   // Reports up to this time may have been forgotten. A drop from then would seem never to have been
   // taken back, so repeating it mustn't open it.
@@ -46,7 +47,7 @@ fn Drops.add(edit self, report: Report) {
   if may_reopen { in_doubt.append(replace(edit @closed, [])) }
   @open = in_doubt.filter(drop => not drop.is_closed_by(@reports))
   @closed.append(in_doubt.filter(drop => drop.is_closed_by(@reports)))
-  prove if (old self).is_sorted() { @is_sorted() }
+  prove if (old self).is_split_correctly() { @is_split_correctly() }
   prove every drop in (old self).all() { @all().has(drop) }
   prove every drop in agreed { @all().has(drop) }
   prove if (old self).holds(report) or not agreed.is_empty() { @holds(report) } by {
@@ -61,14 +62,14 @@ fn Drops.add(edit self, report: Report) {
     }
   }
 
-  spec sorted = self
+  spec unforgotten = self
   @forget_until(report.at - memory)
-  prove every drop in sorted.all() {
+  prove every drop in unforgotten.all() {
     @all().has(drop) or (@is_long_over(drop.first, heard) and @is_long_over(drop.second, heard))
   }
 
   prove every word in heard {
-    if sorted.holds(word) { @accounts_for(word, heard) }
+    if unforgotten.holds(word) { @accounts_for(word, heard) }
   }
 }
 
@@ -144,7 +145,7 @@ fn Drops.forget_until(edit self, moment: Moment) {
     if @is_recent(one) or any drop in @all() { bears_on(one, drop) } { @reports.has(one) }
   }
 
-  claim if (old self).is_sorted() { @is_sorted() }
+  claim if (old self).is_split_correctly() { @is_split_correctly() }
 
   if is_after(moment, @horizon) { @horizon = moment }
   horizon = @horizon
@@ -180,7 +181,7 @@ fn Drop.is_closed_by(self, reports: [Report]) -> Bool {
   is_taken_back(@first, reports) and is_taken_back(@second, reports)
 }
 
-// A report of a drop is missing from `reports` only if its sender has replaced it.
+// A report of a drop is missing from `reports` only if its sender has replaced or withdrawn it.
 fn is_taken_back(word: Report, reports: [Report]) -> Bool {
   reports.any(other => leaves_after(other, word)) or not reports.has(word)
 }

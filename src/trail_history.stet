@@ -31,7 +31,7 @@ pub fn History.add(edit self, report: Report) {
   // Of a run of repeats, the first and the last are enough. So they can't use up the history.
   if @recent.filter(one => replaces(report, one)).last_items(2) == [report, report] {
     at = @recent.find_last_where(one => one == report) else panic("it has two")
-    proof ignores_a_repeat(everything_in(@settled), @recent, at, report)
+    proof ignores_a_repeat(all_outside_drops(@settled), @recent, at, report)
     _ = @recent.remove(at)
   }
 
@@ -44,13 +44,13 @@ pub fn History.add(edit self, report: Report) {
     prove if before.settled.is_sound() {
       @settled.is_sound() and have_same_last_words(@everything(), before.everything())
     } by {
-      keeps_last_words(before.settled, oldest, @settled, everything_in(before.settled))
-      stands_in(@settled, everything_in(before.settled) + [oldest], @recent)
+      keeps_last_words(before.settled, oldest, @settled, all_outside_drops(before.settled))
+      stands_in(@settled, all_outside_drops(before.settled) + [oldest], @recent)
     }
   }
 }
 
-fn History.reports(self) -> List<Report> { @settled.all_reports() + @recent }
+fn History.reports(self) -> List<Report> { @settled.reports_outside_drops() + @recent }
 
 // Sixteen reports may have crowded out earlier ones, so the first of them stays too.
 fn History.must_keep(self) -> List<Report> {
@@ -62,7 +62,7 @@ fn History.must_keep(self) -> List<Report> {
 
 fn History.withdraw(edit self, withdrawal: Withdrawal) {
   claim @recent == (old @recent).filter(one => not is_struck(one, withdrawal))
-  claim every one in kept(@settled) { not is_struck(one, withdrawal) }
+  claim every one in reports_and_crowded_out(@settled) { not is_struck(one, withdrawal) }
   claim if (old @settled).has_true_partners() { @settled.has_true_partners() }
   claim if (old @settled).is_sound() {
     @settled.is_sound() and keeps_other_side((old self).everything(), @everything(), withdrawal)
@@ -71,15 +71,15 @@ fn History.withdraw(edit self, withdrawal: Withdrawal) {
   prove if @settled.is_sound() {
     keeps_other_side(
       @everything(),
-      everything_in(@settled) + without(@recent, withdrawal),
+      all_outside_drops(@settled) + without(@recent, withdrawal),
       withdrawal,
     )
   } by {
-    spares_other_side(@settled, everything_in(@settled), @recent, withdrawal)
+    spares_other_side(@settled, all_outside_drops(@settled), @recent, withdrawal)
   }
 
   @recent.retain(one => not withdrawal.is_of(one))
-  settled = @settled.all_reports()
+  settled = @settled.reports_outside_drops()
   if not settled.any(one => withdrawal.is_of(one)) { return }
 
   // If both reports of an agreed transfer went, nothing would show where the person was before it.

@@ -1,4 +1,5 @@
-// Reads the trails that earlier builds saved.
+// Reads the trails that earlier builds saved. One from before drops were kept goes through both
+// upgrades, `with_drops_from_reports` and then `with_drops_matched_again`.
 part of trail
 
 // ## From when a drop's two reports had to be within ten minutes
@@ -18,7 +19,7 @@ type TrailV2 {
 
 pub TrailV2 is store.Row {
   version = 2
-  fn upgrade(take old: TrailV1) -> TrailV2 { TrailV2.of(upgraded(old)) }
+  fn upgrade(take old: TrailV1) -> TrailV2 { TrailV2.of(with_drops_from_reports(old)) }
 }
 
 fn TrailV2.of(take trail: Trail) -> TrailV2 {
@@ -62,7 +63,7 @@ type TrailV1 {
 pub TrailV1 is store.Row
 
 // Opens the drops that the saved reports still show, except for someone who is ashore.
-fn upgraded(take saved: TrailV1) -> Trail {
+fn with_drops_from_reports(take saved: TrailV1) -> Trail {
   claim result.standing == (old saved).standing
   claim if is_one_agreed_transfer(result.standing)
       and (every word in result.standing { word.to is :port }) {
@@ -76,14 +77,11 @@ fn upgraded(take saved: TrailV1) -> Trail {
     return trail
   }
 
-  known = trail.crowded_out
-    + trail.known()
-    + trail.partners.map(partner => partner.report)
-    + trail.partners.filter_map(partner => partner.next)
-  for report in known.sorted_by(report => report.at) { trail.drops.add(report) }
+  heard = trail.reports_outside_drops()
+  for report in heard.sorted_by(report => report.at) { trail.drops.add(report) }
 
   // A report was forgotten once an agreed transfer was this much later.
-  if known.filter(report => has_partner(report, known)).max_by(report => report.at) is some(last) {
+  if heard.filter(report => has_partner(report, heard)).max_by(report => report.at) is some(last) {
     trail.drops.forget_until(last.at - tolerance * 2)
   }
 

@@ -32,8 +32,8 @@ pub fn Trail.withdraw(edit self, edit history: History, withdrawal: Withdrawal) 
   // The other recent reports are all kept. Each stands, unless those that are left set it aside.
   claim if result is :withdrawn {
     history.recent == (old history).recent.filter(one => not is_struck(one, withdrawal))
-      and @has_heard(history.recent, kept(history.settled))
-      and every one in kept(history.settled) { not is_struck(one, withdrawal) }
+      and @has_heard(history.recent, reports_and_crowded_out(history.settled))
+      and every one in reports_and_crowded_out(history.settled) { not is_struck(one, withdrawal) }
   }
 
   claim if result is :withdrawn { @standing.is_empty() == history.is_empty() }

@@ -20,16 +20,16 @@ proof fn stays_overtaken(word: Report, some_reports: [Report], more_reports: [Re
   claim if is_overtaken(word, some_reports) { is_overtaken(word, more_reports) }
 }
 
-proof fn last_word_stands(word: Report, reports: [Report], kept: [Report], standing: [Report]) {
-  require reports.has(word), every one in standing { kept.has(one) }
+proof fn last_word_stands(word: Report, reports: [Report], left: [Report], standing: [Report]) {
+  require reports.has(word), every one in standing { left.has(one) }
   require every one in reports { standing.has(one) or is_overtaken(one, reports) }
-  claim if is_last_of_its_side(word, kept) { standing.has(word) }
+  claim if is_last_of_its_side(word, left) { standing.has(word) }
 
   side = reports.filter(one => is_same_side(one.by, word.by))
   latest = side.max_by(one => one.at) else word
   prove side.has(latest) and is_last_of_its_side(latest, reports)
   prove not is_overtaken(latest, reports)
-  prove kept.has(latest)
-  prove if is_last_of_its_side(word, kept) { is_last_of_its_side(word, reports) }
+  prove left.has(latest)
+  prove if is_last_of_its_side(word, left) { is_last_of_its_side(word, reports) }
   prove if is_last_of_its_side(word, reports) { not is_overtaken(word, reports) }
 }

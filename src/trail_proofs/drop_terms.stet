@@ -49,7 +49,8 @@ spec fn is_same_drop(word: Report, other: Report) -> Bool {
     and -90m <= word.at - other.at <= 90m
 }
 
-// The report of a drop hasn't been replaced, and its side hasn't had the person leaving since.
+// The report of a drop hasn't been replaced or withdrawn, and its side hasn't had the person
+// leaving since.
 spec fn is_left_there(word: Report, reports: [Report]) -> Bool {
   reports.has(word) and every one in reports { not is_way_off(one, word) }
 }
@@ -108,8 +109,8 @@ spec fn is_open_by(drop: Drop, reports: [Report]) -> Bool {
   is_left_there(drop.first, reports) or is_left_there(drop.second, reports)
 }
 
-// Each drop is in the right list, by the reports that are kept.
-spec fn Drops.is_sorted(self) -> Bool {
+// Each drop is in the right one of `open` and `closed`, by the reports that are kept.
+spec fn Drops.is_split_correctly(self) -> Bool {
   (every drop in @open { is_open_by(drop, @reports) })
     and every drop in @closed { not is_open_by(drop, @reports) }
 }
@@ -141,7 +142,7 @@ spec fn Drops.is_new_drop(self, drop: Drop, added: Report) -> Bool {
 spec fn Drops.follows(self, before: Drops, added: Report) -> Bool {
   heard = with_added(before.reports, added)
   @horizon == max(before.horizon else (added.at - (48h + 90m)), added.at - (48h + 90m))
-    and (if before.is_sorted() { @is_sorted() })
+    and (if before.is_split_correctly() { @is_split_correctly() })
     and (every word in @withdrawn { before.withdrawn.has(word) and word != added })
     and (every one in @reports { heard.has(one) })
     and (every one in heard {
@@ -166,7 +167,7 @@ spec fn Drops.follows(self, before: Drops, added: Report) -> Bool {
 spec fn Drops.follows_withdrawal(self, before: Drops, withdrawal: Withdrawal) -> Bool {
   @horizon == before.horizon
     and @reports == without(before.reports, withdrawal)
-    and @is_sorted()
+    and @is_split_correctly()
     and (every word in @withdrawn { before.withdrawn.has(word) or is_struck(word, withdrawal) })
     and (every drop in @all() { before.all().has(drop) })
     and every drop in before.all() {

@@ -4,7 +4,7 @@ part of trail
 
 // Nothing that a drop depends on is missing, and nothing is made up.
 spec fn Drops.is_true_to(self, current: [Report]) -> Bool {
-  @is_sorted()
+  @is_split_correctly()
     and (every drop in @all() { is_a_drop(drop) })
     and (every one in @reports { current.has(one) })
     and every one in current {

@@ -31,7 +31,7 @@ spec fn have_same_last_words(some_reports: [Report], others: [Report]) -> Bool {
   }
 }
 
-spec fn History.everything(self) -> [Report] { everything_in(@settled) + @recent }
+spec fn History.everything(self) -> [Report] { all_outside_drops(@settled) + @recent }
 
 // The last words of those reports stand, and the trail has nothing later from either side.
 spec fn Trail.has_last_words_of(self, reports: [Report]) -> Bool {
@@ -39,17 +39,18 @@ spec fn Trail.has_last_words_of(self, reports: [Report]) -> Bool {
     and (every word in reports {
       if is_last_word(word, reports) { @standing.has(word) }
     })
-    and every one in everything_in(self) {
+    and every one in all_outside_drops(self) {
       any word in reports { is_same_side(word.by, one.by) and one.at <= word.at }
     }
 }
 
 // Nor does it have any that isn't among them, or that was replaced.
 spec fn Trail.sums_up(self, reports: [Report]) -> Bool {
-  @has_last_words_of(reports) and every one in everything_in(self) { is_unreplaced(one, reports) }
+  @has_last_words_of(reports)
+    and every one in all_outside_drops(self) { is_unreplaced(one, reports) }
 }
 
-spec fn Trail.is_sound(self) -> Bool { @sums_up(everything_in(self)) }
+spec fn Trail.is_sound(self) -> Bool { @sums_up(all_outside_drops(self)) }
 
 spec fn Trail.is_in_step_with(self, history: History) -> Bool {
   history.settled.is_sound() and @has_last_words_of(history.everything())
@@ -58,18 +59,20 @@ spec fn Trail.is_in_step_with(self, history: History) -> Bool {
 // The part of what `Trail.add` claims that matters here.
 spec fn Trail.follows(self, before: Trail, added: Report) -> Bool {
   @has_true_partners()
-    and (every one in kept(self) {
-      one == added or (kept(before).has(one) and not is_same_slot(one, added))
+    and (every one in reports_and_crowded_out(self) {
+      one == added or (reports_and_crowded_out(before).has(one) and not is_same_slot(one, added))
     })
-    and (every one in remembered(self) {
-      one == added or (remembered(before).has(one) and not is_same_slot(one, added))
+    and (every one in possible_partners(self) {
+      one == added or (possible_partners(before).has(one) and not is_same_slot(one, added))
     })
     and (every partner in @partners {
-      partner.next is not some(next) or next == added or before.has_kept(next, added)
+      partner.next is not some(next) or next == added or before.still_has(next, added)
     })
-    and (@standing.has(added) or is_overtaken(added, kept(before) + [added]))
+    and (@standing.has(added) or is_overtaken(added, reports_and_crowded_out(before) + [added]))
     and every word in before.standing {
-      @standing.has(word) or is_same_slot(word, added) or is_overtaken(word, kept(before) + [added])
+      @standing.has(word)
+        or is_same_slot(word, added)
+        or is_overtaken(word, reports_and_crowded_out(before) + [added])
     }
 }
 
@@ -136,22 +139,22 @@ proof fn keeps_last_words(before: Trail, added: Report, after: Trail, reports: [
   claim after.has_last_words_of(reports + [added])
   claim if before.sums_up(reports) { after.sums_up(reports + [added]) }
 
-  prove every one in everything_in(after) {
-    one == added or (everything_in(before).has(one) and not is_same_slot(one, added))
+  prove every one in all_outside_drops(after) {
+    one == added or (all_outside_drops(before).has(one) and not is_same_slot(one, added))
   }
 
   prove every word in reports + [added] {
     if is_last_word(word, reports + [added]) { after.standing.has(word) }
   } by {
-    prove is_last_of_its_side(word, kept(before) + [added])
-    prove not is_overtaken(word, kept(before) + [added])
+    prove is_last_of_its_side(word, reports_and_crowded_out(before) + [added])
+    prove not is_overtaken(word, reports_and_crowded_out(before) + [added])
   }
 }
 
 proof fn has_no_replaced_report(trail: Trail, reports: [Report]) {
   require trail.sums_up(reports)
 
-  spec own = everything_in(trail)
+  spec own = all_outside_drops(trail)
   claim every one in own { is_alone_in_its_slot(one, own) } by {
     prove every other in own { other == one or not is_same_slot(other, one) } by {
       one_in_a_slot(one, other, reports)
@@ -163,9 +166,9 @@ proof fn has_no_replaced_report(trail: Trail, reports: [Report]) {
 proof fn stands_in(trail: Trail, reports: [Report], later: [Report]) {
   require trail.sums_up(reports)
   claim trail.is_sound()
-  claim have_same_last_words(everything_in(trail) + later, reports + later)
+  claim have_same_last_words(all_outside_drops(trail) + later, reports + later)
 
-  own = everything_in(trail)
+  own = all_outside_drops(trail)
   has_no_replaced_report(trail, reports)
   prove every one in reports {
     any word in own { is_same_side(word.by, one.by) and one.at <= word.at }
@@ -232,15 +235,15 @@ proof fn spares_other_side(
   recent: [Report],
   withdrawal: Withdrawal,
 ) {
-  require settled.is_sound(), every one in others { everything_in(settled).has(one) }
-  require every one in everything_in(settled) { others.has(one) or is_struck(one, withdrawal) }
+  require settled.is_sound(), every one in others { all_outside_drops(settled).has(one) }
+  require every one in all_outside_drops(settled) { others.has(one) or is_struck(one, withdrawal) }
   claim keeps_other_side(
-    everything_in(settled) + recent,
+    all_outside_drops(settled) + recent,
     others + without(recent, withdrawal),
     withdrawal,
   )
 
-  (own, left) = (everything_in(settled), without(recent, withdrawal))
+  (own, left) = (all_outside_drops(settled), without(recent, withdrawal))
   has_no_replaced_report(settled, own)
   prove every word: Report {
     if is_last_word(word, own + recent) and not is_same_side(word.by, withdrawal.by) {

@@ -20,8 +20,8 @@ pub fn replay(heard: [Report]) -> Trail {
   var trail = Trail()
   for at, report in heard {
     // The prover can find these, but they're why the claims hold.
-    invariant every word in remembered(trail) { heard[..at].has(word) }
-    invariant every word in kept(trail) { heard[..at].has(word) }
+    invariant every word in possible_partners(trail) { heard[..at].has(word) }
+    invariant every word in reports_and_crowded_out(trail) { heard[..at].has(word) }
     invariant every i in 0..at {
       trail.standing.has(heard[i]) or is_set_aside(heard[i], i, heard)
     }
@@ -33,7 +33,7 @@ pub fn replay(heard: [Report]) -> Trail {
         or is_overtaken(word, heard)
         or (word != report and word.by == report.by and word.at == report.at)
     } by {
-      stays_overtaken(word, kept(before) + [report], heard)
+      stays_overtaken(word, reports_and_crowded_out(before) + [report], heard)
     }
   }
 
@@ -104,7 +104,7 @@ pub fn one_side_withdraws_nobody(oldest: [Report], earlier: [Event], further: [E
   spec heard = history.everything()
   spec partner =
     trail.standing.first_where(one => not is_same_side(one.by, side)) else trail.standing[0]
-  prove not is_same_side(partner.by, side) and everything_in(trail).has(partner)
+  prove not is_same_side(partner.by, side) and all_outside_drops(trail).has(partner)
   proof has_a_last_word(partner.by, heard)
   spec witness = heard.first_where(
     one => not is_same_side(one.by, side) and is_last_word(one, heard)
@@ -238,7 +238,7 @@ pub fn replay_after_drop(
 
 // That report is one of an open drop's, and its side hasn't taken it back.
 spec fn Drops.keeps_open(self, word: Report) -> Bool {
-  @is_sorted()
+  @is_split_correctly()
     and is_left_there(word, @reports)
     and not @withdrawn.has(word)
     and any drop in @open {

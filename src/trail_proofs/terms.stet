@@ -75,24 +75,25 @@ spec fn is_last_of_its_side(word: Report, reports: [Report]) -> Bool {
 // The other side reported this transfer too, and has either said nothing since, or next had the
 // person leaving where it ended. Nor do the two sides have the person back where it began.
 spec fn Trail.is_left_behind(self, word: Report) -> Bool {
-  known = @cleared + @reports
-  any other in known {
+  matchable = @cleared + @reports
+  any other in matchable {
     is_echo(word, other)
-      and (goes_on_from(other, known) or not has_spoken_since(other, known))
+      and (goes_on_from(other, matchable) or not has_spoken_since(other, matchable))
       and not @has_undone(other)
   }
 }
 
-// The other side's report of this transfer still stands. Or else it's kept or saved as a partner,
-// its sender's next report casts no doubt on it, and the person hasn't been brought back since.
+// The other side's report of this transfer still stands. Or else it's in `reports`, `cleared` or
+// `partners`, its sender's next report casts no doubt on it, and the person hasn't been brought
+// back since.
 spec fn Trail.is_still_matched(self, word: Report) -> Bool {
-  known = @cleared + @reports
+  matchable = @cleared + @reports
   (any other in @standing { is_echo(word, other) })
-    or (any other in known {
-      is_echo(word, other) and not may_be_corrected(other, known) and not @has_undone(other)
+    or (any other in matchable {
+      is_echo(word, other) and not may_be_corrected(other, matchable) and not @has_undone(other)
     })
     or any partner in @partners {
-      with_next = if partner.next is some(next) { known + [next] } else { known }
+      with_next = if partner.next is some(next) { matchable + [next] } else { matchable }
       is_echo(word, partner.report)
         and not may_be_corrected(partner.report, with_next)
         and not @has_undone(partner.report)
@@ -126,15 +127,25 @@ spec fn Trail.has_undone(self, report: Report) -> Bool {
 }
 
 // ## What a trail remembers
+//
+// These three sets overlap. Each has all of `reports`, and the last has both of the others.
 
-spec fn kept(trail: Trail) -> [Report] { trail.crowded_out + trail.reports }
+// Those whose agreements can overtake another report.
+spec fn reports_and_crowded_out(trail: Trail) -> [Report] { trail.crowded_out + trail.reports }
 
-spec fn remembered(trail: Trail) -> [Report] {
+// Those that can show that a standing report was agreed.
+spec fn possible_partners(trail: Trail) -> [Report] {
   trail.cleared + trail.reports + trail.partners.map(partner => partner.report)
 }
 
-// No kept report comes between a saved partner and the one that's saved as its next. This isn't a
-// claim on the type, since that would be tested on every row, each time the saved data is opened.
+// Every report that the trail still has, apart from its drops'.
+spec fn all_outside_drops(trail: Trail) -> [Report] {
+  trail.crowded_out + possible_partners(trail) + trail.partners.filter_map(partner => partner.next)
+}
+
+// Nothing in `reports` or `cleared` comes between a saved partner and the one that's saved as its
+// next. This isn't a claim on the type, since that would be tested on every row, each time the
+// saved data is opened.
 spec fn Trail.has_true_partners(self) -> Bool {
   every partner in @partners { has_true_next(partner, @cleared + @reports) }
 }
@@ -150,7 +161,7 @@ spec fn skips(partner: Partner, one: Report) -> Bool {
 }
 
 // The trail has that report, and `added` doesn't replace it.
-spec fn Trail.has_kept(self, one: Report, added: Report) -> Bool {
+spec fn Trail.still_has(self, one: Report, added: Report) -> Bool {
   (one.by != added.by or one.at != added.at)
     and ((@cleared + @reports).has(one) or any partner in @partners { partner.next == one })
 }
@@ -161,13 +172,8 @@ spec fn is_struck(report: Report, withdrawal: Withdrawal) -> Bool {
   report.by == withdrawal.by and report.at == withdrawal.at
 }
 
-// Everything that a trail still has, apart from its drops.
-spec fn everything_in(trail: Trail) -> [Report] {
-  trail.crowded_out + remembered(trail) + trail.partners.filter_map(partner => partner.next)
-}
-
 spec fn is_held(withdrawal: Withdrawal, history: History, drops: Drops) -> Bool {
-  (any one in everything_in(history.settled) + history.recent + drops.reports {
+  (any one in all_outside_drops(history.settled) + history.recent + drops.reports {
     is_struck(one, withdrawal)
   })
     or any drop in drops.all() {
