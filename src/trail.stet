@@ -108,7 +108,7 @@ pub fn Trail.add(edit self, report: Report) {
   claim @standing.has(report) or is_overtaken(report, reports_and_crowded_out(old self) + [report])
   claim every word in old @standing {
     @standing.has(word)
-      or (word.by == report.by and word.at == report.at)
+      or is_same_slot(word, report)
       or is_overtaken(word, reports_and_crowded_out(old self) + [report])
   }
 
@@ -128,14 +128,11 @@ pub fn Trail.add(edit self, report: Report) {
 
   // No report is made up, and none is remembered once it's been replaced.
   claim every one in possible_partners(self) {
-    one == report
-      or (possible_partners(old self).has(one) and (one.by != report.by or one.at != report.at))
+    one == report or (possible_partners(old self).has(one) and not is_same_slot(one, report))
   }
 
   claim every one in reports_and_crowded_out(self) {
-    one == report
-      or (reports_and_crowded_out(old self).has(one)
-        and (one.by != report.by or one.at != report.at))
+    one == report or (reports_and_crowded_out(old self).has(one) and not is_same_slot(one, report))
   }
 
   // Nor is the one that's saved as a partner's next report, and no kept report comes before it.
@@ -160,7 +157,7 @@ pub fn Trail.add(edit self, report: Report) {
 
   prove are_the_agreed(agreed, pool)
   prove every one in pool {
-    one == report or (reports_and_crowded_out(old self).has(one) and not replaces(report, one))
+    one == report or (reports_and_crowded_out(old self).has(one) and not is_same_slot(one, report))
   }
 
   prove every one in reports_and_crowded_out(self) { pool.has(one) }
@@ -202,7 +199,7 @@ pub fn Trail.add(edit self, report: Report) {
 
   prove every one in @reports { reports.has(one) }
   prove every one in reports {
-    one == report or (possible_partners(old self).has(one) and not replaces(report, one))
+    one == report or (possible_partners(old self).has(one) and not is_same_slot(one, report))
   }
 
   prove every one in possible_partners(self) {
@@ -227,6 +224,12 @@ fn Trail.followed_by(self, reports: [Report]) -> Trail {
   var trail = copy self
   for at, report in reports {
     invariant every one in reports_and_crowded_out(trail) { heard.has(one) }
+    invariant every i in 0..at {
+      trail.standing.has(reports[i])
+        or is_overtaken(reports[i], heard)
+        or is_replaced(reports[i], i, reports)
+    }
+
     invariant if @is_sound() { trail.sums_up(all_outside_drops(self) + reports[..at]) }
 
     spec before = trail
@@ -234,7 +237,7 @@ fn Trail.followed_by(self, reports: [Report]) -> Trail {
     prove every word in before.standing + [report] {
       trail.standing.has(word)
         or is_overtaken(word, heard)
-        or (word != report and word.by == report.by and word.at == report.at)
+        or (word != report and is_same_slot(word, report))
     } by {
       stays_overtaken(word, reports_and_crowded_out(before) + [report], heard)
     }
@@ -297,7 +300,7 @@ fn Trail.remember_agreements(edit self, report: Report, reports: [Report], agree
     reports.has(one)
       or @reports.has(one)
       or one == report
-      or (possible_partners(old self).has(one) and not replaces(report, one))
+      or (possible_partners(old self).has(one) and not is_same_slot(one, report))
   }
 
   spec were_true = (every one in old @reports { reports.has(one) })
@@ -331,7 +334,7 @@ fn Trail.remember_agreements(edit self, report: Report, reports: [Report], agree
     reports.has(one)
       or @reports.has(one)
       or one == report
-      or (possible_partners(old self).has(one) and not replaces(report, one))
+      or (possible_partners(old self).has(one) and not is_same_slot(one, report))
   }
 
   @partners = @standing.filter_map(word => {

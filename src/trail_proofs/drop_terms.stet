@@ -59,8 +59,6 @@ spec fn is_way_off(report: Report, word: Report) -> Bool {
   is_same_side(report.by, word.by) and report.from == word.to and report.at > word.at
 }
 
-spec fn is_same_slot(a: Report, b: Report) -> Bool { a.by == b.by and a.at == b.at }
-
 // Nothing arrives after a report that's dated 48 hours later. The 90 minutes cancel out, except
 // where a Moment's range begins, which is long before any time that a request can give.
 spec fn is_in_time(heard: [Event]) -> Bool {

@@ -17,34 +17,12 @@ pub fn replay(heard: [Report]) -> Trail {
   claim every word in result.reports { heard.has(word) }
   claim every i, word in heard { result.standing.has(word) or is_set_aside(word, i, heard) }
 
-  var trail = Trail()
-  for at, report in heard {
-    // The prover can find these, but they're why the claims hold.
-    invariant every word in possible_partners(trail) { heard[..at].has(word) }
-    invariant every word in reports_and_crowded_out(trail) { heard[..at].has(word) }
-    invariant every i in 0..at {
-      trail.standing.has(heard[i]) or is_set_aside(heard[i], i, heard)
-    }
-
-    spec before = trail
-    trail.add(report)
-    prove every word in before.standing + [report] {
-      trail.standing.has(word)
-        or is_overtaken(word, heard)
-        or (word != report and word.by == report.by and word.at == report.at)
-    } by {
-      stays_overtaken(word, reports_and_crowded_out(before) + [report], heard)
-    }
-  }
-
-  trail
+  Trail().followed_by(heard)
 }
 
 // The report that arrived at that position was overtaken, or replaced by one that arrived later.
 spec fn is_set_aside(word: Report, position: Int, heard: [Report]) -> Bool {
-  is_overtaken(word, heard) or any i, other in heard {
-    i > position and other.by == word.by and other.at == word.at and other != word
-  }
+  is_overtaken(word, heard) or is_replaced(word, position, heard)
 }
 
 // Nobody is confirmed anywhere, and so nobody drops out of the count, unless both sides really

@@ -62,6 +62,9 @@ spec fn leads_up(word: Report, reports: [Report]) -> Bool {
   }
 }
 
+// They have the same sender and time, so the one that arrives later replaces the other.
+spec fn is_same_slot(a: Report, b: Report) -> Bool { a.by == b.by and a.at == b.at }
+
 spec fn is_later_word(later: Report, word: Report) -> Bool {
   later.by == word.by and later.at > word.at
 }
@@ -162,7 +165,7 @@ spec fn skips(partner: Partner, one: Report) -> Bool {
 
 // The trail has that report, and `added` doesn't replace it.
 spec fn Trail.still_has(self, one: Report, added: Report) -> Bool {
-  (one.by != added.by or one.at != added.at)
+  not is_same_slot(one, added)
     and ((@cleared + @reports).has(one) or any partner in @partners { partner.next == one })
 }
 
@@ -200,9 +203,7 @@ spec fn Trail.has_heard(self, reports: [Report], earlier: [Report]) -> Bool {
 }
 
 spec fn is_replaced(word: Report, position: Int, reports: [Report]) -> Bool {
-  any i, other in reports {
-    i > position and other.by == word.by and other.at == word.at and other != word
-  }
+  any i, other in reports { i > position and is_same_slot(other, word) and other != word }
 }
 
 // ## Runs of reports and withdrawals
