@@ -104,43 +104,16 @@ pub fn Trail.add(edit self, report: Report) {
   // The newest report is always heard.
   claim if every other in old @reports { other.at <= report.at } { @standing.has(report) }
 
-  // Nobody's word is set aside unless they've spoken again, or an agreed transfer clears it.
-  claim @standing.has(report) or is_overtaken(report, reports_and_crowded_out(old self) + [report])
-  claim every word in old @standing {
-    @standing.has(word)
-      or is_same_slot(word, report)
-      or is_overtaken(word, reports_and_crowded_out(old self) + [report])
-  }
-
-  // Each side's latest word stands, whatever the other side says.
-  claim every word in @reports {
-    if is_last_of_its_side(word, @reports) { @standing.has(word) }
-  }
-
-  claim every word in old @reports {
-    if is_last_of_its_side(word, old @reports) and not is_same_side(word.by, report.by) {
-      @standing.has(word) and is_last_of_its_side(word, @reports)
-    }
-  }
-
-  // And no word is left standing once the reports that are kept have overtaken it.
+  // A report stands until its sender speaks again or an agreed transfer clears it, and no longer.
+  claim @sets_aside_only_the_overtaken(old self, report)
   claim every word in @standing { not is_overtaken(word, reports_and_crowded_out(self)) }
 
+  // Each side's latest word stands, whatever the other side says.
+  claim @lets_each_side_stand(old self, report)
+
   // No report is made up, and none is remembered once it's been replaced.
-  claim every one in possible_partners(self) {
-    one == report or (possible_partners(old self).has(one) and not is_same_slot(one, report))
-  }
-
-  claim every one in reports_and_crowded_out(self) {
-    one == report or (reports_and_crowded_out(old self).has(one) and not is_same_slot(one, report))
-  }
-
-  // Nor is the one that's saved as a partner's next report, and no kept report comes before it.
-  claim if (old self).has_true_partners() {
-    @has_true_partners() and every partner in @partners {
-      partner.next is not some(next) or next == report or (old self).still_has(next, report)
-    }
-  }
+  claim @makes_nothing_up(old self, report)
+  claim if (old self).has_true_partners() { @keeps_partners_true(old self, report) }
 
   // The drops hear every report. trail_proofs/rules says what that comes to.
   claim @drops.follows(old @drops, report)
@@ -156,56 +129,8 @@ pub fn Trail.add(edit self, report: Report) {
   })
 
   prove are_the_agreed(agreed, pool)
-  prove every one in pool {
-    one == report or (reports_and_crowded_out(old self).has(one) and not is_same_slot(one, report))
-  }
-
-  prove every one in reports_and_crowded_out(self) { pool.has(one) }
-  prove every word in @standing { not is_overtaken(word, pool) }
-  prove every word in @standing { not is_overtaken(word, reports_and_crowded_out(self)) } by {
-    stays_overtaken(word, reports_and_crowded_out(self), pool)
-  }
-
-  prove every one in pool { @standing.has(one) or is_overtaken(one, pool) }
-  spec heard = reports_and_crowded_out(old self) + [report]
-  prove every one in reports { @standing.has(one) or is_overtaken(one, heard) } by {
-    stays_overtaken(one, pool, heard)
-  }
-
-  prove every word in @reports {
-    if is_last_of_its_side(word, @reports) { @standing.has(word) }
-  } by {
-    last_word_stands(word, pool, @reports, @standing)
-  }
-
-  prove every word in old @reports {
-    if is_last_of_its_side(word, old @reports) and not is_same_side(word.by, report.by) {
-      @standing.has(word) and is_last_of_its_side(word, @reports)
-    }
-  } by {
-    prove pool.has(word) and is_last_of_its_side(word, pool)
-    prove is_last_of_its_side(word, @reports)
-    last_word_stands(word, pool, @reports, @standing)
-  }
-
-  spec newest = pool.max_by(one => one.at) else report
-  prove not is_overtaken(newest, pool)
-  prove @standing.has(newest)
-
-  prove every one in reports { one == report or (old @reports).has(one) }
-  prove if (old self).has_true_partners() {
-    every partner in @partners { was_true(partner, @cleared, reports, report) }
-  }
-
-  prove every one in @reports { reports.has(one) }
-  prove every one in reports {
-    one == report or (possible_partners(old self).has(one) and not is_same_slot(one, report))
-  }
-
-  prove every one in possible_partners(self) {
-    reports.has(one) or possible_partners(old self).has(one)
-  }
-
+  proof stands_by_the_pool(old self, report, self, pool)
+  proof is_ready_to_remember(old self, report, self, reports)
   @remember_agreements(report, reports, agreed)
   @drops.add(report)
 }

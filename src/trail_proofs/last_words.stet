@@ -58,22 +58,9 @@ spec fn Trail.is_in_step_with(self, history: History) -> Bool {
 
 // The part of what `Trail.add` claims that matters here.
 spec fn Trail.follows(self, before: Trail, added: Report) -> Bool {
-  @has_true_partners()
-    and (every one in reports_and_crowded_out(self) {
-      one == added or (reports_and_crowded_out(before).has(one) and not is_same_slot(one, added))
-    })
-    and (every one in possible_partners(self) {
-      one == added or (possible_partners(before).has(one) and not is_same_slot(one, added))
-    })
-    and (every partner in @partners {
-      partner.next is not some(next) or next == added or before.still_has(next, added)
-    })
-    and (@standing.has(added) or is_overtaken(added, reports_and_crowded_out(before) + [added]))
-    and every word in before.standing {
-      @standing.has(word)
-        or is_same_slot(word, added)
-        or is_overtaken(word, reports_and_crowded_out(before) + [added])
-    }
+  @sets_aside_only_the_overtaken(before, added)
+    and @makes_nothing_up(before, added)
+    and @keeps_partners_true(before, added)
 }
 
 // ## Lists of reports

@@ -169,6 +169,47 @@ spec fn Trail.still_has(self, one: Report, added: Report) -> Bool {
     and ((@cleared + @reports).has(one) or any partner in @partners { partner.next == one })
 }
 
+// ## Adding a report
+
+// The new report stands, and so does each that stood before, unless it's replaced or overtaken.
+spec fn Trail.sets_aside_only_the_overtaken(self, before: Trail, added: Report) -> Bool {
+  heard = reports_and_crowded_out(before) + [added]
+  (@standing.has(added) or is_overtaken(added, heard)) and every word in before.standing {
+    @standing.has(word) or is_same_slot(word, added) or is_overtaken(word, heard)
+  }
+}
+
+// Each side's latest reports stand, and those of the side that didn't send this one are still so.
+spec fn Trail.lets_each_side_stand(self, before: Trail, added: Report) -> Bool {
+  (every word in @reports {
+    if is_last_of_its_side(word, @reports) { @standing.has(word) }
+  })
+    and every word in before.reports {
+      if is_last_of_its_side(word, before.reports) and not is_same_side(word.by, added.by) {
+        @standing.has(word) and is_last_of_its_side(word, @reports)
+      }
+    }
+}
+
+spec fn Trail.makes_nothing_up(self, before: Trail, added: Report) -> Bool {
+  comes_from(possible_partners(self), possible_partners(before), added)
+    and comes_from(reports_and_crowded_out(self), reports_and_crowded_out(before), added)
+}
+
+// Each of `reports` is the new one, or an earlier one that it doesn't replace.
+spec fn comes_from(reports: [Report], earlier: [Report], added: Report) -> Bool {
+  every one in reports {
+    one == added or (earlier.has(one) and not is_same_slot(one, added))
+  }
+}
+
+// The report that's saved as a partner's next really is that, and is neither made up nor replaced.
+spec fn Trail.keeps_partners_true(self, before: Trail, added: Report) -> Bool {
+  @has_true_partners() and every partner in @partners {
+    partner.next is not some(next) or next == added or before.still_has(next, added)
+  }
+}
+
 // ## Withdrawals
 
 spec fn is_struck(report: Report, withdrawal: Withdrawal) -> Bool {
