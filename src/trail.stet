@@ -135,6 +135,7 @@ pub fn Trail.add(edit self, report: Report) {
   @drops.add(report)
 }
 
+// The trail once those have been added too, in that order.
 fn Trail.followed_by(self, reports: [Report]) -> Trail {
   claim result.has_heard(reports, reports_and_crowded_out(self))
   claim every one in reports_and_crowded_out(result) {
@@ -145,32 +146,13 @@ fn Trail.followed_by(self, reports: [Report]) -> Trail {
   claim if @has_true_partners() { result.has_true_partners() }
   claim if @is_sound() { result.sums_up(all_outside_drops(self) + reports) }
 
-  spec heard = reports_and_crowded_out(self) + reports
   var trail = copy self
   for at, report in reports {
-    invariant every one in reports_and_crowded_out(trail) { heard.has(one) }
-    invariant every i in 0..at {
-      trail.standing.has(reports[i])
-        or is_overtaken(reports[i], heard)
-        or is_replaced(reports[i], i, reports)
-    }
-
-    invariant if @is_sound() { trail.sums_up(all_outside_drops(self) + reports[..at]) }
+    invariant trail.is_partway(self, reports, at)
 
     spec before = trail
     trail.add(report)
-    prove every word in before.standing + [report] {
-      trail.standing.has(word)
-        or is_overtaken(word, heard)
-        or (word != report and is_same_slot(word, report))
-    } by {
-      stays_overtaken(word, reports_and_crowded_out(before) + [report], heard)
-    }
-
-    spec so_far = all_outside_drops(self) + reports[..at]
-    prove if @is_sound() { trail.sums_up(so_far + [report]) } by {
-      keeps_last_words(before, report, trail, so_far)
-    }
+    proof goes_one_further(self, reports, at, before, trail)
   }
 
   trail
@@ -247,24 +229,22 @@ fn Trail.remember_agreements(edit self, report: Report, reports: [Report], agree
   })
 
   @partners = @partners.filter_map(partner => partner.after(report))
+  spec so_far = self
+  @partners = @standing.filter_map(word => {
+    @partners_of(word).max_by(partner => (partner.is_upheld(), partner.report.at))
+  })
 
   prove if were_true {
     every one in @cleared + @reports { matchable.has(one) }
   }
 
-  prove if were_true { @has_true_partners() }
-
-  spec so_far = possible_partners(self)
-  prove every one in so_far {
+  prove if were_true { so_far.has_true_partners() }
+  prove every one in possible_partners(so_far) {
     reports.has(one)
       or @reports.has(one)
       or one == report
       or (possible_partners(old self).has(one) and not is_same_slot(one, report))
   }
-
-  @partners = @standing.filter_map(word => {
-    @partners_of(word).max_by(partner => (partner.is_upheld(), partner.report.at))
-  })
 }
 
 // A next report that starts anywhere else may be a correction.

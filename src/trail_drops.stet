@@ -47,29 +47,30 @@ fn Drops.add(edit self, report: Report) {
   if may_reopen { in_doubt.append(replace(edit @closed, [])) }
   @open = in_doubt.filter(drop => not drop.is_closed_by(@reports))
   @closed.append(in_doubt.filter(drop => drop.is_closed_by(@reports)))
-  prove if (old self).is_split_correctly() { @is_split_correctly() }
-  prove every drop in (old self).all() { @all().has(drop) }
-  prove every drop in agreed { @all().has(drop) }
-  prove if (old self).holds(report) or not agreed.is_empty() { @holds(report) } by {
-    prove agreed.is_empty() or (@all().has(agreed[0]) and agreed[0].second == report)
+  spec split = self
+  @forget_until(report.at - memory)
+
+  prove if (old self).is_split_correctly() { split.is_split_correctly() }
+  prove every drop in (old self).all() { split.all().has(drop) }
+  prove every drop in agreed { split.all().has(drop) }
+  prove if (old self).holds(report) or not agreed.is_empty() { split.holds(report) } by {
+    prove agreed.is_empty() or (split.all().has(agreed[0]) and agreed[0].second == report)
   }
 
   spec heard = with_added(old @reports, report)
-  prove @reports == heard
+  prove split.reports == heard
   prove every other in heard {
     if (old self).is_new_drop(Drop { first: other, second: report }, report) {
-      @holds(other) and @holds(report)
+      split.holds(other) and split.holds(report)
     }
   }
 
-  spec unforgotten = self
-  @forget_until(report.at - memory)
-  prove every drop in unforgotten.all() {
+  prove every drop in split.all() {
     @all().has(drop) or (@is_long_over(drop.first, heard) and @is_long_over(drop.second, heard))
   }
 
   prove every word in heard {
-    if unforgotten.holds(word) { @accounts_for(word, heard) }
+    if split.holds(word) { @accounts_for(word, heard) }
   }
 }
 

@@ -1,5 +1,7 @@
-// Steps in the proof of what `Trail.add` claims.
+// Steps in the proofs of what `Trail.add` and `Trail.followed_by` claim.
 part of trail
+
+// ## One report
 
 spec fn are_the_agreed(agreed: [Report], reports: [Report]) -> Bool {
   (every one in agreed { reports.has(one) }) and every a in reports {
@@ -93,4 +95,42 @@ proof fn last_word_stands(word: Report, reports: [Report], left: [Report], stand
   prove left.has(latest)
   prove if is_last_of_its_side(word, left) { is_last_of_its_side(word, reports) }
   prove if is_last_of_its_side(word, reports) { not is_overtaken(word, reports) }
+}
+
+// ## Several
+
+// What holds once the first `done` of those reports have been added to `start`.
+spec fn Trail.is_partway(self, start: Trail, reports: [Report], done: Int) -> Bool {
+  heard = reports_and_crowded_out(start) + reports
+  0 <= done <= reports.size
+    and (every one in reports_and_crowded_out(self) { heard.has(one) })
+    and (every i in 0..done {
+      @standing.has(reports[i])
+        or is_overtaken(reports[i], heard)
+        or is_replaced(reports[i], i, reports)
+    })
+    and if start.is_sound() { @sums_up(all_outside_drops(start) + reports[..done]) }
+}
+
+proof fn goes_one_further(start: Trail, reports: [Report], at: Int, before: Trail, after: Trail) {
+  require 0 <= at < reports.size, before.is_partway(start, reports, at)
+  require after.sets_aside_only_the_overtaken(before, reports[at])
+  require after.makes_nothing_up(before, reports[at])
+  require if before.has_true_partners() { after.keeps_partners_true(before, reports[at]) }
+  claim after.is_partway(start, reports, at + 1)
+
+  (added, heard) = (reports[at], reports_and_crowded_out(start) + reports)
+  prove every word in before.standing + [added] {
+    after.standing.has(word)
+      or is_overtaken(word, heard)
+      or (word != added and is_same_slot(word, added))
+  } by {
+    stays_overtaken(word, reports_and_crowded_out(before) + [added], heard)
+  }
+
+  so_far = all_outside_drops(start) + reports[..at]
+  prove all_outside_drops(start) + reports[..at + 1] == so_far + [added]
+  prove if start.is_sound() { after.sums_up(so_far + [added]) } by {
+    keeps_last_words(before, added, after, so_far)
+  }
 }
