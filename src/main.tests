@@ -31,10 +31,10 @@ fn with_server(scenario: fn()) {
 }
 
 // Each client's connection has the client's name.
+fn sign_in(client: Str) -> Text { send(client, "HELLO token-for-tests-{client}") }
+
 fn sign_everyone_in() {
-  for client in ["shore", "osprey", "tern", "kim", "wall"] {
-    expect send(client, "HELLO token-for-tests-{client}").starts_with("OK ")
-  }
+  for client in everyone { expect sign_in(client).starts_with("OK ") }
 }
 
 // Sends a request on the named connection, which stays open. Returns the reply, which is empty if
@@ -47,8 +47,7 @@ test "the roster has each name once, and survives a power cut" {
   with_server(() => {
     expect send("shore", "TECH ann bob Ann") == "OK"
     expect send("shore", "TECH cy d!") == "ERR bad name"
-    power_loss()
-    start([])
+    cut_the_power()
     expect stored_rows("roster").size == 2
   })
 }
@@ -63,7 +62,7 @@ test "a line that isn't a command closes the connection, and the lines after it 
 }
 
 test "a command in lower case or an empty line closes the connection, and a spare word doesn't" {
-  with_small_site(() => {
+  with_site(small_site, () => {
     expect send("wall", "SHOW now") == "ERR usage SHOW"
     expect send("wall", "WATCH now") == "ERR usage WATCH"
     expect shown("COUNT") == ["COUNT 0 aboard 0 on-turbines 0 unconfirmed 0"]
@@ -74,7 +73,7 @@ test "a command in lower case or an empty line closes the connection, and a spar
 }
 
 test "a name, and a boat's seats, speed and waves, may be at their limits and no further" {
-  with_small_site(() => {
+  with_site(small_site, () => {
     expect send("shore", "TECH {"a".repeat(32)}") == "OK"
     expect send("shore", "TECH {"a".repeat(33)}") == "ERR bad name"
     expect send("shore", "BOAT auk 200 60 30") == "OK"
@@ -174,6 +173,72 @@ test "the server won't start with a token that works for both sides, or with a b
 
 // ## The head count
 
+// What the coordinator enters. The waves are 1 m until `calm_until`, or else there's no forecast.
+data Site {
+  people: Text = "ann bob",
+  turbines: List<Text> = ["t1 18520 0"],  // half an hour from port, at 20 knots
+  boats: List<Text> = ["osprey 12 20 1.5", "tern 12 20 1.5"],
+  calm_until: Text? = "18:00",
+}
+
+const small_site = Site {}
+const site_with_t2 = Site { turbines: ["t1 18520 0", "t2 18520 1000"] }
+
+// Seats are short. t1 is an hour from port, and t2 is three minutes beyond it.
+const tight_site = Site {
+  people: "ann bob cy dee",
+  turbines: ["t1 37040 0", "t2 38892 0"],
+  boats: ["osprey 3 20 1.5", "tern 2 20 1.2"],
+  calm_until: none,
+}
+
+fn with_site(site: Site, scenario: fn()) {
+  with_server(() => {
+    give(["TECH {site.people}"])
+    for turbine in site.turbines { give(["TURBINE {turbine}"]) }
+    for boat in site.boats { give(["BOAT {boat}"]) }
+    if site.calm_until is some(clock) { give(["FORECAST 1 {today(clock)}"]) }
+    scenario()
+  })
+}
+
+// On the tight site, osprey has left ann and bob on t1 and cy on t2, where it waits. Tern is in
+// port.
+fn with_three_dropped(scenario: fn()) {
+  with_site(tight_site, () => {
+    give(["FORECAST 0.8 {today("15:00")} 1.4 {today("16:00")} 2 {today("23:00")}"])
+    both_report("osprey", "07:00", "port osprey ann bob cy")
+    both_report("osprey", "08:00", "osprey t1 ann bob")
+    both_report("osprey", "08:20", "osprey t2 cy")
+    scenario()
+  })
+}
+
+// Osprey is the only boat, and has two seats. It has left those people on t1, where it waits.
+fn with_people_on_t1(people: Str, scenario: fn()) {
+  with_site(Site { people: "ann bob cy dee eve", boats: ["osprey 2 20 1.5"] }, () => {
+    both_report("osprey", "08:00", "osprey t1 {people}")
+    scenario()
+  })
+}
+
+// Both sides have reported that ann went aboard osprey at 07:00. Osprey's line named those people.
+fn with_boarding_of(people: Str, scenario: fn()) {
+  with_site(site_with_t2, () => {
+    expect report("osprey", "07:00", "port osprey {people}").starts_with("OK ")
+    expect report_ann("kim", "07:00", "port osprey") == "OK ann=confirmed"
+    scenario()
+  })
+}
+
+// The same for ann alone, and it's now 16:00.
+fn with_ann_out(scenario: fn()) {
+  with_boarding_of("ann", () => {
+    move_clock(4h)
+    scenario()
+  })
+}
+
 fn today(clock: Str) -> Text { "2027-01-07T{clock}:00Z" }
 
 // The lines of the client's board that begin with that word.
@@ -183,33 +248,23 @@ fn shown(word: Str, client: Str = "wall") -> List<Text> {
   board.lines().filter(line => line.starts_with("{word} ")).map(line => copy line)
 }
 
-// At 20 knots, t1 is an hour from port, and t2 is three minutes beyond it.
-fn enter_site() {
-  lines = [
-    "TECH ann bob cy dee",
-    "TURBINE t1 37040 0",
-    "TURBINE t2 38892 0",
-    "BOAT osprey 3 20 1.5",
-    "BOAT tern 2 20 1.2",
-  ]
-  for line in lines { expect send("shore", line) == "OK" }
+fn report(client: Str, clock: Str, transfer: Str) -> Text {
+  send(client, "TRANSFER {today(clock)} {transfer}")
 }
 
+// The boat's skipper and kim give the same time.
 fn both_report(boat: Str, clock: Str, transfer: Str) {
-  for client in [boat, "kim"] {
-    expect send(client, "TRANSFER {today(clock)} {transfer}").starts_with("OK ")
-  }
+  for client in [boat, "kim"] { expect report(client, clock, transfer).starts_with("OK ") }
 }
 
 test "everyone is counted once, from leaving port until both sides have them back" {
-  with_server(() => {
-    enter_site()
+  with_site(tight_site, () => {
     expect shown("COUNT") == ["COUNT 0 aboard 0 on-turbines 0 unconfirmed 0"]
 
     both_report("osprey", "07:00", "port osprey ann bob cy")
     both_report("osprey", "08:00", "osprey t1 ann")
-    _ = send("osprey", "TRANSFER {today("08:20")} osprey t2 bob")
-    _ = send("kim", "TRANSFER {today("08:21")} osprey t1 bob")
+    _ = report("osprey", "08:20", "osprey t2 bob")
+    _ = report("kim", "08:21", "osprey t1 bob")
     expect shown("COUNT") == ["COUNT 3 aboard 1 on-turbines 1 unconfirmed 1"]
     expect shown("PERSON") == [
       "PERSON ann confirmed t1",
@@ -221,24 +276,23 @@ test "everyone is counted once, from leaving port until both sides have them bac
       "REPORT bob leader kim 2027-01-07T08:21:00Z osprey t1",
     ]
 
-    _ = send("osprey", "TRANSFER {today("11:00")} osprey port cy")
+    _ = report("osprey", "11:00", "osprey port cy")
     expect shown("COUNT") == ["COUNT 3 aboard 0 on-turbines 1 unconfirmed 2"]
-    _ = send("kim", "TRANSFER {today("11:00")} osprey port cy")
+    _ = report("kim", "11:00", "osprey port cy")
     expect shown("COUNT") == ["COUNT 2 aboard 0 on-turbines 1 unconfirmed 1"]
   })
 }
 
 test "a transfer that's refused for one name is refused for all" {
-  with_server(() => {
-    enter_site()
-    expect send("kim", "TRANSFER {today("07:00")} port osprey ann zed") == "ERR unknown zed"
+  with_site(tight_site, () => {
+    expect report("kim", "07:00", "port osprey ann zed") == "ERR unknown zed"
     expect shown("PERSON").is_empty()
   })
 }
 
 test "a skipper whose boat hasn't been entered can report nothing" {
-  with_small_site(() => {
-    expect send("gull", "HELLO token-for-tests-gull") == "OK skipper gull"
+  with_site(small_site, () => {
+    expect sign_in("gull") == "OK skipper gull"
     expect send("gull", "POSITION {today("12:00")} 0 0") == "ERR unknown gull"
     expect report_ann("gull", "07:00", "port gull") == "ERR unknown gull"
     expect shown("COUNT") == ["COUNT 0 aboard 0 on-turbines 0 unconfirmed 0"]
@@ -246,7 +300,7 @@ test "a skipper whose boat hasn't been entered can report nothing" {
 }
 
 test "a REPORT line gives its time in UTC, down to a microsecond" {
-  with_small_site(() => {
+  with_site(small_site, () => {
     _ = send("osprey", "TRANSFER 2027-01-07T08:00:00.1+01:00 port osprey ann")
     _ = send("osprey", "TRANSFER 2027-01-07T07:00:00.123456789Z port osprey bob")
     expect shown("REPORT") == [
@@ -257,11 +311,10 @@ test "a REPORT line gives its time in UTC, down to a microsecond" {
 }
 
 test "reports that arrive at once are all heard" {
-  with_server(() => {
-    enter_site()
+  with_site(tight_site, () => {
     reports = [("osprey", "osprey ann bob"), ("tern", "tern bob"), ("kim", "osprey ann bob")]
     _ = simulate(only: [], () => tasks.map(reports, ((client, rest)) => {
-      send(client, "TRANSFER {today("07:00")} port {rest}")
+      report(client, "07:00", "port {rest}")
     }))
 
     expect shown("PERSON")
@@ -271,33 +324,29 @@ test "reports that arrive at once are all heard" {
 
 // This runs many times, with a crash, a power cut, a full disk or a failed sync at each step.
 test "whatever fails, a report is kept whole or not at all, and kept if it got OK" {
-  with_server(() => {
-    enter_site()
-    report = "TRANSFER {today("07:00")} port osprey ann bob"
-    reply = simulate(() => send("kim", report))
+  with_site(tight_site, () => {
+    line = "TRANSFER {today("07:00")} port osprey ann bob"
+    reply = simulate(() => send("kim", line))
 
     expect send("new", "HELLO token-for-tests-kim") == "OK leader kim"
     counted = shown("PERSON", "new").size
     expect counted == 2 or (counted == 0 and not reply.starts_with("OK"))
 
-    expect send("new", report) == "OK ann=unconfirmed bob=unconfirmed"
+    expect send("new", line) == "OK ann=unconfirmed bob=unconfirmed"
     expect shown("REPORT", "new").size == 2
   })
 }
 
 // Reports that arrive together may share a write to the disk.
 test "whatever fails while several report at once, each OK is kept through a power cut" {
-  with_server(() => {
-    enter_site()
+  with_site(tight_site, () => {
     reports = [("osprey", "osprey ann"), ("tern", "tern bob"), ("kim", "osprey ann")]
     replies = simulate(() => tasks.map(reports, ((client, rest)) => {
-      send(client, "TRANSFER {today("07:00")} port {rest}")
+      report(client, "07:00", "port {rest}")
     }))
 
-    power_loss()
-    start([])
-    expect send("new", "HELLO token-for-tests-wall") == "OK screen"
-    board = send("new", "SHOW")
+    cut_the_power()
+    board = send("wall", "SHOW")
     is_agreed = board.contains("\nPERSON ann confirmed osprey\n")
     is_kept = [
       is_agreed or board.contains("\nREPORT ann skipper osprey "),
@@ -310,19 +359,8 @@ test "whatever fails while several report at once, each OK is kept through a pow
 
 // ## The plan
 
-// Osprey has left ann and bob on t1 and cy on t2, where it waits. Tern is in port.
-fn start_the_day() {
-  enter_site()
-  expect send("shore", "FORECAST 0.8 {today("15:00")} 1.4 {today("16:00")} 2 {today("23:00")}")
-    == "OK"
-  both_report("osprey", "07:00", "port osprey ann bob cy")
-  both_report("osprey", "08:00", "osprey t1 ann bob")
-  both_report("osprey", "08:20", "osprey t2 cy")
-}
-
 test "the board says when each boat must begin, and follows the forecast" {
-  with_server(() => {
-    start_the_day()
+  with_three_dropped(() => {
     expect shown("WAVES") == ["WAVES 0.80"]
     expect shown("AT-RISK").is_empty()
 
@@ -333,19 +371,19 @@ test "the board says when each boat must begin, and follows the forecast" {
     ]
     expect shown("STOP") == ["STOP osprey t2 cy", "STOP osprey t1 ann bob"]
 
-    expect send("shore", "FORECAST 1.3 {today("12:30")} 2 {today("23:00")}") == "OK"
+    give(["FORECAST 1.3 {today("12:30")} 2 {today("23:00")}"])
     expect shown("BOAT")[0]
       == "BOAT osprey begin now deadline 2027-01-07T12:30:00Z seats 0/3 seen 2027-01-07T08:20:00Z"
     expect shown("AT-RISK").is_empty()
 
-    expect send("shore", "FORECAST 1.3 {today("12:14")} 2 {today("23:00")}") == "OK"
+    give(["FORECAST 1.3 {today("12:14")} 2 {today("23:00")}"])
     expect shown("STOP") == ["STOP osprey t1 ann bob"]
     expect shown("AT-RISK") == ["AT-RISK cy t2"]
   })
 }
 
 test "a forecast's past heights are ignored, and it has to end within the next sixteen days" {
-  with_small_site(() => {
+  with_site(small_site, () => {
     expect send("shore", "FORECAST 3 {today("11:00")} 1 {today("17:00")}") == "OK"
     expect shown("WAVES") == ["WAVES 1.00"]
     expect shown("BOAT")[0].starts_with("BOAT osprey begin none deadline {today("17:00")} ")
@@ -357,9 +395,8 @@ test "a forecast's past heights are ignored, and it has to end within the next s
 }
 
 test "a seat is kept for someone who may be aboard, and another boat takes the rest" {
-  with_server(() => {
-    start_the_day()
-    _ = send("kim", "TRANSFER {today("07:00")} port osprey dee")
+  with_three_dropped(() => {
+    _ = report("kim", "07:00", "port osprey dee")
     expect shown("BOAT")[0].contains(" seats 1/3 ")
 
     // The routes are within minutes of each other whoever tern takes, so that choice is left open.
@@ -374,9 +411,8 @@ test "a seat is kept for someone who may be aboard, and another boat takes the r
 }
 
 test "when a boat breaks down, whoever the others have no seat for is named" {
-  with_server(() => {
-    start_the_day()
-    expect send("shore", "SERVICE osprey out") == "OK"
+  with_three_dropped(() => {
+    give(["SERVICE osprey out"])
     expect shown("BOAT").has("BOAT osprey out-of-service")
     expect shown("STOP") == ["STOP tern t1 ann bob"]
     expect shown("AT-RISK") == ["AT-RISK cy t2"]
@@ -384,56 +420,42 @@ test "when a boat breaks down, whoever the others have no seat for is named" {
 }
 
 test "correcting the turbine where a boat waits corrects its round" {
-  with_server(() => {
-    start_the_day()
-    expect send("shore", "SERVICE tern out") == "OK"
-    expect send("shore", "FORECAST 1.3 {today("12:30")} 2 {today("23:00")}") == "OK"
+  with_three_dropped(() => {
+    give(["SERVICE tern out"])
+    give(["FORECAST 1.3 {today("12:30")} 2 {today("23:00")}"])
 
     // Osprey waits at t2, which is really an hour from t1. So it's too late for ann and bob.
-    expect send("shore", "TURBINE t2 37040 37040") == "OK"
+    give(["TURBINE t2 37040 37040"])
     expect shown("AT-RISK") == ["AT-RISK ann t1", "AT-RISK bob t1"]
     expect shown("STOP") == ["STOP osprey t2 cy"]
   })
 }
 
 test "with no forecast, everyone who may be on a turbine is named" {
-  with_server(() => {
-    enter_site()
-    _ = send("osprey", "TRANSFER {today("08:00")} osprey t1 ann")
-    _ = send("kim", "TRANSFER {today("08:00")} osprey t2 ann")
+  with_site(tight_site, () => {
+    _ = report("osprey", "08:00", "osprey t1 ann")
+    _ = report("kim", "08:00", "osprey t2 ann")
     expect shown("WAVES") == ["WAVES unknown"]
     expect shown("AT-RISK") == ["AT-RISK ann t1", "AT-RISK ann t2"]
   })
 }
 
 test "a boat in service shows its trips if it has several, even after a power cut" {
-  with_server(() => {
-    start_the_day()
+  with_three_dropped(() => {
     before = shown("BOAT")
-    expect send("shore", "TRIPS tern 3") == "OK"
+    give(["TRIPS tern 3"])
     cut_the_power()
     expect shown("BOAT") == [before[0], "{before[1]} trips 3"]
 
-    expect send("shore", "TRIPS tern 1") == "OK"
+    give(["TRIPS tern 1"])
     expect shown("BOAT") == before
 
-    for line in ["TRIPS tern 2", "SERVICE tern out"] { expect send("shore", line) == "OK" }
+    give(["TRIPS tern 2", "SERVICE tern out"])
     expect shown("BOAT") == [before[0], "BOAT tern out-of-service"]
   })
 }
 
 // ## Several trips
-
-// Osprey has two seats, and has left those people on t1, where it waits. That's half an hour from
-// port, and the forecast ends at 18:00.
-fn with_people_on_t1(people: Str, scenario: fn()) {
-  with_server(() => {
-    give(["TECH ann bob cy dee eve", "TURBINE t1 18520 0", "BOAT osprey 2 20 1.5"])
-    give(["FORECAST 1.0 {today("18:00")}"])
-    both_report("osprey", "08:00", "osprey t1 {people}")
-    scenario()
-  })
-}
 
 fn give(commands: [Str]) {
   for command in commands { expect send("shore", command) == "OK" }
@@ -501,7 +523,7 @@ test "a second trip collects only as many as there's time for" {
 test "someone who may be aboard already is called for on the first trip, and landed" {
   with_people_on_t1("ann bob dee", () => {
     both_report("osprey", "07:00", "port osprey cy")
-    _ = send("osprey", "TRANSFER {today("08:00")} osprey t1 cy")
+    _ = report("osprey", "08:00", "osprey t1 cy")
     give(["TRIPS osprey 2"])
     expect expect_two_trips("16:17", "17:06", seats_taken: 1).contains("cy")
   })
@@ -580,9 +602,9 @@ test "the plan holds while a boat follows it, through the landing and into the n
       expect osprey_is_at(minute, 18_520)[1..] == [first, unload, second]
     }
 
-    _ = send(sides[0], "TRANSFER {today("16:26")} t1 osprey {landed}")
+    _ = report(sides[0], "16:26", "t1 osprey {landed}")
     expect expect_two_trips("now", "17:06", seats_taken: 2) == landed
-    _ = send(sides[1], "TRANSFER {today("16:26")} t1 osprey {landed}")
+    _ = report(sides[1], "16:26", "t1 osprey {landed}")
     for minute in 27..=65 {
       lines = osprey_is_at(minute, 18_520 * max(56 - minute, 0) / 30)
       expect lines[0].ends_with(" seats 2/2 trips 2") and lines[1..] == [unload, second]
@@ -591,10 +613,10 @@ test "the plan holds while a boat follows it, through the landing and into the n
     in_port = osprey_is_at(66, 0)
     expect in_port
       == ["BOAT osprey begin now seats 2/2 trips 2", "UNLOAD osprey leave now {landed}", second]
-    _ = send(sides[0], "TRANSFER {today("17:06")} osprey port {landed}")
+    _ = report(sides[0], "17:06", "osprey port {landed}")
     expect rounds() == in_port
     expect shown("AT-RISK").is_empty()
-    _ = send(sides[1], "TRANSFER {today("17:06")} osprey port {landed}")
+    _ = report(sides[1], "17:06", "osprey port {landed}")
     expect shown("COUNT") == ["COUNT 2 aboard 0 on-turbines 2 unconfirmed 0"]
     for minute in 67..=105 {
       lines = osprey_is_at(minute, 18_520 * min(minute - 66, 30) / 30)
@@ -614,7 +636,7 @@ test "when one of four full boats breaks down, one more trip collects its twelve
       both_report("osprey", "08:00", "osprey t{t} {team}")
     }
 
-    expect send("gull", "HELLO token-for-tests-gull") == "OK skipper gull"
+    expect sign_in("gull") == "OK skipper gull"
     for boat in boats {
       expect send(boat, "POSITION {today("12:00")} 35000 0") == "OK"
     }
@@ -636,9 +658,7 @@ fn with_skippers(boats: Int, scenario: fn()) {
     send_sigterm()
     start(["{test_skippers},{skippers}"])
     sign_in_again()
-    for i in 0..boats {
-      expect send("b{i}", "HELLO token-for-tests-b{i}") == "OK skipper b{i}"
-    }
+    for i in 0..boats { expect sign_in("b{i}") == "OK skipper b{i}" }
 
     scenario()
   })
@@ -674,8 +694,8 @@ test "nobody is left on a turbine so that someone who is named anyway has a seat
     boat = each("osprey", "tern")
     both_report(boat, "08:00", "{boat} t2 {team}")
     expect send("osprey", "POSITION {today("08:00")} 20000 0") == "OK"
-    _ = send("tern", "TRANSFER {today("08:00")} tern t1 a1 a2 a3")
-    _ = send("kim", "TRANSFER {today("08:00")} tern t9 a1 a2 a3")
+    _ = report("tern", "08:00", "tern t1 a1 a2 a3")
+    _ = report("kim", "08:00", "tern t9 a1 a2 a3")
     give(["SERVICE tern out", "FORECAST 1 {today("13:30")}"])
     if each(false, true) { cut_the_power() }
     expect shown("STOP") == ["STOP osprey t2 {team}"]
@@ -713,31 +733,6 @@ test "a boat that can reach nobody leaves the other rounds as they were" {
 
 // ## When one side reports before the other
 
-// It's 16:00, and nobody has reported on ann.
-fn with_ann_ashore(scenario: fn()) {
-  with_server(() => {
-    move_clock(4h)
-    lines = [
-      "TECH ann",
-      "TURBINE t1 30000 0",
-      "TURBINE t2 31500 800",
-      "BOAT osprey 12 20 1.5",
-      "BOAT tern 12 20 1.5",
-      "FORECAST 1.0 {today("20:00")}",
-    ]
-    for line in lines { expect send("shore", line) == "OK" }
-    scenario()
-  })
-}
-
-// Both sides have reported that ann went aboard osprey in port.
-fn with_ann_out(scenario: fn()) {
-  with_ann_ashore(() => {
-    both_report("osprey", "07:00", "port osprey ann")
-    scenario()
-  })
-}
-
 fn drop_ann() { both_report("osprey", "08:00", "osprey t1 ann") }
 
 fn drop_and_collect_ann() {
@@ -745,16 +740,14 @@ fn drop_and_collect_ann() {
   both_report("osprey", "15:00", "t1 osprey ann")
 }
 
-fn report_ann(client: Str, clock: Str, ends: Str) -> Text {
-  send(client, "TRANSFER {today(clock)} {ends} ann")
-}
+fn report_ann(client: Str, clock: Str, ends: Str) -> Text { report(client, clock, "{ends} ann") }
 
 fn turbines_called_at() -> List<Text> {
   shown("STOP").map(stop => Text(stop.words().list()[2])).sorted()
 }
 
 fn at_risk_in_high_seas() -> List<Text> {
-  expect send("shore", "FORECAST 1.8 {today("20:00")}") == "OK"
+  give(["FORECAST 1.8 {today("20:00")}"])
   shown("AT-RISK")
 }
 
@@ -891,7 +884,8 @@ test "someone whom nobody collected stays in the count when both sides land them
 }
 
 test "a drop is open even if it's reported after the landing" {
-  with_ann_ashore(() => {
+  with_site(site_with_t2, () => {
+    move_clock(4h)
     transfers = [("07:00", "port osprey"), ("08:00", "osprey t1"), ("15:59", "osprey port")]
     for (clock, ends) in reverse transfers {
       for client in ["kim", "osprey"] { _ = report_ann(client, clock, ends) }
@@ -1000,15 +994,6 @@ test "a drop that was never agreed is cleared by an agreed landing" {
 
 // ## When the two sides' clocks differ
 
-// The site has t1, osprey and tern, and nobody has reported on ann or bob.
-fn with_small_site(scenario: fn()) {
-  with_server(() => {
-    give(["TECH ann bob", "TURBINE t1 18520 0", "BOAT osprey 12 20 1.5", "BOAT tern 12 20 1.5"])
-    give(["FORECAST 1 {today("18:00")}"])
-    scenario()
-  })
-}
-
 // Osprey gives ann's drop as 08:00, and kim gives that time. Nobody collects her.
 fn lose_ann(clock: Str) {
   both_report("osprey", "07:00", "port osprey ann")
@@ -1019,7 +1004,7 @@ fn lose_ann(clock: Str) {
 }
 
 test "a drop is open if the two sides give times that are up to 90 minutes apart" {
-  with_small_site(() => {
+  with_site(small_site, () => {
     lose_ann(each("08:11", "09:30"))
     if each(false, true) { cut_the_power() }
     expect shown("COUNT") == ["COUNT 1 aboard 0 on-turbines 0 unconfirmed 1"]
@@ -1035,15 +1020,15 @@ test "a drop is open if the two sides give times that are up to 90 minutes apart
 }
 
 test "a drop whose times are further apart is cleared by an agreed landing" {
-  with_small_site(() => {
+  with_site(small_site, () => {
     lose_ann("09:31")
     expect_ann_is_ashore()
   })
 }
 
 test "no seat is kept on the boat that dropped someone, when another collects them at once" {
-  with_small_site(() => {
-    expect send("lee", "HELLO token-for-tests-lee") == "OK leader lee"
+  with_site(small_site, () => {
+    expect sign_in("lee") == "OK leader lee"
     for (client, clock) in [("osprey", "10:02"), ("kim", "10:04")] {
       _ = report_ann(client, clock, "osprey t1")
     }
@@ -1059,17 +1044,6 @@ test "no seat is kept on the boat that dropped someone, when another collects th
 }
 
 // ## Withdrawals
-
-// Both sides have reported that ann went aboard osprey at 07:00. Osprey's line named those people.
-fn with_boarding_of(people: Str, scenario: fn()) {
-  with_server(() => {
-    give(["TECH ann bob", "TURBINE t1 18520 0", "TURBINE t2 18520 1000"])
-    give(["BOAT osprey 12 20 1.5", "BOAT tern 12 20 1.5", "FORECAST 1.0 {today("18:00")}"])
-    expect send("osprey", "TRANSFER {today("07:00")} port osprey {people}").starts_with("OK ")
-    expect report_ann("kim", "07:00", "port osprey") == "OK ann=confirmed"
-    scenario()
-  })
-}
 
 fn withdraw(client: Str, clock: Str, people: Str) -> Text {
   send(client, "WITHDRAW {today(clock)} {people}")
@@ -1099,7 +1073,7 @@ test "a withdrawal is safe to send twice, and a report that follows it counts" {
     expect withdraw("osprey", "07:00", "bob") == "OK bob=withdrawn"
     expect withdraw("osprey", "07:00", "bob") == "OK bob=none"
     expect_only_ann_is_aboard()
-    expect send("osprey", "TRANSFER {today("07:00")} port osprey bob") == "OK bob=unconfirmed"
+    expect report("osprey", "07:00", "port osprey bob") == "OK bob=unconfirmed"
     expect shown("PERSON").has("PERSON bob unconfirmed osprey port")
   })
 }
@@ -1138,7 +1112,7 @@ test "withdrawing a collection frees its seat, and leaves the boat where it was 
 }
 
 test "a withdrawn transfer can hide that someone is at risk, until the boat sends its position" {
-  with_small_site(() => {
+  with_site(small_site, () => {
     give(["FORECAST 1 {today("12:25")}"])
     drop_ann()
     give(["SERVICE osprey out"])
@@ -1154,7 +1128,7 @@ test "a withdrawn transfer can hide that someone is at risk, until the boat send
 }
 
 test "someone who was on another boat's landing list is aboard again once both withdraw that" {
-  with_small_site(() => {
+  with_site(small_site, () => {
     both_report("osprey", "07:00", "port osprey ann")
     _ = report_ann("tern", "11:00", "tern port")
     expect report_ann("kim", "11:00", "tern port") == "OK ann=confirmed"
@@ -1190,7 +1164,7 @@ test "someone who landed yesterday is ashore again once today's slip is withdraw
       }
     }
 
-    _ = send("osprey", "TRANSFER {today("07:00")} port osprey ann bob")
+    _ = report("osprey", "07:00", "port osprey ann bob")
     expect shown("COUNT") == ["COUNT 2 aboard 1 on-turbines 0 unconfirmed 1"]
     expect withdraw("osprey", "07:00", "bob") == "OK bob=withdrawn"
     expect_only_ann_is_aboard()
@@ -1216,7 +1190,7 @@ test "someone whom both sides left on a turbine is called for until both withdra
 }
 
 test "the time on a REPORT line withdraws or corrects a report that has a fraction of a second" {
-  with_small_site(() => {
+  with_site(small_site, () => {
     at = "2027-01-07T07:00:00.{each("125", "750")}Z"
     _ = send("osprey", "TRANSFER {at} port osprey bob")
     if each(false, true) { cut_the_power() }
@@ -1236,8 +1210,8 @@ test "the time on a REPORT line withdraws or corrects a report that has a fracti
 }
 
 test "an old report that has to stay gets too-old, and one that isn't held gets none" {
-  with_small_site(() => {
-    expect send("lee", "HELLO token-for-tests-lee") == "OK leader lee"
+  with_site(small_site, () => {
+    expect sign_in("lee") == "OK leader lee"
     both_report("osprey", "07:00", "port osprey ann")
     for minute in 0..70 {
       _ = report_ann("lee", "0{1 + minute / 60}:{(minute % 60).zero_pad(2)}", "port tern")
@@ -1265,10 +1239,8 @@ test "whatever fails while several withdraw and report at once, each OK survives
     ]
     replies = simulate(() => tasks.map(lines, ((client, line)) => send(client, line)))
 
-    power_loss()
-    start([])
-    expect send("new", "HELLO token-for-tests-osprey") == "OK skipper osprey"
-    board = send("new", "SHOW")
+    cut_the_power()
+    board = send("osprey", "SHOW")
     is_kept = [
       not board.contains("\nREPORT bob skipper osprey "),
       not board.contains(" t2"),
@@ -1278,7 +1250,7 @@ test "whatever fails while several withdraw and report at once, each OK survives
 
     // The line was saved for both people, or for neither.
     outcome = if is_kept[0] { "none" } else { "withdrawn" }
-    expect send("new", lines[0].1) == "OK ann={outcome} bob={outcome}"
+    expect send("osprey", lines[0].1) == "OK ann={outcome} bob={outcome}"
   })
 }
 
@@ -1301,8 +1273,7 @@ fn common_board() -> Text {
 }
 
 test "after changes from several clients at once, every screen has the same board, with them all" {
-  with_server(() => {
-    start_the_day()
+  with_three_dropped(() => {
     for client in everyone { expect send(client, "WATCH").starts_with("OK\nBOARD ") }
 
     changes = [
@@ -1319,18 +1290,16 @@ test "after changes from several clients at once, every screen has the same boar
 }
 
 test "a change reaches a screen within a second" {
-  with_server(() => {
-    start_the_day()
+  with_three_dropped(() => {
     _ = send("wall", "WATCH")
-    expect send("shore", "SERVICE osprey out") == "OK"
+    give(["SERVICE osprey out"])
     wait(500ms)
     expect last_board("wall").contains("\nAT-RISK cy t2\n")
   })
 }
 
 test "if no boat sets off, time alone names people on every screen" {
-  with_server(() => {
-    start_the_day()
+  with_three_dropped(() => {
     for client in everyone { _ = send(client, "WATCH") }
 
     move_clock(3h + 40m)
@@ -1345,13 +1314,12 @@ test "if no boat sets off, time alone names people on every screen" {
 }
 
 test "a screen that has stopped reading holds up nobody else" {
-  with_server(() => {
-    start_the_day()
+  with_three_dropped(() => {
     crowd = List.filled_by(200, i => "technician-{i}").join(" ")
-    expect send("shore", "TECH {crowd}") == "OK"
+    give(["TECH {crowd}"])
     _ = send("tern", "WATCH")
     for minute in 10..20 {
-      _ = send("kim", "TRANSFER {today("09:{minute}")} tern t1 {crowd}")
+      _ = report("kim", "09:{minute}", "tern t1 {crowd}")
       wait(1s)
     }
 
@@ -1362,7 +1330,7 @@ test "a screen that has stopped reading holds up nobody else" {
 fn changes_so_far() -> Text { Text(shown("BOARD")[0].words().list()[2]) }
 
 test "the number on BOARD counts each OK and no refusal, and survives a restart" {
-  with_small_site(() => {
+  with_site(small_site, () => {
     expect changes_so_far() == "5"
     expect send("shore", "REMOVE cy") == "ERR unknown cy"
     expect changes_so_far() == "5"
@@ -1377,13 +1345,10 @@ test "the number on BOARD counts each OK and no refusal, and survives a restart"
 }
 
 test "the board is the same after a power cut" {
-  with_server(() => {
-    start_the_day()
-    _ = send("kim", "TRANSFER {today("11:00")} t2 osprey cy")
+  with_three_dropped(() => {
+    _ = report("kim", "11:00", "t2 osprey cy")
     (_, before) = send("wall", "SHOW").cut('\n')
-    power_loss()
-    start([])
-    expect send("new", "HELLO token-for-tests-wall") == "OK screen"
-    expect send("new", "SHOW").cut('\n').1 == before
+    cut_the_power()
+    expect send("wall", "SHOW").cut('\n').1 == before
   })
 }
