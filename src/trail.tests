@@ -17,17 +17,20 @@ fn leader(minute: Int, from: Place, to: Place, name: Name = "kim") -> Report {
   Report { by: :leader(name), at: at_minute(minute), from, to }
 }
 
-fn trail_of(reports: [Report]) -> Trail {
-  var trail = Trail()
-  for report in reports { trail.add(report) }
-  trail
+fn by_both(minute: Int, from: Place, to: Place) -> List<Report> {
+  [skipper(minute, from, to), leader(minute, from, to)]
 }
 
+// An ordinary day.
+const boarding_of_both = by_both(0, :port, osprey)
+const drop_of_both = by_both(60, osprey, t1)
+const pickup_of_both = by_both(480, t1, osprey)
+const landing_of_both = by_both(600, osprey, :port)
+
+fn Trail.after(self, reports: [Report]) -> Whereabouts { @followed_by(reports).whereabouts() }
+
 // Where someone is who was left on t1 at minute 60, after these further reports.
-fn after_drop(reports: [Report]) -> Whereabouts {
-  drop: List<Report> = [skipper(60, osprey, t1), leader(60, osprey, t1)]
-  trail_of(drop + reports).whereabouts()
-}
+fn after_drop(reports: [Report]) -> Whereabouts { replay(drop_of_both + reports).whereabouts() }
 
 expect Trail().is_ashore()
 
@@ -45,13 +48,13 @@ test "two team leaders can't confirm each other" {
 }
 
 test "each of several reports has to be within ten minutes of one from the other side" {
-  pickup: List<Report> = [skipper(300, t1, osprey), leader(300, t1, osprey)]
+  pickup = by_both(300, t1, osprey)
   expect after_drop(pickup + [leader(each(290, 310), t1, osprey, "lee")]) == :confirmed(osprey)
   expect after_drop(pickup + [leader(311, t1, osprey, "lee")]) == :unconfirmed([osprey, t1])
 }
 
 test "a conflict lasts until the one who was wrong corrects it" {
-  var trail = trail_of([skipper(60, osprey, t1), leader(60, osprey, t2)])
+  var trail = replay([skipper(60, osprey, t1), leader(60, osprey, t2)])
   expect trail.whereabouts() == :unconfirmed([osprey, t1, t2])
   trail.add(skipper(each(60, 61), osprey, t2))
   expect trail.whereabouts() == :confirmed(t2)
@@ -59,46 +62,40 @@ test "a conflict lasts until the one who was wrong corrects it" {
 
 test "another boat may do the pickup, even straight after the drop" {
   minute = each(61, 300)
-  expect after_drop([skipper(minute, t1, tern), leader(minute, t1, tern)]) == :confirmed(tern)
+  expect after_drop(by_both(minute, t1, tern)) == :confirmed(tern)
 }
 
 test "two skippers who both claim someone conflict, whoever the leader agrees with" {
   rival = skipper(each(295, 300, 305), t1, osprey)
-  expect after_drop([rival, skipper(300, t1, tern), leader(300, t1, tern)])
-    == :unconfirmed([osprey, t1, tern])
+  expect after_drop([rival] + by_both(300, t1, tern)) == :unconfirmed([osprey, t1, tern])
 }
 
 test "a later agreed transfer clears an old conflict" {
   conflict: List<Report> = [skipper(300, t1, osprey), leader(300, t1, tern)]
-  expect after_drop(conflict + [skipper(360, tern, :port), leader(360, tern, :port)])
-    == :confirmed(:port)
+  expect after_drop(conflict + by_both(360, tern, :port)) == :confirmed(:port)
 }
 
 test "later reports clear nothing just by ending at the same place" {
   lee = leader(100, osprey, t2, "lee")
   kim = each(leader(311, t1, osprey), leader(300, :port, osprey))
-  expect trail_of([lee, skipper(300, t1, osprey), kim]).standing.has(lee)
+  expect replay([lee, skipper(300, t1, osprey), kim]).standing.has(lee)
 }
 
 test "a report is cleared once both sides date their transfer over ten minutes after it" {
   lee = leader(100, osprey, t2, "lee")
   (first, second) = (each(110, 111), each(110, 111))
-  trail = trail_of([lee, skipper(first, t1, osprey), leader(second, t1, osprey)])
+  trail = replay([lee, skipper(first, t1, osprey), leader(second, t1, osprey)])
   expect trail.whereabouts().places().has(t2) == (first == 110 or second == 110)
 }
 
 test "yesterday's return doesn't confirm today's" {
-  trail = trail_of([
-    skipper(0, osprey, :port),
-    leader(0, osprey, :port),
-    skipper(900, :port, osprey),
-    skipper(1_440, osprey, :port),
-  ])
+  today: List<Report> = [skipper(900, :port, osprey), skipper(1_440, osprey, :port)]
+  trail = replay(by_both(0, osprey, :port) + today)
   expect trail.whereabouts() == :unconfirmed([osprey, :port])
 }
 
 test "a turbine stays possible while the leader is silent, however much the skipper says" {
-  var trail = trail_of([skipper(60, osprey, t1), leader(60, osprey, t1)])
+  var trail = replay(drop_of_both)
   for hour in 2..100 { trail.add(skipper(hour * 60, osprey, :port)) }
   expect trail.whereabouts() is :unconfirmed(possible) and possible.has(t1)
   expect trail.reports.size == max_reports_per_reporter + 1
@@ -107,10 +104,7 @@ test "a turbine stays possible while the leader is silent, however much the skip
 // ## After an agreed transfer
 
 // Where someone is whom osprey collected from t1 at minute 300, after these further reports.
-fn after_pickup(reports: [Report]) -> Whereabouts {
-  pickup: List<Report> = [skipper(300, t1, osprey), leader(300, t1, osprey)]
-  after_drop(pickup + reports)
-}
+fn after_pickup(reports: [Report]) -> Whereabouts { after_drop(by_both(300, t1, osprey) + reports) }
 
 test "only the sender's next report says whether an agreed transfer is in doubt" {
   landing = skipper(360, osprey, :port)
@@ -120,13 +114,13 @@ test "only the sender's next report says whether an agreed transfer is in doubt"
 }
 
 test "a second pickup can't borrow the agreement of the first, once both have the person back" {
-  back: List<Report> = [skipper(303, osprey, t1), leader(303, osprey, t1)]
+  back = by_both(303, osprey, t1)
   one_sided = back + [leader(308, t1, osprey), skipper(360, osprey, :port)]
   expect after_pickup(one_sided) == :unconfirmed([osprey, :port, t1])
   expect after_pickup(one_sided + [skipper(308, t1, osprey)]) == :unconfirmed([osprey, :port])
 }
 
-// NOTES.md asks the owner about this.
+// This is one of the exceptions to rule 7 in NOTES.md.
 test "a true report that overtakes its sender's last looks like a correction until that arrives" {
   (drop, pickup) = (skipper(320, osprey, t2), skipper(400, t2, osprey))
   expect after_pickup([pickup]) == :unconfirmed([osprey, t1, t2])
@@ -169,11 +163,9 @@ test "a pickup goes on clearing the drop before it, however much one side goes o
   minute = each(60, 295)
   drop: List<Report> = [skipper(minute, osprey, t1)]
   by_lee: List<Report> = [leader(minute, osprey, t1, "lee")]
-  pickup: List<Report> = [skipper(300, t1, osprey), leader(300, t1, osprey)]
-  expect trail_of(drop + by_lee + pickup + many_visits()).whereabouts()
-    == :unconfirmed([osprey, t2])
-  expect trail_of(drop + pickup + many_visits() + by_lee).whereabouts()
-    == :unconfirmed([osprey, t2])
+  pickup = by_both(300, t1, osprey)
+  expect replay(drop + by_lee + pickup + many_visits()).whereabouts() == :unconfirmed([osprey, t2])
+  expect replay(drop + pickup + many_visits() + by_lee).whereabouts() == :unconfirmed([osprey, t2])
 }
 
 test "a return goes on undoing the pickup before it, however much one side goes on to report" {
@@ -194,8 +186,6 @@ test "a pickup isn't matched for the first time after sixteen later reports" {
 
 // ## Open drops
 
-const landing_of_both: List<Report> = [skipper(600, osprey, :port), leader(600, osprey, :port)]
-
 // Where someone is who was left on t1 at minute 60, and whom both sides land at minute 600.
 fn after_landing(reports: [Report]) -> Whereabouts { after_drop(landing_of_both + reports) }
 
@@ -210,7 +200,7 @@ test "any skipper and any leader can close a drop, however far apart their times
 test "leaving a turbine counts only if it's dated after that side's report of the drop" {
   drop: List<Report> = [skipper(60, osprey, t1), leader(70, osprey, t1), skipper(65, t1, tern)]
   minute = each(65, 70, 71)
-  expect trail_of(drop + landing_of_both + [leader(minute, t1, tern, "lee")]).is_ashore()
+  expect replay(drop + landing_of_both + [leader(minute, t1, tern, "lee")]).is_ashore()
     == (minute == 71)
 }
 
@@ -223,19 +213,19 @@ test "one side may correct a drop while the other reports a collection" {
 
 test "each leader who reported a drop has to correct their own report" {
   lee = leader(62, osprey, t1, "lee")
-  corrected: List<Report> = [lee, skipper(60, :port, osprey), leader(60, :port, osprey)]
+  corrected = [lee] + by_both(60, :port, osprey)
   expect after_landing(corrected) == left_on_t1
   expect after_landing(corrected + [leader(62, :port, osprey, "lee")]) == :confirmed(:port)
 }
 
 test "a correction stops counting when the report that it replaced is sent again" {
-  corrected: List<Report> = [skipper(60, :port, osprey), leader(60, :port, osprey)]
+  corrected = by_both(60, :port, osprey)
   expect after_landing(corrected + [leader(60, :port, tern)]) == :confirmed(:port)
   expect after_landing(corrected + [leader(60, osprey, t1)]) == left_on_t1
 }
 
 test "when one report of leaving is replaced, another still counts" {
-  pickups: List<Report> = [skipper(300, t1, osprey), leader(300, t1, osprey), leader(320, t1, tern)]
+  pickups = by_both(300, t1, osprey) + [leader(320, t1, tern)]
   (first, second) = (leader(300, :port, osprey), leader(320, :port, osprey))
   expect after_landing(pickups + [each(first, second)]) == :confirmed(:port)
   expect after_landing(pickups + [first, second]) == left_on_t1
@@ -247,24 +237,20 @@ test "a drop that's corrected before the other side reports it was never agreed"
     skipper(60, :port, osprey),
     leader(60, osprey, t1),
   ]
-  expect trail_of(reports + landing_of_both).is_ashore()
+  expect replay(reports + landing_of_both).is_ashore()
 }
 
 test "several drops can be open, and each is closed by itself" {
-  on_t2: List<Report> = [skipper(120, osprey, t2), leader(120, osprey, t2)]
-  off_t1: List<Report> = [skipper(100, t1, osprey), leader(100, t1, osprey)]
+  on_t2 = by_both(120, osprey, t2)
+  off_t1 = by_both(100, t1, osprey)
   expect after_landing(on_t2) == :unconfirmed([:port, t1, t2])
   expect after_landing(on_t2 + off_t1) == :unconfirmed([:port, t2])
-  expect after_landing(off_t1 + [skipper(200, tern, t1), leader(200, tern, t1)]) == left_on_t1
+  expect after_landing(off_t1 + by_both(200, tern, t1)) == left_on_t1
 }
 
 test "a drop's reports are shown when nothing else lists its turbine, and each just once" {
-  drop: List<Report> = [
-    skipper(60, osprey, t1),
-    leader(60, osprey, t1),
-    leader(61, osprey, t1, "lee"),
-  ]
-  var trail = trail_of(drop + landing_of_both)
+  drop = drop_of_both + [leader(61, osprey, t1, "lee")]
+  var trail = replay(drop + landing_of_both)
   expect trail.reasons() == landing_of_both + drop
 
   // Crews still need to see what was agreed after one side has corrected it.
@@ -277,13 +263,13 @@ test "a drop's reports are shown when nothing else lists its turbine, and each j
 
 test "someone was dropped as the skipper says, and as both say if they agree" {
   (by_osprey, by_kim) = (skipper(60, osprey, t1), leader(65, osprey, t1))
-  expect trail_of([by_osprey, by_kim, skipper(66, tern, t1)]).drop_on(t1) == by_osprey
-  expect trail_of([by_osprey, leader(65, tern, t1)]).drop_on(t1) == by_osprey
-  expect trail_of([by_kim, skipper(66, tern, t2)]).drop_on(t1) == by_kim
-  expect trail_of([skipper(300, t1, osprey)]).drop_on(t1) is none
+  expect replay([by_osprey, by_kim, skipper(66, tern, t1)]).drop_on(t1) == by_osprey
+  expect replay([by_osprey, leader(65, tern, t1)]).drop_on(t1) == by_osprey
+  expect replay([by_kim, skipper(66, tern, t2)]).drop_on(t1) == by_kim
+  expect replay([skipper(300, t1, osprey)]).drop_on(t1) is none
 
-  yesterday = daily_visits(t1, -1, -1) + [skipper(0, :port, tern), leader(0, :port, tern)]
-  expect trail_of(yesterday + [leader(60, tern, t1)]).drop_on(t1)?.from == tern
+  yesterday = daily_visits(t1, -1, -1) + by_both(0, :port, tern)
+  expect replay(yesterday + [leader(60, tern, t1)]).drop_on(t1)?.from == tern
 }
 
 fn is_ashore_in_every_order(trail: Trail, unsent: [Report]) -> Bool {
@@ -304,9 +290,7 @@ test "a day's eight reports end ashore in each of their 40,320 orders" {
     (539, osprey, Place.port),
   ]
   var reports = List<Report>()
-  for (minute, from, to) in transfers {
-    reports.extend([skipper(minute, from, to), leader(minute, from, to)])
-  }
+  for (minute, from, to) in transfers { reports.extend(by_both(minute, from, to)) }
 
   expect is_ashore_in_every_order(Trail(), reports)
 }
@@ -327,7 +311,7 @@ fn daily_visits(turbine: Place, first_day: Int, last_day: Int) -> List<Report> {
   for day in first_day..=last_day {
     for (minute, from, to) in transfers {
       at = day * minutes_per_day + minute
-      reports.extend([skipper(at, from, to), leader(at, from, to)])
+      reports.extend(by_both(at, from, to))
     }
   }
 
@@ -345,28 +329,28 @@ test "a drop stays open for a month, and reports from its own day can still clos
 
 test "an old drop opens again when the recent report that closed it is replaced" {
   minute = 31 * minutes_per_day
-  pickup: List<Report> = [skipper(minute, t1, osprey), leader(minute, t1, osprey)]
-  mended: List<Report> = [skipper(minute, t2, osprey), leader(minute, t2, osprey)]
+  pickup = by_both(minute, t1, osprey)
+  mended = by_both(minute, t2, osprey)
   expect after_landing(daily_visits(t2, 1, 30) + pickup) == :confirmed(osprey)
   expect after_landing(daily_visits(t2, 1, 30) + pickup + mended) == :unconfirmed([osprey, t1])
 }
 
 test "repeating a closed drop doesn't reopen it, however many days later" {
-  drop: List<Report> = [skipper(60, osprey, t1), leader(60, osprey, t1)]
-  expect trail_of(daily_visits(t1, 0, 0) + daily_visits(t2, 1, each(1..6)) + drop).is_ashore()
+  later = daily_visits(t2, 1, each(1..6))
+  expect replay(daily_visits(t1, 0, 0) + later + drop_of_both).is_ashore()
 }
 
 test "a drop opens if its second report is less than 48 hours late, even with an earlier first" {
   minute = 60 + 2 * minutes_per_day - each(1, 0)
-  landing: List<Report> = [skipper(minute, osprey, :port), leader(minute, osprey, :port)]
+  landing = by_both(minute, osprey, :port)
   reports: List<Report> = [skipper(-30, osprey, t1), leader(60, osprey, t1)]
   first = each(0, 1)
-  expect trail_of(reports[..first] + landing + reports[first..]).is_ashore()
+  expect replay(reports[..first] + landing + reports[first..]).is_ashore()
     == (minute == 60 + 2 * minutes_per_day)
 }
 
 test "a year of visits leaves only the drops that were open in the last 49 and a half hours" {
-  drops = trail_of(daily_visits(t1, 0, 365)).drops
+  drops = replay(daily_visits(t1, 0, 365)).drops
   expect drops.reports.size == 12 and drops.closed.size == 3 and drops.open.is_empty()
 }
 
@@ -374,37 +358,32 @@ test "a year of visits leaves only the drops that were open in the last 49 and a
 
 // What the earlier program saved after these reports, as it's read now.
 fn saved_earlier(heard: [Report]) -> Trail {
-  Trail { reports, standing, cleared, partners, crowded_out, .. } = trail_of(heard)
+  Trail { reports, standing, cleared, partners, crowded_out, .. } = replay(heard)
   saved = TrailV1 { reports, standing, cleared, partners, crowded_out }
   with_drops_matched_again(TrailV2.of(with_drops_from_reports(saved)))
 }
 
-fn Trail.after(self, reports: [Report]) -> Whereabouts {
-  var trail = copy self
-  for report in reports { trail.add(report) }
-  trail.whereabouts()
-}
-
 test "someone who is ashore in old data stays ashore, even if their drop is repeated" {
   minute = each(60, 585, 595)
-  drop: List<Report> = [skipper(minute, osprey, t1), leader(minute, osprey, t1)]
+  drop = by_both(minute, osprey, t1)
   trail = saved_earlier(drop + landing_of_both)
   expect trail.is_ashore() and trail.after(drop) == :confirmed(:port)
   expect trail.after(daily_visits(t2, 1, 1)) == :confirmed(:port)
 
-  next_drop: List<Report> = [skipper(601, osprey, t1), leader(601, osprey, t1)]
+  next_drop = by_both(601, osprey, t1)
   expect trail.after(next_drop + daily_visits(t2, 1, 1)) == left_on_t1
 }
 
 test "a drop is open if old data has its reports" {
-  drop: List<Report> = [skipper(60, osprey, t1), leader(60, osprey, t1)]
   first = each(0, 1, 2)
-  expect saved_earlier(drop[..first]).after(drop[first..] + landing_of_both) == left_on_t1
-  expect saved_earlier(drop + [skipper(600, osprey, :port), leader(600, tern, :port)]).whereabouts()
+  expect saved_earlier(drop_of_both[..first]).after(drop_of_both[first..] + landing_of_both)
+    == left_on_t1
+  landings: List<Report> = [skipper(600, osprey, :port), leader(600, tern, :port)]
+  expect saved_earlier(drop_of_both + landings).whereabouts()
     == :unconfirmed([osprey, :port, t1, tern])
 
   // Sixteen later reports have crowded out the skipper's.
-  on_t1 = saved_earlier(drop + many_visits())
+  on_t1 = saved_earlier(drop_of_both + many_visits())
   expect on_t1.after(daily_visits(t2, 2, 2)) == left_on_t1
 }
 
@@ -420,7 +399,7 @@ const drop_an_hour_apart: List<Report> = [skipper(60, osprey, t1), leader(120, o
 
 // What that program saved after these reports, none of which opened a drop, as it's read now.
 fn saved_with_no_drop(heard: [Report]) -> Trail {
-  trail = trail_of(heard)
+  trail = replay(heard)
   drops = Drops { ..trail.drops, open: [], closed: [] }
   with_drops_matched_again(TrailV2.of(Trail { ..trail, drops }))
 }
@@ -463,14 +442,6 @@ fn Saved.without(edit self, reports: [Report]) -> Whereabouts {
   for report in reports { expect @withdraw(report) is :withdrawn }
   @trail.whereabouts()
 }
-
-fn by_both(minute: Int, from: Place, to: Place) -> List<Report> {
-  [skipper(minute, from, to), leader(minute, from, to)]
-}
-
-const boarding_of_both = by_both(0, :port, osprey)
-const drop_of_both = by_both(60, osprey, t1)
-const pickup_of_both = by_both(480, t1, osprey)
 
 test "withdrawing a day's transfers from the last to the first brings back each one before" {
   var saved = saved_after(boarding_of_both + drop_of_both + pickup_of_both + landing_of_both)
@@ -550,7 +521,7 @@ test "repeats don't use up the history, and a year of visits leaves only its las
 
 // The same reports, saved before histories were kept.
 fn saved_with_no_history(reports: [Report]) -> Saved {
-  trail = trail_of(reports)
+  trail = replay(reports)
   Saved { trail, history: History(trail) }
 }
 
@@ -631,7 +602,7 @@ test "delays and repeats don't change the outcome" (samples: List<Sample>, seed:
 
   var jumbled = reports + reports, rng = random.new(seed)
   rng.shuffle(edit jumbled)
-  expect trail_of(jumbled).whereabouts() == trail_of(reports).whereabouts()
+  expect replay(jumbled).whereabouts() == replay(reports).whereabouts()
 }
 
 test "a day that both sides report truly ends confirmed, whatever the radio does" (seed: u64) {
@@ -648,7 +619,7 @@ test "a day that both sides report truly ends confirmed, whatever the radio does
   }
 
   rng.shuffle(edit reports)
-  expect trail_of(reports).whereabouts() == :confirmed(place)
+  expect replay(reports).whereabouts() == :confirmed(place)
 }
 
 // The places that all the reports ever heard give a reason for, worked out with nothing forgotten.
@@ -674,8 +645,8 @@ fn places_with_a_reason(standing: [Report], heard: [Report]) -> Set<Place> {
   places
 }
 
-// The turbines where a drop is open, by the ticket's words and with nothing forgotten. `heard` is
-// in the order of arrival.
+// The turbines where a drop is open, as README.md describes it and with nothing forgotten. `heard`
+// is in the order of arrival.
 fn turbines_left_on(heard: [Report]) -> Set<Place> {
   var current = List<Report>(), agreed = List<Report>()
   for report in heard {
@@ -753,7 +724,7 @@ test "however long the day, the outcome is as if nothing were forgotten" (seed: 
     }
   }
 
-  trail = trail_of(heard + repeats)
+  trail = replay(heard + repeats)
   standing = heard.filter(word => not is_set_aside_by(word, heard))
   expect Set.of(trail.standing) == Set.of(standing)
   expect Set.of(trail.whereabouts().places()) == places_with_a_reason(standing, heard)
@@ -843,7 +814,7 @@ test "on a true day, no turbine is listed that was left before the reports part 
     }
 
     rng.shuffle(edit reports)
-    listed = trail_of(reports).whereabouts().places()
+    listed = replay(reports).whereabouts().places()
     expect listed.all(place => place is not :turbine(_) or places[agreed..].has(place))
   }
 }
@@ -878,7 +849,7 @@ test "however far one side runs ahead, it's the last agreed place or their lates
 
 test "nothing that one side says takes someone off their turbine" (samples: List<Sample>) {
   is_skipper = each(true, false)
-  var trail = trail_of([skipper(10, osprey, t1), leader(10, osprey, t1)])
+  var trail = replay(by_both(10, osprey, t1))
   for sample in samples {
     trail.add(Sample { ..sample, is_skipper }.report())
     expect trail.whereabouts().places().has(t1)
@@ -939,7 +910,7 @@ test "old data opens no drop that was taken back, and takes nobody off a turbine
     }
   }
 
-  (trail, earlier) = (saved_earlier(heard), trail_of(heard).by_standing_reports())
+  (trail, earlier) = (saved_earlier(heard), replay(heard).by_standing_reports())
   expect trail.is_ashore() == (earlier == :confirmed(:port))
   listed = Set.of(trail.after(heard).places())
   expect listed.has_all(Set.of(earlier.places()))
@@ -987,7 +958,7 @@ fn visits_under_way(transfers: [List<Report>], unsent: [Report]) -> Set<Place> {
 
 // ## Drawn withdrawals
 
-// The ticket's words, with nothing forgotten.
+// Withdrawals as README.md describes them, with nothing forgotten.
 data Model {
   // In the order of arrival, without those that were withdrawn.
   heard: List<Report> = [],
@@ -1041,7 +1012,8 @@ test "it's as if a withdrawn report had never come, except for an agreed drop" (
       for report in reports { model.hear(report) }
     }
 
-    never_came = trail_of(model.heard)
+    // Not `replay`, which shares `followed_by` with the withdrawal that this checks.
+    never_came = saved_after(model.heard).trail
     expect Set.of(saved.trail.standing) == Set.of(never_came.standing)
     expect saved.trail.by_standing_reports() == never_came.by_standing_reports()
     expect Set.of(saved.trail.drops.open.map(drop => drop.turbine()))
@@ -1091,7 +1063,7 @@ test "however much is forgotten, withdrawals confirm nobody in the wrong place" 
     }
 
     if saved.trail.whereabouts() is :confirmed(place) {
-      expect trail_of(left).by_standing_reports() == :confirmed(place)
+      expect saved_after(left).trail.by_standing_reports() == :confirmed(place)
     }
   }
 }
