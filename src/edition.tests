@@ -102,53 +102,14 @@ fn passage_seconds(from: Point, to: Point, boat: Boat) -> F64 {
   metres / 1_852.0 / F64(boat.abilities.knots) * 3_600.0
 }
 
-// How long a boat takes to make those stops, in that order.
-fn seconds_for(stops: [List<Text>], boat: Boat, situation: Situation) -> F64 {
-  var seconds = 0.0, position = boat.position
-  for stop in stops {
-    next = situation.turbines.get(stop[0]) else panic("a stop is at a turbine")
-    seconds += passage_seconds(position, next, boat)
-    seconds += 300.0 + 120.0 * F64(stop.size - 1)
-    position = next
-  }
-
-  seconds
-}
-
-test "a boat that does as its lines say isn't overfull, late or needlessly early" (seed: u64) {
-  situation = tight_site(seed)
-  text = board_text(situation)
-  for name, boat in situation.boats {
-    [line] = rows(text, "BOAT {name}") else panic("each boat has one line")
-    stops = rows(text, "STOP {name}")
-    if not boat.is_in_service {
-      expect line == ["out-of-service"] and stops.is_empty()
-      continue
-    }
-
-    aboard = listed_at(text, name)
-    deadline = situation.forecast.periods[if boat.abilities.max_wave == 1 { 0 } else { 1 }].until
-    expect time.parse(line[3]) == deadline
-    expect line[5] == "{aboard.size}/{boat.abilities.seats}"
-    expect (line[1] == "none") == stops.is_empty()
-    if stops.is_empty() { continue }
-
-    expect Set.of(aboard + stops.flat_map(stop => copy stop[1..])).size <= boat.abilities.seats
-
-    // The margin is 15 minutes. Rounding adds up to a minute, and a little over a second a stop.
-    begin = if line[1] == "now" { noon } else { time.parse(line[1]) else panic("that's a time") }
-    spare = (deadline - begin).float_seconds() - seconds_for(stops, boat, situation)
-    expect (if line[1] == "now" { 0.0 } else { 900.0 }) <= spare < 960.0 + 2.0 * F64(stops.size)
-  }
-}
-
 // Expects the time to leave the margin for what's left of the round, which takes that long.
-fn expect_leaves_margin(written: Str, seconds: F64, deadline: Moment) {
+fn expect_leaves_margin(written: Str, seconds: F64, passages: Int, deadline: Moment) {
   at = if written == "now" { noon } else { time.parse(written) else panic("that's a time") }
   spare = (deadline - at).float_seconds() - seconds
 
-  // Rounding adds up to a minute, and a little over a second for each passage.
-  expect (if written == "now" { 0.0 } else { 900.0 }) <= spare < 990.0
+  // The margin is 15 minutes. Rounding adds up to a minute, and for each passage a second and the
+  // time to sail a metre.
+  expect (if written == "now" { 0.0 } else { 900.0 }) <= spare < 960.0 + 1.2 * F64(passages)
 }
 
 // Does as the boat's lines say, and returns how many times it put in.
@@ -156,8 +117,17 @@ fn expect_sound_round(text: Str, name: Name, boat: Boat, situation: Situation) -
   lines = text.lines()
     .map(line => line.words().map(word => Text(word)))
     .filter(words => words.size > 2 and words[1] == name)
+  expect rows(text, "BOAT {name}") is [line] and line == lines[0][2..]
+  if not boat.is_in_service {
+    expect lines == [["BOAT", name, "out-of-service"]]
+    return 0
+  }
+
+  deadline = situation.forecast.periods[if boat.abilities.max_wave == 1 { 0 } else { 1 }].until
+  expect time.parse(lines[0][5]) == deadline
   expect lines[0][7] == "{listed_at(text, name).size}/{boat.abilities.seats}"
   expect lines[0][10..].join(" ") == if boat.trips > 1 { "trips {boat.trips}" } else { "" }
+  expect (lines[0][3] == "none") == (lines.size == 1)
   if lines.size == 1 { return 0 }
   expect lines[lines.size - 1][0] == "STOP"
 
@@ -184,13 +154,18 @@ fn expect_sound_round(text: Str, name: Name, boat: Boat, situation: Situation) -
     }
   }
 
-  deadline = situation.forecast.periods[if boat.abilities.max_wave == 1 { 0 } else { 1 }].until
   for (written, elapsed) in departures {
-    expect_leaves_margin(written, seconds - elapsed, deadline)
+    expect_leaves_margin(written, seconds - elapsed, lines.size - 1, deadline)
   }
 
   expect departures.size <= boat.trips
   departures.size - 1
+}
+
+test "a boat that does as its lines say isn't overfull, late or needlessly early" (seed: u64) {
+  situation = tight_site(seed)
+  text = board_text(situation)
+  for name, boat in situation.boats { expect expect_sound_round(text, name, boat, situation) == 0 }
 }
 
 test "a boat that puts in when its lines say isn't overfull, late or needlessly early" {
@@ -198,15 +173,26 @@ test "a boat that puts in when its lines say isn't overfull, late or needlessly 
   for seed in 0..300 {
     situation = site_with_trips(u64(seed))
     text = board_text(situation)
-    for name, boat in situation.boats {
-      if boat.is_in_service { unloads += expect_sound_round(text, name, boat, situation) }
-    }
+    for name, boat in situation.boats { unloads += expect_sound_round(text, name, boat, situation) }
   }
 
   expect unloads >= 150
 }
 
 // ## Going back
+
+// How long a boat takes to make those stops, in that order.
+fn seconds_for(stops: [List<Text>], boat: Boat, situation: Situation) -> F64 {
+  var seconds = 0.0, position = boat.position
+  for stop in stops {
+    next = situation.turbines.get(stop[0]) else panic("a stop is at a turbine")
+    seconds += passage_seconds(position, next, boat)
+    seconds += 300.0 + 120.0 * F64(stop.size - 1)
+    position = next
+  }
+
+  seconds
+}
 
 // A boat that has dropped its teams, and the seconds that it needs to go back for them, latest drop
 // first. It has just the seats, and puts in after every four teams.
