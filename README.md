@@ -1,20 +1,110 @@
 # Who Is On Which Turbine
 
-A TCP server that mirrors the whereabouts of offshore technicians, and shows when each boat must start collecting them to beat the weather. Skippers and team leaders each report every transfer, and the coordinator enters the site and the forecast. Every screen gets the same board: the head count, the unconfirmed transfers, a pickup round for each boat, and the names of those whom no round can collect in time.
+Boats drop technicians at offshore wind turbines in the morning, and must have them all aboard again before the waves grow too high. This TCP server keeps track of where each technician is, and shows when each boat must begin collecting them.
 
-## Running it
+There are two **sides**, the skippers and the team leaders, and each reports every transfer on or off a boat. A coordinator on shore enters the site and the forecast. Every screen then gets the same **board**. It has the head count, the transfers that aren't confirmed, a pickup **round** for each boat, and the names of those whom no round can collect in time. Read [Limits](#limits) before you rely on it.
 
-    stet build
-    ./demo.sh tmp/main
+## A first run
+Paste these into bash, in the project's folder. First build the server and start it. Each role gets its `name:token` pairs, and a skipper's name is that of the boat. The server warns that these tokens are short and that it has no data or backup yet, which doesn't matter for a trial.
 
-The demo plays a short day and prints the board. To run the server itself, give each role its `name:token` pairs, with commas between them:
+```sh
+stet build
+export COORDINATORS=shore:shore-token SKIPPERS=osprey:osprey-token LEADERS=kim:kim-token
+tmp/main --listen 127.0.0.1:7400 --data "$(mktemp -d)" &
+sleep 1
+```
+
+Any TCP client will do. Here `send` connects, signs in with `HELLO`, sends one request and prints both replies. `at` gives the time that many minutes from when you began.
+
+```sh
+send() {
+  exec 3<> /dev/tcp/127.0.0.1/7400
+  printf 'HELLO %s\n%s\n' "$1" "$2" >&3
+  read -r line <&3 && echo "$line"
+  while read -r line <&3; do
+    echo "$line"
+    case $line in OK* | ERR* | END) break ;; esac
+  done
+}
+began=$(($(date +%s) / 60 * 60))
+at() { TZ=UTC printf '%(%FT%TZ)T' $((began + 60 * $1)); }
+```
+
+The coordinator enters two technicians, a turbine and a boat. Osprey has 12 seats, makes 20 knots, and can take people off in waves of up to 1.5 m. The waves will pass that in four hours. Each request gets `OK coordinator` for signing in, and then `OK`.
+
+```sh
+send shore-token 'TECH ann bob'
+send shore-token 'TURBINE t1 18520 0'
+send shore-token 'BOAT osprey 12 20 1.5'
+send shore-token "FORECAST 0.9 $(at 240) 1.8 $(at 600)"
+```
+
+An hour ago, osprey dropped ann and bob on t1. Its skipper reports that, and so does kim, their team leader. Then the coordinator asks for the board.
+
+```sh
+send osprey-token "TRANSFER $(at -60) osprey t1 ann bob"
+send kim-token "TRANSFER $(at -60) osprey t1 ann bob"
+send shore-token SHOW
+```
+
+This is what they get if you began at 12:00 UTC:
+
+```text
+OK skipper osprey
+OK ann=unconfirmed bob=unconfirmed
+OK leader kim
+OK ann=confirmed bob=confirmed
+OK coordinator
+BOARD 2027-01-07T12:00:01Z 6
+COUNT 2 aboard 0 on-turbines 2 unconfirmed 0
+WAVES 0.90
+BOAT osprey begin 2027-01-07T15:36:00Z deadline 2027-01-07T16:00:00Z seats 0/12 seen 2027-01-07T11:00:00Z
+STOP osprey t1 ann bob
+PERSON ann confirmed t1
+PERSON bob confirmed t1
+END
+```
+
+So osprey, which is still at t1, must **begin at 15:36**. That allows 5 minutes to come alongside, 2 for each person and 15 to spare.
+
+Now the skipper alone reports collecting ann, and the waves come early.
+
+```sh
+send osprey-token "TRANSFER $(at 0) t1 osprey ann"
+send shore-token "FORECAST 1.8 $(at 600)"
+send shore-token SHOW
+```
+
+```text
+OK skipper osprey
+OK ann=unconfirmed
+OK coordinator
+OK
+OK coordinator
+BOARD 2027-01-07T12:00:02Z 8
+COUNT 2 aboard 0 on-turbines 1 unconfirmed 1
+AT-RISK ann t1
+AT-RISK bob t1
+WAVES 1.80
+BOAT osprey begin none deadline 2027-01-07T12:00:02Z seats 1/12 seen 2027-01-07T12:00:00Z
+PERSON ann unconfirmed osprey t1
+REPORT ann leader kim 2027-01-07T11:00:00Z osprey t1
+REPORT ann skipper osprey 2027-01-07T12:00:00Z t1 osprey
+PERSON bob confirmed t1
+END
+```
+
+Ann may be aboard or still on t1 until a team leader reports her collection too, so she keeps a seat and is named along with bob. Stop the server with `kill $!`. For a longer day, with a conflict and a breakdown, run `./demo.sh tmp/main`.
+
+## Running it for real
+Give everyone a random token, with commas between a role's pairs, and keep the data in a folder that lasts. SCREENS is optional, and is for clients that only read the board.
 
     token() { openssl rand -hex 16; }
     export COORDINATORS="shore:$(token)" LEADERS="kim:$(token)" SCREENS="wall:$(token)"
     export SKIPPERS="osprey:$(token),tern:$(token)"
     tmp/main --listen 127.0.0.1:7400 --data data
 
-A skipper's name is that of the boat, and SCREENS is optional. Connections aren't encrypted, so keep them on a private network or in a tunnel.
+Connections aren't encrypted, so keep them on a private network or in a tunnel. If an earlier build wrote your data, read [Older data](#older-data) first.
 
 ## The protocol
 A request is a line of words. Times are RFC 3339, positions are whole metres east and north of the port, and wave heights are in metres. A name is up to 32 of a-z, 0-9 and -, in either case.
@@ -36,22 +126,22 @@ A request is a line of words. Times are RFC 3339, positions are whole metres eas
 
 A change is answered with `OK` once it's on disk, or with `ERR` and a reason. After `ERR send-again` or no reply it may or may not have been saved, and it's safe to send again, as long as that's before any correction or withdrawal of it. Any other `ERR` means that nothing changed. A bad token, an unknown command or a line of over 8 KB closes the connection.
 
-A transfer is **confirmed** when a skipper and a team leader give the same from and to, with times at most 10 minutes apart, no other report contradicts them, and no drop is open elsewhere. Reports may arrive late, twice or in any order. To correct one, send the right one with the same time or, unless it opened a drop, a later one. Of two with the same sender and time, the last to arrive holds. The reply is like `OK ann=confirmed bob=unconfirmed cy=outdated`, where `outdated` means that later reports have overtaken this one, so check its time.
+A transfer is **confirmed** when a skipper and a team leader give the same from and to, with times at most 10 minutes apart, no other report contradicts them, and no drop is open elsewhere. An agreed transfer clears the reports from more than 10 minutes before it, and closer ones that lead up to it. So both sides can settle an old doubt by reporting the last transfer again with the present time, and the skipper then sends a `POSITION`.
+
+Reports may arrive late, twice or in any order. To correct one, send the right one with the same time or, unless it opened a drop, a later one. Of two with the same sender and time, the last to arrive holds. The reply is like `OK ann=confirmed bob=unconfirmed cy=outdated`, where `outdated` means that later reports have overtaken this one, so check its time.
 
 ### Withdrawing a report
 Correct a report if it had the wrong places. If it had the wrong person or the wrong time, withdraw it, and then send the right one if there is one. The board goes by the other reports about that person, as if this one had never come, and someone who was in no other is ashore again. The boat's position and its `seen` stay as they are.
 
 The reply is like `OK ann=withdrawn bob=none cy=too-old`. `none` means that the server holds no such report from that sender, and `too-old` that it holds one that has to stay. Either way nothing changed for that person, so it's safe to send twice. The line is refused as a `TRANSFER` is for a bad or future time, a bad name or someone who isn't on the roster. A report that arrives after its withdrawal counts like any other, even if it's only a repeat.
 
-It has these limits:
+These rules apply to it:
 
 - **An agreed drop takes both sides.** One side's withdrawal removes its `REPORT` line, but the drop stays open until the other side takes it back too.
 - **A correction goes along with the report that it replaced.** To get that one back, send it again.
-- **The last 64 reports to arrive about a person** are kept in full, which is eight ordinary days. A run of repeats counts as two at most. An older report, or one from before the upgrade that added `WITHDRAW`, can be withdrawn while the server still has it, as it does any with a `REPORT` line. But that may not bring back the reports that it had overtaken.
+- **The last 64 reports to arrive about a person** are kept in full, which is eight ordinary days. A run of repeats counts as two at most. An older report can be withdrawn while the server still has it, as it does any with a `REPORT` line. But that may not bring back the reports that it had overtaken.
 - **Some of those older reports have to stay,** and get `too-old`, since without them someone who is offshore could look ashore. If two from opposite sides are within 10 minutes of each other, withdrawing one may fix the other in place. And if one sender has 16 of them, the first stays. Correct such a report instead, or have both sides report a later transfer.
 - **After 48 hours a drop may not reopen.** That's when its collection is withdrawn after a report about the same person that's dated 48 hours later.
-
-An older build can't open the data once this one has saved a report, so take a copy before you upgrade.
 
 ### Open drops
 When a skipper and a team leader report the same transfer from a boat to a turbine, at most **90 minutes** apart, they agree on that drop, and it's **open** until each side has taken it back. That covers a clock left on summer time, though confirming the drop still takes times at most 10 minutes apart. Later transfers don't close it, even if they're agreed, since a reused list looks just the same. A side takes it back in any of three ways:
@@ -66,36 +156,24 @@ Such a report counts even if its reply is `outdated`, and stops counting if it's
 
 ### Late reports
 - A report has up to **48 hours** to arrive. One that comes after a report about the same person that's dated 48 hours later still closes an open drop, but may not open or reopen one. An open drop is never forgotten.
-- To agree on any other transfer, the second report has to arrive before the first one's sender has made 16 later ones about that person.
-- In data from when a drop's reports had to be within 10 minutes, one whose reports are up to 90 minutes apart is open unless the person is ashore. For someone who is, sending either report again opens it.
-- In data from before drops were kept, a drop is open if its reports were still saved and the person isn't ashore. Reports dated before their landing, or over 20 minutes before their last agreed transfer, can't open another. An older build can't open the new data, so take a copy before you upgrade.
+- To agree on any other transfer, the second report has to arrive before the first one's sender has made 16 later ones about that person. If it does, the transfer stays agreed however many follow. If it doesn't, each report counts as one-sided.
 
 ## The board
-
-    BOARD 2027-01-07T09:05:19Z 12
-    COUNT 4 aboard 0 on-turbines 3 unconfirmed 1
-    AT-RISK dee t9
-    WAVES 0.90
-    BOAT osprey begin 2027-01-07T12:29:00Z deadline 2027-01-07T13:05:00Z seats 1/3 seen 2027-01-07T08:20:00Z
-    STOP osprey t2 cy
-    STOP osprey t1 ann bob cy
-    BOAT tern out-of-service
-    PERSON ann confirmed t1
-    PERSON bob confirmed t1
-    PERSON cy unconfirmed osprey t1 t2
-    REPORT cy leader kim 2027-01-07T08:20:00Z osprey t1
-    REPORT cy skipper osprey 2027-01-07T08:20:00Z osprey t2
-    PERSON dee confirmed t9
-    END
+The first run above shows two boards. A board ends with `END`, and these are its other lines.
 
 - `BOARD` has the time and the number of changes so far. A screen should raise an alarm if that time is more than half a minute old.
+- `COUNT` has everyone who has left port and isn't confirmed to be back. It divides them into those confirmed aboard, those confirmed on turbines and the unconfirmed.
 - `AT-RISK` names someone whom no boat has the seat or the time to collect, even by setting off now.
-- `BOAT` says when to begin, which is a time, `now` or `none`. Then come when the waves get too high for it, how many seats may be taken already, and when its position was last reported. It ends with `trips n` if it's allowed more than one. Its `STOP`s and `UNLOAD`s follow in order.
-- `PERSON` lists each place where that person may be. That's both ends of a transfer that only one side has reported, but only the far end of one that both agreed on, even after one of them reports the next step from there. The turbine of each open drop is listed too. Someone who is unconfirmed keeps a seat on each such boat, is called for at each such turbine, and has `REPORT`s that show who said what. Those include an open drop's two reports, if nothing else lists its turbine, unless they've been withdrawn.
+- `WAVES` has the height that's forecast for now, or `unknown`.
+- `BOAT` says when to begin, which is a time, `now` or `none`. Then come when the waves get too high for it, how many seats may be taken already, and when its position was last reported. It ends with `trips n` if it's allowed more than one. Its `STOP`s and `UNLOAD`s follow in order, and each `STOP` has a turbine and the people to collect there.
+- `PERSON` lists each place where that person may be. That's both ends of a transfer that only one side has reported, but only the far end of one that both agreed on, even after one of them reports the next step from there. The turbine of each open drop is listed too. Someone who is unconfirmed keeps a seat on each such boat, is called for at each such turbine, and has `REPORT`s that show who said what. Those include an open drop's two reports, if nothing else lists its turbine. They're shown even after a correction, but not after a withdrawal.
 - A `REPORT`'s time withdraws or corrects that report. It has any fraction of a second that was sent, down to a microsecond, as in `07:00:00.750Z`. Other lines give whole seconds.
 
+### How a round is timed
+A boat sails in a straight line at its speed, so allow for a detour by entering a lower speed. It takes 5 minutes to come alongside a turbine, and 2 for each person. It's told to begin 15 minutes before it has to.
+
 ### Several trips
-A boat that's allowed several trips may put in to port and go out again:
+A boat that's allowed several trips may put in to port and go out again. They're counted from now, so a boat that has just unloaded has them all again. If osprey had only two seats for four people on t1, its lines after `TRIPS osprey 2` would be like these:
 
     BOAT osprey begin 2027-01-07T16:17:00Z deadline 2027-01-07T18:00:00Z seats 0/2 seen 2027-01-07T08:00:00Z trips 2
     STOP osprey t1 ann bob
@@ -104,17 +182,17 @@ A boat that's allowed several trips may put in to port and go out again:
 
 `UNLOAD` names everyone who may be aboard by then, and says when to leave port again, which is a time or `now`. It takes 10 minutes, and frees every seat. `begin` allows for the whole round, and `leave` for the rest of it, each with the same 15 minutes to spare. An `UNLOAD` is only a plan, so it stays on the board, and those people stay counted and keep their seats, until both sides report the landing.
 
-The plan names as few people as it can, then has as few `UNLOAD`s as it can, and then lets the boats begin about as late as it can. Boats in older data have one trip. An older build can't open the data once this one has saved a boat's trips, so take a copy before you upgrade.
+The plan names as few people as it can, then has as few `UNLOAD`s as it can, and then lets the boats begin about as late as it can.
 
-### Limits
+## Limits
 The limits are 2,000 technicians, 1,000 turbines and 100 boats of up to 200 seats. At that size, with everyone unconfirmed, a change reaches the board in about half a second at most, even with four trips for every boat and too few seats. A withdrawal for 240 people with 64 reports each takes about 0.1 s.
 
 ## What's proved
-The proofs begin at a request that has been read, from a caller who has signed in, and end at the board's text. They take the store's word for what it saves.
+`stet prove` checks that these hold for every input. The proofs begin at a request that has been read, from a caller who has signed in, and end at the board's text. They take the store's word for what it saves.
 
 Below, a report **stands** while the board still goes by it, and a place is **listed** if it's on the person's `PERSON` line. A transfer is **agreed** if a skipper and a team leader gave the same from and to, at most 10 minutes apart. For opening a drop, it's 90.
 
-**Reports** (src/trail.stet, src/trail_history.stet, src/trail_last_words.stet)
+**Reports** (src/trail.stet, src/trail_proofs/rules.stet)
 - Someone with reports is confirmed just when all those that stand are of one agreed transfer, and no drop is open anywhere else.
 - A report stands until its sender replaces it or reports something later, or an agreed transfer clears it, and no longer. That transfer has to be over 10 minutes later, or else be later and start where the report ended. What it cleared may stay cleared if it's then corrected.
 - Once someone is confirmed at a place, nothing that one side alone reports or withdraws can take that place off their line, whatever was reported or withdrawn before.
@@ -123,15 +201,14 @@ Below, a report **stands** while the board still goes by it, and a place is **li
 
 These go by the reports that the server still keeps. That it keeps enough of them is only tested, and that saved data was written by this program is taken for granted.
 
-**Open drops** (src/trail_history.stet, src/trail_drops.stet)
+**Open drops** (src/trail_drops.stet, src/trail_proofs/rules.stet)
 - Once both sides agree on a drop, its turbine is listed and the person isn't ashore until each side has taken it back. That holds whatever else is reported or withdrawn, in any order, as long as no report or withdrawal about them has ever been 48 hours late, or looked it because of a wrong date.
 - However late they are, a drop is open only if both sides agreed on it and one of them hasn't taken it back. It adds its turbine to the places listed, and nothing else.
 - Once a drop is open, its turbine is listed until each side takes it back, however late any report or withdrawal is.
-- Someone who is ashore in older data is ashore when it's opened.
 
-The first two don't cover someone whose reports began before a drop's two could be 90 minutes apart. The third does.
+Only the third of these covers everyone in [older data](#older-data).
 
-**Withdrawals** (src/commands.stet, src/state.stet, src/trail_withdrawal.stet)
+**Withdrawals** (src/commands.stet, src/state.stet, src/trail_withdrawal.stet, src/trail_history.stet)
 - A withdrawal is made in its caller's own name, for the time that they sent, and is tried for everyone on its line. It changes nothing that's saved about anyone else, or about any boat. For someone whose withdrawal is turned down, nothing changes at all.
 - A withdrawal is turned down as having no such report just when the person's history and drops hold none.
 - A withdrawn report no longer stands, and isn't given as a reason for where the person may be.
@@ -140,7 +217,7 @@ The first two don't cover someone whose reports began before a drop's two could 
 
 These are about one withdrawal. It's only tested that "recent" means the person's last 64 reports, that their older ones survive a withdrawal, and that the history holds every report that has a `REPORT` line. What's said above of one side alone, and of open drops, holds over any run of reports and withdrawals. That all the other reports go on standing through such a run is only tested, and so is saving a history in batches.
 
-**The plan** (src/board.stet, src/round.stet, src/trip.stet)
+**The plan** (src/board.stet, src/plan.stet, src/round.stet, src/trip.stet)
 - Each boat in service has one round, with no more trips than it's allowed. A trip that collects anyone has a seat for everyone whom it collects, and the first also has one for everyone who may be aboard already. No seat is kept for anyone else.
 - Between two trips the boat puts in to port. It does that only if someone may be aboard, and never at the end of its round.
 - Anyone who may be on a turbine is either collected from it or at risk there, and never both.
@@ -162,21 +239,40 @@ So a plan is safe to follow, but beyond that it isn't proved to be a good one. I
 - A change's reply is `OK` only if the store has said that it's saved.
 
 ## What's only tested
-- That enough reports are kept: that delays and repeats don't change the outcome when no report replaces another, that a transfer stays agreed after 16 more reports or after one side's report of it is cleared, and that a correction isn't forgotten.
-- That a drop still opens after an earlier report was over 48 hours late, which drops older data opens, and that repeats don't bring back someone who is ashore in data from before drops were kept.
-- That after any run of reports and withdrawals, the outcome is as if a withdrawn report had never come, apart from an agreed drop.
-- Which older reports can be withdrawn, that doing so confirms nobody in the wrong place, and the words of a withdrawal's reply.
-- That on a true day nobody is sought at a turbine once both reports of their collection have arrived, if there's one team leader and each reporter's lines arrive in order. NOTES.md has the exceptions.
-- The quality of the plan, and that nobody is sought twice at one turbine. The search isn't exhaustive, so it could name someone whom a cleverer plan would collect. On 200 small, tight days it names as few as any plan could, and on 40 days when each boat has all day to bring back its own teams it names nobody. On 400 small days, the first boat begins within 3 minutes of the latest possible time on average, and within 35 at worst.
-- That no seat or time goes to someone who is named anyway, if it could save someone else. On 150 crowded days, nobody who is named would fit in the rounds even with all the others who are named taken out.
-- That a boat that can collect nobody leaves the other rounds just as they'd be without it. One that can collect someone may still make another begin earlier.
-- The quality of the plan with several trips:
-  - On 300 small days, with up to three boats and seven pickups, it names as few as any plan could, with as few `UNLOAD`s. The first boat begins within 2 minutes of the latest possible time on average, and within 35 at worst. A run of 3,000 by hand did as well on names and `UNLOAD`s, but on 11 days it began over 35 minutes early, and once two hours.
-  - On 24 days when each of up to nine boats can bring back its own teams in full trips, it names nobody. It has one `UNLOAD` too many at most, and only when time is short and people are in doubt. By hand, with 80 boats and little time, it named nobody and had up to 8% too many.
-  - On 60 days when each of up to ten boats has just the time to go back for those it dropped, some of them in two full trips, it names nobody.
-  - Raising a boat's trips names no more people, since the search begins from the plan that it had. After a restart it begins afresh, and could then name more than it did before, though no more than it would with one trip each.
-  - The plan stays as it was while crews follow it, through each landing.
-- The 5 minutes to come alongside and the 2 for each person, that a travel time isn't too long, and where each boat is.
-- The rest of the text: the order of the lines and of a boat's stops, the times that are written, `trips n`, `WAVES`, `REPORT`, and how `COUNT` divides those aboard from those on turbines.
-- Reading requests, signing in, who may give the other commands, and that a valid request is accepted.
-- That each board is made from the latest saved data, that every screen gets the same one, and that whatever got `OK` survives a crash or a power cut.
+`stet test --scripts` tries these on chosen and random cases, which could miss a fault.
+
+**Reports**
+- Enough reports are kept. So delays and repeats don't change the outcome when no report replaces another, a transfer stays agreed after 16 more reports or after one side's report of it is cleared, and a correction isn't forgotten.
+- A drop still opens after an earlier report was over 48 hours late.
+- After any run of reports and withdrawals, the outcome is as if a withdrawn report had never come, apart from an agreed drop.
+- The right ones of the older reports can be withdrawn, doing so confirms nobody in the wrong place, and a withdrawal's reply has the right words.
+- On a true day nobody is sought at a turbine once both reports of their collection have arrived, if there's one team leader and each reporter's lines arrive in order. NOTES.md has the exceptions.
+
+**The plan.** The search isn't exhaustive, so it could name someone whom a cleverer plan would collect. Most of these tests don't tell it who dropped whom, which the server does.
+- Nobody is sought twice at one turbine.
+- On 200 small, tight days it names as few as any plan could, and on 40 days when each boat has all day to bring back its own teams it names nobody. On 400 small days, the first boat begins within 3 minutes of the latest possible time on average, and within 35 at worst.
+- No seat or time goes to someone who is named anyway, if it could save someone else. On 150 crowded days, nobody who is named would fit in the rounds even with all the others who are named taken out.
+- A boat that can collect nobody leaves the other rounds just as they'd be without it. One that can collect someone may still make another begin earlier.
+- A pickup takes 5 minutes to come alongside and 2 for each person, a travel time isn't too long, and each boat is where its skipper last put it.
+
+**The plan with several trips**
+- On 300 small days, with up to three boats and seven pickups, it names as few as any plan could, with as few `UNLOAD`s. The first boat begins within 2 minutes of the latest possible time on average, and within 35 at worst. A run of 3,000 by hand did as well on names and `UNLOAD`s, but on 11 days it began over 35 minutes early, and once two hours.
+- On 24 days when each of up to nine boats can bring back its own teams in full trips, it names nobody. It has one `UNLOAD` too many at most, and only when time is short and people are in doubt. By hand, with 80 boats and little time, it named nobody and had up to 8% too many.
+- On 60 days when each of up to ten boats has just the time to go back for those it dropped, some of them in two full trips, it names nobody.
+- Raising a boat's trips names no more people, since the search begins from the plan that it had. After a restart it begins afresh, and could then name more than it did before, though no more than it would with one trip each.
+- The plan stays as it was while crews follow it, through each landing.
+
+**The server**
+- The rest of the board's text is right. That's the order of the lines and of a boat's stops, the times that are written, `trips n`, `WAVES`, `REPORT`, and how `COUNT` divides those aboard from those on turbines.
+- Requests are read rightly, only a valid token signs in, each command is open to just its own roles, and a valid request is accepted.
+- Each board is made from the latest saved data, every screen gets the same one, and whatever got `OK` survives a crash or a power cut.
+
+## Older data
+This build opens the data of every earlier one. **An older build may not open the data afterwards, so take a copy before you upgrade.**
+
+- In data from when a drop's reports had to be within 10 minutes, one whose reports are up to 90 minutes apart is open unless the person is ashore. For someone who is, sending either report again opens it.
+- In data from before drops were kept, a drop is open if its reports were still saved and the person isn't ashore. Reports dated before their landing, or over 20 minutes before their last agreed transfer, can't open another.
+- A report from before there was `WITHDRAW` can be withdrawn on the same terms as one that's older than the person's last 64.
+- A boat from before there was `TRIPS` has one trip.
+
+It's proved that someone who is ashore in older data is ashore when it's opened. It's only tested which drops it opens, and that repeats don't bring back someone who is ashore in data from before drops were kept. The first two proofs about open drops don't cover someone whose reports began before a drop's two could be 90 minutes apart.
