@@ -135,13 +135,11 @@ Correct a report if it had the wrong places. If it had the wrong person or the w
 
 The reply is like `OK ann=withdrawn bob=none cy=too-old`. `none` means that the server holds no such report from that sender, and `too-old` that it holds one that has to stay. Either way nothing changed for that person, so it's safe to send twice. The line is refused as a `TRANSFER` is for a bad or future time, a bad name or someone who isn't on the roster. A report that arrives after its withdrawal counts like any other, even if it's only a repeat.
 
-These rules apply to it:
+[Limits](#limits) has some traps in withdrawing, and these rules apply too:
 
 - **An agreed drop takes both sides.** One side's withdrawal removes its `REPORT` line, but the drop stays open until the other side takes it back too.
-- **A correction goes along with the report that it replaced.** To get that one back, send it again.
 - **The last 64 reports to arrive about a person** are kept in full, which is eight ordinary days. A run of repeats counts as two at most. An older report can be withdrawn while the server still has it, as it does any with a `REPORT` line. But that may not bring back the reports that it had overtaken.
 - **Some of those older reports have to stay,** and get `too-old`, since without them someone who is offshore could look ashore. If two from opposite sides are within 10 minutes of each other, withdrawing one may fix the other in place. And if one sender has 16 of them, the first stays. Correct such a report instead, or have both sides report a later transfer.
-- **After 48 hours a drop may not reopen.** That's when its collection is withdrawn after a report about the same person that's dated 48 hours later.
 
 ### Open drops
 When a skipper and a team leader report the same transfer from a boat to a turbine, at most **90 minutes** apart, they agree on that drop, and it's **open** until each side has taken it back. That covers a clock left on summer time, though confirming the drop still takes times at most 10 minutes apart. Later transfers don't close it, even if they're agreed, since a reused list looks just the same. A side takes it back in any of three ways:
@@ -151,8 +149,6 @@ When a skipper and a team leader report the same transfer from a boat to a turbi
 - **Withdraw the drop,** which also only its sender can do.
 
 Such a report counts even if its reply is `outdated`, and stops counting if it's replaced or withdrawn. While a drop is open, its turbine is listed, and the person is called for there or named. They can't be confirmed anywhere else or removed, and the drop keeps no seat on its boat.
-
-**A drop that only one side reported, or with times over 90 minutes apart, isn't open.** It can still be lost to an agreed landing, which takes the person out of the count.
 
 ### Late reports
 - A report has up to **48 hours** to arrive. One that comes after a report about the same person that's dated 48 hours later still closes an open drop, but may not open or reopen one. An open drop is never forgotten.
@@ -185,7 +181,25 @@ A boat that's allowed several trips may put in to port and go out again. They're
 The plan names as few people as it can, then has as few `UNLOAD`s as it can, and then lets the boats begin about as late as it can.
 
 ## Limits
-The limits are 2,000 technicians, 1,000 turbines and 100 boats of up to 200 seats. At that size, with everyone unconfirmed, a change reaches the board in about half a second at most, even with four trips for every boat and too few seats. A withdrawal for 240 people with 64 reports each takes about 0.1 s.
+
+### These can leave someone on a turbine, or out of the count, with no warning
+- **A reused list takes someone out of the count.** If ann is aboard osprey, and both sides include her by mistake when tern lands, she's confirmed ashore and osprey's seat is given to someone else. The same happens to someone on a turbine if only one side reported the drop, or the two times are over 90 minutes apart, since that drop isn't open. Make each landing list from the people who step off, and get both sides to report every drop. If a list was wrong, both sides withdraw that name.
+- **The plan trusts a boat that nobody has heard from.** A boat that was entered under a misspelt name gets `STOP`s, though it has no skipper. So does one whose last position is days old. Those people aren't named, and only `seen` shows it. The coordinator should check `seen` on each boat that has a `STOP`, and give `SERVICE boat out` for any that can't be reached.
+- **The working day has no end.** If one boat can stand the waves for three more days, the plan may leave people until then and tell the other boats not to begin. End the forecast at the time when everyone must be aboard, since the sea counts as too high after that.
+- **A withdrawn transfer still places the boat.** If a skipper in port reports a collection from t1 by mistake and withdraws it, the plan still has the boat at t1. It's told to begin too late, and a true `AT-RISK` may go. Skippers should send a `POSITION` after every withdrawal.
+- **Settling an old doubt moves the boat too.** If both sides report an earlier drop again with the present time, the plan has the boat at that turbine now, with the same result. The skipper should send a `POSITION` straight afterwards, dated no earlier than that report.
+- **Correcting an agreed transfer doesn't bring back what it cleared.** Say only the skipper reported ann's drop on t1, both sides then land her by mistake, and one of them corrects that. She's counted again, but t1 isn't listed and no boat calls there. Withdraw an agreed report that was wrong, even if it has been corrected already, and then send the right one.
+- **Withdrawing a correction takes the first report too.** If that was the only report about the person, they leave the count. To undo a correction, send the first report again, and don't withdraw anything.
+- **After 48 hours, withdrawing a collection may not reopen its drop.** That's so once there has been a report about the same person that's dated 48 hours later, even one that was then withdrawn. Check the person's line after such a withdrawal. If the turbine isn't listed, both sides report the drop again with the present time, and the skipper then sends a `POSITION`.
+
+### These give a false alarm, a wasted call or a late board
+- **While one side's report of a collection is late, the boat may be sent back for people who are aboard.** If time is short, that can be in place of people who are certainly waiting, who are then named. The `REPORT` lines show who has yet to report, so ask them to. Their report puts it right.
+- **A boat that's on time can get false `AT-RISK`s while a large team boards,** and its next `STOP` can leave the board. That's because the plan allows the whole time for boarding until it's reported. Both sides should report those who are aboard partway through, which puts it right.
+- **A short visit looks unfinished if the skippers' clocks differ.** If one skipper dates the drop later than another dates the collection, the drop stays open, and the person is called for even after they've landed. Keep the clocks right. To close the drop, a skipper reports the collection again, with a time just after the drop's.
+- **A watcher on a slow link falls further and further behind,** because it's sent old boards in turn, and its own replies wait behind them. With 240 people and 20 boats, a link of 2,400 bytes a second was nearly two minutes behind after seven, and one of 8,000 kept up. Check the time on `BOARD`. On a slow link, use `SHOW` in place of `WATCH`.
+
+### Size and speed
+A site can have 2,000 technicians, 1,000 turbines and 100 boats of up to 200 seats. At that size, with everyone in doubt between two turbines, a change reaches the board in about half a second, even with four trips for every boat and too few seats. More doubt takes longer. With 2,000 people, each in doubt among six turbines, and 100 boats of 200 seats, one change took 1.4 s, and others have taken up to 1.9 s. A withdrawal for 240 people with 64 reports each takes about 0.1 s.
 
 ## What's proved
 `stet prove` checks that these hold for every input. The proofs begin at a request that has been read, from a caller who has signed in, and end at the board's text. They take the store's word for what it saves.
@@ -260,7 +274,7 @@ So a plan is safe to follow, but beyond that it isn't proved to be a good one. I
 - On 24 days when each of up to nine boats can bring back its own teams in full trips, it names nobody. It has one `UNLOAD` too many at most, and only when time is short and people are in doubt. By hand, with 80 boats and little time, it named nobody and had up to 8% too many.
 - On 60 days when each of up to ten boats has just the time to go back for those it dropped, some of them in two full trips, it names nobody.
 - Raising a boat's trips names no more people, since the search begins from the plan that it had. After a restart it begins afresh, and could then name more than it did before, though no more than it would with one trip each.
-- The plan stays as it was while crews follow it, through each landing.
+- The plan stays as it was while crews with teams of three follow it, through each landing. That isn't so while a large team boards, unless those who are aboard are reported partway through, as [Limits](#limits) says.
 
 **The server**
 - The rest of the board's text is right. That's the order of the lines and of a boat's stops, the times that are written, `trips n`, `WAVES`, `REPORT`, and how `COUNT` divides those aboard from those on turbines.
