@@ -124,14 +124,14 @@ A request is a line of words. Times are RFC 3339, positions are whole metres eas
 | coordinator | `SERVICE boat in`, `SERVICE boat out` | Says whether the plan may use the boat. |
 | coordinator | `TRIPS boat n` | Allows the boat's round from 1 to 4 trips, counted from now. It has 1 until then, and `BOAT` and `SERVICE` leave the number alone. |
 
-A change is answered with `OK` once it's on disk, or with `ERR` and a reason. After `ERR send-again` or no reply it may or may not have been saved, and it's safe to send again, as long as that's before any correction or withdrawal of it. Any other `ERR` means that nothing changed. A bad token, an unknown command or a line of over 8 KB closes the connection.
+A change is answered with `OK` once it's on disk, or with `ERR` and a reason. After `ERR send-again` or no reply it may or may not have been saved, and it's safe to send again, as long as that's before any correction or withdrawal of it. Any other `ERR` means that nothing changed. So a report that names anyone who isn't on the roster is refused for everyone on its line, and a misspelling can't count one person twice. A bad token, an unknown command or a line of over 8 KB closes the connection.
 
-A transfer is **confirmed** when a skipper and a team leader give the same from and to, with times at most 10 minutes apart, no other report contradicts them, and no drop is open elsewhere. An agreed transfer clears the reports from more than 10 minutes before it, and closer ones that lead up to it. So both sides can settle an old doubt by reporting the last transfer again with the present time, and the skipper then sends a `POSITION`.
+A transfer is **agreed** when a skipper and a team leader give the same from and to, with times at most 10 minutes apart. It's **confirmed** if also no other report contradicts them, and no drop is [open](#open-drops) elsewhere. An agreed transfer clears the reports from more than 10 minutes before it, and closer ones that lead up to it. So both sides can settle an old doubt by reporting the last transfer again with the present time, and the skipper then sends a `POSITION`.
 
 Reports may arrive late, twice or in any order. To correct one, send the right one with the same time or, unless it opened a drop, a later one. Of two with the same sender and time, the last to arrive holds. The reply is like `OK ann=confirmed bob=unconfirmed cy=outdated`, where `outdated` means that later reports have overtaken this one, so check its time.
 
 ### Withdrawing a report
-Correct a report if it had the wrong places. If it had the wrong person or the wrong time, withdraw it, and then send the right one if there is one. The board goes by the other reports about that person, as if this one had never come, and someone who was in no other is ashore again. The boat's position and its `seen` stay as they are.
+Correct a report if it had the wrong places. If it had the wrong person or the wrong time, or the other side had agreed with it, withdraw it, and then send the right one if there is one. The board goes by the other reports about that person, as if this one had never come, and someone who was in no other is ashore again. The boat's position and its `seen` stay as they are.
 
 The reply is like `OK ann=withdrawn bob=none cy=too-old`. `none` means that the server holds no such report from that sender, and `too-old` that it holds one that has to stay. Either way nothing changed for that person, so it's safe to send twice. The line is refused as a `TRANSFER` is for a bad or future time, a bad name or someone who isn't on the roster. A report that arrives after its withdrawal counts like any other, even if it's only a repeat.
 
@@ -142,7 +142,7 @@ The reply is like `OK ann=withdrawn bob=none cy=too-old`. `none` means that the 
 - **Some of those older reports have to stay,** and get `too-old`, since without them someone who is offshore could look ashore. If two from opposite sides are within 10 minutes of each other, withdrawing one may fix the other in place. And if one sender has 16 of them, the first stays. Correct such a report instead, or have both sides report a later transfer.
 
 ### Open drops
-When a skipper and a team leader report the same transfer from a boat to a turbine, at most **90 minutes** apart, they agree on that drop, and it's **open** until each side has taken it back. That covers a clock left on summer time, though confirming the drop still takes times at most 10 minutes apart. Later transfers don't close it, even if they're agreed, since a reused list looks just the same. A side takes it back in any of three ways:
+When a skipper and a team leader report the same transfer from a boat to a turbine, at most **90 minutes** apart, they agree on that drop, and it's **open** until each side has taken it back. That covers a clock left on summer time, though confirming the drop still takes times at most 10 minutes apart. Later transfers don't close it, even if they're agreed, since a list of names that's reused by mistake looks just the same. A side takes it back in any of three ways:
 
 - **Report the person leaving that turbine,** dated after that side's report of the drop. Any skipper or any team leader may. The two sides needn't name the same boat, or be within 10 minutes of each other.
 - **Correct the drop,** by having its sender report something different with exactly the same time. A later time won't do.
@@ -199,12 +199,12 @@ The plan names as few people as it can, then has as few `UNLOAD`s as it can, and
 - **A watcher on a slow link falls further and further behind,** because it's sent old boards in turn, and its own replies wait behind them. With 240 people and 20 boats, a link of 2,400 bytes a second was nearly two minutes behind after seven, and one of 8,000 kept up. Check the time on `BOARD`. On a slow link, use `SHOW` in place of `WATCH`.
 
 ### Size and speed
-A site can have 2,000 technicians, 1,000 turbines and 100 boats of up to 200 seats. At that size, with everyone in doubt between two turbines, a change reaches the board in about half a second, even with four trips for every boat and too few seats. More doubt takes longer. With 2,000 people, each in doubt among six turbines, and 100 boats of 200 seats, one change took 1.4 s, and others have taken up to 1.9 s. A withdrawal for 240 people with 64 reports each takes about 0.1 s.
+A site can have 2,000 technicians, 1,000 turbines and 100 boats of up to 200 seats. At that size, with everyone in doubt between two turbines, a change reaches the board in about half a second, even with four trips for every boat and too few seats. More doubt takes longer. With 2,000 people, each in doubt among six turbines, and 100 boats of 200 seats, one change took 1.4 s. A withdrawal for 240 people with 64 reports each takes about 0.1 s.
 
 ## What's proved
 `stet prove` checks that these hold for every input. The proofs begin at a request that has been read, from a caller who has signed in, and end at the board's text. They take the store's word for what it saves.
 
-Below, a report **stands** while the board still goes by it, and a place is **listed** if it's on the person's `PERSON` line. A transfer is **agreed** if a skipper and a team leader gave the same from and to, at most 10 minutes apart. For opening a drop, it's 90.
+Below, a report **stands** while the board still goes by it, and a place is **listed** if it's on the person's `PERSON` line. A transfer is agreed if its two reports are at most 10 minutes apart, or 90 for opening a drop.
 
 **Reports** (src/trail.stet, src/trail_proofs/rules.stet)
 - Someone with reports is confirmed just when all those that stand are of one agreed transfer, and no drop is open anywhere else.

@@ -2,7 +2,7 @@
 // They go by all that was ever heard, and not just by what a trail keeps. The server never calls
 // these functions: they're here for their claims.
 //
-// The rule that nobody is sought where both sides collected them needs no run of reports, so it's
+// Rule 7, that nobody is sought where both sides collected them, needs no run of reports, so it's
 // among the claims of `Trail.by_standing_reports`.
 part of trail
 
@@ -36,7 +36,7 @@ pub proof fn confirming_takes_both_sides(heard: [Report]) {
   }
 }
 
-// ## Rule 8: one side's word alone never takes someone off a turbine
+// ## Rule 8, in part: one side's word alone never takes someone off a turbine
 
 // Once both sides have left someone at a place, it's listed whatever one side goes on to say.
 // This begins at any saved trail, and leaves out withdrawals.
@@ -121,7 +121,7 @@ fn Trail.hear(edit self, edit history: History, event: Event) {
   }
 }
 
-// ## Rule 9: an agreed drop is listed until each side takes it back
+// ## The rest of rule 8: an agreed drop is listed until each side takes it back
 
 // The trail of someone about whom these have arrived, in this order. It returns those that took
 // effect too, which is all but the withdrawals that were turned down.
