@@ -148,6 +148,7 @@ fn Trail.followed_by(self, reports: [Report]) -> Trail {
 
   var trail = copy self
   for at, report in reports {
+    // The prover can find this, but it's why the claims hold.
     invariant trail.is_partway(self, reports, at)
 
     spec before = trail

@@ -129,7 +129,6 @@ proof fn goes_one_further(start: Trail, reports: [Report], at: Int, before: Trai
   }
 
   so_far = all_outside_drops(start) + reports[..at]
-  prove all_outside_drops(start) + reports[..at + 1] == so_far + [added]
   prove if start.is_sound() { after.sums_up(so_far + [added]) } by {
     keeps_last_words(before, added, after, so_far)
   }

@@ -134,7 +134,6 @@ proof fn keeps_last_words(before: Trail, added: Report, after: Trail, reports: [
     if is_last_word(word, reports + [added]) { after.standing.has(word) }
   } by {
     prove is_last_of_its_side(word, reports_and_crowded_out(before) + [added])
-    prove not is_overtaken(word, reports_and_crowded_out(before) + [added])
   }
 }
 
